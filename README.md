@@ -1,0 +1,3 @@
+# Duty roster with drafts
+
+A TCP server that keeps a police duty roster. SPEC.md says what it's for.

@@ -1,0 +1,40 @@
+// Parses a line into a request. README.md lists the commands.
+import ./names { Name }
+import ./rejection { Rejection }
+import ./roster { Officer }
+
+const max_skills = 64
+
+pub type Request = query(Query) | command(Command)
+
+// A query only reads.
+pub type Query = officers
+
+pub type Command = set_officer(name: Name, officer: Officer)
+
+pub fn parse(line: Str) -> Request {
+  words = line.words().list()
+  match words[..] {
+    ["OFFICERS"] => :query(:officers)
+    ["OFFICER", name, ..] => :command(:set_officer(parse_name(name), parse_officer(words[2..])))
+    [command, ..] if usage(command) is some(form) => fail Rejection(:syntax, "write {form}")
+    else => fail Rejection(:unknown, "that isn't a command")
+  }
+}
+
+table usage(command: Str) -> Str? {
+  "OFFICERS" => "OFFICERS"
+  "OFFICER"  => "OFFICER name skill..."
+  else       => none
+}
+
+fn parse_name(word: Str) -> Name {
+  Name.of(word) else fail Rejection(:syntax, "a name is 1 to 64 of a-z 0-9 - _ .")
+}
+
+fn parse_officer(words: [Str]) -> Officer {
+  if words.size > max_skills { fail Rejection(:syntax, "that's over {max_skills} skills") }
+  skills = words.map(word => parse_name(word))
+  if Set.of(skills).size < skills.size { fail Rejection(:syntax, "a skill is given twice") }
+  Officer { skills }
+}

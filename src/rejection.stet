@@ -1,0 +1,10 @@
+// Why a request was refused. A refused request changes nothing.
+
+pub type Code =
+  | unknown  // There's no such command.
+  | syntax   // An argument is missing, malformed or out of range.
+
+// The client gets "ERR", the code's name and the message.
+pub data Rejection { code: Code, message: Text }
+
+pub fn Rejection.new(code: Code, message: Str) -> Rejection { Rejection { code, message } }

@@ -1,0 +1,78 @@
+// Handles one connection. A write gets its reply only once it's on disk, and a read sees only
+// what's on disk.
+import error
+import net
+import server/listener
+import server/rules
+import ./commands
+import ./protocol
+import ./queries
+import ./rejection { Rejection }
+import ./state { database }
+
+const max_line_size = 64 << 10
+
+pub const options: listener.Options = listener.Options {
+  request_read_timeout: 30s,
+  shutdown_timeout: 4s,
+  files_per_connection: 0,
+  memory_per_connection: 4 * max_line_size,
+}
+
+// If `is_last` is set, the connection is closed after the text.
+data Reply { text: Text, is_last: Bool = false }
+
+pub fn handle_connection(edit connection: listener.Connection) {
+  loop {
+    connection.mark_idle()  // A shutdown doesn't wait for a connection that is between requests.
+    line = connection.read_line(max_line_size).utf8_lossy()
+    if line.is_blank() { continue }
+
+    reply = respond(line)
+    connection.send(reply.text)
+    if reply.is_last { return }
+  }
+}
+
+fn respond(line: Str) -> Reply {
+  text = run(protocol.parse(line)) catch e {
+    return match e {
+      Rejection(rejection) => refusal(rejection)
+      error.Error(failure) => storage_failure(failure)
+    }
+  }
+
+  Reply { text }
+}
+
+fn run(request: protocol.Request) -> Text {
+  match request {
+    :query(query) => queries.run(database.state(), query)
+    :command(command) =>
+      database.change(rules.no_caller(), (state, _) => commands.run(edit state, command))
+  }
+}
+
+fn refusal(rejection: Rejection) -> Reply {
+  // A client that sends something else may be speaking another protocol, so its later lines mustn't
+  // run as commands.
+  is_last = rejection.code is :unknown
+  Reply { text: "ERR {rejection.code.name} {rejection.message}\n", is_last }
+}
+
+// This closes the connection, since the lines that follow may count on the one that failed.
+fn storage_failure(failure: error.Error) -> Reply {
+  Log.line("can't save a change: {failure}")
+  outcome = if failure.had_no_effect() { "nothing was saved" } else { "it may have been saved" }
+  Reply { text: "ERR down {outcome}\n", is_last: true }
+}
+
+// The listener calls this whenever a connection ends, unless handle_connection returned normally.
+pub fn send_goodbye(socket: net.Conn, reason: listener.EndReason) {
+  match reason {
+    :full => _ = Net.write(socket, "* BYE the server is full\n")
+    :draining => _ = Net.write(socket, "* BYE the server is stopping\n")
+    :too_long => _ = Net.write(socket, "* BYE that line is too long\n")
+    :idle | :stopped(_) | :closed | :aborted => {}
+  }
+}

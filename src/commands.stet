@@ -1,11 +1,13 @@
 // The commands that write. Each runs as one change to the store, which is discarded if it fails.
+import ./access { User }
 import ./protocol { Command }
 import ./state { State }
 
 // Returns the reply.
-pub fn run(edit state: State, command: Command) -> Text {
+pub fn run(edit state: State, user: User, command: Command) -> Text {
   match command {
     :set_officer(name, officer) => {
+      user.check_is_supervisor()
       state.live.set_officer(name, officer)
       "OK\n"
     }

@@ -1,4 +1,4 @@
-// roster --listen HOST:PORT [--data DIR]
+// PLANNERS=NAME:TOKEN,... roster --listen HOST:PORT --supervisor NAME... [--data DIR]
 //
 // Keeps a police duty roster and each planner's draft. README.md lists the commands.
 import cli
@@ -7,21 +7,25 @@ import system
 import tasks
 import server/listener
 import server/saved_state
+import ./access { Accounts }
 import ./state { database }
 import ./talk
 
-data Options is cli.Cli {
-  listen: net.Address,  // where planners connect
-  data: cli.File?,      // the folder that holds the roster (data by default)
+data Options {
+  listen: net.Address,     // where planners connect
+  supervisor: List<Text>,  // a planner who may set the rules and the officers' skills
+  data: cli.File?,         // the folder that holds the roster (data by default)
 }
 
-fn serve(address: net.Address) {
+Options is cli.Cli { supervisor as "--supervisor" }
+
+fn serve(address: net.Address, accounts: Accounts) {
   has_listened = listener.serve(
     address.host,
     address.port,
     talk.options,
     port => Console.line("listening on {address.line_with_port(port)}"),
-    connection => talk.handle_connection(edit connection),
+    connection => talk.handle_connection(edit connection, accounts),
     talk.send_goodbye,
   )
   if not has_listened { tasks.quit(1) }
@@ -30,8 +34,9 @@ fn serve(address: net.Address) {
 fn main() {
   system.private_file_modes()  // so that this machine's other users can't read what it saves
   options = cli.read<Options>("roster")
+  accounts = Accounts.load(options.supervisor)
   folder: Path = options.data?.path() else "data"
   with saved_state.Store = database.open_in(folder) {
-    database.upkeep().run(() => serve(options.listen))
+    database.upkeep().run(() => serve(options.listen, accounts))
   }
 }

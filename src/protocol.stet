@@ -12,6 +12,12 @@ pub type Query = officers
 
 pub type Command = set_officer(name: Name, officer: Officer)
 
+// Returns the token in a connection's first line.
+pub fn parse_login(line: Str) -> Text {
+  ["LOGIN", token] = line.words().list()[..] else fail Rejection(:denied, "begin with LOGIN token")
+  token
+}
+
 pub fn parse(line: Str) -> Request {
   words = line.words().list()
   match words[..] {

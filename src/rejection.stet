@@ -3,6 +3,7 @@
 pub type Code =
   | unknown  // There's no such command.
   | syntax   // An argument is missing, malformed or out of range.
+  | denied   // The client hasn't signed in, or isn't a supervisor.
 
 // The client gets "ERR", the code's name and the message.
 pub data Rejection { code: Code, message: Text }

@@ -4,15 +4,18 @@ import error
 import net
 import server/listener
 import server/rules
+import ./access { Accounts, User }
 import ./commands
 import ./protocol
 import ./queries
 import ./rejection { Rejection }
 import ./state { database }
 
+const max_login_size = 1024
 const max_line_size = 64 << 10
 
 pub const options: listener.Options = listener.Options {
+  idle_timeout: 30s,
   request_read_timeout: 30s,
   shutdown_timeout: 4s,
   files_per_connection: 0,
@@ -22,20 +25,32 @@ pub const options: listener.Options = listener.Options {
 // If `is_last` is set, the connection is closed after the text.
 data Reply { text: Text, is_last: Bool = false }
 
-pub fn handle_connection(edit connection: listener.Connection) {
+pub fn handle_connection(edit connection: listener.Connection, accounts: Accounts) {
+  connection.mark_idle()
+  line = connection.read_line(max_login_size).utf8_lossy()
+  user = accounts.sign_in(connection.socket, protocol.parse_login(line)) catch rejection {
+    return connection.send(refusal(rejection).text)
+  }
+
+  connection.send("OK {user.name}\n")
+  connection.idle_timeout = forever  // A planner may only listen. TCP keepalive drops a dead one.
+  serve_planner(edit connection, user)
+}
+
+fn serve_planner(edit connection: listener.Connection, user: User) {
   loop {
     connection.mark_idle()  // A shutdown doesn't wait for a connection that is between requests.
     line = connection.read_line(max_line_size).utf8_lossy()
     if line.is_blank() { continue }
 
-    reply = respond(line)
+    reply = respond(user, line)
     connection.send(reply.text)
     if reply.is_last { return }
   }
 }
 
-fn respond(line: Str) -> Reply {
-  text = run(protocol.parse(line)) catch e {
+fn respond(user: User, line: Str) -> Reply {
+  text = run(user, protocol.parse(line)) catch e {
     return match e {
       Rejection(rejection) => refusal(rejection)
       error.Error(failure) => storage_failure(failure)
@@ -45,11 +60,11 @@ fn respond(line: Str) -> Reply {
   Reply { text }
 }
 
-fn run(request: protocol.Request) -> Text {
+fn run(user: User, request: protocol.Request) -> Text {
   match request {
     :query(query) => queries.run(database.state(), query)
     :command(command) =>
-      database.change(rules.no_caller(), (state, _) => commands.run(edit state, command))
+      database.change(rules.no_caller(), (state, _) => commands.run(edit state, user, command))
   }
 }
 

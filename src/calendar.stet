@@ -1,0 +1,67 @@
+// Times. Planners write the force's local time, but the roster holds minutes since 1970, so a
+// length is the time that really passes, whatever midnight or a change of the clocks does.
+import time
+import zone { Zone }
+import ./rejection { Rejection }
+
+pub const hour = 60
+pub const day = 24 * hour
+pub const week = 7 * day
+
+// From the start of 2000 to the start of 3000.
+pub type Minute = Int where 10_957 * day <= it <= 376_200 * day
+
+// The time of a duty. It includes `start`, but not `end`.
+pub data Span { start: Minute, end: Minute } where start < end <= start + day
+
+pub fn Span.minutes(self) -> Int { @end - @start }
+
+// Reads "2027-03-01T22:00", or a date alone for the start of that day. A time that the clocks show
+// twice needs an offset, as in "2027-10-31T01:30+01:00".
+pub fn parse_time(local: Zone, word: Str) -> Minute {
+  moment = if time.Date.parse(word) is some(date) {
+    local.start_of_day(date)
+  } else {
+    parse_moment(local, word)
+  }
+
+  if moment.ms() % 60_000 != 0 { fail Rejection(:syntax, "a time is in whole minutes") }
+  minute_of(moment)
+}
+
+fn parse_moment(local: Zone, word: Str) -> Moment {
+  parsed = zone.parse_iso8601(word) else fail Rejection(:syntax, "write a time as 2027-03-01T22:00")
+  if parsed.moment() is some(moment) { return moment }
+
+  match parsed.moment_in(local) {
+    :unique(moment) => moment
+    :skipped(_, _) => fail Rejection(:syntax, "the clocks skip that time")
+    :ambiguous(_, _) =>
+      fail Rejection(:syntax, "the clocks show that time twice, so add its offset")
+  }
+}
+
+fn minute_of(moment: Moment) -> Minute {
+  Minute.of(moment.ms() / 60_000) else fail Rejection(:syntax, "a year is from 2000 to 2999")
+}
+
+// Writes a time as `parse_time` reads it, with an offset only if it needs one.
+pub fn format_time(local: Zone, minute: Minute) -> Text {
+  moment = Moment.from_ms(minute * 60_000)
+  is_unique = local.to_moment(local.to_local(moment)) is :unique(_)
+  local.format(if is_unique { "%FT%H:%M" } else { "%FT%H:%M%:z" }, moment)
+}
+
+// Reads "11h" or "10h30", and returns its minutes.
+pub fn parse_length(word: Str) -> Int? {
+  (hours, rest) = word.cut('h')
+  minutes = try rest
+  extra = if minutes.is_empty() { 0 } else { try minutes.parse_digits(10) }
+  if minutes.size is not 0 | 2 or extra >= hour { return none }
+  (try (try hours.parse_digits(10)).checked_mul(hour)).checked_add(extra)
+}
+
+pub fn format_length(minutes: Int) -> Text {
+  if minutes % hour == 0 { return "{minutes / hour}h" }
+  "{minutes / hour}h{(minutes % hour).zero_pad(2)}"
+}

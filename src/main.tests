@@ -13,7 +13,15 @@ fn with_server(scenario: fn()) {
   tokens = planners.map(planner => "{planner}:{token_of(planner)}").join(",")
   scenarios.run(
     main,
-    settings: ["PLANNERS={tokens}", "--listen", "127.0.0.1:8090", "--supervisor", "sue"],
+    settings: [
+      "PLANNERS={tokens}",
+      "--listen",
+      "127.0.0.1:8090",
+      "--supervisor",
+      "sue",
+      "--zone",
+      "Europe/London",
+    ],
     () => {
       for planner in planners { expect sign_in(planner, planner) == "OK {planner}" }
       scenario()
@@ -42,7 +50,7 @@ test "nothing runs without a good token" {
 
 test "a bad argument is refused, and a line that isn't a command closes the connection" {
   with_server(() => {
-    expect send("sue", "OFFICER") == "ERR syntax write OFFICER name skill..."
+    expect send("sue", "OFFICER") == "ERR syntax write OFFICER name skill[/until]..."
     expect send("sue", "OFFICER PC1") == "ERR syntax a name is 1 to 64 of a-z 0-9 - _ ."
 
     reply = write_bytes("sue", "HELLO\nOFFICER pc1\n", 1s)
@@ -63,11 +71,11 @@ test "only a supervisor may set an officer's skills" {
 
 test "officers survive a power failure" {
   with_server(() => {
-    expect send("sue", "OFFICER pc2\nOFFICER pc1 driver medic") == "OK\nOK"
+    expect send("sue", "OFFICER pc2\nOFFICER pc1 driver medic/2027-06-01") == "OK\nOK"
     power_loss()
     start([])
     expect sign_in("after", "ann") == "OK ann"
-    expect send("after", "OFFICERS") == "OFFICER pc1 driver medic\nOFFICER pc2\nOK"
+    expect send("after", "OFFICERS") == "OFFICER pc1 driver medic/2027-06-01T00:00\nOFFICER pc2\nOK"
   })
 }
 

@@ -1,8 +1,7 @@
 // The roster's tables.
 import server/store
 import ./names { Name }
-
-pub data Officer { skills: List<Name> }
+import ./staffing { Officer }
 
 pub type Roster { pub readonly officers: store.Table<Name, Officer> = store.Table() }
 pub Roster is store.Tables

@@ -2,6 +2,7 @@
 // what's on disk.
 import error
 import net
+import zone { Zone }
 import server/listener
 import server/rules
 import ./access { Accounts, User }
@@ -25,7 +26,7 @@ pub const options: listener.Options = listener.Options {
 // If `is_last` is set, the connection is closed after the text.
 data Reply { text: Text, is_last: Bool = false }
 
-pub fn handle_connection(edit connection: listener.Connection, accounts: Accounts) {
+pub fn handle_connection(edit connection: listener.Connection, accounts: Accounts, local: Zone) {
   connection.mark_idle()
   line = connection.read_line(max_login_size).utf8_lossy()
   user = accounts.sign_in(connection.socket, protocol.parse_login(line)) catch rejection {
@@ -34,23 +35,23 @@ pub fn handle_connection(edit connection: listener.Connection, accounts: Account
 
   connection.send("OK {user.name}\n")
   connection.idle_timeout = forever  // A planner may only listen. TCP keepalive drops a dead one.
-  serve_planner(edit connection, user)
+  serve_planner(edit connection, user, local)
 }
 
-fn serve_planner(edit connection: listener.Connection, user: User) {
+fn serve_planner(edit connection: listener.Connection, user: User, local: Zone) {
   loop {
     connection.mark_idle()  // A shutdown doesn't wait for a connection that is between requests.
     line = connection.read_line(max_line_size).utf8_lossy()
     if line.is_blank() { continue }
 
-    reply = respond(user, line)
+    reply = respond(user, local, line)
     connection.send(reply.text)
     if reply.is_last { return }
   }
 }
 
-fn respond(user: User, line: Str) -> Reply {
-  text = run(user, protocol.parse(line)) catch e {
+fn respond(user: User, local: Zone, line: Str) -> Reply {
+  text = run(user, local, protocol.parse(local, line)) catch e {
     return match e {
       Rejection(rejection) => refusal(rejection)
       error.Error(failure) => storage_failure(failure)
@@ -60,9 +61,9 @@ fn respond(user: User, line: Str) -> Reply {
   Reply { text }
 }
 
-fn run(user: User, request: protocol.Request) -> Text {
+fn run(user: User, local: Zone, request: protocol.Request) -> Text {
   match request {
-    :query(query) => queries.run(database.state(), query)
+    :query(query) => queries.run(database.state(), local, query)
     :command(command) =>
       database.change(rules.no_caller(), (state, _) => commands.run(edit state, user, command))
   }

@@ -1,0 +1,122 @@
+// Who fills which of a duty's posts. Counting the holders of each skill would count an officer with
+// two skills twice, so this matches officers to posts.
+import graph
+import ./calendar { Minute }
+import ./names { Name }
+
+// A skill that has an `until` counts only for duties that end by then.
+pub data Skill { name: Name, until: Minute? = none }
+pub data Officer { skills: List<Skill> }
+
+// A court date needs one particular officer.
+pub type Need = anyone | skill(Name) | officer(Name)
+
+pub type Headcount = Int where 1 <= it <= 5_000
+pub data Post { need: Need, count: Headcount }
+
+// An officer who is on the duty.
+pub data Member { name: Name, officer: Officer }
+
+pub data Staffing {
+  seats: List<Size?>,     // for each member, the one post that they fill, or none if they're spare
+  vacancies: List<Size>,  // for each post, how many more officers it needs
+}
+
+spec fn is_qualified(member: Member, need: Need, end: Minute) -> Bool {
+  match need {
+    :anyone => true
+    :officer(name) => member.name == name
+    :skill(name) => any skill in member.officer.skills {
+      skill.name == name and if skill.until is some(until) { end <= until }
+    }
+  }
+}
+
+// Fills as many as can be filled of the posts of a duty that ends at `end`.
+pub fn staff(posts: [Post], crew: [Member], end: Minute) -> Staffing {
+  claim result.seats.size == crew.size and result.vacancies.size == posts.size
+
+  // Only a qualified officer fills a post.
+  claim every at in 0..crew.size {
+    if result.seats[at] is some(post) {
+      post < posts.size and is_qualified(crew[at], posts[post].need, end)
+    }
+  }
+
+  // A post is full only if it has enough officers of its own, who fill no other.
+  claim every post in 0..posts.size {
+    result.vacancies[post] == max(posts[post].count - result.seats.count(seat => seat == post), 0)
+  }
+
+  options = list_options(posts, crew, end)
+  is_chosen = choose(posts, crew.size, options)
+  var seats = List<Size?>.filled(crew.size, none)
+  for at, option in options {
+    if is_chosen[at] { seats[option.member] = option.post }
+  }
+
+  vacancies = List.filled_by(posts.size, post => vacancies_of(posts[post], post, seats))
+  Staffing { seats, vacancies }
+}
+
+fn vacancies_of(post: Post, at: Size, seats: [Size?]) -> Size {
+  max(post.count - seats.count(seat => seat == at), 0)
+}
+
+// A member who could fill a post.
+data Option { member: Size, post: Size }
+
+fn list_options(posts: [Post], crew: [Member], end: Minute) -> List<Option> {
+  claim every it in result {
+    it.member < crew.size
+      and it.post < posts.size
+      and is_qualified(crew[it.member], posts[it.post].need, end)
+  }
+
+  var options = List<Option>()
+  for at, member in crew {
+    // An officer who is asked for by name takes that post, so it's never the one that's reported
+    // as vacant while they're there.
+    if posts.find_where(it => it.need == :officer(member.name)) is some(post) {
+      options.push(Option { member: at, post })
+      continue
+    }
+
+    for post, it in posts {
+      if member.can_fill(it.need, end) { options.push(Option { member: at, post }) }
+    }
+  }
+
+  options
+}
+
+fn Member.can_fill(self, need: Need, end: Minute) -> Bool {
+  match need {
+    :anyone => true
+    :officer(name) => @name == name
+    :skill(name) =>
+      @officer.skills.any(skill => skill.name == name and end <= (skill.until else end))
+  }
+}
+
+// Returns whether each option is part of a largest matching. One unit flows from the source to each
+// member, along an option to a post, and on to the sink.
+fn choose(posts: [Post], crew_size: Size, options: [Option]) -> List<Bool> {
+  claim result.size == options.size
+
+  source = crew_size + posts.size
+  sink = source + 1
+  var edges = List<(Int, Int)>()
+  for option in options { edges.push((option.member, crew_size + option.post)) }
+  for member in 0..crew_size { edges.push((source, member)) }
+
+  var capacities = List.filled(edges.size, u32(1))
+  for at, post in posts {
+    edges.push((crew_size + at, sink))
+    capacities.push(u32(post.count))
+  }
+
+  network = graph.Network.from_edges(sink + 1, edges) else panic("every edge joins two nodes")
+  flow = network.max_flow(source, sink, capacities)
+  List.filled_by(options.size, at => flow.edge_flows[at] > 0)
+}

@@ -1,0 +1,65 @@
+const noon: Minute = 20_878 * calendar.day + 12 * calendar.hour
+
+fn member(name: Name, skills: [Name]) -> Member {
+  Member { name, officer: Officer { skills: skills.map(skill => Skill { name: skill }) } }
+}
+
+fn one(need: Need) -> Post { Post { need, count: 1 } }
+
+test "an officer with two skills fills only one post" {
+  posts = [one(:skill("driver")), one(:skill("medic"))]
+  expect staff(posts, [member("pc1", ["driver", "medic"])], noon).vacancies.sum() == 1
+}
+
+test "an officer with two skills takes the post that nobody else can" {
+  posts = [one(:skill("driver")), one(:skill("medic"))]
+  crew = [member("pc1", ["driver", "medic"]), member("pc2", ["driver"]), member("pc3", [])]
+  expect staff(posts, crew, noon) == Staffing { seats: [1, 0, none], vacancies: [0, 0] }
+}
+
+test "only the officer who is named can go to court, and they then fill nothing else" {
+  posts = [one(:anyone), one(:officer("pc1"))]
+  expect staff(posts, [member("pc1", [])], noon).vacancies == [1, 0]
+  expect staff(posts, [member("pc2", []), member("pc3", [])], noon).vacancies == [0, 1]
+}
+
+test "a skill has to last to the end of the duty" {
+  crew = [
+    Member { name: "pc1", officer: Officer { skills: [Skill { name: "medic", until: noon }] } },
+  ]
+  expect staff([one(:skill("medic"))], crew, noon).vacancies == [0]
+  expect staff([one(:skill("medic"))], crew, noon + 1).vacancies == [1]
+}
+
+// Tries every way to give the members from `at` on a post that's still open.
+fn most_filled(can_fill: [[Bool; 5]], open: [Int; 5], at: Size) -> Int {
+  if at == can_fill.size { return 0 }
+  var best = most_filled(can_fill, open, at + 1)
+  for post in 0..5 {
+    if open[post] == 0 or not can_fill[at][post] { continue }
+    var left = copy open
+    left[post] -= 1
+    best = max(best, 1 + most_filled(can_fill, left, at + 1))
+  }
+
+  best
+}
+
+type Few = Int where 1 <= it <= 2
+
+test "as many posts are filled as by trying every way" (holds: List<[Bool; 3]>, counts: [Few; 4]) {
+  skills: List<Name> = ["driver", "medic", "dog"]
+  needs: List<Need> = [:skill("driver"), :skill("medic"), :skill("dog"), :anyone, :officer("pc1")]
+  open: [Int; 5] = [counts[0], counts[1], counts[2], counts[3], 1]
+
+  var crew = List<Member>(), can_fill = List<[Bool; 5]>()
+  for at, held in holds.first_items(7) {
+    crew.push(
+      member("pc{at}", skills.filter(skill => held[skills.find(skill) else panic("listed")]))
+    )
+    can_fill.push([held[0], held[1], held[2], true, at == 1])
+  }
+
+  posts = List.filled_by(5, at => Post { need: needs[at], count: open[at] })
+  expect staff(posts, crew, noon).vacancies.sum() == open.sum() - most_filled(can_fill, open, 0)
+}

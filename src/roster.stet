@@ -11,6 +11,16 @@ pub data Duty { span: Span, posts: List<Post> }
 pub type Action = set(Duty) | cancel | assign(officer: Name) | unassign(officer: Name)
 pub data Change { duty: Name, action: Action }
 
+// How a planner is told which change is meant. No two of a draft's changes have the same label.
+pub fn Change.label(self) -> Text {
+  match @action {
+    :set(_) => "DUTY {@duty}"
+    :cancel => "CANCEL {@duty}"
+    :assign(officer) => "ASSIGN {@duty} {officer}"
+    :unassign(officer) => "UNASSIGN {@duty} {officer}"
+  }
+}
+
 data DutyIndexes { start: store.Index<Minute> }
 
 DutyIndexes is store.Indexes<Name, Duty> {
@@ -48,6 +58,8 @@ pub fn Roster.limits_at(self, minute: Minute) -> Limits {
 }
 
 pub fn Roster.duty(self, name: Name) -> Duty? { @duties.get(name) }
+
+pub fn Roster.span(self, duty: Name) -> Span? { @duties.read(duty, found => found.span) }
 
 pub fn Roster.is_booked(self, duty: Name, officer: Name) -> Bool { @bookings.has((duty, officer)) }
 
@@ -103,7 +115,7 @@ pub fn Roster.apply(edit self, changes: [Change]) -> List<Change> {
         @duties.remove(name)
         for officer in @crew_names(name) { @bookings.remove((name, officer)) }
       }
-      :assign(officer) => match @duties.read(name, duty => duty.span) {
+      :assign(officer) => match @span(name) {
         some(span) => @bookings.put((name, officer), Booking { span })
         none => stranded.push(change)
       }

@@ -59,6 +59,19 @@ pub fn staff(posts: [Post], crew: [Member], end: Minute) -> Staffing {
   Staffing { seats, vacancies }
 }
 
+// Returns the posts that aren't full, each with the number of officers that it lacks.
+pub fn Staffing.vacant(self, posts: [Post]) -> List<Post> {
+  require posts.size == @vacancies.size
+  claim result.is_empty() == @vacancies.all(count => count == 0)
+
+  var found = List<Post>()
+  for at, count in @vacancies {
+    if count > 0 { found.push(Post { need: posts[at].need, count }) }
+  }
+
+  found
+}
+
 fn vacancies_of(post: Post, at: Size, seats: [Size?]) -> Size {
   max(post.count - seats.count(seat => seat == at), 0)
 }

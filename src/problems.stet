@@ -1,0 +1,133 @@
+// Checks a draft against the live roster. The live roster keeps every rule, so only what the draft
+// touches has to be looked at.
+import ./calendar { Minute }
+import ./names { Name }
+import ./roster { Change, Duty, Roster }
+import ./staffing { Post }
+import ./working_time { Breach, reach }
+
+// A change in a draft. `basis` is the live duty as it was when the change was drafted.
+pub data Drafted { change: Change, basis: Duty? = none }
+
+pub type Fault =
+  | shift(officer: Name, breach: Breach)
+  | unfilled(vacancies: List<Post>)
+  | no_duty(officer: Name)  // The officer is assigned to a duty that isn't there.
+  | overtaken(now: Duty?)   // The live duty is no longer the one that the change was based on.
+
+// `changes` has the labels of the draft's changes that don't work.
+pub data Problem { duty: Name, fault: Fault, changes: List<Text> = [] }
+
+// Names the problem. It keeps its id while it gets better or worse.
+pub fn Problem.id(self) -> Text {
+  match @fault {
+    :shift(officer, :clash(other, _, _)) => "clash/{@duty}/{officer}/{other}"
+    :shift(officer, :too_long(_, _)) => "length/{@duty}/{officer}"
+    :shift(officer, :over_hours(_, _)) => "hours/{@duty}/{officer}"
+    :unfilled(_) => "posts/{@duty}"
+    :no_duty(officer) => "gone/{@duty}/{officer}"
+    :overtaken(_) => "edited/{@duty}"
+  }
+}
+
+// Returns all that stops the draft from being published. A duty's own change has to come before
+// the assignments to it.
+pub fn of_draft(live: Roster, draft: [Drafted]) -> List<Problem> {
+  changes = draft.map(entry => entry.change)
+  var after = copy live
+  stranded = after.apply(changes)
+
+  var found = draft.filter_map(entry => overtaken(live, entry))
+  for change in stranded {
+    :assign(officer) = change.action else panic("only an assignment can be stranded")
+    found.push(Problem { duty: change.duty, fault: :no_duty(officer), changes: [change.label()] })
+  }
+
+  for duty, of_duty in changes.group_by(change => change.duty) {
+    if understaffed(after, duty, of_duty) is some(problem) { found.push(problem) }
+  }
+
+  for officer, placed in placements(live, after, changes) {
+    found.append(shift_problems(after, officer, placed))
+  }
+
+  found
+}
+
+fn overtaken(live: Roster, entry: Drafted) -> Problem? {
+  if entry.change.action is :assign(_) | :unassign(_) { return none }
+  now = live.duty(entry.change.duty)
+  if now == entry.basis { return none }
+  Problem { duty: entry.change.duty, fault: :overtaken(now), changes: [entry.change.label()] }
+}
+
+// ## Posts
+
+// `changes` are the draft's changes to this duty.
+fn understaffed(after: Roster, name: Name, changes: [Change]) -> Problem? {
+  duty = try after.duty(name)
+  crew = after.crew(name)
+  staffed = staffing.staff(duty.posts, crew, duty.span.end)
+  vacancies = staffed.vacant(duty.posts)
+  if vacancies.is_empty() { return none }
+
+  // An assignment still works if its officer fills a post.
+  var spare = Set<Name>()
+  for at, member in crew {
+    if staffed.seats[at] is none { spare.add(member.name) }
+  }
+
+  failing = changes.filter(change => {
+    if change.action is :assign(officer) { spare.has(officer) } else { true }
+  })
+
+  Problem {
+    duty: name,
+    fault: :unfilled(vacancies),
+    changes: failing.map(change => change.label()),
+  }
+}
+
+// ## Rest and hours
+
+// A shift that the draft adds or moves, and the labels of the changes that do so.
+data Placement { start: Minute, changes: List<Text> = [] }
+
+// Returns the placements by officer, and then by duty.
+fn placements(live: Roster, after: Roster, changes: [Change]) -> Map<Name, Map<Name, Placement>> {
+  var placed = Map<Name, Map<Name, Placement>>()
+  for change in changes {
+    span = after.span(change.duty) else continue
+    officers: List<Name> = match change.action {
+      :assign(officer) => [officer]
+      :set(_) if live.span(change.duty) != span => after.crew_names(change.duty)
+      :set(_) | :cancel | :unassign(_) => []
+    }
+
+    for officer in officers {
+      edit duties = placed.get_or_insert(officer, Map())
+      duties.get_or_insert(change.duty, Placement { start: span.start }).changes
+        .push(change.label())
+    }
+  }
+
+  placed
+}
+
+fn shift_problems(after: Roster, officer: Name, placed: Map<Name, Placement>) -> List<Problem> {
+  starts = placed.map((_, placement) => placement.start)
+  first = starts.min() else panic("an officer is listed only with a placement")
+  last = starts.max() else panic("an officer is listed only with a placement")
+  shifts = after.shifts(officer, first - reach, last + reach)
+
+  var found = List<Problem>()
+  for at, breaches in working_time.breaches(shifts) {
+    duty = shifts[at].duty
+    placement = placed.get(duty) else continue
+    for breach in breaches {
+      found.push(Problem { duty, fault: :shift(officer, breach), changes: placement.changes })
+    }
+  }
+
+  found
+}

@@ -1,0 +1,63 @@
+import ./examples { assign, cancel, roster_of, set, unassign }
+
+// On Monday, pc1 drives the late patrol. Tuesday's early patrol needs nobody yet.
+fn monday() -> Roster {
+  roster_of([set("late", 14, 22, ["driver"]), assign("late", "pc1"), set("early", 30, 38)])
+}
+
+fn drafted(basis: Roster, changes: [Change]) -> List<Drafted> {
+  changes.map(change => Drafted { change, basis: basis.duty(change.duty) })
+}
+
+fn summary(found: [Problem]) -> List<Text> {
+  found.map(problem => "{problem.id()}: {problem.changes.join(", ")}")
+}
+
+fn check(changes: [Change]) -> List<Text> {
+  summary(of_draft(monday(), drafted(monday(), changes)))
+}
+
+test "a draft is judged as a whole" {
+  expect check([]).is_empty()
+  expect check([assign("early", "pc1")]) == ["clash/early/pc1/late: ASSIGN early pc1"]
+  expect check([unassign("late", "pc1")]) == ["posts/late: UNASSIGN late pc1"]
+  expect check([assign("early", "pc1"), unassign("late", "pc1"), assign("late", "pc2")]).is_empty()
+  expect check([assign("early", "pc1"), cancel("late")]).is_empty()
+}
+
+test "moving a duty is checked for all of its crew" {
+  expect check([set("late", 9, 22, ["driver"])]) == ["length/late/pc1: DUTY late"]
+  expect check([set("late", 10, 19, ["driver"]), assign("early", "pc1")]).is_empty()
+}
+
+test "a change to a duty's posts isn't blamed for a lack of rest" {
+  expect check([set("late", 14, 22), assign("early", "pc1")])
+    == ["clash/early/pc1/late: ASSIGN early pc1"]
+}
+
+test "a vacancy is put down to the removal, and to a replacement who can't fill it" {
+  expect check([unassign("late", "pc1"), assign("late", "pc3")])
+    == ["posts/late: UNASSIGN late pc1, ASSIGN late pc3"]
+  expect check([set("early", 30, 38, ["driver", "medic"]), assign("early", "pc2")])
+    == ["posts/early: DUTY early"]
+}
+
+test "hours count the live shifts that are almost a week before or after" {
+  var live = roster_of([])
+  for day in 0..5 {
+    _ = live.apply([set("d{day}", day * 24, day * 24 + 12), assign("d{day}", "pc1")])
+  }
+
+  // The live shifts make exactly 60 hours, from hour 0 to hour 108.
+  (from, is_over) = each((167, true), (168, false), (-61, true), (-62, false))
+  found = of_draft(live, drafted(live, [set("extra", from, from + 2), assign("extra", "pc1")]))
+  expect found.map(problem => problem.id()) == if is_over { ["hours/extra/pc1"] } else { [] }
+}
+
+test "a change doesn't work once its duty has been edited or canceled under it" {
+  var live = monday()
+  draft = drafted(live, [assign("early", "pc2"), set("late", 14, 23, ["driver"])])
+  _ = live.apply([cancel("early"), set("late", 13, 22, ["driver"])])
+  expect summary(of_draft(live, draft))
+    == ["edited/late: DUTY late", "gone/early/pc2: ASSIGN early pc2"]
+}

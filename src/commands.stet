@@ -6,10 +6,14 @@ import ./state { State }
 // Returns the reply.
 pub fn run(edit state: State, user: User, command: Command) -> Text {
   match command {
+    :add(changes) => state.drafts.add(state.live, user.name, changes)
+    :drop(duty, officer) => state.drafts.drop(user.name, duty, officer)
+    :discard => state.drafts.discard(user.name)
     :set_officer(name, officer) => {
       user.check_is_supervisor()
       state.live.set_officer(name, officer)
-      "OK\n"
     }
   }
+
+  "OK\n"
 }

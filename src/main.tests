@@ -86,3 +86,34 @@ test "a write that can't be saved isn't seen" {
     expect send("ann", "OFFICERS") == "OK"
   })
 }
+
+// ## Drafts
+
+const late = "DUTY late 2027-03-01T14:00 2027-03-01T22:00 driver"
+const early = "DUTY early 2027-03-02T06:00 2027-03-02T14:00"
+
+test "a draft is private, and is kept through a power failure" {
+  with_server(() => {
+    court = "DUTY court 2027-03-03T09:00 2027-03-03T13:00 @pc1 any:2 medic"
+    _ = send("sue", "OFFICER pc1")
+    _ = send("ann", "{court}\nASSIGN court pc1")
+    expect send("sue", "DRAFT") == "OK"
+    expect send("sue", "ASSIGN court pc1") == "ERR missing there's no duty court"
+    expect send("sue", "DROP court") == "ERR missing your draft has no such change"
+    expect send("sue", "DISCARD") == "OK"
+
+    power_loss()
+    start([])
+    _ = sign_in("after", "ann")
+    expect send("after", "DRAFT") == "{court}\nASSIGN court pc1\nOK"
+  })
+}
+
+test "a line is added to a draft whole or not at all" {
+  with_server(() => {
+    _ = send("sue", "OFFICER pc1")
+    expect send("ann", early) == "OK"
+    expect send("ann", "ASSIGN early pc1 pc9") == "ERR missing there's no officer pc9"
+    expect send("ann", "DRAFT") == "{early}\nOK"
+  })
+}

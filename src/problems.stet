@@ -35,6 +35,8 @@ pub fn Problem.id(self) -> Text {
 pub fn of_draft(live: Roster, draft: [Drafted]) -> List<Problem> {
   changes = draft.map(entry => entry.change)
   var after = copy live
+
+  // allow(lost-edit): This is a dry run.
   stranded = after.apply(changes)
 
   var found = draft.filter_map(entry => overtaken(live, entry))

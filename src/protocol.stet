@@ -1,18 +1,24 @@
 // Parses a line into a request. README.md lists the commands.
 import zone { Zone }
-import ./calendar { parse_time }
+import ./calendar { day, parse_time, Span }
 import ./names { Name }
 import ./rejection { Rejection }
-import ./staffing { Officer, Skill }
+import ./roster { Action, Change, Duty }
+import ./staffing { Headcount, Officer, Post, Skill }
 
 const max_skills = 64
+const max_kinds_of_post = 64
 
 pub type Request = query(Query) | command(Command)
 
 // A query only reads.
-pub type Query = officers
+pub type Query = officers | draft
 
-pub type Command = set_officer(name: Name, officer: Officer)
+pub type Command =
+  | add(changes: List<Change>)
+  | drop(duty: Name, officer: Name?)
+  | discard
+  | set_officer(name: Name, officer: Officer)
 
 // Returns the token in a connection's first line.
 pub fn parse_login(line: Str) -> Text {
@@ -23,6 +29,17 @@ pub fn parse_login(line: Str) -> Text {
 pub fn parse(local: Zone, line: Str) -> Request {
   words = line.words().list()
   match words[..] {
+    ["DUTY", name, start, end, ..] => {
+      duty = Duty { span: parse_span(local, start, end), posts: parse_posts(words[4..]) }
+      :command(:add([Change { duty: parse_name(name), action: :set(duty) }]))
+    }
+    ["CANCEL", name] => :command(:add([Change { duty: parse_name(name), action: :cancel }]))
+    ["ASSIGN", duty, _, ..] => parse_crew(duty, words[2..], officer => :assign(officer))
+    ["UNASSIGN", duty, _, ..] => parse_crew(duty, words[2..], officer => :unassign(officer))
+    ["DROP", duty] => :command(:drop(parse_name(duty), none))
+    ["DROP", duty, officer] => :command(:drop(parse_name(duty), parse_name(officer)))
+    ["DISCARD"] => :command(:discard)
+    ["DRAFT"] => :query(:draft)
     ["OFFICERS"] => :query(:officers)
     ["OFFICER", name, ..] =>
       :command(:set_officer(parse_name(name), parse_officer(local, words[2..])))
@@ -32,6 +49,13 @@ pub fn parse(local: Zone, line: Str) -> Request {
 }
 
 table usage(command: Str) -> Str? {
+  "DUTY"     => "DUTY name start end post..."
+  "CANCEL"   => "CANCEL duty"
+  "ASSIGN"   => "ASSIGN duty officer..."
+  "UNASSIGN" => "UNASSIGN duty officer..."
+  "DROP"     => "DROP duty [officer]"
+  "DISCARD"  => "DISCARD"
+  "DRAFT"    => "DRAFT"
   "OFFICERS" => "OFFICERS"
   "OFFICER"  => "OFFICER name skill[/until]..."
   else       => none
@@ -40,6 +64,50 @@ table usage(command: Str) -> Str? {
 fn parse_name(word: Str) -> Name {
   Name.of(word) else fail Rejection(:syntax, "a name is 1 to 64 of a-z 0-9 - _ .")
 }
+
+fn has_repeats<T: Key + Copy>(items: [T]) -> Bool { Set.of(items).size < items.size }
+
+// ## Duties
+
+fn parse_span(local: Zone, start_word: Str, end_word: Str) -> Span {
+  start = parse_time(local, start_word)
+  end = parse_time(local, end_word)
+  if not (start < end <= start + day) {
+    fail Rejection(:syntax, "a duty ends after it starts, and within 24 hours")
+  }
+
+  Span { start, end }
+}
+
+fn parse_posts(words: [Str]) -> List<Post> {
+  if words.size > max_kinds_of_post {
+    fail Rejection(:syntax, "that's over {max_kinds_of_post} kinds of post")
+  }
+
+  posts = words.map(word => parse_post(word))
+  if has_repeats(posts.map(post => post.need)) { fail Rejection(:syntax, "a post is given twice") }
+  posts
+}
+
+// Reads "medic", "driver:2", "any:40" or "@pc7".
+fn parse_post(word: Str) -> Post {
+  if word.strip_prefix("@") is some(officer) {
+    return Post { need: :officer(parse_name(officer)), count: 1 }
+  }
+
+  (skill, digits) = word.cut(':')
+  count = parse_headcount(digits else "1") else fail Rejection(:syntax, "a count is from 1 to 5000")
+  Post { need: if skill == "any" { :anyone } else { :skill(parse_name(skill)) }, count }
+}
+
+fn parse_headcount(digits: Str) -> Headcount? { Headcount.of(try digits.parse_digits(10)) }
+
+fn parse_crew(duty: Str, officers: [Str], action: fn(Name) -> Action) -> Request {
+  name = parse_name(duty)
+  :command(:add(officers.map(word => Change { duty: name, action: action(parse_name(word)) })))
+}
+
+// ## Officers
 
 fn parse_officer(local: Zone, words: [Str]) -> Officer {
   if words.size > max_skills { fail Rejection(:syntax, "that's over {max_skills} skills") }
@@ -53,7 +121,6 @@ fn parse_officer(local: Zone, words: [Str]) -> Officer {
 
 fn parse_skill(local: Zone, word: Str) -> Skill {
   (name, until) = word.cut('/')
+  if name == "any" { fail Rejection(:syntax, "any isn't a skill") }
   Skill { name: parse_name(name), until: until.map(time => parse_time(local, time)) }
 }
-
-fn has_repeats<T: Key + Copy>(items: [T]) -> Bool { Set.of(items).size < items.size }

@@ -1,12 +1,14 @@
 // The commands that only read.
 import zone { Zone }
+import ./names { Name }
 import ./protocol { Query }
 import ./state { State }
 import ./wording
 
 // Returns the reply, which is a listing and then "OK".
-pub fn run(state: State, local: Zone, query: Query) -> Text {
+pub fn run(state: State, planner: Name, local: Zone, query: Query) -> Text {
   lines = match query {
+    :draft => state.drafts.changes_of(planner).map(change => wording.change(local, change))
     :officers =>
       state.live.officers.all().map(row => wording.officer(local, row.key(), row.value()))
   }

@@ -4,6 +4,8 @@ pub type Code =
   | unknown  // There's no such command.
   | syntax   // An argument is missing, malformed or out of range.
   | denied   // The client hasn't signed in, or isn't a supervisor.
+  | missing  // There's no such duty, officer or change.
+  | full     // The draft would be too large.
 
 // The client gets "ERR", the code's name and the message.
 pub data Rejection { code: Code, message: Text }

@@ -63,6 +63,8 @@ pub fn Roster.span(self, duty: Name) -> Span? { @duties.read(duty, found => foun
 
 pub fn Roster.is_booked(self, duty: Name, officer: Name) -> Bool { @bookings.has((duty, officer)) }
 
+pub fn Roster.crew_size(self, duty: Name) -> Int { @bookings.count_under(duty) }
+
 pub fn Roster.crew_names(self, duty: Name) -> List<Name> {
   @bookings.all().under(duty).map(row => row.key().1)
 }

@@ -1,9 +1,10 @@
 // All that the server saves.
 import server/saved_state
 import server/store
+import ./drafts { Drafts }
 import ./roster { Roster }
 
-pub type State { pub live: Roster = Roster() }
+pub type State { pub live: Roster = Roster(), pub drafts: Drafts = Drafts() }
 pub State is store.Tables
 
 pub const database = saved_state.Database<State>.new()

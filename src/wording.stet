@@ -3,7 +3,8 @@
 import zone { Zone }
 import ./calendar { format_time }
 import ./names { Name }
-import ./staffing { Officer }
+import ./roster { Change, Duty }
+import ./staffing { Need, Officer, Post }
 
 pub fn officer(local: Zone, name: Name, record: Officer) -> Text {
   var line = "OFFICER {name}"
@@ -13,4 +14,26 @@ pub fn officer(local: Zone, name: Name, record: Officer) -> Text {
   }
 
   line
+}
+
+pub fn change(local: Zone, it: Change) -> Text {
+  if it.action is :set(details) { "{it.label()} {duty(local, details)}" } else { it.label() }
+}
+
+fn duty(local: Zone, it: Duty) -> Text {
+  var text = "{format_time(local, it.span.start)} {format_time(local, it.span.end)}"
+  for each in it.posts { text.add(" {post(each)}") }
+  text
+}
+
+fn post(it: Post) -> Text {
+  if it.count == 1 { need(it.need) } else { "{need(it.need)}:{it.count}" }
+}
+
+fn need(it: Need) -> Text {
+  match it {
+    :anyone => "any"
+    :skill(name) => name
+    :officer(name) => "@{name}"
+  }
 }

@@ -4,14 +4,15 @@ import ./protocol { Command }
 import ./state { State }
 
 // Returns the reply.
-pub fn run(edit state: State, user: User, command: Command) -> Text {
+pub fn run(edit state: State, user: User, now: Moment, command: Command) -> Text {
   match command {
     :add(changes) => state.drafts.add(state.live, user.name, changes)
     :drop(duty, officer) => state.drafts.drop(user.name, duty, officer)
     :discard => state.drafts.discard(user.name)
+    :publish => return "OK {state.publish_draft(user.name, now)}\n"
     :set_officer(name, officer) => {
       user.check_is_supervisor()
-      state.live.set_officer(name, officer)
+      return "OK {state.publish_officer(user.name, now, name, officer)}\n"
     }
   }
 

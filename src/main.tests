@@ -1,4 +1,5 @@
 // These tests run the real main on a simulated network, disk and clock.
+import tasks
 import server/scenarios { power_loss, set_disk_fault, start, write_bytes }
 
 with scenarios
@@ -71,7 +72,7 @@ test "only a supervisor may set an officer's skills" {
 
 test "officers survive a power failure" {
   with_server(() => {
-    expect send("sue", "OFFICER pc2\nOFFICER pc1 driver medic/2027-06-01") == "OK\nOK"
+    expect send("sue", "OFFICER pc2\nOFFICER pc1 driver medic/2027-06-01") == "OK 1\nOK 2"
     power_loss()
     start([])
     expect sign_in("after", "ann") == "OK ann"
@@ -115,5 +116,57 @@ test "a line is added to a draft whole or not at all" {
     expect send("ann", early) == "OK"
     expect send("ann", "ASSIGN early pc1 pc9") == "ERR missing there's no officer pc9"
     expect send("ann", "DRAFT") == "{early}\nOK"
+  })
+}
+
+// ## Publishing
+
+// Publications 1 to 3 make two drivers, and put pc1 on Monday's late patrol. Tuesday's early one
+// starts eight hours after that ends, and has no crew yet.
+fn with_patrols(scenario: fn()) {
+  with_server(() => {
+    lines =
+      "OFFICER pc1 driver medic\nOFFICER pc2 driver\n{late}\n{early}\nASSIGN late pc1\nPUBLISH"
+    expect last_line(send("sue", lines)) == "OK 3"
+    scenario()
+  })
+}
+
+fn last_line(text: Str) -> Text { text.lines().last() else "" }
+
+test "a draft is published whole or not at all" {
+  with_patrols(() => {
+    expect send("ann", "PUBLISH") == "ERR empty your draft has no changes"
+    _ = send("ann", "ASSIGN late pc2\nASSIGN early pc1")
+    expect send("ann", "PUBLISH") == "ERR broken your draft has 1 problem"
+    expect send("ann", "PUBLICATION 4") == "ERR missing there's no publication 4"
+
+    _ = send("ann", "UNASSIGN late pc1")
+    expect last_line(send("ann", "PUBLISH")) == "OK 4"
+    expect send("ann", "DRAFT") == "OK"
+    expect send("ann", "PUBLICATION 4").lines()[1..]
+      == ["ASSIGN early pc1", "UNASSIGN late pc1", "ASSIGN late pc2", "OK"]
+  })
+}
+
+test "an officer can't lose a skill that a published duty relies on" {
+  with_patrols(() => {
+    expect send("sue", "OFFICER pc1 driver/2027-03-01T21:59")
+      == "ERR broken the live roster would have problems, such as posts/late"
+    expect last_line(send("sue", "OFFICER pc1 driver/2027-03-01T22:00")) == "OK 4"
+  })
+}
+
+test "when three planners publish the same officer at once, only one succeeds" {
+  with_patrols(() => {
+    rivals = planners[..3]
+    for rival in rivals {
+      _ = send(rival, "DUTY {rival} 2027-03-06T12:00 2027-03-06T20:00\nASSIGN {rival} pc2")
+    }
+
+    replies =
+      simulate(only: [], () => tasks.map(rivals, rival => last_line(send(rival, "PUBLISH"))))
+    refused = "ERR broken your draft has 1 problem"
+    expect replies.sorted() == [refused, refused, "OK 4"]
   })
 }

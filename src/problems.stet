@@ -56,6 +56,11 @@ pub fn of_draft(live: Roster, draft: [Drafted]) -> List<Problem> {
   found
 }
 
+// Returns the problems of a roster in which only this officer's skills have changed.
+pub fn of_officer(after: Roster, officer: Name) -> List<Problem> {
+  after.duties_of(officer).filter_map(duty => understaffed(after, duty, []))
+}
+
 fn overtaken(live: Roster, entry: Drafted) -> Problem? {
   if entry.change.action is :assign(_) | :unassign(_) { return none }
   now = live.duty(entry.change.duty)

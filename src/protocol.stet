@@ -12,12 +12,13 @@ const max_kinds_of_post = 64
 pub type Request = query(Query) | command(Command)
 
 // A query only reads.
-pub type Query = officers | draft
+pub type Query = officers | draft | publication(number: Int)
 
 pub type Command =
   | add(changes: List<Change>)
   | drop(duty: Name, officer: Name?)
   | discard
+  | publish
   | set_officer(name: Name, officer: Officer)
 
 // Returns the token in a connection's first line.
@@ -39,6 +40,9 @@ pub fn parse(local: Zone, line: Str) -> Request {
     ["DROP", duty] => :command(:drop(parse_name(duty), none))
     ["DROP", duty, officer] => :command(:drop(parse_name(duty), parse_name(officer)))
     ["DISCARD"] => :command(:discard)
+    ["PUBLISH"] => :command(:publish)
+    ["PUBLICATION", digits] if digits.parse_digits(10) is some(number) =>
+      :query(:publication(number))
     ["DRAFT"] => :query(:draft)
     ["OFFICERS"] => :query(:officers)
     ["OFFICER", name, ..] =>
@@ -49,16 +53,18 @@ pub fn parse(local: Zone, line: Str) -> Request {
 }
 
 table usage(command: Str) -> Str? {
-  "DUTY"     => "DUTY name start end post..."
-  "CANCEL"   => "CANCEL duty"
-  "ASSIGN"   => "ASSIGN duty officer..."
-  "UNASSIGN" => "UNASSIGN duty officer..."
-  "DROP"     => "DROP duty [officer]"
-  "DISCARD"  => "DISCARD"
-  "DRAFT"    => "DRAFT"
-  "OFFICERS" => "OFFICERS"
-  "OFFICER"  => "OFFICER name skill[/until]..."
-  else       => none
+  "DUTY"        => "DUTY name start end post..."
+  "CANCEL"      => "CANCEL duty"
+  "ASSIGN"      => "ASSIGN duty officer..."
+  "UNASSIGN"    => "UNASSIGN duty officer..."
+  "DROP"        => "DROP duty [officer]"
+  "DISCARD"     => "DISCARD"
+  "DRAFT"       => "DRAFT"
+  "PUBLISH"     => "PUBLISH"
+  "PUBLICATION" => "PUBLICATION number"
+  "OFFICERS"    => "OFFICERS"
+  "OFFICER"     => "OFFICER name skill[/until]..."
+  else          => none
 }
 
 fn parse_name(word: Str) -> Name {

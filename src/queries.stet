@@ -2,6 +2,7 @@
 import zone { Zone }
 import ./names { Name }
 import ./protocol { Query }
+import ./rejection { Rejection }
 import ./state { State }
 import ./wording
 
@@ -9,6 +10,11 @@ import ./wording
 pub fn run(state: State, planner: Name, local: Zone, query: Query) -> Text {
   lines = match query {
     :draft => state.drafts.changes_of(planner).map(change => wording.change(local, change))
+    :publication(number) => {
+      found = state.publications.get(number)
+        else fail Rejection(:missing, "there's no publication {number}")
+      [wording.headline(local, number, found)] + wording.content(local, found.content)
+    }
     :officers =>
       state.live.officers.all().map(row => wording.officer(local, row.key(), row.value()))
   }

@@ -29,9 +29,9 @@ DutyIndexes is store.Indexes<Name, Duty> {
 
 // A booking repeats its duty's times, so that an officer's can be found by time.
 pub data Booking { span: Span }
-data BookingIndexes { officer: store.Index<(Name, Int)> }
+pub data BookingIndexes { officer: store.Index<(Name, Int)> }
 
-BookingIndexes is store.Indexes<(Name, Name), Booking> {
+pub BookingIndexes is store.Indexes<(Name, Name), Booking> {
   fn add_keys(edit self, key: (Name, Name), booking: Booking) {
     @officer.add((key.1, booking.span.start))
   }
@@ -43,7 +43,8 @@ pub type Roster {
   duties: store.Table<Name, Duty, store.InMemory, DutyIndexes> = store.Table(),
 
   // These are keyed by duty and then officer.
-  bookings: store.Table<(Name, Name), Booking, store.InMemory, BookingIndexes> = store.Table(),
+  pub readonly bookings: store.Table<(Name, Name), Booking, store.InMemory, BookingIndexes> =
+    store.Table(),
 }
 
 pub Roster is store.Tables
@@ -74,6 +75,10 @@ pub fn Roster.crew(self, duty: Name) -> List<Member> {
     name,
     officer: @officers.get(name) else panic("an officer is never removed"),
   })
+}
+
+pub fn Roster.duties_of(self, officer: Name) -> List<Name> {
+  @bookings.all_by(it => it.officer).under(officer).map(row => row.key().0)
 }
 
 // Returns the officer's shifts that start from `first` to `last`, earliest first.

@@ -1,14 +1,94 @@
-// All that the server saves.
+// All that the server saves. The live roster changes only by a publication.
 import server/saved_state
 import server/store
+import ./calendar { week }
 import ./drafts { Drafts }
-import ./roster { Roster }
+import ./names { Name }
+import ./problems
+import ./rejection { Rejection }
+import ./roster { Change, Roster }
+import ./staffing { Officer }
 
-pub type State { pub live: Roster = Roster(), pub drafts: Drafts = Drafts() }
+pub type Content = changes(List<Change>) | officer(name: Name, officer: Officer)
+pub data Publication { planner: Name, at: Moment, content: Content }
+
+pub type State {
+  pub readonly live: Roster = Roster(),
+  pub drafts: Drafts = Drafts(),
+  pub readonly publications: store.Table<Int, Publication> = store.Table(),  // numbered from 1
+}
+
 pub State is store.Tables
 
 pub const database = saved_state.Database<State>.new()
 
+pub fn State.new() -> State { State {} }
+
+// ## Publishing
+// Each of these returns the publication's number. If it fails, the caller has to discard the State,
+// as a change to the store does.
+
+pub fn State.publish_draft(edit self, planner: Name, now: Moment) -> Int {
+  draft = @drafts.entries_of(planner)
+  if draft.is_empty() { fail Rejection(:empty, "your draft has no changes") }
+  found = problems.of_draft(@live, draft)
+  if not found.is_empty() {
+    fail Rejection(:broken, "your draft has {found.size.with_noun("problem", "problems")}")
+  }
+
+  changes = draft.map(entry => entry.change)
+  if not @live.apply(changes).is_empty() { panic("a stranded change is a problem") }
+  @drafts.discard(planner)
+  @record(Publication { planner, at: now, content: :changes(changes) })
+}
+
+pub fn State.publish_officer(
+  edit self,
+  planner: Name,
+  now: Moment,
+  name: Name,
+  officer: Officer,
+) -> Int {
+  @live.set_officer(name, officer)
+  refuse_if_any(problems.of_officer(@live, name))
+  @record(Publication { planner, at: now, content: :officer(name, officer) })
+}
+
+fn refuse_if_any(found: [problems.Problem]) {
+  if found.is_empty() { return }
+  ids = found.first_items(10).map(problem => problem.id()).join(" ")
+  fail Rejection(:broken, "the live roster would have problems, such as {ids}")
+}
+
+fn State.record(edit self, take publication: Publication) -> Int {
+  number = @publications.size() + 1
+  @publications.insert(number, publication)
+  number
+}
+
+// ## The last line of defense
+
 pub State is saved_state.Stored {
-  fn rules(_before: State, _after: State, edit _tx: saved_state.Tx) {}
+  // This runs after every change, and nothing is saved if a rule is broken. It doesn't use the code
+  // that checks drafts, so that one mistake can't get past both.
+  fn rules(before: State, after: State, edit tx: saved_state.Tx) {
+    all_rest = after.live.bookings.all_changes(
+      before.live.bookings,
+      ((duty, officer), _, booking) => booking is none or is_rested(after.live, duty, officer),
+    )
+    tx.guard_rule("nobody is double-booked or short of rest", all_rest)
+
+    is_recorded = after.publications.size() > before.publications.size()
+      or after.live.bookings.all_changes(before.live.bookings, (_, _, _) => false)
+    tx.guard_rule("a shift changes only by a publication", is_recorded)
+  }
+}
+
+fn is_rested(live: Roster, duty: Name, officer: Name) -> Bool {
+  span = live.span(duty) else return false
+  live.shifts(officer, span.start - week, span.start + week).all(other => {
+    other.duty == duty
+      or other.span.end + live.limits_at(span.start).min_rest <= span.start
+      or span.end + other.limits.min_rest <= other.span.start
+  })
 }

@@ -64,8 +64,10 @@ fn respond(user: User, local: Zone, line: Str) -> Reply {
 fn run(user: User, local: Zone, request: protocol.Request) -> Text {
   match request {
     :query(query) => queries.run(database.state(), user.name, local, query)
-    :command(command) =>
-      database.change(rules.no_caller(), (state, _) => commands.run(edit state, user, command))
+    :command(command) => database.change(
+      rules.no_caller(),
+      (state, tx) => commands.run(edit state, user, tx.now, command),
+    )
   }
 }
 

@@ -5,6 +5,7 @@ import ./calendar { format_time }
 import ./names { Name }
 import ./roster { Change, Duty }
 import ./staffing { Need, Officer, Post }
+import ./state { Content, Publication }
 
 pub fn officer(local: Zone, name: Name, record: Officer) -> Text {
   var line = "OFFICER {name}"
@@ -35,5 +36,18 @@ fn need(it: Need) -> Text {
     :anyone => "any"
     :skill(name) => name
     :officer(name) => "@{name}"
+  }
+}
+
+// ## Publications
+
+pub fn headline(local: Zone, number: Int, it: Publication) -> Text {
+  "PUBLISHED {number} {it.planner} {local.format("%FT%H:%M%:z", it.at)}"
+}
+
+pub fn content(local: Zone, it: Content) -> List<Text> {
+  match it {
+    :changes(changes) => changes.map(each => change(local, each))
+    :officer(name, record) => [officer(local, name, record)]
   }
 }

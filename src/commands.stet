@@ -6,9 +6,9 @@ import ./state { State }
 // Returns the reply.
 pub fn run(edit state: State, user: User, now: Moment, command: Command) -> Text {
   match command {
-    :add(changes) => state.drafts.add(state.live, user.name, changes)
-    :drop(duty, officer) => state.drafts.drop(user.name, duty, officer)
-    :discard => state.drafts.discard(user.name)
+    :add(changes) => state.add_to_draft(user.name, changes)
+    :drop(duty, officer) => state.drop_from_draft(user.name, duty, officer)
+    :discard => state.discard_draft(user.name)
     :publish => return "OK {state.publish_draft(user.name, now)}\n"
     :set_officer(name, officer) => {
       user.check_is_supervisor()

@@ -27,6 +27,16 @@ pub fn Drafts.changes_of(self, planner: Name) -> List<Change> {
   @entries.all().under(planner).map(row => row.value().change)
 }
 
+// Returns the planners whose drafts aren't empty.
+pub fn Drafts.planners(self) -> List<Name> {
+  var found = List<Name>()
+  loop {
+    var rest = @entries.all().after(found.last())
+    row = rest.next() else return found
+    found.push(row.key().0)
+  }
+}
+
 fn key_of(planner: Name, change: Change) -> EntryKey {
   match change.action {
     :set(_) | :cancel => (planner, change.duty, "")
@@ -119,4 +129,12 @@ pub fn Drafts.drop(edit self, planner: Name, duty: Name, officer: Name?) {
 
 pub fn Drafts.discard(edit self, planner: Name) {
   for key in @entries.all().under(planner).keys() { @entries.remove(key) }
+}
+
+// Removes the changes that a colleague has now published too. If they stayed, they could undo a
+// later publication without anyone being told.
+pub fn Drafts.drop_published(edit self, live: Roster, planner: Name) {
+  for change in @changes_of(planner) {
+    if live.already_has(change) { @entries.remove(key_of(planner, change)) }
+  }
 }

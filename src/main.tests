@@ -170,3 +170,30 @@ test "when three planners publish the same officer at once, only one succeeds" {
     expect replies.sorted() == [refused, refused, "OK 4"]
   })
 }
+
+// ## Rechecking
+
+test "a problem names the change, what's wrong with it, and who caused it" {
+  with_patrols(() => {
+    _ = send("ann", "ASSIGN early pc2")
+    expect send("ann", "CHECK") == "OK"
+
+    (lines, expected) = each(
+      (
+        "ASSIGN late pc2",
+        "clash/early/pc2/late | ASSIGN early pc2 | pc2 would rest 8h between early and late, and needs 11h",
+      ),
+      (
+        "DUTY night 2027-03-01T22:00 2027-03-02T06:01\nASSIGN night pc2",
+        "clash/early/pc2/night | ASSIGN early pc2 | pc2 would be on both early and night",
+      ),
+      (
+        "DUTY early 2027-03-02T06:00 2027-03-02T18:30",
+        "length/early/pc2 | ASSIGN early pc2 | pc2 would work 12h30 in one shift, and may work 12h",
+      ),
+      ("CANCEL early", "gone/early/pc2 | ASSIGN early pc2 | there's no duty early"),
+    )
+    _ = send("bob", "{lines}\nPUBLISH")
+    expect send("ann", "CHECK").ends_with("BROKEN {expected} | by bob in 4\nOK")
+  })
+}

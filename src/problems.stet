@@ -30,6 +30,22 @@ pub fn Problem.id(self) -> Text {
   }
 }
 
+// `earlier` has the same id.
+pub fn Problem.is_worse_than(self, earlier: Problem) -> Bool {
+  if @fault is :overtaken(_) { @fault != earlier.fault } else { @shortfall() > earlier.shortfall() }
+}
+
+// How many minutes or officers it would take to put the problem right.
+fn Problem.shortfall(self) -> Int {
+  match @fault {
+    :shift(_, :clash(_, gap, min_rest)) => min_rest - gap
+    :shift(_, :too_long(minutes, limit)) => minutes - limit
+    :shift(_, :over_hours(minutes, limit)) => minutes - limit
+    :unfilled(vacancies) => vacancies.sum(post => post.count)
+    :no_duty(_) | :overtaken(_) => 0
+  }
+}
+
 // Returns all that stops the draft from being published. A duty's own change has to come before
 // the assignments to it.
 pub fn of_draft(live: Roster, draft: [Drafted]) -> List<Problem> {

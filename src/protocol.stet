@@ -12,7 +12,7 @@ const max_kinds_of_post = 64
 pub type Request = query(Query) | command(Command)
 
 // A query only reads.
-pub type Query = officers | draft | publication(number: Int)
+pub type Query = officers | draft | check | publication(number: Int)
 
 pub type Command =
   | add(changes: List<Change>)
@@ -44,6 +44,7 @@ pub fn parse(local: Zone, line: Str) -> Request {
     ["PUBLICATION", digits] if digits.parse_digits(10) is some(number) =>
       :query(:publication(number))
     ["DRAFT"] => :query(:draft)
+    ["CHECK"] => :query(:check)
     ["OFFICERS"] => :query(:officers)
     ["OFFICER", name, ..] =>
       :command(:set_officer(parse_name(name), parse_officer(local, words[2..])))
@@ -60,6 +61,7 @@ table usage(command: Str) -> Str? {
   "DROP"        => "DROP duty [officer]"
   "DISCARD"     => "DISCARD"
   "DRAFT"       => "DRAFT"
+  "CHECK"       => "CHECK"
   "PUBLISH"     => "PUBLISH"
   "PUBLICATION" => "PUBLICATION number"
   "OFFICERS"    => "OFFICERS"

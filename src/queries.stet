@@ -10,6 +10,7 @@ import ./wording
 pub fn run(state: State, planner: Name, local: Zone, query: Query) -> Text {
   lines = match query {
     :draft => state.drafts.changes_of(planner).map(change => wording.change(local, change))
+    :check => state.findings.of(planner).map((_, finding) => wording.finding(local, finding))
     :publication(number) => {
       found = state.publications.get(number)
         else fail Rejection(:missing, "there's no publication {number}")

@@ -1,8 +1,10 @@
-// All that the server saves. The live roster changes only by a publication.
+// All that the server saves. The live roster changes only by a publication, and whatever
+// changes it or a draft also rechecks the drafts, so the findings are never out of date.
 import server/saved_state
 import server/store
 import ./calendar { week }
 import ./drafts { Drafts }
+import ./findings { Cause, Findings }
 import ./names { Name }
 import ./problems
 import ./rejection { Rejection }
@@ -14,7 +16,8 @@ pub data Publication { planner: Name, at: Moment, content: Content }
 
 pub type State {
   pub readonly live: Roster = Roster(),
-  pub drafts: Drafts = Drafts(),
+  pub readonly drafts: Drafts = Drafts(),
+  pub readonly findings: Findings = Findings(),
   pub readonly publications: store.Table<Int, Publication> = store.Table(),  // numbered from 1
 }
 
@@ -23,6 +26,27 @@ pub State is store.Tables
 pub const database = saved_state.Database<State>.new()
 
 pub fn State.new() -> State { State {} }
+
+// ## Drafting
+
+pub fn State.add_to_draft(edit self, planner: Name, changes: [Change]) {
+  @drafts.add(@live, planner, changes)
+  @recheck(planner, none)
+}
+
+pub fn State.drop_from_draft(edit self, planner: Name, duty: Name, officer: Name?) {
+  @drafts.drop(planner, duty, officer)
+  @recheck(planner, none)
+}
+
+pub fn State.discard_draft(edit self, planner: Name) {
+  @drafts.discard(planner)
+  @recheck(planner, none)
+}
+
+fn State.recheck(edit self, planner: Name, cause: Cause?) {
+  @findings.update(planner, problems.of_draft(@live, @drafts.entries_of(planner)), cause)
+}
 
 // ## Publishing
 // Each of these returns the publication's number. If it fails, the caller has to discard the State,
@@ -38,7 +62,7 @@ pub fn State.publish_draft(edit self, planner: Name, now: Moment) -> Int {
 
   changes = draft.map(entry => entry.change)
   if not @live.apply(changes).is_empty() { panic("a stranded change is a problem") }
-  @drafts.discard(planner)
+  @discard_draft(planner)
   @record(Publication { planner, at: now, content: :changes(changes) })
 }
 
@@ -62,7 +86,13 @@ fn refuse_if_any(found: [problems.Problem]) {
 
 fn State.record(edit self, take publication: Publication) -> Int {
   number = @publications.size() + 1
+  cause = Cause { planner: publication.planner, publication: number }
   @publications.insert(number, publication)
+  for planner in @drafts.planners() {
+    @drafts.drop_published(@live, planner)
+    @recheck(planner, cause)
+  }
+
   number
 }
 

@@ -1,11 +1,14 @@
 // How the server's values are written in its lines. Where a command sets a value, the value is
 // written as that command.
 import zone { Zone }
-import ./calendar { format_time }
+import ./calendar { format_length, format_time }
+import ./findings { Finding }
 import ./names { Name }
+import ./problems { Problem }
 import ./roster { Change, Duty }
 import ./staffing { Need, Officer, Post }
 import ./state { Content, Publication }
+import ./working_time { Breach }
 
 pub fn officer(local: Zone, name: Name, record: Officer) -> Text {
   var line = "OFFICER {name}"
@@ -49,5 +52,35 @@ pub fn content(local: Zone, it: Content) -> List<Text> {
   match it {
     :changes(changes) => changes.map(each => change(local, each))
     :officer(name, record) => [officer(local, name, record)]
+  }
+}
+
+// ## Problems
+
+pub fn finding(local: Zone, it: Finding) -> Text {
+  causes = it.causes.map(cause => "{cause.planner} in {cause.publication}")
+  blame = if causes.is_empty() { "your own" } else { "by {causes.join(", ")}" }
+  changes = it.problem.changes.join(", ")
+  "BROKEN {it.problem.id()} | {changes} | {problem(local, it.problem)} | {blame}"
+}
+
+fn problem(local: Zone, it: Problem) -> Text {
+  match it.fault {
+    :shift(name, wrong) => "{name} {breach(it.duty, wrong)}"
+    :unfilled(vacancies) => "{it.duty} would lack {vacancies.map(each => post(each)).join(" ")}"
+    :no_duty(_) => "there's no duty {it.duty}"
+    :overtaken(none) => "{it.duty} has been canceled"
+    :overtaken(some(now)) => "{it.duty} is now {duty(local, now)}"
+  }
+}
+
+fn breach(name: Name, it: Breach) -> Text {
+  match it {
+    :clash(other, gap, _) if gap < 0 => "would be on both {name} and {other}"
+    :clash(other, gap, min_rest) => "would rest {format_length(gap)} between {name} and {other}, and needs {format_length(min_rest)}"
+    :too_long(minutes, limit) =>
+      "would work {format_length(minutes)} in one shift, and may work {format_length(limit)}"
+    :over_hours(minutes, limit) =>
+      "would work {format_length(minutes)} in seven days, and may work {format_length(limit)}"
   }
 }

@@ -1,6 +1,8 @@
 // These tests run the real main on a simulated network, disk and clock.
 import tasks
-import server/scenarios { power_loss, set_disk_fault, start, write_bytes }
+import server/scenarios {
+  checkpoint, power_loss, send_sigterm, set_disk_fault, start, wait, write_bytes,
+}
 
 with scenarios
 
@@ -24,15 +26,27 @@ fn with_server(scenario: fn()) {
       "Europe/London",
     ],
     () => {
-      for planner in planners { expect sign_in(planner, planner) == "OK {planner}" }
+      for planner in planners { expect sign_in(planner, planner) == "OK {planner} 0" }
       scenario()
     },
   )
 }
 
-// Sends lines on the named connection, which stays open, and returns what arrives.
+// Sends text on the named connection, which stays open, and returns the lines that arrive.
+fn exchange(connection: Str, text: Str) -> List<Text> {
+  write_bytes(connection, text, 10s).bytes().utf8_lossy().lines().map(line => "{line}")
+}
+
+// Returns the replies to some commands, without the notices.
 fn send(connection: Str, lines: Str) -> Text {
-  write_bytes(connection, "{lines}\n", 10s).bytes().utf8_lossy().trim_end()
+  exchange(connection, "{lines}\n").filter(line => not line.starts_with("* ")).join("\n")
+}
+
+// Returns what has arrived unasked, without the times of publications.
+fn notices(connection: Str) -> List<Text> {
+  exchange(connection, "").map(line => {
+    if line.starts_with("* PUBLISHED") { "{line.cut_last(' ').0}" } else { line }
+  })
 }
 
 fn sign_in(connection: Str, planner: Str) -> Text { send(connection, "LOGIN {token_of(planner)}") }
@@ -61,6 +75,16 @@ test "a bad argument is refused, and a line that isn't a command closes the conn
   })
 }
 
+test "a planner may listen all day, and doesn't hold up a shutdown" {
+  with_server(() => {
+    wait(10h, jumps: 10)
+    since = checkpoint()
+    send_sigterm()
+    expect since.exit_codes() == [0] and checkpoint().at - since.at < 1000
+    expect notices("ann") == ["* BYE the server is stopping"]
+  })
+}
+
 // ## Officers
 
 test "only a supervisor may set an officer's skills" {
@@ -75,7 +99,7 @@ test "officers survive a power failure" {
     expect send("sue", "OFFICER pc2\nOFFICER pc1 driver medic/2027-06-01") == "OK 1\nOK 2"
     power_loss()
     start([])
-    expect sign_in("after", "ann") == "OK ann"
+    expect sign_in("after", "ann") == "OK ann 2"
     expect send("after", "OFFICERS") == "OFFICER pc1 driver medic/2027-06-01T00:00\nOFFICER pc2\nOK"
   })
 }
@@ -194,6 +218,53 @@ test "a problem names the change, what's wrong with it, and who caused it" {
       ("CANCEL early", "gone/early/pc2 | ASSIGN early pc2 | there's no duty early"),
     )
     _ = send("bob", "{lines}\nPUBLISH")
-    expect send("ann", "CHECK").ends_with("BROKEN {expected} | by bob in 4\nOK")
+    expect send("ann", "CHECK") == "BROKEN {expected} | by bob in 4\nOK"
+  })
+}
+
+const no_rest = "* BROKEN clash/early/pc2/late | ASSIGN early pc2 | pc2 would rest 8h between early and late, and needs 11h"
+
+test "a planner is told at once when a colleague breaks their change, and when it works again" {
+  with_patrols(() => {
+    _ = send("ann", "ASSIGN early pc2")
+    _ = notices("cat")
+
+    _ = send("bob", "ASSIGN late pc2\nPUBLISH")
+    expect notices("ann") == ["* PUBLISHED 4 bob", "{no_rest} | by bob in 4"]
+    expect notices("cat") == ["* PUBLISHED 4 bob"]
+
+    _ = send("bob", "UNASSIGN late pc2\nPUBLISH")
+    expect notices("ann") == ["* PUBLISHED 5 bob", "* CLEARED clash/early/pc2/late"]
+  })
+}
+
+test "a planner's own mistake comes before the reply, and on each of their connections" {
+  with_patrols(() => {
+    _ = sign_in("second", "ann")
+    _ = notices("ann")
+    vacancy = "* BROKEN posts/late | UNASSIGN late pc1 | late would lack driver | your own"
+    expect exchange("ann", "UNASSIGN late pc1\n") == [vacancy, "OK"]
+    expect notices("second") == [vacancy]
+    expect exchange("second", "DROP late pc1\n") == ["* CLEARED posts/late", "OK"]
+    expect notices("ann") == ["* CLEARED posts/late"]
+  })
+}
+
+test "a planner who was away is told on signing in, even after a restart" {
+  with_patrols(() => {
+    _ = send("ann", "ASSIGN early pc2")
+    _ = send("bob", "ASSIGN late pc2\nPUBLISH")
+    power_loss()
+    start([])
+    expect exchange("after", "LOGIN {token_of("ann")}\n") == ["{no_rest} | by bob in 4", "OK ann 4"]
+  })
+}
+
+test "a notice doesn't disturb a line that's half typed" {
+  with_patrols(() => {
+    _ = exchange("ann", "ASSIGN ear")
+    _ = send("bob", "CANCEL late\nPUBLISH")
+    expect notices("ann") == ["* PUBLISHED 4 bob"]
+    expect send("ann", "ly pc2\nDRAFT") == "OK\nASSIGN early pc2\nOK"
   })
 }

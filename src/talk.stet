@@ -7,6 +7,7 @@ import server/listener
 import server/rules
 import ./access { Accounts, User }
 import ./commands
+import ./news { News }
 import ./protocol
 import ./queries
 import ./rejection { Rejection }
@@ -17,6 +18,7 @@ const max_line_size = 64 << 10
 
 pub const options: listener.Options = listener.Options {
   idle_timeout: 30s,
+  read_timeout: 30s,
   request_read_timeout: 30s,
   shutdown_timeout: 4s,
   files_per_connection: 0,
@@ -33,21 +35,33 @@ pub fn handle_connection(edit connection: listener.Connection, accounts: Account
     return connection.send(refusal(rejection).text)
   }
 
-  connection.send("OK {user.name}\n")
   connection.idle_timeout = forever  // A planner may only listen. TCP keepalive drops a dead one.
   serve_planner(edit connection, user, local)
 }
 
 fn serve_planner(edit connection: listener.Connection, user: User, local: Zone) {
+  var news = News(database.state(), user.name)
+  var reply = Reply { text: "OK {user.name} {news.last_publication}\n" }
   loop {
-    connection.mark_idle()  // A shutdown doesn't wait for a connection that is between requests.
-    line = connection.read_line(max_line_size).utf8_lossy()
-    if line.is_blank() { continue }
-
-    reply = respond(user, local, line)
-    connection.send(reply.text)
+    // The notices go first, so a client that has its reply knows all that the command did.
+    connection.send(news.catch_up(database.state(), local) + reply.text)
     if reply.is_last { return }
+
+    line = next_line(edit connection, news) else ""
+    reply = if line.is_blank() { Reply { text: "" } } else { respond(user, local, line) }
   }
+}
+
+// Returns none if there may be news before a line has arrived.
+fn next_line(edit connection: listener.Connection, news: News) -> Text? {
+  watch = database.watch(state => news.is_behind(state)) catch e {
+    Log.line("can't watch for news: {e}")
+    fail listener.EndReason.aborted
+  }
+
+  connection.mark_idle()  // A shutdown doesn't wait for a connection that is between requests.
+  line = try connection.read_line_or(max_line_size, watch.key, () => watch.is_due())
+  line.utf8_lossy()
 }
 
 fn respond(user: User, local: Zone, line: Str) -> Reply {

@@ -9,7 +9,9 @@ pub const day = 24 * hour
 pub const week = 7 * day
 
 // From the start of 2000 to the start of 3000.
-pub type Minute = Int where 10_957 * day <= it <= 376_200 * day
+const first_minute = 10_957 * day
+pub const last_minute = 376_200 * day
+pub type Minute = Int where first_minute <= it <= last_minute
 
 // The time of a duty. It includes `start`, but not `end`.
 pub data Span { start: Minute, end: Minute } where start < end <= start + day

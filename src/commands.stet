@@ -10,6 +10,10 @@ pub fn run(edit state: State, user: User, now: Moment, command: Command) -> Text
     :drop(duty, officer) => state.drop_from_draft(user.name, duty, officer)
     :discard => state.discard_draft(user.name)
     :publish => return "OK {state.publish_draft(user.name, now)}\n"
+    :set_limits(from, limits) => {
+      user.check_is_supervisor()
+      return "OK {state.publish_limits(user.name, now, from, limits)}\n"
+    }
     :set_officer(name, officer) => {
       user.check_is_supervisor()
       return "OK {state.publish_officer(user.name, now, name, officer)}\n"

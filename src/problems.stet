@@ -1,6 +1,6 @@
 // Checks a draft against the live roster. The live roster keeps every rule, so only what the draft
 // touches has to be looked at.
-import ./calendar { Minute }
+import ./calendar { last_minute, Minute }
 import ./names { Name }
 import ./roster { Change, Duty, Roster }
 import ./staffing { Post }
@@ -75,6 +75,11 @@ pub fn of_draft(live: Roster, draft: [Drafted]) -> List<Problem> {
 // Returns the problems of a roster in which only this officer's skills have changed.
 pub fn of_officer(after: Roster, officer: Name) -> List<Problem> {
   after.duties_of(officer).filter_map(duty => understaffed(after, duty, []))
+}
+
+// Returns each officer's first problem, in a roster whose limits have changed from `from` on.
+pub fn of_limits(after: Roster, from: Minute) -> List<Problem> {
+  after.officers.all().keys().filter_map(officer => first_breach(after, officer, from))
 }
 
 fn overtaken(live: Roster, entry: Drafted) -> Problem? {
@@ -153,4 +158,18 @@ fn shift_problems(after: Roster, officer: Name, placed: Map<Name, Placement>) ->
   }
 
   found
+}
+
+fn first_breach(after: Roster, officer: Name, from: Minute) -> Problem? {
+  // A check takes time with the square of the number of shifts, so years of them go in batches.
+  for batch in after.shifts(officer, from, last_minute).chunks(40) {
+    first = batch[0].span.start
+    shifts = after.shifts(officer, first - reach, batch[batch.size - 1].span.start)
+    for at, breaches in working_time.breaches(shifts) {
+      breach = breaches.first() else continue
+      return Problem { duty: shifts[at].duty, fault: :shift(officer, breach) }
+    }
+  }
+
+  none
 }

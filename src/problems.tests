@@ -1,4 +1,4 @@
-import ./examples { assign, cancel, roster_of, set, unassign }
+import ./examples { assign, at_hour, cancel, roster_of, set, unassign }
 
 // On Monday, pc1 drives the late patrol. Tuesday's early patrol needs nobody yet.
 fn monday() -> Roster {
@@ -60,4 +60,20 @@ test "a change doesn't work once its duty has been edited or canceled under it" 
   _ = live.apply([cancel("early"), set("late", 13, 22, ["driver"])])
   expect summary(of_draft(live, draft))
     == ["edited/late: DUTY late", "gone/early/pc2: ASSIGN early pc2"]
+}
+
+test "new limits are checked against every shift from their date on" {
+  short_night = each(1, 39, 40, 41, 99)
+  var live = roster_of([])
+  for day in 0..100 {
+    start = day * 24 - if day == short_night { 1 } else { 0 }
+    _ = live.apply([set("d{day}", start, day * 24 + 8), assign("d{day}", "pc1")])
+  }
+
+  strict = working_time.Limits { ..working_time.default_limits, min_rest: 16 * 60 }
+  live.set_limits(at_hour(short_night * 24), strict)
+  expect of_limits(live, at_hour(short_night * 24)).is_empty()
+  live.set_limits(at_hour(0), strict)
+  expect of_limits(live, at_hour(0)).map(problem => problem.id())
+    == ["clash/d{short_night - 1}/pc1/d{short_night}"]
 }

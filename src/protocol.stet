@@ -1,10 +1,11 @@
 // Parses a line into a request. README.md lists the commands.
 import zone { Zone }
-import ./calendar { day, parse_time, Span }
+import ./calendar { day, Minute, parse_length, parse_time, Span }
 import ./names { Name }
 import ./rejection { Rejection }
 import ./roster { Action, Change, Duty }
 import ./staffing { Headcount, Officer, Post, Skill }
+import ./working_time { Limits, Rest, ShiftLength, WeekLength }
 
 const max_skills = 64
 const max_kinds_of_post = 64
@@ -12,7 +13,7 @@ const max_kinds_of_post = 64
 pub type Request = query(Query) | command(Command)
 
 // A query only reads.
-pub type Query = officers | draft | check | publication(number: Int)
+pub type Query = officers | limits | draft | check | publication(number: Int)
 
 pub type Command =
   | add(changes: List<Change>)
@@ -20,6 +21,7 @@ pub type Command =
   | discard
   | publish
   | set_officer(name: Name, officer: Officer)
+  | set_limits(from: Minute, limits: Limits)
 
 // Returns the token in a connection's first line.
 pub fn parse_login(line: Str) -> Text {
@@ -48,6 +50,14 @@ pub fn parse(local: Zone, line: Str) -> Request {
     ["OFFICERS"] => :query(:officers)
     ["OFFICER", name, ..] =>
       :command(:set_officer(parse_name(name), parse_officer(local, words[2..])))
+    ["RULES"] => :query(:limits)
+    ["RULES", from, rest, shift, week] => {
+      limits = parse_limits(rest, shift, week) else fail Rejection(
+        :syntax,
+        "rest is up to 72h, a shift 0h01 to 24h, and a week 0h01 to 168h",
+      )
+      :command(:set_limits(parse_time(local, from), limits))
+    }
     [command, ..] if usage(command) is some(form) => fail Rejection(:syntax, "write {form}")
     else => fail Rejection(:unknown, "that isn't a command")
   }
@@ -66,6 +76,7 @@ table usage(command: Str) -> Str? {
   "PUBLICATION" => "PUBLICATION number"
   "OFFICERS"    => "OFFICERS"
   "OFFICER"     => "OFFICER name skill[/until]..."
+  "RULES"       => "RULES [from rest shift week]"
   else          => none
 }
 
@@ -115,7 +126,15 @@ fn parse_crew(duty: Str, officers: [Str], action: fn(Name) -> Action) -> Request
   :command(:add(officers.map(word => Change { duty: name, action: action(parse_name(word)) })))
 }
 
-// ## Officers
+// ## Rules and officers
+
+fn parse_limits(rest: Str, shift: Str, week: Str) -> Limits? {
+  Limits {
+    min_rest: try Rest.of(try parse_length(rest)),
+    max_shift: try ShiftLength.of(try parse_length(shift)),
+    max_week: try WeekLength.of(try parse_length(week)),
+  }
+}
 
 fn parse_officer(local: Zone, words: [Str]) -> Officer {
   if words.size > max_skills { fail Rejection(:syntax, "that's over {max_skills} skills") }

@@ -5,6 +5,7 @@ import ./protocol { Query }
 import ./rejection { Rejection }
 import ./state { State }
 import ./wording
+import ./working_time { default_limits }
 
 // Returns the reply, which is a listing and then "OK".
 pub fn run(state: State, planner: Name, local: Zone, query: Query) -> Text {
@@ -16,6 +17,8 @@ pub fn run(state: State, planner: Name, local: Zone, query: Query) -> Text {
         else fail Rejection(:missing, "there's no publication {number}")
       [wording.headline(local, number, found)] + wording.content(local, found.content)
     }
+    :limits => ["DEFAULT {wording.limits(default_limits)}"]
+      + state.live.limits.all().map(row => wording.rules(local, row.key(), row.value()))
     :officers =>
       state.live.officers.all().map(row => wording.officer(local, row.key(), row.value()))
   }

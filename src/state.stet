@@ -2,7 +2,7 @@
 // changes it or a draft also rechecks the drafts, so the findings are never out of date.
 import server/saved_state
 import server/store
-import ./calendar { week }
+import ./calendar { Minute, week }
 import ./drafts { Drafts }
 import ./findings { Cause, Findings }
 import ./names { Name }
@@ -10,8 +10,13 @@ import ./problems
 import ./rejection { Rejection }
 import ./roster { Change, Roster }
 import ./staffing { Officer }
+import ./working_time { Limits }
 
-pub type Content = changes(List<Change>) | officer(name: Name, officer: Officer)
+pub type Content =
+  | changes(List<Change>)
+  | officer(name: Name, officer: Officer)
+  | limits(from: Minute, limits: Limits)
+
 pub data Publication { planner: Name, at: Moment, content: Content }
 
 pub type State {
@@ -76,6 +81,18 @@ pub fn State.publish_officer(
   @live.set_officer(name, officer)
   refuse_if_any(problems.of_officer(@live, name))
   @record(Publication { planner, at: now, content: :officer(name, officer) })
+}
+
+pub fn State.publish_limits(
+  edit self,
+  planner: Name,
+  now: Moment,
+  from: Minute,
+  limits: Limits,
+) -> Int {
+  @live.set_limits(from, limits)
+  refuse_if_any(problems.of_limits(@live, from))
+  @record(Publication { planner, at: now, content: :limits(from, limits) })
 }
 
 fn refuse_if_any(found: [problems.Problem]) {

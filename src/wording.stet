@@ -1,14 +1,14 @@
 // How the server's values are written in its lines. Where a command sets a value, the value is
 // written as that command.
 import zone { Zone }
-import ./calendar { format_length, format_time }
+import ./calendar { format_length, format_time, Minute }
 import ./findings { Finding }
 import ./names { Name }
 import ./problems { Problem }
 import ./roster { Change, Duty }
 import ./staffing { Need, Officer, Post }
 import ./state { Content, Publication }
-import ./working_time { Breach }
+import ./working_time { Breach, Limits }
 
 pub fn officer(local: Zone, name: Name, record: Officer) -> Text {
   var line = "OFFICER {name}"
@@ -18,6 +18,14 @@ pub fn officer(local: Zone, name: Name, record: Officer) -> Text {
   }
 
   line
+}
+
+pub fn rules(local: Zone, from: Minute, it: Limits) -> Text {
+  "RULES {format_time(local, from)} {limits(it)}"
+}
+
+pub fn limits(it: Limits) -> Text {
+  "{format_length(it.min_rest)} {format_length(it.max_shift)} {format_length(it.max_week)}"
 }
 
 pub fn change(local: Zone, it: Change) -> Text {
@@ -52,6 +60,7 @@ pub fn content(local: Zone, it: Content) -> List<Text> {
   match it {
     :changes(changes) => changes.map(each => change(local, each))
     :officer(name, record) => [officer(local, name, record)]
+    :limits(from, set) => [rules(local, from, set)]
   }
 }
 

@@ -47,6 +47,14 @@ fn minute_of(moment: Moment) -> Minute {
   Minute.of(moment.ms() / 60_000) else fail Rejection(:syntax, "a year is from 2000 to 2999")
 }
 
+// Returns when a day starts and ends, which needn't be 24 hours apart.
+pub fn parse_day(local: Zone, word: Str) -> (Minute, Minute) {
+  date = time.Date.parse(word) else fail Rejection(:syntax, "write a day as 2027-03-01")
+  start = minute_of(local.start_of_day(date))
+  next = date.plus_days(1) else panic("minute_of refuses the last day of the calendar")
+  (start, minute_of(local.start_of_day(next)))
+}
+
 // Writes a time as `parse_time` reads it, with an offset only if it needs one.
 pub fn format_time(local: Zone, minute: Minute) -> Text {
   moment = Moment.from_ms(minute * 60_000)

@@ -89,12 +89,12 @@ fn Drafts.check_names(self, live: Roster, planner: Name, change: Change) {
   drafted = @entries.get(key_of(planner, change))?.change.action
   match change.action {
     :set(duty) => for post in duty.posts {
-      if post.need is :officer(officer) { check_officer(live, officer) }
+      if post.need is :officer(officer) { live.check_officer(officer) }
     }
     :cancel => @check_duty(live, planner, change.duty)
     :assign(officer) => {
       @check_duty(live, planner, change.duty)
-      check_officer(live, officer)
+      live.check_officer(officer)
     }
     :unassign(officer) => if drafted is none and not live.is_booked(change.duty, officer) {
       fail Rejection(:missing, "{officer} isn't on {change.duty}")
@@ -109,10 +109,6 @@ fn Drafts.check_duty(self, live: Roster, planner: Name, duty: Name) {
   }
 
   if not exists { fail Rejection(:missing, "there's no duty {duty}") }
-}
-
-fn check_officer(live: Roster, officer: Name) {
-  if not live.officers.has(officer) { fail Rejection(:missing, "there's no officer {officer}") }
 }
 
 fn Drafts.size_of(self, live: Roster, planner: Name) -> Int {

@@ -302,3 +302,34 @@ test "the night that the clocks go forward has an hour less of rest" {
     expect send("ann", "PUBLISH") == "ERR broken your draft has 2 problems"
   })
 }
+
+// ## Looking at the roster
+
+test "a preview lays the planner's own draft over the live roster" {
+  with_patrols(() => {
+    _ = send("ann", "{late} medic\nASSIGN late pc2")
+    live = "{late}\nCREW late pc1 as driver\nOK"
+    expect send("ann", "ROSTER 2027-03-01") == live
+    expect send("bob", "PREVIEW 2027-03-01") == live
+    expect send("ann", "PREVIEW 2027-03-01")
+      == "{late} medic\nCREW late pc1 as medic\nCREW late pc2 as driver\nOK"
+
+    shifts = "SHIFTS pc2 2027-03-01 2027-03-07"
+    expect send("ann", shifts) == "SHIFT late 2027-03-01T14:00 2027-03-01T22:00\nOK"
+    expect send("bob", shifts) == "OK"
+  })
+}
+
+test "a night duty is listed on both of its days, unless it ends at midnight" {
+  with_patrols(() => {
+    night = "DUTY night 2027-06-01T22:00 2027-06-02T00:01"
+    evening = "DUTY evening 2027-06-01T16:00 2027-06-02T00:00"
+    _ = send("ann", "{night}\n{evening}\nASSIGN night pc1\nASSIGN evening pc2\nPUBLISH")
+    expect send("bob", "ROSTER 2027-06-01")
+      == "{evening}\nCREW evening pc2 spare\n{night}\nCREW night pc1 spare\nOK"
+    expect send("bob", "ROSTER 2027-06-02") == "{night}\nCREW night pc1 spare\nOK"
+    expect send("bob", "SHIFTS pc1 2027-06-02 2027-06-02").starts_with("SHIFT night")
+    expect send("bob", "SHIFTS pc2 2027-06-02 2027-06-02") == "OK"
+    expect send("bob", "ROSTER 9999-12-31") == "ERR syntax a year is from 2000 to 2999"
+  })
+}

@@ -1,6 +1,6 @@
 // Parses a line into a request. README.md lists the commands.
 import zone { Zone }
-import ./calendar { day, Minute, parse_length, parse_time, Span }
+import ./calendar { day, Minute, parse_day, parse_length, parse_time, Span }
 import ./names { Name }
 import ./rejection { Rejection }
 import ./roster { Action, Change, Duty }
@@ -13,7 +13,15 @@ const max_kinds_of_post = 64
 pub type Request = query(Query) | command(Command)
 
 // A query only reads.
-pub type Query = officers | limits | draft | check | publication(number: Int)
+pub type Query =
+  | officers
+  | limits
+  | draft
+  | check
+  | publication(number: Int)
+  | roster(from: Minute, to: Minute)
+  | preview(from: Minute, to: Minute)
+  | shifts(officer: Name, from: Minute, to: Minute)
 
 pub type Command =
   | add(changes: List<Change>)
@@ -47,6 +55,19 @@ pub fn parse(local: Zone, line: Str) -> Request {
       :query(:publication(number))
     ["DRAFT"] => :query(:draft)
     ["CHECK"] => :query(:check)
+    ["ROSTER", date] => {
+      (from, to) = parse_day(local, date)
+      :query(:roster(from, to))
+    }
+    ["PREVIEW", date] => {
+      (from, to) = parse_day(local, date)
+      :query(:preview(from, to))
+    }
+    ["SHIFTS", officer, first, last] => {
+      (from, to) = (parse_day(local, first).0, parse_day(local, last).1)
+      if to <= from { fail Rejection(:syntax, "the last day is before the first") }
+      :query(:shifts(parse_name(officer), from, to))
+    }
     ["OFFICERS"] => :query(:officers)
     ["OFFICER", name, ..] =>
       :command(:set_officer(parse_name(name), parse_officer(local, words[2..])))
@@ -74,6 +95,9 @@ table usage(command: Str) -> Str? {
   "CHECK"       => "CHECK"
   "PUBLISH"     => "PUBLISH"
   "PUBLICATION" => "PUBLICATION number"
+  "ROSTER"      => "ROSTER day"
+  "PREVIEW"     => "PREVIEW day"
+  "SHIFTS"      => "SHIFTS officer first-day last-day"
   "OFFICERS"    => "OFFICERS"
   "OFFICER"     => "OFFICER name skill[/until]..."
   "RULES"       => "RULES [from rest shift week]"

@@ -1,8 +1,11 @@
 // The commands that only read.
 import zone { Zone }
+import ./calendar { day, Minute }
 import ./names { Name }
 import ./protocol { Query }
 import ./rejection { Rejection }
+import ./roster { Change, Roster }
+import ./staffing
 import ./state { State }
 import ./wording
 import ./working_time { default_limits }
@@ -17,6 +20,9 @@ pub fn run(state: State, planner: Name, local: Zone, query: Query) -> Text {
         else fail Rejection(:missing, "there's no publication {number}")
       [wording.headline(local, number, found)] + wording.content(local, found.content)
     }
+    :roster(from, to) => list_duties(state.live, local, from, to)
+    :preview(from, to) => list_duties(state.preview(planner), local, from, to)
+    :shifts(officer, from, to) => list_shifts(state.preview(planner), local, officer, from, to)
     :limits => ["DEFAULT {wording.limits(default_limits)}"]
       + state.live.limits.all().map(row => wording.rules(local, row.key(), row.value()))
     :officers =>
@@ -24,4 +30,25 @@ pub fn run(state: State, planner: Name, local: Zone, query: Query) -> Text {
   }
 
   (lines + ["OK\n"]).join("\n")
+}
+
+// Each duty is followed by its crew, with the post that each of them fills.
+fn list_duties(view: Roster, local: Zone, from: Minute, to: Minute) -> List<Text> {
+  var lines = List<Text>()
+  for (name, duty) in view.duties_during(from, to) {
+    lines.push(wording.change(local, Change { duty: name, action: :set(duty) }))
+    crew = view.crew(name)
+    for at, seat in staffing.staff(duty.posts, crew, duty.span.end).seats {
+      role = if seat is some(post) { "as {wording.need(duty.posts[post].need)}" } else { "spare" }
+      lines.push("CREW {name} {crew[at].name} {role}")
+    }
+  }
+
+  lines
+}
+
+fn list_shifts(view: Roster, local: Zone, officer: Name, from: Minute, to: Minute) -> List<Text> {
+  view.check_officer(officer)
+  shifts = view.shifts(officer, from - day, to - 1).filter(shift => shift.span.end > from)
+  shifts.map(shift => "SHIFT {shift.duty} {wording.span(local, shift.span)}")
 }

@@ -2,6 +2,7 @@
 import server/store
 import ./calendar { day, Minute, Span }
 import ./names { Name }
+import ./rejection { Rejection }
 import ./staffing { Member, Officer, Post }
 import ./working_time { default_limits, Limits, Shift }
 
@@ -21,7 +22,7 @@ pub fn Change.label(self) -> Text {
   }
 }
 
-data DutyIndexes { start: store.Index<Minute> }
+data DutyIndexes { start: store.Index<Int> }
 
 DutyIndexes is store.Indexes<Name, Duty> {
   fn add_keys(edit self, _name: Name, duty: Duty) { @start.add(duty.span.start) }
@@ -58,6 +59,10 @@ pub fn Roster.limits_at(self, minute: Minute) -> Limits {
   earlier.next()?.value() else default_limits
 }
 
+pub fn Roster.check_officer(self, officer: Name) {
+  if not @officers.has(officer) { fail Rejection(:missing, "there's no officer {officer}") }
+}
+
 pub fn Roster.duty(self, name: Name) -> Duty? { @duties.get(name) }
 
 pub fn Roster.span(self, duty: Name) -> Span? { @duties.read(duty, found => found.span) }
@@ -75,6 +80,12 @@ pub fn Roster.crew(self, duty: Name) -> List<Member> {
     name,
     officer: @officers.get(name) else panic("an officer is never removed"),
   })
+}
+
+// Returns the duties that have a minute from `from` up to `to`, earliest first.
+pub fn Roster.duties_during(self, from: Minute, to: Minute) -> List<(Name, Duty)> {
+  nearby = @duties.all_by(it => it.start).from(from - day).before(to).to_list()
+  nearby.filter(((_, duty)) => duty.span.end > from)
 }
 
 pub fn Roster.duties_of(self, officer: Name) -> List<Name> {

@@ -49,6 +49,13 @@ pub fn State.discard_draft(edit self, planner: Name) {
   @recheck(planner, none)
 }
 
+// Returns the live roster with the planner's draft laid over it.
+pub fn State.preview(self, planner: Name) -> Roster {
+  var view = copy @live
+  _ = view.apply(@drafts.changes_of(planner))  // Those that are stranded are among the findings.
+  view
+}
+
 fn State.recheck(edit self, planner: Name, cause: Cause?) {
   @findings.update(planner, problems.of_draft(@live, @drafts.entries_of(planner)), cause)
 }

@@ -1,7 +1,7 @@
 // How the server's values are written in its lines. Where a command sets a value, the value is
 // written as that command.
 import zone { Zone }
-import ./calendar { format_length, format_time, Minute }
+import ./calendar { format_length, format_time, Minute, Span }
 import ./findings { Finding }
 import ./names { Name }
 import ./problems { Problem }
@@ -33,16 +33,20 @@ pub fn change(local: Zone, it: Change) -> Text {
 }
 
 fn duty(local: Zone, it: Duty) -> Text {
-  var text = "{format_time(local, it.span.start)} {format_time(local, it.span.end)}"
+  var text = span(local, it.span)
   for each in it.posts { text.add(" {post(each)}") }
   text
+}
+
+pub fn span(local: Zone, it: Span) -> Text {
+  "{format_time(local, it.start)} {format_time(local, it.end)}"
 }
 
 fn post(it: Post) -> Text {
   if it.count == 1 { need(it.need) } else { "{need(it.need)}:{it.count}" }
 }
 
-fn need(it: Need) -> Text {
+pub fn need(it: Need) -> Text {
   match it {
     :anyone => "any"
     :skill(name) => name

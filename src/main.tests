@@ -333,3 +333,47 @@ test "a night duty is listed on both of its days, unless it ends at midnight" {
     expect send("bob", "ROSTER 9999-12-31") == "ERR syntax a year is from 2000 to 2999"
   })
 }
+
+// ## Failures
+
+// This runs many times, each with a different fault inside `simulate`: a crash, a power loss, a
+// full disk or a failed sync, at each write and sync in turn.
+test "whatever fails, a publication and its rechecks are saved whole or not at all" {
+  set_time_limit(120s)
+  with_patrols(() => {
+    _ = send("ann", "ASSIGN early pc2")
+    _ = send("bob", "UNASSIGN late pc1\nASSIGN late pc2")
+    reply = simulate(() => send("bob", "PUBLISH"))
+
+    _ = sign_in("ann-after", "ann")
+    _ = sign_in("bob-after", "bob")
+    seen = (send("bob-after", "ROSTER 2027-03-01\nDRAFT"), send("ann-after", "CHECK"))
+    was_saved = seen
+      == (
+        "{late}\nCREW late pc2 as driver\nOK\nOK",
+        "{no_rest.trim_prefix("* ")} | by bob in 4\nOK",
+      )
+    was_dropped =
+      seen == ("{late}\nCREW late pc1 as driver\nOK\nUNASSIGN late pc1\nASSIGN late pc2\nOK", "OK")
+    expect if reply == "OK 4" {
+      was_saved
+    } else if reply == "ERR down nothing was saved" {
+      was_dropped
+    } else {
+      was_saved or was_dropped
+    }
+  })
+}
+
+test "a change that's drafted just as a colleague publishes is still checked against it" {
+  with_patrols(() => {
+    _ = send("bob", "ASSIGN late pc2")
+    _ = notices("ann")
+    (heard, _) = simulate(
+      only: [],
+      () => tasks.all(() => exchange("ann", "ASSIGN early pc2\n"), () => send("bob", "PUBLISH")),
+    )
+    expect heard.count(line => line.starts_with(no_rest)) == 1
+    expect send("ann", "PUBLISH") == "ERR broken your draft has 1 problem"
+  })
+}

@@ -1,6 +1,6 @@
 // Checks a draft against the live roster. The live roster keeps every rule, so only what the draft
 // touches has to be looked at.
-import ./calendar { last_minute, Minute }
+import ./calendar { last_minute, Minute, week }
 import ./names { Name }
 import ./roster { Change, Duty, Roster }
 import ./staffing { Post }
@@ -65,7 +65,7 @@ pub fn of_draft(live: Roster, draft: [Drafted]) -> List<Problem> {
     if understaffed(after, duty, of_duty) is some(problem) { found.push(problem) }
   }
 
-  for officer, placed in placements(live, after, changes) {
+  for (officer, _), placed in placements(live, after, changes) {
     found.append(shift_problems(after, officer, placed))
   }
 
@@ -118,24 +118,28 @@ fn understaffed(after: Roster, name: Name, changes: [Change]) -> Problem? {
 
 // ## Rest and hours
 
-// A shift that the draft adds or moves, and the labels of the changes that do so.
-data Placement { start: Minute, changes: List<Text> = [] }
+// A shift that the draft adds or moves, and the label of the change that does so.
+data Placement { start: Minute, change: Text }
 
-// Returns the placements by officer, and then by duty.
-fn placements(live: Roster, after: Roster, changes: [Change]) -> Map<Name, Map<Name, Placement>> {
-  var placed = Map<Name, Map<Name, Placement>>()
+// Returns the placements in batches, each by duty. A batch is for one officer and one month or so,
+// so that a check needn't read all of their shifts between two that are far apart.
+fn placements(
+  live: Roster,
+  after: Roster,
+  changes: [Change],
+) -> Map<(Name, Int), Map<Name, Placement>> {
+  var placed = Map<(Name, Int), Map<Name, Placement>>()
   for change in changes {
     span = after.span(change.duty) else continue
     officers: List<Name> = match change.action {
       :assign(officer) => [officer]
-      :set(_) if live.span(change.duty) != span => after.crew_names(change.duty)
+      :set(_) if live.span(change.duty) != span => live.crew_names(change.duty)
       :set(_) | :cancel | :unassign(_) => []
     }
 
     for officer in officers {
-      edit duties = placed.get_or_insert(officer, Map())
-      duties.get_or_insert(change.duty, Placement { start: span.start }).changes
-        .push(change.label())
+      edit batch = placed.get_or_insert((officer, span.start / (4 * week)), Map())
+      batch[change.duty] = Placement { start: span.start, change: change.label() }
     }
   }
 
@@ -144,8 +148,8 @@ fn placements(live: Roster, after: Roster, changes: [Change]) -> Map<Name, Map<N
 
 fn shift_problems(after: Roster, officer: Name, placed: Map<Name, Placement>) -> List<Problem> {
   starts = placed.map((_, placement) => placement.start)
-  first = starts.min() else panic("an officer is listed only with a placement")
-  last = starts.max() else panic("an officer is listed only with a placement")
+  first = starts.min() else panic("a batch is never empty")
+  last = starts.max() else panic("a batch is never empty")
   shifts = after.shifts(officer, first - reach, last + reach)
 
   var found = List<Problem>()
@@ -153,7 +157,7 @@ fn shift_problems(after: Roster, officer: Name, placed: Map<Name, Placement>) ->
     duty = shifts[at].duty
     placement = placed.get(duty) else continue
     for breach in breaches {
-      found.push(Problem { duty, fault: :shift(officer, breach), changes: placement.changes })
+      found.push(Problem { duty, fault: :shift(officer, breach), changes: [placement.change] })
     }
   }
 

@@ -77,3 +77,19 @@ test "new limits are checked against every shift from their date on" {
   expect of_limits(live, at_hour(0)).map(problem => problem.id())
     == ["clash/d{short_night - 1}/pc1/d{short_night}"]
 }
+
+test "a clash is put down to the assignment, and not to the new duty that it's for" {
+  expect check([set("court", 9, 12), assign("court", "pc1")])
+    == ["clash/court/pc1/late: ASSIGN court pc1"]
+}
+
+test "two of a draft's own shifts clash on whichever night they meet" {
+  night = each(2..32) * 24
+  found = check([
+    set("a", night - 8, night - 1),
+    assign("a", "pc2"),
+    set("b", night + 1, night + 8),
+    assign("b", "pc2"),
+  ])
+  expect found == ["clash/a/pc2/b: ASSIGN a pc2", "clash/b/pc2/a: ASSIGN b pc2"]
+}

@@ -41,7 +41,11 @@ fn main() {
   local = tzdata.load(options.zone) else fail config.exit_error(2, "--zone isn't a time zone")
   accounts = Accounts.load(options.supervisor)
   folder: Path = options.data?.path() else "data"
-  with saved_state.Store = database.open_in(folder) {
+
+  // A publication saves what it breaks in every draft. With a limit on that, enough large drafts
+  // could stop anyone from publishing.
+  storage = saved_state.Options { max_change_bytes: system.no_limit }
+  with saved_state.Store = database.open_in(folder, storage) {
     database.upkeep().run(() => serve(options.listen, accounts, local))
   }
 }

@@ -2,6 +2,7 @@
 // what's on disk.
 import error
 import net
+import tasks
 import zone { Zone }
 import server/listener
 import server/rules
@@ -21,6 +22,7 @@ pub const options: listener.Options = listener.Options {
   read_timeout: 30s,
   request_read_timeout: 30s,
   shutdown_timeout: 4s,
+  limits: tasks.Limits { cpu: :per_slice(5m) },  // A publication rechecks every draft.
   files_per_connection: 0,
   memory_per_connection: 4 * max_line_size,
 }

@@ -1,0 +1,150 @@
+#!/usr/bin/env python3
+# Runs the built server at the size of a large force, with drafts and lines as large as it allows.
+# WEEKS and RIVALS make the roster longer and add full drafts.
+import datetime, os, socket, subprocess, time
+
+OFFICERS = 5000
+WEEKS = int(os.environ.get("WEEKS", 2))
+RIVALS = [f"rival{n}" for n in range(int(os.environ.get("RIVALS", 10)))]
+PORT = int(os.environ["PORT"])
+MONDAY = datetime.date(2027, 1, 4)
+
+
+def token(planner):
+    return f"{planner}-0123456789abcdef"
+
+
+def start_server():
+    tokens = ",".join(f"{name}:{token(name)}" for name in ["ann", "bob", "sue"] + RIVALS)
+    flags = ["--listen", f"127.0.0.1:{PORT}", "--zone", "Europe/London", "--supervisor", "sue"]
+    server = subprocess.Popen(
+        [os.environ["PROGRAM"]] + flags, env={**os.environ, "PLANNERS": tokens}, stdout=subprocess.PIPE
+    )
+    assert server.stdout.readline().startswith(b"listening")
+    return server
+
+
+class Planner:
+    def __init__(self, name):
+        self.socket = socket.create_connection(("127.0.0.1", PORT), timeout=120)
+        self.lines = self.socket.makefile()
+        self.greeting = self.ask(f"LOGIN {token(name)}")
+
+    def read(self):
+        line = self.lines.readline()
+        assert line, "the server closed the connection"
+        return line.rstrip("\n")
+
+    # Returns all that arrives, up to and including the reply.
+    def ask(self, command, expected="OK"):
+        self.socket.sendall(f"{command}\n".encode())
+        lines = [self.read()]
+        while not lines[-1].startswith(("OK", "ERR")):
+            lines.append(self.read())
+        assert lines[-1].startswith(expected), (command[:80], lines[-1])
+        return lines
+
+
+def timed(what, work):
+    began = time.monotonic()
+    result = work()
+    print(f"{time.monotonic() - began:7.3f} s  {what}", flush=True)
+    return result
+
+
+def day(number):
+    return MONDAY + datetime.timedelta(number)
+
+
+def crew(numbers):
+    return " ".join(f"pc{n}" for n in numbers)
+
+
+def count(lines, start):
+    return sum(line.startswith(start) for line in lines)
+
+
+# Every officer works the late shift from Monday to Thursday, in teams of 100.
+def publish_patrols(sue):
+    for number in (n for n in range(WEEKS * 7) if n % 7 < 4):
+        for team in range(OFFICERS // 100):
+            name = f"late-{number}-{team}"
+            sue.ask(f"DUTY {name} {day(number)}T14:00 {day(number)}T22:00 driver:20 medic:10 any:60")
+            sue.ask(f"ASSIGN {name} {crew(range(team * 100, team * 100 + 100))}")
+            sue.ask("PUBLISH")
+
+
+def draft_match(planner, name):
+    planner.ask(f"DUTY {name} {day(5)}T09:00 {day(5)}T19:00 driver:1000 medic:1000 any:2999")
+    assert count(planner.ask(f"ASSIGN {name} {crew(range(4999))}"), "* CLEARED") == 1
+
+
+def test_large_force():
+    sue, ann, bob = Planner("sue"), Planner("ann"), Planner("bob")
+    skills = ["driver", "medic", "driver medic", ""]
+    timed("add the officers", lambda: [sue.ask(f"OFFICER pc{n} {skills[n % 4]}") for n in range(OFFICERS)])
+    timed(f"publish {WEEKS} weeks of patrols", lambda: publish_patrols(sue))
+    timed("change the rules for all of them", lambda: sue.ask(f"RULES {day(0)} 12h 12h 48h"))
+    assert count(timed("list a day", lambda: ann.ask(f"ROSTER {day(0)}")), "CREW") == OFFICERS
+
+    timed("draft a match for 4,999 officers", lambda: draft_match(ann, "match"))
+    ann.ask("ASSIGN match pc4999", "ERR full")
+    for name in RIVALS:
+        draft_match(Planner(name), name)
+
+    # Ann only listens, and the rivals have gone home.
+    bob.ask(f"DUTY court {day(5)}T10:00 {day(5)}T12:00 @pc7")
+    bob.ask("ASSIGN court pc7")
+    timed(f"publish under {len(RIVALS) + 1} full drafts", lambda: bob.ask("PUBLISH"))
+    assert ann.read().startswith("* PUBLISHED")
+    assert ann.read().startswith("* BROKEN clash/match/pc7/court | ASSIGN match pc7 |")
+
+    ann.ask("PUBLISH", "ERR broken")
+    timed("edit a full draft", lambda: ann.ask("UNASSIGN match pc7"))
+    ann.ask("ASSIGN match pc4999")
+    timed("publish the match, which breaks all of the others", lambda: ann.ask("PUBLISH"))
+
+
+def test_after_kill():
+    for name in RIVALS:
+        rival = Planner(name)
+        # All but pc7 are at both matches, and so over their hours too.
+        assert sum(" | by ann in " in line for line in rival.greeting) == 2 * 4998
+        assert sum(" | by bob in " in line for line in rival.greeting) == 1
+        rival.ask("DISCARD")
+
+
+def test_worst_drafts():
+    sue = Planner("sue")
+    skills = [f"{n:064}" for n in range(64)]
+    for n in range(4999):
+        sue.ask(f"OFFICER all{n} {' '.join(skills)}")
+    sue.ask(f"DUTY parade {day(6)}T10:00 {day(6)}T12:00 {' '.join(f'{s}:78' for s in skills)}")
+    everyone = " ".join(f"all{n}" for n in range(4999))
+    timed("match 4,999 officers with 64 skills each", lambda: sue.ask(f"ASSIGN parade {everyone}"))
+    sue.ask("DISCARD")
+
+    # Each of these shifts has ten clashes listed, is too long, and is over the week's hours.
+    for n in range(20):
+        sue.ask(f"DUTY pile{n} {day(6)}T10:00 {day(6)}T23:00")
+    lines = [f"ASSIGN pile{n} {crew(range(249))}" for n in range(20)]
+    timed("put 249 officers on 20 duties at once", lambda: [sue.ask(line) for line in lines])
+    assert count(sue.ask("CHECK"), "BROKEN") == 249 * 20 * 12
+
+    sue.socket.sendall(b"x" * 70_000)
+    assert sue.read() == "* BYE that line is too long"
+
+
+server = start_server()
+try:
+    test_large_force()
+    server.kill()
+    server.wait()
+    server = timed("restart", start_server)
+    test_after_kill()
+    test_worst_drafts()
+    print([line for line in open(f"/proc/{server.pid}/status") if "HWM" in line])
+    server.terminate()
+    assert server.wait(30) == 0
+finally:
+    server.kill()

@@ -63,6 +63,13 @@ test "nothing runs without a good token" {
   })
 }
 
+test "a connection can't change hands" {
+  with_server(() => {
+    expect sign_in("ann", "sue") == "ERR denied you've signed in already"
+    expect send("ann", "OFFICER pc1") == "ERR denied only a supervisor may do that"
+  })
+}
+
 test "a bad argument is refused, and a line that isn't a command closes the connection" {
   with_server(() => {
     expect send("sue", "OFFICER") == "ERR syntax write OFFICER name skill[/until]..."

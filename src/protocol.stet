@@ -79,6 +79,7 @@ pub fn parse(local: Zone, line: Str) -> Request {
       )
       :command(:set_limits(parse_time(local, from), limits))
     }
+    ["LOGIN", ..] => fail Rejection(:denied, "you've signed in already")
     [command, ..] if usage(command) is some(form) => fail Rejection(:syntax, "write {form}")
     else => fail Rejection(:unknown, "that isn't a command")
   }

@@ -18,7 +18,25 @@ SPEC.md is a short brief. These are the places where the owner may want another 
 2. No officer is left short of rest or over their hours, across midnight or a change of the clocks.
 3. Every published duty has its posts filled, and an officer with two skills fills only one of them.
 4. A draft is published whole or not at all, and what the server has confirmed is never lost.
-5. Nobody else sees or alters my draft, and it changes nothing until I publish it.
+5. Nobody else sees or edits my draft, and it changes nothing until I publish it.
 6. When a colleague's publication breaks one of my changes, I'm told at once which change, and who
    did it.
-7. Publishing never silently undoes a colleague's edit of the same duty.
+7. My draft never silently undoes a colleague's later edit of a duty's times or posts.
+
+## Other rules
+- A shift is governed by the rules in force at its start: its length, the rest before it, and the
+  hours in the 168 that end with it.
+- A skill with an `until` counts for duties that end by then. That's how to end a skill that past
+  duties relied on.
+- An officer is never removed, and the past can be edited like any other day.
+- A duty lasts at most 24 hours, and may have more officers than posts.
+- A draft may hold changes that don't work. One that names an unknown duty or officer is refused.
+- A change leaves a draft once the live roster has it, as when a colleague publishes the same one.
+- If a colleague moves a duty, an assignment to it moves too, and is flagged only if it breaks a rule.
+- A publication is blamed if it brings a problem or makes one worse. Each colleague is named once,
+  with their latest such publication, until the problem is gone. A change that never worked is the
+  planner's own.
+- A shift lists at most ten clashes at a time.
+- A draft may hold 5,000 changes, where a `DUTY` or a `CANCEL` also counts the duty's live crew. A
+  duty has up to 64 kinds of post, an officer 64 skills, and a line 64 KB. Years are 2000 to 2999.
+- A draft belongs to its planner, and outlasts connections and restarts. Tokens are read at startup.

@@ -1,3 +1,131 @@
 # Duty roster with drafts
 
-A TCP server that keeps a police duty roster. SPEC.md says what it's for.
+A TCP server that keeps a police duty roster. Each planner tries out changes in a private draft that
+is laid over the live roster. Whenever someone publishes, the server rechecks every other draft for
+rest, hours and skills, and tells its planner which changes no longer work, and who caused that.
+
+## Running it
+
+    stet build
+    export PLANNERS=ann:ann-0123456789abcdef,bob:bob-0123456789abcdef
+    tmp/main --listen 127.0.0.1:7400 --zone Europe/London --supervisor ann
+
+`PLANNERS` has each planner's name and token. For real use, make the tokens with
+`openssl rand -hex 16`. Repeat `--supervisor` for each planner who may set the rules and the
+officers' skills. Everything is saved in the folder `data`, or the one that `--data` names. The
+connection isn't encrypted, so reach it from another machine through a tunnel.
+
+Connect with any line client, such as `nc 127.0.0.1 7400`. Ann drafts a match:
+
+    ann> LOGIN ann-0123456789abcdef
+         OK ann 0
+    ann> OFFICER pc1 driver medic
+         * PUBLISHED 1 ann 2027-01-06T09:00+00:00
+         OK 1
+    ann> DUTY match 2027-03-06T08:00 2027-03-06T18:00 medic
+         * BROKEN posts/match | DUTY match | match would lack medic | your own
+         OK
+    ann> ASSIGN match pc1
+         * CLEARED posts/match
+         OK
+
+Bob can't see that, and gives the same officer the night before:
+
+    bob> LOGIN bob-0123456789abcdef
+         OK bob 1
+    bob> DUTY night 2027-03-05T18:00 2027-03-06T02:00
+         OK
+    bob> ASSIGN night pc1
+         OK
+    bob> PUBLISH
+         * PUBLISHED 2 bob 2027-01-06T09:05+00:00
+         OK 2
+
+Ann is told at once:
+
+         * PUBLISHED 2 bob 2027-01-06T09:05+00:00
+         * BROKEN clash/match/pc1/night | ASSIGN match pc1 | pc1 would rest 6h between match and night, and needs 11h | by bob in 2
+    ann> PUBLISH
+         ERR broken your draft has 1 problem
+
+## The protocol
+
+A request is one line of words. Its reply is any lines that it lists and then `OK`, or else
+`ERR code message`. A request that's refused changes nothing.
+
+| Request | What it does |
+|-|-|
+| `LOGIN token` | Comes first. The reply has your name and the latest publication's number. |
+| `DUTY name start end post...` | Drafts a new duty, or new times and posts for one, which keeps its crew. |
+| `CANCEL duty` | Drafts the removal of a duty and its crew. |
+| `ASSIGN duty officer...`, `UNASSIGN duty officer...` | Drafts putting officers on a duty, or taking them off. |
+| `DROP duty [officer]` | Takes back your change to that officer, or your `DUTY` or `CANCEL`. |
+| `DISCARD` | Empties your draft. |
+| `DRAFT`, `CHECK` | Lists your changes, or their problems. |
+| `PUBLISH` | Publishes your whole draft, if it has no problems. The reply has its number. |
+| `PUBLICATION number` | Lists what was published. |
+| `ROSTER day`, `PREVIEW day` | Lists a day's duties and who fills which post: live, or with your draft. |
+| `SHIFTS officer first-day last-day` | Lists an officer's shifts, with your draft. |
+| `OFFICERS`, `RULES` | Lists the officers, or the force's rules. |
+| `OFFICER name skill[/until]...` | Supervisors only. Publishes an officer, with all of their skills. |
+| `RULES from rest shift week` | Supervisors only. Publishes the least rest, the longest shift and the most hours in any seven days, as in `RULES 2027-04-01 11h 10h30 48h`. |
+
+- A **name** is 1 to 64 of `a-z 0-9 - _ .`
+- A **time** is local, as in `2027-03-06T08:00`, and a date alone is the start of that day. In the
+  hour that the clocks repeat, add an offset, as in `2027-10-31T01:30+01:00`.
+- A **post** is a skill (`medic`), several of one (`driver:2`), any officer (`any:40`), or one
+  officer (`@pc1`), as for a court date. You say who is on a duty, and the server works out who fills
+  which post.
+
+The codes are `syntax`, `missing`, `denied`, `full`, `empty`, `broken`, `unknown` and `down`. The
+last two close the connection, and so does a failure to sign in. `down` says whether the request may
+have been saved. If it may, or no reply came, sign in again and look at `DRAFT`.
+
+### Notices
+
+A notice begins with `*`, and never comes in the middle of a reply. Those that a request causes come
+before its reply, and your draft's problems all come before the reply to `LOGIN`.
+
+    * PUBLISHED number planner time
+    * BROKEN id | your changes | what's wrong | "your own", or "by planner in number, ..."
+    * CLEARED id
+    * BYE reason
+
+A `BROKEN` replaces any earlier one with the same id. The id begins with the kind of problem:
+
+| Kind | Problem |
+|-|-|
+| `clash` | An officer would be double-booked, or short of rest. |
+| `length`, `hours` | An officer would work too long in one shift, or in seven days. |
+| `posts` | A duty would have posts that nobody fills. |
+| `gone` | An officer is assigned to a duty that's no longer there. |
+| `edited` | A colleague has changed a duty since you drafted your own version. To overrule them, `DROP` your change and make it again. |
+
+## How sure it is
+
+**Proved,** of the functions that judge one officer's shifts and one duty's crew:
+- A shift passes exactly when it has the required rest from each of the other shifts given, isn't
+  too long, and isn't in any seven days that end with a shift and are over the limit. One that
+  passes never shares a minute with another.
+- A post counts as full only if enough officers who are qualified for it fill it, and no other post.
+
+**Checked on every save,** by separate code: no shift that's added or moved leaves its officer
+double-booked or short of rest, and shifts change only by a publication.
+
+**Only tested:** everything else. That includes finding the shifts and duties that a draft touches,
+that no other seven days can be busier, that as many posts are filled as can be, local times,
+privacy, notices, and that a publication survives a crash whole or not at all. Two facts about a
+list of causes are proved (a new problem names just the publication that it was found in, and nobody
+is dropped while it lasts), but that the right colleague is named is only tested. Random planners
+are compared with a slow model that checks the whole roster after each step.
+
+**Size.** With 5,000 officers and a year of shifts (a million), the server used under 500 MB and
+restarted in 4 s. Rechecking a draft of the largest size takes about 0.1 s, and other writes wait
+meanwhile. So under 100 such drafts a publication took 8 s, or 19 s when it broke all their changes.
+
+## The code
+
+- **working_time** and **staffing** are the force's rules, and **problems** applies them to a draft.
+- **roster**, **drafts** and **findings** are the saved tables, and **state** publishes and rechecks.
+- **talk** handles a connection, with **access**, **protocol**, **commands**, **queries**, **news**
+  and **wording**. **calendar** reads and writes times.

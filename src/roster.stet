@@ -22,9 +22,9 @@ pub fn Change.label(self) -> Text {
   }
 }
 
-data DutyIndexes { start: store.Index<Int> }
+pub data DutyIndexes { start: store.Index<Int> }
 
-DutyIndexes is store.Indexes<Name, Duty> {
+pub DutyIndexes is store.Indexes<Name, Duty> {
   fn add_keys(edit self, _name: Name, duty: Duty) { @start.add(duty.span.start) }
 }
 
@@ -41,7 +41,7 @@ pub BookingIndexes is store.Indexes<(Name, Name), Booking> {
 pub type Roster {
   pub readonly limits: store.Table<Minute, Limits> = store.Table(),  // by when they take effect
   pub readonly officers: store.Table<Name, Officer> = store.Table(),
-  duties: store.Table<Name, Duty, store.InMemory, DutyIndexes> = store.Table(),
+  pub readonly duties: store.Table<Name, Duty, store.InMemory, DutyIndexes> = store.Table(),
 
   // These are keyed by duty and then officer.
   pub readonly bookings: store.Table<(Name, Name), Booking, store.InMemory, BookingIndexes> =

@@ -2,7 +2,8 @@
 // changes it or a draft also rechecks the drafts, so the findings are never out of date.
 import server/saved_state
 import server/store
-import ./calendar { Minute, week }
+import ./audit
+import ./calendar { Minute }
 import ./drafts { Drafts }
 import ./findings { Cause, Findings }
 import ./names { Name }
@@ -123,26 +124,22 @@ fn State.record(edit self, take publication: Publication) -> Int {
 // ## The last line of defense
 
 pub State is saved_state.Stored {
-  // This runs after every change, and nothing is saved if a rule is broken. It doesn't use the code
-  // that checks drafts, so that one mistake can't get past both.
+  // This runs after every change, and nothing is saved if a rule is broken.
   fn rules(before: State, after: State, edit tx: saved_state.Tx) {
-    all_rest = after.live.bookings.all_changes(
-      before.live.bookings,
-      ((duty, officer), _, booking) => booking is none or is_rested(after.live, duty, officer),
+    (was, live) = (before.live, after.live)
+    bookings_match = audit.bookings_match(was, live)
+    tx.guard_rule("a booking has an officer, and its duty's times", bookings_match)
+    if not bookings_match { return }  // The other rules rely on it.
+
+    tx.guard_rule("everyone has their rest and hours", audit.keeps_working_time(was, live))
+    tx.guard_rule("every duty has its posts filled", audit.keeps_posts_filled(was, live))
+
+    is_recorded =
+      after.publications.size() > before.publications.size() or audit.is_unchanged(was, live)
+    tx.guard_rule("the roster changes only by a publication", is_recorded)
+    tx.guard_rule(
+      "a publication is never edited or removed",
+      after.publications.all_old_rows(before.publications, _ => false),
     )
-    tx.guard_rule("nobody is double-booked or short of rest", all_rest)
-
-    is_recorded = after.publications.size() > before.publications.size()
-      or after.live.bookings.all_changes(before.live.bookings, (_, _, _) => false)
-    tx.guard_rule("a shift changes only by a publication", is_recorded)
   }
-}
-
-fn is_rested(live: Roster, duty: Name, officer: Name) -> Bool {
-  span = live.span(duty) else return false
-  live.shifts(officer, span.start - week, span.start + week).all(other => {
-    other.duty == duty
-      or other.span.end + live.limits_at(span.start).min_rest <= span.start
-      or span.end + other.limits.min_rest <= other.span.start
-  })
 }

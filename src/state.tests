@@ -1,4 +1,4 @@
-import ./examples { assign, cancel, officer_with, set, unassign }
+import ./examples { assign, at_hour, cancel, officer_with, set, unassign }
 
 const now = Moment.epoch()
 
@@ -85,24 +85,111 @@ test "a change that a colleague publishes first leaves the draft" {
 
 // ## The store's rules
 
-// Returns whether the store's rules let these changes through, when nothing has checked them.
-fn is_saved(changes: [Change], is_recorded: Bool = true) -> Bool {
-  before = monday()
-  var after = copy before, tx = saved_state.fake_tx("", now)
-  _ = after.live.apply(changes)
+// Returns the rule that refuses an edit of the live roster, when nothing has checked it.
+fn refusal(before: State, make_edit: fn(edit Roster), is_recorded: Bool = true) -> Text? {
+  var after = copy before
+  make_edit(edit after.live)
   if is_recorded {
-    _ = after.record(Publication { planner: "ann", at: now, content: :changes(changes) })
+    _ = after.record(Publication { planner: "ann", at: now, content: :changes([]) })
   }
 
-  saved_state.run_rules(before, after, edit tx)
-  tx.broken_rule is none
+  broken_rule(before, after)
 }
+
+fn broken_rule(before: State, after: State) -> Text? {
+  var tx = saved_state.fake_tx("", now)
+  saved_state.run_rules(before, after, edit tx)
+  tx.broken_rule.map(rule => "{rule.text()}")
+}
+
+fn State.refusal_of(self, changes: [Change]) -> Text? {
+  refusal(self, live => { _ = live.apply(changes) })
+}
+
+fn unless(is_fine: Bool, rule: Str) -> Text? {
+  if is_fine { none } else { rule }
+}
+
+const overworked = "everyone has their rest and hours"
+const unfilled = "every duty has its posts filled"
 
 test "the store itself refuses a double booking or too little rest" {
   (from, is_fine) = each((1, true), (2, false), (14, false), (32, false), (33, true))
-  expect is_saved([set("other", from, from + 2), assign("other", "pc1")]) == is_fine
+  expect monday().refusal_of([set("other", from, from + 2), assign("other", "pc1")])
+    == unless(is_fine, overworked)
 }
 
-test "the store itself refuses a shift that isn't in a publication" {
-  expect not is_saved([set("other", 40, 42), assign("other", "pc1")], is_recorded: false)
+test "the store itself refuses a shift that's too long" {
+  expect monday().refusal_of([set("late", 10, 22, ["driver"])]) is none
+  expect monday().refusal_of([set("late", 9, 22, ["driver"])]) == overworked
+}
+
+test "the store itself refuses too many hours, in a week that ends with this shift or a later one" {
+  var state = monday()
+  state.publish("sue", [set("late", 0, 12, ["driver"])])
+  for day in 1..5 {
+    state.publish("sue", [set("d{day}", day * 24, day * 24 + 12), assign("d{day}", "pc1")])
+  }
+
+  // Those make exactly 60 hours, from hour 0 to hour 108.
+  (from, is_fine) = each((167, false), (168, true), (-61, false), (-62, true))
+  expect state.refusal_of([set("extra", from, from + 2), assign("extra", "pc1")])
+    == unless(is_fine, overworked)
+}
+
+test "the store itself refuses rules that a shift would break, even with the shift before them" {
+  var state = monday()
+  state.publish("sue", [set("next", 38, 46), assign("next", "pc1")])
+  (rest, shift, most, is_fine) =
+    each((16, 8, 16, true), (17, 8, 16, false), (16, 7, 16, false), (16, 8, 15, false))
+  limits = Limits { min_rest: rest * 60, max_shift: shift * 60, max_week: most * 60 }
+  expect refusal(state, live => live.set_limits(at_hour(38), limits)) == unless(is_fine, overworked)
+  expect refusal(state, live => live.set_limits(at_hour(38) + 1, limits)) is none
+}
+
+test "the store itself refuses a post that nobody fills" {
+  var state = monday()
+  _ = state.publish_officer("sue", now, "pc1", officer_with(["driver", "medic"]))
+  expect state.refusal_of([set("late", 14, 22, ["medic"])]) is none
+
+  change = each(
+    unassign("late", "pc1"),
+    set("late", 14, 22, ["dog"]),
+    set("late", 14, 22, ["driver", "medic"]),
+    set("new", 50, 52, ["driver"]),
+  )
+  expect state.refusal_of([change]) == unfilled
+}
+
+test "the store itself refuses the loss of a skill that a duty relies on" {
+  (until, is_fine) = each((at_hour(22), true), (at_hour(22) - 1, false))
+  officer = Officer { skills: [staffing.Skill { name: "driver", until }] }
+  expect refusal(monday(), live => live.set_officer("pc1", officer)) == unless(is_fine, unfilled)
+}
+
+test "the store itself refuses a booking for an unknown officer" {
+  expect monday().refusal_of([assign("late", "pc9")])
+    == "a booking has an officer, and its duty's times"
+}
+
+test "the store itself refuses any edit of the roster that isn't in a publication" {
+  part = each(0..4)
+  found = refusal(
+    monday(),
+    live => match part {
+      0 => _ = live.apply([set("other", 40, 42), assign("other", "pc1")])
+      1 => _ = live.apply([set("late", 14, 22)])
+      2 => live.set_officer("pc2", officer_with([]))
+      else => live.set_limits(at_hour(0), working_time.default_limits)
+    },
+    is_recorded: false,
+  )
+  expect found == "the roster changes only by a publication"
+}
+
+test "the store itself refuses an edit of an earlier publication" {
+  before = monday()
+  var after = copy before
+  _ = after.publications.update(2, it => { it.planner = "bob" })
+  expect broken_rule(before, after) == "a publication is never edited or removed"
 }

@@ -1,12 +1,16 @@
-// Plays random planners against a slow model, which is written from the rules alone. After every
-// step it checks the whole roster, hour by hour, and tries every way to fill each duty's posts.
+// Plays random planners against a slow model, which is written from the rules alone and keeps its
+// own roster and drafts. After every step it checks the whole roster, hour by hour, and tries every
+// way to fill each duty's posts.
 import random
+import server/saved_state
+import ./access
 import ./calendar { hour, Span }
+import ./commands
 import ./examples { assign, at_hour, cancel, unassign }
 import ./findings { Cause }
 import ./names { Name }
-import ./problems { Drafted }
-import ./roster { Change, Duty }
+import ./protocol { Command }
+import ./roster { Action, Change, Duty }
 import ./staffing { Need, Officer, Post, Skill }
 import ./state { State }
 import ./working_time { Limits }
@@ -20,34 +24,124 @@ const now = Moment.epoch()
 
 // ## The model
 
-data Model {
+data Board {
   limits: Map<Int, Limits> = Map(),
   officers: Map<Name, Officer> = Map(),
   duties: Map<Name, Duty> = Map(),
   crews: Set<(Name, Name)> = Set(),
 }
 
-// Returns none if the draft doesn't work.
-fn Model.with_draft(self, draft: [Drafted]) -> Model? {
+// What a planner wants a duty to be, and what it was when they first changed it.
+data Wish { wanted: Duty?, basis: Duty? }
+
+data Draft {
+  duties: Map<Name, Wish> = Map(),
+  crews: Map<(Name, Name), Bool> = Map(),  // whether the officer is to be on the duty
+}
+
+data Model { live: Board = Board {}, drafts: Map<Name, Draft> = Map(), publications: Int = 0 }
+
+fn Board.with_draft(self, draft: Draft) -> Board {
   var after = copy self
-  for entry in draft {
-    name = entry.change.duty
-    if entry.change.action is :set(_) | :cancel and @duties.get(name) != entry.basis { return none }
-    match entry.change.action {
-      :set(duty) => after.duties[name] = duty
-      :cancel => {
-        after.duties.retain((duty, _) => duty != name)
-        after.crews.retain(((duty, _)) => duty != name)
-      }
-      :assign(officer) => _ = after.crews.add((name, officer))
-      :unassign(officer) => after.crews.retain(pair => pair != (name, officer))
+  for name, wish in draft.duties {
+    if wish.wanted is some(duty) {
+      after.duties[name] = duty
+    } else {
+      after.duties.retain((duty, _) => duty != name)
+      after.crews.retain(((duty, _)) => duty != name)
     }
   }
 
-  if after.is_legal() { after } else { none }
+  for pair, is_on in draft.crews {
+    if is_on { after.crews.add(pair) } else { after.crews.swap_remove(pair) }
+  }
+
+  after
 }
 
-fn Model.is_legal(self) -> Bool {
+fn Draft.works_on(self, live: Board) -> Bool {
+  @duties.all((name, wish) => wish.basis == live.duties.get(name))
+    and live.with_draft(self).is_legal()
+}
+
+// Returns false if the change names something that the planner can't see.
+fn Draft.add(edit self, live: Board, change: Change) -> Bool {
+  name = change.duty
+  is_there = live.with_draft(self).duties.has(name)
+  basis = if @duties.get(name) is some(earlier) { earlier.basis } else { live.duties.get(name) }
+  match change.action {
+    :set(duty) => @duties[name] = Wish { wanted: duty, basis }
+    :cancel => {
+      if not is_there { return false }
+      @duties[name] = Wish { wanted: none, basis }
+      @crews.retain(((duty, _), _) => duty != name)
+    }
+    :assign(officer) => {
+      if not is_there or not live.officers.has(officer) { return false }
+      @crews[(name, officer)] = true
+    }
+    :unassign(officer) => {
+      if not live.crews.has((name, officer)) and not @crews.has((name, officer)) { return false }
+      @crews[(name, officer)] = false
+    }
+  }
+
+  @keep_differences(live)
+  true
+}
+
+fn Draft.keep_differences(edit self, live: Board) {
+  @duties.retain((name, wish) => wish.wanted != live.duties.get(name))
+  @crews.retain((pair, is_on) => is_on != live.crews.has(pair))
+}
+
+// Lists the changes by duty, with a duty's own first.
+fn Draft.changes(self) -> List<Change> {
+  var listed = List<Change>()
+  for name in duties {
+    if @duties.get(name) is some(wish) {
+      action: Action = if wish.wanted is some(duty) { :set(duty) } else { :cancel }
+      listed.push(Change { duty: name, action })
+    }
+
+    for officer in officers {
+      is_on = @crews.get((name, officer)) else continue
+      listed.push(if is_on { assign(name, officer) } else { unassign(name, officer) })
+    }
+  }
+
+  listed
+}
+
+// Returns the model after the command, or none if the command has to be refused.
+fn Model.after(self, planner: Name, command: Command) -> Model? {
+  var next = copy self, draft = copy @drafts[planner]
+  match command {
+    :add(changes) => for change in changes {
+      if not draft.add(@live, change) { return none }
+    }
+    :drop(duty, none) => _ = try draft.duties.swap_remove(duty)
+    :drop(duty, some(officer)) => _ = try draft.crews.swap_remove((duty, officer))
+    :discard => draft = Draft {}
+    :publish => {
+      if draft == Draft {} or not draft.works_on(@live) { return none }
+      next.live = @live.with_draft(draft)
+      draft = Draft {}
+    }
+    :set_officer(name, officer) => next.live.officers[name] = officer
+    :set_limits(from, limits) => next.live.limits[from] = limits
+  }
+
+  next.drafts[planner] = draft
+  if command is :add(_) | :drop(_, _) | :discard { return next }
+  if not next.live.is_legal() { return none }
+
+  next.publications += 1
+  for name in planners { next.drafts[name].keep_differences(next.live) }
+  next
+}
+
+fn Board.is_legal(self) -> Bool {
   @crews.all(((duty, _)) => @duties.has(duty))
     and officers.all(officer => @works_legally(officer))
     and @duties.all((name, duty) => {
@@ -56,7 +150,7 @@ fn Model.is_legal(self) -> Bool {
     })
 }
 
-fn Model.works_legally(self, officer: Name) -> Bool {
+fn Board.works_legally(self, officer: Name) -> Bool {
   spans =
     @duties.filter_map((name, duty) => if @crews.has((name, officer)) { duty.span } else { none })
   on_at = List.filled_by(last_hour, at => spans.count(span => span.start <= at_hour(at) < span.end))
@@ -72,7 +166,7 @@ fn Model.works_legally(self, officer: Name) -> Bool {
   })
 }
 
-fn Model.can_seat(self, seats: [Need], free: [Name], end: Int) -> Bool {
+fn Board.can_seat(self, seats: [Need], free: [Name], end: Int) -> Bool {
   need = seats.first() else return true
   free.any(officer => {
     fits = match need {
@@ -128,65 +222,61 @@ fn random_limits(edit rng: random.Rng) -> Limits {
   }
 }
 
-// Edits the State as the store would, and returns whether the edit was kept.
-fn attempt<E>(edit state: State, make_edit: fn(edit State) fails E) -> Bool {
-  var after = copy state
-  make_edit(edit after) catch _ { return false }
+// A line of several assignments sometimes ends with an officer who doesn't exist.
+fn random_line(edit rng: random.Rng) -> List<Change> {
+  first = random_change(edit rng)
+  if first.action is not :assign(_) or rng.below(4) > 0 { return [first] }
+  [first, assign(first.duty, pick<Name>(edit rng, ["pc1", "pc2", "pc9"]))]
+}
+
+fn random_command(edit rng: random.Rng) -> Command {
+  match rng.below(26) {
+    0 => :set_officer(pick(edit rng, officers), random_officer(edit rng))
+    1 => :set_limits(at_hour(random_hour(edit rng)), random_limits(edit rng))
+    2..=3 => :discard
+    4 => :drop(pick(edit rng, duties), none)
+    5 => :drop(pick(edit rng, duties), pick(edit rng, officers))
+    6..=10 => :publish
+    else => :add(random_line(edit rng))
+  }
+}
+
+// Runs the command as the store would, and returns whether it was kept. The check on every save has
+// to let through all that a command accepts.
+fn attempt(edit state: State, planner: Name, command: Command) -> Bool {
+  var after = copy state, tx = saved_state.fake_tx("", now)
+  _ = commands.run(edit after, access.supervisor(planner), now, command) catch _ { return false }
+  saved_state.run_rules(state, after, edit tx)
+  expect tx.broken_rule is none
   state = after
   true
 }
 
-// Has the planner do something. The server has to publish exactly what the model allows.
-fn take_step(edit state: State, edit model: Model, edit rng: random.Rng, planner: Name) {
-  var next = copy model
-  match rng.below(24) {
-    0 => {
-      (name, officer) = (pick(edit rng, officers), random_officer(edit rng))
-      next.officers[name] = officer
-      is_published =
-        attempt(edit state, it => { _ = it.publish_officer(planner, now, name, officer) })
-      expect is_published == next.is_legal()
-      if is_published { model = next }
-    }
-    1 => {
-      (from, limits) = (at_hour(random_hour(edit rng)), random_limits(edit rng))
-      next.limits[from] = limits
-      is_published =
-        attempt(edit state, it => { _ = it.publish_limits(planner, now, from, limits) })
-      expect is_published == next.is_legal()
-      if is_published { model = next }
-    }
-    2..=3 => state.discard_draft(planner)
-    4..=8 => {
-      draft = state.drafts.entries_of(planner)
-      after = if draft.is_empty() { none } else { model.with_draft(draft) }
-      expect attempt(edit state, it => { _ = it.publish_draft(planner, now) })
-        == (after is not none)
-      model = after else next
-    }
-    else => {
-      change = random_change(edit rng)
-      _ = attempt(edit state, it => it.add_to_draft(planner, [change]))
-    }
-  }
+// The server has to accept exactly what the model does.
+fn take_step(edit state: State, edit model: Model, planner: Name, command: Command) {
+  next = model.after(planner, command)
+  expect attempt(edit state, planner, command) == (next is not none)
+  if next is some(accepted) { model = accepted }
 }
 
 // ## What has to hold after each step
 
-fn expect_same_roster(state: State, model: Model) {
+fn expect_same_roster(state: State, live: Board) {
+  expect state.live.officers.all().to_map() == live.officers
+  expect Map.of(state.live.limits.all().to_list(), row => (Int(row.0), row.1)) == live.limits
   for duty in duties {
-    expect state.live.duty(duty) == model.duties.get(duty)
+    expect state.live.duty(duty) == live.duties.get(duty)
     expect state.live.crew_names(duty)
-      == officers.filter(officer => model.crews.has((duty, officer)))
+      == officers.filter(officer => live.crews.has((duty, officer)))
   }
 }
 
 fn expect_true_findings(state: State, model: Model, planner: Name) {
-  draft = state.drafts.entries_of(planner)
+  draft = model.drafts[planner]
   found = state.findings.of(planner)
-  expect found.is_empty() == (model.with_draft(draft) is not none)
+  expect found.is_empty() == draft.works_on(model.live)
 
-  labels = draft.map(entry => entry.change.label())
+  labels = draft.changes().map(change => change.label())
   for _, finding in found {
     expect not finding.problem.changes.is_empty()
     expect finding.problem.changes.all(label => labels.has(label))
@@ -208,17 +298,19 @@ fn expect_fair_blame(before: State, state: State, actor: Name, planner: Name) {
 // Returns the kinds of problem that a publication caused along the way.
 fn play(seed: u32, steps: Int) -> Set<Text> {
   var rng = random.new(seed), state = State(), model = Model {}, kinds = Set<Text>()
+  for planner in planners { model.drafts[planner] = Draft {} }
   for name in officers {
-    model.officers[name] = random_officer(edit rng)
-    _ = state.publish_officer("sue", now, name, model.officers[name])
+    take_step(edit state, edit model, "ann", :set_officer(name, random_officer(edit rng)))
   }
 
   for _ in 0..steps {
     actor = pick(edit rng, planners)
     before = copy state
-    take_step(edit state, edit model, edit rng, actor)
-    expect_same_roster(state, model)
+    take_step(edit state, edit model, actor, random_command(edit rng))
+    expect_same_roster(state, model.live)
+    expect state.publications.size() == model.publications
     for planner in planners {
+      expect state.drafts.changes_of(planner) == model.drafts[planner].changes()
       expect_true_findings(state, model, planner)
       expect_fair_blame(before, state, actor, planner)
       for id, finding in state.findings.of(planner) {

@@ -2,20 +2,24 @@
 // own roster and drafts. After every step it checks the whole roster, hour by hour, and tries every
 // way to fill each duty's posts.
 import random
+import zone { Zone }
 import server/saved_state
 import ./access
 import ./calendar { hour, Span }
 import ./commands
 import ./examples { assign, at_hour, cancel, unassign }
-import ./findings { Cause }
+import ./findings { Cause, Finding }
 import ./names { Name }
+import ./news { News }
+import ./problems { Problem }
 import ./protocol { Command }
+import ./queries
 import ./roster { Action, Change, Duty }
 import ./staffing { Need, Officer, Post, Skill }
 import ./state { State }
 import ./working_time { Limits }
 
-const planners: List<Name> = ["ann", "bob", "cat"]
+const planners: List<Name> = ["ann", "bob", "cat", "dan"]
 const officers: List<Name> = ["pc1", "pc2", "pc3"]
 const duties: List<Name> = ["a", "b", "c", "d", "e", "f"]
 const needs: List<Need> = [:anyone, :skill("driver"), :skill("medic"), :officer("pc1")]
@@ -39,7 +43,20 @@ data Draft {
   crews: Map<(Name, Name), Bool> = Map(),  // whether the officer is to be on the duty
 }
 
-data Model { live: Board = Board {}, drafts: Map<Name, Draft> = Map(), publications: Int = 0 }
+// A problem of a draft. `excess` is how many minutes or officers it would take to put it right.
+data Trouble {
+  change: Text? = none,  // This is none for posts, where several changes may share the problem.
+  excess: Int = 0,
+  live_duty: Duty? = none,
+  causes: List<Cause> = [],
+}
+
+data Model {
+  live: Board = Board {},
+  drafts: Map<Name, Draft> = Map(),
+  troubles: Map<Name, Map<Text, Trouble>> = Map(),  // by planner and then id
+  publications: Int = 0,
+}
 
 fn Board.with_draft(self, draft: Draft) -> Board {
   var after = copy self
@@ -133,31 +150,44 @@ fn Model.after(self, planner: Name, command: Command) -> Model? {
   }
 
   next.drafts[planner] = draft
-  if command is :add(_) | :drop(_, _) | :discard { return next }
+  if command is :add(_) | :drop(_, _) | :discard {
+    next.recheck(planner, none)
+    return next
+  }
+
   if not next.live.is_legal() { return none }
 
   next.publications += 1
-  for name in planners { next.drafts[name].keep_differences(next.live) }
+  for name in planners {
+    next.drafts[name].keep_differences(next.live)
+    next.recheck(name, Cause { planner, publication: next.publications })
+  }
+
   next
 }
+
+// ## The force's rules
 
 fn Board.is_legal(self) -> Bool {
   @crews.all(((duty, _)) => @duties.has(duty))
     and officers.all(officer => @works_legally(officer))
-    and @duties.all((name, duty) => {
-      seats = duty.posts.flat_map(post => List.filled(post.count, post.need))
-      @can_seat(seats, officers.filter(officer => @crews.has((name, officer))), duty.span.end)
-    })
+    and @duties.all((name, _) => @vacancies(name) == 0)
+}
+
+fn Board.limits_at(self, minute: Int) -> Limits {
+  in_force = @limits.keys().filter(from => from <= minute).max()
+  @limits.get(in_force else 0) else Limits { min_rest: 660, max_shift: 720, max_week: 3600 }
+}
+
+fn Board.spans_of(self, officer: Name) -> List<Span> {
+  @duties.filter_map((name, duty) => if @crews.has((name, officer)) { duty.span } else { none })
 }
 
 fn Board.works_legally(self, officer: Name) -> Bool {
-  spans =
-    @duties.filter_map((name, duty) => if @crews.has((name, officer)) { duty.span } else { none })
+  spans = @spans_of(officer)
   on_at = List.filled_by(last_hour, at => spans.count(span => span.start <= at_hour(at) < span.end))
   on_at.all(count => count <= 1) and spans.all(span => {
-    in_force = @limits.keys().filter(from => from <= span.start).max()
-    limits = @limits.get(in_force else 0)
-      else Limits { min_rest: 660, max_shift: 720, max_week: 3600 }
+    limits = @limits_at(span.start)
     start = (span.start - at_hour(0)) / hour
     end = (span.end - at_hour(0)) / hour
     (end - start) * hour <= limits.max_shift
@@ -166,9 +196,21 @@ fn Board.works_legally(self, officer: Name) -> Bool {
   })
 }
 
-fn Board.can_seat(self, seats: [Need], free: [Name], end: Int) -> Bool {
-  need = seats.first() else return true
-  free.any(officer => {
+fn Board.crew(self, duty: Name) -> List<Name> { officers.filter(it => @crews.has((duty, it))) }
+
+fn Board.vacancies(self, duty: Name) -> Int {
+  @duties[duty].posts.sum(post => post.count) - @most_seated(duty, @crew(duty))
+}
+
+fn Board.most_seated(self, name: Name, crew: [Name]) -> Int {
+  duty = @duties[name]
+  @seat(duty.posts.flat_map(post => List.filled(post.count, post.need)), crew, duty.span.end)
+}
+
+fn Board.seat(self, seats: [Need], free: [Name], end: Int) -> Int {
+  need = seats.first() else return 0
+  var best = @seat(seats[1..], free, end)
+  for officer in free {
     fits = match need {
       :anyone => true
       :officer(name) => name == officer
@@ -176,8 +218,88 @@ fn Board.can_seat(self, seats: [Need], free: [Name], end: Int) -> Bool {
         @officers[officer].skills.any(it => it.name == name and (it.until else end) >= end)
     }
 
-    fits and @can_seat(seats[1..], free.filter(other => other != officer), end)
+    if fits {
+      best = max(best, 1 + @seat(seats[1..], free.filter(it => it != officer), end))
+    }
+  }
+
+  best
+}
+
+// ## Which changes are broken, and who broke them
+
+fn overlap(span: Span, from: Int, to: Int) -> Int {
+  max(min(span.end, to) - max(span.start, from), 0)
+}
+
+// Returns how far the shift is over each limit, by the id that the problem would have.
+fn Board.excesses(self, duty: Name, officer: Name) -> Map<Text, Int> {
+  span = @duties[duty].span
+  var found = Map<Text, Int>()
+  found["length/{duty}/{officer}"] = span.end - span.start - @limits_at(span.start).max_shift
+
+  for name, other in @duties {
+    if name == duty or not @crews.has((name, officer)) { continue }
+    later_start = max(span.start, other.span.start)
+    found["clash/{duty}/{officer}/{name}"] =
+      min(span.end, other.span.end) + @limits_at(later_start).min_rest - later_start
+  }
+
+  spans = @spans_of(officer)
+  weeks = spans.filter(last => overlap(span, last.end - 168 * hour, last.end) > 0).map(last => {
+    spans.sum(it => overlap(it, last.end - 168 * hour, last.end)) - @limits_at(last.start).max_week
   })
+
+  found["hours/{duty}/{officer}"] = weeks.max() else panic("a shift is in its own week")
+  found
+}
+
+fn Draft.troubles(self, live: Board) -> Map<Text, Trouble> {
+  view = live.with_draft(self)
+  var found = Map<Text, Trouble>()
+  for name, wish in @duties {
+    live_duty = live.duties.get(name)
+    change = if wish.wanted is none { "CANCEL {name}" } else { "DUTY {name}" }
+    if wish.basis != live_duty { found["edited/{name}"] = Trouble { change, live_duty } }
+  }
+
+  for name, _ in view.duties {
+    excess = view.vacancies(name)
+    if excess > 0 { found["posts/{name}"] = Trouble { excess } }
+  }
+
+  for (duty, officer) in view.crews {
+    is_new = not live.crews.has((duty, officer))
+    change = if is_new { "ASSIGN {duty} {officer}" } else { "DUTY {duty}" }
+    if not view.duties.has(duty) {
+      found["gone/{duty}/{officer}"] = Trouble { change }
+    } else if is_new or view.duties[duty].span != live.duties[duty].span {
+      for id, excess in view.excesses(duty, officer) {
+        if excess > 0 { found[id] = Trouble { change, excess } }
+      }
+    }
+  }
+
+  found
+}
+
+fn Model.recheck(edit self, planner: Name, cause: Cause?) {
+  var found = @drafts[planner].troubles(@live)
+  for id in found.keys() {
+    edit trouble = found[id]
+    var is_harmed = true
+    if @troubles[planner].get(id) is some(was) {
+      trouble.causes = was.causes
+      is_harmed = trouble.excess > was.excess or trouble.live_duty != was.live_duty
+    }
+
+    if is_harmed and cause is some(latest) {
+      trouble.causes.retain(it => it.planner != latest.planner)
+      trouble.causes.push(latest)
+    }
+  }
+
+  @troubles[planner] = found
 }
 
 // ## Random steps
@@ -230,15 +352,22 @@ fn random_line(edit rng: random.Rng) -> List<Change> {
 }
 
 fn random_command(edit rng: random.Rng) -> Command {
-  match rng.below(26) {
-    0 => :set_officer(pick(edit rng, officers), random_officer(edit rng))
-    1 => :set_limits(at_hour(random_hour(edit rng)), random_limits(edit rng))
-    2..=3 => :discard
-    4 => :drop(pick(edit rng, duties), none)
-    5 => :drop(pick(edit rng, duties), pick(edit rng, officers))
-    6..=10 => :publish
+  match rng.below(32) {
+    0..=1 => :set_officer(pick(edit rng, officers), random_officer(edit rng))
+    2..=5 => :set_limits(at_hour(random_hour(edit rng)), random_limits(edit rng))
+    6 => :discard
+    7..=8 => :drop(pick(edit rng, duties), none)
+    9..=10 => :drop(pick(edit rng, duties), pick(edit rng, officers))
+    11..=14 => :publish
     else => :add(random_line(edit rng))
   }
+}
+
+// Cat and Dan mostly publish one line at a time, so that the others' drafts are often broken, and
+// then made worse.
+fn random_turn(edit rng: random.Rng, planner: Name) -> List<Command> {
+  if planner is "ann" | "bob" or rng.below(4) == 0 { return [random_command(edit rng)] }
+  [:discard, :add(random_line(edit rng)), :publish]
 }
 
 // Runs the command as the store would, and returns whether it was kept. The check on every save has
@@ -271,50 +400,101 @@ fn expect_same_roster(state: State, live: Board) {
   }
 }
 
+fn trouble_of(finding: Finding) -> Trouble {
+  named = Trouble { change: finding.problem.changes.join(", "), causes: finding.causes }
+  match finding.problem.fault {
+    :shift(_, :clash(_, gap, needed)) => Trouble { ..named, excess: needed - gap }
+    :shift(_, :too_long(minutes, limit)) => Trouble { ..named, excess: minutes - limit }
+    :shift(_, :over_hours(minutes, limit)) => Trouble { ..named, excess: minutes - limit }
+    :unfilled(posts) => Trouble { ..named, change: none, excess: posts.sum(post => post.count) }
+    :no_duty(_) => named
+    :overtaken(live_duty) => Trouble { ..named, live_duty }
+  }
+}
+
 fn expect_true_findings(state: State, model: Model, planner: Name) {
   draft = model.drafts[planner]
   found = state.findings.of(planner)
   expect found.is_empty() == draft.works_on(model.live)
+  expect Map.of_pairs(found.map((id, it) => (id, trouble_of(it)))) == model.troubles[planner]
 
-  labels = draft.changes().map(change => change.label())
   for _, finding in found {
-    expect not finding.problem.changes.is_empty()
-    expect finding.problem.changes.all(label => labels.has(label))
+    if finding.problem.fault is :unfilled(_) {
+      expect_fair_vacancy(model.live.with_draft(draft), draft, finding.problem)
+    }
   }
 }
 
-// `actor` took the step from `before` to `state`.
-fn expect_fair_blame(before: State, state: State, actor: Name, planner: Name) {
-  if state.publications.size() == before.publications.size() {
-    if planner == actor { return }
-    expect state.drafts.entries_of(planner) == before.drafts.entries_of(planner)
-    expect state.findings.of(planner) == before.findings.of(planner)
-  } else if before.findings.of(planner).is_empty() {
-    cause = Cause { planner: actor, publication: state.publications.size() }
-    expect state.findings.of(planner).all((_, finding) => finding.causes == [cause])
-  }
+// A vacancy lists each of the draft's changes to its duty, except the assignments that fill a post.
+// There may be several ways to fill as many, and any will do.
+fn expect_fair_vacancy(view: Board, draft: Draft, problem: Problem) {
+  changes = draft.changes().filter(change => change.duty == problem.duty)
+  listed = changes.filter(change => problem.changes.has(change.label()))
+  expect not listed.is_empty() and listed.size == problem.changes.size
+
+  crew = view.crew(problem.duty)
+  useful = crew.filter(officer => not listed.has(assign(problem.duty, officer)))
+  expect view.most_seated(problem.duty, useful) == view.most_seated(problem.duty, crew)
+
+  seated = useful.filter(officer => changes.has(assign(problem.duty, officer)))
+  expect view.most_seated(problem.duty, seated) == seated.size
+  expect listed.size + seated.size == changes.size
 }
 
-// Returns the kinds of problem that a publication caused along the way.
+// A planner's screen, which goes by the notices alone.
+data Screen { news: News, broken: Map<Text, Text> = Map(), last_publication: Int = 0 }
+
+fn expect_told(edit screen: Screen, state: State, planner: Name) {
+  local = Zone.new_utc()
+  was_behind = screen.news.is_behind(state)  // This is what wakes a connection.
+  notices = screen.news.catch_up(state, local).lines().map(line => "{line}")
+  expect was_behind == not notices.is_empty()
+
+  for line in notices {
+    match line.words().list()[..] {
+      ["*", "BROKEN", id, ..] => screen.broken[id] = line.trim_prefix("* ")
+      ["*", "CLEARED", id] => expect screen.broken.swap_remove(id) is not none
+      else => {
+        screen.last_publication += 1
+        expect line.starts_with("* PUBLISHED {screen.last_publication} ")
+      }
+    }
+  }
+
+  expect screen.last_publication == state.publications.size()
+  expect (screen.broken.values().sorted() + ["OK\n"]).join("\n")
+    == queries.run(state, planner, local, :check)
+}
+
+// Returns the kinds of problem that a publication caused along the way, or a second made worse.
 fn play(seed: u32, steps: Int) -> Set<Text> {
   var rng = random.new(seed), state = State(), model = Model {}, kinds = Set<Text>()
-  for planner in planners { model.drafts[planner] = Draft {} }
+  var screens = Map.of(planners, planner => (planner, Screen { news: News(state, planner) }))
+  for planner in planners {
+    model.drafts[planner] = Draft {}
+    model.troubles[planner] = Map()
+  }
+
   for name in officers {
     take_step(edit state, edit model, "ann", :set_officer(name, random_officer(edit rng)))
   }
 
   for _ in 0..steps {
     actor = pick(edit rng, planners)
-    before = copy state
-    take_step(edit state, edit model, actor, random_command(edit rng))
+    for command in random_turn(edit rng, actor) {
+      take_step(edit state, edit model, actor, command)
+    }
+
     expect_same_roster(state, model.live)
     expect state.publications.size() == model.publications
     for planner in planners {
       expect state.drafts.changes_of(planner) == model.drafts[planner].changes()
       expect_true_findings(state, model, planner)
-      expect_fair_blame(before, state, actor, planner)
+      expect_told(edit screens[planner], state, planner)
       for id, finding in state.findings.of(planner) {
-        if not finding.causes.is_empty() { kinds.add(id.cut('/').0) }
+        kind = id.cut('/').0
+        if not finding.causes.is_empty() { kinds.add(kind) }
+        if finding.causes.size > 1 { kinds.add("{kind} again") }
       }
     }
   }
@@ -326,5 +506,7 @@ test "the server agrees with the model, and meets every kind of problem" {
   set_time_limit(120s)
   var kinds = Set<Text>()
   for seed in 0..40 { kinds.add_all(play(u32(seed), 500)) }
-  expect kinds.keys().sorted() == ["clash", "edited", "gone", "hours", "length", "posts"]
+  expect kinds.swap_remove("gone")  // This can't get worse.
+  expect kinds.keys().sorted()
+    == ["clash", "edited", "hours", "length", "posts"].flat_map(it => ["{it}", "{it} again"])
 }

@@ -1,11 +1,11 @@
 // Plays random planners against a slow model, which is written from the rules alone and keeps its
-// own roster and drafts. After every step it checks the whole roster, hour by hour, and tries every
-// way to fill each duty's posts.
+// own roster and drafts. After every step it checks the whole roster, and tries every way to fill
+// each duty's posts.
 import random
 import zone { Zone }
 import server/saved_state
 import ./access
-import ./calendar { hour, Span }
+import ./calendar { hour, Minute, Span }
 import ./commands
 import ./examples { assign, at_hour, cancel, unassign }
 import ./findings { Cause, Finding }
@@ -23,7 +23,6 @@ const planners: List<Name> = ["ann", "bob", "cat", "dan"]
 const officers: List<Name> = ["pc1", "pc2", "pc3"]
 const duties: List<Name> = ["a", "b", "c", "d", "e", "f"]
 const needs: List<Need> = [:anyone, :skill("driver"), :skill("medic"), :officer("pc1")]
-const last_hour = 264
 const now = Moment.epoch()
 
 // ## The model
@@ -185,15 +184,17 @@ fn Board.spans_of(self, officer: Name) -> List<Span> {
 
 fn Board.works_legally(self, officer: Name) -> Bool {
   spans = @spans_of(officer)
-  on_at = List.filled_by(last_hour, at => spans.count(span => span.start <= at_hour(at) < span.end))
-  on_at.all(count => count <= 1) and spans.all(span => {
+  spans.all(span => {
     limits = @limits_at(span.start)
-    start = (span.start - at_hour(0)) / hour
-    end = (span.end - at_hour(0)) / hour
-    (end - start) * hour <= limits.max_shift
-      and on_at[max(start - limits.min_rest / hour, 0)..start].sum() == 0
-      and on_at[max(end - 168, 0)..end].sum() * hour <= limits.max_week
+    length = span.end - span.start
+    length <= limits.max_shift
+      and worked(spans, span.start - limits.min_rest, span.end) == length
+      and worked(spans, span.end - 168 * hour, span.end) <= limits.max_week
   })
+}
+
+fn worked(spans: [Span], from: Int, to: Int) -> Int {
+  spans.sum(span => max(min(span.end, to) - max(span.start, from), 0))
 }
 
 fn Board.crew(self, duty: Name) -> List<Name> { officers.filter(it => @crews.has((duty, it))) }
@@ -228,10 +229,6 @@ fn Board.seat(self, seats: [Need], free: [Name], end: Int) -> Int {
 
 // ## Which changes are broken, and who broke them
 
-fn overlap(span: Span, from: Int, to: Int) -> Int {
-  max(min(span.end, to) - max(span.start, from), 0)
-}
-
 // Returns how far the shift is over each limit, by the id that the problem would have.
 fn Board.excesses(self, duty: Name, officer: Name) -> Map<Text, Int> {
   span = @duties[duty].span
@@ -246,8 +243,8 @@ fn Board.excesses(self, duty: Name, officer: Name) -> Map<Text, Int> {
   }
 
   spans = @spans_of(officer)
-  weeks = spans.filter(last => overlap(span, last.end - 168 * hour, last.end) > 0).map(last => {
-    spans.sum(it => overlap(it, last.end - 168 * hour, last.end)) - @limits_at(last.start).max_week
+  weeks = spans.filter(last => worked([span], last.end - 168 * hour, last.end) > 0).map(last => {
+    worked(spans, last.end - 168 * hour, last.end) - @limits_at(last.start).max_week
   })
 
   found["hours/{duty}/{officer}"] = weeks.max() else panic("a shift is in its own week")
@@ -304,70 +301,83 @@ fn Model.recheck(edit self, planner: Name, cause: Cause?) {
 
 // ## Random steps
 
-fn pick<T: Copy>(edit rng: random.Rng, items: [T]) -> T { items[rng.below(items.size)] }
+// All of one game's times are on its `days`, so that they often meet.
+type Dice { rng: random.Rng, days: List<Int> }
 
-// Times are on a coarse grid, so that they often tie.
-fn random_hour(edit rng: random.Rng) -> Int {
-  pick(edit rng, [0, 24, 48, 168, 192]) + 4 * rng.below(6)
+// The days are next to each other, about a week apart, or far apart. They start anywhere in a
+// month, since the server checks a draft a month at a time.
+fn Dice.new(seed: u32) -> Dice {
+  var dice = Dice { rng: random.new(seed), days: [] }
+  first = dice.rng.below(28)
+  offsets = dice.pick([[0, 1, 2, 7, 8], [0, 1, 6, 7, 14], [0, 1, 28, 29, 400]])
+  dice.days = offsets.map(offset => first + offset)
+  dice
 }
 
-fn random_change(edit rng: random.Rng) -> Change {
-  duty = pick(edit rng, duties)
-  match rng.below(12) {
-    0 => cancel(duty)
-    1..=3 => {
-      from = random_hour(edit rng)
-      span = Span { start: at_hour(from), end: at_hour(from + pick(edit rng, [4, 8, 8, 12, 16])) }
-      posts = needs.filter(_ => rng.below(6) == 0).map(need => Post { need, count: 1 })
-      Change { duty, action: :set(Duty { span, posts }) }
-    }
-    4..=5 => unassign(duty, pick(edit rng, officers))
-    else => assign(duty, pick(edit rng, officers))
-  }
+fn Dice.pick<T: Copy>(edit self, items: [T]) -> T { items[@rng.below(items.size)] }
+
+fn Dice.one_in(edit self, count: Int) -> Bool { @rng.below(count) == 0 }
+
+// Times and lengths are on a coarse grid or a minute off it, so that they often tie or just miss.
+fn Dice.minutes(edit self, hours: [Int]) -> Int { @pick(hours) * hour + @pick([-1, 0, 0, 0, 1]) }
+
+fn Dice.time(edit self) -> Minute { at_hour(24 * @pick(@days)) + @minutes([0, 4, 8, 12, 16, 20]) }
+
+fn Dice.duty(edit self) -> Duty {
+  start = @time()
+  span = Span { start, end: min(start + @minutes([4, 8, 8, 8, 12, 16, 24]), start + 24 * hour) }
+  wanted = needs.filter(_ => @one_in(6))
+  posts = wanted.map(need => {
+    Post { need, count: if need is not :officer(_) and @one_in(4) { 2 } else { 1 } }
+  })
+
+  Duty { span, posts }
 }
 
-fn random_officer(edit rng: random.Rng) -> Officer {
+fn Dice.officer(edit self) -> Officer {
   var skills = List<Skill>()
-  if rng.below(4) > 0 { skills.push(Skill { name: "driver" }) }
-  if rng.below(4) > 0 {
-    skills.push(Skill { name: "medic", until: at_hour(random_hour(edit rng)) })
-  }
-
+  if not @one_in(4) { skills.push(Skill { name: "driver" }) }
+  if not @one_in(4) { skills.push(Skill { name: "medic", until: @time() }) }
   Officer { skills }
 }
 
-fn random_limits(edit rng: random.Rng) -> Limits {
+fn Dice.limits(edit self) -> Limits {
   Limits {
-    min_rest: pick(edit rng, [0, 8, 12, 24]) * hour,
-    max_shift: pick(edit rng, [8, 12, 16]) * hour,
-    max_week: pick(edit rng, [16, 20, 24]) * hour,
+    min_rest: min(max(@minutes([0, 8, 12, 24, 72]), 0), 72 * hour),
+    max_shift: min(@minutes([8, 12, 16, 24]), 24 * hour),
+    max_week: @minutes([16, 20, 24]),
   }
 }
 
-// A line of several assignments sometimes ends with an officer who doesn't exist.
-fn random_line(edit rng: random.Rng) -> List<Change> {
-  first = random_change(edit rng)
-  if first.action is not :assign(_) or rng.below(4) > 0 { return [first] }
-  [first, assign(first.duty, pick<Name>(edit rng, ["pc1", "pc2", "pc9"]))]
+// A line that assigns two officers sometimes ends with one who doesn't exist.
+fn Dice.line(edit self) -> List<Change> {
+  duty = @pick(duties)
+  match @rng.below(12) {
+    0 => [cancel(duty)]
+    1..=3 => [Change { duty, action: :set(@duty()) }]
+    4..=5 => [unassign(duty, @pick(officers))]
+    6 => [assign(duty, @pick(officers)), assign(duty, if @one_in(3) { "pc9" } else { "pc2" })]
+    else => [assign(duty, @pick(officers))]
+  }
 }
 
-fn random_command(edit rng: random.Rng) -> Command {
-  match rng.below(32) {
-    0..=1 => :set_officer(pick(edit rng, officers), random_officer(edit rng))
-    2..=5 => :set_limits(at_hour(random_hour(edit rng)), random_limits(edit rng))
+fn Dice.command(edit self) -> Command {
+  match @rng.below(32) {
+    0..=1 => :set_officer(@pick(officers), @officer())
+    2..=5 => :set_limits(@time(), @limits())
     6 => :discard
-    7..=8 => :drop(pick(edit rng, duties), none)
-    9..=10 => :drop(pick(edit rng, duties), pick(edit rng, officers))
+    7..=8 => :drop(@pick(duties), none)
+    9..=10 => :drop(@pick(duties), @pick(officers))
     11..=14 => :publish
-    else => :add(random_line(edit rng))
+    else => :add(@line())
   }
 }
 
 // Cat and Dan mostly publish one line at a time, so that the others' drafts are often broken, and
 // then made worse.
-fn random_turn(edit rng: random.Rng, planner: Name) -> List<Command> {
-  if planner is "ann" | "bob" or rng.below(4) == 0 { return [random_command(edit rng)] }
-  [:discard, :add(random_line(edit rng)), :publish]
+fn Dice.turn(edit self, planner: Name) -> List<Command> {
+  if planner is "ann" | "bob" or @one_in(4) { return [@command()] }
+  [:discard, :add(@line()), :publish]
 }
 
 // Runs the command as the store would, and returns whether it was kept. The check on every save has
@@ -468,7 +478,7 @@ fn expect_told(edit screen: Screen, state: State, planner: Name) {
 
 // Returns the kinds of problem that a publication caused along the way, or a second made worse.
 fn play(seed: u32, steps: Int) -> Set<Text> {
-  var rng = random.new(seed), state = State(), model = Model {}, kinds = Set<Text>()
+  var dice = Dice(seed), state = State(), model = Model {}, kinds = Set<Text>()
   var screens = Map.of(planners, planner => (planner, Screen { news: News(state, planner) }))
   for planner in planners {
     model.drafts[planner] = Draft {}
@@ -476,14 +486,12 @@ fn play(seed: u32, steps: Int) -> Set<Text> {
   }
 
   for name in officers {
-    take_step(edit state, edit model, "ann", :set_officer(name, random_officer(edit rng)))
+    take_step(edit state, edit model, "ann", :set_officer(name, dice.officer()))
   }
 
   for _ in 0..steps {
-    actor = pick(edit rng, planners)
-    for command in random_turn(edit rng, actor) {
-      take_step(edit state, edit model, actor, command)
-    }
+    actor = dice.pick(planners)
+    for command in dice.turn(actor) { take_step(edit state, edit model, actor, command) }
 
     expect_same_roster(state, model.live)
     expect state.publications.size() == model.publications
@@ -509,4 +517,8 @@ test "the server agrees with the model, and meets every kind of problem" {
   expect kinds.swap_remove("gone")  // This can't get worse.
   expect kinds.keys().sorted()
     == ["clash", "edited", "hours", "length", "posts"].flat_map(it => ["{it}", "{it} again"])
+}
+
+test "the server agrees with the model in a game that's new to each search" (seed: u32) {
+  _ = play(seed, 100)
 }

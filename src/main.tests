@@ -1,4 +1,5 @@
 // These tests run the real main on a simulated network, disk and clock.
+import random
 import tasks
 import server/scenarios {
   checkpoint, power_loss, send_sigterm, set_disk_fault, start, wait, write_bytes,
@@ -43,9 +44,11 @@ fn send(connection: Str, lines: Str) -> Text {
 }
 
 // Returns what has arrived unasked, without the times of publications.
-fn notices(connection: Str) -> List<Text> {
-  exchange(connection, "").map(line => {
-    if line.starts_with("* PUBLISHED") { "{line.cut_last(' ').0}" } else { line }
+fn notices(connection: Str) -> List<Text> { without_times(exchange(connection, "")) }
+
+fn without_times(lines: [Text]) -> List<Text> {
+  lines.map(line => {
+    if line.trim_prefix("* ").starts_with("PUBLISHED") { "{line.cut_last(' ').0}" } else { line }
   })
 }
 
@@ -338,6 +341,82 @@ test "a night duty is listed on both of its days, unless it ends at midnight" {
     expect send("bob", "SHIFTS pc1 2027-06-02 2027-06-02").starts_with("SHIFT night")
     expect send("bob", "SHIFTS pc2 2027-06-02 2027-06-02") == "OK"
     expect send("bob", "ROSTER 9999-12-31") == "ERR syntax a year is from 2000 to 2999"
+  })
+}
+
+// ## Privacy
+
+fn pick(edit rng: random.Rng, words: [Str]) -> Text { words[rng.below(words.size)] }
+
+// Everyone uses the same few names, so that they often ask about what's in another's draft.
+fn random_draft_line(edit rng: random.Rng) -> Text {
+  duty = pick(edit rng, ["late", "early", "raid", "court"])
+  officer = pick(edit rng, ["pc1", "pc2", "pc3"])
+  date = pick(edit rng, ["2027-03-01", "2027-03-02"])
+  from = pick(edit rng, ["06:00", "14:00"])
+  posts = pick(edit rng, ["", "", "driver", "medic any", "@{officer}"])
+  match rng.below(16) {
+    0..=4 => "DUTY {duty} {date}T{from} {date}T22:00 {posts}"
+    5..=9 => "ASSIGN {duty} {officer}"
+    10..=11 => "UNASSIGN {duty} {officer}"
+    12 => "CANCEL {duty}"
+    13 => "DROP {duty}"
+    14 => "DROP {duty} {officer}"
+    else => "DISCARD"
+  }
+}
+
+fn random_line(edit rng: random.Rng) -> Text {
+  match rng.below(12) {
+    0 => "OFFICER {pick(edit rng, ["pc1", "pc2", "pc3"])} {pick(edit rng, ["", "driver medic"])}"
+    1 => "RULES 2027-03-01 {pick(edit rng, ["8h", "17h"])} {pick(edit rng, ["8h", "16h"])} 60h"
+    2..=4 => "PUBLISH"
+    5 => "DISCARD"
+    else => random_draft_line(edit rng)
+  }
+}
+
+// Asks all that can be asked, in a roster that has had `count` publications or fewer.
+fn every_query(count: Int) -> Text {
+  var lines = "DRAFT\nCHECK\nOFFICERS\nRULES\n"
+  for date in ["2027-03-01", "2027-03-02"] { lines.add("ROSTER {date}\nPREVIEW {date}\n") }
+  for number in 1..=3 { lines.add("SHIFTS pc{number} 2027-03-01 2027-03-02\n") }
+  for number in 1..=count { lines.add("PUBLICATION {number}\n") }
+  lines
+}
+
+// Plays one game, and returns every reply and notice that anyone but Ann is sent. The seed settles
+// what everyone does, but Ann's lines are only sent if `does_ann_draft`.
+fn heard_by_others(seed: u32, does_ann_draft: Bool) -> List<Text> {
+  others = planners[1..]
+  var rng = random.new(seed), heard = List<Text>()
+  with_patrols(() => {
+    for _ in 0..25 {
+      secret = "{random_draft_line(edit rng)}\n{random_draft_line(edit rng)}"
+      if does_ann_draft { _ = send("ann", secret) }
+
+      actor = others[rng.below(others.size)]
+      heard.append(exchange(actor, "{random_line(edit rng)}\n{random_line(edit rng)}\n"))
+      for other in others { heard.append(exchange(other, every_query(0))) }
+    }
+
+    power_loss()
+    start([])
+    for other in others {
+      heard.append(exchange("{other}-after", "LOGIN {token_of(other)}\n{every_query(54)}"))
+    }
+  })
+
+  without_times(heard)
+}
+
+test "no reply or notice depends on another planner's draft" {
+  set_time_limit(120s)
+  seed = u32(each(0..8))
+  heard = heard_by_others(seed, does_ann_draft: false)
+  expect heard_by_others(seed, does_ann_draft: true) == heard
+  expect ["* BROKEN", "* PUBLISHED 4", "ERR missing"].all(kind => {
+    heard.any(line => line.starts_with(kind))
   })
 }
 

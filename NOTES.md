@@ -36,7 +36,11 @@ SPEC.md is a short brief. These are the places where the owner may want another 
 - A publication is blamed if it brings a problem or makes one worse. Each colleague is named once,
   with their latest such publication, until the problem is gone. A change that never worked is the
   planner's own.
-- A shift lists at most ten clashes at a time.
+- A problem is worse when it would take more minutes or officers to put right, or, for `edited`, at
+  each further edit.
+- A shift lists at most ten clashes at a time. The rest are blamed as one, so a clash that comes into
+  the list names everyone who made the unlisted ones worse, or was blamed for one that left the list
+  while the shift had more than ten.
 - A draft may hold 5,000 changes, where a `DUTY` or a `CANCEL` also counts the duty's live crew. A
   duty has up to 64 kinds of post, an officer 64 skills, and a line 64 KB. Years are 2000 to 2999.
 - A draft belongs to its planner, and outlasts connections and restarts. Tokens are read at startup.

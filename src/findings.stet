@@ -17,19 +17,27 @@ pub Findings is store.Tables
 
 pub fn Findings.new() -> Findings { Findings {} }
 
-// Returns a planner's findings by their ids.
+// Returns the findings that a planner is shown, by their ids.
 pub fn Findings.of(self, planner: Name) -> Map<Text, Finding> {
+  var all = @all_of(planner)
+  all.retain((_, finding) => finding.problem.is_listed())
+  all
+}
+
+fn Findings.all_of(self, planner: Name) -> Map<Text, Finding> {
   Map.of_pairs(@rows.all().under(planner).map(row => (row.key().1, row.value())))
 }
 
 // Saves a new check of a planner's draft. `cause` is the publication that led to it, or none if the
 // planner edited the draft.
 pub fn Findings.update(edit self, planner: Name, found: [Problem], cause: Cause?) {
-  var earlier = @of(planner)
+  var earlier = @all_of(planner)
+  backlogs = backlogs_of(earlier, found)
   for problem in found {
     id = problem.id()
     was = earlier.swap_remove(id)
-    finding = Finding { problem, causes: causes_of(problem, was, cause) }
+    causes = backlog_causes(backlogs, problem, was, cause) else causes_of(problem, was, cause)
+    finding = Finding { problem, causes }
     if was != finding { @rows.put((planner, id), finding) }
   }
 
@@ -52,5 +60,84 @@ fn causes_of(problem: Problem, was: Finding?, cause: Cause?) -> List<Cause> {
   earlier = was else return if cause is some(it) { [it] } else { [] }
   latest = cause else return earlier.causes
   if not problem.is_worse_than(earlier.problem) { return earlier.causes }
-  earlier.causes.filter(it => it.planner != latest.planner) + [latest]
+  with_latest(earlier.causes, latest)
+}
+
+fn with_latest(causes: [Cause], latest: Cause) -> List<Cause> {
+  causes.filter(it => it.planner != latest.planner) + [latest]
+}
+
+// ## Shifts with more clashes than are listed
+// There, a clash that comes into the list needn't be new, and one that leaves it needn't be gone.
+// So the clashes that aren't listed in both checks are blamed as one.
+
+data Backlog {
+  unlisted: List<Cause>? = none,  // those who were blamed for the unlisted clashes, if it had any
+  dropped: List<Cause> = [],      // those who were blamed for the ones that have now left the list
+  growth: Int = 0,                // how many more minutes of rest they all lack now
+}
+
+// Returns the duty and the officer, if the problem is a lack of rest.
+fn clashing_shift(problem: Problem) -> (Name, Name)? {
+  :shift(officer, :clash(_, _, _) | :unlisted(_)) = problem.fault else return none
+  (problem.duty, officer)
+}
+
+// Returns a backlog for each shift that has unlisted clashes in either check.
+fn backlogs_of(earlier: Map<Text, Finding>, found: [Problem]) -> Map<(Name, Name), Backlog> {
+  var backlogs = Map<(Name, Name), Backlog>()
+  for problem in found {
+    if not problem.is_listed() and clashing_shift(problem) is some(shift) {
+      backlogs[shift] = Backlog { growth: problem.shortfall() }
+    }
+  }
+
+  for _, was in earlier {
+    if not was.problem.is_listed() and clashing_shift(was.problem) is some(shift) {
+      edit backlog = backlogs.get_or_insert(shift, Backlog {})
+      backlog.unlisted = was.causes
+      backlog.growth -= was.problem.shortfall()
+    }
+  }
+
+  if backlogs.is_empty() { return backlogs }
+
+  var listed = Set<Text>()
+  for problem in found {
+    shift = clashing_shift(problem) else continue
+    edit backlog = backlogs.get(shift) else continue
+    id = problem.id()
+    if problem.is_listed() and not earlier.has(id) { backlog.growth += problem.shortfall() }
+    listed.add(id)
+  }
+
+  for id, was in earlier {
+    if listed.has(id) or not was.problem.is_listed() { continue }
+    shift = clashing_shift(was.problem) else continue
+    edit backlog = backlogs.get(shift) else continue
+    backlog.dropped.extend(was.causes)
+    backlog.growth -= was.problem.shortfall()
+  }
+
+  backlogs
+}
+
+// Returns none if the problem isn't part of a backlog.
+fn backlog_causes(
+  backlogs: Map<(Name, Name), Backlog>,
+  problem: Problem,
+  was: Finding?,
+  cause: Cause?,
+) -> List<Cause>? {
+  if backlogs.is_empty() or (problem.is_listed() and was is not none) { return none }
+  backlog = try backlogs.get(try clashing_shift(problem))
+
+  var blamed = copy backlog.unlisted else []
+  if not problem.is_listed() { blamed.extend(backlog.dropped) }
+  is_worse = backlog.unlisted is none or backlog.growth > 0
+  if is_worse and cause is some(latest) { blamed.push(latest) }
+
+  var causes = List<Cause>()
+  for it in blamed.sorted_by(it => it.publication) { causes = with_latest(causes, it) }
+  causes
 }

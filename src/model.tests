@@ -416,6 +416,7 @@ fn trouble_of(finding: Finding) -> Trouble {
     :shift(_, :clash(_, gap, needed)) => Trouble { ..named, excess: needed - gap }
     :shift(_, :too_long(minutes, limit)) => Trouble { ..named, excess: minutes - limit }
     :shift(_, :over_hours(minutes, limit)) => Trouble { ..named, excess: minutes - limit }
+    :shift(_, :unlisted(_)) => panic("these games have too few duties")
     :unfilled(posts) => Trouble { ..named, change: none, excess: posts.sum(post => post.count) }
     :no_duty(_) => named
     :overtaken(live_duty) => Trouble { ..named, live_duty }

@@ -24,11 +24,15 @@ pub fn Problem.id(self) -> Text {
     :shift(officer, :clash(other, _, _)) => "clash/{@duty}/{officer}/{other}"
     :shift(officer, :too_long(_, _)) => "length/{@duty}/{officer}"
     :shift(officer, :over_hours(_, _)) => "hours/{@duty}/{officer}"
+    :shift(officer, :unlisted(_)) => "unlisted/{@duty}/{officer}"
     :unfilled(_) => "posts/{@duty}"
     :no_duty(officer) => "gone/{@duty}/{officer}"
     :overtaken(_) => "edited/{@duty}"
   }
 }
+
+// A shift's unlisted clashes are only saved so that the right colleagues can be named later.
+pub fn Problem.is_listed(self) -> Bool { @fault is not :shift(_, :unlisted(_)) }
 
 // `earlier` has the same id.
 pub fn Problem.is_worse_than(self, earlier: Problem) -> Bool {
@@ -36,11 +40,12 @@ pub fn Problem.is_worse_than(self, earlier: Problem) -> Bool {
 }
 
 // How many minutes or officers it would take to put the problem right.
-fn Problem.shortfall(self) -> Int {
+pub fn Problem.shortfall(self) -> Int {
   match @fault {
     :shift(_, :clash(_, gap, min_rest)) => min_rest - gap
     :shift(_, :too_long(minutes, limit)) => minutes - limit
     :shift(_, :over_hours(minutes, limit)) => minutes - limit
+    :shift(_, :unlisted(minutes)) => minutes
     :unfilled(vacancies) => vacancies.sum(post => post.count)
     :no_duty(_) | :overtaken(_) => 0
   }

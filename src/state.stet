@@ -70,7 +70,8 @@ pub fn State.publish_draft(edit self, planner: Name, now: Moment) -> Int {
   if draft.is_empty() { fail Rejection(:empty, "your draft has no changes") }
   found = problems.of_draft(@live, draft)
   if not found.is_empty() {
-    fail Rejection(:broken, "your draft has {found.size.with_noun("problem", "problems")}")
+    count = found.count(problem => problem.is_listed())
+    fail Rejection(:broken, "your draft has {count.with_noun("problem", "problems")}")
   }
 
   changes = draft.map(entry => entry.change)

@@ -1,4 +1,5 @@
 import ./examples { assign, at_hour, cancel, officer_with, set, unassign }
+import ./working_time { default_limits }
 
 const now = Moment.epoch()
 
@@ -81,6 +82,77 @@ test "a change that a colleague publishes first leaves the draft" {
   state.add_to_draft("ann", [set("late", 14, 22), unassign("late", "pc1")])
   state.publish("bob", [set("late", 14, 22)])
   expect state.drafts.changes_of("ann") == [unassign("late", "pc1")] and state.blame().is_empty()
+}
+
+// ## More clashes than are listed
+
+// Ann puts pc1 on a long day. The hours h0 to h11 are inside it, have no crew, and need no rest.
+fn long_day() -> State {
+  var state = monday()
+  _ = state.publish_limits("sue", now, at_hour(48), Limits { ..default_limits, min_rest: 0 })
+  state.publish("sue", List.filled_by(12, at => set("h{at}", 48 + at, 49 + at)))
+  state.add_to_draft("ann", [set("day", 48, 60), assign("day", "pc1")])
+  state
+}
+
+fn on_hours(from: Int, to: Int) -> List<Change> {
+  List.filled_by(to - from, at => assign("h{from + at}", "pc1"))
+}
+
+fn State.blame_for(self, other: Name) -> List<Name>? {
+  @findings.of("ann").get("clash/day/pc1/{other}").map(it => it.causes.map(cause => cause.planner))
+}
+
+test "a colleague who removes a clash isn't blamed for the one that's listed in its place" {
+  var state = long_day()
+  state.add_to_draft("ann", on_hours(0, 11))
+  expect state.blame_for("h10") is none
+
+  state.publish("bob", [cancel("h0")])
+  expect state.blame_for("h10") == []
+}
+
+test "a colleague is named for a clash that wasn't listed when they brought it" {
+  var state = long_day()
+  state.add_to_draft("ann", on_hours(0, 10))
+  state.publish("bob", on_hours(10, 11))
+  state.publish("cat", [set("other", 100, 101)])
+  expect state.findings.of("ann").size == 20
+  expect state.publish_draft("ann", now) fails Rejection {
+    message: "your draft has 20 problems",
+    ..,
+  }
+
+  state.drop_from_draft("ann", "h0", "pc1")
+  expect state.blame_for("h10") == ["bob"] and state.blame_for("h9") == []
+}
+
+test "a colleague is still named for a clash that left the list and came back" {
+  var state = long_day()
+  state.publish("bob", on_hours(1, 11))
+  state.add_to_draft("ann", on_hours(0, 1))
+  expect state.blame_for("h0") == [] and state.blame_for("h10") is none
+
+  state.publish("cat", [cancel("h1")])
+  expect state.blame_for("h10") == ["bob"]
+}
+
+test "a colleague whose clashes have all gone isn't named for another's" {
+  var state = long_day()
+  state.publish("bob", on_hours(0, 10))
+  state.publish("cat", on_hours(10, 12))
+  state.publish("dan", List.filled_by(10, at => cancel("h{at}")))
+  expect state.blame() == ["clash/day/pc1/h10: cat", "clash/day/pc1/h11: cat"]
+}
+
+test "a colleague who swaps one long clash for too many short ones is named for them all" {
+  var state = long_day()
+  state.publish("bob", [set("long", 48, 60), assign("long", "pc1")])
+  state.publish("cat", [cancel("long")] + on_hours(0, 11))
+  expect state.blame_for("h0") == ["cat"]
+
+  state.publish("dan", [cancel("h0")])
+  expect state.blame_for("h10") == ["bob", "cat"]  // Unlisted clashes share their blame.
 }
 
 // ## The store's rules
@@ -180,7 +252,7 @@ test "the store itself refuses any edit of the roster that isn't in a publicatio
       0 => _ = live.apply([set("other", 40, 42), assign("other", "pc1")])
       1 => _ = live.apply([set("late", 14, 22)])
       2 => live.set_officer("pc2", officer_with([]))
-      else => live.set_limits(at_hour(0), working_time.default_limits)
+      else => live.set_limits(at_hour(0), default_limits)
     },
     is_recorded: false,
   )

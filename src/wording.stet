@@ -95,5 +95,6 @@ fn breach(name: Name, it: Breach) -> Text {
       "would work {format_length(minutes)} in one shift, and may work {format_length(limit)}"
     :over_hours(minutes, limit) =>
       "would work {format_length(minutes)} in seven days, and may work {format_length(limit)}"
+    :unlisted(_) => "would have more clashes"
   }
 }

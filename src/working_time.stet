@@ -27,6 +27,7 @@ pub type Breach =
   | clash(other: Name, gap: Int, min_rest: Rest)  // If the two overlap, `gap` is negative.
   | too_long(minutes: Int, limit: ShiftLength)
   | over_hours(minutes: Int, limit: WeekLength)
+  | unlisted(minutes: Int)  // The clashes past `max_clashes` are this short of rest between them.
 
 // ## The rules, as the claims state them
 
@@ -105,7 +106,7 @@ fn clashes(shifts: [Shift], at: Size) -> List<Breach> {
   claim result.is_empty() == is_rested(shifts, at)
 
   shift = shifts[at]
-  var found = List<Breach>()
+  var found = List<Breach>(), unlisted = 0
   for index, other in shifts {
     if index == at { continue }
     gap = max(shift.span.start, other.span.start) - min(shift.span.end, other.span.end)
@@ -115,10 +116,15 @@ fn clashes(shifts: [Shift], at: Size) -> List<Breach> {
       shift.limits.min_rest
     }
 
-    if gap < min_rest { found.push(:clash(other.duty, gap, min_rest)) }
-    if found.size == max_clashes { break }
+    if gap >= min_rest { continue }
+    if found.size < max_clashes {
+      found.push(:clash(other.duty, gap, min_rest))
+    } else {
+      unlisted += min_rest - gap
+    }
   }
 
+  if unlisted > 0 { found.push(:unlisted(unlisted)) }
   found
 }
 

@@ -44,8 +44,10 @@ test "hours are added up over any seven days, and not by the calendar's weeks" {
   expect found[6].is_empty()
 }
 
-test "a shift lists only its first clashes" {
-  expect breaches(List.filled(30, shift("a", 0, 1)))[0].size == max_clashes
+test "a shift lists only its first clashes, and adds up the rest" {
+  found = breaches(List.filled(30, shift("a", 0, 1)))[0]
+  expect found.count(it => it is :clash(_, _, _)) == max_clashes
+  expect found[max_clashes..] == [:unlisted(19 * 12 * hour)]
 }
 
 type Slot = Int where 0 <= it <= 40

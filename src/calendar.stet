@@ -9,7 +9,7 @@ pub const day = 24 * hour
 pub const week = 7 * day
 
 // From the start of 2000 to the start of 3000.
-const first_minute = 10_957 * day
+pub const first_minute = 10_957 * day
 pub const last_minute = 376_200 * day
 pub type Minute = Int where first_minute <= it <= last_minute
 

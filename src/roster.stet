@@ -1,6 +1,6 @@
 // A roster's tables, and the changes that planners make to it. Nothing here judges a change.
 import server/store
-import ./calendar { day, Minute, Span }
+import ./calendar { day, first_minute, last_minute, Minute, Span }
 import ./names { Name }
 import ./rejection { Rejection }
 import ./staffing { Member, Officer, Post }
@@ -52,11 +52,57 @@ pub Roster is store.Tables
 
 pub fn Roster.new() -> Roster { Roster {} }
 
+// ## What the tables mean, for claims
+
+// The limits that were set most recently, at this minute or before it.
+pub spec fn in_force(limits: store.Table<Minute, Limits>, minute: Int) -> Limits {
+  decreases minute
+
+  if minute < first_minute { return default_limits }
+  if minute <= last_minute and limits.row(minute) is some(set) { return set }
+  in_force(limits, minute - 1)
+}
+
+pub spec fn Roster.has_booking(self, duty: Name, officer: Name) -> Bool {
+  @bookings.row((duty, officer)) is not none
+}
+
+pub spec fn Roster.has_member(self, duty: Name, member: Member) -> Bool {
+  @has_booking(duty, member.name) and @officers.row(member.name) == member.officer
+}
+
+// Whether this is one of the officer's shifts.
+pub spec fn Roster.has_shift(self, officer: Name, shift: Shift) -> Bool {
+  @bookings.row((shift.duty, officer)) is some(booking)
+    and shift.span == booking.span
+    and shift.limits == in_force(@limits, shift.span.start)
+}
+
+proof fn stays_in_force(limits: store.Table<Minute, Limits>, from: Int, minute: Int) {
+  require from <= minute
+  require every later: Minute {
+    if from < later <= minute { limits.row(later) is none }
+  }
+
+  claim in_force(limits, minute) == in_force(limits, from)
+  decreases minute - from
+
+  if from < minute { stays_in_force(limits, from, minute - 1) }
+}
+
 // ## Reading
 
 pub fn Roster.limits_at(self, minute: Minute) -> Limits {
+  claim result == in_force(@limits, minute)
+
   var earlier = @limits.all().through(minute).reversed()
-  earlier.next()?.value() else default_limits
+  row = earlier.next() else {
+    proof stays_in_force(@limits, first_minute - 1, minute)
+    return default_limits
+  }
+
+  proof stays_in_force(@limits, row.key(), minute)
+  row.value()
 }
 
 pub fn Roster.check_officer(self, officer: Name) {
@@ -72,10 +118,20 @@ pub fn Roster.is_booked(self, duty: Name, officer: Name) -> Bool { @bookings.has
 pub fn Roster.crew_size(self, duty: Name) -> Int { @bookings.count_under(duty) }
 
 pub fn Roster.crew_names(self, duty: Name) -> List<Name> {
-  @bookings.all().under(duty).map(row => row.key().1)
+  claim every officer in result { @has_booking(duty, officer) }
+  claim every officer: Name {
+    if @has_booking(duty, officer) { result.has(officer) }
+  }
+
+  claim result.all_distinct(officer => officer)
+
+  @bookings.all().under(duty).keys().map(key => key.1)
 }
 
 pub fn Roster.crew(self, duty: Name) -> List<Member> {
+  claim every member in result { @has_member(duty, member) }
+  claim result.all_distinct(member => member.name)
+
   @crew_names(duty).map(name => Member {
     name,
     officer: @officers.get(name) else panic("an officer is never removed"),
@@ -89,15 +145,47 @@ pub fn Roster.duties_during(self, from: Minute, to: Minute) -> List<(Name, Duty)
 }
 
 pub fn Roster.duties_of(self, officer: Name) -> List<Name> {
-  @bookings.all_by(it => it.officer).under(officer).map(row => row.key().0)
+  claim every duty: Name {
+    if @has_booking(duty, officer) { result.has(duty) }
+  }
+
+  @bookings.all_by(it => it.officer).under(officer).keys().map(key => key.0)
 }
 
 // Returns the officer's shifts that start from `first` to `last`, earliest first.
 pub fn Roster.shifts(self, officer: Name, first: Int, last: Int) -> List<Shift> {
-  @bookings.all_by(it => it.officer).from((officer, first)).through((officer, last)).map(row => {
-    span = row.value().span
-    Shift { duty: row.key().0, span, limits: @limits_at(span.start) }
+  claim every shift in result {
+    @has_shift(officer, shift) and first <= shift.span.start <= last
+  }
+
+  claim every shift: Shift {
+    if @has_shift(officer, shift) and first <= shift.span.start <= last { result.has(shift) }
+  }
+
+  claim every j in 0..result.size {
+    every i in 0..j { result[i].span.start <= result[j].span.start }
+  }
+
+  rows = @bookings_of(officer, first, last)
+  rows.map(((key, booking)) => {
+    Shift { duty: key.0, span: booking.span, limits: @limits_at(booking.span.start) }
   })
+}
+
+fn Roster.bookings_of(self, officer: Name, first: Int, last: Int) -> List<((Name, Name), Booking)> {
+  claim every row in result { @bookings.row(row.0) == row.1 }
+  claim every row in result { row.0.1 == officer and first <= row.1.span.start <= last }
+  claim every duty: Name {
+    if @bookings.row((duty, officer)) is some(booking) and first <= booking.span.start <= last {
+      result.map(row => row.0).has((duty, officer))
+    }
+  }
+
+  claim every j in 0..result.size {
+    every i in 0..j { result[i].1.span.start <= result[j].1.span.start }
+  }
+
+  @bookings.all_by(it => it.officer).from((officer, first)).through((officer, last)).to_list()
 }
 
 // Returns whether making the change would leave the roster as it is.

@@ -78,6 +78,77 @@ pub spec fn Roster.has_shift(self, officer: Name, shift: Shift) -> Bool {
     and shift.limits == in_force(@limits, shift.span.start)
 }
 
+// Each booking is for a duty that's there, and has its times.
+pub spec fn Roster.bookings_match(self) -> Bool {
+  every duty: Name, officer: Name {
+    if @bookings.row((duty, officer)) is some(booking) { @duties.row(duty)?.span == booking.span }
+  }
+}
+
+// Whether the roster is as the change would have it.
+pub spec fn Roster.reflects(self, change: Change) -> Bool {
+  match change.action {
+    :set(duty) => @duties.row(change.duty) == duty
+    :cancel => @duties.row(change.duty) is none
+    :assign(officer) => @has_booking(change.duty, officer)
+    :unassign(officer) => not @has_booking(change.duty, officer)
+  }
+}
+
+// The officer that a change is about, or "" if it's the duty's own.
+pub spec fn subject(change: Change) -> Str {
+  match change.action {
+    :set(_) | :cancel => ""
+    :assign(officer) | :unassign(officer) => officer
+  }
+}
+
+// No two changes are about the same thing, and a duty's own comes before those to its crew.
+pub spec fn are_in_order(changes: [Change]) -> Bool {
+  every j in 0..changes.size {
+    every i in 0..j {
+      if changes[i].duty == changes[j].duty {
+        subject(changes[j]) != "" and subject(changes[j]) != subject(changes[i])
+      }
+    }
+  }
+}
+
+pub spec fn asks(changes: [Change], duty: Name, action: Action) -> Bool {
+  any it in changes { it.duty == duty and it.action == action }
+}
+
+// Every difference between the two rosters is one that a change asked for.
+pub spec fn Roster.differs_only_by(self, before: Roster, changes: [Change]) -> Bool {
+  identical(@limits, before.limits)
+    and identical(@officers, before.officers)
+    and (every duty: Name { @explains_duty(before, changes, duty) })
+    and every duty: Name, officer: Name { @explains_booking(before, changes, duty, officer) }
+}
+
+spec fn Roster.explains_duty(self, before: Roster, changes: [Change], name: Name) -> Bool {
+  @duties.row(name) == before.duties.row(name) or match @duties.row(name) {
+    some(duty) => asks(changes, name, :set(duty))
+    none => asks(changes, name, :cancel)
+  }
+}
+
+spec fn Roster.explains_booking(
+  self,
+  before: Roster,
+  changes: [Change],
+  duty: Name,
+  officer: Name,
+) -> Bool {
+  if @has_booking(duty, officer) {
+    before.has_booking(duty, officer) or asks(changes, duty, :assign(officer))
+  } else {
+    not before.has_booking(duty, officer)
+      or asks(changes, duty, :unassign(officer))
+      or asks(changes, duty, :cancel)
+  }
+}
+
 proof fn stays_in_force(limits: store.Table<Minute, Limits>, from: Int, minute: Int) {
   require from <= minute
   require every later: Minute {
@@ -190,6 +261,8 @@ fn Roster.bookings_of(self, officer: Name, first: Int, last: Int) -> List<((Name
 
 // Returns whether making the change would leave the roster as it is.
 pub fn Roster.already_has(self, change: Change) -> Bool {
+  claim result == @reflects(change)
+
   match change.action {
     :set(duty) => @duty(change.duty) == duty
     :cancel => not @duties.has(change.duty)
@@ -207,20 +280,24 @@ pub fn Roster.set_officer(edit self, name: Name, officer: Officer) { @officers.p
 // Makes the changes in order. Returns those that it couldn't make, which are the assignments to
 // duties that don't exist.
 pub fn Roster.apply(edit self, changes: [Change]) -> List<Change> {
+  claim if (old self).bookings_match() { @bookings_match() }
+  claim @differs_only_by(old self, changes)
+  claim if are_in_order(changes) and result.is_empty() {
+    every it in changes { @reflects(it) }
+  }
+
   var stranded = List<Change>()
-  for change in changes {
+  for at, change in changes {
+    invariant if (old self).bookings_match() { @bookings_match() }
+    invariant @differs_only_by(old self, changes)
+    invariant if are_in_order(changes) and stranded.is_empty() {
+      every i in 0..at { @reflects(changes[i]) }
+    }
+
     name = change.duty
     match change.action {
-      :set(duty) => {
-        @duties.put(name, duty)
-        for officer in @crew_names(name) {
-          @bookings.put((name, officer), Booking { span: duty.span })
-        }
-      }
-      :cancel => {
-        @duties.remove(name)
-        for officer in @crew_names(name) { @bookings.remove((name, officer)) }
-      }
+      :set(duty) => @set_duty(name, duty)
+      :cancel => @cancel_duty(name)
       :assign(officer) => match @span(name) {
         some(span) => @bookings.put((name, officer), Booking { span })
         none => stranded.push(change)
@@ -230,4 +307,48 @@ pub fn Roster.apply(edit self, changes: [Change]) -> List<Change> {
   }
 
   stranded
+}
+
+fn Roster.set_duty(edit self, name: Name, duty: Duty) {
+  claim identical(@limits, old @limits) and identical(@officers, old @officers)
+  claim @duties.row(name) == duty and @duties.differs_only_at(old @duties, name)
+  claim every key: (Name, Name) {
+    @bookings.row(key)
+      == if key.0 == name and (old @bookings).row(key) is not none {
+        some(Booking { span: duty.span })
+      } else {
+        (old @bookings).row(key)
+      }
+  }
+
+  @duties.put(name, duty)
+  crew = @crew_names(name)
+  for at, officer in crew {
+    invariant every key: (Name, Name) {
+      is_done = key.0 == name and crew[..at].has(key.1)
+      @bookings.row(key)
+        == if is_done { some(Booking { span: duty.span }) } else { (old @bookings).row(key) }
+    }
+
+    @bookings.put((name, officer), Booking { span: duty.span })
+  }
+}
+
+fn Roster.cancel_duty(edit self, name: Name) {
+  claim identical(@limits, old @limits) and identical(@officers, old @officers)
+  claim @duties.row(name) is none and @duties.differs_only_at(old @duties, name)
+  claim every key: (Name, Name) {
+    @bookings.row(key) == if key.0 == name { none } else { (old @bookings).row(key) }
+  }
+
+  @duties.remove(name)
+  crew = @crew_names(name)
+  for at, officer in crew {
+    invariant every key: (Name, Name) {
+      is_done = key.0 == name and crew[..at].has(key.1)
+      @bookings.row(key) == if is_done { none } else { (old @bookings).row(key) }
+    }
+
+    @bookings.remove((name, officer))
+  }
 }

@@ -4,7 +4,7 @@ import server/store
 import ./names { Name }
 import ./problems { Drafted }
 import ./rejection { Rejection }
-import ./roster { Change, Roster }
+import ./roster { are_in_order, Change, Roster, subject }
 
 // Every draft is rechecked at each publication, so this limits how long a planner can hold up the
 // others. A change to a duty also counts once for each of its live crew.
@@ -19,22 +19,82 @@ pub Drafts is store.Tables
 
 pub fn Drafts.new() -> Drafts { Drafts {} }
 
+// ## What the table means, for claims
+
+// Each change is under its own key.
+pub spec fn Drafts.is_valid(self) -> Bool {
+  every key: EntryKey {
+    if @entries.row(key) is some(entry) {
+      key.1 == entry.change.duty and key.2 == subject(entry.change)
+    }
+  }
+}
+
+pub spec fn Drafts.has_entry(self, planner: Name, entry: Drafted) -> Bool {
+  @entries.row(key_of(planner, entry.change)) == entry
+}
+
+pub spec fn Drafts.has_none_of(self, planner: Name) -> Bool {
+  every key: EntryKey {
+    if key.0 == planner { @entries.row(key) is none }
+  }
+}
+
+// Everyone's draft but this planner's is as it was.
+pub spec fn Drafts.differs_only_for(self, before: Drafts, planner: Name) -> Bool {
+  every key: EntryKey {
+    key.0 == planner or @entries.row(key) == before.entries.row(key)
+  }
+}
+
+// ## Reading
+
 pub fn Drafts.entries_of(self, planner: Name) -> List<Drafted> {
-  @entries.all().under(planner).values()
+  claim result.is_empty() == @has_none_of(planner)
+  claim every entry: Drafted {
+    if @has_entry(planner, entry) { result.has(entry) }
+  }
+
+  claim if @is_valid() {
+    every entry in result { @has_entry(planner, entry) }
+  }
+
+  claim if @is_valid() { are_in_order(result.map(entry => entry.change)) }
+
+  rows = @entries.all().under(planner).to_list()
+  prove every row in rows { row.0.0 == planner and @entries.row(row.0) == row.1 }
+  prove every j in 0..rows.size {
+    every i in 0..j { rows[i].0 < rows[j].0 }
+  }
+
+  prove every j in 0..rows.size {
+    every i in 0..j {
+      if rows[i].0.1 == rows[j].0.1 { rows[i].0.2 < rows[j].0.2 }
+    }
+  }
+
+  rows.map(row => row.1)
 }
 
 pub fn Drafts.changes_of(self, planner: Name) -> List<Change> {
-  @entries.all().under(planner).map(row => row.value().change)
+  @entries_of(planner).map(entry => entry.change)
 }
 
 // Returns the planners whose drafts aren't empty.
 pub fn Drafts.planners(self) -> List<Name> {
+  claim every planner: Name { result.has(planner) or @has_none_of(planner) }
+
   var found = List<Name>()
-  loop {
-    var rest = @entries.all().after(found.last())
-    row = rest.next() else return found
-    found.push(row.key().0)
+  for row in @entries.all() {
+    invariant every key: EntryKey {
+      @entries.row(key) is none or _rest.rows_left().get(key) is not none or found.has(key.0)
+    }
+
+    planner = row.key().0
+    if found.last() != planner { found.push(planner) }
   }
+
+  found
 }
 
 fn key_of(planner: Name, change: Change) -> EntryKey {
@@ -48,6 +108,9 @@ fn key_of(planner: Name, change: Change) -> EntryKey {
 
 // Adds changes, whether or not they keep the force's rules. If it fails, it may have added some.
 pub fn Drafts.add(edit self, live: Roster, planner: Name, changes: [Change]) {
+  claim if (old self).is_valid() { @is_valid() }
+  claim @differs_only_for(old self, planner)
+
   size_before = @size_of(live, planner)
   for change in changes {
     @check_names(live, planner, change)
@@ -60,6 +123,14 @@ pub fn Drafts.add(edit self, live: Roster, planner: Name, changes: [Change]) {
 }
 
 fn Drafts.put(edit self, live: Roster, planner: Name, change: Change) {
+  claim if (old self).is_valid() { @is_valid() }
+  claim @differs_only_for(old self, planner)
+  claim if change.action is :set(_) | :cancel
+      and @entries.row(key_of(planner, change)) is some(entry) {
+    was = (old @entries).row(key_of(planner, change))
+    entry.basis == if was is some(earlier) { earlier.basis } else { live.duties.row(change.duty) }
+  }
+
   key = key_of(planner, change)
 
   // A duty's change keeps its first basis. Otherwise, a planner who retyped it just as a colleague
@@ -74,7 +145,13 @@ fn Drafts.put(edit self, live: Roster, planner: Name, change: Change) {
   }
 
   if change.action is :cancel {
-    for of_duty in @entries.all().under((planner, change.duty)).keys() { @entries.remove(of_duty) }
+    keys = @entries.all().under((planner, change.duty)).keys()
+    prove every it in keys { it.0 == planner }
+    for of_duty in keys {
+      invariant @differs_only_for(old self, planner)
+
+      @entries.remove(of_duty)
+    }
   }
 
   if live.already_has(change) {
@@ -118,19 +195,39 @@ fn Drafts.size_of(self, live: Roster, planner: Name) -> Int {
 
 // Takes back the change to one officer on a duty, or with no officer, the duty's own.
 pub fn Drafts.drop(edit self, planner: Name, duty: Name, officer: Name?) {
+  claim if (old self).is_valid() { @is_valid() }
+  claim @differs_only_for(old self, planner)
+
   key: EntryKey = (planner, duty, if officer is some(name) { name } else { "" })
   if not @entries.has(key) { fail Rejection(:missing, "your draft has no such change") }
   @entries.remove(key)
 }
 
 pub fn Drafts.discard(edit self, planner: Name) {
+  claim @has_none_of(planner) and @differs_only_for(old self, planner)
+
   for key in @entries.all().under(planner).keys() { @entries.remove(key) }
 }
 
 // Removes the changes that a colleague has now published too. If they stayed, they could undo a
 // later publication without anyone being told.
 pub fn Drafts.drop_published(edit self, live: Roster, planner: Name) {
-  for change in @changes_of(planner) {
+  claim if (old self).is_valid() { @is_valid() }
+  claim @differs_only_for(old self, planner)
+  claim if (old self).has_none_of(planner) { @has_none_of(planner) }
+  claim if (old self).is_valid() {
+    every entry: Drafted {
+      @has_entry(planner, entry)
+        == ((old self).has_entry(planner, entry) and not live.reflects(entry.change))
+    }
+  }
+
+  changes = @changes_of(planner)
+  for at, change in changes {
+    invariant every i in 0..at {
+      if live.reflects(changes[i]) { @entries.row(key_of(planner, changes[i])) is none }
+    }
+
     if live.already_has(change) { @entries.remove(key_of(planner, change)) }
   }
 }

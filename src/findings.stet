@@ -17,6 +17,11 @@ pub Findings is store.Tables
 
 pub fn Findings.new() -> Findings { Findings {} }
 
+// Everyone's findings but this planner's are as they were.
+pub spec fn Findings.differs_only_for(self, before: Findings, planner: Name) -> Bool {
+  every key: (Name, Text) { key.0 == planner or @rows.row(key) == before.rows.row(key) }
+}
+
 // Returns the findings that a planner is shown, by their ids.
 pub fn Findings.of(self, planner: Name) -> Map<Text, Finding> {
   var all = @all_of(planner)
@@ -31,6 +36,8 @@ fn Findings.all_of(self, planner: Name) -> Map<Text, Finding> {
 // Saves a new check of a planner's draft. `cause` is the publication that led to it, or none if the
 // planner edited the draft.
 pub fn Findings.update(edit self, planner: Name, found: [Problem], cause: Cause?) {
+  claim @differs_only_for(old self, planner)
+
   var earlier = @all_of(planner)
   backlogs = backlogs_of(earlier, found)
   for problem in found {

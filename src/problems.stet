@@ -54,6 +54,13 @@ pub fn Problem.shortfall(self) -> Int {
 // Returns all that stops the draft from being published. A duty's own change has to come before
 // the assignments to it.
 pub fn of_draft(live: Roster, draft: [Drafted]) -> List<Problem> {
+  claim if result.is_empty() {
+    every entry in draft {
+      entry.change.action is :assign(_) | :unassign(_)
+        or entry.basis == live.duties.row(entry.change.duty)
+    }
+  }
+
   changes = draft.map(entry => entry.change)
   var after = copy live
 

@@ -7,7 +7,7 @@ import ./calendar { Minute }
 import ./drafts { Drafts }
 import ./findings { Cause, Findings }
 import ./names { Name }
-import ./problems
+import ./problems { Drafted }
 import ./rejection { Rejection }
 import ./roster { Change, Roster }
 import ./staffing { Officer }
@@ -33,19 +33,41 @@ pub const database = saved_state.Database<State>.new()
 
 pub fn State.new() -> State { State {} }
 
+// A new server's state is valid, and every change keeps it so.
+pub spec fn State.is_valid(self) -> Bool { @drafts.is_valid() and @live.bookings_match() }
+
+pub proof fn starts_valid() { claim State {}.is_valid() }
+
+// Nothing has changed but this planner's draft and its findings.
+pub spec fn State.differs_only_for(self, before: State, planner: Name) -> Bool {
+  identical(@live, before.live)
+    and identical(@publications, before.publications)
+    and @drafts.differs_only_for(before.drafts, planner)
+    and @findings.differs_only_for(before.findings, planner)
+}
+
 // ## Drafting
 
 pub fn State.add_to_draft(edit self, planner: Name, changes: [Change]) {
+  claim @differs_only_for(old self, planner)
+  claim if (old self).is_valid() { @is_valid() }
+
   @drafts.add(@live, planner, changes)
   @recheck(planner, none)
 }
 
 pub fn State.drop_from_draft(edit self, planner: Name, duty: Name, officer: Name?) {
+  claim @differs_only_for(old self, planner)
+  claim if (old self).is_valid() { @is_valid() }
+
   @drafts.drop(planner, duty, officer)
   @recheck(planner, none)
 }
 
 pub fn State.discard_draft(edit self, planner: Name) {
+  claim @differs_only_for(old self, planner) and @drafts.has_none_of(planner)
+  claim if (old self).is_valid() { @is_valid() }
+
   @drafts.discard(planner)
   @recheck(planner, none)
 }
@@ -58,6 +80,8 @@ pub fn State.preview(self, planner: Name) -> Roster {
 }
 
 fn State.recheck(edit self, planner: Name, cause: Cause?) {
+  claim @differs_only_for(old self, planner) and identical(@drafts, old @drafts)
+
   @findings.update(planner, problems.of_draft(@live, @drafts.entries_of(planner)), cause)
 }
 
@@ -66,6 +90,38 @@ fn State.recheck(edit self, planner: Name, cause: Cause?) {
 // as a change to the store does.
 
 pub fn State.publish_draft(edit self, planner: Name, now: Moment) -> Int {
+  // A draft that's refused changes nothing.
+  claim if fails { identical(self, old self) }
+
+  // Otherwise the live roster has every one of its changes, and the draft is empty.
+  claim if succeeds { @drafts.has_none_of(planner) }
+  claim if succeeds and (old self).is_valid() {
+    @is_valid() and every entry: Drafted {
+      if (old @drafts).has_entry(planner, entry) { @live.reflects(entry.change) }
+    }
+  }
+
+  // Nothing else changes in the live roster, and the publication lists just those changes.
+  claim if succeeds {
+    changes = (old @drafts).changes_of(planner)
+    @live.differs_only_by(old @live, changes)
+      and @publications.row(result) == Publication { planner, at: now, content: :changes(changes) }
+  }
+
+  // A duty is only replaced or canceled if it's still the one that the planner's change was based
+  // on.
+  claim if succeeds and (old self).is_valid() {
+    every duty: Name {
+      was = (old @live).duties.row(duty)
+      @live.duties.row(duty) == was or any entry: Drafted {
+        (old @drafts).has_entry(planner, entry)
+          and entry.change.duty == duty
+          and entry.change.action is :set(_) | :cancel
+          and entry.basis == was
+      }
+    }
+  }
+
   draft = @drafts.entries_of(planner)
   if draft.is_empty() { fail Rejection(:empty, "your draft has no changes") }
   found = problems.of_draft(@live, draft)
@@ -111,10 +167,38 @@ fn refuse_if_any(found: [problems.Problem]) {
 }
 
 fn State.record(edit self, take publication: Publication) -> Int {
+  claim identical(@live, old @live) and @publications.row(result) == old publication
+  claim if (old @drafts).is_valid() { @drafts.is_valid() }
+
+  // A draft loses the changes that the live roster now has, and is otherwise left alone.
+  claim if (old @drafts).is_valid() {
+    every planner: Name, entry: Drafted {
+      @drafts.has_entry(planner, entry)
+        == ((old @drafts).has_entry(planner, entry) and not @live.reflects(entry.change))
+    }
+  }
+
+  claim every planner: Name {
+    if (old @drafts).has_none_of(planner) { @drafts.has_none_of(planner) }
+  }
+
   number = @publications.size() + 1
   cause = Cause { planner: publication.planner, publication: number }
   @publications.insert(number, publication)
-  for planner in @drafts.planners() {
+  planners = @drafts.planners()
+  for at, planner in planners {
+    invariant if (old @drafts).is_valid() { @drafts.is_valid() }
+    invariant every it: Name {
+      if (old @drafts).has_none_of(it) { @drafts.has_none_of(it) }
+    }
+
+    invariant if (old @drafts).is_valid() {
+      every it: Name, entry: Drafted {
+        is_dropped = planners[..at].has(it) and @live.reflects(entry.change)
+        @drafts.has_entry(it, entry) == ((old @drafts).has_entry(it, entry) and not is_dropped)
+      }
+    }
+
     @drafts.drop_published(@live, planner)
     @recheck(planner, cause)
   }
@@ -127,6 +211,11 @@ fn State.record(edit self, take publication: Publication) -> Int {
 pub State is saved_state.Stored {
   // This runs after every change, and nothing is saved if a rule is broken.
   fn rules(before: State, after: State, edit tx: saved_state.Tx) {
+    // This never runs, but has to be proved of every change that the server can make.
+    if not tx.skips_proof {
+      proved require if before.is_valid() { after.is_valid() }
+    }
+
     (was, live) = (before.live, after.live)
     bookings_match = audit.bookings_match(was, live)
     tx.guard_rule("a booking has an officer, and its duty's times", bookings_match)

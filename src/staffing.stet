@@ -32,6 +32,20 @@ spec fn is_qualified(member: Member, need: Need, end: Minute) -> Bool {
   }
 }
 
+// Each member takes at most one post, which they're qualified for, and every post has enough.
+pub spec fn can_fill_posts(crew: [Member], posts: [Post], end: Minute) -> Bool {
+  opaque
+  any seats: List<Size?> {
+    seats.size == crew.size
+      and (every at in 0..crew.size {
+        if seats[at] is some(post) {
+          post < posts.size and is_qualified(crew[at], posts[post].need, end)
+        }
+      })
+      and every post in 0..posts.size { seats.count(seat => seat == post) >= posts[post].count }
+  }
+}
+
 // Fills as many as can be filled of the posts of a duty that ends at `end`.
 pub fn staff(posts: [Post], crew: [Member], end: Minute) -> Staffing {
   claim result.seats.size == crew.size and result.vacancies.size == posts.size
@@ -47,6 +61,8 @@ pub fn staff(posts: [Post], crew: [Member], end: Minute) -> Staffing {
   claim every post in 0..posts.size {
     result.vacancies[post] == max(posts[post].count - result.seats.count(seat => seat == post), 0)
   }
+
+  claim if result.vacancies.all(count => count == 0) { can_fill_posts(crew, posts, end) }
 
   options = list_options(posts, crew, end)
   is_chosen = choose(posts, crew.size, options)

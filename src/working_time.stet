@@ -31,12 +31,16 @@ pub type Breach =
 
 // ## The rules, as the claims state them
 
-spec fn rests_between(first: Shift, second: Shift) -> Bool {
+pub spec fn rests_between(first: Shift, second: Shift) -> Bool {
   first.span.end + second.limits.min_rest <= second.span.start
 }
 
-spec fn worked_in_week(shifts: [Shift], end: Int) -> Int {
-  shifts.sum(shift => max(min(shift.span.end, end) - max(shift.span.start, end - week), 0))
+pub spec fn minutes_in_week(shift: Shift, end: Int) -> Int {
+  max(min(shift.span.end, end) - max(shift.span.start, end - week), 0)
+}
+
+pub spec fn worked_in_week(shifts: [Shift], end: Int) -> Int {
+  shifts.sum(shift => minutes_in_week(shift, end))
 }
 
 spec fn is_rested(shifts: [Shift], at: Int) -> Bool {
@@ -56,7 +60,7 @@ spec fn is_within_hours(shifts: [Shift], shift: Shift) -> Bool {
   }
 }
 
-spec fn keeps_rules(shifts: [Shift], at: Int) -> Bool {
+pub spec fn keeps_rules(shifts: [Shift], at: Int) -> Bool {
   is_rested(shifts, at)
     and shifts[at].span.end - shifts[at].span.start <= shifts[at].limits.max_shift
     and is_within_hours(shifts, shifts[at])

@@ -1,0 +1,219 @@
+// What it means for a whole roster to keep the force's rules, and why it's enough to check the part
+// that has changed. This is all for proofs, and none of it runs.
+import ./names { Name }
+import ./roster { Duty, Roster }
+import ./staffing { can_fill_posts, Member }
+import ./working_time { keeps_rules, minutes_in_week, reach, rests_between, Shift, worked_in_week }
+
+pub spec fn is_lawful(live: Roster) -> Bool {
+  live.bookings_match() and keeps_working_time(live) and keeps_posts_filled(live)
+}
+
+// ## Rest and hours
+
+pub spec fn keeps_working_time(live: Roster) -> Bool {
+  every officer: Name, shift: Shift {
+    if live.has_shift(officer, shift) {
+      is_short_enough(shift)
+        and is_rested(live, officer, shift)
+        and ends_a_fair_week(live, officer, shift)
+    }
+  }
+}
+
+spec fn is_short_enough(shift: Shift) -> Bool {
+  shift.span.end - shift.span.start <= shift.limits.max_shift
+}
+
+spec fn is_rested(live: Roster, officer: Name, shift: Shift) -> Bool {
+  every other: Shift {
+    if live.has_shift(officer, other) and other.duty != shift.duty {
+      rests_between(shift, other) or rests_between(other, shift)
+    }
+  }
+}
+
+// However many of the officer's shifts are added up, the week that ends with `last` isn't over its
+// limit.
+spec fn ends_a_fair_week(live: Roster, officer: Name, last: Shift) -> Bool {
+  opaque
+  every worked: List<Shift> {
+    if are_shifts_of(live, officer, worked) {
+      worked_in_week(worked, last.span.end) <= last.limits.max_week
+    }
+  }
+}
+
+spec fn are_shifts_of(live: Roster, officer: Name, shifts: [Shift]) -> Bool {
+  shifts.all_distinct(shift => shift.duty)
+    and every shift in shifts { live.has_shift(officer, shift) }
+}
+
+// The shift breaks no rule, and isn't part of any week that does.
+pub spec fn fits(live: Roster, officer: Name, shift: Shift) -> Bool {
+  is_short_enough(shift) and is_rested(live, officer, shift) and every last: Shift {
+    if live.has_shift(officer, last) and minutes_in_week(shift, last.span.end) > 0 {
+      ends_a_fair_week(live, officer, last)
+    }
+  }
+}
+
+// `shifts` has every one of the officer's that starts within reach of `shift`.
+pub spec fn has_all_near(shifts: [Shift], live: Roster, officer: Name, shift: Shift) -> Bool {
+  every other: Shift {
+    is_near = shift.span.start - reach <= other.span.start <= shift.span.start + reach
+    if live.has_shift(officer, other) and is_near { shifts.has(other) }
+  }
+}
+
+// A shift that keeps the rules among those near it keeps them in the whole roster.
+pub proof fn near_is_enough(live: Roster, officer: Name, shifts: [Shift], at: Size) {
+  require at < shifts.size, keeps_rules(shifts, at)
+  require has_all_near(shifts, live, officer, shifts[at])
+  claim fits(live, officer, shifts[at])
+
+  shift = shifts[at]
+  prove is_rested(live, officer, shift)
+  prove every last: Shift {
+    if live.has_shift(officer, last) and minutes_in_week(shift, last.span.end) > 0 {
+      ends_a_fair_week(live, officer, last)
+    }
+  } by {
+    prove shifts.has(last)
+    prove worked_in_week(shifts, last.span.end) <= last.limits.max_week
+    prove every worked: List<Shift> {
+      if are_shifts_of(live, officer, worked) {
+        worked_in_week(worked, last.span.end) <= last.limits.max_week
+      }
+    } by {
+      some_add_up_to_less(worked, shifts, last.span.end)
+    }
+  }
+}
+
+proof fn some_add_up_to_less(part: [Shift], all: [Shift], end: Int) {
+  require part.all_distinct(shift => shift.duty)
+  require every shift in part { minutes_in_week(shift, end) == 0 or all.has(shift) }
+  claim worked_in_week(part, end) <= worked_in_week(all, end)
+  decreases part.size
+
+  if part.size > 0 {
+    last = part[part.size - 1]
+    rest = part[..part.size - 1]
+    if all.find_where(it => it == last) is some(at) {
+      sum_without(all, at, it => minutes_in_week(it, end))
+      some_add_up_to_less(rest, all.without(at), end)
+    } else {
+      some_add_up_to_less(rest, all, end)
+    }
+  }
+}
+
+// Only the shifts that are new, have moved or have other limits need to be checked.
+pub proof fn changed_shifts_are_enough(before: Roster, after: Roster) {
+  require keeps_working_time(before)
+  require every officer: Name, shift: Shift {
+    if after.has_shift(officer, shift) {
+      before.has_shift(officer, shift) or fits(after, officer, shift)
+    }
+  }
+
+  claim keeps_working_time(after)
+
+  prove every officer: Name, shift: Shift {
+    if after.has_shift(officer, shift) {
+      is_short_enough(shift) and is_rested(after, officer, shift)
+    }
+  }
+
+  prove every officer: Name, last: Shift {
+    if after.has_shift(officer, last) { ends_a_fair_week(after, officer, last) }
+  } by {
+    week_stays_fair(before, after, officer, last)
+  }
+}
+
+proof fn week_stays_fair(before: Roster, after: Roster, officer: Name, last: Shift) {
+  require after.has_shift(officer, last)
+  require if before.has_shift(officer, last) { ends_a_fair_week(before, officer, last) }
+  require every shift: Shift {
+    if after.has_shift(officer, shift) {
+      before.has_shift(officer, shift) or fits(after, officer, shift)
+    }
+  }
+
+  claim ends_a_fair_week(after, officer, last)
+
+  end = last.span.end
+  is_unchanged = every shift: Shift {
+    if after.has_shift(officer, shift) and minutes_in_week(shift, end) > 0 {
+      before.has_shift(officer, shift)
+    }
+  }
+
+  if is_unchanged {
+    prove minutes_in_week(last, end) > 0
+    prove every worked: List<Shift> {
+      if are_shifts_of(after, officer, worked) {
+        worked_in_week(worked, end) <= last.limits.max_week
+      }
+    } by {
+      inside = worked.filter(it => minutes_in_week(it, end) > 0)
+      prove are_shifts_of(before, officer, inside)
+      prove worked_in_week(inside, end) <= last.limits.max_week
+      some_add_up_to_less(worked, inside, end)
+    }
+  }
+}
+
+// ## Posts
+
+pub spec fn keeps_posts_filled(live: Roster) -> Bool {
+  every name: Name { is_filled(live, name) }
+}
+
+// Some of the duty's crew, none of them counted twice, can fill all of its posts.
+pub spec fn is_filled(live: Roster, name: Name) -> Bool {
+  opaque
+  duty = live.duties.row(name) else return true
+  any crew: List<Member> {
+    crew.all_distinct(member => member.name)
+      and (every member in crew { live.has_member(name, member) })
+      and can_fill_posts(crew, duty.posts, duty.span.end)
+  }
+}
+
+pub proof fn stays_filled(before: Roster, after: Roster, name: Name) {
+  require is_filled(before, name), after.duties.row(name) == before.duties.row(name)
+  require every member: Member {
+    if before.has_member(name, member) { after.has_member(name, member) }
+  }
+
+  claim is_filled(after, name)
+}
+
+// ## The harm that this rules out
+
+// Nobody is ever in two places at once, whatever the force's limits are.
+pub proof fn nobody_is_double_booked(live: Roster, officer: Name, first: Name, second: Name) {
+  require is_lawful(live), first != second
+  require live.has_booking(first, officer), live.has_booking(second, officer)
+  claim live.duties.row(first) is some(one)
+    and live.duties.row(second) is some(other)
+    and (one.span.end <= other.span.start or other.span.end <= one.span.start)
+
+  if live.bookings.row((first, officer)) is some(a)
+      and live.bookings.row((second, officer)) is some(b) {
+    prove live.has_shift(officer, Shift {
+      duty: first,
+      span: a.span,
+      limits: roster.in_force(live.limits, a.span.start),
+    })
+
+    prove live.has_shift(officer, Shift {
+      duty: second,
+      span: b.span,
+      limits: roster.in_force(live.limits, b.span.start),
+    })
+  }
+}

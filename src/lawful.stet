@@ -1,12 +1,16 @@
 // What it means for a whole roster to keep the force's rules, and why it's enough to check the part
 // that has changed. This is all for proofs, and none of it runs.
+import ./calendar { Minute }
 import ./names { Name }
-import ./roster { Duty, Roster }
+import ./roster { in_force, Roster }
 import ./staffing { can_fill_posts, Member }
 import ./working_time { keeps_rules, minutes_in_week, reach, rests_between, Shift, worked_in_week }
 
 pub spec fn is_lawful(live: Roster) -> Bool {
-  live.bookings_match() and keeps_working_time(live) and keeps_posts_filled(live)
+  live.bookings_match()
+    and (every duty: Name { live.knows_crew(duty) })
+    and keeps_working_time(live)
+    and keeps_posts_filled(live)
 }
 
 // ## Rest and hours
@@ -51,6 +55,7 @@ spec fn are_shifts_of(live: Roster, officer: Name, shifts: [Shift]) -> Bool {
 
 // The shift breaks no rule, and isn't part of any week that does.
 pub spec fn fits(live: Roster, officer: Name, shift: Shift) -> Bool {
+  opaque
   is_short_enough(shift) and is_rested(live, officer, shift) and every last: Shift {
     if live.has_shift(officer, last) and minutes_in_week(shift, last.span.end) > 0 {
       ends_a_fair_week(live, officer, last)
@@ -192,6 +197,60 @@ pub proof fn stays_filled(before: Roster, after: Roster, name: Name) {
   claim is_filled(after, name)
 }
 
+// ## A supervisor's changes
+
+// When an officer's skills change, only the duties that they're on need to be checked.
+pub proof fn own_duties_are_enough(before: Roster, after: Roster, officer: Name) {
+  require is_lawful(before), identical(after.limits, before.limits)
+  require identical(after.duties, before.duties), identical(after.bookings, before.bookings)
+  require after.officers.differs_only_at(before.officers, officer),
+    after.officers.row(officer) is not none
+  require every duty: Name {
+    if after.has_booking(duty, officer) { is_filled(after, duty) }
+  }
+
+  claim is_lawful(after)
+
+  changed_shifts_are_enough(before, after)
+  prove every duty: Name {
+    if not after.has_booking(duty, officer) { is_filled(after, duty) }
+  } by {
+    stays_filled(before, after, duty)
+  }
+}
+
+// When the limits change from some time on, only the shifts from then on need to be checked.
+pub proof fn later_shifts_are_enough(before: Roster, after: Roster, from: Minute) {
+  require is_lawful(before), identical(after.officers, before.officers)
+  require identical(after.duties, before.duties), identical(after.bookings, before.bookings)
+  require after.limits.differs_only_at(before.limits, from)
+  require every officer: Name, shift: Shift {
+    is_later = after.has_shift(officer, shift) and shift.span.start >= from
+    if is_later and after.officers.row(officer) is not none { fits(after, officer, shift) }
+  }
+
+  claim is_lawful(after)
+
+  prove every minute: Minute {
+    if minute < from {
+      in_force(after.limits, minute) == in_force(before.limits, minute)
+    }
+  } by {
+    earlier_limits_stay(before, after, from, minute)
+  }
+
+  changed_shifts_are_enough(before, after)
+  prove every duty: Name { is_filled(after, duty) } by { stays_filled(before, after, duty) }
+}
+
+proof fn earlier_limits_stay(before: Roster, after: Roster, from: Minute, minute: Int) {
+  require after.limits.differs_only_at(before.limits, from), minute < from
+  claim in_force(after.limits, minute) == in_force(before.limits, minute)
+  decreases minute
+
+  if minute > 0 { earlier_limits_stay(before, after, from, minute - 1) }
+}
+
 // ## The harm that this rules out
 
 // Nobody is ever in two places at once, whatever the force's limits are.
@@ -207,13 +266,13 @@ pub proof fn nobody_is_double_booked(live: Roster, officer: Name, first: Name, s
     prove live.has_shift(officer, Shift {
       duty: first,
       span: a.span,
-      limits: roster.in_force(live.limits, a.span.start),
+      limits: in_force(live.limits, a.span.start),
     })
 
     prove live.has_shift(officer, Shift {
       duty: second,
       span: b.span,
-      limits: roster.in_force(live.limits, b.span.start),
+      limits: in_force(live.limits, b.span.start),
     })
   }
 }

@@ -1,10 +1,11 @@
 // Checks a draft against the live roster. The live roster keeps every rule, so only what the draft
 // touches has to be looked at.
 import ./calendar { last_minute, Minute, week }
+import ./lawful { fits, is_filled, is_lawful }
 import ./names { Name }
-import ./roster { Change, Duty, Roster }
+import ./roster { asks, Change, Duty, Roster }
 import ./staffing { Post }
-import ./working_time { Breach, reach }
+import ./working_time { Breach, reach, Shift }
 
 // A change in a draft. `basis` is the live duty as it was when the change was drafted.
 pub data Drafted { change: Change, basis: Duty? = none }
@@ -51,6 +52,11 @@ pub fn Problem.shortfall(self) -> Int {
   }
 }
 
+// `after` is a lawful live roster with the changes made.
+spec fn is_dry_run(live: Roster, after: Roster, changes: [Change]) -> Bool {
+  is_lawful(live) and after.differs_only_by(live, changes) and after.bookings_match()
+}
+
 // Returns all that stops the draft from being published. A duty's own change has to come before
 // the assignments to it.
 pub fn of_draft(live: Roster, draft: [Drafted]) -> List<Problem> {
@@ -59,6 +65,10 @@ pub fn of_draft(live: Roster, draft: [Drafted]) -> List<Problem> {
       entry.change.action is :assign(_) | :unassign(_)
         or entry.basis == live.duties.row(entry.change.duty)
     }
+  }
+
+  claim if result.is_empty() and is_lawful(live) {
+    is_lawful(live.with_changes(draft.map(entry => entry.change)))
   }
 
   changes = draft.map(entry => entry.change)
@@ -73,24 +83,31 @@ pub fn of_draft(live: Roster, draft: [Drafted]) -> List<Problem> {
     found.push(Problem { duty: change.duty, fault: :no_duty(officer), changes: [change.label()] })
   }
 
-  for duty, of_duty in changes.group_by(change => change.duty) {
-    if understaffed(after, duty, of_duty) is some(problem) { found.push(problem) }
-  }
-
-  for (officer, _), placed in placements(live, after, changes) {
-    found.append(shift_problems(after, officer, placed))
-  }
-
+  found.append(post_problems(live, after, changes))
+  found.append(time_problems(live, after, changes))
   found
 }
 
 // Returns the problems of a roster in which only this officer's skills have changed.
 pub fn of_officer(after: Roster, officer: Name) -> List<Problem> {
+  claim if result.is_empty() {
+    every duty: Name {
+      if after.has_booking(duty, officer) { is_filled(after, duty) }
+    }
+  }
+
   after.duties_of(officer).filter_map(duty => understaffed(after, duty, []))
 }
 
 // Returns each officer's first problem, in a roster whose limits have changed from `from` on.
 pub fn of_limits(after: Roster, from: Minute) -> List<Problem> {
+  claim every officer: Name, shift: Shift {
+    is_later = after.has_shift(officer, shift) and shift.span.start >= from
+    if result.is_empty() and is_later and after.officers.row(officer) is not none {
+      fits(after, officer, shift)
+    }
+  }
+
   after.officers.all().keys().filter_map(officer => first_breach(after, officer, from))
 }
 
@@ -103,8 +120,39 @@ fn overtaken(live: Roster, entry: Drafted) -> Problem? {
 
 // ## Posts
 
+fn post_problems(live: Roster, after: Roster, changes: [Change]) -> List<Problem> {
+  claim if result.is_empty() and is_dry_run(live, after, changes) {
+    every duty: Name { is_filled(after, duty) and after.knows_crew(duty) }
+  }
+
+  groups = changes.group_by(change => change.duty)
+  var found = List<Problem>()
+  for duty, of_duty in groups {
+    if understaffed(after, duty, of_duty) is some(problem) { found.push(problem) }
+  }
+
+  prove if found.is_empty() and after.bookings_match() {
+    every it in changes { is_filled(after, it.duty) and after.knows_crew(it.duty) }
+  }
+
+  prove every duty: Name {
+    if is_lawful(live)
+        and after.differs_only_by(live, changes)
+        and every it in changes { it.duty != duty } {
+      is_filled(after, duty) and after.knows_crew(duty)
+    }
+  } by {
+    lawful.stays_filled(live, after, duty)
+  }
+
+  found
+}
+
 // `changes` are the draft's changes to this duty.
 fn understaffed(after: Roster, name: Name, changes: [Change]) -> Problem? {
+  claim if result is none { is_filled(after, name) }
+  claim if after.bookings_match() { after.knows_crew(name) }
+
   duty = try after.duty(name)
   crew = after.crew(name)
   staffed = staffing.staff(duty.posts, crew, duty.span.end)
@@ -133,15 +181,78 @@ fn understaffed(after: Roster, name: Name, changes: [Change]) -> Problem? {
 // A shift that the draft adds or moves, and the label of the change that does so.
 data Placement { start: Minute, change: Text }
 
-// Returns the placements in batches, each by duty. A batch is for one officer and one month or so,
-// so that a check needn't read all of their shifts between two that are far apart.
-fn placements(
-  live: Roster,
-  after: Roster,
-  changes: [Change],
-) -> Map<(Name, Int), Map<Name, Placement>> {
-  var placed = Map<(Name, Int), Map<Name, Placement>>()
-  for change in changes {
+fn time_problems(live: Roster, after: Roster, changes: [Change]) -> List<Problem> {
+  claim if result.is_empty() and is_dry_run(live, after, changes) {
+    lawful.keeps_working_time(after)
+  }
+
+  batches = placements(live, after, changes)
+  var found = List<Problem>()
+  for (officer, _), placed in batches {
+    invariant every key, batch in batches {
+      every shift: Shift {
+        is_checked = not _rest.has(key) and batch.get(shift.duty)?.start == shift.span.start
+        if found.is_empty() and is_checked and after.has_shift(key.0, shift) {
+          fits(after, key.0, shift)
+        }
+      }
+    }
+
+    found.append(shift_problems(after, officer, placed))
+  }
+
+  prove every officer: Name, shift: Shift {
+    if found.is_empty()
+        and after.has_shift(officer, shift)
+        and is_placed(batches, officer, shift.duty, shift.span.start) {
+      fits(after, officer, shift)
+    }
+  }
+
+  prove if found.is_empty() and is_dry_run(live, after, changes) {
+    lawful.keeps_working_time(after)
+  } by {
+    lawful.changed_shifts_are_enough(live, after)
+  }
+
+  found
+}
+
+// A batch is for one officer and one month or so, so that a check needn't read all of their shifts
+// between two that are far apart.
+type Batches = Map<(Name, Int), Map<Name, Placement>>
+
+spec fn is_placed(batches: Batches, officer: Name, duty: Name, start: Minute) -> Bool {
+  batches.get((officer, start / (4 * week))) is some(batch) and batch.get(duty)?.start == start
+}
+
+spec fn places(change: Change, officer: Name, live: Roster, after: Roster) -> Bool {
+  change.action == :assign(officer)
+    or (change.action is :set(_)
+      and live.has_booking(change.duty, officer)
+      and live.duties.row(change.duty)?.span != after.duties.row(change.duty)?.span)
+}
+
+// Returns the placements in batches, each by duty.
+fn placements(live: Roster, after: Roster, changes: [Change]) -> Batches {
+  claim every change in changes {
+    every officer: Name {
+      if after.duties.row(change.duty) is some(duty) and places(change, officer, live, after) {
+        is_placed(result, officer, change.duty, duty.span.start)
+      }
+    }
+  }
+
+  var placed: Batches = Map()
+  for at, change in changes {
+    invariant every done in changes[..at] {
+      every officer: Name {
+        if after.duties.row(done.duty) is some(duty) and places(done, officer, live, after) {
+          is_placed(placed, officer, done.duty, duty.span.start)
+        }
+      }
+    }
+
     span = after.span(change.duty) else continue
     officers: List<Name> = match change.action {
       :assign(officer) => [officer]
@@ -149,16 +260,33 @@ fn placements(
       :set(_) | :cancel | :unassign(_) => []
     }
 
-    for officer in officers {
-      edit batch = placed.get_or_insert((officer, span.start / (4 * week)), Map())
-      batch[change.duty] = Placement { start: span.start, change: change.label() }
-    }
+    place(edit placed, officers, change, span.start)
   }
 
   placed
 }
 
+fn place(edit batches: Batches, officers: [Name], change: Change, start: Minute) {
+  claim every officer in officers { is_placed(batches, officer, change.duty, start) }
+  claim every officer: Name, duty: Name, at: Minute {
+    if is_placed(old batches, officer, duty, at) and (duty != change.duty or at == start) {
+      is_placed(batches, officer, duty, at)
+    }
+  }
+
+  for officer in officers {
+    edit batch = batches.get_or_insert((officer, start / (4 * week)), Map())
+    batch[change.duty] = Placement { start, change: change.label() }
+  }
+}
+
 fn shift_problems(after: Roster, officer: Name, placed: Map<Name, Placement>) -> List<Problem> {
+  claim every shift: Shift {
+    is_checked =
+      after.has_shift(officer, shift) and placed.get(shift.duty)?.start == shift.span.start
+    if result.is_empty() and is_checked { fits(after, officer, shift) }
+  }
+
   starts = placed.map((_, placement) => placement.start)
   first = starts.min() else panic("a batch is never empty")
   last = starts.max() else panic("a batch is never empty")
@@ -173,18 +301,54 @@ fn shift_problems(after: Roster, officer: Name, placed: Map<Name, Placement>) ->
     }
   }
 
+  prove every at in 0..shifts.size {
+    if found.is_empty() and placed.get(shifts[at].duty)?.start == shifts[at].span.start {
+      fits(after, officer, shifts[at])
+    }
+  } by {
+    lawful.near_is_enough(after, officer, shifts, at)
+  }
+
   found
 }
 
 fn first_breach(after: Roster, officer: Name, from: Minute) -> Problem? {
+  claim every shift: Shift {
+    is_later = after.has_shift(officer, shift) and shift.span.start >= from
+    if result is none and is_later { fits(after, officer, shift) }
+  }
+
   // A check takes time with the square of the number of shifts, so years of them go in batches.
-  for batch in after.shifts(officer, from, last_minute).chunks(40) {
-    first = batch[0].span.start
-    shifts = after.shifts(officer, first - reach, batch[batch.size - 1].span.start)
-    for at, breaches in working_time.breaches(shifts) {
-      breach = breaches.first() else continue
-      return Problem { duty: shifts[at].duty, fault: :shift(officer, breach) }
-    }
+  later = after.shifts(officer, from, last_minute)
+  var done = 0
+  while done < later.size {
+    invariant 0 <= done <= later.size and every at in 0..done { fits(after, officer, later[at]) }
+
+    end = min(done + 40, later.size)
+    found = breach_between(after, officer, later[done].span.start, later[end - 1].span.start)
+    if found is not none { return found }
+    done = end
+  }
+
+  none
+}
+
+fn breach_between(after: Roster, officer: Name, first: Minute, last: Minute) -> Problem? {
+  claim every shift: Shift {
+    is_checked = after.has_shift(officer, shift) and first <= shift.span.start <= last
+    if result is none and is_checked { fits(after, officer, shift) }
+  }
+
+  shifts = after.shifts(officer, first - reach, last + reach)
+  for at, breaches in working_time.breaches(shifts) {
+    breach = breaches.first() else continue
+    return Problem { duty: shifts[at].duty, fault: :shift(officer, breach) }
+  }
+
+  prove every at in 0..shifts.size {
+    if first <= shifts[at].span.start <= last { fits(after, officer, shifts[at]) }
+  } by {
+    lawful.near_is_enough(after, officer, shifts, at)
   }
 
   none

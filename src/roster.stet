@@ -67,6 +67,12 @@ pub spec fn Roster.has_booking(self, duty: Name, officer: Name) -> Bool {
   @bookings.row((duty, officer)) is not none
 }
 
+pub spec fn Roster.knows_crew(self, duty: Name) -> Bool {
+  every officer: Name {
+    if @has_booking(duty, officer) { @officers.row(officer) is not none }
+  }
+}
+
 pub spec fn Roster.has_member(self, duty: Name, member: Member) -> Bool {
   @has_booking(duty, member.name) and @officers.row(member.name) == member.officer
 }
@@ -202,6 +208,7 @@ pub fn Roster.crew_names(self, duty: Name) -> List<Name> {
 pub fn Roster.crew(self, duty: Name) -> List<Member> {
   claim every member in result { @has_member(duty, member) }
   claim result.all_distinct(member => member.name)
+  claim @knows_crew(duty)
 
   @crew_names(duty).map(name => Member {
     name,
@@ -269,6 +276,13 @@ pub fn Roster.already_has(self, change: Change) -> Bool {
     :assign(officer) => @is_booked(change.duty, officer)
     :unassign(officer) => not @is_booked(change.duty, officer)
   }
+}
+
+// Returns the roster as it would be with the changes, leaving out any that are stranded.
+pub fn Roster.with_changes(self, changes: [Change]) -> Roster {
+  var view = copy self
+  _ = view.apply(changes)
+  view
 }
 
 // ## Changing

@@ -6,6 +6,7 @@ import ./audit
 import ./calendar { Minute }
 import ./drafts { Drafts }
 import ./findings { Cause, Findings }
+import ./lawful { is_lawful }
 import ./names { Name }
 import ./problems { Drafted }
 import ./rejection { Rejection }
@@ -34,7 +35,7 @@ pub const database = saved_state.Database<State>.new()
 pub fn State.new() -> State { State {} }
 
 // A new server's state is valid, and every change keeps it so.
-pub spec fn State.is_valid(self) -> Bool { @drafts.is_valid() and @live.bookings_match() }
+pub spec fn State.is_valid(self) -> Bool { @drafts.is_valid() and is_lawful(@live) }
 
 pub proof fn starts_valid() { claim State {}.is_valid() }
 
@@ -74,9 +75,8 @@ pub fn State.discard_draft(edit self, planner: Name) {
 
 // Returns the live roster with the planner's draft laid over it.
 pub fn State.preview(self, planner: Name) -> Roster {
-  var view = copy @live
-  _ = view.apply(@drafts.changes_of(planner))  // Those that are stranded are among the findings.
-  view
+  // Those that are stranded are among the findings.
+  @live.with_changes(@drafts.changes_of(planner))
 }
 
 fn State.recheck(edit self, planner: Name, cause: Cause?) {
@@ -132,6 +132,7 @@ pub fn State.publish_draft(edit self, planner: Name, now: Moment) -> Int {
 
   changes = draft.map(entry => entry.change)
   if not @live.apply(changes).is_empty() { panic("a stranded change is a problem") }
+  prove identical(@live, (old @live).with_changes(changes))
   @discard_draft(planner)
   @record(Publication { planner, at: now, content: :changes(changes) })
 }
@@ -143,8 +144,14 @@ pub fn State.publish_officer(
   name: Name,
   officer: Officer,
 ) -> Int {
+  claim if succeeds and (old self).is_valid() { @is_valid() }
+
   @live.set_officer(name, officer)
   refuse_if_any(problems.of_officer(@live, name))
+  prove if is_lawful(old @live) { is_lawful(@live) } by {
+    lawful.own_duties_are_enough(old @live, @live, name)
+  }
+
   @record(Publication { planner, at: now, content: :officer(name, officer) })
 }
 
@@ -155,8 +162,14 @@ pub fn State.publish_limits(
   from: Minute,
   limits: Limits,
 ) -> Int {
+  claim if succeeds and (old self).is_valid() { @is_valid() }
+
   @live.set_limits(from, limits)
   refuse_if_any(problems.of_limits(@live, from))
+  prove if is_lawful(old @live) { is_lawful(@live) } by {
+    lawful.later_shifts_are_enough(old @live, @live, from)
+  }
+
   @record(Publication { planner, at: now, content: :limits(from, limits) })
 }
 

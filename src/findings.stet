@@ -2,7 +2,7 @@
 // rechecked as part of every publication, so whatever is new or worse is that publication's doing.
 import server/store
 import ./names { Name }
-import ./problems { Problem }
+import ./problems { has_worsened, Problem }
 
 pub data Cause { planner: Name, publication: Int }
 
@@ -30,7 +30,31 @@ pub fn Findings.of(self, planner: Name) -> Map<Text, Finding> {
 }
 
 fn Findings.all_of(self, planner: Name) -> Map<Text, Finding> {
-  Map.of_pairs(@rows.all().under(planner).map(row => (row.key().1, row.value())))
+  claim every id: Text { result.get(id) == @rows.row((planner, id)) }
+
+  Map.of(@rows_of(planner), row => (row.0.1, row.1))
+}
+
+fn Findings.rows_of(self, planner: Name) -> List<((Name, Text), Finding)> {
+  claim every row in result { row.0.0 == planner and @rows.row(row.0) == row.1 }
+  claim every id: Text {
+    if @rows.row((planner, id)) is some(finding) { result.has(((planner, id), finding)) }
+  }
+
+  claim every j in 0..result.size {
+    every i in 0..j { result[i].0 < result[j].0 }
+  }
+
+  @rows.all().under(planner).to_list()
+}
+
+// No two of the problems have the same id, and no clashes are unlisted in this check or the last.
+spec fn is_plain(before: Findings, planner: Name, found: [Problem]) -> Bool {
+  found.all_distinct(problem => problem.id())
+    and (every problem in found { problem.is_listed() })
+    and every id: Text {
+      if before.rows.row((planner, id)) is some(it) { it.problem.is_listed() }
+    }
 }
 
 // Saves a new check of a planner's draft. `cause` is the publication that led to it, or none if the
@@ -38,9 +62,41 @@ fn Findings.all_of(self, planner: Name) -> Map<Text, Finding> {
 pub fn Findings.update(edit self, planner: Name, found: [Problem], cause: Cause?) {
   claim @differs_only_for(old self, planner)
 
+  // It saves each problem that was found, and keeps no other.
+  claim every problem in found { @rows.row((planner, problem.id())) is not none }
+  claim every id: Text {
+    if @rows.row((planner, id)) is some(it) { found.has(it.problem) and it.problem.id() == id }
+  }
+
+  // Unless a shift has unlisted clashes, each has the right causes.
+  claim if is_plain(old self, planner, found) {
+    every id: Text {
+      if @rows.row((planner, id)) is some(it) { is_fair(it, (old @rows).row((planner, id)), cause) }
+    }
+  }
+
   var earlier = @all_of(planner)
   backlogs = backlogs_of(earlier, found)
-  for problem in found {
+  for at, problem in found {
+    invariant @differs_only_for(old self, planner)
+    invariant every i in 0..at {
+      @rows.row((planner, found[i].id())) is not none and not earlier.has(found[i].id())
+    }
+
+    invariant every id: Text {
+      if any i in 0..at { found[i].id() == id } {
+        @rows.row((planner, id)) is some(it)
+          and found.has(it.problem)
+          and it.problem.id() == id
+          and if is_plain(old self, planner, found) {
+            is_fair(it, (old @rows).row((planner, id)), cause)
+          }
+      } else {
+        earlier.get(id) == (old @rows).row((planner, id))
+          and @rows.row((planner, id)) == earlier.get(id)
+      }
+    }
+
     id = problem.id()
     was = earlier.swap_remove(id)
     causes = backlog_causes(backlogs, problem, was, cause) else causes_of(problem, was, cause)
@@ -51,15 +107,29 @@ pub fn Findings.update(edit self, planner: Name, found: [Problem], cause: Cause?
   for id, _ in earlier { @rows.remove((planner, id)) }
 }
 
+// A publication is named exactly if it brings the problem or makes it worse, and then in place of
+// its planner's earlier one. Nobody else is added or forgotten, and a planner's own edit names
+// nobody.
+spec fn is_fair(finding: Finding, was: Finding?, cause: Cause?) -> Bool {
+  earlier = was else return finding.causes == if cause is some(it) { [it] } else { [] }
+  latest = cause else return finding.causes == earlier.causes
+  match has_worsened(earlier.problem.fault, finding.problem.fault) {
+    some(true) => every it: Cause {
+      finding.causes.has(it)
+        == if it.planner == latest.planner { it == latest } else { earlier.causes.has(it) }
+    }
+    some(false) => finding.causes == earlier.causes
+    none => true  // A problem's id has its kind.
+  }
+}
+
 // Each planner is listed once, with the latest of their publications that's to blame.
 fn causes_of(problem: Problem, was: Finding?, cause: Cause?) -> List<Cause> {
-  // A publication that brings a new problem is named, and nobody else is.
-  claim if was is none and cause is some(it) { result == [it] }
+  claim is_fair(Finding { problem, causes: result }, was, cause)
 
-  // Nobody is blamed for a planner's own edit, and nobody who was blamed is forgotten.
-  claim if was is none and cause is none { result.is_empty() }
+  // Whatever counts as worse, nobody who was blamed is forgotten.
   claim if was is some(earlier) {
-    (if cause is none { result == earlier.causes }) and every blamed in earlier.causes {
+    every blamed in earlier.causes {
       any it in result { it.planner == blamed.planner }
     }
   }
@@ -92,6 +162,10 @@ fn clashing_shift(problem: Problem) -> (Name, Name)? {
 
 // Returns a backlog for each shift that has unlisted clashes in either check.
 fn backlogs_of(earlier: Map<Text, Finding>, found: [Problem]) -> Map<(Name, Name), Backlog> {
+  claim if found.all(it => it.is_listed()) and every _, it in earlier { it.problem.is_listed() } {
+    result.is_empty()
+  }
+
   var backlogs = Map<(Name, Name), Backlog>()
   for problem in found {
     if not problem.is_listed() and clashing_shift(problem) is some(shift) {

@@ -35,8 +35,27 @@ pub fn Problem.id(self) -> Text {
 // A shift's unlisted clashes are only saved so that the right colleagues can be named later.
 pub fn Problem.is_listed(self) -> Bool { @fault is not :shift(_, :unlisted(_)) }
 
+// Whether one problem has got worse. This is none if the two are of different kinds.
+pub spec fn has_worsened(was: Fault, now: Fault) -> Bool? {
+  match (was, now) {
+    (:shift(_, :clash(_, had, needed)), :shift(_, :clash(_, has, needs))) =>
+      has - had < needs - needed
+    (:shift(_, :too_long(worked, allowed)), :shift(_, :too_long(works, allows))) =>
+      works - worked > allows - allowed
+    (:shift(_, :over_hours(worked, allowed)), :shift(_, :over_hours(works, allows))) =>
+      works - worked > allows - allowed
+    (:unfilled(lacked), :unfilled(lacks)) =>
+      lacks.sum(post => post.count) > lacked.sum(post => post.count)
+    (:no_duty(_), :no_duty(_)) => false
+    (:overtaken(then), :overtaken(duty)) => duty != then
+    else => none
+  }
+}
+
 // `earlier` has the same id.
 pub fn Problem.is_worse_than(self, earlier: Problem) -> Bool {
+  claim if has_worsened(earlier.fault, @fault) is some(is_worse) { result == is_worse }
+
   if @fault is :overtaken(_) { @fault != earlier.fault } else { @shortfall() > earlier.shortfall() }
 }
 

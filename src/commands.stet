@@ -5,6 +5,11 @@ import ./state { State }
 
 // Returns the reply.
 pub fn run(edit state: State, user: User, now: Moment, command: Command) -> Text {
+  // Only a publication changes the live roster, or anyone else's draft or findings.
+  claim if command is :add(_) | :drop(_, _) | :discard {
+    state.differs_only_for(old state, user.name)
+  }
+
   match command {
     :add(changes) => state.add_to_draft(user.name, changes)
     :drop(duty, officer) => state.drop_from_draft(user.name, duty, officer)

@@ -61,12 +61,7 @@ pub fn Drafts.entries_of(self, planner: Name) -> List<Drafted> {
 
   claim if @is_valid() { are_in_order(result.map(entry => entry.change)) }
 
-  rows = @entries.all().under(planner).to_list()
-  prove every row in rows { row.0.0 == planner and @entries.row(row.0) == row.1 }
-  prove every j in 0..rows.size {
-    every i in 0..j { rows[i].0 < rows[j].0 }
-  }
-
+  rows = @rows_of(planner)
   prove every j in 0..rows.size {
     every i in 0..j {
       if rows[i].0.1 == rows[j].0.1 { rows[i].0.2 < rows[j].0.2 }
@@ -74,6 +69,26 @@ pub fn Drafts.entries_of(self, planner: Name) -> List<Drafted> {
   }
 
   rows.map(row => row.1)
+}
+
+fn Drafts.rows_of(self, planner: Name) -> List<(EntryKey, Drafted)> {
+  claim every row in result { row.0.0 == planner and @entries.row(row.0) == row.1 }
+  claim every key: EntryKey {
+    if key.0 == planner and @entries.row(key) is some(entry) { result.has((key, entry)) }
+  }
+
+  claim every j in 0..result.size {
+    every i in 0..j { result[i].0 < result[j].0 }
+  }
+
+  @entries.all().under(planner).to_list()
+}
+
+pub proof fn reads_only_own(one: Drafts, other: Drafts, owner: Name, planner: Name) {
+  require other.differs_only_for(one, owner), planner != owner
+  claim one.entries_of(planner) == other.entries_of(planner)
+
+  same_members_sorted(one.rows_of(planner), other.rows_of(planner), (a, b) => a.0 < b.0)
 }
 
 pub fn Drafts.changes_of(self, planner: Name) -> List<Change> {

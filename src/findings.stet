@@ -48,6 +48,14 @@ fn Findings.rows_of(self, planner: Name) -> List<((Name, Text), Finding)> {
   @rows.all().under(planner).to_list()
 }
 
+pub proof fn reads_only_own(one: Findings, other: Findings, owner: Name, planner: Name) {
+  require other.differs_only_for(one, owner), planner != owner
+  claim identical(one.all_of(planner), other.all_of(planner))
+  claim identical(one.of(planner), other.of(planner))
+
+  same_members_sorted(one.rows_of(planner), other.rows_of(planner), (a, b) => a.0 < b.0)
+}
+
 // No two of the problems have the same id, and no clashes are unlisted in this check or the last.
 spec fn is_plain(before: Findings, planner: Name, found: [Problem]) -> Bool {
   found.all_distinct(problem => problem.id())

@@ -1,9 +1,10 @@
 // The notices that a connection is sent without asking. They come from comparing the saved state
 // with what the client has been told, so a slow client needs no outbox and holds nobody up.
 import zone { Zone }
-import ./findings { Finding }
+import server/store
+import ./findings { Finding, reads_only_own }
 import ./names { Name }
-import ./state { State }
+import ./state { Publication, State }
 import ./wording
 
 // What one connection has been told.
@@ -24,12 +25,25 @@ pub fn News.is_behind(self, state: State) -> Bool {
 
 // Returns the lines that bring the client up to date.
 pub fn News.catch_up(edit self, state: State, local: Zone) -> Text {
+  findings = state.findings.of(@planner)
+  text = @notices(state.publications, findings, local)
+  @last_publication = state.publications.size()
+  @findings = findings
+  text
+}
+
+// This isn't given the State, so it can't tell of anyone else's draft.
+fn News.notices(
+  self,
+  publications: store.Table<Int, Publication>,
+  findings: Map<Text, Finding>,
+  local: Zone,
+) -> Text {
   var text = ""
-  for row in state.publications.all().after(@last_publication) {
+  for row in publications.all().after(@last_publication) {
     text.add("* {wording.headline(local, row.key(), row.value())}\n")
   }
 
-  findings = state.findings.of(@planner)
   for id, _ in @findings {
     if not findings.has(id) { text.add("* CLEARED {id}\n") }
   }
@@ -38,7 +52,25 @@ pub fn News.catch_up(edit self, state: State, local: Zone) -> Text {
     if @findings.get(id) != finding { text.add("* {wording.finding(local, finding)}\n") }
   }
 
-  @last_publication = state.publications.size()
-  @findings = findings
   text
+}
+
+// Whatever is in the owner's draft, anyone else's connection is woken alike and sent the same
+// lines. Nothing calls this. It's here for its claim.
+pub fn keeps_drafts_private(
+  one: State,
+  other: State,
+  owner: Name,
+  news: News,
+  local: Zone,
+) -> ProofOnly<Bool> {
+  proved require other.differs_only_for(one, owner) and news.planner != owner
+  claim result
+
+  proof reads_only_own(one.findings, other.findings, owner, news.planner)
+  var first = copy news, second = copy news
+  is_same_text = first.catch_up(one, local) == second.catch_up(other, local)
+  proof_only(
+    is_same_text and identical(first, second) and news.is_behind(one) == news.is_behind(other)
+  )
 }

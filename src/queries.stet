@@ -1,6 +1,8 @@
 // The commands that only read.
 import zone { Zone }
 import ./calendar { day, Minute }
+import ./drafts
+import ./findings
 import ./names { Name }
 import ./protocol { Query }
 import ./rejection { Rejection }
@@ -31,6 +33,34 @@ pub fn run(state: State, planner: Name, local: Zone, query: Query) -> Text {
 
   (lines + ["OK\n"]).join("\n")
 }
+
+// ## Privacy
+
+type Outcome = replied(Text) | refused(Rejection)
+
+fn outcome(state: State, planner: Name, local: Zone, query: Query) -> Outcome {
+  :replied(run(state, planner, local, query) catch rejection { return :refused(rejection) })
+}
+
+// Whatever is in the owner's draft, every query gives anyone else the same reply or refusal.
+pub proof fn keeps_drafts_private(
+  one: State,
+  other: State,
+  owner: Name,
+  planner: Name,
+  local: Zone,
+  query: Query,
+) {
+  require other.differs_only_for(one, owner), planner != owner
+  claim if outcome(one, planner, local, query) returns first {
+    if outcome(other, planner, local, query) returns second { first == second }
+  }
+
+  drafts.reads_only_own(one.drafts, other.drafts, owner, planner)
+  findings.reads_only_own(one.findings, other.findings, owner, planner)
+}
+
+// ## Listings
 
 // Each duty is followed by its crew, with the post that each of them fills.
 fn list_duties(view: Roster, local: Zone, from: Minute, to: Minute) -> List<Text> {

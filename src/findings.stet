@@ -22,6 +22,13 @@ pub spec fn Findings.differs_only_for(self, before: Findings, planner: Name) -> 
   every key: (Name, Text) { key.0 == planner or @rows.row(key) == before.rows.row(key) }
 }
 
+// The planner has a finding for each of these problems, and for no other.
+pub spec fn Findings.are_of(self, planner: Name, found: [Problem]) -> Bool {
+  (every problem in found { @rows.row((planner, problem.id())) is not none }) and every id: Text {
+    if @rows.row((planner, id)) is some(it) { found.has(it.problem) and it.problem.id() == id }
+  }
+}
+
 // Returns the findings that a planner is shown, by their ids.
 pub fn Findings.of(self, planner: Name) -> Map<Text, Finding> {
   var all = @all_of(planner)
@@ -68,13 +75,7 @@ spec fn is_plain(before: Findings, planner: Name, found: [Problem]) -> Bool {
 // Saves a new check of a planner's draft. `cause` is the publication that led to it, or none if the
 // planner edited the draft.
 pub fn Findings.update(edit self, planner: Name, found: [Problem], cause: Cause?) {
-  claim @differs_only_for(old self, planner)
-
-  // It saves each problem that was found, and keeps no other.
-  claim every problem in found { @rows.row((planner, problem.id())) is not none }
-  claim every id: Text {
-    if @rows.row((planner, id)) is some(it) { found.has(it.problem) and it.problem.id() == id }
-  }
+  claim @differs_only_for(old self, planner) and @are_of(planner, found)
 
   // Unless a shift has unlisted clashes, each has the right causes.
   claim if is_plain(old self, planner, found) {

@@ -46,6 +46,22 @@ pub spec fn can_fill_posts(crew: [Member], posts: [Post], end: Minute) -> Bool {
   }
 }
 
+// An officer with two skills never stands in for two people.
+pub proof fn two_posts_take_two(
+  crew: [Member],
+  posts: [Post],
+  end: Minute,
+  one: Size,
+  other: Size,
+) {
+  require can_fill_posts(crew, posts, end), one < other < posts.size
+  claim any first in 0..crew.size {
+    is_qualified(crew[first], posts[one].need, end) and any second in 0..crew.size {
+      second != first and is_qualified(crew[second], posts[other].need, end)
+    }
+  }
+}
+
 // Fills as many as can be filled of the posts of a duty that ends at `end`.
 pub fn staff(posts: [Post], crew: [Member], end: Minute) -> Staffing {
   claim result.seats.size == crew.size and result.vacancies.size == posts.size

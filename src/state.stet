@@ -10,7 +10,7 @@ import ./lawful { is_lawful }
 import ./names { Name }
 import ./problems { Drafted }
 import ./rejection { Rejection }
-import ./roster { Change, Roster }
+import ./roster { are_in_order, Change, Roster }
 import ./staffing { Officer }
 import ./working_time { Limits }
 
@@ -47,11 +47,25 @@ pub spec fn State.differs_only_for(self, before: State, planner: Name) -> Bool {
     and @findings.differs_only_for(before.findings, planner)
 }
 
+// The planner's findings are what a check of their draft would find now.
+spec fn State.is_up_to_date(self, planner: Name) -> Bool {
+  any draft: List<Drafted> {
+    (every entry: Drafted { draft.has(entry) == @drafts.has_entry(planner, entry) })
+      and are_in_order(draft.map(entry => entry.change))
+      and @findings.are_of(planner, problems.of_draft(@live, draft))
+  }
+}
+
+spec fn State.has_checked_every_draft(self) -> Bool {
+  every planner: Name { @drafts.has_none_of(planner) or @is_up_to_date(planner) }
+}
+
 // ## Drafting
 
 pub fn State.add_to_draft(edit self, planner: Name, changes: [Change]) {
   claim @differs_only_for(old self, planner)
   claim if (old self).is_valid() { @is_valid() }
+  claim if succeeds and (old self).is_valid() { @is_up_to_date(planner) }
 
   @drafts.add(@live, planner, changes)
   @recheck(planner, none)
@@ -60,6 +74,7 @@ pub fn State.add_to_draft(edit self, planner: Name, changes: [Change]) {
 pub fn State.drop_from_draft(edit self, planner: Name, duty: Name, officer: Name?) {
   claim @differs_only_for(old self, planner)
   claim if (old self).is_valid() { @is_valid() }
+  claim if succeeds and (old self).is_valid() { @is_up_to_date(planner) }
 
   @drafts.drop(planner, duty, officer)
   @recheck(planner, none)
@@ -67,7 +82,7 @@ pub fn State.drop_from_draft(edit self, planner: Name, duty: Name, officer: Name
 
 pub fn State.discard_draft(edit self, planner: Name) {
   claim @differs_only_for(old self, planner) and @drafts.has_none_of(planner)
-  claim if (old self).is_valid() { @is_valid() }
+  claim if (old self).is_valid() { @is_valid() and @is_up_to_date(planner) }
 
   @drafts.discard(planner)
   @recheck(planner, none)
@@ -81,6 +96,7 @@ pub fn State.preview(self, planner: Name) -> Roster {
 
 fn State.recheck(edit self, planner: Name, cause: Cause?) {
   claim @differs_only_for(old self, planner) and identical(@drafts, old @drafts)
+  claim if @drafts.is_valid() { @is_up_to_date(planner) }
 
   @findings.update(planner, problems.of_draft(@live, @drafts.entries_of(planner)), cause)
 }
@@ -107,6 +123,8 @@ pub fn State.publish_draft(edit self, planner: Name, now: Moment) -> Int {
     @live.differs_only_by(old @live, changes)
       and @publications.row(result) == Publication { planner, at: now, content: :changes(changes) }
   }
+
+  claim if succeeds and (old self).is_valid() { @has_checked_every_draft() }
 
   // A duty is only replaced or canceled if it's still the one that the planner's change was based
   // on.
@@ -144,7 +162,7 @@ pub fn State.publish_officer(
   name: Name,
   officer: Officer,
 ) -> Int {
-  claim if succeeds and (old self).is_valid() { @is_valid() }
+  claim if succeeds and (old self).is_valid() { @is_valid() and @has_checked_every_draft() }
 
   @live.set_officer(name, officer)
   refuse_if_any(problems.of_officer(@live, name))
@@ -162,7 +180,7 @@ pub fn State.publish_limits(
   from: Minute,
   limits: Limits,
 ) -> Int {
-  claim if succeeds and (old self).is_valid() { @is_valid() }
+  claim if succeeds and (old self).is_valid() { @is_valid() and @has_checked_every_draft() }
 
   @live.set_limits(from, limits)
   refuse_if_any(problems.of_limits(@live, from))
@@ -181,7 +199,7 @@ fn refuse_if_any(found: [problems.Problem]) {
 
 fn State.record(edit self, take publication: Publication) -> Int {
   claim identical(@live, old @live) and @publications.row(result) == old publication
-  claim if (old @drafts).is_valid() { @drafts.is_valid() }
+  claim if (old @drafts).is_valid() { @drafts.is_valid() and @has_checked_every_draft() }
 
   // A draft loses the changes that the live roster now has, and is otherwise left alone.
   claim if (old @drafts).is_valid() {
@@ -200,7 +218,10 @@ fn State.record(edit self, take publication: Publication) -> Int {
   @publications.insert(number, publication)
   planners = @drafts.planners()
   for at, planner in planners {
-    invariant if (old @drafts).is_valid() { @drafts.is_valid() }
+    invariant if (old @drafts).is_valid() {
+      @drafts.is_valid() and every it in planners[..at] { @is_up_to_date(it) }
+    }
+
     invariant every it: Name {
       if (old @drafts).has_none_of(it) { @drafts.has_none_of(it) }
     }
@@ -212,11 +233,29 @@ fn State.record(edit self, take publication: Publication) -> Int {
       }
     }
 
-    @drafts.drop_published(@live, planner)
-    @recheck(planner, cause)
+    @rebase_draft(planner, cause)
   }
 
   number
+}
+
+fn State.rebase_draft(edit self, planner: Name, cause: Cause) {
+  claim @differs_only_for(old self, planner)
+  claim if (old @drafts).is_valid() { @is_up_to_date(planner) }
+  claim every other: Name {
+    if other != planner and (old self).is_up_to_date(other) { @is_up_to_date(other) }
+  }
+
+  claim if (old @drafts).has_none_of(planner) { @drafts.has_none_of(planner) }
+  claim if (old @drafts).is_valid() {
+    @drafts.is_valid() and every entry: Drafted {
+      @drafts.has_entry(planner, entry)
+        == ((old @drafts).has_entry(planner, entry) and not @live.reflects(entry.change))
+    }
+  }
+
+  @drafts.drop_published(@live, planner)
+  @recheck(planner, cause)
 }
 
 // ## The last line of defense

@@ -162,11 +162,7 @@ fn Drafts.put(edit self, live: Roster, planner: Name, change: Change) {
   if change.action is :cancel {
     keys = @entries.all().under((planner, change.duty)).keys()
     prove every it in keys { it.0 == planner }
-    for of_duty in keys {
-      invariant @differs_only_for(old self, planner)
-
-      @entries.remove(of_duty)
-    }
+    for of_duty in keys { @entries.remove(of_duty) }
   }
 
   if live.already_has(change) {

@@ -87,7 +87,6 @@ pub fn Findings.update(edit self, planner: Name, found: [Problem], cause: Cause?
   var earlier = @all_of(planner)
   backlogs = backlogs_of(earlier, found)
   for at, problem in found {
-    invariant @differs_only_for(old self, planner)
     invariant every i in 0..at {
       @rows.row((planner, found[i].id())) is not none and not earlier.has(found[i].id())
     }

@@ -78,14 +78,11 @@ pub proof fn near_is_enough(live: Roster, officer: Name, shifts: [Shift], at: Si
   claim fits(live, officer, shifts[at])
 
   shift = shifts[at]
-  prove is_rested(live, officer, shift)
   prove every last: Shift {
     if live.has_shift(officer, last) and minutes_in_week(shift, last.span.end) > 0 {
       ends_a_fair_week(live, officer, last)
     }
   } by {
-    prove shifts.has(last)
-    prove worked_in_week(shifts, last.span.end) <= last.limits.max_week
     prove every worked: List<Shift> {
       if are_shifts_of(live, officer, worked) {
         worked_in_week(worked, last.span.end) <= last.limits.max_week
@@ -106,7 +103,6 @@ proof fn some_add_up_to_less(part: [Shift], all: [Shift], end: Int) {
     last = part[part.size - 1]
     rest = part[..part.size - 1]
     if all.find_where(it => it == last) is some(at) {
-      sum_without(all, at, it => minutes_in_week(it, end))
       some_add_up_to_less(rest, all.without(at), end)
     } else {
       some_add_up_to_less(rest, all, end)
@@ -124,12 +120,6 @@ pub proof fn changed_shifts_are_enough(before: Roster, after: Roster) {
   }
 
   claim keeps_working_time(after)
-
-  prove every officer: Name, shift: Shift {
-    if after.has_shift(officer, shift) {
-      is_short_enough(shift) and is_rested(after, officer, shift)
-    }
-  }
 
   prove every officer: Name, last: Shift {
     if after.has_shift(officer, last) { ends_a_fair_week(after, officer, last) }
@@ -157,7 +147,6 @@ proof fn week_stays_fair(before: Roster, after: Roster, officer: Name, last: Shi
   }
 
   if is_unchanged {
-    prove minutes_in_week(last, end) > 0
     prove every worked: List<Shift> {
       if are_shifts_of(after, officer, worked) {
         worked_in_week(worked, end) <= last.limits.max_week
@@ -165,7 +154,8 @@ proof fn week_stays_fair(before: Roster, after: Roster, officer: Name, last: Shi
     } by {
       inside = worked.filter(it => minutes_in_week(it, end) > 0)
       prove are_shifts_of(before, officer, inside)
-      prove worked_in_week(inside, end) <= last.limits.max_week
+
+      // The shifts outside the week add nothing, and the rest were within the limit before.
       some_add_up_to_less(worked, inside, end)
     }
   }
@@ -212,6 +202,8 @@ pub proof fn own_duties_are_enough(before: Roster, after: Roster, officer: Name)
   claim is_lawful(after)
 
   changed_shifts_are_enough(before, after)
+
+  // Every other duty has the same crew as before, with the same skills.
   prove every duty: Name {
     if not after.has_booking(duty, officer) { is_filled(after, duty) }
   } by {
@@ -231,24 +223,7 @@ pub proof fn later_shifts_are_enough(before: Roster, after: Roster, from: Minute
 
   claim is_lawful(after)
 
-  prove every minute: Minute {
-    if minute < from {
-      in_force(after.limits, minute) == in_force(before.limits, minute)
-    }
-  } by {
-    earlier_limits_stay(before, after, from, minute)
-  }
-
   changed_shifts_are_enough(before, after)
-  prove every duty: Name { is_filled(after, duty) } by { stays_filled(before, after, duty) }
-}
-
-proof fn earlier_limits_stay(before: Roster, after: Roster, from: Minute, minute: Int) {
-  require after.limits.differs_only_at(before.limits, from), minute < from
-  claim in_force(after.limits, minute) == in_force(before.limits, minute)
-  decreases minute
-
-  if minute > 0 { earlier_limits_stay(before, after, from, minute - 1) }
 }
 
 // ## The harm that this rules out

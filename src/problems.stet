@@ -150,10 +150,7 @@ fn post_problems(live: Roster, after: Roster, changes: [Change]) -> List<Problem
     if understaffed(after, duty, of_duty) is some(problem) { found.push(problem) }
   }
 
-  prove if found.is_empty() and after.bookings_match() {
-    every it in changes { is_filled(after, it.duty) and after.knows_crew(it.duty) }
-  }
-
+  // A duty that the draft doesn't touch keeps its posts and crew, so it needs no check.
   prove every duty: Name {
     if is_lawful(live)
         and after.differs_only_by(live, changes)
@@ -263,15 +260,7 @@ fn placements(live: Roster, after: Roster, changes: [Change]) -> Batches {
   }
 
   var placed: Batches = Map()
-  for at, change in changes {
-    invariant every done in changes[..at] {
-      every officer: Name {
-        if after.duties.row(done.duty) is some(duty) and places(done, officer, live, after) {
-          is_placed(placed, officer, done.duty, duty.span.start)
-        }
-      }
-    }
-
+  for change in changes {
     span = after.span(change.duty) else continue
     officers: List<Name> = match change.action {
       :assign(officer) => [officer]

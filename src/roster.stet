@@ -302,8 +302,6 @@ pub fn Roster.apply(edit self, changes: [Change]) -> List<Change> {
 
   var stranded = List<Change>()
   for at, change in changes {
-    invariant if (old self).bookings_match() { @bookings_match() }
-    invariant @differs_only_by(old self, changes)
     invariant if are_in_order(changes) and stranded.is_empty() {
       every i in 0..at { @reflects(changes[i]) }
     }

@@ -166,6 +166,8 @@ pub fn State.publish_officer(
 
   @live.set_officer(name, officer)
   refuse_if_any(problems.of_officer(@live, name))
+
+  // Only this officer's duties were checked, and the lemma says why that's enough.
   prove if is_lawful(old @live) { is_lawful(@live) } by {
     lawful.own_duties_are_enough(old @live, @live, name)
   }

@@ -103,29 +103,65 @@ A `BROKEN` replaces any earlier one with the same id. The id begins with the kin
 
 ## How sure it is
 
-**Proved,** of the functions that judge one officer's shifts and one duty's crew:
-- A shift passes exactly when it has the required rest from each of the other shifts given, isn't
-  too long, and isn't in any seven days that end with a shift and are over the limit. One that
-  passes never shares a minute with another.
-- A post counts as full only if enough officers who are qualified for it fill it, and no other post.
+### Proved
+1. **The live roster keeps the rules,** after every change that the server can make, and that
+   includes new rules and skills. Nobody is double-booked or short of rest, no shift is too long,
+   and no seven days that end with a shift are over their hours. Every duty's crew can fill its
+   posts, with a qualified officer for each and nobody counted twice.
+2. **A draft is published whole or not at all.** If it's refused, nothing changes. Otherwise the
+   roster has each of its changes and no others, and the publication lists them. One case is checked
+   on every call instead: a publication with an assignment to a missing duty would be abandoned.
+3. **A publication doesn't undo a colleague's edit.** It replaces or cancels a duty only if that's
+   still the version that was saved with the change.
+4. **A draft is private.** No query, refusal of a query or notice depends on another planner's draft
+   or its problems. Editing a draft changes nothing else, and a colleague's publication takes from
+   it only the changes that the roster now has.
+5. **Every draft is rechecked** at each publication and edit, so its saved problems are those that a
+   check would find now. If a check finds none, publishing the draft would keep the rules.
+6. **Blame is exact.** When a check is saved, its publication is named just where a problem is new
+   or worse. Nobody else is added or forgotten, and a planner's own edit names nobody.
 
-**Checked on every save,** by separate code: no shift that's added or moved leaves its officer
-double-booked or short of rest, and shifts change only by a publication.
+### Where the proofs stop
+- They're about calls that return, and not those that panic or run out of time.
+- They trust the store: that its tables work, and that it saves a change whole or discards it.
+- They start from an empty server, and take saved data to be what the server left there. Data isn't
+  checked again at startup.
+- They say what's never accepted. A server that refused every publication would meet them too.
+- They begin after a request has been parsed and its planner signed in, and say nothing of timing.
+- The proof of blame leaves out a draft in which a shift has, or just had, more than ten clashes. It
+  supposes that a check gives each problem its own id, and goes by the sizes that the check reports.
 
-**Only tested:** everything else. That includes finding the shifts and duties that a draft touches,
-that no other seven days can be busier, that as many posts are filled as can be, local times,
-privacy, notices, and that a publication survives a crash whole or not at all. Two facts about a
-list of causes are proved (a new problem names just the publication that it was found in, and nobody
-is dropped while it lasts), but that the right colleague is named is only tested. Random planners
-are compared with a slow model that checks the whole roster after each step.
+### Checked on every save
+Nothing is saved unless it passes these, at run time. They look at all that the change can bear on,
+with their own copy of each rule. They share the code that looks up shifts and crews.
+- Each booking has a known officer and its duty's times, and keeps to the rest, length and hours.
+- Each duty has its posts filled.
+- The roster changes only along with a new publication, and no publication is edited or removed.
 
-**Size.** With 5,000 officers and a year of shifts (a million), the server used under 500 MB and
-restarted in 4 s. Rechecking a draft of the largest size takes about 0.1 s, and other writes wait
-meanwhile. So under 100 such drafts a publication took 8 s, or 19 s when it broke all their changes.
+### Only tested
+Random planners play against a slow model, which keeps its own roster and drafts, to the minute and
+over more than a year. After each step it checks the whole roster, and compares:
+- whether the command was accepted, so a draft that keeps the rules can be published;
+- every draft, and so which changes are kept and which versions they're based on;
+- every problem, with its size, the changes that it names and the publications that it blames;
+- each planner's notices.
+
+Two servers play the same games over the protocol, one with a private draft and one without, and
+everyone else must be sent the same lines. That covers the replies to writes too.
+
+Other tests cover the rest: that no other seven days can be busier, that as many posts are filled as
+can be, blame past ten clashes, local times, signing in, planners who act at once, and that what's
+confirmed survives a crash or a failing disk.
+
+### Size
+With 5,000 officers and a year of shifts (a million), the server used under 400 MB and restarted in
+under 2 s. Rechecking a draft of the largest size takes about 0.05 s, and other writes wait
+meanwhile. So under 100 such drafts a publication took 4 s, or 7 s when it broke all their changes.
 
 ## The code
 
 - **working_time** and **staffing** are the force's rules, and **problems** applies them to a draft.
 - **roster**, **drafts** and **findings** are the saved tables, and **state** publishes and rechecks.
+- **lawful** states the rules for a whole roster, for the proofs. **audit** checks every save.
 - **talk** handles a connection, with **access**, **protocol**, **commands**, **queries**, **news**
   and **wording**. **calendar** reads and writes times.

@@ -38,7 +38,7 @@ SPEC.md is a short brief. These are the places where the owner may want another 
   planner's own.
 - A problem is worse when it would take more minutes or officers to put right, or, for `edited`, at
   each further edit.
-- A shift lists at most ten clashes at a time. The rest are blamed as one, so a clash that comes into
+- A shift lists at most ten clashes at a time. The rest are blamed as one, so a clash that enters
   the list names everyone who made the unlisted ones worse, or was blamed for one that left the list
   while the shift had more than ten.
 - A draft may hold 5,000 changes, where a `DUTY` or a `CANCEL` also counts the duty's live crew. A

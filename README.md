@@ -130,6 +130,7 @@ A `BROKEN` replaces any earlier one with the same id. The id begins with the kin
 - They begin after a request has been parsed and its planner signed in, and say nothing of timing.
 - The proof of blame leaves out a draft in which a shift has, or just had, more than ten clashes. It
   supposes that a check gives each problem its own id, and goes by the sizes that the check reports.
+  That it's handed the right publication is only tested.
 
 ### Checked on every save
 Nothing is saved unless it passes these, at run time. They look at all that the change can bear on,

@@ -60,6 +60,14 @@ spec fn State.has_checked_every_draft(self) -> Bool {
   every planner: Name { @drafts.has_none_of(planner) or @is_up_to_date(planner) }
 }
 
+// The planner's draft has lost the changes that the live roster now has, and no others.
+spec fn State.keeps_draft(self, before: Drafts, planner: Name) -> Bool {
+  every entry: Drafted {
+    @drafts.has_entry(planner, entry)
+      == (before.has_entry(planner, entry) and not @live.reflects(entry.change))
+  }
+}
+
 // ## Drafting
 
 pub fn State.add_to_draft(edit self, planner: Name, changes: [Change]) {
@@ -124,7 +132,11 @@ pub fn State.publish_draft(edit self, planner: Name, now: Moment) -> Int {
       and @publications.row(result) == Publication { planner, at: now, content: :changes(changes) }
   }
 
-  claim if succeeds and (old self).is_valid() { @has_checked_every_draft() }
+  // The other drafts are kept, and rechecked.
+  claim if succeeds and (old self).is_valid() {
+    @has_checked_every_draft()
+      and every other: Name { other == planner or @keeps_draft(old @drafts, other) }
+  }
 
   // A duty is only replaced or canceled if it's still the one that the planner's change was based
   // on.
@@ -163,6 +175,9 @@ pub fn State.publish_officer(
   officer: Officer,
 ) -> Int {
   claim if succeeds and (old self).is_valid() { @is_valid() and @has_checked_every_draft() }
+  claim if succeeds and (old self).is_valid() {
+    every it: Name { @keeps_draft(old @drafts, it) }
+  }
 
   @live.set_officer(name, officer)
   refuse_if_any(problems.of_officer(@live, name))
@@ -183,6 +198,9 @@ pub fn State.publish_limits(
   limits: Limits,
 ) -> Int {
   claim if succeeds and (old self).is_valid() { @is_valid() and @has_checked_every_draft() }
+  claim if succeeds and (old self).is_valid() {
+    every it: Name { @keeps_draft(old @drafts, it) }
+  }
 
   @live.set_limits(from, limits)
   refuse_if_any(problems.of_limits(@live, from))
@@ -202,13 +220,8 @@ fn refuse_if_any(found: [problems.Problem]) {
 fn State.record(edit self, take publication: Publication) -> Int {
   claim identical(@live, old @live) and @publications.row(result) == old publication
   claim if (old @drafts).is_valid() { @drafts.is_valid() and @has_checked_every_draft() }
-
-  // A draft loses the changes that the live roster now has, and is otherwise left alone.
   claim if (old @drafts).is_valid() {
-    every planner: Name, entry: Drafted {
-      @drafts.has_entry(planner, entry)
-        == ((old @drafts).has_entry(planner, entry) and not @live.reflects(entry.change))
-    }
+    every planner: Name { @keeps_draft(old @drafts, planner) }
   }
 
   claim every planner: Name {
@@ -249,12 +262,7 @@ fn State.rebase_draft(edit self, planner: Name, cause: Cause) {
   }
 
   claim if (old @drafts).has_none_of(planner) { @drafts.has_none_of(planner) }
-  claim if (old @drafts).is_valid() {
-    @drafts.is_valid() and every entry: Drafted {
-      @drafts.has_entry(planner, entry)
-        == ((old @drafts).has_entry(planner, entry) and not @live.reflects(entry.change))
-    }
-  }
+  claim if (old @drafts).is_valid() { @drafts.is_valid() and @keeps_draft(old @drafts, planner) }
 
   @drafts.drop_published(@live, planner)
   @recheck(planner, cause)

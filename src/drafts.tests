@@ -1,4 +1,6 @@
 import ./examples { assign, cancel, officer_with, roster_of, set, unassign }
+import ./staffing
+import ./calendar
 
 fn monday() -> Roster {
   roster_of([set("late", 14, 22, ["driver"]), assign("late", "pc1")])
@@ -55,4 +57,25 @@ test "a draft's size is limited, and counts the crew of a duty that it changes" 
   expect too_large.add(monday(), "ann", [cancel("late")]) fails Rejection { code: :full, .. }
   all.add(monday(), "ann", [unassign("late", "pc1")])
   all.add(monday(), "bob", [cancel("late")])
+}
+
+// The match has a post for each of its crew, so nobody can be taken off it either.
+fn match_with(officers: Int) -> Roster {
+  post = staffing.Post { need: :anyone, count: min(officers, 5_000) }
+  span = calendar.Span { start: examples.at_hour(9), end: examples.at_hour(19) }
+  roster_of(
+    [Change { duty: "match", action: :set(roster.Duty { span, posts: [post] }) }]
+      + List.filled_by(officers, at => assign("match", "pc{at}"))
+  )
+}
+
+test "a duty can be moved or canceled, however large its crew" {
+  live = match_with(each(max_draft_size - 1, max_draft_size, max_draft_size + 1))
+  change = each(cancel("match"), set("match", 10, 20))
+  var all = Drafts()
+  all.add(live, "ann", [change])
+  expect all.changes_of("ann") == [change]
+
+  // Anything more can be published separately.
+  expect all.add(live, "ann", [set("other", 0, 1)]) fails Rejection { code: :full, .. }
 }

@@ -126,6 +126,11 @@ pub fn Drafts.add(edit self, live: Roster, planner: Name, changes: [Change]) {
   claim if (old self).is_valid() { @is_valid() }
   claim @differs_only_for(old self, planner)
 
+  // There's room for any one change, so a draft that's too large can always be split.
+  claim if (old self).has_none_of(planner) and changes.size == 1 {
+    never (fails Rejection { code: :full, .. })
+  }
+
   size_before = @size_of(live, planner)
   for change in changes {
     @check_names(live, planner, change)

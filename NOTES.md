@@ -41,6 +41,7 @@ SPEC.md is a short brief. These are the places where the owner may want another 
 - A shift lists at most ten clashes at a time. The rest are blamed as one, so a clash that enters
   the list names everyone who made the unlisted ones worse, or was blamed for one that left the list
   while the shift had more than ten.
-- A draft may hold 5,000 changes, where a `DUTY` or a `CANCEL` also counts the duty's live crew. A
-  duty has up to 64 kinds of post, an officer 64 skills, and a line 64 KB. Years are 2000 to 2999.
+- A draft may hold 5,000 changes, where a `DUTY` or a `CANCEL` also counts the duty's live crew. An
+  empty draft has room for any one change, however large that crew is.
+- A duty has up to 64 kinds of post, an officer 64 skills, and a line 64 KB. Years are 2000 to 2999.
 - A draft belongs to its planner, and outlasts connections and restarts. Tokens are read at startup.

@@ -137,7 +137,8 @@ pub fn Drafts.add(edit self, live: Roster, planner: Name, changes: [Change]) {
     @put(live, planner, change)
   }
 
-  if @size_of(live, planner) > max(size_before, max_draft_size) {
+  has_parts = size_before > 0 or changes.size > 1
+  if has_parts and @size_of(live, planner) > max(size_before, max_draft_size) {
     fail Rejection(:full, "a draft may touch {max_draft_size} shifts, so publish it in parts")
   }
 }
@@ -179,6 +180,8 @@ fn Drafts.put(edit self, live: Roster, planner: Name, change: Change) {
 
 // Refuses a change that names something that the planner's view of the roster doesn't have.
 fn Drafts.check_names(self, live: Roster, planner: Name, change: Change) {
+  claim if fails { fails Rejection { code: :missing, .. } }
+
   drafted = @entries.get(key_of(planner, change))?.change.action
   match change.action {
     :set(duty) => for post in duty.posts {
@@ -205,6 +208,8 @@ fn Drafts.check_duty(self, live: Roster, planner: Name, duty: Name) {
 }
 
 fn Drafts.size_of(self, live: Roster, planner: Name) -> Int {
+  claim if @has_none_of(planner) { result == 0 }
+
   keys = @entries.all().under(planner).keys()
   keys.size + keys.sum(((_, duty, officer)) => if officer == "" { live.crew_size(duty) } else { 0 })
 }

@@ -79,7 +79,8 @@ A request is one line of words. Its reply is any lines that it lists and then `O
 
 The codes are `syntax`, `missing`, `denied`, `full`, `empty`, `broken`, `unknown` and `down`. The
 last two close the connection, and so does a failure to sign in. `down` says whether the request may
-have been saved. If it may, or no reply came, sign in again and look at `DRAFT`.
+have been saved. If it may, or no reply came, sign in again and look at `DRAFT`. A slow disk may
+still be saving the request, so a publication can land just after that, with its usual notice.
 
 ### Notices
 

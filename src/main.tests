@@ -431,6 +431,9 @@ test "whatever fails, a publication and its rechecks are saved whole or not at a
     _ = send("bob", "UNASSIGN late pc1\nASSIGN late pc2")
     reply = simulate(() => send("bob", "PUBLISH"))
 
+    // If no reply came, a slow disk may still be saving it, and could finish between the two reads.
+    if reply.is_empty() { wait(10s) }
+
     _ = sign_in("ann-after", "ann")
     _ = sign_in("bob-after", "bob")
     seen = (send("bob-after", "ROSTER 2027-03-01\nDRAFT"), send("ann-after", "CHECK"))
@@ -448,6 +451,22 @@ test "whatever fails, a publication and its rechecks are saved whole or not at a
     } else {
       was_saved or was_dropped
     }
+  })
+}
+
+test "a publication whose connection is lost may land after its planner has signed in again" {
+  with_patrols(() => {
+    _ = send("bob", "ASSIGN late pc2")
+    set_disk_fault(:slow(2s))
+    expect write_bytes("bob", "PUBLISH\n", 100ms).bytes().is_empty()
+    scenarios.close("bob")
+
+    expect sign_in("again", "bob") == "OK bob 3"
+    expect send("again", "DRAFT") == "ASSIGN late pc2\nOK"
+
+    // It's safe to ask again, since that waits for the first.
+    expect without_times(exchange("again", "PUBLISH\n"))
+      == ["* PUBLISHED 4 bob", "ERR empty your draft has no changes"]
   })
 }
 

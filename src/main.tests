@@ -279,6 +279,17 @@ test "a notice doesn't disturb a line that's half typed" {
   })
 }
 
+test "a planner who pastes many lines is told of a problem without waiting for them all" {
+  with_patrols(() => {
+    _ = notices("ann")
+    set_disk_fault(:slow(1s))
+    lines = "UNASSIGN late pc1\n" + "ASSIGN early pc2\nUNASSIGN early pc2\n".repeat(10)
+    heard = write_bytes("ann", lines, 3s).bytes().utf8_lossy()
+    expect heard
+      == "* BROKEN posts/late | UNASSIGN late pc1 | late would lack driver | your own\nOK\n"
+  })
+}
+
 // ## The force's rules
 
 test "a supervisor sets the rules from a date on, and the drafts are rechecked against them" {

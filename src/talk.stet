@@ -47,6 +47,7 @@ fn serve_planner(edit connection: listener.Connection, user: User, local: Zone) 
   loop {
     // The notices go first, so a client that has its reply knows all that the command did.
     connection.send(news.catch_up(database.state(), local) + reply.text)
+    connection.flush()  // Otherwise it would wait behind the requests that have already arrived.
     if reply.is_last { return }
 
     line = next_line(edit connection, news) else ""

@@ -61,6 +61,27 @@ test "two planners can't each take away the other's cover" {
   expect state.publish_draft("ann", now) fails Rejection { code: :broken, .. }
 }
 
+test "a colleague who fills one vacancy and opens another is named" {
+  var state = monday()
+  _ = state.publish_officer("sue", now, "pc2", officer_with(["driver"]))
+  for medic in ["pc3", "pc4"] {
+    _ = state.publish_officer("sue", now, medic, officer_with(["medic"]))
+  }
+
+  state.publish("sue", [
+    set("late", 14, 22, ["driver", "medic"]),
+    assign("late", "pc2"),
+    assign("late", "pc3"),
+  ])
+
+  // Ann can spare one of the two drivers, but has yet to replace the medic.
+  state.add_to_draft("ann", [unassign("late", "pc1"), unassign("late", "pc3")])
+  expect state.blame() == ["posts/late:"]
+
+  state.publish("bob", [unassign("late", "pc2"), assign("late", "pc4")])
+  expect state.blame() == ["posts/late: bob"]
+}
+
 test "a supervisor who ends a skill is blamed too" {
   var state = monday()
   _ = state.publish_officer("sue", now, "pc2", officer_with(["driver"]))

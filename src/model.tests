@@ -55,6 +55,10 @@ data Model {
   drafts: Map<Name, Draft> = Map(),
   troubles: Map<Name, Map<Text, Trouble>> = Map(),  // by planner and then id
   publications: Int = 0,
+
+  // What each planner was last told that a duty lacks. There may be several right answers, so this
+  // is the server's, which `expect_true_findings` checks.
+  told: Map<(Name, Text), List<Post>> = Map(),
 }
 
 fn Board.with_draft(self, draft: Draft) -> Board {
@@ -205,7 +209,28 @@ fn Board.vacancies(self, duty: Name) -> Int {
 
 fn Board.most_seated(self, name: Name, crew: [Name]) -> Int {
   duty = @duties[name]
-  @seat(duty.posts.flat_map(post => List.filled(post.count, post.need)), crew, duty.span.end)
+  @seat(seats_of(duty.posts), crew, duty.span.end)
+}
+
+fn seats_of(posts: [Post]) -> List<Need> {
+  posts.flat_map(post => List.filled(post.count, post.need))
+}
+
+// Whether a planner could fill the duty by finding just these officers, who have no other skills.
+fn Board.is_put_right_by(self, name: Name, lacking: [Post]) -> Bool {
+  crew = @crew(name)
+  recruits = seats_of(lacking).filter(need => not crew.any(it => need == :officer(it)))
+  @seats_everyone(seats_of(@duties[name].posts), recruits, crew, @duties[name].span.end)
+}
+
+fn Board.seats_everyone(self, seats: [Need], recruits: [Need], crew: [Name], end: Int) -> Bool {
+  recruit = recruits.first() else return @seat(seats, crew, end) == seats.size
+  for at, need in seats {
+    if need is not :anyone and need != recruit { continue }
+    if @seats_everyone(seats[..at] + seats[at + 1..], recruits[1..], crew, end) { return true }
+  }
+
+  @seats_everyone(seats, recruits[1..], crew, end)
 }
 
 fn Board.seat(self, seats: [Need], free: [Name], end: Int) -> Int {
@@ -281,6 +306,7 @@ fn Draft.troubles(self, live: Board) -> Map<Text, Trouble> {
 }
 
 fn Model.recheck(edit self, planner: Name, cause: Cause?) {
+  view = @live.with_draft(@drafts[planner])
   var found = @drafts[planner].troubles(@live)
   for id in found.keys() {
     edit trouble = found[id]
@@ -288,6 +314,11 @@ fn Model.recheck(edit self, planner: Name, cause: Cause?) {
     if @troubles[planner].get(id) is some(was) {
       trouble.causes = was.causes
       is_harmed = trouble.excess > was.excess or trouble.live_duty != was.live_duty
+
+      // Whoever isn't named has left the planner able to do as they were told.
+      if id.strip_prefix("posts/") is some(duty) {
+        is_harmed = is_harmed or not view.is_put_right_by(duty, @told[(planner, id)])
+      }
     }
 
     if is_harmed and cause is some(latest) {
@@ -323,15 +354,17 @@ fn Dice.minutes(edit self, hours: [Int]) -> Int { @pick(hours) * hour + @pick([-
 
 fn Dice.time(edit self) -> Minute { at_hour(24 * @pick(@days)) + @minutes([0, 4, 8, 12, 16, 20]) }
 
+fn Dice.posts(edit self, rarity: Int) -> List<Post> {
+  wanted = needs.filter(_ => @one_in(rarity))
+  wanted.map(need => {
+    Post { need, count: if need is not :officer(_) and @one_in(4) { 2 } else { 1 } }
+  })
+}
+
 fn Dice.duty(edit self) -> Duty {
   start = @time()
   span = Span { start, end: min(start + @minutes([4, 8, 8, 8, 12, 16, 24]), start + 24 * hour) }
-  wanted = needs.filter(_ => @one_in(6))
-  posts = wanted.map(need => {
-    Post { need, count: if need is not :officer(_) and @one_in(4) { 2 } else { 1 } }
-  })
-
-  Duty { span, posts }
+  Duty { span, posts: @posts(6) }
 }
 
 fn Dice.officer(edit self) -> Officer {
@@ -380,6 +413,29 @@ fn Dice.turn(edit self, planner: Name) -> List<Command> {
   [:discard, :add(@line()), :publish]
 }
 
+fn Dice.staffing_change(edit self) -> Change {
+  span = Span { start: at_hour(-12), end: at_hour(-4) }  // No skill has run out by then.
+  match @rng.below(5) {
+    0 => Change { duty: "a", action: :set(Duty { span, posts: @posts(2) }) }
+    1..=2 => assign("a", @pick(officers))
+    else => unassign("a", @pick(officers))
+  }
+}
+
+// Everyone works on one duty's posts and crew. Cat and Dan publish several changes at once, and so
+// may help and harm a draft together.
+fn Dice.staffing_turn(edit self, planner: Name) -> List<Command> {
+  if planner is "ann" | "bob" {
+    return [if @one_in(8) { :discard } else { :add([@staffing_change()]) }]
+  }
+
+  if @one_in(3) { return [:set_officer(@pick(officers), @officer())] }
+  var steps: List<Command> = [:discard]
+  for _ in 0..3 { steps.push(:add([@staffing_change()])) }
+  steps.push(:publish)
+  steps
+}
+
 // Runs the command as the store would, and returns whether it was kept. The check on every save has
 // to let through all that a command accepts.
 fn attempt(edit state: State, planner: Name, command: Command) -> Bool {
@@ -396,6 +452,12 @@ fn take_step(edit state: State, edit model: Model, planner: Name, command: Comma
   next = model.after(planner, command)
   expect attempt(edit state, planner, command) == (next is not none)
   if next is some(accepted) { model = accepted }
+
+  for name in planners {
+    for id, finding in state.findings.of(name) {
+      if finding.problem.fault is :unfilled(lacking) { model.told[(name, id)] = lacking }
+    }
+  }
 }
 
 // ## What has to hold after each step
@@ -430,9 +492,10 @@ fn expect_true_findings(state: State, model: Model, planner: Name) {
   expect Map.of_pairs(found.map((id, it) => (id, trouble_of(it)))) == model.troubles[planner]
 
   for _, finding in found {
-    if finding.problem.fault is :unfilled(_) {
-      expect_fair_vacancy(model.live.with_draft(draft), draft, finding.problem)
-    }
+    :unfilled(lacking) = finding.problem.fault else continue
+    view = model.live.with_draft(draft)
+    expect view.is_put_right_by(finding.problem.duty, lacking)
+    expect_fair_vacancy(view, draft, finding.problem)
   }
 }
 
@@ -478,7 +541,7 @@ fn expect_told(edit screen: Screen, state: State, planner: Name) {
 }
 
 // Returns the kinds of problem that a publication caused along the way, or a second made worse.
-fn play(seed: u32, steps: Int) -> Set<Text> {
+fn play(seed: u32, steps: Int, turn: fn(edit Dice, Name) -> List<Command>) -> Set<Text> {
   var dice = Dice(seed), state = State(), model = Model {}, kinds = Set<Text>()
   var screens = Map.of(planners, planner => (planner, Screen { news: News(state, planner) }))
   for planner in planners {
@@ -492,7 +555,7 @@ fn play(seed: u32, steps: Int) -> Set<Text> {
 
   for _ in 0..steps {
     actor = dice.pick(planners)
-    for command in dice.turn(actor) { take_step(edit state, edit model, actor, command) }
+    for command in turn(edit dice, actor) { take_step(edit state, edit model, actor, command) }
 
     expect_same_roster(state, model.live)
     expect state.publications.size() == model.publications
@@ -514,12 +577,19 @@ fn play(seed: u32, steps: Int) -> Set<Text> {
 test "the server agrees with the model, and meets every kind of problem" {
   set_time_limit(120s)
   var kinds = Set<Text>()
-  for seed in 0..40 { kinds.add_all(play(u32(seed), 500)) }
+  for seed in 0..40 { kinds.add_all(play(u32(seed), 500, Dice.turn)) }
   expect kinds.swap_remove("gone")  // This can't get worse.
   expect kinds.keys().sorted()
     == ["clash", "edited", "hours", "length", "posts"].flat_map(it => ["{it}", "{it} again"])
 }
 
 test "the server agrees with the model in a game that's new to each search" (seed: u32) {
-  _ = play(seed, 100)
+  _ = play(seed, 100, Dice.turn)
+}
+
+test "the server agrees with the model when everyone staffs the same duty" {
+  set_time_limit(120s)
+  for seed in 0..10 {
+    expect play(u32(seed), 500, Dice.staffing_turn).has("posts again")
+  }
 }

@@ -37,7 +37,7 @@ SPEC.md is a short brief. These are the places where the owner may want another 
   with their latest such publication, until the problem is gone. A change that never worked is the
   planner's own.
 - A problem is worse when it would take more minutes or officers to put right, or, for `edited`, at
-  each further edit.
+  each further edit. `posts` is also worse when the officers that it lacked would no longer fill it.
 - A shift lists at most ten clashes at a time. The rest are blamed as one, so a clash that enters
   the list names everyone who made the unlisted ones worse, or was blamed for one that left the list
   while the shift had more than ten.

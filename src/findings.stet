@@ -3,6 +3,8 @@
 import server/store
 import ./names { Name }
 import ./problems { has_worsened, Problem }
+import ./roster { Roster }
+import ./staffing { Post }
 
 pub data Cause { planner: Name, publication: Int }
 
@@ -63,6 +65,37 @@ pub proof fn reads_only_own(one: Findings, other: Findings, owner: Name, planner
   same_members_sorted(one.rows_of(planner), other.rows_of(planner), (a, b) => a.0 < b.0)
 }
 
+// Returns the ids of the vacancies that wouldn't be filled by the officers that they lacked at the
+// last check. One may be no larger than it was, if a post was filled and another opened.
+pub fn Findings.new_vacancies(
+  self,
+  planner: Name,
+  found: [Problem],
+  preview: fn() -> Roster,
+) -> Set<Text> {
+  var changed = List<(Problem, List<Post>)>()
+  for problem in found {
+    :unfilled(lacks) = problem.fault else continue
+    was = @rows.get((planner, problem.id())) else continue
+    if was.problem.fault is :unfilled(lacked) and lacked != lacks {
+      changed.push((problem, lacked))
+    }
+  }
+
+  var ids = Set<Text>()
+  if changed.is_empty() { return ids }
+
+  view = preview()
+  for (problem, lacked) in changed {
+    duty = view.duty(problem.duty) else panic("only a duty that's there has vacancies")
+    if not staffing.would_fill(duty.posts, view.crew(problem.duty), duty.span.end, lacked) {
+      ids.add(problem.id())
+    }
+  }
+
+  ids
+}
+
 // No two of the problems have the same id, and no clashes are unlisted in this check or the last.
 spec fn is_plain(before: Findings, planner: Name, found: [Problem]) -> Bool {
   found.all_distinct(problem => problem.id())
@@ -73,14 +106,23 @@ spec fn is_plain(before: Findings, planner: Name, found: [Problem]) -> Bool {
 }
 
 // Saves a new check of a planner's draft. `cause` is the publication that led to it, or none if the
-// planner edited the draft.
-pub fn Findings.update(edit self, planner: Name, found: [Problem], cause: Cause?) {
+// planner edited the draft. The problems whose ids are in `worsened` are worse, whatever their
+// size.
+pub fn Findings.update(
+  edit self,
+  planner: Name,
+  found: [Problem],
+  cause: Cause?,
+  worsened: Set<Text>,
+) {
   claim @differs_only_for(old self, planner) and @are_of(planner, found)
 
   // Unless a shift has unlisted clashes, each has the right causes.
   claim if is_plain(old self, planner, found) {
     every id: Text {
-      if @rows.row((planner, id)) is some(it) { is_fair(it, (old @rows).row((planner, id)), cause) }
+      if @rows.row((planner, id)) is some(it) {
+        is_fair(it, (old @rows).row((planner, id)), cause, worsened.has(id))
+      }
     }
   }
 
@@ -97,7 +139,7 @@ pub fn Findings.update(edit self, planner: Name, found: [Problem], cause: Cause?
           and found.has(it.problem)
           and it.problem.id() == id
           and if is_plain(old self, planner, found) {
-            is_fair(it, (old @rows).row((planner, id)), cause)
+            is_fair(it, (old @rows).row((planner, id)), cause, worsened.has(id))
           }
       } else {
         earlier.get(id) == (old @rows).row((planner, id))
@@ -107,7 +149,8 @@ pub fn Findings.update(edit self, planner: Name, found: [Problem], cause: Cause?
 
     id = problem.id()
     was = earlier.swap_remove(id)
-    causes = backlog_causes(backlogs, problem, was, cause) else causes_of(problem, was, cause)
+    causes = backlog_causes(backlogs, problem, was, cause)
+      else causes_of(problem, was, cause, worsened.has(id))
     finding = Finding { problem, causes }
     if was != finding { @rows.put((planner, id), finding) }
   }
@@ -118,10 +161,16 @@ pub fn Findings.update(edit self, planner: Name, found: [Problem], cause: Cause?
 // A publication is named exactly if it brings the problem or makes it worse, and then in place of
 // its planner's earlier one. Nobody else is added or forgotten, and a planner's own edit names
 // nobody.
-spec fn is_fair(finding: Finding, was: Finding?, cause: Cause?) -> Bool {
+spec fn is_fair(finding: Finding, was: Finding?, cause: Cause?, is_worsened: Bool) -> Bool {
   earlier = was else return finding.causes == if cause is some(it) { [it] } else { [] }
   latest = cause else return finding.causes == earlier.causes
-  match has_worsened(earlier.problem.fault, finding.problem.fault) {
+  verdict = if is_worsened {
+    some(true)
+  } else {
+    has_worsened(earlier.problem.fault, finding.problem.fault)
+  }
+
+  match verdict {
     some(true) => every it: Cause {
       finding.causes.has(it)
         == if it.planner == latest.planner { it == latest } else { earlier.causes.has(it) }
@@ -132,8 +181,8 @@ spec fn is_fair(finding: Finding, was: Finding?, cause: Cause?) -> Bool {
 }
 
 // Each planner is listed once, with the latest of their publications that's to blame.
-fn causes_of(problem: Problem, was: Finding?, cause: Cause?) -> List<Cause> {
-  claim is_fair(Finding { problem, causes: result }, was, cause)
+fn causes_of(problem: Problem, was: Finding?, cause: Cause?, is_worsened: Bool) -> List<Cause> {
+  claim is_fair(Finding { problem, causes: result }, was, cause, is_worsened)
 
   // Whatever counts as worse, nobody who was blamed is forgotten.
   claim if was is some(earlier) {
@@ -144,7 +193,7 @@ fn causes_of(problem: Problem, was: Finding?, cause: Cause?) -> List<Cause> {
 
   earlier = was else return if cause is some(it) { [it] } else { [] }
   latest = cause else return earlier.causes
-  if not problem.is_worse_than(earlier.problem) { return earlier.causes }
+  if not (is_worsened or problem.is_worse_than(earlier.problem)) { return earlier.causes }
   with_latest(earlier.causes, latest)
 }
 

@@ -104,6 +104,21 @@ pub fn Staffing.vacant(self, posts: [Post]) -> List<Post> {
   found
 }
 
+// Returns whether finding more officers for the posts in `extra` would fill the duty.
+pub fn would_fill(posts: [Post], crew: [Member], end: Minute, extra: [Post]) -> Bool {
+  // An officer who is asked for by name can't be found twice.
+  recruits = extra.filter(it => not crew.any(member => it.need == :officer(member.name)))
+  if crew.size + recruits.sum(it => it.count) < posts.sum(it => it.count) { return false }
+
+  // There are enough heads, so whoever is left over can take the posts that are for anyone.
+  left = posts.filter(post => post.need is not :anyone).filter_map(post => {
+    found = recruits.filter(it => it.need == post.need).sum(it => it.count)
+    Headcount.of(post.count - found).map(count => Post { need: post.need, count })
+  })
+
+  staff(left, crew, end).vacancies.all(count => count == 0)
+}
+
 fn vacancies_of(post: Post, at: Size, seats: [Size?]) -> Size {
   max(post.count - seats.count(seat => seat == at), 0)
 }

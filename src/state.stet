@@ -106,7 +106,14 @@ fn State.recheck(edit self, planner: Name, cause: Cause?) {
   claim @differs_only_for(old self, planner) and identical(@drafts, old @drafts)
   claim if @drafts.is_valid() { @is_up_to_date(planner) }
 
-  @findings.update(planner, problems.of_draft(@live, @drafts.entries_of(planner)), cause)
+  found = problems.of_draft(@live, @drafts.entries_of(planner))
+  worsened = if cause is none {
+    Set<Text>()
+  } else {
+    @findings.new_vacancies(planner, found, () => @preview(planner))
+  }
+
+  @findings.update(planner, found, cause, worsened)
 }
 
 // ## Publishing

@@ -42,6 +42,16 @@ test "a vacancy is put down to the removal, and to a replacement who can't fill 
     == ["posts/early: DUTY early"]
 }
 
+test "a vacancy isn't put down to the removal of an officer who couldn't help to fill it" {
+  everyone = ["pc1", "pc2", "pc3"].map(officer => assign("raid", officer))
+  live = roster_of([set("raid", 0, 8, ["driver", "medic"])] + everyone)
+
+  // pc2 can't be the medic, but would free pc1 to be.
+  gone: Name = each("pc1", "pc2")
+  expect summary(of_draft(live, drafted(live, [unassign("raid", gone), unassign("raid", "pc3")])))
+    == ["posts/raid: UNASSIGN raid {gone}"]
+}
+
 test "hours count the live shifts that are almost a week before or after" {
   var live = roster_of([])
   for day in 0..5 {

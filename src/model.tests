@@ -499,8 +499,9 @@ fn expect_true_findings(state: State, model: Model, planner: Name) {
   }
 }
 
-// A vacancy lists each of the draft's changes to its duty, except the assignments that fill a post.
-// There may be several ways to fill as many, and any will do.
+// A vacancy lists a removal just if taking it back would fill a post. It lists the draft's other
+// changes to its duty, except the assignments that fill one. There may be several ways to fill as
+// many, and any will do.
 fn expect_fair_vacancy(view: Board, draft: Draft, problem: Problem) {
   changes = draft.changes().filter(change => change.duty == problem.duty)
   listed = changes.filter(change => problem.changes.has(change.label()))
@@ -512,7 +513,17 @@ fn expect_fair_vacancy(view: Board, draft: Draft, problem: Problem) {
 
   seated = useful.filter(officer => changes.has(assign(problem.duty, officer)))
   expect view.most_seated(problem.duty, seated) == seated.size
-  expect listed.size + seated.size == changes.size
+
+  var harmless = 0
+  for change in changes {
+    :unassign(officer) = change.action else continue
+    would_help =
+      view.most_seated(problem.duty, crew + [officer]) > view.most_seated(problem.duty, crew)
+    expect listed.has(change) == would_help
+    if not would_help { harmless += 1 }
+  }
+
+  expect listed.size + seated.size + harmless == changes.size
 }
 
 // A planner's screen, which goes by the notices alone.

@@ -33,6 +33,8 @@ SPEC.md is a short brief. These are the places where the owner may want another 
 - A draft may hold changes that don't work. One that names an unknown duty or officer is refused.
 - A change leaves a draft once the live roster has it, as when a colleague publishes the same one.
 - If a colleague moves a duty, an assignment to it moves too, and is flagged only if it breaks a rule.
+- A `posts` problem lists the draft's `DUTY`, each `UNASSIGN` whose officer would help to fill a post,
+  and each `ASSIGN` whose officer fills none.
 - A publication is blamed if it brings a problem or makes one worse. Each colleague is named once,
   with their latest such publication, until the problem is gone. A change that never worked is the
   planner's own.

@@ -181,8 +181,15 @@ fn understaffed(after: Roster, name: Name, changes: [Change]) -> Problem? {
     if staffed.seats[at] is none { spare.add(member.name) }
   }
 
-  failing = changes.filter(change => {
-    if change.action is :assign(officer) { spare.has(officer) } else { true }
+  // A removal still works if its officer would be no help.
+  open = staffed.open_needs(duty.posts, crew, duty.span.end)
+  failing = changes.filter(change => match change.action {
+    :assign(officer) => spare.has(officer)
+    :unassign(officer) => {
+      removed = after.member(officer)
+      open.any(need => removed.can_fill(need, duty.span.end))
+    }
+    :set(_) | :cancel => true
   })
 
   Problem {

@@ -210,10 +210,11 @@ pub fn Roster.crew(self, duty: Name) -> List<Member> {
   claim result.all_distinct(member => member.name)
   claim @knows_crew(duty)
 
-  @crew_names(duty).map(name => Member {
-    name,
-    officer: @officers.get(name) else panic("an officer is never removed"),
-  })
+  @crew_names(duty).map(name => @member(name))
+}
+
+pub fn Roster.member(self, name: Name) -> Member {
+  Member { name, officer: @officers.get(name) else panic("an officer is never removed") }
 }
 
 // Returns the duties that have a minute from `from` up to `to`, earliest first.

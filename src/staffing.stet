@@ -104,6 +104,25 @@ pub fn Staffing.vacant(self, posts: [Post]) -> List<Post> {
   found
 }
 
+// Returns the needs that one more officer could meet to fill a vacancy. They may take it
+// themselves, or take the place of someone who can move toward it.
+pub fn Staffing.open_needs(self, posts: [Post], crew: [Member], end: Minute) -> List<Need> {
+  var is_open = @vacancies.map(count => count > 0)
+  var pending = @vacant(posts).map(post => post.need), open = List<Need>()
+  while pending.pop() is some(need) {
+    for at, member in crew {
+      post = @seats[at] else continue
+      if is_open[post] or not member.can_fill(need, end) { continue }
+      is_open[post] = true
+      pending.push(posts[post].need)
+    }
+
+    open.push(need)
+  }
+
+  open
+}
+
 // Returns whether finding more officers for the posts in `extra` would fill the duty.
 pub fn would_fill(posts: [Post], crew: [Member], end: Minute, extra: [Post]) -> Bool {
   // An officer who is asked for by name can't be found twice.
@@ -150,7 +169,7 @@ fn list_options(posts: [Post], crew: [Member], end: Minute) -> List<Option> {
   options
 }
 
-fn Member.can_fill(self, need: Need, end: Minute) -> Bool {
+pub fn Member.can_fill(self, need: Need, end: Minute) -> Bool {
   match need {
     :anyone => true
     :officer(name) => @name == name

@@ -129,7 +129,17 @@ def test_worst_drafts():
         sue.ask(f"DUTY pile{n} {day(6)}T10:00 {day(6)}T23:00")
     lines = [f"ASSIGN pile{n} {crew(range(249))}" for n in range(20)]
     timed("put 249 officers on 20 duties at once", lambda: [sue.ask(line) for line in lines])
+    began = time.monotonic()
     assert count(sue.ask("CHECK"), "BROKEN") == 249 * 20 * 12
+    listing_time = time.monotonic() - began
+
+    # A line that changes nothing mustn't cost a pass over all of those problems.
+    for line, expected in [("\nRULES", "OK"), ("DUTY", "ERR syntax"), ("DROP none", "ERR missing")]:
+        began = time.monotonic()
+        for _ in range(100):
+            sue.ask(line, expected)
+        spent = time.monotonic() - began
+        assert spent < 10 * listing_time, (line, spent, listing_time)
 
     sue.socket.sendall(b"x" * 70_000)
     assert sue.read() == "* BYE that line is too long"

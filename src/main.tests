@@ -481,6 +481,29 @@ test "a publication whose connection is lost may land after its planner has sign
   })
 }
 
+test "a request's notices come before its reply, while others are writing too" {
+  with_patrols(() => {
+    _ = notices("ann")
+    (heard, _, _) = simulate(
+      only: [],
+      () => tasks.all(
+        () => exchange("ann", "DRAFT\nUNASSIGN late pc1\nDRAFT\nDROP late pc1\n"),
+        () => send("bob", "CANCEL early\nDISCARD"),
+        () => send("cat", "UNASSIGN late pc1"),
+      ),
+    )
+    expect heard == [
+      "OK",
+      "* BROKEN posts/late | UNASSIGN late pc1 | late would lack driver | your own",
+      "OK",
+      "UNASSIGN late pc1",
+      "OK",
+      "* CLEARED posts/late",
+      "OK",
+    ]
+  })
+}
+
 test "a change that's drafted just as a colleague publishes is still checked against it" {
   with_patrols(() => {
     _ = send("bob", "ASSIGN late pc2")

@@ -46,25 +46,41 @@ fn serve_planner(edit connection: listener.Connection, user: User, local: Zone) 
   var reply = Reply { text: "OK {user.name} {news.last_publication}\n" }
   loop {
     // The notices go first, so a client that has its reply knows all that the command did.
-    connection.send(news.catch_up(database.state(), local) + reply.text)
-    connection.flush()  // Otherwise it would wait behind the requests that have already arrived.
+    send_now(edit connection, news.catch_up(database.state(), local) + reply.text)
     if reply.is_last { return }
 
-    line = next_line(edit connection, news) else ""
-    reply = if line.is_blank() { Reply { text: "" } } else { respond(user, local, line) }
+    reply = answer_until_news(edit connection, user, local, news)
   }
 }
 
-// Returns none if there may be news before a line has arrived.
-fn next_line(edit connection: listener.Connection, news: News) -> Text? {
+// Answers requests until there may be news or the connection has to end, and returns the reply
+// that's still to be sent, which may be empty. Looking for news takes a pass over all of the
+// draft's problems, so one watch serves for as many requests as it can.
+fn answer_until_news(
+  edit connection: listener.Connection,
+  user: User,
+  local: Zone,
+  news: News,
+) -> Reply {
   watch = database.watch(state => news.is_behind(state)) catch e {
     Log.line("can't watch for news: {e}")
     fail listener.EndReason.aborted
   }
 
-  connection.mark_idle()  // A shutdown doesn't wait for a connection that is between requests.
-  line = try connection.read_line_or(max_line_size, watch.key, () => watch.is_due())
-  line.utf8_lossy()
+  loop {
+    connection.mark_idle()  // A shutdown doesn't wait for a connection that is between requests.
+    bytes = connection.read_line_or(max_line_size, watch.key, () => watch.is_due()) else []
+    line = bytes.utf8_lossy()
+    reply = if line.is_blank() { Reply { text: "" } } else { respond(user, local, line) }
+    if reply.is_last or watch.is_due() { return reply }
+    send_now(edit connection, reply.text)
+  }
+}
+
+// A plain `send` would wait behind the requests that have already arrived.
+fn send_now(edit connection: listener.Connection, text: Str) {
+  connection.send(text)
+  connection.flush()
 }
 
 fn respond(user: User, local: Zone, line: Str) -> Reply {

@@ -56,8 +56,9 @@ spec fn State.is_up_to_date(self, planner: Name) -> Bool {
   }
 }
 
-spec fn State.has_checked_every_draft(self) -> Bool {
-  every planner: Name { @drafts.has_none_of(planner) or @is_up_to_date(planner) }
+// This covers a draft that has just been emptied too, whose old problems mustn't be left behind.
+spec fn State.has_checked_every_draft(self, before: Drafts) -> Bool {
+  every planner: Name { before.has_none_of(planner) or @is_up_to_date(planner) }
 }
 
 // The planner's draft has lost the changes that the live roster now has, and no others.
@@ -141,7 +142,7 @@ pub fn State.publish_draft(edit self, planner: Name, now: Moment) -> Int {
 
   // The other drafts are kept, and rechecked.
   claim if succeeds and (old self).is_valid() {
-    @has_checked_every_draft()
+    @has_checked_every_draft(old @drafts)
       and every other: Name { other == planner or @keeps_draft(old @drafts, other) }
   }
 
@@ -181,7 +182,10 @@ pub fn State.publish_officer(
   name: Name,
   officer: Officer,
 ) -> Int {
-  claim if succeeds and (old self).is_valid() { @is_valid() and @has_checked_every_draft() }
+  claim if succeeds and (old self).is_valid() {
+    @is_valid() and @has_checked_every_draft(old @drafts)
+  }
+
   claim if succeeds and (old self).is_valid() {
     every it: Name { @keeps_draft(old @drafts, it) }
   }
@@ -204,7 +208,10 @@ pub fn State.publish_limits(
   from: Minute,
   limits: Limits,
 ) -> Int {
-  claim if succeeds and (old self).is_valid() { @is_valid() and @has_checked_every_draft() }
+  claim if succeeds and (old self).is_valid() {
+    @is_valid() and @has_checked_every_draft(old @drafts)
+  }
+
   claim if succeeds and (old self).is_valid() {
     every it: Name { @keeps_draft(old @drafts, it) }
   }
@@ -226,13 +233,17 @@ fn refuse_if_any(found: [problems.Problem]) {
 
 fn State.record(edit self, take publication: Publication) -> Int {
   claim identical(@live, old @live) and @publications.row(result) == old publication
-  claim if (old @drafts).is_valid() { @drafts.is_valid() and @has_checked_every_draft() }
+  claim if (old @drafts).is_valid() { @drafts.is_valid() and @has_checked_every_draft(old @drafts) }
   claim if (old @drafts).is_valid() {
     every planner: Name { @keeps_draft(old @drafts, planner) }
   }
 
   claim every planner: Name {
     if (old @drafts).has_none_of(planner) { @drafts.has_none_of(planner) }
+  }
+
+  claim every planner: Name {
+    if (old @drafts).is_valid() and (old self).is_up_to_date(planner) { @is_up_to_date(planner) }
   }
 
   number = @publications.size() + 1
@@ -246,6 +257,10 @@ fn State.record(edit self, take publication: Publication) -> Int {
 
     invariant every it: Name {
       if (old @drafts).has_none_of(it) { @drafts.has_none_of(it) }
+    }
+
+    invariant every it: Name {
+      if (old @drafts).is_valid() and (old self).is_up_to_date(it) { @is_up_to_date(it) }
     }
 
     invariant if (old @drafts).is_valid() {

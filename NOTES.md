@@ -12,6 +12,20 @@ SPEC.md is a short brief. These are the places where the owner may want another 
 4. **May a duty be published short of officers?** No. To run it short, a planner lowers its posts in
    the same draft, which leaves a record. For the same reason, a supervisor can't tighten a rule or
    end a skill until planners have moved the shifts that would break.
+5. **Who is named when a shift that's already broken is harmed again?** Only someone who makes the
+   problem larger, so two cases can name the wrong person. `hours` goes by the worst week: if Cat
+   overfills the week before a shift, Bob the week after by less, and Cat then undoes hers, it still
+   says "by cat". Past ten clashes, swapping one clash for another of the same size names nobody.
+   The alternative is a problem for each week and each clash, which makes far more notices.
+6. **Should `CANCEL` be stopped by a colleague's later `ASSIGN` to that duty?** It isn't, so their
+   officer is stood down with the rest. The alternative is to flag it as `edited`.
+7. **Should a planner have a quota?** They're trusted, and only a draft's size is limited. One can
+   publish duties until memory is full, which stops everyone's writes, and publications are kept for
+   good. Each of their connections holds a copy of their problems. A draft of `DUTY` changes also
+   grows past its limit as colleagues staff those duties, and slows every publication.
+8. **What happens to the draft of a planner who leaves?** It stays, is still rechecked, and goes to
+   whoever is next given that name. The alternative is to discard it at startup, which would lose
+   it to a slip in `PLANNERS`.
 
 ## Rules that must always hold
 1. No officer is ever booked for two duties at once.
@@ -26,11 +40,16 @@ SPEC.md is a short brief. These are the places where the owner may want another 
 ## Other rules
 - A shift is governed by the rules in force at its start: its length, the rest before it, and the
   hours in the 168 that end with it.
+- Rules last until the next ones by date, whichever were set first. They can be replaced, but not
+  removed.
 - A skill with an `until` counts for duties that end by then. That's how to end a skill that past
   duties relied on.
 - An officer is never removed, and the past can be edited like any other day.
 - A duty lasts at most 24 hours, and may have more officers than posts.
 - A draft may hold changes that don't work. One that names an unknown duty or officer is refused.
+- `CANCEL` also takes back the draft's changes to that duty's crew. A `DUTY` after it replaces it, and
+  so keeps the live crew.
+- The order of a duty's posts counts as part of it, so reordering them is an edit.
 - A change leaves a draft once the live roster has it, as when a colleague publishes the same one.
 - If a colleague moves a duty, an assignment to it moves too, and is flagged only if it breaks a rule.
 - A `posts` problem lists the draft's `DUTY`, each `UNASSIGN` whose officer would help to fill a post,
@@ -46,4 +65,5 @@ SPEC.md is a short brief. These are the places where the owner may want another 
 - A draft may hold 5,000 changes, where a `DUTY` or a `CANCEL` also counts the duty's live crew. An
   empty draft has room for any one change, however large that crew is.
 - A duty has up to 64 kinds of post, an officer 64 skills, and a line 64 KB. Years are 2000 to 2999.
+- A client has 30 s to sign in, and to finish a line that it has begun, or it's disconnected.
 - A draft belongs to its planner, and outlasts connections and restarts. Tokens are read at startup.

@@ -119,19 +119,23 @@ A `BROKEN` replaces any earlier one with the same id. The id begins with the kin
    it only the changes that the roster now has.
 5. **Every draft is rechecked** at each publication and edit, so its saved problems are those that a
    check would find now. If a check finds none, publishing the draft would keep the rules.
-6. **Blame is exact.** When a check is saved, its publication is named just where a problem is new
-   or worse. Nobody else is added or forgotten, and a planner's own edit names nobody.
+6. **Blame follows the check.** When a check is saved, its publication is named just where a problem
+   is new, is larger, or is reported to have a new vacancy. Nobody else is added or forgotten, and a
+   planner's own edit names nobody. NOTES.md has two cases where that names the wrong person.
+7. **An empty draft has room for any one change,** so no duty is too large to move or cancel.
 
 ### Where the proofs stop
 - They're about calls that return, and not those that panic or run out of time.
 - They trust the store: that its tables work, and that it saves a change whole or discards it.
-- They start from an empty server, and take saved data to be what the server left there. Data isn't
-  checked again at startup.
+- They start from an empty server, and take saved data to be what the server left there. The store
+  won't open a damaged log, but the force's rules aren't checked again at startup.
 - They say what's never accepted. A server that refused every publication would meet them too.
 - They begin after a request has been parsed and its planner signed in, and say nothing of timing.
 - The proof of blame leaves out a draft in which a shift has, or just had, more than ten clashes. It
   supposes that a check gives each problem its own id, and goes by the sizes that the check reports.
-  That it's handed the right publication is only tested.
+  Finding the new vacancies, and that it's handed the right publication, are only tested.
+- They don't say that a planner's edit is put in their draft, which changes a problem lists, who may
+  set rules and skills, or that a notice is sent.
 
 ### Checked on every save
 Nothing is saved unless it passes these, at run time. They look at all that the change can bear on,
@@ -152,13 +156,18 @@ Two servers play the same games over the protocol, one with a private draft and 
 everyone else must be sent the same lines. That covers the replies to writes too.
 
 Other tests cover the rest: that no other seven days can be busier, that as many posts are filled as
-can be, blame past ten clashes, local times, signing in, planners who act at once, and that what's
-confirmed survives a crash or a failing disk.
+can be, blame past ten clashes, local times, signing in, what only a supervisor may do, planners who
+act at once, and that what's confirmed survives a crash or a failing disk.
 
 ### Size
 With 5,000 officers and a year of shifts (a million), the server used under 400 MB and restarted in
-under 2 s. Rechecking a draft of the largest size takes about 0.05 s, and other writes wait
-meanwhile. So under 100 such drafts a publication took 4 s, or 7 s when it broke all their changes.
+under 2 s. Rechecking a draft of 5,000 officers for one duty takes about 0.05 s, and other writes
+wait meanwhile. So under 100 such drafts a publication took 4 s, or 7 s when it broke all their
+changes.
+
+Other drafts cost more. One with 60,000 problems took 0.25 s, and 20 to 50 MB for each of its
+planner's connections. One that moved 1,000 duties, which colleagues then gave 100 officers each,
+took 1.4 s. Every edit rechecks its whole draft, so entering 4,000 duties in one took 30 s.
 
 ## The code
 

@@ -255,14 +255,6 @@ fn State.record(edit self, take publication: Publication) -> Int {
       @drafts.is_valid() and every it in planners[..at] { @is_up_to_date(it) }
     }
 
-    invariant every it: Name {
-      if (old @drafts).has_none_of(it) { @drafts.has_none_of(it) }
-    }
-
-    invariant every it: Name {
-      if (old @drafts).is_valid() and (old self).is_up_to_date(it) { @is_up_to_date(it) }
-    }
-
     invariant if (old @drafts).is_valid() {
       every it: Name, entry: Drafted {
         is_dropped = planners[..at].has(it) and @live.reflects(entry.change)

@@ -47,13 +47,13 @@ SPEC.md is a short brief. These are the places where the owner may want another 
 - An officer is never removed, and the past can be edited like any other day.
 - A duty lasts at most 24 hours, and may have more officers than posts.
 - A draft may hold changes that don't work. One that names an unknown duty or officer is refused.
-- `CANCEL` also takes back the draft's changes to that duty's crew. A `DUTY` after it replaces it, and
-  so keeps the live crew.
+- `CANCEL` also takes back the draft's changes to that duty's crew. A `DUTY` after it replaces it,
+  and so keeps the live crew.
 - The order of a duty's posts counts as part of it, so reordering them is an edit.
 - A change leaves a draft once the live roster has it, as when a colleague publishes the same one.
 - If a colleague moves a duty, an assignment to it moves too, and is flagged only if it breaks a rule.
-- A `posts` problem lists the draft's `DUTY`, each `UNASSIGN` whose officer would help to fill a post,
-  and each `ASSIGN` whose officer fills none.
+- A `posts` problem lists the draft's `DUTY`, each `UNASSIGN` whose officer would help to fill a
+  post, and each `ASSIGN` whose officer fills none.
 - A publication is blamed if it brings a problem or makes one worse. Each colleague is named once,
   with their latest such publication, until the problem is gone. A change that never worked is the
   planner's own.

@@ -1,31 +1,7 @@
 # Notes
 
 ## Open questions
-SPEC.md is a short brief. These are the places where the owner may want another answer.
-
-1. **What is mirrored?** No other roster system is named, so this server holds the live roster
-   itself, and an existing one is loaded by publishing it.
-2. **What are the force's rules?** A supervisor sets them, from a date on. Until then they are 11
-   hours of rest, 12 hours in a shift, and 60 hours in any seven days.
-3. **May one shift hold two duties?** No. Each duty is a whole shift, so court until noon and a
-   patrol from noon need the full rest between them. That's the safer reading.
-4. **May a duty be published short of officers?** No. To run it short, a planner lowers its posts in
-   the same draft, which leaves a record. For the same reason, a supervisor can't tighten a rule or
-   end a skill until planners have moved the shifts that would break.
-5. **Who is named when a shift that's already broken is harmed again?** Only someone who makes the
-   problem larger, so two cases can name the wrong person. `hours` goes by the worst week: if Cat
-   overfills the week before a shift, Bob the week after by less, and Cat then undoes hers, it still
-   says "by cat". Past ten clashes, swapping one clash for another of the same size names nobody.
-   The alternative is a problem for each week and each clash, which makes far more notices.
-6. **Should `CANCEL` be stopped by a colleague's later `ASSIGN` to that duty?** It isn't, so their
-   officer is stood down with the rest. The alternative is to flag it as `edited`.
-7. **Should a planner have a quota?** They're trusted, and only a draft's size is limited. One can
-   publish duties until memory is full, which stops everyone's writes, and publications are kept for
-   good. Each of their connections holds a copy of their problems. A draft of `DUTY` changes also
-   grows past its limit as colleagues staff those duties, and slows every publication.
-8. **What happens to the draft of a planner who leaves?** It stays, is still rechecked, and goes to
-   whoever is next given that name. The alternative is to discard it at startup, which would lose
-   it to a slip in `PLANNERS`.
+None.
 
 ## Rules that must always hold
 1. No officer is ever booked for two duties at once.
@@ -38,6 +14,14 @@ SPEC.md is a short brief. These are the places where the owner may want another 
 7. My draft never silently undoes a colleague's later edit of a duty's times or posts.
 
 ## Other rules
+- This server holds the live roster itself, and an existing one is loaded by publishing it.
+- Until a supervisor sets the force's rules, they are 11 hours of rest, 12 hours in a shift, and 60
+  hours in any seven days.
+- Each duty is a whole shift, so court until noon and a patrol from noon need the full rest between
+  them.
+- A duty is never published short of officers. To run it short, a planner lowers its posts in the
+  same draft. A supervisor can't tighten a rule or end a skill until planners have moved the shifts
+  that would break.
 - A shift is governed by the rules in force at its start: its length, the rest before it, and the
   hours in the 168 that end with it.
 - Rules last until the next ones by date, whichever were set first. They can be replaced, but not
@@ -67,3 +51,5 @@ SPEC.md is a short brief. These are the places where the owner may want another 
 - A duty has up to 64 kinds of post, an officer 64 skills, and a line 64 KB. Years are 2000 to 2999.
 - A client has 30 s to sign in, and to finish a line that it has begun, or it's disconnected.
 - A draft belongs to its planner, and outlasts connections and restarts. Tokens are read at startup.
+- Planners are trusted, and have no quota. Only a draft's size is limited, and it may grow past that
+  as colleagues staff its duties. Publications are kept for good.

@@ -15,6 +15,9 @@ rest, hours and skills, and tells its planner which changes no longer work, and 
 officers' skills. Everything is saved in the folder `data`, or the one that `--data` names. The
 connection isn't encrypted, so reach it from another machine through a tunnel.
 
+A name is one planner, and their draft stays when they leave. Before you give the name to someone
+else, have the draft discarded, by signing in with that name's token and sending `DISCARD`.
+
 Connect with any line client, such as `nc 127.0.0.1 7400`. Ann drafts a match:
 
     ann> LOGIN ann-0123456789abcdef
@@ -102,6 +105,14 @@ A `BROKEN` replaces any earlier one with the same id. The id begins with the kin
 | `gone` | An officer is assigned to a duty that's no longer there. |
 | `edited` | A colleague has changed a duty since you drafted your own version. To overrule them, `DROP` your change and make it again. |
 
+### Who is named
+A publication is named for a problem that it brings or makes worse. Each colleague is named once,
+with their latest such publication, oldest first.
+
+- **`clash`.** A shift lists ten clashes at most, and the rest share their blame. So past ten, a
+  colleague may be named for another's clash, and swapping one clash for another of the same size
+  names nobody.
+
 ## How sure it is
 
 ### Proved
@@ -121,7 +132,7 @@ A `BROKEN` replaces any earlier one with the same id. The id begins with the kin
    check would find now. If a check finds none, publishing the draft would keep the rules.
 6. **Blame follows the check.** When a check is saved, its publication is named just where a problem
    is new, is larger, or is reported to have a new vacancy. Nobody else is added or forgotten, and a
-   planner's own edit names nobody. NOTES.md has two cases where that names the wrong person.
+   planner's own edit names nobody.
 7. **An empty draft has room for any one change,** so no duty is too large to move or cancel.
 
 ### Where the proofs stop

@@ -290,6 +290,49 @@ test "a planner who pastes many lines is told of a problem without waiting for t
   })
 }
 
+// ## Who is named
+
+fn restart() {
+  power_loss()
+  start([])
+  for planner in planners {
+    scenarios.close(planner)
+    _ = sign_in(planner, planner)
+  }
+}
+
+fn publish(planner: Str, lines: Str) -> Text { last_line(send(planner, "{lines}\nPUBLISH")) }
+
+// Cat overfills the week before Ann's shift, and Bob the week after it by less.
+fn overfill_two_weeks() {
+  _ = send("ann", "DUTY a 2027-03-10T08:00 2027-03-10T18:00\nASSIGN a pc1")
+  expect publish("cat", "DUTY c 2027-03-05T08:00 2027-03-05T18:00\nASSIGN c pc1") == "OK 5"
+  _ = notices("ann")
+  expect publish("bob", "DUTY b 2027-03-15T08:00 2027-03-15T16:00\nASSIGN b pc1") == "OK 6"
+  expect notices("ann") == [
+    "* PUBLISHED 6 bob",
+    "* BROKEN hours/a/pc1 | ASSIGN a pc1 | pc1 would work 20h in seven days, and may work 16h | by cat in 5, bob in 6",
+  ]
+
+  restart()
+  expect publish("cat", "CANCEL c") == "OK 7"
+  only_bob = "BROKEN hours/a/pc1 | ASSIGN a pc1 | pc1 would work 18h in seven days, and may work 16h | by bob in 6\nOK"
+  expect send("ann", "CHECK") == only_bob
+
+  expect send("sue", "OFFICER pc4") == "OK 8"
+  expect notices("ann") == ["* PUBLISHED 8 sue"]
+  expect send("ann", "CHECK") == only_bob
+  _ = send("ann", "DISCARD")
+}
+
+test "a planner is told of just the colleagues who are in their way, even after a restart" {
+  with_server(() => {
+    _ = send("sue", "OFFICER pc1 driver medic\nOFFICER pc2 driver\nOFFICER pc3")
+    expect send("sue", "RULES 2027-01-01 11h 12h 16h") == "OK 4"
+    overfill_two_weeks()
+  })
+}
+
 // ## The force's rules
 
 test "a supervisor sets the rules from a date on, and the drafts are rechecked against them" {

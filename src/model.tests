@@ -50,10 +50,20 @@ data Trouble {
   causes: List<Cause> = [],
 }
 
+// An officer, and the duty that ends seven days of theirs.
+type WeekKey = (Name, Name)
+
+// All that a planner's `hours` problems are blamed on.
+data Overwork {
+  weeks: Map<WeekKey, Trouble> = Map(),  // those that are over their limit
+  breakers: Map<Text, Cause> = Map(),  // by id, whoever broke a shift but put no week further over
+}
+
 data Model {
   live: Board = Board {},
   drafts: Map<Name, Draft> = Map(),
   troubles: Map<Name, Map<Text, Trouble>> = Map(),  // by planner and then id
+  overwork: Map<Name, Overwork> = Map(),
   publications: Int = 0,
 
   // What each planner was last told that a duty lacks. There may be several right answers, so this
@@ -267,13 +277,21 @@ fn Board.excesses(self, duty: Name, officer: Name) -> Map<Text, Int> {
       min(span.end, other.span.end) + @limits_at(later_start).min_rest - later_start
   }
 
-  spans = @spans_of(officer)
-  weeks = spans.filter(last => worked([span], last.end - 168 * hour, last.end) > 0).map(last => {
-    worked(spans, last.end - 168 * hour, last.end) - @limits_at(last.start).max_week
-  })
-
+  weeks = @weeks_of(duty, officer).map(key => @week_excess(key))
   found["hours/{duty}/{officer}"] = weeks.max() else panic("a shift is in its own week")
   found
+}
+
+fn Board.weeks_of(self, duty: Name, officer: Name) -> List<WeekKey> {
+  @duties.filter_map((name, last) => {
+    is_in = worked([@duties[duty].span], last.span.end - 168 * hour, last.span.end) > 0
+    if is_in and @crews.has((name, officer)) { (officer, name) } else { none }
+  })
+}
+
+fn Board.week_excess(self, key: WeekKey) -> Int {
+  last = @duties[key.1].span
+  worked(@spans_of(key.0), last.end - 168 * hour, last.end) - @limits_at(last.start).max_week
 }
 
 fn Draft.troubles(self, live: Board) -> Map<Text, Trouble> {
@@ -305,11 +323,53 @@ fn Draft.troubles(self, live: Board) -> Map<Text, Trouble> {
   found
 }
 
+// Keeps each planner's latest publication, oldest first.
+fn once_each(causes: [Cause]) -> List<Cause> {
+  latest = causes.filter(it => {
+    not causes.any(other => other.planner == it.planner and other.publication > it.publication)
+  })
+
+  Set.of(latest).keys().sorted_by(it => it.publication)
+}
+
+// Looks at every week of every officer, whether or not the draft touches it.
+fn Overwork.recheck(edit self, view: Board, cause: Cause?) {
+  var over = Map<WeekKey, Trouble>()
+  for (duty, officer) in view.crews {
+    if not view.duties.has(duty) { continue }
+    excess = view.week_excess((officer, duty))
+    if excess <= 0 { continue }
+
+    var trouble = copy @weeks.get((officer, duty)) else Trouble {}
+    if excess > trouble.excess and cause is some(latest) { trouble.causes.push(latest) }
+    over[(officer, duty)] = Trouble { ..trouble, excess }
+  }
+
+  @weeks = over
+}
+
+// `breaker` is the publication that has just brought the problem, if one has.
+fn Overwork.blame(edit self, id: Text, weeks: [WeekKey], breaker: Cause?) -> List<Cause> {
+  var blamed = weeks.flat_map(key => @weeks.get(key)?.causes else [])
+  if breaker is some(it) and not blamed.has(it) { @breakers[id] = it }
+  if @breakers.get(id) is some(it) { blamed.push(it) }
+  once_each(blamed)
+}
+
 fn Model.recheck(edit self, planner: Name, cause: Cause?) {
   view = @live.with_draft(@drafts[planner])
   var found = @drafts[planner].troubles(@live)
+  @overwork[planner].recheck(view, cause)
+  @overwork[planner].breakers.retain((id, _) => found.has(id))
+
   for id in found.keys() {
     edit trouble = found[id]
+    if id.split('/').list()[..] is ["hours", duty, officer] {
+      breaker = if @troubles[planner].has(id) { none } else { cause }
+      trouble.causes = @overwork[planner].blame(id, view.weeks_of(duty, officer), breaker)
+      continue
+    }
+
     var is_harmed = true
     if @troubles[planner].get(id) is some(was) {
       trouble.causes = was.causes
@@ -436,6 +496,37 @@ fn Dice.staffing_turn(edit self, planner: Name) -> List<Command> {
   steps
 }
 
+fn Dice.day_shift(edit self, duty: Name) -> Change {
+  start = at_hour(24 * @rng.below(18))
+  Change {
+    duty,
+    action: :set(Duty { span: Span { start, end: start + @minutes([6, 8, 8, 10]) }, posts: [] }),
+  }
+}
+
+// Everyone wants pc1 in the same few weeks, where two or three shifts are all that's allowed.
+fn Dice.hours_turn(edit self, planner: Name) -> List<Command> {
+  duty = @pick(duties)
+  line: List<Change> = match @rng.below(8) {
+    0 => [cancel(duty)]
+    1 => [unassign(duty, "pc1")]
+    2..=4 => [@day_shift(duty)]
+    5..=6 => [assign(duty, "pc1")]
+    else => [@day_shift(duty), assign(duty, "pc1")]
+  }
+
+  if planner is "ann" | "bob" {
+    return [if @one_in(10) { :discard } else { :add(line) }]
+  }
+
+  if @one_in(10) {
+    limits = Limits { min_rest: 0, max_shift: 12 * hour, max_week: @minutes([12, 16, 20]) }
+    return [:set_limits(at_hour(24 * @pick([0, 7])), limits)]
+  }
+
+  [:discard, :add(line), :publish]
+}
+
 // Runs the command as the store would, and returns whether it was kept. The check on every save has
 // to let through all that a command accepts.
 fn attempt(edit state: State, planner: Name, command: Command) -> Bool {
@@ -558,6 +649,7 @@ fn play(seed: u32, steps: Int, turn: fn(edit Dice, Name) -> List<Command>) -> Se
   for planner in planners {
     model.drafts[planner] = Draft {}
     model.troubles[planner] = Map()
+    model.overwork[planner] = Overwork {}
   }
 
   for name in officers {
@@ -602,5 +694,12 @@ test "the server agrees with the model when everyone staffs the same duty" {
   set_time_limit(120s)
   for seed in 0..10 {
     expect play(u32(seed), 500, Dice.staffing_turn).has("posts again")
+  }
+}
+
+test "the server agrees with the model when everyone wants the same officer's hours" {
+  set_time_limit(120s)
+  for seed in 0..10 {
+    expect play(u32(seed), 500, Dice.hours_turn).has("hours again")
   }
 }

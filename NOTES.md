@@ -1,7 +1,9 @@
 # Notes
 
 ## Open questions
-None.
+1. **Who is named for a shift that I add to a week that a colleague has already overfilled?** They
+   are, since a shift names everyone who is blamed for any of its weeks. It's the one case where a
+   change that never worked isn't "your own".
 
 ## Rules that must always hold
 1. No officer is ever booked for two duties at once.
@@ -12,6 +14,10 @@ None.
 6. When a colleague's publication breaks one of my changes, I'm told at once which change, and who
    did it.
 7. My draft never silently undoes a colleague's later edit of a duty's times or posts.
+8. Whoever puts one of my shift's weeks over, or further over, is named for just as long as that
+   week is over.
+9. A publication that leaves my problem as it was (for `hours`, in each of its weeks) is never named
+   for it.
 
 ## Other rules
 - This server holds the live roster itself, and an existing one is loaded by publishing it.
@@ -38,9 +44,9 @@ None.
 - If a colleague moves a duty, an assignment to it moves too, and is flagged only if it breaks a rule.
 - A `posts` problem lists the draft's `DUTY`, each `UNASSIGN` whose officer would help to fill a
   post, and each `ASSIGN` whose officer fills none.
-- A publication is blamed if it brings a problem or makes one worse. Each colleague is named once,
-  with their latest such publication, until the problem is gone. A change that never worked is the
-  planner's own.
+- A publication that breaks a shift by moving it into a week that's already over, and puts none of
+  its weeks further over, is named until that shift's `hours` problem is gone.
+- Blame that was saved before weeks were blamed on their own stays until its problem is gone.
 - A problem is worse when it would take more minutes or officers to put right, or, for `edited`, at
   each further edit. `posts` is also worse when the officers that it lacked would no longer fill it.
 - A shift lists at most ten clashes at a time. The rest are blamed as one, so a clash that enters

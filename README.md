@@ -107,8 +107,12 @@ A `BROKEN` replaces any earlier one with the same id. The id begins with the kin
 
 ### Who is named
 A publication is named for a problem that it brings or makes worse. Each colleague is named once,
-with their latest such publication, oldest first.
+with their latest such publication, oldest first. A problem that names nobody is "your own". Blame
+lasts until the problem is gone, except as follows.
 
+- **`hours`.** Each seven days is blamed on its own, and is known by the duty whose shift ends it. A
+  publication is blamed if it puts them over, or further over, until they're no longer over. A
+  shift's problem gives its worst week, and names everyone who is blamed for any of its weeks.
 - **`clash`.** A shift lists ten clashes at most, and the rest share their blame. So past ten, a
   colleague may be named for another's clash, and swapping one clash for another of the same size
   names nobody.

@@ -5,11 +5,20 @@ import ./names { Name }
 import ./problems { has_worsened, Problem }
 import ./roster { Roster }
 import ./staffing { Post }
+import ./working_time { Week }
 
 pub data Cause { planner: Name, publication: Int }
 
 // A problem with no causes is the planner's own.
-pub data Finding { problem: Problem, causes: List<Cause> }
+pub data Finding {
+  problem: Problem,
+  causes: List<Cause>,
+
+  // Those who are named until the whole problem is gone, if that isn't everyone.
+  lasting: List<Cause>? = none,
+}
+
+fn Finding.lasting_causes(self) -> List<Cause> { @lasting else @causes }
 
 pub type Findings {
   rows: store.Table<(Name, Text), Finding> = store.Table(),  // by planner and the problem's id
@@ -31,10 +40,16 @@ pub spec fn Findings.are_of(self, planner: Name, found: [Problem]) -> Bool {
   }
 }
 
-// Returns the findings that a planner is shown, by their ids.
+// Returns the findings that a planner is shown, by their ids. What's only kept for working out the
+// blame is left out, so that a change to it sends no notice.
 pub fn Findings.of(self, planner: Name) -> Map<Text, Finding> {
   var all = @all_of(planner)
   all.retain((_, finding) => finding.problem.is_listed())
+  for _, edit finding in all {
+    finding.problem.span = none
+    finding.lasting = none
+  }
+
   all
 }
 
@@ -96,13 +111,24 @@ pub fn Findings.new_vacancies(
   ids
 }
 
-// No two of the problems have the same id, and no clashes are unlisted in this check or the last.
-spec fn is_plain(before: Findings, planner: Name, found: [Problem]) -> Bool {
-  found.all_distinct(problem => problem.id())
-    and (every problem in found { problem.is_listed() })
-    and every id: Text {
-      if before.rows.row((planner, id)) is some(it) { it.problem.is_listed() }
+// Returns the planners who have an `hours` problem that was saved without its weeks.
+pub fn Findings.planners_without_weeks(self) -> Set<Name> {
+  var planners = Set<Name>()
+  for row in @rows.all() {
+    problem = row.value().problem
+    if problem.fault is :shift(_, :over_hours(_, _)) and problem.span is none {
+      planners.add(row.key().0)
     }
+  }
+
+  planners
+}
+
+// No clashes are unlisted in this check or the last.
+spec fn is_plain(before: Findings, planner: Name, found: [Problem]) -> Bool {
+  (every problem in found { not is_backlog(problem) }) and every id: Text {
+    if before.rows.row((planner, id)) is some(it) { not is_backlog(it.problem) }
+  }
 }
 
 // Saves a new check of a planner's draft. `cause` is the publication that led to it, or none if the
@@ -117,45 +143,55 @@ pub fn Findings.update(
 ) {
   claim @differs_only_for(old self, planner) and @are_of(planner, found)
 
-  // Unless a shift has unlisted clashes, each has the right causes.
+  // Unless a shift has unlisted clashes, each problem that's blamed as a whole has the right
+  // causes.
   claim if is_plain(old self, planner, found) {
     every id: Text {
-      if @rows.row((planner, id)) is some(it) {
+      if @rows.row((planner, id)) is some(it)
+          and it.problem.fault is not :shift(_, :over_hours(_, _)) {
         is_fair(it, (old @rows).row((planner, id)), cause, worsened.has(id))
       }
     }
   }
 
-  var earlier = @all_of(planner)
-  backlogs = backlogs_of(earlier, found)
-  for at, problem in found {
-    invariant every i in 0..at {
-      @rows.row((planner, found[i].id())) is not none and not earlier.has(found[i].id())
-    }
-
-    invariant every id: Text {
-      if any i in 0..at { found[i].id() == id } {
-        @rows.row((planner, id)) is some(it)
-          and found.has(it.problem)
-          and it.problem.id() == id
-          and if is_plain(old self, planner, found) {
-            is_fair(it, (old @rows).row((planner, id)), cause, worsened.has(id))
-          }
-      } else {
-        earlier.get(id) == (old @rows).row((planner, id))
-          and @rows.row((planner, id)) == earlier.get(id)
-      }
-    }
-
-    id = problem.id()
-    was = earlier.swap_remove(id)
-    causes = backlog_causes(backlogs, problem, was, cause)
-      else causes_of(problem, was, cause, worsened.has(id))
-    finding = Finding { problem, causes }
-    if was != finding { @rows.put((planner, id), finding) }
+  earlier = @all_of(planner)
+  findings = findings_of(found, earlier, cause, worsened)
+  for id, finding in findings {
+    if earlier.get(id) != finding { @rows.put((planner, id), finding) }
   }
 
-  for id, _ in earlier { @rows.remove((planner, id)) }
+  for id, _ in earlier {
+    if not findings.has(id) { @rows.remove((planner, id)) }
+  }
+}
+
+// Returns each problem with those who are to blame for it, by its id.
+fn findings_of(
+  found: [Problem],
+  earlier: Map<Text, Finding>,
+  cause: Cause?,
+  worsened: Set<Text>,
+) -> Map<Text, Finding> {
+  backlogs = backlogs_of(earlier, found)
+  var findings = Map<Text, Finding>()
+  for problem in found {
+    if problem.fault is :shift(_, :over_hours(_, _)) { continue }
+    id = problem.id()
+    was = earlier.get(id)
+    causes = backlog_causes(backlogs, problem, was, cause)
+      else causes_of(problem, was, cause, worsened.has(id))
+    findings[id] = Finding { problem, causes }
+  }
+
+  // A shift's hours come last, since they take their blame from its weeks.
+  weeks = blamed_weeks(findings)
+  for problem in found {
+    :shift(officer, :over_hours(_, _)) = problem.fault else continue
+    id = problem.id()
+    findings[id] = hours_finding(problem, earlier.get(id), cause, weeks.get(officer) else [])
+  }
+
+  findings
 }
 
 // A publication is named exactly if it brings the problem or makes it worse, and then in place of
@@ -201,6 +237,55 @@ fn with_latest(causes: [Cause], latest: Cause) -> List<Cause> {
   causes.filter(it => it.planner != latest.planner) + [latest]
 }
 
+// Adds to `causes`, which has each planner's latest, oldest first.
+fn add_causes(edit causes: List<Cause>, more: [Cause]) {
+  for cause in more {
+    if causes.any(it => it.planner == cause.planner and it.publication >= cause.publication) {
+      continue
+    }
+
+    causes.retain(it => it.planner != cause.planner)
+    causes.insert(causes.count(it => it.publication < cause.publication), cause)
+  }
+}
+
+// ## Hours
+// Each long week is blamed like any other problem, and a shift names whoever is blamed for its
+// weeks.
+
+data BlamedWeek { week: Week, causes: List<Cause> }
+
+// Returns each officer's long weeks, except those that are the planner's own.
+fn blamed_weeks(findings: Map<Text, Finding>) -> Map<Name, List<BlamedWeek>> {
+  var weeks = Map<Name, List<BlamedWeek>>()
+  for _, it in findings {
+    if it.problem.fault is :long_week(officer, week) and not it.causes.is_empty() {
+      weeks.get_or_insert(officer, []).push(BlamedWeek { week, causes: it.causes })
+    }
+  }
+
+  weeks
+}
+
+fn hours_finding(problem: Problem, was: Finding?, cause: Cause?, weeks: [BlamedWeek]) -> Finding {
+  span = problem.span else panic("a check gives the times of a shift that's over its hours")
+  var causes = List<Cause>()
+  for it in weeks {
+    if it.week.has_some_of(span) { add_causes(edit causes, it.causes) }
+  }
+
+  // A publication can move a shift into a long week and make that no longer. It still broke the
+  // change, so it has to be named.
+  lasting: List<Cause> = match (was, cause) {
+    (some(earlier), _) => earlier.lasting_causes()
+    (none, some(it)) if not causes.has(it) => [it]
+    (none, _) => []
+  }
+
+  add_causes(edit causes, lasting)
+  Finding { problem, causes, lasting }
+}
+
 // ## Shifts with more clashes than are listed
 // There, a clash that comes into the list needn't be new, and one that leaves it needn't be gone.
 // So the clashes that aren't listed in both checks are blamed as one.
@@ -211,6 +296,8 @@ data Backlog {
   growth: Int = 0,                // how many more minutes of rest they all lack now
 }
 
+fn is_backlog(problem: Problem) -> Bool { problem.fault is :shift(_, :unlisted(_)) }
+
 // Returns the duty and the officer, if the problem is a lack of rest.
 fn clashing_shift(problem: Problem) -> (Name, Name)? {
   :shift(officer, :clash(_, _, _) | :unlisted(_)) = problem.fault else return none
@@ -219,7 +306,8 @@ fn clashing_shift(problem: Problem) -> (Name, Name)? {
 
 // Returns a backlog for each shift that has unlisted clashes in either check.
 fn backlogs_of(earlier: Map<Text, Finding>, found: [Problem]) -> Map<(Name, Name), Backlog> {
-  claim if found.all(it => it.is_listed()) and every _, it in earlier { it.problem.is_listed() } {
+  claim if not found.any(it => is_backlog(it))
+      and every _, it in earlier { not is_backlog(it.problem) } {
     result.is_empty()
   }
 

@@ -9,6 +9,7 @@ import tzdata
 import zone { Zone }
 import server/config
 import server/listener
+import server/rules
 import server/saved_state
 import ./access { Accounts }
 import ./state { database }
@@ -46,6 +47,9 @@ fn main() {
   // could stop anyone from publishing.
   storage = saved_state.Options { max_change_bytes: system.no_limit }
   with saved_state.Store = database.open_in(folder, storage) {
-    database.upkeep().run(() => serve(options.listen, accounts, local))
+    database.upkeep().run(() => {
+      database.change(rules.no_caller(), (state, _) => state.add_missing_weeks())
+      serve(options.listen, accounts, local)
+    })
   }
 }

@@ -504,14 +504,16 @@ fn Dice.day_shift(edit self, duty: Name) -> Change {
   }
 }
 
-// Everyone wants pc1 in the same few weeks, where two or three shifts are all that's allowed.
+// Everyone wants pc1 in the same few weeks, where two or three shifts are all that's allowed. Ann
+// and Bob mostly keep to two duties, and leave the rest to those who publish.
 fn Dice.hours_turn(edit self, planner: Name) -> List<Command> {
-  duty = @pick(duties)
+  usual = if planner is "ann" | "bob" { duties[..2] } else { duties[2..] }
+  duty = if @one_in(8) { @pick(duties) } else { @pick(usual) }
   line: List<Change> = match @rng.below(8) {
     0 => [cancel(duty)]
     1 => [unassign(duty, "pc1")]
-    2..=4 => [@day_shift(duty)]
-    5..=6 => [assign(duty, "pc1")]
+    2 => [@day_shift(duty)]
+    3 => [assign(duty, "pc1")]
     else => [@day_shift(duty), assign(duty, "pc1")]
   }
 
@@ -520,7 +522,7 @@ fn Dice.hours_turn(edit self, planner: Name) -> List<Command> {
   }
 
   if @one_in(10) {
-    limits = Limits { min_rest: 0, max_shift: 12 * hour, max_week: @minutes([12, 16, 20]) }
+    limits = Limits { min_rest: 0, max_shift: 12 * hour, max_week: @minutes([16, 18, 20]) }
     return [:set_limits(at_hour(24 * @pick([0, 7])), limits)]
   }
 
@@ -571,6 +573,7 @@ fn trouble_of(finding: Finding) -> Trouble {
     :shift(_, :over_hours(minutes, limit)) => Trouble { ..named, excess: minutes - limit }
     :shift(_, :unlisted(_)) => panic("these games have too few duties")
     :unfilled(posts) => Trouble { ..named, change: none, excess: posts.sum(post => post.count) }
+    :long_week(_, _) => panic("a week isn't listed")
     :no_duty(_) => named
     :overtaken(live_duty) => Trouble { ..named, live_duty }
   }

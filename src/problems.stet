@@ -1,11 +1,11 @@
 // Checks a draft against the live roster. The live roster keeps every rule, so only what the draft
 // touches has to be looked at.
-import ./calendar { last_minute, Minute, week }
+import ./calendar { last_minute, Minute, Span, week }
 import ./lawful { fits, is_filled, is_lawful }
 import ./names { Name }
 import ./roster { asks, Change, Duty, Roster }
 import ./staffing { Post }
-import ./working_time { Breach, reach, Shift }
+import ./working_time { Breach, reach, Shift, Week }
 
 // A change in a draft. `basis` is the live duty as it was when the change was drafted.
 pub data Drafted { change: Change, basis: Duty? = none }
@@ -14,10 +14,15 @@ pub type Fault =
   | shift(officer: Name, breach: Breach)
   | unfilled(vacancies: List<Post>)
   | no_duty(officer: Name)  // The officer is assigned to a duty that isn't there.
-  | overtaken(now: Duty?)   // The live duty is no longer the one that the change was based on.
+  | overtaken(now: Duty?)  // The live duty is no longer the one that the change was based on.
+  | long_week(officer: Name, week: Week)  // The week that ends with the duty is over its limit.
 
-// `changes` has the labels of the draft's changes that don't work.
-pub data Problem { duty: Name, fault: Fault, changes: List<Text> = [] }
+pub data Problem {
+  duty: Name,
+  fault: Fault,
+  changes: List<Text> = [],  // the labels of the draft's changes that don't work
+  span: Span? = none,  // for a shift that's over its hours, its times, which say what weeks it's in
+}
 
 // Names the problem. It keeps its id while it gets better or worse.
 pub fn Problem.id(self) -> Text {
@@ -29,21 +34,22 @@ pub fn Problem.id(self) -> Text {
     :unfilled(_) => "posts/{@duty}"
     :no_duty(officer) => "gone/{@duty}/{officer}"
     :overtaken(_) => "edited/{@duty}"
+    :long_week(officer, _) => "week/{@duty}/{officer}"
   }
 }
 
-// A shift's unlisted clashes are only saved so that the right colleagues can be named later.
-pub fn Problem.is_listed(self) -> Bool { @fault is not :shift(_, :unlisted(_)) }
+// The others are only saved so that the right colleagues can be named.
+pub fn Problem.is_listed(self) -> Bool { @fault is not :shift(_, :unlisted(_)) | :long_week(_, _) }
 
-// Whether one problem has got worse. This is none if the two are of different kinds.
+// Whether one problem has got worse. This is none if the two are of different kinds, or of a kind
+// that isn't blamed as a whole.
 pub spec fn has_worsened(was: Fault, now: Fault) -> Bool? {
   match (was, now) {
     (:shift(_, :clash(_, had, needed)), :shift(_, :clash(_, has, needs))) =>
       has - had < needs - needed
     (:shift(_, :too_long(worked, allowed)), :shift(_, :too_long(works, allows))) =>
       works - worked > allows - allowed
-    (:shift(_, :over_hours(worked, allowed)), :shift(_, :over_hours(works, allows))) =>
-      works - worked > allows - allowed
+    (:long_week(_, then), :long_week(_, it)) => it.minutes - then.minutes > it.limit - then.limit
     (:unfilled(lacked), :unfilled(lacks)) =>
       lacks.sum(post => post.count) > lacked.sum(post => post.count)
     (:no_duty(_), :no_duty(_)) => false
@@ -66,6 +72,7 @@ pub fn Problem.shortfall(self) -> Int {
     :shift(_, :too_long(minutes, limit)) => minutes - limit
     :shift(_, :over_hours(minutes, limit)) => minutes - limit
     :shift(_, :unlisted(minutes)) => minutes
+    :long_week(_, it) => it.minutes - it.limit
     :unfilled(vacancies) => vacancies.sum(post => post.count)
     :no_duty(_) | :overtaken(_) => 0
   }
@@ -77,7 +84,7 @@ spec fn is_dry_run(live: Roster, after: Roster, changes: [Change]) -> Bool {
 }
 
 // Returns all that stops the draft from being published. A duty's own change has to come before
-// the assignments to it.
+// the assignments to it. A long week may be there twice.
 pub fn of_draft(live: Roster, draft: [Drafted]) -> List<Problem> {
   claim if result.is_empty() {
     every entry in draft {
@@ -312,7 +319,13 @@ fn shift_problems(after: Roster, officer: Name, placed: Map<Name, Placement>) ->
     duty = shifts[at].duty
     placement = placed.get(duty) else continue
     for breach in breaches {
-      found.push(Problem { duty, fault: :shift(officer, breach), changes: [placement.change] })
+      span = if breach is :over_hours(_, _) { some(shifts[at].span) } else { none }
+      found.push(Problem {
+        duty,
+        fault: :shift(officer, breach),
+        changes: [placement.change],
+        span,
+      })
     }
   }
 
@@ -324,7 +337,19 @@ fn shift_problems(after: Roster, officer: Name, placed: Map<Name, Placement>) ->
     lawful.near_is_enough(after, officer, shifts, at)
   }
 
+  found.append(long_weeks(officer, shifts, found.filter_map(problem => problem.span)))
   found
+}
+
+// Returns the weeks that put the `overworked` shifts over their hours. Each is a problem of its
+// own, since a list of them for each shift could grow with the square of the draft's size.
+fn long_weeks(officer: Name, shifts: [Shift], overworked: [Span]) -> List<Problem> {
+  if overworked.is_empty() { return [] }
+  shifts.filter_map(last => {
+    it = working_time.week_ending_with(shifts, last)
+    if it.minutes <= it.limit or not overworked.any(span => it.has_some_of(span)) { return none }
+    Problem { duty: last.duty, fault: :long_week(officer, it) }
+  })
 }
 
 fn first_breach(after: Roster, officer: Name, from: Minute) -> Problem? {

@@ -61,7 +61,8 @@ test "hours count the live shifts that are almost a week before or after" {
   // The live shifts make exactly 60 hours, from hour 0 to hour 108.
   (from, is_over) = each((167, true), (168, false), (-61, true), (-62, false))
   found = of_draft(live, drafted(live, [set("extra", from, from + 2), assign("extra", "pc1")]))
-  expect found.map(problem => problem.id()) == if is_over { ["hours/extra/pc1"] } else { [] }
+  expect found.filter(problem => problem.is_listed()).map(problem => problem.id())
+    == if is_over { ["hours/extra/pc1"] } else { [] }
 }
 
 test "a change doesn't work once its duty has been edited or canceled under it" {

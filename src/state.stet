@@ -117,6 +117,14 @@ fn State.recheck(edit self, planner: Name, cause: Cause?) {
   @findings.update(planner, found, cause, worsened)
 }
 
+// An earlier release didn't save a draft's long weeks. Unless they're found before the next
+// publication, it will seem to have brought them all.
+pub fn State.add_missing_weeks(edit self) {
+  claim if (old self).is_valid() { @is_valid() }
+
+  for planner in @findings.planners_without_weeks() { @recheck(planner, none) }
+}
+
 // ## Publishing
 // Each of these returns the publication's number. If it fails, the caller has to discard the State,
 // as a change to the store does.

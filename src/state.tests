@@ -105,6 +105,64 @@ test "a change that a colleague publishes first leaves the draft" {
   expect state.drafts.changes_of("ann") == [unassign("late", "pc1")] and state.blame().is_empty()
 }
 
+// ## Hours
+
+// From the second week on, pc1 may work 16 hours in seven days.
+fn short_weeks() -> State {
+  var state = monday()
+  _ = state.publish_limits("sue", now, at_hour(168), Limits { ..default_limits, max_week: 16 * 60 })
+  state
+}
+
+fn shift_on(day: Int, duty: Name, hours: Int) -> List<Change> {
+  [set(duty, day * 24, day * 24 + hours), assign(duty, "pc1")]
+}
+
+test "a colleague is named until their own week is put right, in whichever month it falls" {
+  day = each(20..48)
+  var state = short_weeks()
+  state.add_to_draft("ann", shift_on(day, "a", 6) + shift_on(day + 1, "b", 6))
+  state.publish("cat", shift_on(day - 4, "before", 8))
+  state.publish("bob", shift_on(day + 5, "after", 6))
+  state.publish("dan", [set("other", 100, 101)])
+  expect state.blame().sorted() == ["hours/a/pc1: cat bob", "hours/b/pc1: cat bob"]
+
+  state.publish("dan", [cancel("after")])
+  expect state.blame().sorted() == ["hours/a/pc1: cat", "hours/b/pc1: cat"]
+}
+
+test "a colleague is named with their latest publication whose week is still over" {
+  var state = short_weeks()
+  state.add_to_draft("ann", shift_on(20, "a", 10))
+  state.publish("bob", shift_on(15, "before", 8))
+  state.publish("bob", shift_on(25, "after", 8))
+  expect state.findings.of("ann")["hours/a/pc1"].causes
+    == [Cause { planner: "bob", publication: 5 }]
+
+  state.publish("cat", [cancel("after")])
+  expect state.findings.of("ann")["hours/a/pc1"].causes
+    == [Cause { planner: "bob", publication: 4 }]
+}
+
+test "a shift that's added to a long week names whoever overfilled it" {
+  var state = short_weeks()
+  state.add_to_draft("ann", shift_on(20, "a", 10))
+  state.publish("bob", shift_on(25, "after", 8))
+  state.add_to_draft("ann", shift_on(22, "b", 1))
+  expect state.blame() == ["hours/a/pc1: bob", "hours/b/pc1: bob"]
+}
+
+test "a colleague who moves a long week onto another shift is named, though it's no longer" {
+  var state = short_weeks()
+  state.publish("sue", shift_on(25, "x", 8))
+  state.add_to_draft("ann", shift_on(20, "a", 10) + shift_on(40, "b", 10))
+  expect state.blame() == ["hours/a/pc1:"]
+
+  state.publish("bob", [set("x", 45 * 24, 45 * 24 + 8)])
+  state.publish("cat", [set("other", 100, 101)])
+  expect state.blame() == ["hours/b/pc1: bob"]
+}
+
 // ## More clashes than are listed
 
 // Ann puts pc1 on a long day. The hours h0 to h11 are inside it, have no crew, and need no rest.

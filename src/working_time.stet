@@ -134,7 +134,9 @@ fn clashes(shifts: [Shift], at: Size) -> List<Breach> {
 
 // The 168 hours up to `end`. The busiest such stretch always ends as a shift does, so no others
 // need to be added up.
-data Week { end: Int, minutes: Int, limit: WeekLength }
+pub data Week { end: Int, minutes: Int, limit: WeekLength }
+
+pub fn Week.has_some_of(self, span: Span) -> Bool { span.start < @end < span.end + week }
 
 spec fn is_week_of(it: Week, shifts: [Shift], last: Shift) -> Bool {
   it.end == last.span.end
@@ -142,7 +144,7 @@ spec fn is_week_of(it: Week, shifts: [Shift], last: Shift) -> Bool {
     and it.limit == last.limits.max_week
 }
 
-fn week_ending_with(shifts: [Shift], last: Shift) -> Week {
+pub fn week_ending_with(shifts: [Shift], last: Shift) -> Week {
   claim is_week_of(result, shifts, last)
 
   end = last.span.end
@@ -161,6 +163,6 @@ fn worst_week(weeks: [Week], span: Span) -> Week? {
   }
 
   weeks
-    .filter(it => it.minutes > it.limit and span.start < it.end < span.end + week)
+    .filter(it => it.minutes > it.limit and it.has_some_of(span))
     .max_by(it => it.minutes - it.limit)
 }

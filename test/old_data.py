@@ -1,0 +1,54 @@
+#!/usr/bin/env python3
+# Opens a data folder that an earlier release wrote, whose layout is saved/0002. It has:
+#   publications 1 to 5, by Sue: pc1, pc2, pc3, 16 hours a week, p for pc1 and pc2, and q for pc1
+#   Ann's draft: ten hours for pc1 on 10 March as a, and UNASSIGN p pc1
+#   Dan's draft: CANCEL q
+#   publication 6, by Cat: ten hours for pc1 on 5 March as c, and UNASSIGN p pc2
+import os, pathlib, socket, subprocess, tarfile
+
+PORT = int(os.environ["PORT"])
+PLANNERS = ",".join(f"{name}:{name}-0123456789abcdef" for name in ["ann", "bob", "cat", "dan", "sue"])
+
+
+# Returns the reply to the last command, without any notices.
+def ask(planner, *commands):
+    with socket.create_connection(("127.0.0.1", PORT), timeout=60) as connection:
+        lines = connection.makefile()
+        for command in [f"LOGIN {planner}-0123456789abcdef", *commands]:
+            connection.sendall(f"{command}\n".encode())
+            reply = []
+            while not (reply and reply[-1].startswith(("OK", "ERR"))):
+                reply.append(lines.readline().rstrip("\n"))
+                assert reply[-1], "the server closed the connection"
+            assert reply[-1].startswith("OK"), (command, reply)
+    return [line for line in reply if not line.startswith("* ")]
+
+
+def expect_blame(planner, expected):
+    found = {line.split()[1]: line.split(" | ")[-1] for line in ask(planner, "CHECK")[:-1]}
+    assert found == expected, found
+
+
+def test_old_blame():
+    # The first publication overfills a second week, and mustn't be blamed for the first as well.
+    ask("bob", "DUTY b 2027-03-15T08:00 2027-03-15T16:00", "ASSIGN b pc1", "PUBLISH")
+    expect_blame("ann", {"hours/a/pc1": "by cat in 6, bob in 7", "posts/p": "by cat in 6"})
+    ask("bob", "CANCEL b", "PUBLISH")
+    ask("sue", "OFFICER pc4")
+    expect_blame("ann", {"hours/a/pc1": "by cat in 6", "posts/p": "by cat in 6"})
+    ask("cat", "CANCEL c", "ASSIGN p pc2", "PUBLISH")
+    expect_blame("ann", {})
+
+
+with tarfile.open(pathlib.Path(__file__).parent / "data" / "before-weeks.tar.xz") as archive:
+    archive.extractall()
+
+flags = ["--listen", f"127.0.0.1:{PORT}", "--zone", "Europe/London", "--supervisor", "sue"]
+server = subprocess.Popen(
+    [os.environ["PROGRAM"]] + flags, env={**os.environ, "PLANNERS": PLANNERS}, stdout=subprocess.PIPE
+)
+try:
+    assert server.stdout.readline().startswith(b"listening")
+    test_old_blame()
+finally:
+    server.kill()

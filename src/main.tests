@@ -325,11 +325,28 @@ fn overfill_two_weeks() {
   _ = send("ann", "DISCARD")
 }
 
+// Bob takes away the driver that Ann relied on, and puts them back after she has added a post.
+fn borrow_a_driver() {
+  duty = "DUTY p 2027-04-01T08:00 2027-04-01T16:00 driver"
+  expect publish("bob", "{duty}\nASSIGN p pc1 pc2") == "OK 9"
+  _ = send("ann", "UNASSIGN p pc1")
+  expect publish("bob", "UNASSIGN p pc2") == "OK 10"
+  _ = send("ann", "{duty} medic")
+  expect send("ann", "CHECK")
+    == "BROKEN posts/p | DUTY p, UNASSIGN p pc1 | p would lack driver medic | by bob in 10\nOK"
+
+  expect publish("bob", "ASSIGN p pc2") == "OK 11"
+  expect send("ann", "CHECK")
+    == "BROKEN posts/p | DUTY p, UNASSIGN p pc1 | p would lack medic | your own\nOK"
+  _ = send("ann", "DISCARD")
+}
+
 test "a planner is told of just the colleagues who are in their way, even after a restart" {
   with_server(() => {
     _ = send("sue", "OFFICER pc1 driver medic\nOFFICER pc2 driver\nOFFICER pc3")
     expect send("sue", "RULES 2027-01-01 11h 12h 16h") == "OK 4"
     overfill_two_weeks()
+    borrow_a_driver()
   })
 }
 

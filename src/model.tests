@@ -50,6 +50,9 @@ data Trouble {
   causes: List<Cause> = [],
 }
 
+// How many officers a duty lacks for one kind of post, and who is blamed for that.
+data Gap { count: Int = 0, causes: List<Cause> = [] }
+
 // An officer, and the duty that ends seven days of theirs.
 type WeekKey = (Name, Name)
 
@@ -66,9 +69,10 @@ data Model {
   overwork: Map<Name, Overwork> = Map(),
   publications: Int = 0,
 
-  // What each planner was last told that a duty lacks. There may be several right answers, so this
-  // is the server's, which `expect_true_findings` checks.
+  // What each planner is told that a duty lacks, after the step that's being taken. There may be
+  // several right answers, so this is the server's, which `expect_true_findings` checks.
   told: Map<(Name, Text), List<Post>> = Map(),
+  gaps: Map<(Name, Text), Map<Need, Gap>> = Map(),  // the same at the last check, with its blame
 }
 
 fn Board.with_draft(self, draft: Draft) -> Board {
@@ -356,6 +360,42 @@ fn Overwork.blame(edit self, id: Text, weeks: [WeekKey], breaker: Cause?) -> Lis
   once_each(blamed)
 }
 
+// A colleague is only ever named on account of a kind of post that the duty lacks now.
+fn Model.blame_posts(
+  edit self,
+  planner: Name,
+  id: Text,
+  view: Board,
+  excess: Int,
+  cause: Cause?,
+) -> List<Cause> {
+  was = if @troubles[planner].has(id) { @gaps[(planner, id)] } else { Map<Need, Gap>() }
+  var gaps = Map.of(@told[(planner, id)], post => (post.need, Gap { count: post.count }))
+
+  // Whoever isn't named has left the planner able to do as they were told.
+  remedy = was.map((need, gap) => Post { need, count: gap.count })
+  is_harmed = excess > remedy.sum(post => post.count)
+    or not view.is_put_right_by(id.trim_prefix("posts/"), remedy)
+
+  for need, edit gap in gaps {
+    before = was.get(need) else Gap {}
+    gap.causes = before.causes
+    if gap.count <= before.count { continue }
+    if is_harmed and cause is some(it) { gap.causes.push(it) }
+
+    // With no harm done, the gap has only moved here from another post.
+    for other, moved in was {
+      left = @told[(planner, id)].filter(post => post.need == other).sum(post => post.count)
+      if not is_harmed and left < moved.count { gap.causes = once_each(gap.causes + moved.causes) }
+    }
+  }
+
+  causes = once_each(gaps.values().flat_map(gap => gap.causes))
+  if is_harmed and cause is some(it) { expect causes.has(it) }
+  @gaps[(planner, id)] = gaps
+  causes
+}
+
 fn Model.recheck(edit self, planner: Name, cause: Cause?) {
   view = @live.with_draft(@drafts[planner])
   var found = @drafts[planner].troubles(@live)
@@ -370,15 +410,15 @@ fn Model.recheck(edit self, planner: Name, cause: Cause?) {
       continue
     }
 
+    if id.starts_with("posts/") {
+      trouble.causes = @blame_posts(planner, id, view, trouble.excess, cause)
+      continue
+    }
+
     var is_harmed = true
     if @troubles[planner].get(id) is some(was) {
       trouble.causes = was.causes
       is_harmed = trouble.excess > was.excess or trouble.live_duty != was.live_duty
-
-      // Whoever isn't named has left the planner able to do as they were told.
-      if id.strip_prefix("posts/") is some(duty) {
-        is_harmed = is_harmed or not view.is_put_right_by(duty, @told[(planner, id)])
-      }
     }
 
     if is_harmed and cause is some(latest) {
@@ -542,15 +582,16 @@ fn attempt(edit state: State, planner: Name, command: Command) -> Bool {
 
 // The server has to accept exactly what the model does.
 fn take_step(edit state: State, edit model: Model, planner: Name, command: Command) {
-  next = model.after(planner, command)
-  expect attempt(edit state, planner, command) == (next is not none)
-  if next is some(accepted) { model = accepted }
-
+  is_accepted = attempt(edit state, planner, command)
   for name in planners {
     for id, finding in state.findings.of(name) {
       if finding.problem.fault is :unfilled(lacking) { model.told[(name, id)] = lacking }
     }
   }
+
+  next = model.after(planner, command)
+  expect is_accepted == (next is not none)
+  if next is some(accepted) { model = accepted }
 }
 
 // ## What has to hold after each step

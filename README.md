@@ -113,6 +113,12 @@ lasts until the problem is gone, except as follows.
 - **`hours`.** Each seven days is blamed on its own, and is known by the duty whose shift ends it. A
   publication is blamed if it puts them over, or further over, until they're no longer over. A
   shift's problem gives its worst week, and names everyone who is blamed for any of its weeks.
+- **`posts`.** Each kind of post is blamed on its own. A publication that makes the problem worse is
+  blamed for the kinds that it leaves shorter, until the duty no longer lacks that kind. If a vacancy
+  only moves, as when an officer with two skills changes posts, its blame moves too. The limit is
+  that vacancies of one kind aren't told apart: if Bob takes your driver, you ask for a second, and
+  he puts the first back, he's still named. And he's let off if his vacancy moves to another kind in
+  a step that also makes the problem worse.
 - **`clash`.** A shift lists ten clashes at most, and the rest share their blame. So past ten, a
   colleague may be named for another's clash, and swapping one clash for another of the same size
   names nobody.

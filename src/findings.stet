@@ -4,7 +4,7 @@ import server/store
 import ./names { Name }
 import ./problems { has_worsened, Problem }
 import ./roster { Roster }
-import ./staffing { Post }
+import ./staffing { Need, Post }
 import ./working_time { Week }
 
 pub data Cause { planner: Name, publication: Int }
@@ -16,7 +16,12 @@ pub data Finding {
 
   // Those who are named until the whole problem is gone, if that isn't everyone.
   lasting: List<Cause>? = none,
+
+  // Those who are named for as long as the duty lacks one kind of post.
+  shares: List<Share> = [],
 }
+
+pub data Share { need: Need, causes: List<Cause> }
 
 fn Finding.lasting_causes(self) -> List<Cause> { @lasting else @causes }
 
@@ -48,6 +53,7 @@ pub fn Findings.of(self, planner: Name) -> Map<Text, Finding> {
   for _, edit finding in all {
     finding.problem.span = none
     finding.lasting = none
+    finding.shares.clear()
   }
 
   all
@@ -81,17 +87,20 @@ pub proof fn reads_only_own(one: Findings, other: Findings, owner: Name, planner
 }
 
 // Returns the ids of the vacancies that wouldn't be filled by the officers that they lacked at the
-// last check. One may be no larger than it was, if a post was filled and another opened.
+// last check. One may be no larger than it was, if a post was filled and another opened. After a
+// planner's own edit, that only matters where a colleague is blamed.
 pub fn Findings.new_vacancies(
   self,
   planner: Name,
   found: [Problem],
+  cause: Cause?,
   preview: fn() -> Roster,
 ) -> Set<Text> {
   var changed = List<(Problem, List<Post>)>()
   for problem in found {
     :unfilled(lacks) = problem.fault else continue
     was = @rows.get((planner, problem.id())) else continue
+    if cause is none and was.shares.is_empty() { continue }
     if was.problem.fault is :unfilled(lacked) and lacked != lacks {
       changed.push((problem, lacked))
     }
@@ -132,7 +141,7 @@ spec fn is_plain(before: Findings, planner: Name, found: [Problem]) -> Bool {
 }
 
 // Saves a new check of a planner's draft. `cause` is the publication that led to it, or none if the
-// planner edited the draft. The problems whose ids are in `worsened` are worse, whatever their
+// planner edited the draft. The vacancies whose ids are in `worsened` are worse, whatever their
 // size.
 pub fn Findings.update(
   edit self,
@@ -148,8 +157,8 @@ pub fn Findings.update(
   claim if is_plain(old self, planner, found) {
     every id: Text {
       if @rows.row((planner, id)) is some(it)
-          and it.problem.fault is not :shift(_, :over_hours(_, _)) {
-        is_fair(it, (old @rows).row((planner, id)), cause, worsened.has(id))
+          and it.problem.fault is not :shift(_, :over_hours(_, _)) | :unfilled(_) {
+        is_fair(it, (old @rows).row((planner, id)), cause)
       }
     }
   }
@@ -178,9 +187,12 @@ fn findings_of(
     if problem.fault is :shift(_, :over_hours(_, _)) { continue }
     id = problem.id()
     was = earlier.get(id)
-    causes = backlog_causes(backlogs, problem, was, cause)
-      else causes_of(problem, was, cause, worsened.has(id))
-    findings[id] = Finding { problem, causes }
+    findings[id] = if problem.fault is :unfilled(_) {
+      posts_finding(problem, was, cause, worsened.has(id))
+    } else {
+      causes = backlog_causes(backlogs, problem, was, cause) else causes_of(problem, was, cause)
+      Finding { problem, causes }
+    }
   }
 
   // A shift's hours come last, since they take their blame from its weeks.
@@ -197,16 +209,10 @@ fn findings_of(
 // A publication is named exactly if it brings the problem or makes it worse, and then in place of
 // its planner's earlier one. Nobody else is added or forgotten, and a planner's own edit names
 // nobody.
-spec fn is_fair(finding: Finding, was: Finding?, cause: Cause?, is_worsened: Bool) -> Bool {
+spec fn is_fair(finding: Finding, was: Finding?, cause: Cause?) -> Bool {
   earlier = was else return finding.causes == if cause is some(it) { [it] } else { [] }
   latest = cause else return finding.causes == earlier.causes
-  verdict = if is_worsened {
-    some(true)
-  } else {
-    has_worsened(earlier.problem.fault, finding.problem.fault)
-  }
-
-  match verdict {
+  match has_worsened(earlier.problem.fault, finding.problem.fault) {
     some(true) => every it: Cause {
       finding.causes.has(it)
         == if it.planner == latest.planner { it == latest } else { earlier.causes.has(it) }
@@ -217,8 +223,8 @@ spec fn is_fair(finding: Finding, was: Finding?, cause: Cause?, is_worsened: Boo
 }
 
 // Each planner is listed once, with the latest of their publications that's to blame.
-fn causes_of(problem: Problem, was: Finding?, cause: Cause?, is_worsened: Bool) -> List<Cause> {
-  claim is_fair(Finding { problem, causes: result }, was, cause, is_worsened)
+fn causes_of(problem: Problem, was: Finding?, cause: Cause?) -> List<Cause> {
+  claim is_fair(Finding { problem, causes: result }, was, cause)
 
   // Whatever counts as worse, nobody who was blamed is forgotten.
   claim if was is some(earlier) {
@@ -229,7 +235,7 @@ fn causes_of(problem: Problem, was: Finding?, cause: Cause?, is_worsened: Bool) 
 
   earlier = was else return if cause is some(it) { [it] } else { [] }
   latest = cause else return earlier.causes
-  if not (is_worsened or problem.is_worse_than(earlier.problem)) { return earlier.causes }
+  if not problem.is_worse_than(earlier.problem) { return earlier.causes }
   with_latest(earlier.causes, latest)
 }
 
@@ -247,6 +253,39 @@ fn add_causes(edit causes: List<Cause>, more: [Cause]) {
     causes.retain(it => it.planner != cause.planner)
     causes.insert(causes.count(it => it.publication < cause.publication), cause)
   }
+}
+
+// ## Posts
+// Each kind of post is blamed on its own, until the duty no longer lacks it.
+
+fn posts_finding(problem: Problem, was: Finding?, cause: Cause?, is_worsened: Bool) -> Finding {
+  earlier = was else Finding { problem: Problem { ..problem, fault: :unfilled([]) }, causes: [] }
+  if problem.fault == earlier.problem.fault { return Finding { ..earlier, problem } }
+
+  // If the duty is no worse off, a vacancy has at most moved, as when an officer with two skills
+  // changes posts. Its blame goes with it.
+  var blamed = List<Cause>()
+  if is_worsened or problem.is_worse_than(earlier.problem) {
+    if cause is some(it) { blamed.push(it) }
+  } else {
+    for share in earlier.shares {
+      if problem.lack_of(share.need) < earlier.problem.lack_of(share.need) {
+        add_causes(edit blamed, share.causes)
+      }
+    }
+  }
+
+  lasting = earlier.lasting_causes()
+  var finding = Finding { problem, causes: lasting, lasting }
+  for post in problem.vacancies() {
+    var causes = copy earlier.shares.first_where(it => it.need == post.need)?.causes else []
+    if post.count > earlier.problem.lack_of(post.need) { add_causes(edit causes, blamed) }
+    if causes.is_empty() { continue }
+    add_causes(edit finding.causes, causes)
+    finding.shares.push(Share { need: post.need, causes })
+  }
+
+  finding
 }
 
 // ## Hours

@@ -737,7 +737,7 @@ test "the server agrees with the model in a game that's new to each search" (see
 test "the server agrees with the model when everyone staffs the same duty" {
   set_time_limit(120s)
   for seed in 0..10 {
-    expect play(u32(seed), 500, Dice.staffing_turn).has("posts again")
+    expect play(u32(seed), 1000, Dice.staffing_turn).has("posts again")
   }
 }
 

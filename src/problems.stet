@@ -4,7 +4,7 @@ import ./calendar { last_minute, Minute, Span, week }
 import ./lawful { fits, is_filled, is_lawful }
 import ./names { Name }
 import ./roster { asks, Change, Duty, Roster }
-import ./staffing { Post }
+import ./staffing { Need, Post }
 import ./working_time { Breach, reach, Shift, Week }
 
 // A change in a draft. `basis` is the live duty as it was when the change was drafted.
@@ -76,6 +76,15 @@ pub fn Problem.shortfall(self) -> Int {
     :unfilled(vacancies) => vacancies.sum(post => post.count)
     :no_duty(_) | :overtaken(_) => 0
   }
+}
+
+pub fn Problem.vacancies(self) -> [Post] {
+  if @fault is :unfilled(posts) { posts } else { [] }
+}
+
+// How many officers the duty lacks for one kind of post.
+pub fn Problem.lack_of(self, need: Need) -> Int {
+  @vacancies().first_where(post => post.need == need)?.count else 0
 }
 
 // `after` is a lawful live roster with the changes made.

@@ -108,12 +108,7 @@ fn State.recheck(edit self, planner: Name, cause: Cause?) {
   claim if @drafts.is_valid() { @is_up_to_date(planner) }
 
   found = problems.of_draft(@live, @drafts.entries_of(planner))
-  worsened = if cause is none {
-    Set<Text>()
-  } else {
-    @findings.new_vacancies(planner, found, () => @preview(planner))
-  }
-
+  worsened = @findings.new_vacancies(planner, found, cause, () => @preview(planner))
   @findings.update(planner, found, cause, worsened)
 }
 

@@ -82,6 +82,51 @@ test "a colleague who fills one vacancy and opens another is named" {
   expect state.blame() == ["posts/late: bob"]
 }
 
+// The late patrol has these posts. Its crew is pc1 and pc2, who drive, and pc3 and pc4, who are
+// medics.
+fn fully_crewed(posts: [Name]) -> State {
+  var state = monday()
+  crew: List<(Name, Name)> = [("pc2", "driver"), ("pc3", "medic"), ("pc4", "medic")]
+  for (name, skill) in crew {
+    _ = state.publish_officer("sue", now, name, officer_with([skill]))
+  }
+
+  state.publish("sue", [set("late", 14, 22, posts)] + crew.map(it => assign("late", it.0)))
+  state
+}
+
+test "each colleague is named until the kind of post that they left short is filled" {
+  var state = fully_crewed(["driver", "medic"])
+  state.add_to_draft("ann", [unassign("late", "pc1"), unassign("late", "pc3")])
+  state.publish("bob", [unassign("late", "pc2")])
+  state.publish("cat", [unassign("late", "pc4")])
+  expect state.blame() == ["posts/late: bob cat"]
+
+  (officer, left): (Name, Name) = each(("pc2", "cat"), ("pc4", "bob"))
+  state.publish("dan", [assign("late", officer)])
+  expect state.blame() == ["posts/late: {left}"]
+}
+
+test "a colleague isn't named for a post that the planner puts in place of theirs" {
+  var state = fully_crewed(["driver"])
+  state.add_to_draft("ann", [unassign("late", "pc1")])
+  state.publish("bob", [unassign("late", "pc2")])
+  state.add_to_draft("ann", [set("late", 14, 22, ["dog"])])
+  expect state.blame() == ["posts/late:"]
+}
+
+test "a colleague is still named when an officer with two skills moves their vacancy" {
+  var state = fully_crewed(["driver", "medic"])
+  _ = state.publish_officer("sue", now, "pc1", officer_with(["driver", "medic"]))
+  state.add_to_draft("ann", [unassign("late", "pc2"), unassign("late", "pc3")])
+  state.publish("bob", [unassign("late", "pc4")])
+  before = state.findings.of("ann")["posts/late"].problem.fault
+
+  state.add_to_draft("ann", [set("late", 14, 22, ["medic", "driver"])])
+  expect state.findings.of("ann")["posts/late"].problem.fault != before
+  expect state.blame() == ["posts/late: bob"]
+}
+
 test "a supervisor who ends a skill is blamed too" {
   var state = monday()
   _ = state.publish_officer("sue", now, "pc2", officer_with(["driver"]))

@@ -36,6 +36,11 @@ def test_old_blame():
     ask("bob", "CANCEL b", "PUBLISH")
     ask("sue", "OFFICER pc4")
     expect_blame("ann", {"hours/a/pc1": "by cat in 6", "posts/p": "by cat in 6"})
+
+    # Nothing says which post Cat was blamed for, so that stays until the whole problem is gone.
+    ask("ann", "DUTY p 2027-04-01T08:00 2027-04-01T16:00 driver medic")
+    expect_blame("ann", {"hours/a/pc1": "by cat in 6", "posts/p": "by cat in 6"})
+    ask("ann", "DROP p")
     ask("cat", "CANCEL c", "ASSIGN p pc2", "PUBLISH")
     expect_blame("ann", {})
 

@@ -341,12 +341,31 @@ fn borrow_a_driver() {
   _ = send("ann", "DISCARD")
 }
 
+// Colleagues put pc3 on a duty that Ann means to cancel.
+fn staff_a_canceled_duty() {
+  late_arrival = "BROKEN edited/p/pc3 | CANCEL p | pc3 has been assigned to p"
+  _ = send("ann", "CANCEL p")
+  expect publish("bob", "ASSIGN p pc3") == "OK 12"
+  expect notices("ann") == ["* PUBLISHED 12 bob", "* {late_arrival} | by bob in 12"]
+  expect send("ann", "PUBLISH") == "ERR broken your draft has 1 problem"
+
+  expect publish("cat", "UNASSIGN p pc2 pc3") == "OK 13"
+  expect notices("ann") == ["* PUBLISHED 13 cat", "* CLEARED edited/p/pc3"]
+  restart()
+  expect publish("cat", "ASSIGN p pc2 pc3") == "OK 14"
+  expect send("ann", "CHECK") == "{late_arrival} | by cat in 14\nOK"
+
+  expect publish("ann", "DROP p\nCANCEL p") == "OK 15"
+  expect send("ann", "ROSTER 2027-04-01") == "OK"
+}
+
 test "a planner is told of just the colleagues who are in their way, even after a restart" {
   with_server(() => {
     _ = send("sue", "OFFICER pc1 driver medic\nOFFICER pc2 driver\nOFFICER pc3")
     expect send("sue", "RULES 2027-01-01 11h 12h 16h") == "OK 4"
     overfill_two_weeks()
     borrow_a_driver()
+    staff_a_canceled_duty()
   })
 }
 

@@ -34,8 +34,9 @@ data Board {
   crews: Set<(Name, Name)> = Set(),
 }
 
-// What a planner wants a duty to be, and what it was when they first changed it.
-data Wish { wanted: Duty?, basis: Duty? }
+// What a planner wants a duty to be, and what it was when they first changed it. If they want it
+// gone, `told_crew` are those who were on it when they said so, and whom they know to tell.
+data Wish { wanted: Duty?, basis: Duty?, told_crew: List<Name> = [] }
 
 data Draft {
   duties: Map<Name, Wish> = Map(),
@@ -95,7 +96,16 @@ fn Board.with_draft(self, draft: Draft) -> Board {
 
 fn Draft.works_on(self, live: Board) -> Bool {
   @duties.all((name, wish) => wish.basis == live.duties.get(name))
+    and @untold(live).is_empty()
     and live.with_draft(self).is_legal()
+}
+
+// Returns the bookings that the draft would end without the planner having seen them.
+fn Draft.untold(self, live: Board) -> List<(Name, Name)> {
+  after = live.with_draft(self)
+  live.crews.keys().filter(((duty, officer)) => {
+    not after.duties.has(duty) and not @duties[duty].told_crew.has(officer)
+  })
 }
 
 // Returns false if the change names something that the planner can't see.
@@ -107,7 +117,7 @@ fn Draft.add(edit self, live: Board, change: Change) -> Bool {
     :set(duty) => @duties[name] = Wish { wanted: duty, basis }
     :cancel => {
       if not is_there { return false }
-      @duties[name] = Wish { wanted: none, basis }
+      @duties[name] = Wish { wanted: none, basis, told_crew: live.crew(name) }
       @crews.retain(((duty, _), _) => duty != name)
     }
     :assign(officer) => {
@@ -305,6 +315,10 @@ fn Draft.troubles(self, live: Board) -> Map<Text, Trouble> {
     live_duty = live.duties.get(name)
     change = if wish.wanted is none { "CANCEL {name}" } else { "DUTY {name}" }
     if wish.basis != live_duty { found["edited/{name}"] = Trouble { change, live_duty } }
+  }
+
+  for (duty, officer) in @untold(live) {
+    found["edited/{duty}/{officer}"] = Trouble { change: "CANCEL {duty}" }
   }
 
   for name, _ in view.duties {
@@ -711,7 +725,7 @@ fn play(seed: u32, steps: Int, turn: fn(edit Dice, Name) -> List<Command>) -> Se
       expect_true_findings(state, model, planner)
       expect_told(edit screens[planner], state, planner)
       for id, finding in state.findings.of(planner) {
-        kind = id.cut('/').0
+        kind = if id.split('/').list()[..] is ["edited", _, _] { "joined" } else { id.cut('/').0 }
         if not finding.causes.is_empty() { kinds.add(kind) }
         if finding.causes.size > 1 { kinds.add("{kind} again") }
       }
@@ -725,7 +739,7 @@ test "the server agrees with the model, and meets every kind of problem" {
   set_time_limit(120s)
   var kinds = Set<Text>()
   for seed in 0..40 { kinds.add_all(play(u32(seed), 500, Dice.turn)) }
-  expect kinds.swap_remove("gone")  // This can't get worse.
+  expect kinds.swap_remove("gone") and kinds.swap_remove("joined")  // These can't get worse.
   expect kinds.keys().sorted()
     == ["clash", "edited", "hours", "length", "posts"].flat_map(it => ["{it}", "{it} again"])
 }

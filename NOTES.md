@@ -18,6 +18,7 @@
    week is over.
 9. A publication that leaves my problem as it was (for `hours`, in each of its weeks) is never named
    for it.
+10. My `CANCEL` never stands down an officer who wasn't on the duty when I drafted it.
 
 ## Other rules
 - This server holds the live roster itself, and an existing one is loaded by publishing it.
@@ -39,6 +40,9 @@
 - A draft may hold changes that don't work. One that names an unknown duty or officer is refused.
 - `CANCEL` also takes back the draft's changes to that duty's crew. A `DUTY` after it replaces it,
   and so keeps the live crew.
+- A `CANCEL` has a problem for each officer on the live crew who wasn't on it when that `CANCEL` was
+  drafted, until they come off. One of the original crew may come off and go back. A `CANCEL` that
+  was saved without its crew, by an earlier release, has none of these.
 - The order of a duty's posts counts as part of it, so reordering them is an edit.
 - A change leaves a draft once the live roster has it, as when a colleague publishes the same one.
 - If a colleague moves a duty, an assignment to it moves too, and is flagged only if it breaks a rule.

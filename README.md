@@ -103,7 +103,7 @@ A `BROKEN` replaces any earlier one with the same id. The id begins with the kin
 | `length`, `hours` | An officer would work too long in one shift, or in seven days. |
 | `posts` | A duty would have posts that nobody fills. |
 | `gone` | An officer is assigned to a duty that's no longer there. |
-| `edited` | A colleague has changed a duty since you drafted your own version. To overrule them, `DROP` your change and make it again. |
+| `edited` | A colleague has changed a duty since you drafted your own version (`edited/duty`), or put a new officer on it since you drafted its `CANCEL` (`edited/duty/officer`). To overrule them, `DROP` your change and make it again. |
 
 ### Who is named
 A publication is named for a problem that it brings or makes worse. Each colleague is named once,

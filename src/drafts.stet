@@ -174,7 +174,8 @@ fn Drafts.put(edit self, live: Roster, planner: Name, change: Change) {
   if live.already_has(change) {
     @entries.remove(key)
   } else {
-    @entries.put(key, Drafted { change, basis })
+    crew = if change.action is :cancel { some(live.crew_names(change.duty)) } else { none }
+    @entries.put(key, Drafted { change, basis, crew })
   }
 }
 

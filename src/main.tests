@@ -583,6 +583,15 @@ test "a request's notices come before its reply, while others are writing too" {
   })
 }
 
+test "when a CANCEL and an ASSIGN to its duty are published at once, only one succeeds" {
+  with_patrols(() => {
+    _ = send("ann", "CANCEL late")
+    _ = send("bob", "ASSIGN late pc2")
+    replies = simulate(only: [], () => tasks.map(planners[..2], it => send(it, "PUBLISH")))
+    expect replies.sorted() == ["ERR broken your draft has 1 problem", "OK 4"]
+  })
+}
+
 test "a change that's drafted just as a colleague publishes is still checked against it" {
   with_patrols(() => {
     _ = send("bob", "ASSIGN late pc2")

@@ -7,14 +7,19 @@ import ./roster { asks, Change, Duty, Roster }
 import ./staffing { Need, Post }
 import ./working_time { Breach, reach, Shift, Week }
 
-// A change in a draft. `basis` is the live duty as it was when the change was drafted.
-pub data Drafted { change: Change, basis: Duty? = none }
+// A change in a draft.
+pub data Drafted {
+  change: Change,
+  basis: Duty? = none,       // the live duty as it was when the change was drafted
+  crew: List<Name>? = none,  // for a CANCEL, the live crew then, unless an earlier release saved it
+}
 
 pub type Fault =
   | shift(officer: Name, breach: Breach)
   | unfilled(vacancies: List<Post>)
   | no_duty(officer: Name)  // The officer is assigned to a duty that isn't there.
   | overtaken(now: Duty?)  // The live duty is no longer the one that the change was based on.
+  | joined(officer: Name)  // The officer has been put on the duty since its CANCEL was drafted.
   | long_week(officer: Name, week: Week)  // The week that ends with the duty is over its limit.
 
 pub data Problem {
@@ -34,6 +39,7 @@ pub fn Problem.id(self) -> Text {
     :unfilled(_) => "posts/{@duty}"
     :no_duty(officer) => "gone/{@duty}/{officer}"
     :overtaken(_) => "edited/{@duty}"
+    :joined(officer) => "edited/{@duty}/{officer}"
     :long_week(officer, _) => "week/{@duty}/{officer}"
   }
 }
@@ -52,7 +58,7 @@ pub spec fn has_worsened(was: Fault, now: Fault) -> Bool? {
     (:long_week(_, then), :long_week(_, it)) => it.minutes - then.minutes > it.limit - then.limit
     (:unfilled(lacked), :unfilled(lacks)) =>
       lacks.sum(post => post.count) > lacked.sum(post => post.count)
-    (:no_duty(_), :no_duty(_)) => false
+    (:no_duty(_), :no_duty(_)) | (:joined(_), :joined(_)) => false
     (:overtaken(then), :overtaken(duty)) => duty != then
     else => none
   }
@@ -74,7 +80,7 @@ pub fn Problem.shortfall(self) -> Int {
     :shift(_, :unlisted(minutes)) => minutes
     :long_week(_, it) => it.minutes - it.limit
     :unfilled(vacancies) => vacancies.sum(post => post.count)
-    :no_duty(_) | :overtaken(_) => 0
+    :no_duty(_) | :overtaken(_) | :joined(_) => 0
   }
 }
 
@@ -113,6 +119,7 @@ pub fn of_draft(live: Roster, draft: [Drafted]) -> List<Problem> {
   stranded = after.apply(changes)
 
   var found = draft.filter_map(entry => overtaken(live, entry))
+  found.append(draft.flat_map(entry => newcomers(live, entry)))
   for change in stranded {
     :assign(officer) = change.action else panic("only an assignment can be stranded")
     found.push(Problem { duty: change.duty, fault: :no_duty(officer), changes: [change.label()] })
@@ -151,6 +158,15 @@ fn overtaken(live: Roster, entry: Drafted) -> Problem? {
   now = live.duty(entry.change.duty)
   if now == entry.basis { return none }
   Problem { duty: entry.change.duty, fault: :overtaken(now), changes: [entry.change.label()] }
+}
+
+// Returns a problem for each officer whom a CANCEL would stand down, but its planner hasn't seen.
+fn newcomers(live: Roster, entry: Drafted) -> List<Problem> {
+  crew = entry.crew else return []
+  seen = Set.of(crew)
+  live.crew_names(entry.change.duty).filter(officer => not seen.has(officer)).map(officer => {
+    Problem { duty: entry.change.duty, fault: :joined(officer), changes: [entry.change.label()] }
+  })
 }
 
 // ## Posts

@@ -143,6 +143,21 @@ test "everyone who edits a duty under a draft is named" {
   expect state.blame() == ["edited/late: bob cat"]
 }
 
+test "a CANCEL has a problem for each new officer, apart from an edit of its duty" {
+  var state = fully_crewed([])
+  state.publish("sue", [unassign("late", "pc3"), unassign("late", "pc4")])
+  state.add_to_draft("ann", [cancel("late")])
+  state.publish("bob", [set("late", 13, 22), assign("late", "pc3")])
+  state.publish("cat", [assign("late", "pc4")])
+  expect state.blame() == ["edited/late: bob", "edited/late/pc3: bob", "edited/late/pc4: cat"]
+
+  // A DUTY keeps the crew, and a second CANCEL goes by the crew that's there by then.
+  state.add_to_draft("ann", [set("late", 14, 23)])
+  expect state.blame() == ["edited/late: bob"]
+  state.add_to_draft("ann", [cancel("late")])
+  expect state.blame() == ["edited/late: bob"]
+}
+
 test "a change that a colleague publishes first leaves the draft" {
   var state = monday()
   state.add_to_draft("ann", [set("late", 14, 22), unassign("late", "pc1")])

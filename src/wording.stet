@@ -84,6 +84,7 @@ fn problem(local: Zone, it: Problem) -> Text {
     :no_duty(_) => "there's no duty {it.duty}"
     :overtaken(none) => "{it.duty} has been canceled"
     :overtaken(some(now)) => "{it.duty} is now {duty(local, now)}"
+    :joined(name) => "{name} has been assigned to {it.duty}"
     :long_week(name, _) => "{name} would work too long in the seven days that end with {it.duty}"
   }
 }

@@ -114,6 +114,20 @@ def test_after_kill():
         rival.ask("DISCARD")
 
 
+def test_largest_cancel():
+    ann, bob = Planner("ann"), Planner("bob")
+    bob.ask(f"DUTY fair {day(-30)}T10:00 {day(-30)}T12:00")
+    bob.ask("PUBLISH")
+    ann.ask("CANCEL fair")
+    bob.ask(f"ASSIGN fair {crew(range(OFFICERS))}")
+    timed("put 5,000 officers on a duty under its CANCEL", lambda: bob.ask("PUBLISH"))
+    assert count(ann.ask("CHECK"), "BROKEN edited/fair/pc") == OFFICERS
+
+    ann.ask("DROP fair")
+    timed("cancel it again", lambda: ann.ask("CANCEL fair"))
+    ann.ask("PUBLISH")
+
+
 def test_worst_drafts():
     sue = Planner("sue")
     skills = [f"{n:064}" for n in range(64)]
@@ -152,6 +166,7 @@ try:
     server.wait()
     server = timed("restart", start_server)
     test_after_kill()
+    test_largest_cancel()
     test_worst_drafts()
     print([line for line in open(f"/proc/{server.pid}/status") if "HWM" in line])
     server.terminate()

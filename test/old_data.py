@@ -45,6 +45,13 @@ def test_old_blame():
     expect_blame("ann", {})
 
 
+# Its crew wasn't saved, so nobody counts as new to it.
+def test_old_cancel():
+    expect_blame("dan", {})
+    ask("dan", "PUBLISH")
+    assert ask("dan", "ROSTER 2027-05-01") == ["OK"]
+
+
 with tarfile.open(pathlib.Path(__file__).parent / "data" / "before-weeks.tar.xz") as archive:
     archive.extractall()
 
@@ -55,5 +62,6 @@ server = subprocess.Popen(
 try:
     assert server.stdout.readline().startswith(b"listening")
     test_old_blame()
+    test_old_cancel()
 finally:
     server.kill()

@@ -1,6 +1,7 @@
 // What the latest check of each draft found, and whose publications are to blame. A draft is
 // rechecked as part of every publication, so whatever is new or worse is that publication's doing.
 import server/store
+import ./calendar { Span, week }
 import ./names { Name }
 import ./problems { has_worsened, Problem }
 import ./roster { Roster }
@@ -152,24 +153,46 @@ pub fn Findings.update(
 ) {
   claim @differs_only_for(old self, planner) and @are_of(planner, found)
 
-  // Unless a shift has unlisted clashes, each problem that's blamed as a whole has the right
-  // causes.
-  claim if is_plain(old self, planner, found) {
-    every id: Text {
-      if @rows.row((planner, id)) is some(it)
-          and it.problem.fault is not :shift(_, :over_hours(_, _)) | :unfilled(_) {
-        is_fair(it, (old @rows).row((planner, id)), cause)
-      }
+  // Each has the right causes, by the rule for its kind.
+  claim every id: Text {
+    if @rows.row((planner, id)) is some(it) {
+      was = (old @rows).row((planner, id))
+      is_blamed_fairly(it, was, cause, worsened.has(id), is_plain(old self, planner, found))
     }
   }
 
+  claim @names_weeks(planner)
+
   earlier = @all_of(planner)
   findings = findings_of(found, earlier, cause, worsened)
+  @replace(planner, earlier, findings)
+}
+
+fn Findings.replace(
+  edit self,
+  planner: Name,
+  earlier: Map<Text, Finding>,
+  findings: Map<Text, Finding>,
+) {
+  proved require every id: Text { earlier.get(id) == @rows.row((planner, id)) }
+  claim @differs_only_for(old self, planner)
+  claim every id: Text { @rows.row((planner, id)) == findings.get(id) }
+
   for id, finding in findings {
+    invariant every it: Text {
+      @rows.row((planner, it))
+        == if findings.has(it) and not _rest.has(it) { findings.get(it) } else { earlier.get(it) }
+    }
+
     if earlier.get(id) != finding { @rows.put((planner, id), finding) }
   }
 
   for id, _ in earlier {
+    invariant every it: Text {
+      @rows.row((planner, it))
+        == if not findings.has(it) and _rest.has(it) { earlier.get(it) } else { findings.get(it) }
+    }
+
     if not findings.has(id) { @rows.remove((planner, id)) }
   }
 }
@@ -181,29 +204,78 @@ fn findings_of(
   cause: Cause?,
   worsened: Set<Text>,
 ) -> Map<Text, Finding> {
+  spec has_no_backlog = (every it in found { not is_backlog(it) })
+    and every _, it in earlier { not is_backlog(it.problem) }
+  claim every problem in found { result.has(problem.id()) }
+  claim every id: Text {
+    if result.get(id) is some(it) {
+      found.has(it.problem)
+        and it.problem.id() == id
+        and is_blamed_fairly(it, earlier.get(id), cause, worsened.has(id), has_no_backlog)
+    }
+  }
+
+  claim every id: Text {
+    if result.get(id) is some(it) and it.problem.fault is :shift(_, :over_hours(_, _)) {
+      names_weeks_in(result, it)
+    }
+  }
+
   backlogs = backlogs_of(earlier, found)
   var findings = Map<Text, Finding>()
-  for problem in found {
-    if problem.fault is :shift(_, :over_hours(_, _)) { continue }
+  for at, problem in found {
+    invariant every i in 0..at { findings.has(found[i].id()) }
+    invariant every id: Text {
+      if findings.get(id) is some(it) {
+        found.has(it.problem)
+          and it.problem.id() == id
+          and (it.problem.fault is :shift(_, :over_hours(_, _))
+            or is_blamed_fairly(it, earlier.get(id), cause, worsened.has(id), has_no_backlog))
+      }
+    }
+
     id = problem.id()
     was = earlier.get(id)
-    findings[id] = if problem.fault is :unfilled(_) {
-      posts_finding(problem, was, cause, worsened.has(id))
-    } else {
-      causes = backlog_causes(backlogs, problem, was, cause) else causes_of(problem, was, cause)
-      Finding { problem, causes }
+    findings[id] = match problem.fault {
+      :unfilled(_) => posts_finding(problem, was, cause, worsened.has(id))
+      :shift(_, :over_hours(_, _)) => Finding { problem, causes: [] }
+      else => {
+        causes = backlog_causes(backlogs, problem, was, cause) else causes_of(problem, was, cause)
+        Finding { problem, causes }
+      }
     }
   }
 
   // A shift's hours come last, since they take their blame from its weeks.
-  weeks = blamed_weeks(findings)
-  for problem in found {
-    :shift(officer, :over_hours(_, _)) = problem.fault else continue
-    id = problem.id()
-    findings[id] = hours_finding(problem, earlier.get(id), cause, weeks.get(officer) else [])
-  }
-
+  blame_hours(edit findings, earlier, cause)
   findings
+}
+
+spec fn is_blamed_fairly(
+  it: Finding,
+  was: Finding?,
+  cause: Cause?,
+  is_worsened: Bool,
+  has_no_backlog: Bool,
+) -> Bool {
+  match it.problem.fault {
+    :unfilled(_) => is_fair_by_post(it, was, cause, is_worsened)
+    :shift(_, :over_hours(_, _)) => has_fair_lasting(it, was, cause)
+    :shift(_, :unlisted(_)) => true
+    :shift(_, :clash(_, _, _)) => if has_no_backlog or was is not none { is_fair(it, was, cause) }
+    else => is_fair(it, was, cause)
+  }
+}
+
+// The publication is named, or else a later one by the same planner.
+spec fn is_named(causes: [Cause], cause: Cause) -> Bool {
+  any it in causes {
+    it.planner == cause.planner and it.publication >= cause.publication
+  }
+}
+
+spec fn lasting_of(finding: Finding) -> [Cause] {
+  if finding.lasting is some(causes) { causes } else { finding.causes }
 }
 
 // A publication is named exactly if it brings the problem or makes it worse, and then in place of
@@ -245,6 +317,11 @@ fn with_latest(causes: [Cause], latest: Cause) -> List<Cause> {
 
 // Adds to `causes`, which has each planner's latest, oldest first.
 fn add_causes(edit causes: List<Cause>, more: [Cause]) {
+  claim every it in causes { (old causes).has(it) or more.has(it) }
+  claim every it: Cause {
+    if is_named(old causes, it) or more.has(it) { is_named(causes, it) }
+  }
+
   for cause in more {
     if causes.any(it => it.planner == cause.planner and it.publication >= cause.publication) {
       continue
@@ -258,55 +335,313 @@ fn add_causes(edit causes: List<Cause>, more: [Cause]) {
 // ## Posts
 // Each kind of post is blamed on its own, until the duty no longer lacks it.
 
-fn posts_finding(problem: Problem, was: Finding?, cause: Cause?, is_worsened: Bool) -> Finding {
-  earlier = was else Finding { problem: Problem { ..problem, fault: :unfilled([]) }, causes: [] }
-  if problem.fault == earlier.problem.fault { return Finding { ..earlier, problem } }
+spec fn is_fair_by_post(finding: Finding, was: Finding?, cause: Cause?, is_worsened: Bool) -> Bool {
+  :unfilled(lacks) = finding.problem.fault else return false
+  earlier = was
+    else return finding.causes == (if cause is some(it) { [it] } else { [] })
+      and lasting_of(finding).is_empty()
+      and every post in lacks {
+        if cause is some(it) { is_blamed_for(finding, post.need, it) }
+      }
 
-  // If the duty is no worse off, a vacancy has at most moved, as when an officer with two skills
-  // changes posts. Its blame goes with it.
-  var blamed = List<Cause>()
-  if is_worsened or problem.is_worse_than(earlier.problem) {
-    if cause is some(it) { blamed.push(it) }
-  } else {
-    for share in earlier.shares {
-      if problem.lack_of(share.need) < earlier.problem.lack_of(share.need) {
-        add_causes(edit blamed, share.causes)
+  if finding.problem.fault == earlier.problem.fault {
+    return identical(finding, Finding { ..earlier, problem: finding.problem })
+  }
+
+  :unfilled(lacked) = earlier.problem.fault else return true  // A problem's id has its kind.
+  is_worse = is_worsened or lacks.sum(post => post.count) > lacked.sum(post => post.count)
+
+  // A publication that makes it worse is blamed for each kind that it leaves shorter, and nobody is
+  // forgotten while their kind is vacant.
+  keeps_blame = every post in lacks {
+    (if is_worse and is_shorter(post, lacked) and cause is some(it) {
+      is_blamed_for(finding, post.need, it)
+    })
+      and every share in earlier.shares {
+        every it in share.causes {
+          if share.need == post.need { is_blamed_for(finding, post.need, it) }
+        }
+      }
+  }
+
+  // Nobody else is named, unless their vacancy has only moved.
+  adds_no_other = every it in finding.causes {
+    lasting_of(earlier).has(it) or (is_worse and it == cause) or any share in earlier.shares {
+      share.causes.has(it) and any post in lacks {
+        post.need == share.need or (not is_worse and is_shorter(post, lacked))
       }
     }
   }
 
-  lasting = earlier.lasting_causes()
-  var finding = Finding { problem, causes: lasting, lasting }
-  for post in problem.vacancies() {
-    var causes = copy earlier.shares.first_where(it => it.need == post.need)?.causes else []
-    if post.count > earlier.problem.lack_of(post.need) { add_causes(edit causes, blamed) }
-    if causes.is_empty() { continue }
-    add_causes(edit finding.causes, causes)
-    finding.shares.push(Share { need: post.need, causes })
+  keeps_blame and adds_no_other and lasting_of(finding) == lasting_of(earlier)
+}
+
+spec fn is_blamed_for(finding: Finding, need: Need, cause: Cause) -> Bool {
+  is_named(finding.causes, cause)
+    and any share in finding.shares { share.need == need and is_named(share.causes, cause) }
+}
+
+spec fn is_shorter(post: Post, lacked: [Post]) -> Bool {
+  every it in lacked { it.need != post.need or it.count < post.count }
+}
+
+// A duty that lacks more officers in all is shorter of some kind, so whoever does that is named.
+pub proof fn more_is_shorter(lacks: [Post], lacked: [Post]) {
+  require lacks.all_distinct(post => post.need)
+  claim if lacks.sum(post => post.count) > lacked.sum(post => post.count) {
+    any post in lacks { is_shorter(post, lacked) }
   }
 
-  finding
+  decreases lacks.size
+
+  if lacks.last() is some(last)
+      and lacked.find_where(it => it.need == last.need and it.count >= last.count) is some(at) {
+    more_is_shorter(lacks[..lacks.size - 1], lacked.without(at))
+  }
+}
+
+fn posts_finding(problem: Problem, was: Finding?, cause: Cause?, is_worsened: Bool) -> Finding {
+  claim result.problem == problem
+  claim if problem.fault is :unfilled(_) { is_fair_by_post(result, was, cause, is_worsened) }
+
+  latest: List<Cause> = if cause is some(it) { [it] } else { [] }
+  earlier = was else {
+    shares = if latest.is_empty() {
+      []
+    } else {
+      problem.vacancies().map(post => Share { need: post.need, causes: latest })
+    }
+
+    return Finding { problem, causes: latest, lasting: [], shares }
+  }
+
+  if problem.fault == earlier.problem.fault { return Finding { ..earlier, problem } }
+
+  // If the duty is no worse off, a vacancy has at most moved, as when an officer with two skills
+  // changes posts. Its blame goes with it.
+  blamed = if is_worsened or problem.is_worse_than(earlier.problem) {
+    latest
+  } else {
+    earlier.shares
+      .filter(it => problem.lack_of(it.need) < earlier.problem.lack_of(it.need))
+      .flat_map(it => it.causes)
+  }
+
+  shares = problem.vacancies().map(post => share_of(post, earlier, blamed))
+  prove every it in blamed {
+    if not (is_worsened or problem.is_worse_than(earlier.problem)) {
+      any share in earlier.shares { share.causes.has(it) }
+    }
+  }
+
+  prove every share in shares {
+    any post in problem.vacancies() {
+      every it in share.causes {
+        if earlier.problem.fault is :unfilled(lacked) {
+          (is_shorter(post, lacked) and blamed.has(it))
+            or any kept in earlier.shares { kept.need == post.need and kept.causes.has(it) }
+        }
+      }
+    }
+  }
+
+  with_shares(problem, earlier.lasting_causes(), shares)
+}
+
+// `blamed` are those to add if the duty is now shorter of this kind of post.
+fn share_of(post: Post, earlier: Finding, blamed: [Cause]) -> Share {
+  claim result.need == post.need
+  claim if earlier.problem.fault is :unfilled(lacked) and is_shorter(post, lacked) {
+    every it in blamed { is_named(result.causes, it) }
+  }
+
+  claim every share in earlier.shares {
+    every it in share.causes {
+      if share.need == post.need { is_named(result.causes, it) }
+    }
+  }
+
+  claim if earlier.problem.fault is :unfilled(lacked) {
+    every it in result.causes {
+      (is_shorter(post, lacked) and blamed.has(it))
+        or any share in earlier.shares { share.need == post.need and share.causes.has(it) }
+    }
+  }
+
+  var causes = earlier.shares.filter(it => it.need == post.need).flat_map(it => it.causes)
+  if earlier.problem.vacancies().all(it => it.need != post.need or it.count < post.count) {
+    add_causes(edit causes, blamed)
+  }
+
+  Share { need: post.need, causes }
+}
+
+fn with_shares(problem: Problem, lasting: [Cause], shares: [Share]) -> Finding {
+  claim result.problem == problem and lasting_of(result) == lasting
+  claim every share in shares {
+    every it: Cause {
+      if is_named(share.causes, it) { is_blamed_for(result, share.need, it) }
+    }
+  }
+
+  claim every it in result.causes {
+    lasting.has(it) or any share in shares { share.causes.has(it) }
+  }
+
+  var causes = copy lasting
+  add_causes(edit causes, shares.flat_map(share => share.causes))
+  Finding { problem, causes, lasting, shares: shares.filter(share => not share.causes.is_empty()) }
 }
 
 // ## Hours
 // Each long week is blamed like any other problem, and a shift names whoever is blamed for its
 // weeks.
 
+spec fn is_week_of(long: Problem, shift: Problem) -> Bool {
+  long.fault is :long_week(officer, it)
+    and shift.fault is :shift(name, :over_hours(_, _))
+    and name == officer
+    and shift.span is some(span)
+    and overlaps(it, span)
+}
+
+spec fn overlaps(it: Week, span: Span) -> Bool { span.start < it.end and it.end - week < span.end }
+
+// Each shift names everyone who is blamed for one of its weeks, and besides them only those whose
+// blame is lasting.
+spec fn Findings.names_weeks(self, planner: Name) -> Bool {
+  every id: Text {
+    if @rows.row((planner, id)) is some(it) and it.problem.fault is :shift(_, :over_hours(_, _)) {
+      (every cause: Cause {
+        if @blames_week(planner, it.problem, cause) { is_named(it.causes, cause) }
+      })
+        and every cause in it.causes {
+          lasting_of(it).has(cause) or @blames_week(planner, it.problem, cause)
+        }
+    }
+  }
+}
+
+spec fn names_weeks_in(findings: Map<Text, Finding>, it: Finding) -> Bool {
+  (every cause: Cause {
+    if blames_week_in(findings, it.problem, cause) { is_named(it.causes, cause) }
+  })
+    and every cause in it.causes {
+      lasting_of(it).has(cause) or blames_week_in(findings, it.problem, cause)
+    }
+}
+
+spec fn blames_week_in(findings: Map<Text, Finding>, shift: Problem, cause: Cause) -> Bool {
+  any id: Text {
+    findings.get(id) is some(long) and is_week_of(long.problem, shift) and long.causes.has(cause)
+  }
+}
+
+spec fn Findings.blames_week(self, planner: Name, shift: Problem, cause: Cause) -> Bool {
+  any id: Text {
+    @rows.row((planner, id)) is some(long)
+      and is_week_of(long.problem, shift)
+      and long.causes.has(cause)
+  }
+}
+
+// A publication that brings the problem is named, and only its blame can be lasting.
+spec fn has_fair_lasting(finding: Finding, was: Finding?, cause: Cause?) -> Bool {
+  if was is some(earlier) { return lasting_of(finding) == lasting_of(earlier) }
+  (every it in lasting_of(finding) { it == cause })
+    and if cause is some(it) { is_named(finding.causes, it) }
+}
+
 data BlamedWeek { week: Week, causes: List<Cause> }
+
+spec fn lists_week(weeks: Map<Name, List<BlamedWeek>>, it: Finding) -> Bool {
+  if it.problem.fault is :long_week(officer, long) and not it.causes.is_empty() {
+    weeks.get(officer) is some(listed)
+      and any blamed in listed { blamed.week == long and blamed.causes == it.causes }
+  }
+}
+
+spec fn lists_only_weeks_of(
+  weeks: Map<Name, List<BlamedWeek>>,
+  findings: Map<Text, Finding>,
+) -> Bool {
+  every officer: Name {
+    if weeks.get(officer) is some(listed) {
+      every blamed in listed {
+        any id: Text {
+          findings.get(id) is some(it)
+            and it.problem.fault == :long_week(officer, blamed.week)
+            and it.causes == blamed.causes
+        }
+      }
+    }
+  }
+}
 
 // Returns each officer's long weeks, except those that are the planner's own.
 fn blamed_weeks(findings: Map<Text, Finding>) -> Map<Name, List<BlamedWeek>> {
+  claim lists_only_weeks_of(result, findings)
+  claim every id: Text {
+    if findings.get(id) is some(it) { lists_week(result, it) }
+  }
+
   var weeks = Map<Name, List<BlamedWeek>>()
   for _, it in findings {
-    if it.problem.fault is :long_week(officer, week) and not it.causes.is_empty() {
-      weeks.get_or_insert(officer, []).push(BlamedWeek { week, causes: it.causes })
+    invariant lists_only_weeks_of(weeks, findings)
+    invariant every id: Text {
+      if findings.get(id) is some(done) and not _rest.has(id) { lists_week(weeks, done) }
+    }
+
+    if it.problem.fault is :long_week(officer, long) and not it.causes.is_empty() {
+      weeks.get_or_insert(officer, []).push(BlamedWeek { week: long, causes: it.causes })
     }
   }
 
   weeks
 }
 
+fn blame_hours(edit findings: Map<Text, Finding>, earlier: Map<Text, Finding>, cause: Cause?) {
+  claim every id: Text {
+    if (old findings).get(id) is some(was) and was.problem.fault is :shift(_, :over_hours(_, _)) {
+      findings.get(id) is some(it)
+        and it.problem == was.problem
+        and has_fair_lasting(it, earlier.get(id), cause)
+        and names_weeks_in(old findings, it)
+    } else {
+      findings.get(id) == (old findings).get(id)
+    }
+  }
+
+  weeks = blamed_weeks(findings)
+  spec before = findings
+  for id, edit finding in findings {
+    :shift(officer, :over_hours(_, _)) = finding.problem.fault else continue
+    finding = hours_finding(finding.problem, earlier.get(id), cause, weeks.get(officer) else [])
+    prove every it: Cause {
+      if blames_week_in(before, finding.problem, it) { is_named(finding.causes, it) }
+    }
+
+    prove every it in finding.causes {
+      lasting_of(finding).has(it) or blames_week_in(before, finding.problem, it)
+    }
+
+    prove names_weeks_in(before, finding)
+  }
+}
+
 fn hours_finding(problem: Problem, was: Finding?, cause: Cause?, weeks: [BlamedWeek]) -> Finding {
+  claim result.problem == problem and has_fair_lasting(result, was, cause)
+  claim problem.span is some(times) and every it in weeks {
+    if overlaps(it.week, times) {
+      every blamed in it.causes { is_named(result.causes, blamed) }
+    }
+  }
+
+  claim problem.span is some(times) and every blamed in result.causes {
+    lasting_of(result).has(blamed)
+      or any it in weeks { overlaps(it.week, times) and it.causes.has(blamed) }
+  }
+
   span = problem.span else panic("a check gives the times of a shift that's over its hours")
   var causes = List<Cause>()
   for it in weeks {

@@ -47,6 +47,14 @@ pub spec fn Drafts.differs_only_for(self, before: Drafts, planner: Name) -> Bool
   }
 }
 
+spec fn has_crew_of(entry: Drafted, live: Roster) -> Bool {
+  if entry.change.action is :cancel {
+    entry.crew is some(crew) and every officer: Name {
+      crew.has(officer) == live.has_booking(entry.change.duty, officer)
+    }
+  }
+}
+
 // ## Reading
 
 pub fn Drafts.entries_of(self, planner: Name) -> List<Drafted> {
@@ -98,11 +106,20 @@ pub fn Drafts.changes_of(self, planner: Name) -> List<Change> {
 // Returns the planners whose drafts aren't empty.
 pub fn Drafts.planners(self) -> List<Name> {
   claim every planner: Name { result.has(planner) or @has_none_of(planner) }
+  claim result.all_distinct(planner => planner)
 
   var found = List<Name>()
   for row in @entries.all() {
     invariant every key: EntryKey {
       @entries.row(key) is none or _rest.rows_left().get(key) is not none or found.has(key.0)
+    }
+
+    invariant every j in 0..found.size {
+      every i in 0..j { found[i] < found[j] }
+    }
+
+    invariant every key: EntryKey {
+      if _rest.rows_left().get(key) is not none and found.last() is some(last) { last <= key.0 }
     }
 
     planner = row.key().0
@@ -125,6 +142,13 @@ fn key_of(planner: Name, change: Change) -> EntryKey {
 pub fn Drafts.add(edit self, live: Roster, planner: Name, changes: [Change]) {
   claim if (old self).is_valid() { @is_valid() }
   claim @differs_only_for(old self, planner)
+
+  // A CANCEL is saved with the live crew, and keeps that for as long as it's in the draft.
+  claim every key: EntryKey {
+    if @entries.row(key) is some(entry) {
+      (old @entries).row(key) == entry or has_crew_of(entry, live)
+    }
+  }
 
   // There's room for any one change, so a draft that's too large can always be split.
   claim if (old self).has_none_of(planner) and changes.size == 1 {
@@ -150,6 +174,12 @@ fn Drafts.put(edit self, live: Roster, planner: Name, change: Change) {
       and @entries.row(key_of(planner, change)) is some(entry) {
     was = (old @entries).row(key_of(planner, change))
     entry.basis == if was is some(earlier) { earlier.basis } else { live.duties.row(change.duty) }
+  }
+
+  claim every it: EntryKey {
+    if @entries.row(it) is some(entry) {
+      (old @entries).row(it) == entry or has_crew_of(entry, live)
+    }
   }
 
   key = key_of(planner, change)

@@ -39,10 +39,44 @@ pub spec fn Findings.differs_only_for(self, before: Findings, planner: Name) -> 
   every key: (Name, Text) { key.0 == planner or @rows.row(key) == before.rows.row(key) }
 }
 
+pub spec fn Findings.is_same_for(self, before: Findings, planner: Name) -> Bool {
+  every id: Text { @rows.row((planner, id)) == before.rows.row((planner, id)) }
+}
+
 // The planner has a finding for each of these problems, and for no other.
 pub spec fn Findings.are_of(self, planner: Name, found: [Problem]) -> Bool {
   (every problem in found { @rows.row((planner, problem.id())) is not none }) and every id: Text {
     if @rows.row((planner, id)) is some(it) { found.has(it.problem) and it.problem.id() == id }
+  }
+}
+
+// A problem that's as it was, in each of its weeks too, names nobody who wasn't already blamed for
+// it.
+pub spec fn Findings.spares_bystanders(self, before: Findings, planner: Name) -> Bool {
+  every id: Text {
+    if @rows.row((planner, id)) is some(it)
+        and before.rows.row((planner, id)) is some(was)
+        and @is_as_it_was(before, planner, it.problem, was.problem) {
+      every cause in it.causes {
+        was.causes.has(cause)
+          or lasting_of(was).has(cause)
+          or before.blames_week(planner, it.problem, cause)
+      }
+    }
+  }
+}
+
+spec fn Findings.is_as_it_was(
+  self,
+  before: Findings,
+  planner: Name,
+  now: Problem,
+  was: Problem,
+) -> Bool {
+  now.fault == was.fault and now.fault is not :shift(_, :unlisted(_)) and every id: Text {
+    if @rows.row((planner, id)) is some(long) and is_week_of(long.problem, now) {
+      before.rows.row((planner, id)) is some(then) and then.problem.fault == long.problem.fault
+    }
   }
 }
 
@@ -162,6 +196,9 @@ pub fn Findings.update(
   }
 
   claim @names_weeks(planner)
+
+  // This holds whatever is in `worsened`.
+  claim @spares_bystanders(old self, planner)
 
   earlier = @all_of(planner)
   findings = findings_of(found, earlier, cause, worsened)

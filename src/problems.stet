@@ -93,6 +93,14 @@ pub fn Problem.lack_of(self, need: Need) -> Int {
   @vacancies().first_where(post => post.need == need)?.count else 0
 }
 
+spec fn knows_whole_crew(entry: Drafted, live: Roster) -> Bool {
+  every officer: Name {
+    if entry.crew is some(seen) and live.has_booking(entry.change.duty, officer) {
+      seen.has(officer)
+    }
+  }
+}
+
 // `after` is a lawful live roster with the changes made.
 spec fn is_dry_run(live: Roster, after: Roster, changes: [Change]) -> Bool {
   is_lawful(live) and after.differs_only_by(live, changes) and after.bookings_match()
@@ -106,6 +114,10 @@ pub fn of_draft(live: Roster, draft: [Drafted]) -> List<Problem> {
       entry.change.action is :assign(_) | :unassign(_)
         or entry.basis == live.duties.row(entry.change.duty)
     }
+  }
+
+  claim if result.is_empty() {
+    every entry in draft { knows_whole_crew(entry, live) }
   }
 
   claim if result.is_empty() and is_lawful(live) {
@@ -162,6 +174,8 @@ fn overtaken(live: Roster, entry: Drafted) -> Problem? {
 
 // Returns a problem for each officer whom a CANCEL would stand down, but its planner hasn't seen.
 fn newcomers(live: Roster, entry: Drafted) -> List<Problem> {
+  claim result.is_empty() == knows_whole_crew(entry, live)
+
   crew = entry.crew else return []
   seen = Set.of(crew)
   live.crew_names(entry.change.duty).filter(officer => not seen.has(officer)).map(officer => {

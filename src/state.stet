@@ -61,6 +61,11 @@ spec fn State.has_checked_every_draft(self, before: Drafts) -> Bool {
   every planner: Name { before.has_none_of(planner) or @is_up_to_date(planner) }
 }
 
+// No planner is told to ring someone who has left their problem as it was.
+spec fn State.spares_bystanders(self, before: Findings) -> Bool {
+  every planner: Name { @findings.spares_bystanders(before, planner) }
+}
+
 // The planner's draft has lost the changes that the live roster now has, and no others.
 spec fn State.keeps_draft(self, before: Drafts, planner: Name) -> Bool {
   every entry: Drafted {
@@ -106,6 +111,7 @@ pub fn State.preview(self, planner: Name) -> Roster {
 fn State.recheck(edit self, planner: Name, cause: Cause?) {
   claim @differs_only_for(old self, planner) and identical(@drafts, old @drafts)
   claim if @drafts.is_valid() { @is_up_to_date(planner) }
+  claim @findings.spares_bystanders(old @findings, planner)
 
   found = problems.of_draft(@live, @drafts.entries_of(planner))
   worsened = @findings.new_vacancies(planner, found, cause, () => @preview(planner))
@@ -147,6 +153,21 @@ pub fn State.publish_draft(edit self, planner: Name, now: Moment) -> Int {
   claim if succeeds and (old self).is_valid() {
     @has_checked_every_draft(old @drafts)
       and every other: Name { other == planner or @keeps_draft(old @drafts, other) }
+  }
+
+  claim if succeeds {
+    every other: Name {
+      other == planner or @findings.spares_bystanders(old @findings, other)
+    }
+  }
+
+  // A CANCEL stands down only officers who were on the duty when it was drafted.
+  claim if succeeds {
+    every entry: Drafted, officer: Name {
+      if (old @drafts).has_entry(planner, entry) and entry.crew is some(seen) {
+        seen.has(officer) or not (old @live).has_booking(entry.change.duty, officer)
+      }
+    }
   }
 
   // A duty is only replaced or canceled if it's still the one that the planner's change was based
@@ -193,6 +214,8 @@ pub fn State.publish_officer(
     every it: Name { @keeps_draft(old @drafts, it) }
   }
 
+  claim if succeeds { @spares_bystanders(old @findings) }
+
   @live.set_officer(name, officer)
   refuse_if_any(problems.of_officer(@live, name))
 
@@ -218,6 +241,8 @@ pub fn State.publish_limits(
   claim if succeeds and (old self).is_valid() {
     every it: Name { @keeps_draft(old @drafts, it) }
   }
+
+  claim if succeeds { @spares_bystanders(old @findings) }
 
   @live.set_limits(from, limits)
   refuse_if_any(problems.of_limits(@live, from))
@@ -249,6 +274,8 @@ fn State.record(edit self, take publication: Publication) -> Int {
     if (old @drafts).is_valid() and (old self).is_up_to_date(planner) { @is_up_to_date(planner) }
   }
 
+  claim @spares_bystanders(old @findings)
+
   number = @publications.size() + 1
   cause = Cause { planner: publication.planner, publication: number }
   @publications.insert(number, publication)
@@ -265,6 +292,14 @@ fn State.record(edit self, take publication: Publication) -> Int {
       }
     }
 
+    invariant every it: Name {
+      if planners[..at].has(it) {
+        @findings.spares_bystanders(old @findings, it)
+      } else {
+        @findings.is_same_for(old @findings, it)
+      }
+    }
+
     @rebase_draft(planner, cause)
   }
 
@@ -274,6 +309,7 @@ fn State.record(edit self, take publication: Publication) -> Int {
 fn State.rebase_draft(edit self, planner: Name, cause: Cause) {
   claim @differs_only_for(old self, planner)
   claim if (old @drafts).is_valid() { @is_up_to_date(planner) }
+  claim @findings.spares_bystanders(old @findings, planner)
   claim every other: Name {
     if other != planner and (old self).is_up_to_date(other) { @is_up_to_date(other) }
   }

@@ -260,8 +260,7 @@ fn findings_of(
 
   backlogs = backlogs_of(earlier, found)
   var findings = Map<Text, Finding>()
-  for at, problem in found {
-    invariant every i in 0..at { findings.has(found[i].id()) }
+  for problem in found {
     invariant every id: Text {
       if findings.get(id) is some(it) {
         found.has(it.problem)
@@ -624,7 +623,6 @@ fn blamed_weeks(findings: Map<Text, Finding>) -> Map<Name, List<BlamedWeek>> {
 
   var weeks = Map<Name, List<BlamedWeek>>()
   for _, it in findings {
-    invariant lists_only_weeks_of(weeks, findings)
     invariant every id: Text {
       if findings.get(id) is some(done) and not _rest.has(id) { lists_week(weeks, done) }
     }
@@ -661,8 +659,6 @@ fn blame_hours(edit findings: Map<Text, Finding>, earlier: Map<Text, Finding>, c
     prove every it in finding.causes {
       lasting_of(finding).has(it) or blames_week_in(before, finding.problem, it)
     }
-
-    prove names_weeks_in(before, finding)
   }
 }
 

@@ -1,5 +1,6 @@
 import ./examples { assign, roster_of, set }
 import ./problems { Drafted }
+import ./working_time
 
 test "a bystander isn't named, even if every problem is said to be worse" {
   changes = [set("a", 0, 13, ["dog"]), assign("a", "pc1"), set("b", 14, 22), assign("b", "pc1")]

@@ -177,17 +177,15 @@ pub fn Findings.new_vacancies(
   ids
 }
 
-// Returns the planners who have an `hours` problem that was saved without its weeks.
-pub fn Findings.planners_without_weeks(self) -> Set<Name> {
-  var planners = Set<Name>()
-  for row in @rows.all() {
-    problem = row.value().problem
-    if problem.fault is :shift(_, :over_hours(_, _)) and problem.span is none {
-      planners.add(row.key().0)
-    }
-  }
-
-  planners
+// Returns whether the planner's `hours` problems were saved without their weeks. They all come from
+// one check, so the first will tell.
+pub fn Findings.lacks_weeks(self, planner: Name) -> Bool {
+  var rows = @rows.all().from((planner, "hours/"))
+  first = rows.next() else return false
+  problem = first.value().problem
+  first.key().0 == planner
+    and problem.fault is :shift(_, :over_hours(_, _))
+    and problem.span is none
 }
 
 // No clashes are unlisted in this check or the last.

@@ -122,6 +122,17 @@ test "a write that can't be saved isn't seen" {
   })
 }
 
+test "a server that starts on a full disk can still be read" {
+  with_server(() => {
+    _ = send("sue", "OFFICER pc1")
+    send_sigterm()
+    set_disk_fault(:full)
+    start([])
+    expect sign_in("after", "ann") == "OK ann 1"
+    expect send("after", "OFFICERS") == "OFFICER pc1\nOK"
+  })
+}
+
 // ## Drafts
 
 const late = "DUTY late 2027-03-01T14:00 2027-03-01T22:00 driver"

@@ -123,7 +123,9 @@ fn State.recheck(edit self, planner: Name, cause: Cause?) {
 pub fn State.add_missing_weeks(edit self) {
   claim if (old self).is_valid() { @is_valid() }
 
-  for planner in @findings.planners_without_weeks() { @recheck(planner, none) }
+  for planner in @drafts.planners() {
+    if @findings.lacks_weeks(planner) { @recheck(planner, none) }
+  }
 }
 
 // ## Publishing

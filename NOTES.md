@@ -50,7 +50,8 @@
   post, and each `ASSIGN` whose officer fills none.
 - A publication that breaks a shift by moving it into a week that's already over, and puts none of
   its weeks further over, is named until that shift's `hours` problem is gone.
-- Blame that was saved before weeks and kinds of post were blamed on their own stays until its problem is gone.
+- Blame that was saved before weeks and kinds of post were blamed on their own stays until its
+  problem is gone.
 - A problem is worse when it would take more minutes or officers to put right, or, for `edited`, at
   each further edit. `posts` is also worse when the officers that it lacked would no longer fill it.
 - A shift lists at most ten clashes at a time. The rest are blamed as one, so a clash that enters

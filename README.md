@@ -114,11 +114,11 @@ lasts until the problem is gone, except as follows.
   publication is blamed if it puts them over, or further over, until they're no longer over. A
   shift's problem gives its worst week, and names everyone who is blamed for any of its weeks.
 - **`posts`.** Each kind of post is blamed on its own. A publication that makes the problem worse is
-  blamed for the kinds that it leaves shorter, until the duty no longer lacks that kind. If a vacancy
-  only moves, as when an officer with two skills changes posts, its blame moves too. The limit is
-  that vacancies of one kind aren't told apart: if Bob takes your driver, you ask for a second, and
-  he puts the first back, he's still named. And he's let off if his vacancy moves to another kind in
-  a step that also makes the problem worse.
+  blamed for the kinds that it leaves shorter, until the duty no longer lacks that kind. If a
+  vacancy only moves, as when an officer with two skills changes posts, its blame moves too. The
+  limit is that vacancies of one kind aren't told apart: if Bob takes your driver, you ask for a
+  second, and he puts the first back, he's still named. And he's let off if his vacancy moves to
+  another kind in a step that also makes the problem worse.
 - **`clash`.** A shift lists ten clashes at most, and the rest share their blame. So past ten, a
   colleague may be named for another's clash, and swapping one clash for another of the same size
   names nobody.
@@ -140,10 +140,20 @@ lasts until the problem is gone, except as follows.
    it only the changes that the roster now has.
 5. **Every draft is rechecked** at each publication and edit, so its saved problems are those that a
    check would find now. If a check finds none, publishing the draft would keep the rules.
-6. **Blame follows the check.** When a check is saved, its publication is named just where a problem
-   is new, is larger, or is reported to have a new vacancy. Nobody else is added or forgotten, and a
-   planner's own edit names nobody.
-7. **An empty draft has room for any one change,** so no duty is too large to move or cancel.
+6. **Blame follows the check.** When a check is saved:
+   - a week that's over, or a problem other than `hours` and `posts`, names its publication just if
+     it's new or larger. Nobody else is added or forgotten, and a planner's own edit adds nobody.
+   - `hours` names everyone who is blamed for one of the shift's weeks, and a publication that
+     brings it. Otherwise it names only blame that lasts, as NOTES.md has it.
+   - `posts` names a publication that brings it, or makes it worse and leaves a kind of post
+     shorter. Nobody is forgotten while their kind is vacant, and nobody stays after that, unless
+     the vacancy may have moved or their blame is from old data.
+7. **A bystander isn't named.** If a publication leaves a problem as it was, and for `hours` each of
+   its weeks, the problem names nobody who wasn't already blamed for it or for one of those weeks.
+8. **A `CANCEL` stands down only the crew that it was drafted with.** It's saved with the live crew,
+   and isn't published while anyone else is on the duty. One from an earlier release has no such
+   check.
+9. **An empty draft has room for any one change,** so no duty is too large to move or cancel.
 
 ### Where the proofs stop
 - They're about calls that return, and not those that panic or run out of time.
@@ -152,9 +162,10 @@ lasts until the problem is gone, except as follows.
   won't open a damaged log, but the force's rules aren't checked again at startup.
 - They say what's never accepted. A server that refused every publication would meet them too.
 - They begin after a request has been parsed and its planner signed in, and say nothing of timing.
-- The proof of blame leaves out a draft in which a shift has, or just had, more than ten clashes. It
-  supposes that a check gives each problem its own id, and goes by the sizes that the check reports.
-  Finding the new vacancies, and that it's handed the right publication, are only tested.
+- The proofs of blame go by the weeks and the sizes that a check reports. They leave out a clash
+  that enters the list while one of the draft's shifts has, or just had, more than ten. These are
+  only tested: finding the weeks that are over and the new vacancies, that blame follows a vacancy
+  that moves, the order of the names, and that the right publication is handed in.
 - They don't say that a planner's edit is put in their draft, which changes a problem lists, who may
   set rules and skills, or that a notice is sent.
 
@@ -177,22 +188,26 @@ Two servers play the same games over the protocol, one with a private draft and 
 everyone else must be sent the same lines. That covers the replies to writes too.
 
 Other tests cover the rest: that no other seven days can be busier, that as many posts are filled as
-can be, blame past ten clashes, local times, signing in, what only a supervisor may do, planners who
-act at once, and that what's confirmed survives a crash or a failing disk.
+can be, blame past ten clashes, opening an earlier release's data, local times, signing in, what
+only a supervisor may do, planners who act at once, and that what's confirmed survives a crash or a
+failing disk.
 
 ### Size
 With 5,000 officers and a year of shifts (a million), the server used under 400 MB and restarted in
 under 2 s. Rechecking a draft of 5,000 officers for one duty takes about 0.05 s, and other writes
-wait meanwhile. So under 100 such drafts a publication took 4 s, or 7 s when it broke all their
-changes.
+wait meanwhile. So under 100 such drafts a publication took 6 s. Each week that's over is saved, so
+one that broke all their changes, and several weeks for each officer, took 40 s and 4.5 GB, and the
+next restart 13 s.
 
 Other drafts cost more. One with 60,000 problems took 0.25 s, and 20 to 50 MB for each of its
 planner's connections. One that moved 1,000 duties, which colleagues then gave 100 officers each,
-took 1.4 s. Every edit rechecks its whole draft, so entering 4,000 duties in one took 30 s.
+took 1.4 s, and one that put an officer on 5,000 duties in one week took 0.7 s. Every edit rechecks
+its whole draft, so entering 4,000 duties in one took 30 s.
 
 ## The code
 
 - **working_time** and **staffing** are the force's rules, and **problems** applies them to a draft.
+  **blame** works out whom each problem names.
 - **roster**, **drafts** and **findings** are the saved tables, and **state** publishes and rechecks.
 - **lawful** states the rules for a whole roster, for the proofs. **audit** checks every save.
 - **talk** handles a connection, with **access**, **protocol**, **commands**, **queries**, **news**

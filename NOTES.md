@@ -1,14 +1,20 @@
 # Notes
 
 ## Open questions
-1. **Who is named for a shift that I add to a week that a colleague has already overfilled?** They
-   are, since a shift names everyone who is blamed for any of its weeks. It's the one case where a
-   change that never worked isn't "your own".
+1. **When a live duty is short, is my `posts` problem measured by all of its vacancies, or by those
+   that I add?** By all of them, since that's what it gives. So an absence that opens another is
+   named, though I need find no more officers than before. And a colleague who fills a live vacancy
+   that my draft had filled too isn't named for a problem that I already had, though I now need one
+   more.
+2. **Is an officer whom my draft takes off a duty `FREE` for it, if the draft has given them a shift
+   that clashes with it, or overfills its week?** No. Putting them back would break the draft,
+   though `CHECK` would list the problem under the other shift.
 
 ## Rules that must always hold
 1. No officer is ever booked for two duties at once.
 2. No officer is left short of rest or over their hours, across midnight or a change of the clocks.
-3. Every published duty has its posts filled, and an officer with two skills fills only one of them.
+3. Only an absence ever leaves a published duty lacking more officers than before, and a new duty is
+   always filled. An officer with two skills fills only one post.
 4. A draft is published whole or not at all, and what the server has confirmed is never lost.
 5. Nobody else sees or edits my draft, and it changes nothing until I publish it.
 6. When a colleague's publication breaks one of my changes, I'm told at once which change, and who
@@ -19,6 +25,8 @@
 9. A publication that leaves my problem as it was (for `hours`, in each of its weeks) is never named
    for it.
 10. My `CANCEL` never stands down an officer who wasn't on the duty when I drafted it.
+11. No officer is ever on a published duty while they're absent.
+12. `FREE` lists everyone whom I could assign without a problem for their shift, and nobody else.
 
 ## Other rules
 - This server holds the live roster itself, and an existing one is loaded by publishing it.
@@ -26,9 +34,18 @@
   hours in any seven days.
 - Each duty is a whole shift, so court until noon and a patrol from noon need the full rest between
   them.
-- A duty is never published short of officers. To run it short, a planner lowers its posts in the
-  same draft. A supervisor can't tighten a rule or end a skill until planners have moved the shifts
-  that would break.
+- A draft that changes a duty's times or posts must fill it. To run it short, a planner lowers its
+  posts in the same draft. One that changes only its crew may leave it lacking as many officers as
+  it does live, even for other posts.
+- A supervisor can't tighten a rule that a live shift would break, or change a skill so that a duty
+  would lack more officers, until planners have moved those shifts.
+- An absence may be of any length, and is never refused for what it breaks, or for being known
+  already. It isn't work, so it needs no rest and adds no hours.
+- An absence takes its officer off the whole of each live duty that it overlaps, and `PRESENT` puts
+  nobody back. An officer's absences that overlap or touch are one.
+- An officer whom a draft has on duty while absent still counts for that duty's posts.
+- `FREE` gives each skill that lasts to the end of the duty, whether or not a post asks for it, and
+  without its `until`.
 - A shift is governed by the rules in force at its start: its length, the rest before it, and the
   hours in the 168 that end with it.
 - Rules last until the next ones by date, whichever were set first. They can be replaced, but not
@@ -48,12 +65,17 @@
 - If a colleague moves a duty, an assignment to it moves too, and is flagged only if it breaks a rule.
 - A `posts` problem lists the draft's `DUTY`, each `UNASSIGN` whose officer would help to fill a
   post, and each `ASSIGN` whose officer fills none.
+- A shift names everyone who is blamed for any of its weeks, even if I add it to a week that they've
+  already overfilled. It's the one case where a change that never worked isn't "your own".
+- A publication that brings a `posts` problem to a draft that changes only the crew isn't blamed for
+  a kind of post that the live duty lacks just as many of.
 - A publication that breaks a shift by moving it into a week that's already over, and puts none of
   its weeks further over, is named until that shift's `hours` problem is gone.
 - Blame that was saved before weeks and kinds of post were blamed on their own stays until its
   problem is gone.
-- A problem is worse when it would take more minutes or officers to put right, or, for `edited`, at
-  each further edit. `posts` is also worse when the officers that it lacked would no longer fill it.
+- A problem is worse when it would take more minutes to put right, or, for `edited`, at each further
+  edit. `absent` is worse when more of the shift is absent. `posts` is worse when the duty would
+  lack more officers, or when those that it lacked would no longer fill it.
 - A shift lists at most ten clashes at a time. The rest are blamed as one, so a clash that enters
   the list names everyone who made the unlisted ones worse, or was blamed for one that left the list
   while the shift had more than ten.

@@ -3,7 +3,7 @@
 // one mistake can't get past both this and the check of a draft.
 import ./calendar { day, last_minute, Minute, week }
 import ./names { Name }
-import ./roster { Roster }
+import ./roster { Duty, Roster }
 import ./staffing { Member, Need }
 import ./working_time { Shift }
 
@@ -83,13 +83,18 @@ pub fn keeps_posts_filled(before: Roster, after: Roster) -> Bool {
     true
   })
 
-  touched.all(duty => is_filled(after, duty))
+  touched.all(duty => is_no_shorter(before, after, duty))
+}
+
+// A duty that's new or edited has to be filled.
+fn is_no_shorter(before: Roster, after: Roster, name: Name) -> Bool {
+  duty = after.duty(name) else return true
+  lack = lack_of(duty, after.crew(name))
+  lack == 0 or (before.duty(name) == duty and lack <= lack_of(duty, before.crew(name)))
 }
 
 // The matching only proposes a post for each member, and this decides whether they'll do.
-fn is_filled(live: Roster, name: Name) -> Bool {
-  duty = live.duty(name) else return true
-  crew = live.crew(name)
+fn lack_of(duty: Duty, crew: [Member]) -> Int {
   seats = staffing.staff(duty.posts, crew, duty.span.end).seats
 
   var lacking = duty.posts.map(post => Int(post.count))
@@ -98,7 +103,7 @@ fn is_filled(live: Roster, name: Name) -> Bool {
     if meets(member, duty.posts[post].need, duty.span.end) { lacking[post] -= 1 }
   }
 
-  lacking.all(count => count <= 0)
+  lacking.sum(count => max(count, 0))
 }
 
 fn meets(member: Member, need: Need, end: Minute) -> Bool {

@@ -1,5 +1,5 @@
-// Checks a draft against the live roster. The live roster keeps every rule, so only what the draft
-// touches has to be looked at.
+// Checks a draft against the live roster. The live roster keeps every rule, and a duty that's short
+// may stay so, so only what the draft touches has to be looked at.
 import ./calendar { last_minute, Minute, Span, week }
 import ./lawful { fits, is_filled, is_lawful }
 import ./names { Name }
@@ -143,14 +143,14 @@ pub fn of_draft(live: Roster, draft: [Drafted]) -> List<Problem> {
 }
 
 // Returns the problems of a roster in which only this officer's skills have changed.
-pub fn of_officer(after: Roster, officer: Name) -> List<Problem> {
+pub fn of_officer(live: Roster, after: Roster, officer: Name) -> List<Problem> {
   claim if result.is_empty() {
     every duty: Name {
       if after.has_booking(duty, officer) { is_filled(after, duty) }
     }
   }
 
-  after.duties_of(officer).filter_map(duty => understaffed(after, duty, []))
+  after.duties_of(officer).filter_map(duty => understaffed(live, after, duty, []))
 }
 
 // Returns each officer's first problem, in a roster whose limits have changed from `from` on.
@@ -193,7 +193,7 @@ fn post_problems(live: Roster, after: Roster, changes: [Change]) -> List<Problem
   groups = changes.group_by(change => change.duty)
   var found = List<Problem>()
   for duty, of_duty in groups {
-    if understaffed(after, duty, of_duty) is some(problem) { found.push(problem) }
+    if understaffed(live, after, duty, of_duty) is some(problem) { found.push(problem) }
   }
 
   // A duty that the draft doesn't touch keeps its posts and crew, so it needs no check.
@@ -211,7 +211,7 @@ fn post_problems(live: Roster, after: Roster, changes: [Change]) -> List<Problem
 }
 
 // `changes` are the draft's changes to this duty.
-fn understaffed(after: Roster, name: Name, changes: [Change]) -> Problem? {
+fn understaffed(live: Roster, after: Roster, name: Name, changes: [Change]) -> Problem? {
   claim if result is none { is_filled(after, name) }
   claim if after.bookings_match() { after.knows_crew(name) }
 
@@ -220,6 +220,11 @@ fn understaffed(after: Roster, name: Name, changes: [Change]) -> Problem? {
   staffed = staffing.staff(duty.posts, crew, duty.span.end)
   vacancies = staffed.vacant(duty.posts)
   if vacancies.is_empty() { return none }
+
+  // A duty that an absence has left short may stay so, unless its times or posts change.
+  if live.duty(name) == duty and staffed.vacancies.sum() <= lack_of(live, name, duty) {
+    return none
+  }
 
   // An assignment still works if its officer fills a post.
   var spare = Set<Name>()
@@ -243,6 +248,12 @@ fn understaffed(after: Roster, name: Name, changes: [Change]) -> Problem? {
     fault: :unfilled(vacancies),
     changes: failing.map(change => change.label()),
   }
+}
+
+fn lack_of(live: Roster, name: Name, duty: Duty) -> Int {
+  crew = live.crew(name)
+  open = staffing.staff(duty.posts, crew, duty.span.end).open_needs(duty.posts, crew, duty.span.end)
+  staffing.least_lack(duty.posts, crew, duty.span.end, open)
 }
 
 // ## Rest and hours

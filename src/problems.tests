@@ -1,4 +1,4 @@
-import ./examples { assign, at_hour, cancel, roster_of, set, unassign }
+import ./examples { assign, at_hour, cancel, officer_with, roster_of, set, unassign }
 
 // On Monday, pc1 drives the late patrol. Tuesday's early patrol needs nobody yet.
 fn monday() -> Roster {
@@ -50,6 +50,34 @@ test "a vacancy isn't put down to the removal of an officer who couldn't help to
   gone: Name = each("pc1", "pc2")
   expect summary(of_draft(live, drafted(live, [unassign("raid", gone), unassign("raid", "pc3")])))
     == ["posts/raid: UNASSIGN raid {gone}"]
+}
+
+// The raid has pc1, who can drive or be its medic, but not both.
+fn short_raid() -> Roster {
+  roster_of([set("raid", 0, 8, ["driver", "medic"]), assign("raid", "pc1")])
+}
+
+fn vacancies_after(changes: [Change]) -> List<Int> {
+  of_draft(short_raid(), drafted(short_raid(), changes)).map(problem => problem.shortfall())
+}
+
+test "a change to a short duty's crew is a problem only if it would lack more officers" {
+  expect vacancies_after([assign("raid", "pc3")]).is_empty()
+  expect vacancies_after([unassign("raid", "pc1"), assign("raid", "pc2")]).is_empty()
+  expect vacancies_after([unassign("raid", "pc1"), assign("raid", "pc3")]) == [2]
+}
+
+test "a change to a short duty's times or posts has to fill it" {
+  change = each(set("raid", 0, 7, ["driver", "medic"]), set("raid", 0, 8, ["medic", "driver"]))
+  expect vacancies_after([change]) == [1]
+  expect vacancies_after([change, assign("raid", "pc2")]).is_empty()
+}
+
+test "an officer on a short duty may lose a skill, unless it would lack more officers" {
+  (skills, is_fine): (List<Name>, Bool) = each((["driver"], true), (["medic"], true), ([], false))
+  var after = short_raid()
+  after.set_officer("pc1", officer_with(skills))
+  expect of_officer(short_raid(), after, "pc1").is_empty() == is_fine
 }
 
 test "hours count the live shifts that are almost a week before or after" {

@@ -123,6 +123,13 @@ pub fn Staffing.open_needs(self, posts: [Post], crew: [Member], end: Minute) -> 
   open
 }
 
+// Returns how many officers the duty lacks, however its crew is seated. That's how far the posts
+// that are `open` outnumber the members who could fill any of them.
+pub fn least_lack(posts: [Post], crew: [Member], end: Minute, open: [Need]) -> Int {
+  wanted = posts.sum(post => if open.has(post.need) { Int(post.count) } else { 0 })
+  max(wanted - crew.count(member => open.any(need => member.can_fill(need, end))), 0)
+}
+
 // Returns whether finding more officers for the posts in `extra` would fill the duty.
 pub fn would_fill(posts: [Post], crew: [Member], end: Minute, extra: [Post]) -> Bool {
   // An officer who is asked for by name can't be found twice.

@@ -61,5 +61,8 @@ test "as many posts are filled as by trying every way" (holds: List<[Bool; 3]>, 
   }
 
   posts = List.filled_by(5, at => Post { need: needs[at], count: open[at] })
-  expect staff(posts, crew, noon).vacancies.sum() == open.sum() - most_filled(can_fill, open, 0)
+  staffed = staff(posts, crew, noon)
+  lack = open.sum() - most_filled(can_fill, open, 0)
+  expect staffed.vacancies.sum() == lack
+  expect least_lack(posts, crew, noon, staffed.open_needs(posts, crew, noon)) == lack
 }

@@ -218,8 +218,9 @@ pub fn State.publish_officer(
 
   claim if succeeds { @spares_bystanders(old @findings) }
 
+  before = copy @live
   @live.set_officer(name, officer)
-  refuse_if_any(problems.of_officer(@live, name))
+  refuse_if_any(problems.of_officer(before, @live, name))
 
   // Only this officer's duties were checked, and the lemma says why that's enough.
   prove if is_lawful(old @live) { is_lawful(@live) } by {
@@ -339,7 +340,7 @@ pub State is saved_state.Stored {
     if not bookings_match { return }  // The other rules rely on it.
 
     tx.guard_rule("everyone has their rest and hours", audit.keeps_working_time(was, live))
-    tx.guard_rule("every duty has its posts filled", audit.keeps_posts_filled(was, live))
+    tx.guard_rule("only an absence leaves a duty shorter", audit.keeps_posts_filled(was, live))
 
     is_recorded =
       after.publications.size() > before.publications.size() or audit.is_unchanged(was, live)

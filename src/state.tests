@@ -322,7 +322,7 @@ fn unless(is_fine: Bool, rule: Str) -> Text? {
 }
 
 const overworked = "everyone has their rest and hours"
-const unfilled = "every duty has its posts filled"
+const unfilled = "only an absence leaves a duty shorter"
 
 test "the store itself refuses a double booking or too little rest" {
   (from, is_fine) = each((1, true), (2, false), (14, false), (32, false), (33, true))
@@ -370,6 +370,15 @@ test "the store itself refuses a post that nobody fills" {
     set("new", 50, 52, ["driver"]),
   )
   expect state.refusal_of([change]) == unfilled
+}
+
+test "the store itself lets a short duty stay short, but not get shorter or be edited" {
+  var state = monday()
+  _ = state.live.apply([set("late", 14, 22, ["driver", "medic"])])
+  state.live.set_officer("pc2", officer_with(["medic"]))
+  expect state.refusal_of([unassign("late", "pc1"), assign("late", "pc2")]) is none
+  expect state.refusal_of([unassign("late", "pc1")]) == unfilled
+  expect state.refusal_of([set("late", 14, 21, ["driver", "medic"])]) == unfilled
 }
 
 test "the store itself refuses the loss of a skill that a duty relies on" {

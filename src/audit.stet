@@ -1,7 +1,7 @@
 // The check on every save. It compares the live roster before and after a change, and looks again
 // at all that the difference can bear on. It has its own copy of each of the force's rules, so that
 // one mistake can't get past both this and the check of a draft.
-import ./calendar { day, last_minute, Minute, week }
+import ./calendar { day, last_minute, Minute, Span, week }
 import ./names { Name }
 import ./roster { Duty, Roster }
 import ./staffing { Member, Need }
@@ -12,6 +12,7 @@ pub fn is_unchanged(before: Roster, after: Roster) -> Bool {
     and after.officers.all_changes(before.officers, (_, _, _) => false)
     and after.duties.all_changes(before.duties, (_, _, _) => false)
     and after.bookings.all_changes(before.bookings, (_, _, _) => false)
+    and after.absences.all_changes(before.absences, (_, _, _) => false)
 }
 
 // ## Bookings
@@ -64,6 +65,23 @@ fn are_lawful(shifts: [Shift]) -> Bool {
   true
 }
 
+// ## Absence
+
+pub fn books_nobody_absent(before: Roster, after: Roster) -> Bool {
+  after.bookings.all_changes(before.bookings, ((_, officer), _, booking) => {
+    span = booking?.span else return true
+    not is_absent(after, officer, span)
+  })
+    and after.absences.all_changes(before.absences, ((officer, end), _, start) => {
+      from = start else return true
+      after.shifts(officer, from - day, end - 1).all(shift => shift.span.end <= from)
+    })
+}
+
+fn is_absent(live: Roster, officer: Name, span: Span) -> Bool {
+  not live.absences_during(officer, span.start, span.end).is_empty()
+}
+
 // ## Posts
 
 pub fn keeps_posts_filled(before: Roster, after: Roster) -> Bool {
@@ -86,11 +104,15 @@ pub fn keeps_posts_filled(before: Roster, after: Roster) -> Bool {
   touched.all(duty => is_no_shorter(before, after, duty))
 }
 
-// A duty that's new or edited has to be filled.
+// A duty that's new or edited has to be filled. Any other may lack only as many as its old crew
+// would, without those who are now absent.
 fn is_no_shorter(before: Roster, after: Roster, name: Name) -> Bool {
   duty = after.duty(name) else return true
   lack = lack_of(duty, after.crew(name))
-  lack == 0 or (before.duty(name) == duty and lack <= lack_of(duty, before.crew(name)))
+  if lack == 0 { return true }
+
+  present = before.crew(name).filter(member => not is_absent(after, member.name, duty.span))
+  before.duty(name) == duty and lack <= lack_of(duty, present)
 }
 
 // The matching only proposes a post for each member, and this decides whether they'll do.

@@ -18,6 +18,9 @@ pub data Span { start: Minute, end: Minute } where start < end <= start + day
 
 pub fn Span.minutes(self) -> Int { @end - @start }
 
+// A time of any length, such as an absence. It too includes `start`, but not `end`.
+pub data Period { start: Minute, end: Minute } where start < end
+
 // Reads "2027-03-01T22:00", or a date alone for the start of that day. A time that the clocks show
 // twice needs an offset, as in "2027-10-31T01:30+01:00".
 pub fn parse_time(local: Zone, word: Str) -> Minute {

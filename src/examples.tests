@@ -1,10 +1,12 @@
 // Short ways for tests to write rosters. Times are in hours from the start of Monday 2027-03-01.
-import ./calendar { day, hour, Minute, Span }
+import ./calendar { day, hour, Minute, Period, Span }
 import ./names { Name }
 import ./roster { Change, Duty, Roster }
 import ./staffing { Officer, Post, Skill }
 
 pub fn at_hour(hours: Int) -> Minute { 20_878 * day + hours * hour }
+
+pub fn period(from: Int, to: Int) -> Period { Period { start: at_hour(from), end: at_hour(to) } }
 
 pub fn officer_with(skills: [Name]) -> Officer {
   Officer { skills: skills.map(name => Skill { name }) }

@@ -629,6 +629,7 @@ fn trouble_of(finding: Finding) -> Trouble {
     :shift(_, :unlisted(_)) => panic("these games have too few duties")
     :unfilled(posts) => Trouble { ..named, change: none, excess: posts.sum(post => post.count) }
     :long_week(_, _) => panic("a week isn't listed")
+    :absent(_, minutes) => Trouble { ..named, excess: minutes }
     :no_duty(_) | :joined(_) => named
     :overtaken(live_duty) => Trouble { ..named, live_duty }
   }

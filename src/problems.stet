@@ -21,6 +21,7 @@ pub type Fault =
   | overtaken(now: Duty?)  // The live duty is no longer the one that the change was based on.
   | joined(officer: Name)  // The officer has been put on the duty since its CANCEL was drafted.
   | long_week(officer: Name, week: Week)  // The week that ends with the duty is over its limit.
+  | absent(officer: Name, minutes: Int)  // The officer is absent for this much of the duty.
 
 pub data Problem {
   duty: Name,
@@ -41,6 +42,7 @@ pub fn Problem.id(self) -> Text {
     :overtaken(_) => "edited/{@duty}"
     :joined(officer) => "edited/{@duty}/{officer}"
     :long_week(officer, _) => "week/{@duty}/{officer}"
+    :absent(officer, _) => "absent/{@duty}/{officer}"
   }
 }
 
@@ -56,6 +58,7 @@ pub spec fn has_worsened(was: Fault, now: Fault) -> Bool? {
     (:shift(_, :too_long(worked, allowed)), :shift(_, :too_long(works, allows))) =>
       works - worked > allows - allowed
     (:long_week(_, then), :long_week(_, it)) => it.minutes - then.minutes > it.limit - then.limit
+    (:absent(_, missed), :absent(_, misses)) => misses > missed
     (:unfilled(lacked), :unfilled(lacks)) =>
       lacks.sum(post => post.count) > lacked.sum(post => post.count)
     (:no_duty(_), :no_duty(_)) | (:joined(_), :joined(_)) => false
@@ -79,6 +82,7 @@ pub fn Problem.shortfall(self) -> Int {
     :shift(_, :over_hours(minutes, limit)) => minutes - limit
     :shift(_, :unlisted(minutes)) => minutes
     :long_week(_, it) => it.minutes - it.limit
+    :absent(_, minutes) => minutes
     :unfilled(vacancies) => vacancies.sum(post => post.count)
     :no_duty(_) | :overtaken(_) | :joined(_) => 0
   }
@@ -256,7 +260,7 @@ fn lack_of(live: Roster, name: Name, duty: Duty) -> Int {
   staffing.least_lack(duty.posts, crew, duty.span.end, open)
 }
 
-// ## Rest and hours
+// ## Rest, hours and absence
 
 // A shift that the draft adds or moves, and the label of the change that does so.
 data Placement { start: Minute, change: Text }
@@ -388,7 +392,15 @@ fn shift_problems(after: Roster, officer: Name, placed: Map<Name, Placement>) ->
   }
 
   found.append(long_weeks(officer, shifts, found.filter_map(problem => problem.span)))
+  found.append(shifts.filter_map(shift => absence(after, officer, shift, placed)))
   found
+}
+
+fn absence(after: Roster, officer: Name, shift: Shift, placed: Map<Name, Placement>) -> Problem? {
+  placement = try placed.get(shift.duty)
+  minutes = after.minutes_absent(officer, shift.span)
+  if minutes == 0 { return none }
+  Problem { duty: shift.duty, fault: :absent(officer, minutes), changes: [placement.change] }
 }
 
 // Returns the weeks that put the `overworked` shifts over their hours. Each is a problem of its

@@ -1,4 +1,4 @@
-import ./examples { assign, at_hour, cancel, officer_with, roster_of, set, unassign }
+import ./examples { assign, at_hour, cancel, officer_with, period, roster_of, set, unassign }
 
 // On Monday, pc1 drives the late patrol. Tuesday's early patrol needs nobody yet.
 fn monday() -> Roster {
@@ -78,6 +78,19 @@ test "an officer on a short duty may lose a skill, unless it would lack more off
   var after = short_raid()
   after.set_officer("pc1", officer_with(skills))
   expect of_officer(short_raid(), after, "pc1").is_empty() == is_fine
+}
+
+test "an officer can't be assigned or moved into an absence, but still counts for the posts" {
+  var live = monday()
+  live.add_absence("pc1", period(22, 24))
+  live.add_absence("pc2", period(0, 15))
+  (changes, expected): (List<Change>, List<Text>) = each(
+    ([set("late", 15, 23, ["driver"])], ["absent/late/pc1: DUTY late"]),
+    ([unassign("late", "pc1"), assign("late", "pc2")], ["absent/late/pc2: ASSIGN late pc2"]),
+    ([set("late", 15, 22, ["driver"]), assign("late", "pc2")], []),
+    ([set("late", 15, 23), unassign("late", "pc1")], []),
+  )
+  expect summary(of_draft(live, drafted(live, changes))) == expected
 }
 
 test "hours count the live shifts that are almost a week before or after" {

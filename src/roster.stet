@@ -1,6 +1,6 @@
 // A roster's tables, and the changes that planners make to it. Nothing here judges a change.
 import server/store
-import ./calendar { day, first_minute, last_minute, Minute, Span }
+import ./calendar { day, first_minute, last_minute, Minute, Period, Span }
 import ./names { Name }
 import ./rejection { Rejection }
 import ./staffing { Member, Officer, Post }
@@ -46,6 +46,9 @@ pub type Roster {
   // These are keyed by duty and then officer.
   pub readonly bookings: store.Table<(Name, Name), Booking, store.InMemory, BookingIndexes> =
     store.Table(),
+
+  // When each absence starts, by its officer and its end. No two of an officer's overlap or touch.
+  pub readonly absences: store.Table<(Name, Minute), Minute> = store.Table(),
 }
 
 pub Roster is store.Tables
@@ -267,6 +270,19 @@ fn Roster.bookings_of(self, officer: Name, first: Int, last: Int) -> List<((Name
   @bookings.all_by(it => it.officer).from((officer, first)).through((officer, last)).to_list()
 }
 
+// Returns the officer's absences that have a minute from `from` up to `to`, whole and earliest
+// first.
+pub fn Roster.absences_during(self, officer: Name, from: Int, to: Int) -> List<Period> {
+  after = Minute.of(max(from + 1, first_minute)) else return []
+  later = @absences.all().from((officer, after)).through((officer, last_minute)).to_list()
+  later.filter(row => row.1 < to).map(row => Period { start: row.1, end: row.0.1 })
+}
+
+pub fn Roster.minutes_absent(self, officer: Name, span: Span) -> Int {
+  absences = @absences_during(officer, span.start, span.end)
+  absences.sum(it => min(it.end, span.end) - max(it.start, span.start))
+}
+
 // Returns whether making the change would leave the roster as it is.
 pub fn Roster.already_has(self, change: Change) -> Bool {
   claim result == @reflects(change)
@@ -291,6 +307,26 @@ pub fn Roster.with_changes(self, changes: [Change]) -> Roster {
 pub fn Roster.set_limits(edit self, from: Minute, limits: Limits) { @limits.put(from, limits) }
 
 pub fn Roster.set_officer(edit self, name: Name, officer: Officer) { @officers.put(name, officer) }
+
+// Joins the absence to any that it overlaps or touches. It takes the officer off no duty.
+pub fn Roster.add_absence(edit self, officer: Name, period: Period) {
+  var whole = period
+  for it in @absences_during(officer, period.start - 1, period.end + 1) {
+    @absences.remove((officer, it.end))
+    whole = Period { start: min(whole.start, it.start), end: max(whole.end, it.end) }
+  }
+
+  @absences.put((officer, whole.end), whole.start)
+}
+
+// Keeps what's on either side of the period.
+pub fn Roster.remove_absence(edit self, officer: Name, period: Period) {
+  for it in @absences_during(officer, period.start, period.end) {
+    @absences.remove((officer, it.end))
+    if it.start < period.start { @absences.put((officer, period.start), it.start) }
+    if period.end < it.end { @absences.put((officer, it.end), period.end) }
+  }
+}
 
 // Makes the changes in order. Returns those that it couldn't make, which are the assignments to
 // duties that don't exist.

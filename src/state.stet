@@ -340,6 +340,7 @@ pub State is saved_state.Stored {
     if not bookings_match { return }  // The other rules rely on it.
 
     tx.guard_rule("everyone has their rest and hours", audit.keeps_working_time(was, live))
+    tx.guard_rule("nobody is on duty while absent", audit.books_nobody_absent(was, live))
     tx.guard_rule("only an absence leaves a duty shorter", audit.keeps_posts_filled(was, live))
 
     is_recorded =

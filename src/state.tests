@@ -1,4 +1,4 @@
-import ./examples { assign, at_hour, cancel, officer_with, set, unassign }
+import ./examples { assign, at_hour, cancel, officer_with, period, set, unassign }
 import ./working_time { default_limits }
 
 const now = Moment.epoch()
@@ -387,19 +387,41 @@ test "the store itself refuses the loss of a skill that a duty relies on" {
   expect refusal(monday(), live => live.set_officer("pc1", officer)) == unless(is_fine, unfilled)
 }
 
+test "the store itself refuses a shift in an absence, whichever came first" {
+  (from, to, is_fine) = each((0, 14, true), (0, 15, false), (21, 999, false), (22, 999, true))
+  expected = unless(is_fine, "nobody is on duty while absent")
+  expect refusal(monday(), live => live.add_absence("pc1", period(from, to))) == expected
+
+  var state = monday()
+  state.live.set_officer("pc2", officer_with([]))
+  state.live.add_absence("pc2", period(from, to))
+  expect state.refusal_of([assign("late", "pc2")]) == expected
+}
+
+test "the store itself lets an absence leave short only the duties that it overlaps" {
+  (from, is_fine) = each((21, true), (22, false))
+  found = refusal(monday(), live => {
+    live.add_absence("pc1", period(from, 30))
+    _ = live.apply([unassign("late", "pc1")])
+  })
+
+  expect found == unless(is_fine, unfilled)
+}
+
 test "the store itself refuses a booking for an unknown officer" {
   expect monday().refusal_of([assign("late", "pc9")])
     == "a booking has an officer, and its duty's times"
 }
 
 test "the store itself refuses any edit of the roster that isn't in a publication" {
-  part = each(0..4)
+  part = each(0..5)
   found = refusal(
     monday(),
     live => match part {
       0 => _ = live.apply([set("other", 40, 42), assign("other", "pc1")])
       1 => _ = live.apply([set("late", 14, 22)])
       2 => live.set_officer("pc2", officer_with([]))
+      3 => live.add_absence("pc1", period(0, 1))
       else => live.set_limits(at_hour(0), default_limits)
     },
     is_recorded: false,

@@ -86,6 +86,7 @@ fn problem(local: Zone, it: Problem) -> Text {
     :overtaken(some(now)) => "{it.duty} is now {duty(local, now)}"
     :joined(name) => "{name} has been assigned to {it.duty}"
     :long_week(name, _) => "{name} would work too long in the seven days that end with {it.duty}"
+    :absent(name, minutes) => "{name} is absent for {format_length(minutes)} of {it.duty}"
   }
 }
 

@@ -5,7 +5,8 @@ import server/config
 import ./names { Name }
 import ./rejection { Rejection }
 
-// A planner who has signed in. A supervisor also keeps the force's rules and its officers' skills.
+// A planner who has signed in. A supervisor also keeps the force's rules, and its officers' skills
+// and absences.
 pub type User { pub readonly name: Name, is_supervisor: Bool }
 
 pub fn User.check_is_supervisor(self) {

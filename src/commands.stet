@@ -23,6 +23,15 @@ pub fn run(edit state: State, user: User, now: Moment, command: Command) -> Text
       user.check_is_supervisor()
       return "OK {state.publish_officer(user.name, now, name, officer)}\n"
     }
+    :absent(officer, period) => {
+      user.check_is_supervisor()
+      (number, removals) = state.publish_absence(user.name, now, officer, period)
+      return (removals.map(change => change.label()) + ["OK {number}\n"]).join("\n")
+    }
+    :present(officer, period) => {
+      user.check_is_supervisor()
+      return "OK {state.publish_presence(user.name, now, officer, period)}\n"
+    }
   }
 
   "OK\n"

@@ -18,7 +18,7 @@ import ./talk
 data Options {
   listen: net.Address,     // where planners connect
   zone: Text,              // the force's time zone, such as Europe/London
-  supervisor: List<Text>,  // a planner who may set the rules and the officers' skills
+  supervisor: List<Text>,  // a planner who may set the rules, and the officers' skills and absences
   data: cli.File?,         // the folder that holds the roster (data by default)
 }
 

@@ -414,6 +414,76 @@ test "the night that the clocks go forward has an hour less of rest" {
   })
 }
 
+// ## Absence
+
+test "an absence takes its officer off each duty that it overlaps by a minute, earliest first" {
+  with_patrols(() => {
+    _ = publish("bob", "DUTY court 2027-03-03T09:00 2027-03-03T13:00 @pc1\nASSIGN court pc1")
+    (times, removals) = each(
+      ("2027-03-01T22:00 2027-03-03T09:00", ""),
+      ("2027-03-01T21:59 2027-03-03T09:00", "UNASSIGN late pc1\n"),
+      ("2027-03-03T10:00 2027-03-03T10:01", "UNASSIGN court pc1\n"),
+      ("2000-01-01T00:00 3000-01-01T00:00", "UNASSIGN late pc1\nUNASSIGN court pc1\n"),
+    )
+    expect send("sue", "ABSENT pc1 {times}") == "{removals}OK 5"
+
+    restart()
+    expect send("ann", "PUBLICATION 5").cut('\n').1 == "ABSENT pc1 {times}\n{removals}OK"
+    expect send("ann", "ABSENCES 2027-03-03 2027-03-03") == "ABSENT pc1 {times}\nOK"
+  })
+}
+
+test "absences are listed by officer and then start, and PRESENT is published as it was asked" {
+  with_patrols(() => {
+    _ = send("sue", "ABSENT pc2 2027-05-01 2027-05-02\nABSENT pc1 2027-05-03 2027-05-09")
+    expect send("sue", "PRESENT pc1 2027-05-04 2027-05-05\nPRESENT pc1 2027-05-08 2027-06-01")
+      == "OK 6\nOK 7"
+    expect send("ann", "PUBLICATION 7").lines()[1..]
+      == ["PRESENT pc1 2027-05-08T00:00 2027-06-01T00:00", "OK"]
+    expect send("ann", "ABSENCES 2027-05-01 2027-05-05").lines() == [
+      "ABSENT pc1 2027-05-03T00:00 2027-05-04T00:00",
+      "ABSENT pc1 2027-05-05T00:00 2027-05-08T00:00",
+      "ABSENT pc2 2027-05-01T00:00 2027-05-02T00:00",
+      "OK",
+    ]
+  })
+}
+
+test "an ABSENT or a PRESENT that's refused changes nothing" {
+  with_patrols(() => {
+    _ = send("sue", "ABSENT pc1 2027-05-01 2027-05-02")
+    (planner, line, code) = each(
+      ("ann", "ABSENT pc1 2027-03-01 2027-05-09", "denied"),
+      ("ann", "PRESENT pc1 2027-05-01 2027-05-02", "denied"),
+      ("sue", "PRESENT pc9 2027-05-01 2027-05-02", "missing"),
+      ("sue", "PRESENT pc1 2027-05-02 2027-05-03", "missing"),
+      ("sue", "PRESENT pc1 2027-04-30 2027-05-01", "missing"),
+      ("sue", "PRESENT pc1 2027-05-02 2027-05-01", "syntax"),
+      ("sue", "ABSENT pc1 2027-05-01", "syntax"),
+      ("sue", "ABSENCES 2027-05-02 2027-05-01", "syntax"),
+    )
+    expect send(planner, line).starts_with("ERR {code} ")
+    expect send("ann", "ABSENCES 2027-01-01 2027-12-31\nPUBLICATION 5")
+      == "ABSENT pc1 2027-05-01T00:00 2027-05-02T00:00\nOK\nERR missing there's no publication 5"
+  })
+}
+
+test "when an absence and a shift in it are published at once, the officer ends up off duty" {
+  with_patrols(() => {
+    _ = send("ann", "ASSIGN early pc2")
+    replies = simulate(
+      only: [],
+      () => tasks.all(
+        () => send("ann", "PUBLISH"),
+        () => send("sue", "ABSENT pc2 2027-03-02 2027-03-03"),
+      ),
+    )
+    expect replies == ("OK 4", "UNASSIGN early pc2\nOK 5")
+      or replies == ("ERR broken your draft has 1 problem", "OK 4")
+    expect send("bob", "ROSTER 2027-03-02") == "{early}\nOK"
+  })
+}
+
 // ## Looking at the roster
 
 test "a preview lays the planner's own draft over the live roster" {

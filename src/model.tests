@@ -5,7 +5,7 @@ import random
 import zone { Zone }
 import server/saved_state
 import ./access
-import ./calendar { hour, Minute, Span }
+import ./calendar { hour, Minute, Period, Span }
 import ./commands
 import ./examples { assign, at_hour, cancel, unassign }
 import ./findings { Cause, Finding }
@@ -32,7 +32,11 @@ data Board {
   officers: Map<Name, Officer> = Map(),
   duties: Map<Name, Duty> = Map(),
   crews: Set<(Name, Name)> = Set(),
+  reports: List<Report> = [],  // oldest first
 }
+
+// What a supervisor has said of an officer. The last word on each minute stands.
+data Report { officer: Name, period: Period, is_absent: Bool }
 
 // What a planner wants a duty to be, and what it was when they first changed it. If they want it
 // gone, `told_crew` are those who were on it when they said so, and whom they know to tell.
@@ -98,6 +102,7 @@ fn Draft.works_on(self, live: Board) -> Bool {
   @duties.all((name, wish) => wish.basis == live.duties.get(name))
     and @untold(live).is_empty()
     and live.with_draft(self).is_legal()
+    and live.with_draft(self).is_no_shorter_than(live)
 }
 
 // Returns the bookings that the draft would end without the planner having seen them.
@@ -174,6 +179,14 @@ fn Model.after(self, planner: Name, command: Command) -> Model? {
     }
     :set_officer(name, officer) => next.live.officers[name] = officer
     :set_limits(from, limits) => next.live.limits[from] = limits
+    :absent(officer, period) => {
+      next.live.reports.push(Report { officer, period, is_absent: true })
+      next.live.crews = @live.crews.filter(((duty, it)) => next.live.missed(duty, it) == 0)
+    }
+    :present(officer, period) => {
+      if @live.minutes_absent(officer, period.start, period.end) == 0 { return none }
+      next.live.reports.push(Report { officer, period, is_absent: false })
+    }
   }
 
   next.drafts[planner] = draft
@@ -182,7 +195,12 @@ fn Model.after(self, planner: Name, command: Command) -> Model? {
     return next
   }
 
-  if not next.live.is_legal() { return none }
+  if command is not :absent(_, _)
+      and not (next.live.is_legal() and next.live.is_no_shorter_than(@live)) {
+    return none
+  }
+
+  expect next.live.is_legal()
 
   next.publications += 1
   for name in planners {
@@ -198,7 +216,32 @@ fn Model.after(self, planner: Name, command: Command) -> Model? {
 fn Board.is_legal(self) -> Bool {
   @crews.all(((duty, _)) => @duties.has(duty))
     and officers.all(officer => @works_legally(officer))
-    and @duties.all((name, _) => @vacancies(name) == 0)
+    and @crews.all(((duty, officer)) => @missed(duty, officer) == 0)
+}
+
+fn Board.is_no_shorter_than(self, live: Board) -> Bool {
+  @duties.all((name, _) => not @is_too_short(name, live))
+}
+
+fn Board.is_too_short(self, duty: Name, live: Board) -> Bool {
+  @vacancies(duty) > if live.duties.get(duty) == @duties[duty] { live.vacancies(duty) } else { 0 }
+}
+
+fn Board.missed(self, duty: Name, officer: Name) -> Int {
+  @minutes_absent(officer, @duties[duty].span.start, @duties[duty].span.end)
+}
+
+fn Board.minutes_absent(self, officer: Name, from: Int, to: Int) -> Int {
+  for at, it in reverse @reports {
+    if it.officer != officer or it.period.end <= from or to <= it.period.start { continue }
+    (start, end) = (max(it.period.start, from), min(it.period.end, to))
+    earlier = Board { reports: @reports[..at] }
+    return (if it.is_absent { end - start } else { 0 })
+      + (if from < start { earlier.minutes_absent(officer, from, start) } else { 0 })
+      + (if end < to { earlier.minutes_absent(officer, end, to) } else { 0 })
+  }
+
+  0
 }
 
 fn Board.limits_at(self, minute: Int) -> Limits {
@@ -283,6 +326,7 @@ fn Board.excesses(self, duty: Name, officer: Name) -> Map<Text, Int> {
   span = @duties[duty].span
   var found = Map<Text, Int>()
   found["length/{duty}/{officer}"] = span.end - span.start - @limits_at(span.start).max_shift
+  found["absent/{duty}/{officer}"] = @missed(duty, officer)
 
   for name, other in @duties {
     if name == duty or not @crews.has((name, officer)) { continue }
@@ -322,8 +366,9 @@ fn Draft.troubles(self, live: Board) -> Map<Text, Trouble> {
   }
 
   for name, _ in view.duties {
-    excess = view.vacancies(name)
-    if excess > 0 { found["posts/{name}"] = Trouble { excess } }
+    if view.is_too_short(name, live) {
+      found["posts/{name}"] = Trouble { excess: view.vacancies(name) }
+    }
   }
 
   for (duty, officer) in view.crews {
@@ -527,6 +572,14 @@ fn Dice.turn(edit self, planner: Name) -> List<Command> {
   [:discard, :add(@line()), :publish]
 }
 
+// Anyone may report leave or sickness, or a return, between the other turns.
+fn Dice.absence_turn(edit self, planner: Name) -> List<Command> {
+  if not @one_in(6) { return @turn(planner) }
+  start = @time()
+  period = Period { start, end: start + @minutes([4, 4, 8, 8, 24, 200]) }
+  [if @one_in(2) { :absent(@pick(officers), period) } else { :present(@pick(officers), period) }]
+}
+
 fn Dice.staffing_change(edit self) -> Change {
   span = Span { start: at_hour(-12), end: at_hour(-4) }  // No skill has run out by then.
   match @rng.below(5) {
@@ -548,6 +601,14 @@ fn Dice.staffing_turn(edit self, planner: Name) -> List<Command> {
   for _ in 0..3 { steps.push(:add([@staffing_change()])) }
   steps.push(:publish)
   steps
+}
+
+// The same, but officers go sick for the duty, and are mostly back before long.
+fn Dice.sickness_turn(edit self, planner: Name) -> List<Command> {
+  if not @one_in(4) { return @staffing_turn(planner) }
+  (officer, period) = (@pick(officers), examples.period(-8, 0))
+  if @one_in(4) { return [:absent(officer, period)] }
+  [:absent(officer, period), :present(officer, period)]
 }
 
 fn Dice.day_shift(edit self, duty: Name) -> Change {
@@ -617,6 +678,17 @@ fn expect_same_roster(state: State, live: Board) {
     expect state.live.duty(duty) == live.duties.get(duty)
     expect state.live.crew_names(duty)
       == officers.filter(officer => live.crews.has((duty, officer)))
+  }
+
+  // Each absence is whole, and between them they have every minute that's absent.
+  (first, last) = (calendar.first_minute, calendar.last_minute)
+  for officer in officers {
+    absences = state.live.absences_during(officer, first, last)
+    expect absences.sum(it => it.end - it.start) == live.minutes_absent(officer, first, last)
+    for it in absences {
+      expect live.minutes_absent(officer, it.start, it.end) == it.end - it.start
+      expect live.minutes_absent(officer, it.start - 1, it.end + 1) == it.end - it.start
+    }
   }
 }
 
@@ -747,6 +819,24 @@ test "the server agrees with the model, and meets every kind of problem" {
 
 test "the server agrees with the model in a game that's new to each search" (seed: u32) {
   _ = play(seed, 100, Dice.turn)
+}
+
+test "the server agrees with the model in a new game with absences" (seed: u32) {
+  _ = play(seed, 100, Dice.absence_turn)
+}
+
+test "the server agrees with the model when officers are absent" {
+  set_time_limit(120s)
+  var kinds = Set<Text>()
+  for seed in 0..20 { kinds.add_all(play(u32(seed), 500, Dice.absence_turn)) }
+  expect kinds.has("absent again")
+}
+
+test "the server agrees with the model when sickness leaves a duty short" {
+  set_time_limit(120s)
+  for seed in 0..10 {
+    expect play(u32(seed), 1000, Dice.sickness_turn).has("posts again")
+  }
 }
 
 test "the server agrees with the model when everyone staffs the same duty" {

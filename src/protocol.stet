@@ -1,6 +1,6 @@
 // Parses a line into a request. README.md lists the commands.
 import zone { Zone }
-import ./calendar { day, Minute, parse_day, parse_length, parse_time, Span }
+import ./calendar { day, Minute, parse_day, parse_length, parse_time, Period, Span }
 import ./names { Name }
 import ./rejection { Rejection }
 import ./roster { Action, Change, Duty }
@@ -22,6 +22,7 @@ pub type Query =
   | roster(from: Minute, to: Minute)
   | preview(from: Minute, to: Minute)
   | shifts(officer: Name, from: Minute, to: Minute)
+  | absences(from: Minute, to: Minute)
 
 pub type Command =
   | add(changes: List<Change>)
@@ -30,6 +31,8 @@ pub type Command =
   | publish
   | set_officer(name: Name, officer: Officer)
   | set_limits(from: Minute, limits: Limits)
+  | absent(officer: Name, period: Period)
+  | present(officer: Name, period: Period)
 
 // Returns the token in a connection's first line.
 pub fn parse_login(line: Str) -> Text {
@@ -64,10 +67,17 @@ pub fn parse(local: Zone, line: Str) -> Request {
       :query(:preview(from, to))
     }
     ["SHIFTS", officer, first, last] => {
-      (from, to) = (parse_day(local, first).0, parse_day(local, last).1)
-      if to <= from { fail Rejection(:syntax, "the last day is before the first") }
+      (from, to) = parse_days(local, first, last)
       :query(:shifts(parse_name(officer), from, to))
     }
+    ["ABSENCES", first, last] => {
+      (from, to) = parse_days(local, first, last)
+      :query(:absences(from, to))
+    }
+    ["ABSENT", officer, start, end] =>
+      :command(:absent(parse_name(officer), parse_period(local, start, end)))
+    ["PRESENT", officer, start, end] =>
+      :command(:present(parse_name(officer), parse_period(local, start, end)))
     ["OFFICERS"] => :query(:officers)
     ["OFFICER", name, ..] =>
       :command(:set_officer(parse_name(name), parse_officer(local, words[2..])))
@@ -99,6 +109,9 @@ table usage(command: Str) -> Str? {
   "ROSTER"      => "ROSTER day"
   "PREVIEW"     => "PREVIEW day"
   "SHIFTS"      => "SHIFTS officer first-day last-day"
+  "ABSENCES"    => "ABSENCES first-day last-day"
+  "ABSENT"      => "ABSENT officer start end"
+  "PRESENT"     => "PRESENT officer start end"
   "OFFICERS"    => "OFFICERS"
   "OFFICER"     => "OFFICER name skill[/until]..."
   "RULES"       => "RULES [from rest shift week]"
@@ -107,6 +120,13 @@ table usage(command: Str) -> Str? {
 
 fn parse_name(word: Str) -> Name {
   Name.of(word) else fail Rejection(:syntax, "a name is 1 to 64 of a-z 0-9 - _ .")
+}
+
+// Returns when the first day starts and the last one ends.
+fn parse_days(local: Zone, first: Str, last: Str) -> (Minute, Minute) {
+  (from, to) = (parse_day(local, first).0, parse_day(local, last).1)
+  if to <= from { fail Rejection(:syntax, "the last day is before the first") }
+  (from, to)
 }
 
 fn has_repeats<T: Key + Copy>(items: [T]) -> Bool { Set.of(items).size < items.size }
@@ -159,6 +179,13 @@ fn parse_limits(rest: Str, shift: Str, week: Str) -> Limits? {
     max_shift: try ShiftLength.of(try parse_length(shift)),
     max_week: try WeekLength.of(try parse_length(week)),
   }
+}
+
+fn parse_period(local: Zone, start_word: Str, end_word: Str) -> Period {
+  start = parse_time(local, start_word)
+  end = parse_time(local, end_word)
+  if end <= start { fail Rejection(:syntax, "the end has to be after the start") }
+  Period { start, end }
 }
 
 fn parse_officer(local: Zone, words: [Str]) -> Officer {

@@ -1,6 +1,6 @@
 // The commands that only read.
 import zone { Zone }
-import ./calendar { day, Minute }
+import ./calendar { Minute }
 import ./drafts
 import ./findings
 import ./names { Name }
@@ -25,6 +25,7 @@ pub fn run(state: State, planner: Name, local: Zone, query: Query) -> Text {
     :roster(from, to) => list_duties(state.live, local, from, to)
     :preview(from, to) => list_duties(state.preview(planner), local, from, to)
     :shifts(officer, from, to) => list_shifts(state.preview(planner), local, officer, from, to)
+    :absences(from, to) => list_absences(state.live, local, from, to)
     :limits => ["DEFAULT {wording.limits(default_limits)}"]
       + state.live.limits.all().map(row => wording.rules(local, row.key(), row.value()))
     :officers =>
@@ -79,6 +80,12 @@ fn list_duties(view: Roster, local: Zone, from: Minute, to: Minute) -> List<Text
 
 fn list_shifts(view: Roster, local: Zone, officer: Name, from: Minute, to: Minute) -> List<Text> {
   view.check_officer(officer)
-  shifts = view.shifts(officer, from - day, to - 1).filter(shift => shift.span.end > from)
+  shifts = view.shifts_during(officer, from, to)
   shifts.map(shift => "SHIFT {shift.duty} {wording.span(local, shift.span)}")
+}
+
+fn list_absences(live: Roster, local: Zone, from: Minute, to: Minute) -> List<Text> {
+  live.officers.all().keys().flat_map(officer => {
+    live.absences_during(officer, from, to).map(period => wording.absence(local, officer, period))
+  })
 }

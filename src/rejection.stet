@@ -4,7 +4,7 @@ pub type Code =
   | unknown  // There's no such command.
   | syntax   // An argument is missing, malformed or out of range.
   | denied   // The client hasn't signed in, or isn't a supervisor.
-  | missing  // There's no such duty, officer, change or publication.
+  | missing  // There's no such duty, officer, absence, change or publication.
   | full     // The draft would be too large.
   | empty    // There's nothing to publish.
   | broken   // Publishing it would break the force's rules, or undo a colleague's edit.

@@ -254,6 +254,11 @@ pub fn Roster.shifts(self, officer: Name, first: Int, last: Int) -> List<Shift> 
   })
 }
 
+// Returns the officer's shifts that have a minute from `from` up to `to`, earliest first.
+pub fn Roster.shifts_during(self, officer: Name, from: Minute, to: Minute) -> List<Shift> {
+  @shifts(officer, from - day, to - 1).filter(shift => shift.span.end > from)
+}
+
 fn Roster.bookings_of(self, officer: Name, first: Int, last: Int) -> List<((Name, Name), Booking)> {
   claim every row in result { @bookings.row(row.0) == row.1 }
   claim every row in result { row.0.1 == officer and first <= row.1.span.start <= last }

@@ -3,7 +3,7 @@
 import server/saved_state
 import server/store
 import ./audit
-import ./calendar { Minute }
+import ./calendar { Minute, Period }
 import ./drafts { Drafts }
 import ./findings { Cause, Findings }
 import ./lawful { is_lawful }
@@ -18,6 +18,8 @@ pub type Content =
   | changes(List<Change>)
   | officer(name: Name, officer: Officer)
   | limits(from: Minute, limits: Limits)
+  | absent(officer: Name, period: Period, removals: List<Change>)
+  | present(officer: Name, period: Period)
 
 pub data Publication { planner: Name, at: Moment, content: Content }
 
@@ -254,6 +256,40 @@ pub fn State.publish_limits(
   }
 
   @record(Publication { planner, at: now, content: :limits(from, limits) })
+}
+
+// Also returns the changes that took the officer off their duties, earliest first.
+pub fn State.publish_absence(
+  edit self,
+  planner: Name,
+  now: Moment,
+  officer: Name,
+  period: Period,
+) -> (Int, List<Change>) {
+  @live.check_officer(officer)
+  missed = @live.shifts_during(officer, period.start, period.end)
+  removals = missed.map(shift => Change { duty: shift.duty, action: :unassign(officer) })
+  _ = @live.apply(removals)  // Only an assignment can be stranded.
+  @live.add_absence(officer, period)
+
+  number = @record(Publication { planner, at: now, content: :absent(officer, period, removals) })
+  (number, removals)
+}
+
+pub fn State.publish_presence(
+  edit self,
+  planner: Name,
+  now: Moment,
+  officer: Name,
+  period: Period,
+) -> Int {
+  @live.check_officer(officer)
+  if @live.absences_during(officer, period.start, period.end).is_empty() {
+    fail Rejection(:missing, "{officer} isn't absent in that time")
+  }
+
+  @live.remove_absence(officer, period)
+  @record(Publication { planner, at: now, content: :present(officer, period) })
 }
 
 fn refuse_if_any(found: [problems.Problem]) {

@@ -1,7 +1,7 @@
 // How the server's values are written in its lines. Where a command sets a value, the value is
 // written as that command.
 import zone { Zone }
-import ./calendar { format_length, format_time, Minute, Span }
+import ./calendar { format_length, format_time, Minute, Period, Span }
 import ./findings { Finding }
 import ./names { Name }
 import ./problems { Problem }
@@ -18,6 +18,12 @@ pub fn officer(local: Zone, name: Name, record: Officer) -> Text {
   }
 
   line
+}
+
+pub fn absence(local: Zone, name: Name, it: Period) -> Text { "ABSENT {name} {period(local, it)}" }
+
+fn period(local: Zone, it: Period) -> Text {
+  "{format_time(local, it.start)} {format_time(local, it.end)}"
 }
 
 pub fn rules(local: Zone, from: Minute, it: Limits) -> Text {
@@ -65,6 +71,9 @@ pub fn content(local: Zone, it: Content) -> List<Text> {
     :changes(changes) => changes.map(each => change(local, each))
     :officer(name, record) => [officer(local, name, record)]
     :limits(from, set) => [rules(local, from, set)]
+    :absent(name, time, removals) =>
+      [absence(local, name, time)] + removals.map(each => change(local, each))
+    :present(name, time) => ["PRESENT {name} {period(local, time)}"]
   }
 }
 

@@ -515,6 +515,27 @@ test "a night duty is listed on both of its days, unless it ends at midnight" {
   })
 }
 
+test "the short live duties are listed by start and then name, with the posts that are empty" {
+  with_patrols(() => {
+    night = "2027-06-01T22:00 2027-06-02T06:00"
+    _ = send("sue", "OFFICER pc3\nOFFICER pc4")
+    _ = send("bob", "DUTY raid {night} @pc1\nASSIGN raid pc1")
+    expect publish("bob", "DUTY gate {night} driver any:2\nASSIGN gate pc2 pc3 pc4") == "OK 6"
+    for officer in ["pc1", "pc3", "pc4"] {
+      _ = send("sue", "ABSENT {officer} 2027-01-01 2028-01-01")
+    }
+
+    _ = send("ann", "CANCEL gate")
+
+    expect send("ann", "ROSTER 2027-06-02").contains("CREW gate pc2 as driver")
+    gaps = "GAP gate {night} any:2\nGAP raid {night} @pc1\nOK"
+    expect send("ann", "GAPS 2027-06-02 2027-06-02") == gaps
+    expect send("ann", "GAPS 2027-03-01 2027-06-01")
+      == "GAP late 2027-03-01T14:00 2027-03-01T22:00 driver\n{gaps}"
+    expect send("ann", "GAPS 2027-03-02 2027-05-31") == "OK"
+  })
+}
+
 // ## Privacy
 
 fn pick(edit rng: random.Rng, words: [Str]) -> Text { words[rng.below(words.size)] }

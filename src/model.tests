@@ -692,6 +692,31 @@ fn expect_same_roster(state: State, live: Board) {
   }
 }
 
+// Returns the posts that GAPS lists for each duty.
+fn listed_gaps(state: State) -> Map<Name, List<Post>> {
+  local = Zone.new_utc()
+  listing = queries.run(state, "ann", local, :gaps(calendar.first_minute, calendar.last_minute))
+  Map.of_pairs(listing.lines().filter_map(line => {
+    request = protocol.parse(local, "DUTY {try line.strip_prefix("GAP ")}")
+    :command(:add(changes)) = request else panic("a gap is written as a duty")
+    :set(duty) = changes[0].action else panic("a gap is written as a duty")
+    (changes[0].duty, duty.posts)
+  }))
+}
+
+fn expect_true_gaps(state: State, live: Board) {
+  gaps = listed_gaps(state)
+  expect gaps.keys()
+    == duties
+      .filter(name => live.duties.has(name) and live.vacancies(name) > 0)
+      .sorted_by(name => live.duties[name].span.start)
+
+  for name, posts in gaps {
+    expect posts.sum(post => post.count) == live.vacancies(name)
+    expect live.is_put_right_by(name, posts)
+  }
+}
+
 fn trouble_of(finding: Finding) -> Trouble {
   named = Trouble { change: finding.problem.changes.join(", "), causes: finding.causes }
   match finding.problem.fault {
@@ -792,6 +817,7 @@ fn play(seed: u32, steps: Int, turn: fn(edit Dice, Name) -> List<Command>) -> Se
     for command in turn(edit dice, actor) { take_step(edit state, edit model, actor, command) }
 
     expect_same_roster(state, model.live)
+    expect_true_gaps(state, model.live)
     expect state.publications.size() == model.publications
     for planner in planners {
       expect state.drafts.changes_of(planner) == model.drafts[planner].changes()

@@ -23,6 +23,7 @@ pub type Query =
   | preview(from: Minute, to: Minute)
   | shifts(officer: Name, from: Minute, to: Minute)
   | absences(from: Minute, to: Minute)
+  | gaps(from: Minute, to: Minute)
 
 pub type Command =
   | add(changes: List<Change>)
@@ -74,6 +75,10 @@ pub fn parse(local: Zone, line: Str) -> Request {
       (from, to) = parse_days(local, first, last)
       :query(:absences(from, to))
     }
+    ["GAPS", first, last] => {
+      (from, to) = parse_days(local, first, last)
+      :query(:gaps(from, to))
+    }
     ["ABSENT", officer, start, end] =>
       :command(:absent(parse_name(officer), parse_period(local, start, end)))
     ["PRESENT", officer, start, end] =>
@@ -109,6 +114,7 @@ table usage(command: Str) -> Str? {
   "ROSTER"      => "ROSTER day"
   "PREVIEW"     => "PREVIEW day"
   "SHIFTS"      => "SHIFTS officer first-day last-day"
+  "GAPS"        => "GAPS first-day last-day"
   "ABSENCES"    => "ABSENCES first-day last-day"
   "ABSENT"      => "ABSENT officer start end"
   "PRESENT"     => "PRESENT officer start end"

@@ -6,7 +6,7 @@ import ./findings
 import ./names { Name }
 import ./protocol { Query }
 import ./rejection { Rejection }
-import ./roster { Change, Roster }
+import ./roster { Change, Duty, Roster }
 import ./staffing
 import ./state { State }
 import ./wording
@@ -26,6 +26,7 @@ pub fn run(state: State, planner: Name, local: Zone, query: Query) -> Text {
     :preview(from, to) => list_duties(state.preview(planner), local, from, to)
     :shifts(officer, from, to) => list_shifts(state.preview(planner), local, officer, from, to)
     :absences(from, to) => list_absences(state.live, local, from, to)
+    :gaps(from, to) => list_gaps(state.live, local, from, to)
     :limits => ["DEFAULT {wording.limits(default_limits)}"]
       + state.live.limits.all().map(row => wording.rules(local, row.key(), row.value()))
     :officers =>
@@ -87,5 +88,13 @@ fn list_shifts(view: Roster, local: Zone, officer: Name, from: Minute, to: Minut
 fn list_absences(live: Roster, local: Zone, from: Minute, to: Minute) -> List<Text> {
   live.officers.all().keys().flat_map(officer => {
     live.absences_during(officer, from, to).map(period => wording.absence(local, officer, period))
+  })
+}
+
+fn list_gaps(live: Roster, local: Zone, from: Minute, to: Minute) -> List<Text> {
+  live.duties_during(from, to).filter_map(((name, duty)) => {
+    vacancies = staffing.staff(duty.posts, live.crew(name), duty.span.end).vacant(duty.posts)
+    if vacancies.is_empty() { return none }
+    "GAP {name} {wording.duty(local, Duty { span: duty.span, posts: vacancies })}"
   })
 }

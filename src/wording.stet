@@ -38,7 +38,7 @@ pub fn change(local: Zone, it: Change) -> Text {
   if it.action is :set(details) { "{it.label()} {duty(local, details)}" } else { it.label() }
 }
 
-fn duty(local: Zone, it: Duty) -> Text {
+pub fn duty(local: Zone, it: Duty) -> Text {
   var text = span(local, it.span)
   for each in it.posts { text.add(" {post(each)}") }
   text

@@ -148,8 +148,15 @@ spec fn is_fair_by_post(finding: Finding, was: Finding?, cause: Cause?, is_worse
   earlier = was
     else return finding.causes == (if cause is some(it) { [it] } else { [] })
       and lasting_of(finding).is_empty()
-      and every post in lacks {
-        if cause is some(it) { is_blamed_for(finding, post.need, it) }
+      and (every post in lacks {
+        if cause is some(it) and is_shorter(post, finding.problem.live_gaps) {
+          is_blamed_for(finding, post.need, it)
+        }
+      })
+      and every share in finding.shares {
+        any post in lacks {
+          post.need == share.need and is_shorter(post, finding.problem.live_gaps)
+        }
       }
 
   if finding.problem.fault == earlier.problem.fault {
@@ -214,10 +221,15 @@ fn posts_finding(problem: Problem, was: Finding?, cause: Cause?, is_worsened: Bo
 
   latest: List<Cause> = if cause is some(it) { [it] } else { [] }
   earlier = was else {
+    // A vacancy that the live duty has too isn't what broke the draft.
+    added = problem.vacancies().filter(post => {
+      problem.live_gaps.all(it => it.need != post.need or it.count < post.count)
+    })
+
     shares = if latest.is_empty() {
       []
     } else {
-      problem.vacancies().map(post => Share { need: post.need, causes: latest })
+      added.map(post => Share { need: post.need, causes: latest })
     }
 
     return Finding { problem, causes: latest, lasting: [], shares }

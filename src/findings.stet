@@ -109,6 +109,7 @@ pub fn Findings.of(self, planner: Name) -> Map<Text, Finding> {
   all.retain((_, finding) => finding.problem.is_listed())
   for _, edit finding in all {
     finding.problem.span = none
+    finding.problem.live_gaps.clear()
     finding.lasting = none
     finding.shares.clear()
   }

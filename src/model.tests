@@ -78,6 +78,7 @@ data Model {
   // several right answers, so this is the server's, which `expect_true_findings` checks.
   told: Map<(Name, Text), List<Post>> = Map(),
   gaps: Map<(Name, Text), Map<Need, Gap>> = Map(),  // the same at the last check, with its blame
+  live_gaps: Map<Name, List<Post>> = Map(),  // These are the server's too, as GAPS lists them.
 }
 
 fn Board.with_draft(self, draft: Draft) -> Board {
@@ -440,6 +441,7 @@ fn Model.blame_posts(
     before = was.get(need) else Gap {}
     gap.causes = before.causes
     if gap.count <= before.count { continue }
+    if was.is_empty() and @is_live_gap(view, id.trim_prefix("posts/"), need, gap.count) { continue }
     if is_harmed and cause is some(it) { gap.causes.push(it) }
 
     // With no harm done, the gap has only moved here from another post.
@@ -453,6 +455,12 @@ fn Model.blame_posts(
   if is_harmed and cause is some(it) { expect causes.has(it) }
   @gaps[(planner, id)] = gaps
   causes
+}
+
+// Whether the duty is as it is live, where it lacks just as many of this kind.
+fn Model.is_live_gap(self, view: Board, duty: Name, need: Need, count: Int) -> Bool {
+  @live.duties.get(duty) == view.duties[duty]
+    and (@live_gaps.get(duty) else []).any(post => post.need == need and post.count >= count)
 }
 
 fn Model.recheck(edit self, planner: Name, cause: Cause?) {
@@ -664,6 +672,7 @@ fn take_step(edit state: State, edit model: Model, planner: Name, command: Comma
     }
   }
 
+  model.live_gaps = listed_gaps(state)
   next = model.after(planner, command)
   expect is_accepted == (next is not none)
   if next is some(accepted) { model = accepted }
@@ -704,8 +713,7 @@ fn listed_gaps(state: State) -> Map<Name, List<Post>> {
   }))
 }
 
-fn expect_true_gaps(state: State, live: Board) {
-  gaps = listed_gaps(state)
+fn expect_true_gaps(gaps: Map<Name, List<Post>>, live: Board) {
   expect gaps.keys()
     == duties
       .filter(name => live.duties.has(name) and live.vacancies(name) > 0)
@@ -817,7 +825,7 @@ fn play(seed: u32, steps: Int, turn: fn(edit Dice, Name) -> List<Command>) -> Se
     for command in turn(edit dice, actor) { take_step(edit state, edit model, actor, command) }
 
     expect_same_roster(state, model.live)
-    expect_true_gaps(state, model.live)
+    expect_true_gaps(model.live_gaps, model.live)
     expect state.publications.size() == model.publications
     for planner in planners {
       expect state.drafts.changes_of(planner) == model.drafts[planner].changes()

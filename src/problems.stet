@@ -28,6 +28,7 @@ pub data Problem {
   fault: Fault,
   changes: List<Text> = [],  // the labels of the draft's changes that don't work
   span: Span? = none,  // for a shift that's over its hours, its times, which say what weeks it's in
+  live_gaps: List<Post> = [],  // for a change to a duty's crew alone, the posts that it lacks live
 }
 
 // Names the problem. It keeps its id while it gets better or worse.
@@ -226,9 +227,8 @@ fn understaffed(live: Roster, after: Roster, name: Name, changes: [Change]) -> P
   if vacancies.is_empty() { return none }
 
   // A duty that an absence has left short may stay so, unless its times or posts change.
-  if live.duty(name) == duty and staffed.vacancies.sum() <= lack_of(live, name, duty) {
-    return none
-  }
+  (live_gaps, allowed) = if live.duty(name) == duty { lack_of(live, name, duty) } else { ([], 0) }
+  if staffed.vacancies.sum() <= allowed { return none }
 
   // An assignment still works if its officer fills a post.
   var spare = Set<Name>()
@@ -251,13 +251,16 @@ fn understaffed(live: Roster, after: Roster, name: Name, changes: [Change]) -> P
     duty: name,
     fault: :unfilled(vacancies),
     changes: failing.map(change => change.label()),
+    live_gaps,
   }
 }
 
-fn lack_of(live: Roster, name: Name, duty: Duty) -> Int {
+// Returns the live duty's vacancies, and how many officers it lacks.
+fn lack_of(live: Roster, name: Name, duty: Duty) -> (List<Post>, Int) {
   crew = live.crew(name)
-  open = staffing.staff(duty.posts, crew, duty.span.end).open_needs(duty.posts, crew, duty.span.end)
-  staffing.least_lack(duty.posts, crew, duty.span.end, open)
+  staffed = staffing.staff(duty.posts, crew, duty.span.end)
+  open = staffed.open_needs(duty.posts, crew, duty.span.end)
+  (staffed.vacant(duty.posts), staffing.least_lack(duty.posts, crew, duty.span.end, open))
 }
 
 // ## Rest, hours and absence

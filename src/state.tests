@@ -127,6 +127,39 @@ test "a colleague is still named when an officer with two skills moves their vac
   expect state.blame() == ["posts/late: bob"]
 }
 
+test "a colleague isn't named for a vacancy that an absence had already left" {
+  var state = fully_crewed(["driver", "medic"])
+  for medic in ["pc3", "pc4"] { _ = state.publish_absence("sue", now, medic, period(0, 24)) }
+  state.add_to_draft("ann", [unassign("late", "pc1")])
+  state.publish("bob", [unassign("late", "pc2")])
+  state.add_to_draft("ann", [set("late", 14, 23, ["driver", "medic"])])
+  expect state.blame() == ["posts/late: bob"]
+
+  state.publish("bob", [assign("late", "pc2")])
+  expect state.blame() == ["posts/late:"]
+}
+
+test "an absence is blamed if it leaves a draft short, and not if it only leaves the live duty so" {
+  var state = fully_crewed(["driver", "medic"])
+  state.add_to_draft("ann", [unassign("late", "pc1")])
+  for medic in ["pc3", "pc4"] { _ = state.publish_absence("sue", now, medic, period(0, 24)) }
+  expect state.blame().is_empty()
+
+  _ = state.publish_absence("dan", now, "pc2", period(0, 24))
+  expect state.blame() == ["posts/late: dan"]
+}
+
+test "a colleague who fills a short duty breaks a draft that only swapped its vacancy" {
+  var state = fully_crewed(["driver", "medic"])
+  state.publish("sue", [unassign("late", "pc2"), unassign("late", "pc4")])
+  _ = state.publish_absence("sue", now, "pc3", period(0, 24))
+  state.add_to_draft("ann", [unassign("late", "pc1"), assign("late", "pc4")])
+  expect state.blame().is_empty()
+
+  state.publish("bob", [assign("late", "pc4")])
+  expect state.blame() == ["posts/late: bob"]
+}
+
 test "a supervisor who ends a skill is blamed too" {
   var state = monday()
   _ = state.publish_officer("sue", now, "pc2", officer_with(["driver"]))
@@ -163,6 +196,18 @@ test "a change that a colleague publishes first leaves the draft" {
   state.add_to_draft("ann", [set("late", 14, 22), unassign("late", "pc1")])
   state.publish("bob", [set("late", 14, 22)])
   expect state.drafts.changes_of("ann") == [unassign("late", "pc1")] and state.blame().is_empty()
+}
+
+test "a publication is blamed for an absence only if more of the shift is absent" {
+  var state = monday()
+  state.add_to_draft("ann", [set("early", 40, 48), assign("early", "pc1")])
+  _ = state.publish_absence("sue", now, "pc1", period(30, 42))
+  _ = state.publish_absence("bob", now, "pc1", period(25, 42))
+  expect state.blame() == ["absent/early/pc1: sue"]
+
+  _ = state.publish_absence("cat", now, "pc1", period(47, 50))
+  _ = state.publish_presence("dan", now, "pc1", period(25, 42))
+  expect state.blame() == ["absent/early/pc1: sue cat"]
 }
 
 // ## Hours

@@ -536,6 +536,36 @@ test "the short live duties are listed by start and then name, with the posts th
   })
 }
 
+test "FREE lists just those whom an ASSIGN would give no problem" {
+  with_patrols(() => {
+    _ = send("sue", "OFFICER pc3\nOFFICER pc4\nOFFICER pc5 medic/2028-01-01 driver\nOFFICER pc6")
+    _ = send("sue", "RULES 2027-03-02 11h 12h 12h\nABSENT pc3 2027-03-02T13:59 2027-04-01")
+    _ = send("sue", "ABSENT pc5 2027-02-27 2027-03-02T06:00")
+
+    // pc1 would be short of rest, and pc4 over their hours in a later week. Half an hour of pc2's
+    // shift is in the week that ends with this one.
+    _ = send("ann", "DUTY fri 2027-03-05T08:00 2027-03-05T12:01\nASSIGN fri pc4")
+    _ = send("ann", "DUTY tue 2027-02-23T08:00 2027-02-23T14:30\nASSIGN tue pc2")
+    expect send("ann", "FREE early").lines()
+      == ["FREE pc5 spare 0h medic driver", "FREE pc6 spare 0h", "FREE pc2 spare 0h30 driver", "OK"]
+
+    number = each(1..=6)
+    expect send("ann", "ASSIGN early pc{number}\nCHECK").contains("BROKEN") == (number is 1 | 3 | 4)
+    expect not send("ann", "FREE early").contains("pc{number}")
+  })
+}
+
+test "an officer whom my draft took off a duty is FREE for it, unless I've booked them elsewhere" {
+  with_patrols(() => {
+    _ = send("ann", "UNASSIGN late pc1")
+    expect send("ann", "FREE late")
+      == "FREE pc1 fills 0h driver medic\nFREE pc2 fills 0h driver\nOK"
+    _ = send("ann", "ASSIGN early pc1")
+    expect send("ann", "FREE late") == "FREE pc2 fills 0h driver\nOK"
+    expect send("ann", "CANCEL late\nFREE late") == "OK\nERR missing there's no duty late"
+  })
+}
+
 // ## Privacy
 
 fn pick(edit rng: random.Rng, words: [Str]) -> Text { words[rng.below(words.size)] }
@@ -559,11 +589,12 @@ fn random_draft_line(edit rng: random.Rng) -> Text {
 }
 
 fn random_line(edit rng: random.Rng) -> Text {
-  match rng.below(12) {
+  match rng.below(14) {
     0 => "OFFICER {pick(edit rng, ["pc1", "pc2", "pc3"])} {pick(edit rng, ["", "driver medic"])}"
     1 => "RULES 2027-03-01 {pick(edit rng, ["8h", "17h"])} {pick(edit rng, ["8h", "16h"])} 60h"
     2..=4 => "PUBLISH"
     5 => "DISCARD"
+    6..=7 => "{pick(edit rng, ["ABSENT", "PRESENT"])} {pick(edit rng, ["pc1", "pc2"])} 2027-03-01 2027-03-02"
     else => random_draft_line(edit rng)
   }
 }
@@ -573,6 +604,8 @@ fn every_query(count: Int) -> Text {
   var lines = "DRAFT\nCHECK\nOFFICERS\nRULES\n"
   for date in ["2027-03-01", "2027-03-02"] { lines.add("ROSTER {date}\nPREVIEW {date}\n") }
   for number in 1..=3 { lines.add("SHIFTS pc{number} 2027-03-01 2027-03-02\n") }
+  lines.add("GAPS 2027-03-01 2027-03-02\nABSENCES 2027-03-01 2027-03-02\n")
+  for duty in ["late", "early", "raid", "court"] { lines.add("FREE {duty}\n") }
   for number in 1..=count { lines.add("PUBLICATION {number}\n") }
   lines
 }

@@ -14,6 +14,7 @@ import ./news { News }
 import ./problems { Problem }
 import ./protocol { Command }
 import ./queries
+import ./rejection { Rejection }
 import ./roster { Action, Change, Duty }
 import ./staffing { Need, Officer, Post, Skill }
 import ./state { State }
@@ -781,6 +782,46 @@ fn expect_fair_vacancy(view: Board, draft: Draft, problem: Problem) {
   expect listed.size + seated.size + harmless == changes.size
 }
 
+// Tries each officer on the duty, and writes what FREE has to list.
+fn Board.cover_for(self, duty: Name) -> List<Text> {
+  end = @duties[duty].span.end
+  var rows = List<(Bool, Int, Text)>()
+  for officer in officers {
+    var trial = copy self
+    if not trial.crews.add((duty, officer)) { continue }
+    if trial.excesses(duty, officer).any((_, excess) => excess > 0) { continue }
+
+    is_spare = trial.vacancies(duty) == @vacancies(duty)
+    minutes = worked(@spans_of(officer), end - 168 * hour, end)
+    skills = @officers[officer].skills.filter(it => (it.until else end) >= end)
+    words = [if is_spare { "spare" } else { "fills" }, calendar.format_length(minutes)]
+    rows.push(
+      (
+        is_spare,
+        minutes,
+        "FREE {officer} {words.join(" ")}{skills.map(it => " {it.name}").join("")}",
+      )
+    )
+  }
+
+  rows.sorted().map(row => row.2)
+}
+
+fn expect_true_cover(state: State, model: Model, planner: Name) {
+  view = model.live.with_draft(model.drafts[planner])
+  for duty in duties {
+    if view.duties.has(duty) {
+      expect queries.run(state, planner, Zone.new_utc(), :free(duty))
+        == (view.cover_for(duty) + ["OK\n"]).join("\n")
+    } else {
+      expect queries.run(state, planner, Zone.new_utc(), :free(duty)) fails Rejection {
+        code: :missing,
+        ..,
+      }
+    }
+  }
+}
+
 // A planner's screen, which goes by the notices alone.
 data Screen { news: News, broken: Map<Text, Text> = Map(), last_publication: Int = 0 }
 
@@ -826,6 +867,7 @@ fn play(seed: u32, steps: Int, turn: fn(edit Dice, Name) -> List<Command>) -> Se
 
     expect_same_roster(state, model.live)
     expect_true_gaps(model.live_gaps, model.live)
+    expect_true_cover(state, model, actor)
     expect state.publications.size() == model.publications
     for planner in planners {
       expect state.drafts.changes_of(planner) == model.drafts[planner].changes()

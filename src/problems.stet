@@ -170,6 +170,14 @@ pub fn of_limits(after: Roster, from: Minute) -> List<Problem> {
   after.officers.all().keys().filter_map(officer => first_breach(after, officer, from))
 }
 
+// Returns the problems of the officer's shift on a duty that starts at `start`.
+pub fn of_shift(after: Roster, officer: Name, duty: Name, start: Minute) -> List<Problem> {
+  change = Change { duty, action: :assign(officer) }
+  shift_problems(after, officer, Map.of_pairs([
+    (duty, Placement { start, change: change.label() }),
+  ]))
+}
+
 fn overtaken(live: Roster, entry: Drafted) -> Problem? {
   if entry.change.action is :assign(_) | :unassign(_) { return none }
   now = live.duty(entry.change.duty)

@@ -24,6 +24,7 @@ pub type Query =
   | shifts(officer: Name, from: Minute, to: Minute)
   | absences(from: Minute, to: Minute)
   | gaps(from: Minute, to: Minute)
+  | free(duty: Name)
 
 pub type Command =
   | add(changes: List<Change>)
@@ -79,6 +80,7 @@ pub fn parse(local: Zone, line: Str) -> Request {
       (from, to) = parse_days(local, first, last)
       :query(:gaps(from, to))
     }
+    ["FREE", duty] => :query(:free(parse_name(duty)))
     ["ABSENT", officer, start, end] =>
       :command(:absent(parse_name(officer), parse_period(local, start, end)))
     ["PRESENT", officer, start, end] =>
@@ -115,6 +117,7 @@ table usage(command: Str) -> Str? {
   "PREVIEW"     => "PREVIEW day"
   "SHIFTS"      => "SHIFTS officer first-day last-day"
   "GAPS"        => "GAPS first-day last-day"
+  "FREE"        => "FREE duty"
   "ABSENCES"    => "ABSENCES first-day last-day"
   "ABSENT"      => "ABSENT officer start end"
   "PRESENT"     => "PRESENT officer start end"

@@ -1,6 +1,7 @@
 // The commands that only read.
 import zone { Zone }
 import ./calendar { Minute }
+import ./cover
 import ./drafts
 import ./findings
 import ./names { Name }
@@ -27,6 +28,7 @@ pub fn run(state: State, planner: Name, local: Zone, query: Query) -> Text {
     :shifts(officer, from, to) => list_shifts(state.preview(planner), local, officer, from, to)
     :absences(from, to) => list_absences(state.live, local, from, to)
     :gaps(from, to) => list_gaps(state.live, local, from, to)
+    :free(duty) => cover.candidates(state.preview(planner), duty).map(it => wording.candidate(it))
     :limits => ["DEFAULT {wording.limits(default_limits)}"]
       + state.live.limits.all().map(row => wording.rules(local, row.key(), row.value()))
     :officers =>

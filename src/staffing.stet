@@ -180,10 +180,11 @@ pub fn Member.can_fill(self, need: Need, end: Minute) -> Bool {
   match need {
     :anyone => true
     :officer(name) => @name == name
-    :skill(name) =>
-      @officer.skills.any(skill => skill.name == name and end <= (skill.until else end))
+    :skill(name) => @officer.skills.any(skill => skill.name == name and skill.counts_at(end))
   }
 }
+
+pub fn Skill.counts_at(self, end: Minute) -> Bool { end <= (@until else end) }
 
 // Returns whether each option is part of a largest matching. One unit flows from the source to each
 // member, along an option to a post, and on to the sink.

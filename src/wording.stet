@@ -2,6 +2,7 @@
 // written as that command.
 import zone { Zone }
 import ./calendar { format_length, format_time, Minute, Period, Span }
+import ./cover { Candidate }
 import ./findings { Finding }
 import ./names { Name }
 import ./problems { Problem }
@@ -58,6 +59,12 @@ pub fn need(it: Need) -> Text {
     :skill(name) => name
     :officer(name) => "@{name}"
   }
+}
+
+pub fn candidate(it: Candidate) -> Text {
+  var line = "FREE {it.name} {if it.fills { "fills" } else { "spare" }} {format_length(it.minutes)}"
+  for skill in it.skills { line.add(" {skill}") }
+  line
 }
 
 // ## Publications

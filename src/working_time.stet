@@ -1,5 +1,5 @@
 // The rules for one officer's rest and hours.
-import ./calendar { day, hour, Span, week }
+import ./calendar { day, hour, Minute, Span, week }
 import ./names { Name }
 
 // A shift lists only this many clashes, so that a draft's problems can't grow with the square of
@@ -148,8 +148,14 @@ pub fn week_ending_with(shifts: [Shift], last: Shift) -> Week {
   claim is_week_of(result, shifts, last)
 
   end = last.span.end
-  minutes = shifts.sum(shift => minutes_between(shift.span, end - week, end))
-  Week { end, minutes, limit: last.limits.max_week }
+  Week { end, minutes: minutes_up_to(shifts, end), limit: last.limits.max_week }
+}
+
+// Returns how much of the shifts is in the 168 hours up to `end`.
+pub fn minutes_up_to(shifts: [Shift], end: Minute) -> Int {
+  claim result == worked_in_week(shifts, end)
+
+  shifts.sum(shift => minutes_between(shift.span, end - week, end))
 }
 
 fn minutes_between(span: Span, from: Int, to: Int) -> Int {

@@ -566,6 +566,108 @@ test "an officer whom my draft took off a duty is FREE for it, unless I've booke
   })
 }
 
+// ## A spell of leave, from start to end
+
+const monday = "2027-03-22T08:00 2027-03-22T16:00"
+
+fn publish_weekend() {
+  for officer in ["pc1 driver", "pc2 driver medic", "pc3 medic", "pc4", "pc5 driver"] {
+    _ = send("sue", "OFFICER {officer}")
+  }
+
+  expect send("sue", "OFFICER pc6 driver psu/2027-03-22") == "OK 6"
+  _ = send("bob", "DUTY sat 2027-03-20T08:00 2027-03-20T16:00\nASSIGN sat pc1 pc3")
+  _ = send("bob", "DUTY night 2027-03-21T18:00 2027-03-22T02:00\nASSIGN night pc5")
+  expect publish("bob", "DUTY mon {monday} driver medic\nASSIGN mon pc1 pc2") == "OK 7"
+}
+
+// Ann's shift is over the change of the clocks.
+fn send_pc1_on_leave() {
+  _ = send("ann", "DUTY m 2027-03-27T22:00 2027-03-28T07:00 driver\nASSIGN m pc1")
+  expect send("sue", "ABSENT pc1 2027-03-20T16:00 2027-04-01") == "UNASSIGN mon pc1\nOK 8"
+  expect notices("ann") == [
+    "* PUBLISHED 8 sue",
+    "* BROKEN absent/m/pc1 | ASSIGN m pc1 | pc1 is absent for 8h of m | by sue in 8",
+  ]
+
+  expect send("ann", "ROSTER 2027-03-20").contains("CREW sat pc1")
+  expect send("ann", "PUBLISH") == "ERR broken your draft has 1 problem"
+  expect send("ann", "PUBLICATION 8").lines()[1..]
+    == ["ABSENT pc1 2027-03-20T16:00 2027-04-01T00:00", "UNASSIGN mon pc1", "OK"]
+}
+
+fn look_for_cover() {
+  three = "FREE pc6 fills 0h driver\nFREE pc3 fills 8h medic\nFREE pc4 spare 0h\nOK"
+  expect send("bob", "FREE mon") == three
+  _ = send("bob", "UNASSIGN night pc5")
+  expect send("bob", "FREE mon") == "FREE pc5 fills 0h driver\n{three}"
+  expect send("ann", "FREE mon") == three
+  _ = send("bob", "DISCARD")
+}
+
+// Returns the notices that a line brings Bob, who then discards it.
+fn bob_tries(line: Str) -> List<Text> {
+  heard = exchange("bob", "{line}\n").filter(it => it.starts_with("* BROKEN"))
+  _ = send("bob", "DISCARD")
+  heard
+}
+
+fn work_on_short_duty() {
+  expect publish("bob", "ASSIGN mon pc4") == "OK 9"
+  expect bob_tries("UNASSIGN mon pc2")
+    == ["* BROKEN posts/mon | UNASSIGN mon pc2 | mon would lack driver medic | your own"]
+  expect bob_tries("DUTY mon 2027-03-22T09:00 2027-03-22T17:00 driver medic")
+    == ["* BROKEN posts/mon | DUTY mon | mon would lack medic | your own"]
+
+  expect send("sue", "OFFICER pc2").starts_with("ERR broken ")
+  expect send("sue", "OFFICER pc2 driver") == "OK 10"
+  expect send("sue", "GAPS 2027-03-20 2027-03-28") == "GAP mon {monday} medic\nOK"
+  expect publish("bob", "ASSIGN mon pc3") == "OK 11"
+  expect send("sue", "GAPS 2027-03-20 2027-03-28") == "OK"
+
+  expect bob_tries("DUTY sat 2027-03-20T10:00 2027-03-20T18:00")
+    == ["* BROKEN absent/sat/pc1 | DUTY sat | pc1 is absent for 2h of sat | your own"]
+}
+
+fn bring_pc1_back() {
+  expect send("sue", "PRESENT pc1 2027-03-27 2027-03-28T03:00") == "OK 12"
+  restart()
+  expect send("ann", "CHECK")
+    == "BROKEN absent/m/pc1 | ASSIGN m pc1 | pc1 is absent for 4h of m | by sue in 8\nOK"
+  expect send("ann", "ABSENCES 2027-03-26 2027-03-28").lines() == [
+    "ABSENT pc1 2027-03-20T16:00 2027-03-27T00:00",
+    "ABSENT pc1 2027-03-28T03:00 2027-04-01T00:00",
+    "OK",
+  ]
+
+  expect send("ann", "ABSENCES 2027-03-27 2027-03-27") == "OK"
+  expect send("sue", "PRESENT pc1 2027-03-01 2027-05-01") == "OK 13"
+  expect notices("ann") == ["* PUBLISHED 13 sue", "* CLEARED absent/m/pc1"]
+  expect send("ann", "SHIFTS pc1 2027-03-22 2027-03-22") == "OK"
+  expect send("sue", "PRESENT pc1 2027-03-01 2027-05-01").starts_with("ERR missing ")
+}
+
+test "leave takes an officer off duty, planners find cover, and the officer comes back" {
+  with_server(() => {
+    publish_weekend()
+    send_pc1_on_leave()
+    look_for_cover()
+    work_on_short_duty()
+    bring_pc1_back()
+
+    expect send("sue", "ABSENT pc4 2027-05-01 2027-05-03\nABSENT pc4 2027-05-03 2027-05-05")
+      == "OK 14\nOK 15"
+    expect send("sue", "ABSENCES 2027-05-04 2027-05-04")
+      == "ABSENT pc4 2027-05-01T00:00 2027-05-05T00:00\nOK"
+
+    expect send("ann", "ABSENT pc4 2027-06-01 2027-06-02").starts_with("ERR denied ")
+    expect send("sue", "ABSENT nobody 2027-06-01 2027-06-02").starts_with("ERR missing ")
+    expect send("sue", "FREE m").starts_with("ERR missing ")
+    expect send("sue", "ABSENT pc4 2027-06-01 2027-06-01").starts_with("ERR syntax ")
+    expect send("sue", "GAPS 2027-06-02 2027-06-01").starts_with("ERR syntax ")
+  })
+}
+
 // ## Privacy
 
 fn pick(edit rng: random.Rng, words: [Str]) -> Text { words[rng.below(words.size)] }

@@ -128,12 +128,42 @@ def test_largest_cancel():
     ann.ask("PUBLISH")
 
 
+def ask_free(planner, duty):
+    began = time.monotonic()
+    lines = timed(f"find cover for {duty}", lambda: planner.ask(f"FREE {duty}"))
+    assert time.monotonic() - began < 1
+    return [line for line in lines if line.startswith("FREE")]
+
+
+def test_cover():
+    sue, ann = Planner("sue"), Planner("ann")
+    everyone = range(OFFICERS)
+    timed("give everyone leave", lambda: [sue.ask(f"ABSENT pc{n} {day(-9)} {day(-2)}") for n in everyone])
+    assert count(timed("list it", lambda: ann.ask(f"ABSENCES {day(-2000)} {day(2000)}")), "ABSENT") == OFFICERS
+
+    # The first team is left with 24 drivers, 25 medics and 25 with no skill, for 90 posts.
+    sick = [0, *range(2, 100, 4)]
+    for n in sick:
+        assert count(sue.ask(f"ABSENT pc{n} 2000-01-01 3000-01-01"), "UNASSIGN late") == WEEKS * 4
+    assert count(timed("list every gap", lambda: ann.ask("GAPS 2000-01-01 2999-12-31")), "GAP late") == WEEKS * 4
+
+    ann.ask(f"DUTY raid {day(11)}T10:00 {day(11)}T16:00 driver:1000")
+    free = ask_free(ann, "raid")
+    assert (len(free), sum(" fills " in line for line in free)) == (OFFICERS - 26, 2500 - 26)
+    ann.ask(f"ASSIGN raid {crew(range(100, OFFICERS))}")
+    assert len(ask_free(ann, "raid")) == 100 - 26
+    ann.ask("DISCARD")
+    for n in sick:
+        sue.ask(f"PRESENT pc{n} 2000-01-01 3000-01-01")
+
+
 def test_worst_drafts():
     sue = Planner("sue")
     skills = [f"{n:064}" for n in range(64)]
     for n in range(4999):
         sue.ask(f"OFFICER all{n} {' '.join(skills)}")
     sue.ask(f"DUTY parade {day(6)}T10:00 {day(6)}T12:00 {' '.join(f'{s}:78' for s in skills)}")
+    assert len(timed("find cover among them", lambda: sue.ask("FREE parade"))) > 4999
     everyone = " ".join(f"all{n}" for n in range(4999))
     timed("match 4,999 officers with 64 skills each", lambda: sue.ask(f"ASSIGN parade {everyone}"))
     sue.ask("DISCARD")
@@ -167,6 +197,7 @@ try:
     server = timed("restart", start_server)
     test_after_kill()
     test_largest_cancel()
+    test_cover()
     test_worst_drafts()
     print([line for line in open(f"/proc/{server.pid}/status") if "HWM" in line])
     server.terminate()

@@ -52,6 +52,12 @@ def test_old_cancel():
     assert ask("dan", "ROSTER 2027-05-01") == ["OK"]
 
 
+def test_absence():
+    assert ask("sue", "ABSENCES 2027-01-01 2027-12-31") == ["OK"]
+    assert ask("sue", "ABSENT pc1 2027-03-10T16:00 2027-04-02")[:-1] == ["UNASSIGN p pc1"]
+    expect_blame("ann", {"absent/a/pc1": "by sue in 12"})
+
+
 with tarfile.open(pathlib.Path(__file__).parent / "data" / "before-weeks.tar.xz") as archive:
     archive.extractall()
 
@@ -63,5 +69,6 @@ try:
     assert server.stdout.readline().startswith(b"listening")
     test_old_blame()
     test_old_cancel()
+    test_absence()
 finally:
     server.kill()

@@ -1,5 +1,6 @@
 // The commands that write. Each runs as one change to the store, which is discarded if it fails.
 import ./access { User }
+import ./lawful
 import ./protocol { Command }
 import ./state { State }
 
@@ -8,6 +9,10 @@ pub fn run(edit state: State, user: User, now: Moment, command: Command) -> Text
   // Only a publication changes the live roster, or anyone else's draft or findings.
   claim if command is :add(_) | :drop(_, _) | :discard {
     state.differs_only_for(old state, user.name)
+  }
+
+  claim if succeeds and (old state).is_valid() and command is not :absent(_, _) {
+    lawful.leaves_none_shorter(old state.live, state.live)
   }
 
   match command {

@@ -10,7 +10,13 @@ pub spec fn is_lawful(live: Roster) -> Bool {
   live.bookings_match()
     and (every duty: Name { live.knows_crew(duty) })
     and keeps_working_time(live)
-    and keeps_posts_filled(live)
+    and books_nobody_absent(live)
+}
+
+pub spec fn books_nobody_absent(live: Roster) -> Bool {
+  every duty: Name, officer: Name {
+    if live.bookings.row((duty, officer)) is some(it) { live.is_present_for(officer, it.span) }
+  }
 }
 
 // ## Rest and hours
@@ -161,30 +167,60 @@ proof fn week_stays_fair(before: Roster, after: Roster, officer: Name, last: Shi
   }
 }
 
-// ## Posts
+// ## Absence
 
-pub spec fn keeps_posts_filled(live: Roster) -> Bool {
-  every name: Name { is_filled(live, name) }
+// As with rest and hours, only the shifts that are new or have moved need to be checked.
+pub proof fn changed_shifts_are_attended(before: Roster, after: Roster) {
+  require books_nobody_absent(before), identical(after.absences, before.absences)
+  require every officer: Name, shift: Shift {
+    if after.has_shift(officer, shift) {
+      before.has_shift(officer, shift) or after.is_present_for(officer, shift.span)
+    }
+  }
+
+  claim books_nobody_absent(after)
+
+  prove every duty: Name, officer: Name {
+    if after.bookings.row((duty, officer)) is some(it) {
+      limits = in_force(after.limits, it.span.start)
+      after.has_shift(officer, Shift { duty, span: it.span, limits })
+    }
+  }
 }
 
-// Some of the duty's crew, none of them counted twice, can fill all of its posts.
-pub spec fn is_filled(live: Roster, name: Name) -> Bool {
+// ## Posts
+
+pub spec fn leaves_none_shorter(before: Roster, after: Roster) -> Bool {
+  every name: Name { is_no_shorter(before, after, name) }
+}
+
+// A duty that's new or edited is filled, and any other lacks no more officers than it did.
+pub spec fn is_no_shorter(before: Roster, after: Roster, name: Name) -> Bool {
+  opaque
+  if after.duties.row(name) != before.duties.row(name) { return lacks_at_most(after, name, 0) }
+  every lack: Int {
+    if lacks_at_most(before, name, lack) { lacks_at_most(after, name, lack) }
+  }
+}
+
+// Some of the duty's crew, none of them counted twice, can fill all but `lack` places in its posts.
+pub spec fn lacks_at_most(live: Roster, name: Name, lack: Int) -> Bool {
   opaque
   duty = live.duties.row(name) else return true
   any crew: List<Member> {
     crew.all_distinct(member => member.name)
       and (every member in crew { live.has_member(name, member) })
-      and can_fill_posts(crew, duty.posts, duty.span.end)
+      and can_fill_posts(crew, duty.posts, duty.span.end, lack)
   }
 }
 
-pub proof fn stays_filled(before: Roster, after: Roster, name: Name) {
-  require is_filled(before, name), after.duties.row(name) == before.duties.row(name)
+pub proof fn same_crew_is_no_shorter(before: Roster, after: Roster, name: Name) {
+  require after.duties.row(name) == before.duties.row(name)
   require every member: Member {
     if before.has_member(name, member) { after.has_member(name, member) }
   }
 
-  claim is_filled(after, name)
+  claim is_no_shorter(before, after, name)
 }
 
 // ## A supervisor's changes
@@ -193,21 +229,22 @@ pub proof fn stays_filled(before: Roster, after: Roster, name: Name) {
 pub proof fn own_duties_are_enough(before: Roster, after: Roster, officer: Name) {
   require is_lawful(before), identical(after.limits, before.limits)
   require identical(after.duties, before.duties), identical(after.bookings, before.bookings)
+  require identical(after.absences, before.absences)
   require after.officers.differs_only_at(before.officers, officer),
     after.officers.row(officer) is not none
   require every duty: Name {
-    if after.has_booking(duty, officer) { is_filled(after, duty) }
+    if after.has_booking(duty, officer) { is_no_shorter(before, after, duty) }
   }
 
-  claim is_lawful(after)
+  claim is_lawful(after) and leaves_none_shorter(before, after)
 
   changed_shifts_are_enough(before, after)
 
   // Every other duty has the same crew as before, with the same skills.
   prove every duty: Name {
-    if not after.has_booking(duty, officer) { is_filled(after, duty) }
+    if not after.has_booking(duty, officer) { is_no_shorter(before, after, duty) }
   } by {
-    stays_filled(before, after, duty)
+    same_crew_is_no_shorter(before, after, duty)
   }
 }
 
@@ -215,6 +252,7 @@ pub proof fn own_duties_are_enough(before: Roster, after: Roster, officer: Name)
 pub proof fn later_shifts_are_enough(before: Roster, after: Roster, from: Minute) {
   require is_lawful(before), identical(after.officers, before.officers)
   require identical(after.duties, before.duties), identical(after.bookings, before.bookings)
+  require identical(after.absences, before.absences)
   require after.limits.differs_only_at(before.limits, from)
   require every officer: Name, shift: Shift {
     is_later = after.has_shift(officer, shift) and shift.span.start >= from
@@ -224,6 +262,17 @@ pub proof fn later_shifts_are_enough(before: Roster, after: Roster, from: Minute
   claim is_lawful(after)
 
   changed_shifts_are_enough(before, after)
+}
+
+// New limits and a return from leave change no duty's crew or skills.
+pub proof fn same_crews_are_no_shorter(before: Roster, after: Roster) {
+  require identical(after.officers, before.officers)
+  require identical(after.duties, before.duties), identical(after.bookings, before.bookings)
+  claim leaves_none_shorter(before, after)
+
+  prove every duty: Name { is_no_shorter(before, after, duty) } by {
+    same_crew_is_no_shorter(before, after, duty)
+  }
 }
 
 // ## The harm that this rules out
@@ -250,4 +299,10 @@ pub proof fn nobody_is_double_booked(live: Roster, officer: Name, first: Name, s
       limits: in_force(live.limits, b.span.start),
     })
   }
+}
+
+// Nobody is expected at work for a single minute of their leave.
+pub proof fn nobody_works_while_absent(live: Roster, officer: Name, name: Name, minute: Int) {
+  require is_lawful(live), live.has_booking(name, officer), live.is_absent(officer, minute)
+  claim live.duties.row(name) is some(duty) and not (duty.span.start <= minute < duty.span.end)
 }

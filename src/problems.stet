@@ -1,7 +1,7 @@
 // Checks a draft against the live roster. The live roster keeps every rule, and a duty that's short
 // may stay so, so only what the draft touches has to be looked at.
 import ./calendar { last_minute, Minute, Span, week }
-import ./lawful { fits, is_filled, is_lawful }
+import ./lawful { fits, is_lawful, is_no_shorter, lacks_at_most, leaves_none_shorter }
 import ./names { Name }
 import ./roster { asks, Change, Duty, Roster }
 import ./staffing { Need, Post }
@@ -126,7 +126,8 @@ pub fn of_draft(live: Roster, draft: [Drafted]) -> List<Problem> {
   }
 
   claim if result.is_empty() and is_lawful(live) {
-    is_lawful(live.with_changes(draft.map(entry => entry.change)))
+    view = live.with_changes(draft.map(entry => entry.change))
+    is_lawful(view) and leaves_none_shorter(live, view)
   }
 
   changes = draft.map(entry => entry.change)
@@ -151,7 +152,7 @@ pub fn of_draft(live: Roster, draft: [Drafted]) -> List<Problem> {
 pub fn of_officer(live: Roster, after: Roster, officer: Name) -> List<Problem> {
   claim if result.is_empty() {
     every duty: Name {
-      if after.has_booking(duty, officer) { is_filled(after, duty) }
+      if after.has_booking(duty, officer) { is_no_shorter(live, after, duty) }
     }
   }
 
@@ -200,12 +201,18 @@ fn newcomers(live: Roster, entry: Drafted) -> List<Problem> {
 
 fn post_problems(live: Roster, after: Roster, changes: [Change]) -> List<Problem> {
   claim if result.is_empty() and is_dry_run(live, after, changes) {
-    every duty: Name { is_filled(after, duty) and after.knows_crew(duty) }
+    every duty: Name { is_no_shorter(live, after, duty) and after.knows_crew(duty) }
   }
 
   groups = changes.group_by(change => change.duty)
   var found = List<Problem>()
   for duty, of_duty in groups {
+    invariant every it: Name {
+      if found.is_empty() and after.bookings_match() and groups.has(it) and not _rest.has(it) {
+        is_no_shorter(live, after, it) and after.knows_crew(it)
+      }
+    }
+
     if understaffed(live, after, duty, of_duty) is some(problem) { found.push(problem) }
   }
 
@@ -214,10 +221,10 @@ fn post_problems(live: Roster, after: Roster, changes: [Change]) -> List<Problem
     if is_lawful(live)
         and after.differs_only_by(live, changes)
         and every it in changes { it.duty != duty } {
-      is_filled(after, duty) and after.knows_crew(duty)
+      is_no_shorter(live, after, duty) and after.knows_crew(duty)
     }
   } by {
-    lawful.stays_filled(live, after, duty)
+    lawful.same_crew_is_no_shorter(live, after, duty)
   }
 
   found
@@ -225,7 +232,7 @@ fn post_problems(live: Roster, after: Roster, changes: [Change]) -> List<Problem
 
 // `changes` are the draft's changes to this duty.
 fn understaffed(live: Roster, after: Roster, name: Name, changes: [Change]) -> Problem? {
-  claim if result is none { is_filled(after, name) }
+  claim if result is none { is_no_shorter(live, after, name) }
   claim if after.bookings_match() { after.knows_crew(name) }
 
   duty = try after.duty(name)
@@ -265,6 +272,10 @@ fn understaffed(live: Roster, after: Roster, name: Name, changes: [Change]) -> P
 
 // Returns the live duty's vacancies, and how many officers it lacks.
 fn lack_of(live: Roster, name: Name, duty: Duty) -> (List<Post>, Int) {
+  claim every lack: Int {
+    if live.duties.row(name) == duty and lacks_at_most(live, name, lack) { result.1 <= lack }
+  }
+
   crew = live.crew(name)
   staffed = staffing.staff(duty.posts, crew, duty.span.end)
   open = staffed.open_needs(duty.posts, crew, duty.span.end)
@@ -278,7 +289,7 @@ data Placement { start: Minute, change: Text }
 
 fn time_problems(live: Roster, after: Roster, changes: [Change]) -> List<Problem> {
   claim if result.is_empty() and is_dry_run(live, after, changes) {
-    lawful.keeps_working_time(after)
+    lawful.keeps_working_time(after) and lawful.books_nobody_absent(after)
   }
 
   batches = placements(live, after, changes)
@@ -288,7 +299,7 @@ fn time_problems(live: Roster, after: Roster, changes: [Change]) -> List<Problem
       every shift: Shift {
         is_checked = not _rest.has(key) and batch.get(shift.duty)?.start == shift.span.start
         if found.is_empty() and is_checked and after.has_shift(key.0, shift) {
-          fits(after, key.0, shift)
+          fits(after, key.0, shift) and after.is_present_for(key.0, shift.span)
         }
       }
     }
@@ -300,14 +311,15 @@ fn time_problems(live: Roster, after: Roster, changes: [Change]) -> List<Problem
     if found.is_empty()
         and after.has_shift(officer, shift)
         and is_placed(batches, officer, shift.duty, shift.span.start) {
-      fits(after, officer, shift)
+      fits(after, officer, shift) and after.is_present_for(officer, shift.span)
     }
   }
 
   prove if found.is_empty() and is_dry_run(live, after, changes) {
-    lawful.keeps_working_time(after)
+    lawful.keeps_working_time(after) and lawful.books_nobody_absent(after)
   } by {
     lawful.changed_shifts_are_enough(live, after)
+    lawful.changed_shifts_are_attended(live, after)
   }
 
   found
@@ -371,7 +383,9 @@ fn shift_problems(after: Roster, officer: Name, placed: Map<Name, Placement>) ->
   claim every shift: Shift {
     is_checked =
       after.has_shift(officer, shift) and placed.get(shift.duty)?.start == shift.span.start
-    if result.is_empty() and is_checked { fits(after, officer, shift) }
+    if result.is_empty() and is_checked {
+      fits(after, officer, shift) and after.is_present_for(officer, shift.span)
+    }
   }
 
   starts = placed.map((_, placement) => placement.start)

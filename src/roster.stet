@@ -87,6 +87,19 @@ pub spec fn Roster.has_shift(self, officer: Name, shift: Shift) -> Bool {
     and shift.limits == in_force(@limits, shift.span.start)
 }
 
+pub spec fn Roster.is_absent(self, officer: Name, minute: Int) -> Bool {
+  any end: Minute {
+    @absences.row((officer, end)) is some(start) and start <= minute < end
+  }
+}
+
+// None of the officer's absences overlaps the span.
+pub spec fn Roster.is_present_for(self, officer: Name, span: Span) -> Bool {
+  every end: Minute {
+    if @absences.row((officer, end)) is some(start) { end <= span.start or span.end <= start }
+  }
+}
+
 // Each booking is for a duty that's there, and has its times.
 pub spec fn Roster.bookings_match(self) -> Bool {
   every duty: Name, officer: Name {
@@ -131,6 +144,7 @@ pub spec fn asks(changes: [Change], duty: Name, action: Action) -> Bool {
 pub spec fn Roster.differs_only_by(self, before: Roster, changes: [Change]) -> Bool {
   identical(@limits, before.limits)
     and identical(@officers, before.officers)
+    and identical(@absences, before.absences)
     and (every duty: Name { @explains_duty(before, changes, duty) })
     and every duty: Name, officer: Name { @explains_booking(before, changes, duty, officer) }
 }
@@ -210,6 +224,10 @@ pub fn Roster.crew_names(self, duty: Name) -> List<Name> {
 
 pub fn Roster.crew(self, duty: Name) -> List<Member> {
   claim every member in result { @has_member(duty, member) }
+  claim every member: Member {
+    if @has_member(duty, member) { result.has(member) }
+  }
+
   claim result.all_distinct(member => member.name)
   claim @knows_crew(duty)
 
@@ -256,7 +274,19 @@ pub fn Roster.shifts(self, officer: Name, first: Int, last: Int) -> List<Shift> 
 
 // Returns the officer's shifts that have a minute from `from` up to `to`, earliest first.
 pub fn Roster.shifts_during(self, officer: Name, from: Minute, to: Minute) -> List<Shift> {
-  @shifts(officer, from - day, to - 1).filter(shift => shift.span.end > from)
+  claim every duty: Name {
+    (any shift in result { shift.duty == duty })
+      == (@bookings.row((duty, officer)) is some(it) and it.span.start < to and from < it.span.end)
+  }
+
+  nearby = @shifts(officer, from - day, to - 1)
+  prove every duty: Name {
+    if @bookings.row((duty, officer)) is some(it) {
+      @has_shift(officer, Shift { duty, span: it.span, limits: in_force(@limits, it.span.start) })
+    }
+  }
+
+  nearby.filter(shift => shift.span.end > from)
 }
 
 fn Roster.bookings_of(self, officer: Name, first: Int, last: Int) -> List<((Name, Name), Booking)> {
@@ -278,12 +308,36 @@ fn Roster.bookings_of(self, officer: Name, first: Int, last: Int) -> List<((Name
 // Returns the officer's absences that have a minute from `from` up to `to`, whole and earliest
 // first.
 pub fn Roster.absences_during(self, officer: Name, from: Int, to: Int) -> List<Period> {
+  claim every it in result {
+    @absences.row((officer, it.end)) == it.start and it.start < to and from < it.end
+  }
+
+  claim every end: Minute {
+    if @absences.row((officer, end)) is some(start) and start < to and from < end {
+      any it in result { it.start == start and it.end == end }
+    }
+  }
+
   after = Minute.of(max(from + 1, first_minute)) else return []
-  later = @absences.all().from((officer, after)).through((officer, last_minute)).to_list()
-  later.filter(row => row.1 < to).map(row => Period { start: row.1, end: row.0.1 })
+  rows = @absences_from(officer, after).filter(row => row.1 < to)
+  rows.map(row => Period { start: row.1, end: row.0.1 })
+}
+
+fn Roster.absences_from(self, officer: Name, first_end: Minute) -> List<((Name, Minute), Minute)> {
+  claim every row in result { @absences.row(row.0) == row.1 }
+  claim every row in result { row.0.0 == officer and first_end <= row.0.1 }
+  claim every end: Minute {
+    if first_end <= end and @absences.row((officer, end)) is some(start) {
+      result.has(((officer, end), start))
+    }
+  }
+
+  @absences.all().from((officer, first_end)).through((officer, last_minute)).to_list()
 }
 
 pub fn Roster.minutes_absent(self, officer: Name, span: Span) -> Int {
+  claim (result == 0) == @is_present_for(officer, span)
+
   absences = @absences_during(officer, span.start, span.end)
   absences.sum(it => min(it.end, span.end) - max(it.start, span.start))
 }
@@ -315,8 +369,27 @@ pub fn Roster.set_officer(edit self, name: Name, officer: Officer) { @officers.p
 
 // Joins the absence to any that it overlaps or touches. It takes the officer off no duty.
 pub fn Roster.add_absence(edit self, officer: Name, period: Period) {
+  claim identical(self, Roster { ..old self, absences: @absences })
+  claim every minute in period.start..period.end { @is_absent(officer, minute) }
+  claim every other: Name, span: Span {
+    is_outside = other != officer or span.end <= period.start or period.end <= span.start
+    if is_outside and (old self).is_present_for(other, span) { @is_present_for(other, span) }
+  }
+
   var whole = period
   for it in @absences_during(officer, period.start - 1, period.end + 1) {
+    invariant whole.start <= period.start and period.end <= whole.end
+    invariant every key: (Name, Minute) {
+      @absences.row(key) is none or @absences.row(key) == (old @absences).row(key)
+    }
+
+    invariant every span: Span {
+      is_outside = span.end <= period.start or period.end <= span.start
+      if is_outside and (old self).is_present_for(officer, span) {
+        span.end <= whole.start or whole.end <= span.start
+      }
+    }
+
     @absences.remove((officer, it.end))
     whole = Period { start: min(whole.start, it.start), end: max(whole.end, it.end) }
   }
@@ -324,8 +397,37 @@ pub fn Roster.add_absence(edit self, officer: Name, period: Period) {
   @absences.put((officer, whole.end), whole.start)
 }
 
+// Takes the officer off each duty that overlaps the period, and returns those changes, earliest
+// first.
+pub fn Roster.stand_down(edit self, officer: Name, period: Period) -> List<Change> {
+  claim identical(self, Roster { ..old self, bookings: @bookings })
+  claim every duty: Name, it: Name {
+    was = (old @bookings).row((duty, it))
+    is_missed =
+      was is some(booking) and booking.span.start < period.end and period.start < booking.span.end
+    @bookings.row((duty, it)) == if it == officer and is_missed { none } else { was }
+  }
+
+  missed = @shifts_during(officer, period.start, period.end)
+  for at, shift in missed {
+    invariant every key: (Name, Name) {
+      is_done = key.1 == officer and any i in 0..at { missed[i].duty == key.0 }
+      @bookings.row(key) == if is_done { none } else { (old @bookings).row(key) }
+    }
+
+    @bookings.remove((shift.duty, officer))
+  }
+
+  missed.map(shift => Change { duty: shift.duty, action: :unassign(officer) })
+}
+
 // Keeps what's on either side of the period.
 pub fn Roster.remove_absence(edit self, officer: Name, period: Period) {
+  claim identical(self, Roster { ..old self, absences: @absences })
+  claim every other: Name, span: Span {
+    if (old self).is_present_for(other, span) { @is_present_for(other, span) }
+  }
+
   for it in @absences_during(officer, period.start, period.end) {
     @absences.remove((officer, it.end))
     if it.start < period.start { @absences.put((officer, period.start), it.start) }
@@ -365,6 +467,7 @@ pub fn Roster.apply(edit self, changes: [Change]) -> List<Change> {
 
 fn Roster.set_duty(edit self, name: Name, duty: Duty) {
   claim identical(@limits, old @limits) and identical(@officers, old @officers)
+  claim identical(@absences, old @absences)
   claim @duties.row(name) == duty and @duties.differs_only_at(old @duties, name)
   claim every key: (Name, Name) {
     @bookings.row(key)
@@ -390,6 +493,7 @@ fn Roster.set_duty(edit self, name: Name, duty: Duty) {
 
 fn Roster.cancel_duty(edit self, name: Name) {
   claim identical(@limits, old @limits) and identical(@officers, old @officers)
+  claim identical(@absences, old @absences)
   claim @duties.row(name) is none and @duties.differs_only_at(old @duties, name)
   claim every key: (Name, Name) {
     @bookings.row(key) == if key.0 == name { none } else { (old @bookings).row(key) }

@@ -32,17 +32,30 @@ spec fn is_qualified(member: Member, need: Need, end: Minute) -> Bool {
   }
 }
 
-// Each member takes at most one post, which they're qualified for, and every post has enough.
-pub spec fn can_fill_posts(crew: [Member], posts: [Post], end: Minute) -> Bool {
+// Each member takes at most one post, which they're qualified for.
+spec fn is_seating(seats: [Size?], crew: [Member], posts: [Post], end: Minute) -> Bool {
+  seats.size == crew.size and every at in 0..crew.size {
+    if seats[at] is some(post) {
+      post < posts.size and is_qualified(crew[at], posts[post].need, end)
+    }
+  }
+}
+
+// How many more officers the posts need.
+spec fn lack_with(seats: [Size?], posts: [Post]) -> Int {
+  claim result >= 0
+  decreases posts.size
+
+  last = posts.last() else return 0
+  at = posts.size - 1
+  lack_with(seats, posts[..at]) + max(last.count - seats.count(seat => seat == at), 0)
+}
+
+// The crew can be seated so that the posts need no more than `lack` other officers.
+pub spec fn can_fill_posts(crew: [Member], posts: [Post], end: Minute, lack: Int) -> Bool {
   opaque
   any seats: List<Size?> {
-    seats.size == crew.size
-      and (every at in 0..crew.size {
-        if seats[at] is some(post) {
-          post < posts.size and is_qualified(crew[at], posts[post].need, end)
-        }
-      })
-      and every post in 0..posts.size { seats.count(seat => seat == post) >= posts[post].count }
+    is_seating(seats, crew, posts, end) and lack_with(seats, posts) <= lack
   }
 }
 
@@ -54,11 +67,42 @@ pub proof fn two_posts_take_two(
   one: Size,
   other: Size,
 ) {
-  require can_fill_posts(crew, posts, end), one < other < posts.size
+  require can_fill_posts(crew, posts, end, 0), one < other < posts.size
   claim any first in 0..crew.size {
     is_qualified(crew[first], posts[one].need, end) and any second in 0..crew.size {
       second != first and is_qualified(crew[second], posts[other].need, end)
     }
+  }
+
+  prove every seats: List<Size?> {
+    if lack_with(seats, posts) <= 0 {
+      seats.count(seat => seat == one) >= 1 and seats.count(seat => seat == other) >= 1
+    }
+  } by {
+    lack_has_each_post(seats, posts, one)
+    lack_has_each_post(seats, posts, other)
+  }
+}
+
+proof fn lack_has_each_post(seats: [Size?], posts: [Post], at: Size) {
+  require at < posts.size
+  claim lack_with(seats, posts) >= posts[at].count - seats.count(seat => seat == at)
+  decreases posts.size
+
+  if at < posts.size - 1 { lack_has_each_post(seats, posts[..posts.size - 1], at) }
+}
+
+proof fn lack_is_total(seats: [Size?], posts: [Post], vacancies: [Size]) {
+  require vacancies.size == posts.size
+  require every at in 0..posts.size {
+    vacancies[at] == max(posts[at].count - seats.count(seat => seat == at), 0)
+  }
+
+  claim lack_with(seats, posts) == vacancies.sum()
+  decreases posts.size
+
+  if posts.size > 0 {
+    lack_is_total(seats, posts[..posts.size - 1], vacancies[..posts.size - 1])
   }
 }
 
@@ -78,7 +122,9 @@ pub fn staff(posts: [Post], crew: [Member], end: Minute) -> Staffing {
     result.vacancies[post] == max(posts[post].count - result.seats.count(seat => seat == post), 0)
   }
 
-  claim if result.vacancies.all(count => count == 0) { can_fill_posts(crew, posts, end) }
+  claim every lack: Int {
+    if result.vacancies.sum() <= lack { can_fill_posts(crew, posts, end, lack) }
+  }
 
   options = list_options(posts, crew, end)
   is_chosen = choose(posts, crew.size, options)
@@ -88,6 +134,7 @@ pub fn staff(posts: [Post], crew: [Member], end: Minute) -> Staffing {
   }
 
   vacancies = List.filled_by(posts.size, post => vacancies_of(posts[post], post, seats))
+  proof lack_is_total(seats, posts, vacancies)
   Staffing { seats, vacancies }
 }
 
@@ -126,8 +173,23 @@ pub fn Staffing.open_needs(self, posts: [Post], crew: [Member], end: Minute) -> 
 // Returns how many officers the duty lacks, however its crew is seated. That's how far the posts
 // that are `open` outnumber the members who could fill any of them.
 pub fn least_lack(posts: [Post], crew: [Member], end: Minute, open: [Need]) -> Int {
+  claim every part: List<Member>, lack: Int {
+    if is_part_of(part, crew) and can_fill_posts(part, posts, end, lack) { result <= lack }
+  }
+
   wanted = posts.sum(post => if open.has(post.need) { Int(post.count) } else { 0 })
-  max(wanted - crew.count(member => open.any(need => member.can_fill(need, end))), 0)
+  able = crew.count(member => open.any(need => member.can_fill(need, end)))
+  prove wanted == places_for(open, posts) and able == crew.count(it => can_meet(it, open, end))
+  prove every part: List<Member>, lack: Int {
+    if is_part_of(part, crew) and can_fill_posts(part, posts, end, lack) {
+      max(wanted - able, 0) <= lack
+    }
+  } by {
+    too_few_are_able(part, posts, end, open, lack)
+    part_has_no_more_able(part, crew, end, open)
+  }
+
+  max(wanted - able, 0)
 }
 
 // Returns whether finding more officers for the posts in `extra` would fill the duty.
@@ -206,4 +268,88 @@ fn choose(posts: [Post], crew_size: Size, options: [Option]) -> List<Bool> {
   network = graph.Network.from_edges(sink + 1, edges) else panic("every edge joins two nodes")
   flow = network.max_flow(source, sink, capacities)
   List.filled_by(options.size, at => flow.edge_flows[at] > 0)
+}
+
+// ## Why no seating lacks fewer than `least_lack`
+// This holds for any set of needs, so the proof doesn't rely on the matching.
+
+pub spec fn is_part_of(part: [Member], crew: [Member]) -> Bool {
+  part.all_distinct(member => member.name) and every member in part { crew.has(member) }
+}
+
+spec fn places_for(needs: [Need], posts: [Post]) -> Int {
+  posts.sum(post => if needs.has(post.need) { Int(post.count) } else { 0 })
+}
+
+spec fn can_meet(member: Member, needs: [Need], end: Minute) -> Bool {
+  any need in needs { is_qualified(member, need, end) }
+}
+
+// The seat is at one of the first `count` posts, and that has one of the needs.
+spec fn is_for(seat: Size?, needs: [Need], posts: [Post], count: Int) -> Bool {
+  seat is some(at) and at < count and at < posts.size and needs.has(posts[at].need)
+}
+
+proof fn too_few_are_able(crew: [Member], posts: [Post], end: Minute, needs: [Need], lack: Int) {
+  require can_fill_posts(crew, posts, end, lack)
+  claim lack >= 0 and lack >= places_for(needs, posts) - crew.count(it => can_meet(it, needs, end))
+
+  prove every seats: List<Size?> {
+    if is_seating(seats, crew, posts, end) {
+      lack_with(seats, posts)
+        >= places_for(needs, posts) - crew.count(it => can_meet(it, needs, end))
+    }
+  } by {
+    too_few_are_seated(seats, posts, needs, posts.size)
+    seated_are_able(seats, crew, posts, end, needs)
+  }
+}
+
+proof fn too_few_are_seated(seats: [Size?], posts: [Post], needs: [Need], count: Int) {
+  require 0 <= count <= posts.size
+  claim lack_with(seats, posts[..count])
+    >= places_for(needs, posts[..count]) - seats.count(seat => is_for(seat, needs, posts, count))
+  decreases count
+
+  if count > 0 {
+    too_few_are_seated(seats, posts, needs, count - 1)
+    one_more_post(seats, posts, needs, count - 1)
+  }
+}
+
+proof fn one_more_post(seats: [Size?], posts: [Post], needs: [Need], at: Size) {
+  require at < posts.size
+  claim seats.count(seat => is_for(seat, needs, posts, at + 1))
+    == seats.count(seat => is_for(seat, needs, posts, at))
+      + if needs.has(posts[at].need) { seats.count(seat => seat == at) } else { 0 }
+  decreases seats.size
+
+  if seats.size > 0 { one_more_post(seats[..seats.size - 1], posts, needs, at) }
+}
+
+proof fn seated_are_able(
+  seats: [Size?],
+  crew: [Member],
+  posts: [Post],
+  end: Minute,
+  needs: [Need],
+) {
+  require is_seating(seats, crew, posts, end)
+  claim seats.count(seat => is_for(seat, needs, posts, posts.size))
+    <= crew.count(it => can_meet(it, needs, end))
+  decreases crew.size
+
+  if crew.size > 0 {
+    seated_are_able(seats[..crew.size - 1], crew[..crew.size - 1], posts, end, needs)
+  }
+}
+
+proof fn part_has_no_more_able(part: [Member], crew: [Member], end: Minute, needs: [Need]) {
+  require is_part_of(part, crew)
+  claim part.count(it => can_meet(it, needs, end)) <= crew.count(it => can_meet(it, needs, end))
+  decreases part.size
+
+  if part.last() is some(last) and crew.find_where(it => it == last) is some(at) {
+    part_has_no_more_able(part[..part.size - 1], crew.without(at), end, needs)
+  }
 }

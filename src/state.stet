@@ -6,7 +6,7 @@ import ./audit
 import ./calendar { Minute, Period }
 import ./drafts { Drafts }
 import ./findings { Cause, Findings }
-import ./lawful { is_lawful }
+import ./lawful { is_lawful, leaves_none_shorter }
 import ./names { Name }
 import ./problems { Drafted }
 import ./rejection { Rejection }
@@ -146,6 +146,8 @@ pub fn State.publish_draft(edit self, planner: Name, now: Moment) -> Int {
     }
   }
 
+  claim if succeeds and (old self).is_valid() { leaves_none_shorter(old @live, @live) }
+
   // Nothing else changes in the live roster, and the publication lists just those changes.
   claim if succeeds {
     changes = (old @drafts).changes_of(planner)
@@ -211,7 +213,7 @@ pub fn State.publish_officer(
   officer: Officer,
 ) -> Int {
   claim if succeeds and (old self).is_valid() {
-    @is_valid() and @has_checked_every_draft(old @drafts)
+    @is_valid() and @has_checked_every_draft(old @drafts) and leaves_none_shorter(old @live, @live)
   }
 
   claim if succeeds and (old self).is_valid() {
@@ -225,7 +227,7 @@ pub fn State.publish_officer(
   refuse_if_any(problems.of_officer(before, @live, name))
 
   // Only this officer's duties were checked, and the lemma says why that's enough.
-  prove if is_lawful(old @live) { is_lawful(@live) } by {
+  prove if is_lawful(old @live) { is_lawful(@live) and leaves_none_shorter(old @live, @live) } by {
     lawful.own_duties_are_enough(old @live, @live, name)
   }
 
@@ -240,7 +242,7 @@ pub fn State.publish_limits(
   limits: Limits,
 ) -> Int {
   claim if succeeds and (old self).is_valid() {
-    @is_valid() and @has_checked_every_draft(old @drafts)
+    @is_valid() and @has_checked_every_draft(old @drafts) and leaves_none_shorter(old @live, @live)
   }
 
   claim if succeeds and (old self).is_valid() {
@@ -255,6 +257,7 @@ pub fn State.publish_limits(
     lawful.later_shifts_are_enough(old @live, @live, from)
   }
 
+  proof lawful.same_crews_are_no_shorter(old @live, @live)
   @record(Publication { planner, at: now, content: :limits(from, limits) })
 }
 
@@ -266,11 +269,33 @@ pub fn State.publish_absence(
   officer: Name,
   period: Period,
 ) -> (Int, List<Change>) {
+  claim fails == ((old @live).officers.row(officer) is none)
+  claim if succeeds and (old self).is_valid() {
+    @is_valid()
+      and @has_checked_every_draft(old @drafts)
+      and every it: Name { @keeps_draft(old @drafts, it) }
+  }
+
+  claim if succeeds { @spares_bystanders(old @findings) }
+  claim if succeeds {
+    every minute in period.start..period.end { @live.is_absent(officer, minute) }
+  }
+
+  // The only shifts that go are the officer's own that the absence overlaps.
+  claim if succeeds {
+    every duty: Name, it: Name {
+      @live.has_booking(duty, it)
+        == ((old @live).bookings.row((duty, it)) is some(was)
+          and not (it == officer and was.span.start < period.end and period.start < was.span.end))
+    }
+  }
+
   @live.check_officer(officer)
-  missed = @live.shifts_during(officer, period.start, period.end)
-  removals = missed.map(shift => Change { duty: shift.duty, action: :unassign(officer) })
-  _ = @live.apply(removals)  // Only an assignment can be stranded.
+  removals = @live.stand_down(officer, period)
   @live.add_absence(officer, period)
+  prove if is_lawful(old @live) { is_lawful(@live) } by {
+    lawful.changed_shifts_are_enough(old @live, @live)
+  }
 
   number = @record(Publication { planner, at: now, content: :absent(officer, period, removals) })
   (number, removals)
@@ -283,12 +308,29 @@ pub fn State.publish_presence(
   officer: Name,
   period: Period,
 ) -> Int {
+  claim if succeeds and (old self).is_valid() {
+    @is_valid() and @has_checked_every_draft(old @drafts) and leaves_none_shorter(old @live, @live)
+  }
+
+  claim if succeeds and (old self).is_valid() {
+    every it: Name { @keeps_draft(old @drafts, it) }
+  }
+
+  claim if succeeds {
+    @spares_bystanders(old @findings) and identical(@live.bookings, old @live.bookings)
+  }
+
   @live.check_officer(officer)
   if @live.absences_during(officer, period.start, period.end).is_empty() {
     fail Rejection(:missing, "{officer} isn't absent in that time")
   }
 
   @live.remove_absence(officer, period)
+  prove if is_lawful(old @live) { is_lawful(@live) } by {
+    lawful.changed_shifts_are_enough(old @live, @live)
+  }
+
+  proof lawful.same_crews_are_no_shorter(old @live, @live)
   @record(Publication { planner, at: now, content: :present(officer, period) })
 }
 

@@ -99,6 +99,30 @@ pub proof fn near_is_enough(live: Roster, officer: Name, shifts: [Shift], at: Si
   }
 }
 
+// And a shift that keeps the rules in the whole roster keeps them among any of its shifts.
+pub proof fn fits_among_any(live: Roster, officer: Name, shifts: [Shift], at: Size) {
+  require at < shifts.size, are_shifts_of(live, officer, shifts), fits(live, officer, shifts[at])
+  claim keeps_rules(shifts, at)
+
+  prove every last in shifts {
+    if minutes_in_week(shifts[at], last.span.end) > 0 { ends_a_fair_week(live, officer, last) }
+  }
+}
+
+// Whether a shift fits depends only on its own officer's shifts.
+pub proof fn fits_alike(one: Roster, other: Roster, officer: Name, shift: Shift) {
+  require every it: Shift { one.has_shift(officer, it) == other.has_shift(officer, it) }
+  claim fits(one, officer, shift) == fits(other, officer, shift)
+
+  prove every worked: List<Shift> {
+    are_shifts_of(one, officer, worked) == are_shifts_of(other, officer, worked)
+  }
+
+  prove every last: Shift {
+    ends_a_fair_week(one, officer, last) == ends_a_fair_week(other, officer, last)
+  }
+}
+
 proof fn some_add_up_to_less(part: [Shift], all: [Shift], end: Int) {
   require part.all_distinct(shift => shift.duty)
   require every shift in part { minutes_in_week(shift, end) == 0 or all.has(shift) }

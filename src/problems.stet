@@ -173,6 +173,13 @@ pub fn of_limits(after: Roster, from: Minute) -> List<Problem> {
 
 // Returns the problems of the officer's shift on a duty that starts at `start`.
 pub fn of_shift(after: Roster, officer: Name, duty: Name, start: Minute) -> List<Problem> {
+  claim every shift: Shift {
+    if after.has_shift(officer, shift) and shift.duty == duty and shift.span.start == start {
+      result.is_empty()
+        == (fits(after, officer, shift) and after.is_present_for(officer, shift.span))
+    }
+  }
+
   change = Change { duty, action: :assign(officer) }
   shift_problems(after, officer, Map.of_pairs([
     (duty, Placement { start, change: change.label() }),
@@ -388,6 +395,13 @@ fn shift_problems(after: Roster, officer: Name, placed: Map<Name, Placement>) ->
     }
   }
 
+  // It finds no problem that isn't there.
+  claim result.is_empty() or any shift: Shift {
+    after.has_shift(officer, shift)
+      and placed.has(shift.duty)
+      and not (fits(after, officer, shift) and after.is_present_for(officer, shift.span))
+  }
+
   starts = placed.map((_, placement) => placement.start)
   first = starts.min() else panic("a batch is never empty")
   last = starts.max() else panic("a batch is never empty")
@@ -415,6 +429,15 @@ fn shift_problems(after: Roster, officer: Name, placed: Map<Name, Placement>) ->
   } by {
     lawful.near_is_enough(after, officer, shifts, at)
   }
+
+  prove every at in 0..shifts.size {
+    if fits(after, officer, shifts[at]) { working_time.keeps_rules(shifts, at) }
+  } by {
+    lawful.fits_among_any(after, officer, shifts, at)
+  }
+
+  prove found.is_empty()
+    or any shift in shifts { placed.has(shift.duty) and not fits(after, officer, shift) }
 
   found.append(long_weeks(officer, shifts, found.filter_map(problem => problem.span)))
   found.append(shifts.filter_map(shift => absence(after, officer, shift, placed)))

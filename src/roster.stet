@@ -266,10 +266,35 @@ pub fn Roster.shifts(self, officer: Name, first: Int, last: Int) -> List<Shift> 
     every i in 0..j { result[i].span.start <= result[j].span.start }
   }
 
+  claim result.all_distinct(shift => shift.duty)
+
   rows = @bookings_of(officer, first, last)
-  rows.map(((key, booking)) => {
+  shifts = rows.map(((key, booking)) => {
     Shift { duty: key.0, span: booking.span, limits: @limits_at(booking.span.start) }
   })
+
+  check_no_repeats(shifts)
+  shifts
+}
+
+// The store doesn't claim that an index gives each row only once, which a proof of FREE needs.
+fn check_no_repeats(shifts: [Shift]) {
+  claim every j in 0..shifts.size {
+    every i in 0..j { is_before(shifts[i], shifts[j]) }
+  }
+
+  for at, shift in shifts {
+    invariant every j in 0..at {
+      every i in 0..j { is_before(shifts[i], shifts[j]) }
+    }
+
+    if at > 0 and not is_before(shifts[at - 1], shift) { panic("an index gives its rows in order") }
+  }
+}
+
+fn is_before(one: Shift, other: Shift) -> Bool {
+  one.span.start < other.span.start
+    or (one.span.start == other.span.start and one.duty < other.duty)
 }
 
 // Returns the officer's shifts that have a minute from `from` up to `to`, earliest first.
@@ -358,6 +383,19 @@ pub fn Roster.already_has(self, change: Change) -> Bool {
 pub fn Roster.with_changes(self, changes: [Change]) -> Roster {
   var view = copy self
   _ = view.apply(changes)
+  view
+}
+
+// Returns the roster as it would be with these officers on a duty that has these times.
+pub fn Roster.with_crew(self, duty: Name, span: Span, officers: [Name]) -> Roster {
+  claim identical(result, Roster { ..self, bookings: result.bookings })
+  claim every key: (Name, Name) {
+    is_added = key.0 == duty and officers.has(key.1)
+    result.bookings.row(key) == if is_added { some(Booking { span }) } else { @bookings.row(key) }
+  }
+
+  var view = copy self
+  for officer in officers { view.bookings.put((duty, officer), Booking { span }) }
   view
 }
 

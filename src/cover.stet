@@ -69,7 +69,6 @@ fn free_officers(view: Roster, name: Name, duty: Duty) -> List<Name> {
   others = view.officers.all().keys().filter(officer => not view.is_booked(name, officer))
   trial = view.with_crew(name, duty.span, others)
   spec shift = shift_on(view, name, duty)
-  prove every officer in others { adds_shift(view, trial, officer, shift) }
   prove every officer: Name, after: Roster {
     if others.has(officer) and adds_shift(view, after, officer, shift) {
       fits(after, officer, shift) == fits(trial, officer, shift)

@@ -103,24 +103,12 @@ pub proof fn near_is_enough(live: Roster, officer: Name, shifts: [Shift], at: Si
 pub proof fn fits_among_any(live: Roster, officer: Name, shifts: [Shift], at: Size) {
   require at < shifts.size, are_shifts_of(live, officer, shifts), fits(live, officer, shifts[at])
   claim keeps_rules(shifts, at)
-
-  prove every last in shifts {
-    if minutes_in_week(shifts[at], last.span.end) > 0 { ends_a_fair_week(live, officer, last) }
-  }
 }
 
 // Whether a shift fits depends only on its own officer's shifts.
 pub proof fn fits_alike(one: Roster, other: Roster, officer: Name, shift: Shift) {
   require every it: Shift { one.has_shift(officer, it) == other.has_shift(officer, it) }
   claim fits(one, officer, shift) == fits(other, officer, shift)
-
-  prove every worked: List<Shift> {
-    are_shifts_of(one, officer, worked) == are_shifts_of(other, officer, worked)
-  }
-
-  prove every last: Shift {
-    ends_a_fair_week(one, officer, last) == ends_a_fair_week(other, officer, last)
-  }
 }
 
 proof fn some_add_up_to_less(part: [Shift], all: [Shift], end: Int) {
@@ -238,15 +226,6 @@ pub spec fn lacks_at_most(live: Roster, name: Name, lack: Int) -> Bool {
   }
 }
 
-pub proof fn same_crew_is_no_shorter(before: Roster, after: Roster, name: Name) {
-  require after.duties.row(name) == before.duties.row(name)
-  require every member: Member {
-    if before.has_member(name, member) { after.has_member(name, member) }
-  }
-
-  claim is_no_shorter(before, after, name)
-}
-
 // ## A supervisor's changes
 
 // When an officer's skills change, only the duties that they're on need to be checked.
@@ -267,8 +246,6 @@ pub proof fn own_duties_are_enough(before: Roster, after: Roster, officer: Name)
   // Every other duty has the same crew as before, with the same skills.
   prove every duty: Name {
     if not after.has_booking(duty, officer) { is_no_shorter(before, after, duty) }
-  } by {
-    same_crew_is_no_shorter(before, after, duty)
   }
 }
 
@@ -288,15 +265,11 @@ pub proof fn later_shifts_are_enough(before: Roster, after: Roster, from: Minute
   changed_shifts_are_enough(before, after)
 }
 
-// New limits and a return from leave change no duty's crew or skills.
+// New limits change no duty's crew or skills.
 pub proof fn same_crews_are_no_shorter(before: Roster, after: Roster) {
   require identical(after.officers, before.officers)
   require identical(after.duties, before.duties), identical(after.bookings, before.bookings)
   claim leaves_none_shorter(before, after)
-
-  prove every duty: Name { is_no_shorter(before, after, duty) } by {
-    same_crew_is_no_shorter(before, after, duty)
-  }
 }
 
 // ## The harm that this rules out

@@ -230,8 +230,6 @@ fn post_problems(live: Roster, after: Roster, changes: [Change]) -> List<Problem
         and every it in changes { it.duty != duty } {
       is_no_shorter(live, after, duty) and after.knows_crew(duty)
     }
-  } by {
-    lawful.same_crew_is_no_shorter(live, after, duty)
   }
 
   found

@@ -284,10 +284,6 @@ fn check_no_repeats(shifts: [Shift]) {
   }
 
   for at, shift in shifts {
-    invariant every j in 0..at {
-      every i in 0..j { is_before(shifts[i], shifts[j]) }
-    }
-
     if at > 0 and not is_before(shifts[at - 1], shift) { panic("an index gives its rows in order") }
   }
 }
@@ -305,12 +301,6 @@ pub fn Roster.shifts_during(self, officer: Name, from: Minute, to: Minute) -> Li
   }
 
   nearby = @shifts(officer, from - day, to - 1)
-  prove every duty: Name {
-    if @bookings.row((duty, officer)) is some(it) {
-      @has_shift(officer, Shift { duty, span: it.span, limits: in_force(@limits, it.span.start) })
-    }
-  }
-
   nearby.filter(shift => shift.span.end > from)
 }
 

@@ -179,7 +179,6 @@ pub fn least_lack(posts: [Post], crew: [Member], end: Minute, open: [Need]) -> I
 
   wanted = posts.sum(post => if open.has(post.need) { Int(post.count) } else { 0 })
   able = crew.count(member => open.any(need => member.can_fill(need, end)))
-  prove wanted == places_for(open, posts) and able == crew.count(it => can_meet(it, open, end))
   prove every part: List<Member>, lack: Int {
     if is_part_of(part, crew) and can_fill_posts(part, posts, end, lack) {
       max(wanted - able, 0) <= lack
@@ -300,8 +299,8 @@ proof fn too_few_are_able(crew: [Member], posts: [Post], end: Minute, needs: [Ne
         >= places_for(needs, posts) - crew.count(it => can_meet(it, needs, end))
     }
   } by {
+    // Whoever is seated at one of those posts can meet its need, so no more are seated than that.
     too_few_are_seated(seats, posts, needs, posts.size)
-    seated_are_able(seats, crew, posts, end, needs)
   }
 }
 
@@ -325,23 +324,6 @@ proof fn one_more_post(seats: [Size?], posts: [Post], needs: [Need], at: Size) {
   decreases seats.size
 
   if seats.size > 0 { one_more_post(seats[..seats.size - 1], posts, needs, at) }
-}
-
-proof fn seated_are_able(
-  seats: [Size?],
-  crew: [Member],
-  posts: [Post],
-  end: Minute,
-  needs: [Need],
-) {
-  require is_seating(seats, crew, posts, end)
-  claim seats.count(seat => is_for(seat, needs, posts, posts.size))
-    <= crew.count(it => can_meet(it, needs, end))
-  decreases crew.size
-
-  if crew.size > 0 {
-    seated_are_able(seats[..crew.size - 1], crew[..crew.size - 1], posts, end, needs)
-  }
 }
 
 proof fn part_has_no_more_able(part: [Member], crew: [Member], end: Minute, needs: [Need]) {

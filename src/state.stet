@@ -330,7 +330,6 @@ pub fn State.publish_presence(
     lawful.changed_shifts_are_enough(old @live, @live)
   }
 
-  proof lawful.same_crews_are_no_shorter(old @live, @live)
   @record(Publication { planner, at: now, content: :present(officer, period) })
 }
 

@@ -2,7 +2,8 @@
 
 A TCP server that keeps a police duty roster. Each planner tries out changes in a private draft that
 is laid over the live roster. Whenever someone publishes, the server rechecks every other draft for
-rest, hours and skills, and tells its planner which changes no longer work, and who caused that.
+rest, hours, skills and absence, and tells its planner which changes no longer work, and who caused
+that.
 
 ## Running it
 
@@ -11,9 +12,9 @@ rest, hours and skills, and tells its planner which changes no longer work, and 
     tmp/main --listen 127.0.0.1:7400 --zone Europe/London --supervisor ann
 
 `PLANNERS` has each planner's name and token. For real use, make the tokens with
-`openssl rand -hex 16`. Repeat `--supervisor` for each planner who may set the rules and the
-officers' skills. Everything is saved in the folder `data`, or the one that `--data` names. The
-connection isn't encrypted, so reach it from another machine through a tunnel.
+`openssl rand -hex 16`. Repeat `--supervisor` for each planner who may set the rules, and the
+officers' skills and absences. Everything is saved in the folder `data`, or the one that `--data`
+names. The connection isn't encrypted, so reach it from another machine through a tunnel.
 
 A name is one planner, and their draft stays when they leave. Before you give the name to someone
 else, have the draft discarded, by signing in with that name's token and sending `DISCARD`.
@@ -69,9 +70,14 @@ A request is one line of words. Its reply is any lines that it lists and then `O
 | `PUBLICATION number` | Lists what was published. |
 | `ROSTER day`, `PREVIEW day` | Lists a day's duties and who fills which post: live, or with your draft. |
 | `SHIFTS officer first-day last-day` | Lists an officer's shifts, with your draft. |
+| `FREE duty` | Lists the officers whom you could assign to it, with your draft. |
+| `GAPS first-day last-day` | Lists the live duties that are short, as `GAP duty start end post...`, by start and then name. |
+| `ABSENCES first-day last-day` | Lists each absence that overlaps those days, whole, by officer and then start. |
 | `OFFICERS`, `RULES` | Lists the officers, or the force's rules. |
 | `OFFICER name skill[/until]...` | Supervisors only. Publishes an officer, with all of their skills. |
 | `RULES from rest shift week` | Supervisors only. Publishes the least rest, the longest shift and the most hours in any seven days, as in `RULES 2027-04-01 11h 10h30 48h`. |
+| `ABSENT officer start end` | Supervisors only. Publishes an absence, and takes the officer off each live duty that it overlaps. The reply lists those, earliest first, as `UNASSIGN duty officer`. |
+| `PRESENT officer start end` | Supervisors only. Publishes that the officer isn't absent in that time. It's refused as `missing` if none of that time is absent. |
 
 - A **name** is 1 to 64 of `a-z 0-9 - _ .`
 - A **time** is local, as in `2027-03-06T08:00`, and a date alone is the start of that day. In the
@@ -84,6 +90,29 @@ The codes are `syntax`, `missing`, `denied`, `full`, `empty`, `broken`, `unknown
 last two close the connection, and so does a failure to sign in. `down` says whether the request may
 have been saved. If it may, or no reply came, sign in again and look at `DRAFT`. A slow disk may
 still be saving the request, so a publication can land just after that, with its usual notice.
+
+### Absence and cover
+
+An absence may leave a live duty short. It can stay so, but nothing else may leave it lacking more
+officers, and a draft that changes its times or posts has to fill it.
+
+    sue> ABSENT pc1 2027-03-20T16:00 2027-04-01
+         UNASSIGN mon pc1
+         OK 8
+    bob> GAPS 2027-03-20 2027-03-28
+         GAP mon 2027-03-22T08:00 2027-03-22T16:00 medic
+         OK
+    bob> FREE mon
+         FREE pc6 fills 0h driver
+         FREE pc3 fills 8h medic
+         FREE pc4 spare 0h
+         OK
+
+`FREE` lists each officer who isn't on the duty, and whose shift on it would have no `clash`,
+`length`, `hours` or `absent` problem. They're `fills` if the duty would then lack one officer fewer,
+even by moving others between posts, and else `spare`. Next come the hours that they already have in
+the 168 that end with the duty, and their skills that count for it. Those who fill are first, then
+it's by fewest hours, then by name.
 
 ### Notices
 
@@ -101,7 +130,8 @@ A `BROKEN` replaces any earlier one with the same id. The id begins with the kin
 |-|-|
 | `clash` | An officer would be double-booked, or short of rest. |
 | `length`, `hours` | An officer would work too long in one shift, or in seven days. |
-| `posts` | A duty would have posts that nobody fills. |
+| `absent` | An officer would be on duty while absent. |
+| `posts` | A duty would have posts that nobody fills. If you change only its crew, it has to lack more officers than it does live. The problem gives all of its vacancies. |
 | `gone` | An officer is assigned to a duty that's no longer there. |
 | `edited` | A colleague has changed a duty since you drafted your own version (`edited/duty`), or put a new officer on it since you drafted its `CANCEL` (`edited/duty/officer`). To overrule them, `DROP` your change and make it again. |
 
@@ -127,9 +157,10 @@ lasts until the problem is gone, except as follows.
 
 ### Proved
 1. **The live roster keeps the rules,** after every change that the server can make, and that
-   includes new rules and skills. Nobody is double-booked or short of rest, no shift is too long,
-   and no seven days that end with a shift are over their hours. Every duty's crew can fill its
-   posts, with a qualified officer for each and nobody counted twice.
+   includes new rules, skills and absences. Nobody is double-booked, short of rest or on duty while
+   absent, no shift is too long, and no seven days that end with a shift are over their hours.
+   **Only `ABSENT` leaves a duty lacking more officers than before,** and a new or edited duty is
+   filled, with a qualified officer for each post and nobody counted twice.
 2. **A draft is published whole or not at all.** If it's refused, nothing changes. Otherwise the
    roster has each of its changes and no others, and the publication lists them. One case is checked
    on every call instead: a publication with an assignment to a missing duty would be abandoned.
@@ -146,7 +177,8 @@ lasts until the problem is gone, except as follows.
    - `hours` names everyone who is blamed for one of the shift's weeks, and a publication that
      brings it. Otherwise it names only blame that lasts, as NOTES.md has it.
    - `posts` names a publication that brings it, or makes it worse and leaves a kind of post
-     shorter. Nobody is forgotten while their kind is vacant, and nobody stays after that, unless
+     shorter. One that brings it isn't blamed for a kind that the check says the live duty lacks as
+     many of. Nobody is forgotten while their kind is vacant, and nobody stays after that, unless
      the vacancy may have moved or their blame is from old data.
 7. **A bystander isn't named.** If a publication leaves a problem as it was, and for `hours` each of
    its weeks, the problem names nobody who wasn't already blamed for it or for one of those weeks.
@@ -154,6 +186,14 @@ lasts until the problem is gone, except as follows.
    and isn't published while anyone else is on the duty. One from an earlier release has no such
    check.
 9. **An empty draft has room for any one change,** so no duty is too large to move or cancel.
+10. **`ABSENT` is refused only for an unknown officer,** once a supervisor's request is parsed. It
+    makes them absent for all of its time, and ends just those shifts of theirs that it overlaps.
+    `PRESENT` puts nobody on a duty or off one. That `PRESENT` frees just its own time, and that
+    other absences are kept and joined, is only tested.
+11. **`FREE` finds just the officers who could take the duty:** those who aren't on it, and whose
+    shift would keep to the rest, length and hours, and overlap no absence. That the store's index
+    gives each shift once is checked on every call. That it's given your draft, and the order and
+    the words of its lines, are only tested.
 
 ### Where the proofs stop
 - They're about calls that return, and not those that panic or run out of time.
@@ -164,16 +204,20 @@ lasts until the problem is gone, except as follows.
 - They begin after a request has been parsed and its planner signed in, and say nothing of timing.
 - The proofs of blame go by the weeks and the sizes that a check reports. They leave out a clash
   that enters the list while one of the draft's shifts has, or just had, more than ten. These are
-  only tested: finding the weeks that are over and the new vacancies, that blame follows a vacancy
-  that moves, the order of the names, and that the right publication is handed in.
+  only tested: finding the weeks that are over, the new and the live vacancies and how much of a
+  shift is absent, that blame follows a vacancy that moves, the order of the names, and that the
+  right publication is handed in.
 - They don't say that a planner's edit is put in their draft, which changes a problem lists, who may
-  set rules and skills, or that a notice is sent.
+  set rules, skills and absences, or that a notice is sent.
 
 ### Checked on every save
 Nothing is saved unless it passes these, at run time. They look at all that the change can bear on,
-with their own copy of each rule. They share the code that looks up shifts and crews.
+with their own copy of each rule. They share the code that looks up shifts, crews and absences,
+and that matches a crew to posts.
 - Each booking has a known officer and its duty's times, and keeps to the rest, length and hours.
-- Each duty has its posts filled.
+- Nobody is on duty while absent.
+- A new or edited duty is filled. Any other lacks no more officers than its old crew would, without
+  those who are absent.
 - The roster changes only along with a new publication, and no publication is edited or removed.
 
 ### Only tested
@@ -182,7 +226,8 @@ over more than a year. After each step it checks the whole roster, and compares:
 - whether the command was accepted, so a draft that keeps the rules can be published;
 - every draft, and so which changes are kept and which versions they're based on;
 - every problem, with its size, the changes that it names and the publications that it blames;
-- each planner's notices.
+- each planner's notices;
+- the absences, and what `GAPS` and `FREE` list.
 
 Two servers play the same games over the protocol, one with a private draft and one without, and
 everyone else must be sent the same lines. That covers the replies to writes too.
@@ -204,10 +249,13 @@ planner's connections. One that moved 1,000 duties, which colleagues then gave 1
 took 1.4 s, and one that put an officer on 5,000 duties in one week took 0.7 s. Every edit rechecks
 its whole draft, so entering 4,000 duties in one took 30 s.
 
+With that year of shifts, `FREE` took 0.1 s, and `GAPS` for the whole year 0.5 s. `FREE` took 0.2 s
+with another 5,000 officers of 64 skills each, and 0.5 s when each officer had 60 shifts in ten days.
+
 ## The code
 
 - **working_time** and **staffing** are the force's rules, and **problems** applies them to a draft.
-  **blame** works out whom each problem names.
+  **blame** works out whom each problem names, and **cover** who is free for a duty.
 - **roster**, **drafts** and **findings** are the saved tables, and **state** publishes and rechecks.
 - **lawful** states the rules for a whole roster, for the proofs. **audit** checks every save.
 - **talk** handles a connection, with **access**, **protocol**, **commands**, **queries**, **news**

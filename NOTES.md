@@ -1,14 +1,11 @@
 # Notes
 
 ## Open questions
-1. **When a live duty is short, is my `posts` problem measured by all of its vacancies, or by those
-   that I add?** By all of them, since that's what it gives. So an absence that opens another is
-   named, though I need find no more officers than before. And a colleague who fills a live vacancy
-   that my draft had filled too isn't named for a problem that I already had, though I now need one
-   more.
-2. **Is an officer whom my draft takes off a duty `FREE` for it, if the draft has given them a shift
-   that clashes with it, or overfills its week?** No. Putting them back would break the draft,
-   though `CHECK` would list the problem under the other shift.
+1. **What should `PRESENT` do about a duty that would now double-book its officer, leave them short
+   of rest, be too long or put them over their hours?** Its ticket says to put them back, but rules
+   1 and 2 come first. So `PRESENT` succeeds, and leaves them off just that duty. The reply lists
+   only the duties that they're back on, so it doesn't say which were left out, or why. `GAPS` shows
+   those that are short.
 
 ## Rules that must always hold
 1. No officer is ever booked for two duties at once.
@@ -27,6 +24,8 @@
 10. My `CANCEL` never stands down an officer who wasn't on the duty when I drafted it.
 11. No officer is ever on a published duty while they're absent.
 12. `FREE` lists everyone whom I could assign without a problem for their shift, and nobody else.
+13. `PRESENT` puts an officer only on duties that an absence took them off, and takes nobody off any.
+14. The reply to `PRESENT`, and its publication, list exactly the duties that it put them back on.
 
 ## Other rules
 - This server holds the live roster itself, and an existing one is loaded by publishing it.
@@ -41,11 +40,21 @@
   would lack more officers, until planners have moved those shifts.
 - An absence may be of any length, and is never refused for what it breaks, or for being known
   already. It isn't work, so it needs no rest and adds no hours.
-- An absence takes its officer off the whole of each live duty that it overlaps, and `PRESENT` puts
-  nobody back. An officer's absences that overlap or touch are one.
+- An absence takes its officer off the whole of each live duty that it overlaps. An officer's
+  absences that overlap or touch are one.
+- `PRESENT` puts its officer back on each live duty that an `ABSENT` took them off, if the duty's
+  times now overlap its own, and they're no longer absent for any of it. Whoever covered stays on.
+- It tries those duties by start and then name, so of two that no longer fit together, the earlier
+  is given back. One that's left out, for the force's rules or for more absence, waits for a later
+  `PRESENT` that overlaps it. Like any other, that one has to have some time that's absent.
+- An officer goes back even if they no longer have the skill for a post, and is then spare.
+- A duty stops waiting for an officer once they've been back on it, by `PRESENT` or a published
+  `ASSIGN`, or once its `CANCEL` is published. None waits for an `ABSENT` from an earlier release.
 - An officer whom a draft has on duty while absent still counts for that duty's posts.
 - `FREE` gives each skill that lasts to the end of the duty, whether or not a post asks for it, and
   without its `until`.
+- An officer whom my draft takes off a duty isn't `FREE` for it if the draft has given them a shift
+  that clashes with it, or overfills its week.
 - A shift is governed by the rules in force at its start: its length, the rest before it, and the
   hours in the 168 that end with it.
 - Rules last until the next ones by date, whichever were set first. They can be replaced, but not
@@ -61,10 +70,14 @@
   drafted, until they come off. One of the original crew may come off and go back. A `CANCEL` that
   was saved without its crew, by an earlier release, has none of these.
 - The order of a duty's posts counts as part of it, so reordering them is an edit.
-- A change leaves a draft once the live roster has it, as when a colleague publishes the same one.
+- A change leaves a draft once the live roster has it, as when a colleague publishes the same one. So
+  an absence takes my `UNASSIGN` out of my draft, and a `PRESENT` may then put that officer back.
 - If a colleague moves a duty, an assignment to it moves too, and is flagged only if it breaks a rule.
 - A `posts` problem lists the draft's `DUTY`, each `UNASSIGN` whose officer would help to fill a
   post, and each `ASSIGN` whose officer fills none.
+- A `posts` problem on a duty that's short live is measured by all of its vacancies, and not just
+  those that I add. So an absence that opens another is named. A colleague who fills a live vacancy
+  that my draft had filled too isn't named for a problem that I already had.
 - A shift names everyone who is blamed for any of its weeks, even if I add it to a week that they've
   already overfilled. It's the one case where a change that never worked isn't "your own".
 - A publication that brings a `posts` problem to a draft that changes only the crew isn't blamed for

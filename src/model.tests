@@ -33,7 +33,8 @@ data Board {
   officers: Map<Name, Officer> = Map(),
   duties: Map<Name, Duty> = Map(),
   crews: Set<(Name, Name)> = Set(),
-  reports: List<Report> = [],  // oldest first
+  reports: List<Report> = [],       // oldest first
+  owed: Set<(Name, Name)> = Set(),  // the shifts that absences took, and that may yet be given back
 }
 
 // What a supervisor has said of an officer. The last word on each minute stands.
@@ -90,6 +91,7 @@ fn Board.with_draft(self, draft: Draft) -> Board {
     } else {
       after.duties.retain((duty, _) => duty != name)
       after.crews.retain(((duty, _)) => duty != name)
+      after.owed.retain(((duty, _)) => duty != name)
     }
   }
 
@@ -184,6 +186,7 @@ fn Model.after(self, planner: Name, command: Command) -> Model? {
     :absent(officer, period) => {
       next.live.reports.push(Report { officer, period, is_absent: true })
       next.live.crews = @live.crews.filter(((duty, it)) => next.live.missed(duty, it) == 0)
+      next.live.owed.add_all(@live.crews.difference(next.live.crews))
     }
     :present(officer, period) => {
       if @live.minutes_absent(officer, period.start, period.end) == 0 { return none }
@@ -191,6 +194,7 @@ fn Model.after(self, planner: Name, command: Command) -> Model? {
     }
   }
 
+  next.live.owed = next.live.owed.difference(next.live.crews)
   next.drafts[planner] = draft
   if command is :add(_) | :drop(_, _) | :discard {
     next.recheck(planner, none)
@@ -688,6 +692,11 @@ fn expect_same_roster(state: State, live: Board) {
     expect state.live.duty(duty) == live.duties.get(duty)
     expect state.live.crew_names(duty)
       == officers.filter(officer => live.crews.has((duty, officer)))
+  }
+
+  for officer in officers {
+    expect state.stand_downs.duties_of(officer)
+      == duties.filter(duty => live.owed.has((duty, officer)))
   }
 
   // Each absence is whole, and between them they have every minute that's absent.

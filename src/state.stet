@@ -12,6 +12,7 @@ import ./problems { Drafted }
 import ./rejection { Rejection }
 import ./roster { are_in_order, Change, Roster }
 import ./staffing { Officer }
+import ./stand_downs { StandDowns }
 import ./working_time { Limits }
 
 pub type Content =
@@ -28,6 +29,7 @@ pub type State {
   pub readonly drafts: Drafts = Drafts(),
   pub readonly findings: Findings = Findings(),
   pub readonly publications: store.Table<Int, Publication> = store.Table(),  // numbered from 1
+  pub readonly stand_downs: StandDowns = StandDowns(),
 }
 
 pub State is store.Tables
@@ -201,6 +203,7 @@ pub fn State.publish_draft(edit self, planner: Name, now: Moment) -> Int {
   changes = draft.map(entry => entry.change)
   if not @live.apply(changes).is_empty() { panic("a stranded change is a problem") }
   prove identical(@live, (old @live).with_changes(changes))
+  @stand_downs.settle(changes)
   @discard_draft(planner)
   @record(Publication { planner, at: now, content: :changes(changes) })
 }
@@ -293,6 +296,7 @@ pub fn State.publish_absence(
   @live.check_officer(officer)
   removals = @live.stand_down(officer, period)
   @live.add_absence(officer, period)
+  @stand_downs.add(officer, removals)
   prove if is_lawful(old @live) { is_lawful(@live) } by {
     lawful.changed_shifts_are_enough(old @live, @live)
   }

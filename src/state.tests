@@ -339,6 +339,25 @@ test "a colleague who swaps one long clash for too many short ones is named for 
   expect state.blame_for("h10") == ["bob", "cat"]  // Unlisted clashes share their blame.
 }
 
+// ## Coming back
+
+test "a duty waits for its absent officer until it's canceled, or they're assigned to it" {
+  var state = monday()
+  _ = state.publish_absence("sue", now, "pc1", period(0, 24))
+  state.publish("bob", [set("late", 38, 46)])
+
+  (changes, is_waiting): (List<Change>, Bool) = each(
+    ([cancel("late")], false),
+    ([assign("late", "pc1")], false),
+    ([set("late", 39, 47)], true),
+    ([cancel("late"), set("late", 39, 47)], true),  // In one draft, these are an edit.
+  )
+  state.add_to_draft("bob", changes)
+  expect state.stand_downs.duties_of("pc1") == ["late"]
+  _ = state.publish_draft("bob", now)
+  expect state.stand_downs.duties_of("pc1").has("late") == is_waiting
+}
+
 // ## The store's rules
 
 // Returns the rule that refuses an edit of the live roster, when nothing has checked it.

@@ -2,6 +2,7 @@
 import ./access { User }
 import ./lawful
 import ./protocol { Command }
+import ./roster { Change }
 import ./state { State }
 
 // Returns the reply.
@@ -31,13 +32,18 @@ pub fn run(edit state: State, user: User, now: Moment, command: Command) -> Text
     :absent(officer, period) => {
       user.check_is_supervisor()
       (number, removals) = state.publish_absence(user.name, now, officer, period)
-      return (removals.map(change => change.label()) + ["OK {number}\n"]).join("\n")
+      return listing(removals, number)
     }
     :present(officer, period) => {
       user.check_is_supervisor()
-      return "OK {state.publish_presence(user.name, now, officer, period)}\n"
+      (number, returns) = state.publish_presence(user.name, now, officer, period)
+      return listing(returns, number)
     }
   }
 
   "OK\n"
+}
+
+fn listing(changes: [Change], number: Int) -> Text {
+  (changes.map(change => change.label()) + ["OK {number}\n"]).join("\n")
 }

@@ -641,9 +641,9 @@ fn bring_pc1_back() {
   ]
 
   expect send("ann", "ABSENCES 2027-03-27 2027-03-27") == "OK"
-  expect send("sue", "PRESENT pc1 2027-03-01 2027-05-01") == "OK 13"
+  expect send("sue", "PRESENT pc1 2027-03-01 2027-05-01") == "ASSIGN mon pc1\nOK 13"
   expect notices("ann") == ["* PUBLISHED 13 sue", "* CLEARED absent/m/pc1"]
-  expect send("ann", "SHIFTS pc1 2027-03-22 2027-03-22") == "OK"
+  expect send("ann", "SHIFTS pc1 2027-03-22 2027-03-22") == "SHIFT mon {monday}\nOK"
   expect send("sue", "PRESENT pc1 2027-03-01 2027-05-01").starts_with("ERR missing ")
 }
 
@@ -665,6 +665,148 @@ test "leave takes an officer off duty, planners find cover, and the officer come
     expect send("sue", "FREE m").starts_with("ERR missing ")
     expect send("sue", "ABSENT pc4 2027-06-01 2027-06-01").starts_with("ERR syntax ")
     expect send("sue", "GAPS 2027-06-02 2027-06-01").starts_with("ERR syntax ")
+  })
+}
+
+// ## Coming back
+
+const weekdays: List<Text> = ["mon", "tue", "wed", "thu", "fri"]
+
+fn day_shift(day: Int) -> Text { "2027-03-{day}T08:00 2027-03-{day}T16:00" }
+
+// Publications 1 to 3 make two drivers, and put pc1 on each day from Monday 22 March to Friday.
+fn with_working_week(scenario: fn()) {
+  with_server(() => {
+    _ = send("sue", "OFFICER pc1 driver\nOFFICER pc2 driver")
+    for at, duty in weekdays {
+      _ = send("bob", "DUTY {duty} {day_shift(22 + at)} driver\nASSIGN {duty} pc1")
+    }
+
+    expect send("bob", "PUBLISH") == "OK 3"
+    scenario()
+  })
+}
+
+fn return_on_wednesday() {
+  removals = weekdays.map(duty => "UNASSIGN {duty} pc1\n").join("")
+  expect send("sue", "ABSENT pc1 2027-03-22 2027-03-27") == "{removals}OK 4"
+  restart()
+  back = "ASSIGN thu pc1\nASSIGN fri pc1"
+  expect send("sue", "PRESENT pc1 2027-03-24T12:00 2027-03-27") == "{back}\nOK 5"
+  expect send("sue", "PUBLICATION 5").cut('\n').1
+    == "PRESENT pc1 2027-03-24T12:00 2027-03-27T00:00\n{back}\nOK"
+  expect send("sue", "GAPS 2027-03-22 2027-03-26").lines() == [
+    "GAP mon {day_shift(22)} driver",
+    "GAP tue {day_shift(23)} driver",
+    "GAP wed {day_shift(24)} driver",
+    "OK",
+  ]
+
+  _ = notices("ann")
+  expect exchange("ann", "ASSIGN wed pc1\n")
+    == ["* BROKEN absent/wed/pc1 | ASSIGN wed pc1 | pc1 is absent for 4h of wed | your own", "OK"]
+  expect send("sue", "PRESENT pc1 2027-03-24T08:00 2027-03-24T12:00") == "ASSIGN wed pc1\nOK 6"
+  expect notices("ann") == ["* PUBLISHED 6 sue", "* CLEARED absent/wed/pc1"]
+  expect send("ann", "DRAFT") == "OK"
+}
+
+fn return_to_changed_duties() {
+  tuesday = "DUTY tue 2027-03-23T09:00 2027-03-23T17:00 driver"
+  expect publish("bob", "{tuesday}\nASSIGN tue pc2") == "OK 7"
+  _ = send("ann", "CANCEL tue")
+  expect send("sue", "PRESENT pc1 2027-03-23 2027-03-24") == "ASSIGN tue pc1\nOK 8"
+  expect send("sue", "ROSTER 2027-03-23")
+    == "{tuesday}\nCREW tue pc1 as driver\nCREW tue pc2 spare\nOK"
+  expect notices("ann") == [
+    "* PUBLISHED 8 sue",
+    "* BROKEN edited/tue/pc1 | CANCEL tue | pc1 has been assigned to tue | by sue in 8",
+  ]
+
+  _ = send("ann", "DISCARD")
+  expect publish("bob", "CANCEL mon") == "OK 9"
+  expect publish("bob", "DUTY mon {monday}") == "OK 10"
+  expect send("sue", "PRESENT pc1 2027-03-22 2027-03-23") == "OK 11"
+  expect send("sue", "ROSTER 2027-03-22") == "DUTY mon {monday}\nOK"
+  expect send("sue", "ABSENCES 2027-03-22 2027-03-26")
+    == "ABSENT pc1 2027-03-24T00:00 2027-03-24T08:00\nOK"
+}
+
+test "PRESENT gives back the duties that an absence took, as they are now, and only once" {
+  with_working_week(() => {
+    return_on_wednesday()
+    return_to_changed_duties()
+
+    expect publish("bob", "UNASSIGN tue pc1") == "OK 12"
+    expect send("sue", "ABSENT pc1 2027-03-23 2027-03-24") == "OK 13"
+    expect send("sue", "PRESENT pc1 2027-03-23 2027-03-24") == "OK 14"
+    expect not send("sue", "ROSTER 2027-03-23").contains("pc1")
+
+    expect send("sue", "ABSENT pc1 2027-03-25 2027-03-27")
+      == "UNASSIGN thu pc1\nUNASSIGN fri pc1\nOK 15"
+    expect send("sue", "PRESENT pc1 2027-03-01 2027-04-01")
+      == "ASSIGN thu pc1\nASSIGN fri pc1\nOK 16"
+    expect send("sue", "PRESENT pc1 2027-03-01 2027-04-01").starts_with("ERR missing ")
+    expect send("sue", "SHIFTS pc1 2027-03-22 2027-03-26")
+      == "SHIFT wed {day_shift(24)}\nSHIFT thu {day_shift(25)}\nSHIFT fri {day_shift(26)}\nOK"
+  })
+}
+
+// Bob's change is made while pc1 is off from Tuesday to Friday, and it rules out one of those days.
+test "PRESENT leaves an officer off just the duties that would now break the force's rules" {
+  with_working_week(() => {
+    _ = send("sue", "ABSENT pc1 2027-03-23T08:00 2027-03-26T16:00")
+    (lines, left_out) = each(
+      ("DUTY court 2027-03-26T16:00 2027-03-26T18:00\nASSIGN court pc1", "fri"),
+      ("DUTY court 2027-03-27T02:59 2027-03-27T05:00\nASSIGN court pc1", "fri"),
+      ("DUTY court 2027-03-27T03:00 2027-03-27T05:00\nASSIGN court pc1", ""),
+      ("DUTY tue 2027-03-22T15:00 2027-03-23T01:00", "tue"),
+      ("DUTY wed 2027-03-24T08:00 2027-03-24T20:01", "wed"),
+      ("DUTY wed 2027-03-24T08:00 2027-03-24T20:00", ""),
+      ("DUTY fri 2027-03-25T07:59 2027-03-25T09:00", "thu"),
+      ("DUTY fri {day_shift(25)}", "thu"),  // These two tie, so it goes by name.
+    )
+    expect publish("bob", lines) == "OK 5"
+
+    back = weekdays[1..].filter(duty => duty != left_out).map(duty => "ASSIGN {duty} pc1\n")
+    expect send("sue", "PRESENT pc1 2027-03-01 2027-04-01") == "{back.join("")}OK 6"
+    expect send("sue", "PUBLICATION 6").ends_with("2027-04-01T00:00\n{back.join("")}OK")
+    expect send("sue", "ABSENCES 2027-03-01 2027-04-01") == "OK"
+  })
+}
+
+test "a duty that would put an officer over their hours waits for a later PRESENT" {
+  with_working_week(() => {
+    _ = send("sue", "ABSENT pc1 2027-03-23 2027-03-27\nRULES 2027-03-01 11h 12h 24h")
+    expect send("sue", "PRESENT pc1 2027-03-23 2027-03-26T20:00")
+      == "ASSIGN tue pc1\nASSIGN wed pc1\nOK 6"
+
+    // Thursday would fit now too, but it isn't in this request's time.
+    _ = send("sue", "RULES 2027-03-01 11h 12h 60h")
+    expect send("sue", "PRESENT pc1 2027-03-25T16:00 2027-03-27") == "ASSIGN fri pc1\nOK 8"
+  })
+}
+
+test "an officer who has lost a skill goes back as a spare" {
+  with_working_week(() => {
+    _ = send("sue", "ABSENT pc1 2027-03-22 2027-03-27\nOFFICER pc1")
+    expect send("sue", "PRESENT pc1 2027-03-22 2027-03-23") == "ASSIGN mon pc1\nOK 6"
+    expect send("sue", "ROSTER 2027-03-22") == "DUTY mon {monday} driver\nCREW mon pc1 spare\nOK"
+  })
+}
+
+test "when a PRESENT and a shift that clashes with it are published at once, the first one wins" {
+  with_working_week(() => {
+    _ = send("sue", "ABSENT pc1 2027-03-26 2027-03-26T16:00")
+    _ = send("ann", "DUTY court 2027-03-26T16:00 2027-03-26T18:00\nASSIGN court pc1")
+    replies = simulate(
+      only: [],
+      () => tasks.all(
+        () => send("ann", "PUBLISH"),
+        () => send("sue", "PRESENT pc1 2027-03-26 2027-03-27"),
+      ),
+    )
+    expect replies == ("OK 5", "OK 6")
+      or replies == ("ERR broken your draft has 1 problem", "ASSIGN fri pc1\nOK 5")
   })
 }
 

@@ -191,6 +191,7 @@ fn Model.after(self, planner: Name, command: Command) -> Model? {
     :present(officer, period) => {
       if @live.minutes_absent(officer, period.start, period.end) == 0 { return none }
       next.live.reports.push(Report { officer, period, is_absent: false })
+      next.live.give_back(officer, period)
     }
   }
 
@@ -215,6 +216,16 @@ fn Model.after(self, planner: Name, command: Command) -> Model? {
   }
 
   next
+}
+
+// The force's rules come first, and then the earlier duty.
+fn Board.give_back(edit self, officer: Name, period: Period) {
+  owed = duties.filter(duty => @owed.has((duty, officer)))
+  for duty in owed.sorted_by(duty => @duties[duty].span.start) {
+    if worked([@duties[duty].span], period.start, period.end) == 0 { continue }
+    @crews.add((duty, officer))
+    if not @is_legal() { @crews.swap_remove((duty, officer)) }
+  }
 }
 
 // ## The force's rules

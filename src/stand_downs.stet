@@ -1,7 +1,9 @@
 // Which duties an absence has taken each officer off, so that PRESENT can put them back.
 import server/store
+import ./calendar { Period, Span }
 import ./names { Name }
-import ./roster { Change }
+import ./problems
+import ./roster { Change, Roster }
 
 // It holds no times, since a duty goes by those that it has now.
 pub data StandDown {}
@@ -24,6 +26,16 @@ pub fn StandDowns.duties_of(self, officer: Name) -> List<Name> {
   @rows.all_with_key(it => it.officer, officer).keys().map(key => key.0)
 }
 
+// Returns the duties that wait for the officer and now overlap the period, by start and then name.
+pub fn StandDowns.during(self, live: Roster, officer: Name, period: Period) -> List<(Name, Span)> {
+  all = @duties_of(officer).map(duty => {
+    (duty, live.span(duty) else panic("a canceled duty is forgotten"))
+  })
+
+  overlapping = all.filter(((_, span)) => span.start < period.end and period.start < span.end)
+  overlapping.sorted_by(it => (it.1.start, it.0[..]))
+}
+
 // `removals` are the changes that an absence made.
 pub fn StandDowns.add(edit self, officer: Name, removals: [Change]) {
   for removal in removals { @rows.put((removal.duty, officer), StandDown {}) }
@@ -38,4 +50,19 @@ pub fn StandDowns.settle(edit self, changes: [Change]) {
       :set(_) | :unassign(_) => {}
     }
   }
+}
+
+// Puts the officer on each of the duties in turn, and returns those changes. They may still be
+// absent for one, and their other shifts, its times or the rules may have changed since they came
+// off it. So each gets the same check as a draft, and is left out if it has a problem.
+pub fn put_back(edit live: Roster, officer: Name, duties: [(Name, Span)]) -> List<Change> {
+  var returns = List<Change>()
+  for (duty, span) in duties {
+    trial = live.with_crew(duty, span, [officer])
+    if not problems.of_shift(trial, officer, duty, span.start).is_empty() { continue }
+    live = trial
+    returns.push(Change { duty, action: :assign(officer) })
+  }
+
+  returns
 }

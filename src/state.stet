@@ -20,7 +20,8 @@ pub type Content =
   | officer(name: Name, officer: Officer)
   | limits(from: Minute, limits: Limits)
   | absent(officer: Name, period: Period, removals: List<Change>)
-  | present(officer: Name, period: Period)
+  | present(officer: Name, period: Period)  // a PRESENT from before they put anyone back
+  | returned(officer: Name, period: Period, returns: List<Change>)
 
 pub data Publication { planner: Name, at: Moment, content: Content }
 
@@ -305,13 +306,14 @@ pub fn State.publish_absence(
   (number, removals)
 }
 
+// Also returns the changes that put the officer back on their duties, earliest first.
 pub fn State.publish_presence(
   edit self,
   planner: Name,
   now: Moment,
   officer: Name,
   period: Period,
-) -> Int {
+) -> (Int, List<Change>) {
   claim if succeeds and (old self).is_valid() {
     @is_valid() and @has_checked_every_draft(old @drafts) and leaves_none_shorter(old @live, @live)
   }
@@ -320,9 +322,7 @@ pub fn State.publish_presence(
     every it: Name { @keeps_draft(old @drafts, it) }
   }
 
-  claim if succeeds {
-    @spares_bystanders(old @findings) and identical(@live.bookings, old @live.bookings)
-  }
+  claim if succeeds { @spares_bystanders(old @findings) }
 
   @live.check_officer(officer)
   if @live.absences_during(officer, period.start, period.end).is_empty() {
@@ -334,7 +334,10 @@ pub fn State.publish_presence(
     lawful.changed_shifts_are_enough(old @live, @live)
   }
 
-  @record(Publication { planner, at: now, content: :present(officer, period) })
+  returns = stand_downs.put_back(edit @live, officer, @stand_downs.during(@live, officer, period))
+  @stand_downs.settle(returns)
+  number = @record(Publication { planner, at: now, content: :returned(officer, period, returns) })
+  (number, returns)
 }
 
 fn refuse_if_any(found: [problems.Problem]) {

@@ -23,6 +23,8 @@ pub fn officer(local: Zone, name: Name, record: Officer) -> Text {
 
 pub fn absence(local: Zone, name: Name, it: Period) -> Text { "ABSENT {name} {period(local, it)}" }
 
+fn presence(local: Zone, name: Name, it: Period) -> Text { "PRESENT {name} {period(local, it)}" }
+
 fn period(local: Zone, it: Period) -> Text {
   "{format_time(local, it.start)} {format_time(local, it.end)}"
 }
@@ -80,7 +82,9 @@ pub fn content(local: Zone, it: Content) -> List<Text> {
     :limits(from, set) => [rules(local, from, set)]
     :absent(name, time, removals) =>
       [absence(local, name, time)] + removals.map(each => change(local, each))
-    :present(name, time) => ["PRESENT {name} {period(local, time)}"]
+    :present(name, time) => [presence(local, name, time)]
+    :returned(name, time, returns) =>
+      [presence(local, name, time)] + returns.map(each => change(local, each))
   }
 }
 

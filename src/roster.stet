@@ -395,6 +395,12 @@ pub fn Roster.set_limits(edit self, from: Minute, limits: Limits) { @limits.put(
 
 pub fn Roster.set_officer(edit self, name: Name, officer: Officer) { @officers.put(name, officer) }
 
+pub fn Roster.book(edit self, duty: Name, officer: Name, span: Span) {
+  @bookings.put((duty, officer), Booking { span })
+}
+
+pub fn Roster.unbook(edit self, duty: Name, officer: Name) { @bookings.remove((duty, officer)) }
+
 // Joins the absence to any that it overlaps or touches. It takes the officer off no duty.
 pub fn Roster.add_absence(edit self, officer: Name, period: Period) {
   claim identical(self, Roster { ..old self, absences: @absences })

@@ -58,10 +58,13 @@ pub fn StandDowns.settle(edit self, changes: [Change]) {
 pub fn put_back(edit live: Roster, officer: Name, duties: [(Name, Span)]) -> List<Change> {
   var returns = List<Change>()
   for (duty, span) in duties {
-    trial = live.with_crew(duty, span, [officer])
-    if not problems.of_shift(trial, officer, duty, span.start).is_empty() { continue }
-    live = trial
-    returns.push(Change { duty, action: :assign(officer) })
+    // Trying it on a copy would be slow, since a copy has all of this publication's edits so far.
+    live.book(duty, officer, span)
+    if problems.of_shift(live, officer, duty, span.start).is_empty() {
+      returns.push(Change { duty, action: :assign(officer) })
+    } else {
+      live.unbook(duty, officer)
+    }
   }
 
   returns

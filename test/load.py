@@ -154,7 +154,25 @@ def test_cover():
     assert len(ask_free(ann, "raid")) == 100 - 26
     ann.ask("DISCARD")
     for n in sick:
-        sue.ask(f"PRESENT pc{n} 2000-01-01 3000-01-01")
+        assert count(sue.ask(f"PRESENT pc{n} 2000-01-01 3000-01-01"), "ASSIGN late") == WEEKS * 4
+    assert count(ann.ask("GAPS 2000-01-01 2999-12-31"), "GAP") == 0
+
+
+# One PRESENT gives back more shifts than a draft could hold.
+def test_longest_return():
+    sue = Planner("sue")
+    sue.ask("OFFICER veteran")
+    days = range(6000)
+    for n in days:
+        sue.ask(f"DUTY desk{n} {day(n)}T09:00 {day(n)}T15:00")
+        sue.ask(f"ASSIGN desk{n} veteran")
+        if n % 20 == 19:
+            sue.ask("PUBLISH")
+
+    always = "veteran 2000-01-01 3000-01-01"
+    timed("take an officer off 6,000 duties", lambda: sue.ask(f"ABSENT {always}"))
+    reply = timed("put them back", lambda: sue.ask(f"PRESENT {always}"))
+    assert [line for line in reply if line.startswith("ASSIGN")] == [f"ASSIGN desk{n} veteran" for n in days]
 
 
 def test_worst_drafts():
@@ -198,6 +216,7 @@ try:
     test_after_kill()
     test_largest_cancel()
     test_cover()
+    test_longest_return()
     test_worst_drafts()
     print([line for line in open(f"/proc/{server.pid}/status") if "HWM" in line])
     server.terminate()

@@ -1,9 +1,11 @@
 #!/usr/bin/env python3
-# Opens a data folder that an earlier release wrote, whose layout is saved/0002. It has:
+# Opens data folders that earlier releases wrote. before-weeks has the layout saved/0002, and:
 #   publications 1 to 5, by Sue: pc1, pc2, pc3, 16 hours a week, p for pc1 and pc2, and q for pc1
 #   Ann's draft: ten hours for pc1 on 10 March as a, and UNASSIGN p pc1
 #   Dan's draft: CANCEL q
 #   publication 6, by Cat: ten hours for pc1 on 5 March as c, and UNASSIGN p pc2
+# before-returns has the layout saved/0008, and four publications by Sue:
+#   pc1, then mon, tue and wed for pc1 from 22 March, an ABSENT for the first two, and a PRESENT for tue
 import os, pathlib, socket, subprocess, tarfile
 
 PORT = int(os.environ["PORT"])
@@ -58,17 +60,30 @@ def test_absence():
     expect_blame("ann", {"absent/a/pc1": "by sue in 12"})
 
 
-with tarfile.open(pathlib.Path(__file__).parent / "data" / "before-weeks.tar.xz") as archive:
-    archive.extractall()
+def test_old_absence():
+    assert ask("ann", "PUBLICATION 4")[1:] == ["PRESENT pc1 2027-03-23T00:00 2027-03-24T00:00", "OK"]
+    assert ask("sue", "ABSENT pc1 2027-03-22 2027-03-25") == ["UNASSIGN wed pc1", "OK 5"]
+    assert ask("sue", "PRESENT pc1 2027-03-22 2027-03-25") == ["ASSIGN wed pc1", "OK 6"]
 
-flags = ["--listen", f"127.0.0.1:{PORT}", "--zone", "Europe/London", "--supervisor", "sue"]
-server = subprocess.Popen(
-    [os.environ["PROGRAM"]] + flags, env={**os.environ, "PLANNERS": PLANNERS}, stdout=subprocess.PIPE
-)
-try:
-    assert server.stdout.readline().startswith(b"listening")
-    test_old_blame()
-    test_old_cancel()
-    test_absence()
-finally:
-    server.kill()
+
+def run_on(name, *tests):
+    with tarfile.open(pathlib.Path(__file__).parent / "data" / f"{name}.tar.xz") as archive:
+        archive.extractall(name)
+
+    flags = ["--listen", f"127.0.0.1:{PORT}", "--zone", "Europe/London", "--supervisor", "sue"]
+    server = subprocess.Popen(
+        [os.environ["PROGRAM"], "--data", f"{name}/data"] + flags,
+        env={**os.environ, "PLANNERS": PLANNERS},
+        stdout=subprocess.PIPE,
+    )
+    try:
+        assert server.stdout.readline().startswith(b"listening")
+        for test in tests:
+            test()
+    finally:
+        server.kill()
+        server.wait()
+
+
+run_on("before-weeks", test_old_blame, test_old_cancel, test_absence)
+run_on("before-returns", test_old_absence)

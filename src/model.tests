@@ -75,6 +75,7 @@ data Model {
   troubles: Map<Name, Map<Text, Trouble>> = Map(),  // by planner and then id
   overwork: Map<Name, Overwork> = Map(),
   publications: Int = 0,
+  returns: Set<Text> = Set(),  // what has come of the duties that a PRESENT overlapped
 
   // What each planner is told that a duty lacks, after the step that's being taken. There may be
   // several right answers, so this is the server's, which `expect_true_findings` checks.
@@ -191,7 +192,7 @@ fn Model.after(self, planner: Name, command: Command) -> Model? {
     :present(officer, period) => {
       if @live.minutes_absent(officer, period.start, period.end) == 0 { return none }
       next.live.reports.push(Report { officer, period, is_absent: false })
-      next.live.give_back(officer, period)
+      next.returns.extend(next.live.give_back(officer, period))
     }
   }
 
@@ -218,14 +219,26 @@ fn Model.after(self, planner: Name, command: Command) -> Model? {
   next
 }
 
-// The force's rules come first, and then the earlier duty.
-fn Board.give_back(edit self, officer: Name, period: Period) {
+// The force's rules come first, and then the earlier duty. Returns what came of each.
+fn Board.give_back(edit self, officer: Name, period: Period) -> List<Text> {
+  var outcomes = List<Text>()
   owed = duties.filter(duty => @owed.has((duty, officer)))
   for duty in owed.sorted_by(duty => @duties[duty].span.start) {
     if worked([@duties[duty].span], period.start, period.end) == 0 { continue }
     @crews.add((duty, officer))
-    if not @is_legal() { @crews.swap_remove((duty, officer)) }
+    if @is_legal() {
+      outcomes.push("put back")
+      continue
+    }
+
+    for id, excess in @excesses(duty, officer) {
+      if excess > 0 { outcomes.push("left off for {id.cut('/').0}") }
+    }
+
+    @crews.swap_remove((duty, officer))
   }
+
+  outcomes
 }
 
 // ## The force's rules
@@ -668,6 +681,22 @@ fn Dice.hours_turn(edit self, planner: Name) -> List<Command> {
   [:discard, :add(line), :publish]
 }
 
+// Everyone wants pc1, who keeps going off and coming back, while duties and rules change.
+fn Dice.return_turn(edit self, planner: Name) -> List<Command> {
+  (duty, start) = (@pick(duties), @time())
+  period = Period { start, end: start + @minutes([4, 8, 24, 200]) }
+  line: List<Change> = match @rng.below(12) {
+    0..=1 => return [:absent("pc1", period)]
+    2..=4 => return [:present("pc1", period)]
+    5 => return [:absent("pc1", period), :present("pc1", period)]
+    6..=7 => return @turn(planner)
+    8..=9 => [assign(duty, "pc1")]
+    else => [Change { duty, action: :set(Duty { span: @duty().span, posts: [] }) }]
+  }
+
+  if planner is "ann" { [:add(line)] } else { [:discard, :add(line), :publish] }
+}
+
 // Runs the command as the store would, and returns whether it was kept. The check on every save has
 // to let through all that a command accepts.
 fn attempt(edit state: State, planner: Name, command: Command) -> Bool {
@@ -867,7 +896,8 @@ fn expect_told(edit screen: Screen, state: State, planner: Name) {
     == queries.run(state, planner, local, :check)
 }
 
-// Returns the kinds of problem that a publication caused along the way, or a second made worse.
+// Returns the kinds of problem that a publication caused along the way, or a second made worse,
+// and what came of each PRESENT.
 fn play(seed: u32, steps: Int, turn: fn(edit Dice, Name) -> List<Command>) -> Set<Text> {
   var dice = Dice(seed), state = State(), model = Model {}, kinds = Set<Text>()
   var screens = Map.of(planners, planner => (planner, Screen { news: News(state, planner) }))
@@ -901,7 +931,7 @@ fn play(seed: u32, steps: Int, turn: fn(edit Dice, Name) -> List<Command>) -> Se
     }
   }
 
-  kinds
+  kinds.union(model.returns)
 }
 
 test "the server agrees with the model, and meets every kind of problem" {
@@ -926,6 +956,18 @@ test "the server agrees with the model when officers are absent" {
   var kinds = Set<Text>()
   for seed in 0..20 { kinds.add_all(play(u32(seed), 500, Dice.absence_turn)) }
   expect kinds.has("absent again")
+}
+
+test "the server agrees with the model in a new game with returns" (seed: u32) {
+  _ = play(seed, 100, Dice.return_turn)
+}
+
+test "the server agrees with the model when an officer keeps coming back" {
+  set_time_limit(120s)
+  var kinds = Set<Text>()
+  for seed in 0..20 { kinds.add_all(play(u32(seed), 500, Dice.return_turn)) }
+  expect kinds.has("put back")
+  for kind in ["absent", "clash", "hours", "length"] { expect kinds.has("left off for {kind}") }
 }
 
 test "the server agrees with the model when sickness leaves a duty short" {

@@ -1,6 +1,7 @@
 // The commands that write. Each runs as one change to the store, which is discarded if it fails.
 import ./access { User }
 import ./lawful
+import ./names { Name }
 import ./protocol { Command }
 import ./roster { Change }
 import ./state { State }
@@ -14,6 +15,22 @@ pub fn run(edit state: State, user: User, now: Moment, command: Command) -> Text
 
   claim if succeeds and (old state).is_valid() and command is not :absent(_, _) {
     lawful.leaves_none_shorter(old state.live, state.live)
+  }
+
+  // The reply to a PRESENT lists just what its publication does.
+  claim if succeeds and command is :present(officer, period) {
+    any number: Int, made: List<Change> {
+      (old state.publications).row(number) is none
+        and state.publications.row(number)?.content == :returned(officer, period, made)
+        and result == listing(made, number)
+    }
+  }
+
+  // Only an absence gives a later PRESENT a duty to put an officer on.
+  claim if succeeds and (old state).is_valid() and command is not :absent(_, _) {
+    every duty: Name, officer: Name {
+      if state.stand_downs.has(duty, officer) { (old state.stand_downs).has(duty, officer) }
+    }
   }
 
   match command {

@@ -111,6 +111,12 @@ pub proof fn fits_alike(one: Roster, other: Roster, officer: Name, shift: Shift)
   claim fits(one, officer, shift) == fits(other, officer, shift)
 }
 
+// A shift of a lawful roster still fits if others are taken away.
+pub proof fn fits_among_fewer(more: Roster, fewer: Roster, officer: Name, shift: Shift) {
+  require keeps_working_time(more), more.includes(fewer), fewer.has_shift(officer, shift)
+  claim fits(fewer, officer, shift)
+}
+
 proof fn some_add_up_to_less(part: [Shift], all: [Shift], end: Int) {
   require part.all_distinct(shift => shift.duty)
   require every shift in part { minutes_in_week(shift, end) == 0 or all.has(shift) }
@@ -269,6 +275,16 @@ pub proof fn later_shifts_are_enough(before: Roster, after: Roster, from: Minute
 pub proof fn same_crews_are_no_shorter(before: Roster, after: Roster) {
   require identical(after.officers, before.officers)
   require identical(after.duties, before.duties), identical(after.bookings, before.bookings)
+  claim leaves_none_shorter(before, after)
+}
+
+// Nor does a duty lack more officers for having gained some.
+pub proof fn larger_crews_are_no_shorter(before: Roster, after: Roster) {
+  require identical(after.officers, before.officers), identical(after.duties, before.duties)
+  require every duty: Name, officer: Name {
+    if before.has_booking(duty, officer) { after.has_booking(duty, officer) }
+  }
+
   claim leaves_none_shorter(before, after)
 }
 

@@ -107,6 +107,13 @@ pub spec fn Roster.bookings_match(self) -> Bool {
   }
 }
 
+// This is the other roster, but for any bookings that it adds.
+pub spec fn Roster.includes(self, other: Roster) -> Bool {
+  identical(self, Roster { ..other, bookings: @bookings }) and every key: (Name, Name) {
+    other.bookings.row(key) is none or @bookings.row(key) == other.bookings.row(key)
+  }
+}
+
 // Whether the roster is as the change would have it.
 pub spec fn Roster.reflects(self, change: Change) -> Bool {
   match change.action {
@@ -435,6 +442,11 @@ pub fn Roster.add_absence(edit self, officer: Name, period: Period) {
 // first.
 pub fn Roster.stand_down(edit self, officer: Name, period: Period) -> List<Change> {
   claim identical(self, Roster { ..old self, bookings: @bookings })
+  claim every duty: Name {
+    (any it in result { it.duty == duty })
+      == ((old self).has_booking(duty, officer) and not @has_booking(duty, officer))
+  }
+
   claim every duty: Name, it: Name {
     was = (old @bookings).row((duty, it))
     is_missed =

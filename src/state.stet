@@ -10,7 +10,7 @@ import ./lawful { is_lawful, leaves_none_shorter }
 import ./names { Name }
 import ./problems { Drafted }
 import ./rejection { Rejection }
-import ./roster { are_in_order, Change, Roster }
+import ./roster { are_in_order, asks, Change, Roster }
 import ./staffing { Officer }
 import ./stand_downs { StandDowns }
 import ./working_time { Limits }
@@ -40,7 +40,9 @@ pub const database = saved_state.Database<State>.new()
 pub fn State.new() -> State { State {} }
 
 // A new server's state is valid, and every change keeps it so.
-pub spec fn State.is_valid(self) -> Bool { @drafts.is_valid() and is_lawful(@live) }
+pub spec fn State.is_valid(self) -> Bool {
+  @drafts.is_valid() and is_lawful(@live) and @stand_downs.are_off(@live)
+}
 
 pub proof fn starts_valid() { claim State {}.is_valid() }
 
@@ -48,6 +50,7 @@ pub proof fn starts_valid() { claim State {}.is_valid() }
 pub spec fn State.differs_only_for(self, before: State, planner: Name) -> Bool {
   identical(@live, before.live)
     and identical(@publications, before.publications)
+    and identical(@stand_downs, before.stand_downs)
     and @drafts.differs_only_for(before.drafts, planner)
     and @findings.differs_only_for(before.findings, planner)
 }
@@ -156,6 +159,14 @@ pub fn State.publish_draft(edit self, planner: Name, now: Moment) -> Int {
     changes = (old @drafts).changes_of(planner)
     @live.differs_only_by(old @live, changes)
       and @publications.row(result) == Publication { planner, at: now, content: :changes(changes) }
+  }
+
+  // A duty stops waiting for an officer just if it's canceled, or they're assigned to it.
+  claim if succeeds and (old self).is_valid() {
+    every duty: Name, officer: Name {
+      is_settled = @live.duties.row(duty) is none or @live.has_booking(duty, officer)
+      @stand_downs.has(duty, officer) == ((old @stand_downs).has(duty, officer) and not is_settled)
+    }
   }
 
   // The other drafts are kept, and rechecked.
@@ -294,6 +305,14 @@ pub fn State.publish_absence(
     }
   }
 
+  // Those are the shifts that start to wait for a PRESENT.
+  claim if succeeds {
+    every duty: Name, it: Name {
+      is_taken = (old @live).has_booking(duty, it) and not @live.has_booking(duty, it)
+      @stand_downs.has(duty, it) == ((old @stand_downs).has(duty, it) or is_taken)
+    }
+  }
+
   @live.check_officer(officer)
   removals = @live.stand_down(officer, period)
   @live.add_absence(officer, period)
@@ -324,6 +343,52 @@ pub fn State.publish_presence(
 
   claim if succeeds { @spares_bystanders(old @findings) }
 
+  // It's never refused for a duty that can't be given back.
+  claim if (old @live).officers.row(officer) is not none {
+    every minute in period.start..period.end {
+      succeeds or not (old @live).is_absent(officer, minute)
+    }
+  }
+
+  // Nobody comes off a duty, and those that anyone goes on are returned and published.
+  claim if succeeds and (old self).is_valid() {
+    every duty: Name, it: Name {
+      @live.has_booking(duty, it)
+        == ((old @live).has_booking(duty, it) or asks(result.1, duty, :assign(it)))
+    }
+  }
+
+  claim if succeeds {
+    (old @publications).row(result.0) is none
+      and @publications.row(result.0)?.content == :returned(officer, period, result.1)
+  }
+
+  // Each is one that an absence took this officer off, and that they weren't on.
+  claim if succeeds and (old self).is_valid() {
+    every it in result.1 {
+      it.action == :assign(officer)
+        and (old @stand_downs).is_due(old @live, it.duty, officer, period)
+        and not (old @live).has_booking(it.duty, officer)
+    }
+  }
+
+  // Such a duty is only left out if having it too would break the force's rules.
+  claim if succeeds and (old self).is_valid() {
+    every duty: Name {
+      if (old @stand_downs).is_due(old @live, duty, officer, period) {
+        @live.has_booking(duty, officer) or stand_downs.cannot_add(@live, duty, officer)
+      }
+    }
+  }
+
+  // Then it goes on waiting, and one that's given back doesn't.
+  claim if succeeds and (old self).is_valid() {
+    every duty: Name, it: Name {
+      @stand_downs.has(duty, it)
+        == ((old @stand_downs).has(duty, it) and not @live.has_booking(duty, it))
+    }
+  }
+
   @live.check_officer(officer)
   if @live.absences_during(officer, period.start, period.end).is_empty() {
     fail Rejection(:missing, "{officer} isn't absent in that time")
@@ -336,6 +401,10 @@ pub fn State.publish_presence(
 
   returns = stand_downs.put_back(edit @live, officer, @stand_downs.during(@live, officer, period))
   @stand_downs.settle(returns)
+  prove if (old self).is_valid() { leaves_none_shorter(old @live, @live) } by {
+    lawful.larger_crews_are_no_shorter(old @live, @live)
+  }
+
   number = @record(Publication { planner, at: now, content: :returned(officer, period, returns) })
   (number, returns)
 }
@@ -348,6 +417,7 @@ fn refuse_if_any(found: [problems.Problem]) {
 
 fn State.record(edit self, take publication: Publication) -> Int {
   claim identical(@live, old @live) and @publications.row(result) == old publication
+  claim identical(@stand_downs, old @stand_downs) and (old @publications).row(result) is none
   claim if (old @drafts).is_valid() { @drafts.is_valid() and @has_checked_every_draft(old @drafts) }
   claim if (old @drafts).is_valid() {
     every planner: Name { @keeps_draft(old @drafts, planner) }

@@ -107,12 +107,7 @@ pub fn StandDowns.settle(edit self, changes: [Change]) {
     @has(duty, officer) == ((old self).has(duty, officer) and not is_settled)
   }
 
-  for at, change in changes {
-    invariant every duty: Name, officer: Name {
-      is_settled = asks(changes[..at], duty, :cancel) or asks(changes[..at], duty, :assign(officer))
-      @has(duty, officer) == ((old self).has(duty, officer) and not is_settled)
-    }
-
+  for change in changes {
     match change.action {
       :cancel => @forget(change.duty)
       :assign(officer) => @rows.remove((change.duty, officer))
@@ -228,16 +223,15 @@ fn try_booking(edit live: Roster, duty: Name, officer: Name, span: Span) -> Bool
   spec shift = Shift { duty, span, limits: in_force(live.limits, span.start) }
   prove live.has_shift(officer, shift)
   if problems.of_shift(live, officer, duty, span.start).is_empty() {
-    prove if is_sound { is_lawful(live) } by {
-      lawful.changed_shifts_are_enough(old live, live)
-      lawful.changed_shifts_are_attended(old live, live)
-    }
+    prove if is_sound { is_lawful(live) } by { lawful.changed_shifts_are_enough(old live, live) }
 
     return true
   }
 
   spec trial = live
   live.unbook(duty, officer)
+
+  // If any lawful roster had this shift too, the check would have found no problem.
   prove every more: Roster {
     if is_sound and more.includes(live) and more.has_booking(duty, officer) and is_lawful(more) {
       fits(trial, officer, shift) and trial.is_present_for(officer, span)

@@ -77,7 +77,7 @@ A request is one line of words. Its reply is any lines that it lists and then `O
 | `OFFICER name skill[/until]...` | Supervisors only. Publishes an officer, with all of their skills. |
 | `RULES from rest shift week` | Supervisors only. Publishes the least rest, the longest shift and the most hours in any seven days, as in `RULES 2027-04-01 11h 10h30 48h`. |
 | `ABSENT officer start end` | Supervisors only. Publishes an absence, and takes the officer off each live duty that it overlaps. The reply lists those, earliest first, as `UNASSIGN duty officer`. |
-| `PRESENT officer start end` | Supervisors only. Publishes that the officer isn't absent in that time. It's refused as `missing` if none of that time is absent. |
+| `PRESENT officer start end` | Supervisors only. Publishes that the officer isn't absent in that time, and puts them back on duties that an absence took them off. The reply lists those, earliest first, as `ASSIGN duty officer`. It's refused as `missing` if none of that time is absent. |
 
 - A **name** is 1 to 64 of `a-z 0-9 - _ .`
 - A **time** is local, as in `2027-03-06T08:00`, and a date alone is the start of that day. In the
@@ -113,6 +113,18 @@ officers, and a draft that changes its times or posts has to fill it.
 even by moving others between posts, and else `spare`. Next come the hours that they already have in
 the 168 that end with the duty, and their skills that count for it. Those who fill are first, then
 it's by fewest hours, then by name.
+
+`PRESENT` puts the officer back on each live duty that an `ABSENT` took them off, if it overlaps that
+time and they're no longer absent for any of it. Whoever covered for them stays on.
+
+    sue> PRESENT pc1 2027-03-22 2027-04-01
+         ASSIGN mon pc1
+         OK 9
+
+An edited duty goes by its times now. A duty is forgotten once it's canceled, or they've been back on
+it. **One that would now double-book them, or break their rest, shift length or hours, is left out,**
+and the reply doesn't mention it, so look at `GAPS` afterwards. An `ABSENT` that was published before
+`PRESENT` did this has nobody to put back.
 
 ### Notices
 
@@ -188,12 +200,17 @@ lasts until the problem is gone, except as follows.
 9. **An empty draft has room for any one change,** so no duty is too large to move or cancel.
 10. **`ABSENT` is refused only for an unknown officer,** once a supervisor's request is parsed. It
     makes them absent for all of its time, and ends just those shifts of theirs that it overlaps.
-    `PRESENT` puts nobody on a duty or off one. That `PRESENT` frees just its own time, and that
-    other absences are kept and joined, is only tested.
+    That `PRESENT` frees just its own time, and that other absences are kept and joined, is only
+    tested.
 11. **`FREE` finds just the officers who could take the duty:** those who aren't on it, and whose
     shift would keep to the rest, length and hours, and overlap no absence. That the store's index
     gives each shift once is checked on every call. That it's given your draft, and the order and
     the words of its lines, are only tested.
+12. **`PRESENT` puts its officer only on duties that an absence took them off,** and takes nobody
+    off any. Such a duty waits until it's canceled or they're back on it. `PRESENT` gives back each
+    one that overlaps its time, unless adding it to those they end up with would break rule 1, and
+    it's never refused for that. Its reply and its saved publication list just those duties. That
+    the earliest is tried and listed first, and the words of the lines, are only tested.
 
 ### Where the proofs stop
 - They're about calls that return, and not those that panic or run out of time.
@@ -227,7 +244,7 @@ over more than a year. After each step it checks the whole roster, and compares:
 - every draft, and so which changes are kept and which versions they're based on;
 - every problem, with its size, the changes that it names and the publications that it blames;
 - each planner's notices;
-- the absences, and what `GAPS` and `FREE` list.
+- the absences, the duties that wait for an officer, and what `GAPS` and `FREE` list.
 
 Two servers play the same games over the protocol, one with a private draft and one without, and
 everyone else must be sent the same lines. That covers the replies to writes too.
@@ -252,11 +269,16 @@ its whole draft, so entering 4,000 duties in one took 30 s.
 With that year of shifts, `FREE` took 0.1 s, and `GAPS` for the whole year 0.5 s. `FREE` took 0.2 s
 with another 5,000 officers of 64 skills each, and 0.5 s when each officer had 60 shifts in ten days.
 
+`PRESENT` gave back a year of shifts in 0.01 s, and 20,000 daily ones in 0.5 s. It checks each against
+all of the officer's others within eight days, so it's slow if the rules allow thousands of tiny
+shifts in that time: 1,000 took 2.4 s, and 2,500 took 27 s, while other writes waited.
+
 ## The code
 
 - **working_time** and **staffing** are the force's rules, and **problems** applies them to a draft.
   **blame** works out whom each problem names, and **cover** who is free for a duty.
-- **roster**, **drafts** and **findings** are the saved tables, and **state** publishes and rechecks.
+- **stand_downs** saves which duties an absence took each officer off, and puts them back.
+- **roster**, **drafts** and **findings** are the other tables, and **state** publishes and rechecks.
 - **lawful** states the rules for a whole roster, for the proofs. **audit** checks every save.
 - **talk** handles a connection, with **access**, **protocol**, **commands**, **queries**, **news**
   and **wording**. **calendar** reads and writes times.

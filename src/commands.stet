@@ -26,10 +26,12 @@ pub fn run(edit state: State, user: User, now: Moment, command: Command) -> Text
     }
   }
 
-  // Only an absence gives a later PRESENT a duty to put an officer on.
+  // Only an absence makes a duty wait for an officer. It waits until it's gone or they're on it.
   claim if succeeds and (old state).is_valid() and command is not :absent(_, _) {
     every duty: Name, officer: Name {
-      if state.stand_downs.has(duty, officer) { (old state.stand_downs).has(duty, officer) }
+      is_settled = state.live.duties.row(duty) is none or state.live.has_booking(duty, officer)
+      state.stand_downs.has(duty, officer)
+        == ((old state.stand_downs).has(duty, officer) and not is_settled)
     }
   }
 

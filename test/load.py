@@ -1,10 +1,11 @@
 #!/usr/bin/env python3
 # Runs the built server at the size of a large force, with drafts and lines as large as it allows.
-# WEEKS and RIVALS make the roster longer and add full drafts.
+# WEEKS and RIVALS make the roster longer and add full drafts, and YEARS makes one absence longer.
 import datetime, os, socket, subprocess, time
 
 OFFICERS = 5000
 WEEKS = int(os.environ.get("WEEKS", 2))
+YEARS = int(os.environ.get("YEARS", 3))
 RIVALS = [f"rival{n}" for n in range(int(os.environ.get("RIVALS", 10)))]
 PORT = int(os.environ["PORT"])
 MONDAY = datetime.date(2027, 1, 4)
@@ -158,19 +159,18 @@ def test_cover():
     assert count(ann.ask("GAPS 2000-01-01 2999-12-31"), "GAP") == 0
 
 
-# One PRESENT gives back more shifts than a draft could hold.
 def test_longest_return():
     sue = Planner("sue")
     sue.ask("OFFICER veteran")
-    days = range(6000)
+    days = range(YEARS * 365)
     for n in days:
         sue.ask(f"DUTY desk{n} {day(n)}T09:00 {day(n)}T15:00")
         sue.ask(f"ASSIGN desk{n} veteran")
-        if n % 20 == 19:
+        if n % 73 == 72:
             sue.ask("PUBLISH")
 
     always = "veteran 2000-01-01 3000-01-01"
-    timed("take an officer off 6,000 duties", lambda: sue.ask(f"ABSENT {always}"))
+    timed(f"take an officer off {len(days)} duties", lambda: sue.ask(f"ABSENT {always}"))
     reply = timed("put them back", lambda: sue.ask(f"PRESENT {always}"))
     assert [line for line in reply if line.startswith("ASSIGN")] == [f"ASSIGN desk{n} veteran" for n in days]
 

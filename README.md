@@ -176,56 +176,64 @@ lasts until the problem is gone, except as follows.
 2. **A draft is published whole or not at all.** If it's refused, nothing changes. Otherwise the
    roster has each of its changes and no others, and the publication lists them. One case is checked
    on every call instead: a publication with an assignment to a missing duty would be abandoned.
-3. **A publication doesn't undo a colleague's edit.** It replaces or cancels a duty only if that's
-   still the version that was saved with the change.
+3. **A publication doesn't undo a colleague's edit of a duty's times or posts.** It replaces or
+   cancels a duty only if that's still the version that was saved with the change. That this is the
+   version that was live when you drafted it is only tested.
 4. **A draft is private.** No query, refusal of a query or notice depends on another planner's draft
    or its problems. Editing a draft changes nothing else, and a colleague's publication takes from
    it only the changes that the roster now has.
 5. **Every draft is rechecked** at each publication and edit, so its saved problems are those that a
    check would find now. If a check finds none, publishing the draft would keep the rules.
-6. **Blame follows the check.** When a check is saved:
-   - a week that's over, or a problem other than `hours` and `posts`, names its publication just if
-     it's new or larger. Nobody else is added or forgotten, and a planner's own edit adds nobody.
-   - `hours` names everyone who is blamed for one of the shift's weeks, and a publication that
-     brings it. Otherwise it names only blame that lasts, as NOTES.md has it.
+6. **A problem names the publications that brought it or made it worse.**
+   - Most problems, and each week that's over its hours, name just those, with each colleague's
+     latest. Nobody is forgotten, and your own edit adds nobody.
+   - `hours` names a publication that brings it, and everyone who is blamed for one of the shift's
+     weeks. Anyone else whom it names brought the problem, or was blamed by an earlier release.
    - `posts` names a publication that brings it, or makes it worse and leaves a kind of post
-     shorter. One that brings it isn't blamed for a kind that the check says the live duty lacks as
-     many of. Nobody is forgotten while their kind is vacant, and nobody stays after that, unless
-     the vacancy may have moved or their blame is from old data.
+     shorter. One that brings it isn't blamed for a kind that the live duty lacks just as many of.
+     A colleague who is blamed for a kind of post stays named while it's vacant, and after that only
+     if the vacancy may have moved. Blame from an earlier release stays until the problem is gone.
 7. **A bystander isn't named.** If a publication leaves a problem as it was, and for `hours` each of
    its weeks, the problem names nobody who wasn't already blamed for it or for one of those weeks.
 8. **A `CANCEL` stands down only the crew that it was drafted with.** It's saved with the live crew,
    and isn't published while anyone else is on the duty. One from an earlier release has no such
    check.
 9. **An empty draft has room for any one change,** so no duty is too large to move or cancel.
-10. **`ABSENT` is refused only for an unknown officer,** once a supervisor's request is parsed. It
-    makes them absent for all of its time, and ends just those shifts of theirs that it overlaps.
-    That `PRESENT` frees just its own time, and that other absences are kept and joined, is only
-    tested.
+10. **A supervisor's `ABSENT` is refused only for an unknown officer.** It makes them absent for all
+    of its time, and takes them off just the duties that it overlaps. That their other absences are
+    kept and joined is only tested.
 11. **`FREE` finds just the officers who could take the duty:** those who aren't on it, and whose
     shift would keep to the rest, length and hours, and overlap no absence. That the store's index
-    gives each shift once is checked on every call. That it's given your draft, and the order and
-    the words of its lines, are only tested.
+    gives each shift once is checked on every call. That it goes by your draft, and who `fills`, are
+    only tested.
 12. **`PRESENT` puts its officer only on duties that an absence took them off,** and takes nobody
-    off any. Such a duty waits until it's canceled or they're back on it. `PRESENT` gives back each
-    one that overlaps its time, unless adding it to those they end up with would break rule 1, and
-    it's never refused for that. Its reply and its saved publication list just those duties. That
-    the earliest is tried and listed first, and the words of the lines, are only tested.
+    off any. Such a duty waits until it's canceled or they're back on it. Of those that overlap its
+    time, it leaves one out only if they're still absent for it, or it would break their rest, shift
+    length or hours, given the duties that they end up with. It's never refused for that. Its saved
+    publication has just the duties that it gave back, and its reply is written from the same list.
+    That it ends the absence, for just its own time, and tries the earliest duty first, is only
+    tested.
 
 ### Where the proofs stop
 - They're about calls that return, and not those that panic or run out of time.
 - They trust the store: that its tables work, and that it saves a change whole or discards it.
 - They start from an empty server, and take saved data to be what the server left there. The store
   won't open a damaged log, but the force's rules aren't checked again at startup.
-- They say what's never accepted. A server that refused every publication would meet them too.
+- They mostly say what's never accepted. A server that refused every draft would meet them too. Where
+  they say that something isn't refused, a check on the save (below) or a failing disk could still
+  stop it.
 - They begin after a request has been parsed and its planner signed in, and say nothing of timing.
-- The proofs of blame go by the weeks and the sizes that a check reports. They leave out a clash
-  that enters the list while one of the draft's shifts has, or just had, more than ten. These are
-  only tested: finding the weeks that are over, the new and the live vacancies and how much of a
-  shift is absent, that blame follows a vacancy that moves, the order of the names, and that the
-  right publication is handed in.
-- They don't say that a planner's edit is put in their draft, which changes a problem lists, who may
-  set rules, skills and absences, or that a notice is sent.
+  That each request is passed on with the right planner and arguments is only tested.
+- They end before anything is written out. That a reply or a notice is sent, and has all of its
+  lines, in the right order and words, is only tested. So is which changes a problem lists.
+- They don't say that a planner's edit is put in their draft, or who may set rules, skills and
+  absences.
+- The proofs of blame take a check's word for what's wrong, and by how much. These are only tested:
+  - finding the weeks that are over, the vacancies in the draft and live, and how much of a shift is
+    absent;
+  - that a recheck is told the right publication, and that blame follows a vacancy that moves;
+  - who is named for a newly listed clash, while one of the draft's shifts has, or just had, more
+    than ten.
 
 ### Checked on every save
 Nothing is saved unless it passes these, at run time. They look at all that the change can bear on,

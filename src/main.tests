@@ -810,6 +810,55 @@ test "when a PRESENT and a shift that clashes with it are published at once, the
   })
 }
 
+// ## A winter of sickness
+
+// The clock is in January, so only `day` has started.
+fn publish_winter() {
+  scenarios.move_clock(scenarios.day * -50)
+  _ = send("sue", "OFFICER pc1 driver medic\nOFFICER pc2 driver\nOFFICER pc3\nOFFICER pc4 driver")
+  lines = """
+    DUTY day 2026-12-14T08:00 2026-12-14T20:00 any
+    ASSIGN day pc1
+    DUTY p 2027-03-06T08:00 2027-03-06T16:00 driver medic any
+    ASSIGN p pc1 pc2 pc3
+    DUTY court 2027-03-09T09:00 2027-03-09T13:00 driver @pc3
+    ASSIGN court pc2 pc3
+    DUTY q 2027-03-12T08:00 2027-03-12T16:00 any:2 medic
+    ASSIGN q pc1 pc2 pc3
+    DUTY r 2027-03-15T08:00 2027-03-15T16:00
+    ASSIGN r pc4
+    DUTY s 2027-03-17T08:00 2027-03-17T16:00
+    ASSIGN s pc4
+    """
+  expect publish("bob", lines) == "OK 5"
+}
+
+fn go_home_sick() {
+  made =
+    "UNASSIGN day pc1\nDUTY worked.6 2026-12-14T08:00 2026-12-14T19:00\nASSIGN worked.6 pc1\nOK"
+  request = "ABSENT pc1 2026-12-14T19:00 2026-12-14T20:00"
+  expect send("sue", request) == "{made} 6"
+  restart()
+  expect send("ann", "PUBLICATION 6").cut('\n').1 == "{request}\n{made}"
+
+  _ = send("ann", "DUTY night 2026-12-14T20:00 2026-12-15T08:00")
+  expect send("ann", "FREE night")
+    == "FREE pc2 spare 0h driver\nFREE pc3 spare 0h\nFREE pc4 spare 0h driver\nOK"
+  expect exchange("ann", "ASSIGN night pc1\n") == [
+    "* BROKEN clash/night/pc1/worked.6 | ASSIGN night pc1 | pc1 would rest 1h between night and worked.6, and needs 11h | your own",
+    "OK",
+  ]
+
+  _ = send("ann", "DISCARD")
+}
+
+test "officers go sick before and during their duties, and planners are told the truth of it" {
+  with_server(() => {
+    publish_winter()
+    go_home_sick()
+  })
+}
+
 // ## Privacy
 
 fn pick(edit rng: random.Rng, words: [Str]) -> Text { words[rng.below(words.size)] }

@@ -17,6 +17,11 @@ pub fn run(edit state: State, user: User, now: Moment, command: Command) -> Text
     lawful.leaves_none_shorter(old state.live, state.live)
   }
 
+  // An absence never takes away time that was worked before it began.
+  claim if succeeds and (old state).is_valid() and command is :absent(_, period) {
+    lawful.keeps_time_worked(old state.live, state.live, period.start, now)
+  }
+
   // The reply to a PRESENT lists just what its publication does.
   claim if succeeds and command is :present(officer, period) {
     any number: Int, made: List<Change> {

@@ -187,6 +187,16 @@ proof fn week_stays_fair(before: Roster, after: Roster, officer: Name, last: Shi
 
 // ## Absence
 
+// Of the minutes before `from` that have begun by `now`, each officer is on duty for just the same
+// ones.
+pub spec fn keeps_time_worked(before: Roster, after: Roster, from: Minute, now: Moment) -> Bool {
+  every officer: Name, minute: Int {
+    if minute < from and minute * 60_000 <= now.ms() {
+      after.is_on_duty(officer, minute) == before.is_on_duty(officer, minute)
+    }
+  }
+}
+
 // As with rest and hours, only the shifts that are new or have moved need to be checked.
 pub proof fn changed_shifts_are_attended(before: Roster, after: Roster) {
   require books_nobody_absent(before), identical(after.absences, before.absences)

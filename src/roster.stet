@@ -87,6 +87,12 @@ pub spec fn Roster.has_shift(self, officer: Name, shift: Shift) -> Bool {
     and shift.limits == in_force(@limits, shift.span.start)
 }
 
+pub spec fn Roster.is_on_duty(self, officer: Name, minute: Int) -> Bool {
+  any duty: Name {
+    @bookings.row((duty, officer)) is some(it) and it.span.start <= minute < it.span.end
+  }
+}
+
 pub spec fn Roster.is_absent(self, officer: Name, minute: Int) -> Bool {
   any end: Minute {
     @absences.row((officer, end)) is some(start) and start <= minute < end

@@ -296,6 +296,10 @@ pub fn State.publish_absence(
     every minute in period.start..period.end { @live.is_absent(officer, minute) }
   }
 
+  claim if succeeds and (old self).is_valid() {
+    lawful.keeps_time_worked(old @live, @live, period.start, now)
+  }
+
   // The only shifts that go are the officer's own that the absence overlaps.
   claim if succeeds {
     every duty: Name, it: Name {

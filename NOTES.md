@@ -26,6 +26,7 @@
 12. `FREE` lists everyone whom I could assign without a problem for their shift, and nobody else.
 13. `PRESENT` puts an officer only on duties that an absence took them off, and takes nobody off any.
 14. The reply to `PRESENT`, and its publication, list exactly the duties that it put them back on.
+15. An absence never takes away time that its officer had worked before it began.
 
 ## Other rules
 - This server holds the live roster itself, and an existing one is loaded by publishing it.
@@ -42,6 +43,10 @@
   already. It isn't work, so it needs no rest and adds no hours.
 - An absence takes its officer off the whole of each live duty that it overlaps. An officer's
   absences that overlap or touch are one.
+- A duty has started from the first instant of its start. Its part worked then runs up to the
+  absence, even if that's still to come.
+- A part worked is a new duty, so a drafted shift's clash with it, or the week that it ends, is new
+  too, and names the supervisor who published the absence.
 - `PRESENT` puts its officer back on each live duty that an `ABSENT` took them off, if the duty's
   times now overlap its own, and they're no longer absent for any of it. Whoever covered stays on.
 - It tries those duties by start and then name, so of two that no longer fit together, the earlier

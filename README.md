@@ -76,7 +76,7 @@ A request is one line of words. Its reply is any lines that it lists and then `O
 | `OFFICERS`, `RULES` | Lists the officers, or the force's rules. |
 | `OFFICER name skill[/until]...` | Supervisors only. Publishes an officer, with all of their skills. |
 | `RULES from rest shift week` | Supervisors only. Publishes the least rest, the longest shift and the most hours in any seven days, as in `RULES 2027-04-01 11h 10h30 48h`. |
-| `ABSENT officer start end` | Supervisors only. Publishes an absence, and takes the officer off each live duty that it overlaps. The reply lists those, earliest first, as `UNASSIGN duty officer`. |
+| `ABSENT officer start end` | Supervisors only. Publishes an absence, and takes the officer off each live duty that it overlaps. The reply lists those, earliest first, as `UNASSIGN duty officer`, and then the `DUTY` and `ASSIGN` for any part worked. |
 | `PRESENT officer start end` | Supervisors only. Publishes that the officer isn't absent in that time, and puts them back on duties that an absence took them off. The reply lists those, earliest first, as `ASSIGN duty officer`. It's refused as `missing` if none of that time is absent. |
 
 - A **name** is 1 to 64 of `a-z 0-9 - _ .`
@@ -113,6 +113,19 @@ officers, and a draft that changes its times or posts has to fill it.
 even by moving others between posts, and else `spare`. Next come the hours that they already have in
 the 168 that end with the duty, and their skills that count for it. Those who fill are first, then
 it's by fewest hours, then by name.
+
+An officer who goes home sick keeps the hours that they worked. If the duty starts before the absence,
+and has started by the server's clock, the same publication adds a duty for that part. It has no
+posts, and is named for the publication's number, or the next that no live duty has.
+
+    sue> ABSENT pc1 2026-12-14T19:00 2026-12-14T20:00
+         UNASSIGN day pc1
+         DUTY worked.6 2026-12-14T08:00 2026-12-14T19:00
+         ASSIGN worked.6 pc1
+         OK 6
+
+From then on it's an ordinary duty. **`PRESENT` doesn't remove it,** so a planner has to `CANCEL` one
+that's wrong. **A duty that hasn't started is lost whole,** however little of it the absence overlaps.
 
 `PRESENT` puts the officer back on each live duty that an `ABSENT` took them off, if it overlaps that
 time and they're no longer absent for any of it. Whoever covered for them stays on.

@@ -21,6 +21,8 @@ pub fn Span.minutes(self) -> Int { @end - @start }
 // A time of any length, such as an absence. It too includes `start`, but not `end`.
 pub data Period { start: Minute, end: Minute } where start < end
 
+pub fn has_begun(minute: Minute, now: Moment) -> Bool { minute * 60_000 <= now.ms() }
+
 // Reads "2027-03-01T22:00", or a date alone for the start of that day. A time that the clocks show
 // twice needs an offset, as in "2027-10-31T01:30+01:00".
 pub fn parse_time(local: Zone, word: Str) -> Minute {

@@ -1,13 +1,15 @@
 // The commands that write. Each runs as one change to the store, which is discarded if it fails.
+import zone { Zone }
 import ./access { User }
 import ./lawful
 import ./names { Name }
 import ./protocol { Command }
 import ./roster { Change }
 import ./state { State }
+import ./wording
 
 // Returns the reply.
-pub fn run(edit state: State, user: User, now: Moment, command: Command) -> Text {
+pub fn run(edit state: State, user: User, local: Zone, now: Moment, command: Command) -> Text {
   // Only a publication changes the live roster, or anyone else's draft or findings.
   claim if command is :add(_) | :drop(_, _) | :discard {
     state.differs_only_for(old state, user.name)
@@ -27,7 +29,7 @@ pub fn run(edit state: State, user: User, now: Moment, command: Command) -> Text
     any number: Int, made: List<Change> {
       (old state.publications).row(number) is none
         and state.publications.row(number)?.content == :returned(officer, period, made)
-        and result == listing(made, number)
+        and result == listing(local, made, number)
     }
   }
 
@@ -55,19 +57,19 @@ pub fn run(edit state: State, user: User, now: Moment, command: Command) -> Text
     }
     :absent(officer, period) => {
       user.check_is_supervisor()
-      (number, removals) = state.publish_absence(user.name, now, officer, period)
-      return listing(removals, number)
+      (number, changes) = state.publish_absence(user.name, now, officer, period)
+      return listing(local, changes, number)
     }
     :present(officer, period) => {
       user.check_is_supervisor()
       (number, returns) = state.publish_presence(user.name, now, officer, period)
-      return listing(returns, number)
+      return listing(local, returns, number)
     }
   }
 
   "OK\n"
 }
 
-fn listing(changes: [Change], number: Int) -> Text {
-  (changes.map(change => change.label()) + ["OK {number}\n"]).join("\n")
+fn listing(local: Zone, changes: [Change], number: Int) -> Text {
+  (changes.map(change => wording.change(local, change)) + ["OK {number}\n"]).join("\n")
 }

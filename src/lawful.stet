@@ -1,6 +1,6 @@
 // What it means for a whole roster to keep the force's rules, and why it's enough to check the part
 // that has changed. This is all for proofs, and none of it runs.
-import ./calendar { Minute }
+import ./calendar { last_minute, Minute, week }
 import ./names { Name }
 import ./roster { in_force, Roster }
 import ./staffing { can_fill_posts, Member }
@@ -183,6 +183,124 @@ proof fn week_stays_fair(before: Roster, after: Roster, officer: Name, last: Shi
       some_add_up_to_less(worked, inside, end)
     }
   }
+}
+
+// ## Cutting a shift short
+
+// `after` has only shifts that `before` does, but for one of the officer's, which has `part` in
+// place of `whole`.
+pub spec fn cuts_short(
+  before: Roster,
+  after: Roster,
+  officer: Name,
+  whole: Shift,
+  part: Shift,
+) -> Bool {
+  before.has_shift(officer, whole)
+    and not after.has_booking(whole.duty, officer)
+    and after.has_shift(officer, part)
+    and part.span.start == whole.span.start
+    and part.span.end <= whole.span.end
+    and part.limits == whole.limits
+    and every it: Name, shift: Shift {
+      if after.has_shift(it, shift) {
+        before.has_shift(it, shift) or (it == officer and shift == part)
+      }
+    }
+}
+
+// The first part of a shift keeps the rules if the whole did, so it needs no check.
+pub proof fn part_keeps_working_time(
+  before: Roster,
+  after: Roster,
+  officer: Name,
+  whole: Shift,
+  part: Shift,
+) {
+  require keeps_working_time(before), cuts_short(before, after, officer, whole, part)
+  claim keeps_working_time(after)
+
+  prove every last: Shift {
+    if after.has_shift(officer, last) { ends_a_fair_week(after, officer, last) }
+  } by {
+    prove every worked: List<Shift> {
+      if are_shifts_of(after, officer, worked) {
+        worked_in_week(worked, last.span.end) <= last.limits.max_week
+      }
+    } by {
+      part_adds_no_hours(before, after, officer, whole, part, last, worked)
+    }
+  }
+
+  prove fits(after, officer, part)
+
+  changed_shifts_are_enough(before, after)
+}
+
+proof fn part_adds_no_hours(
+  before: Roster,
+  after: Roster,
+  officer: Name,
+  whole: Shift,
+  part: Shift,
+  last: Shift,
+  worked: [Shift],
+) {
+  require keeps_working_time(before), cuts_short(before, after, officer, whole, part)
+  require after.has_shift(officer, last), are_shifts_of(after, officer, worked)
+  claim worked_in_week(worked, last.span.end) <= last.limits.max_week
+
+  others = worked.filter(it => it != part)
+  own_shifts_are_apart(before, officer, others + [whole])
+  some_add_up_to_less(worked, others + [part], last.span.end)
+  prove worked_in_week(worked, last.span.end) <= worked_in_week(others + [whole], last.span.end)
+  if last == part {
+    prove ends_a_fair_week(before, officer, whole)
+    week_is_busiest_at_end(others + [whole], whole, part.span.end)
+  } else {
+    prove ends_a_fair_week(before, officer, last)
+  }
+}
+
+spec fn are_apart(shifts: [Shift]) -> Bool {
+  every j in 0..shifts.size {
+    every i in 0..j {
+      shifts[i].span.end <= shifts[j].span.start or shifts[j].span.end <= shifts[i].span.start
+    }
+  }
+}
+
+// So there are few enough of them to be a List, as `ends_a_fair_week` asks.
+proof fn own_shifts_are_apart(live: Roster, officer: Name, shifts: [Shift]) {
+  require keeps_working_time(live), are_shifts_of(live, officer, shifts)
+  claim are_apart(shifts) and shifts.size <= last_minute
+
+  pigeonhole_in_range(shifts, it => Int(it.span.start), 0, last_minute)
+}
+
+// As a week's end moves on through a shift, it gains each minute, and loses one at most.
+proof fn week_is_busiest_at_end(shifts: [Shift], last: Shift, end: Int) {
+  require are_apart(shifts), shifts.has(last), last.span.start <= end <= last.span.end
+  claim worked_in_week(shifts, end) <= worked_in_week(shifts, last.span.end)
+  decreases last.span.end - end
+
+  if end < last.span.end {
+    one_minute_on(shifts, end)
+    week_is_busiest_at_end(shifts, last, end + 1)
+  }
+}
+
+spec fn worked_at(shifts: [Shift], minute: Int) -> Int {
+  if any it in shifts { it.span.start <= minute < it.span.end } { 1 } else { 0 }
+}
+
+proof fn one_minute_on(shifts: [Shift], end: Int) {
+  require are_apart(shifts)
+  claim worked_in_week(shifts, end + 1)
+    == worked_in_week(shifts, end) + worked_at(shifts, end) - worked_at(shifts, end - week)
+  decreases shifts.size
+
+  if shifts.size > 0 { one_minute_on(shifts[..shifts.size - 1], end) }
 }
 
 // ## Absence

@@ -24,7 +24,6 @@ const planners: List<Name> = ["ann", "bob", "cat", "dan"]
 const officers: List<Name> = ["pc1", "pc2", "pc3"]
 const duties: List<Name> = ["a", "b", "c", "d", "e", "f"]
 const needs: List<Need> = [:anyone, :skill("driver"), :skill("medic"), :officer("pc1")]
-const now = Moment.epoch()
 
 // ## The model
 
@@ -70,12 +69,14 @@ data Overwork {
 }
 
 data Model {
+  now: Moment,  // The clock stands still for a whole game.
   live: Board = Board {},
   drafts: Map<Name, Draft> = Map(),
   troubles: Map<Name, Map<Text, Trouble>> = Map(),  // by planner and then id
   overwork: Map<Name, Overwork> = Map(),
   publications: Int = 0,
-  returns: Set<Text> = Set(),  // what has come of the duties that a PRESENT overlapped
+  // what has come of the duties that an ABSENT or a PRESENT overlapped
+  outcomes: Set<Text> = Set(),
 
   // What each planner is told that a duty lacks, after the step that's being taken. There may be
   // several right answers, so this is the server's, which `expect_true_findings` checks.
@@ -152,7 +153,7 @@ fn Draft.keep_differences(edit self, live: Board) {
 // Lists the changes by duty, with a duty's own first.
 fn Draft.changes(self) -> List<Change> {
   var listed = List<Change>()
-  for name in duties {
+  for name in Set.of(@duties.keys() + @crews.keys().map(pair => pair.0)).keys().sorted() {
     if @duties.get(name) is some(wish) {
       action: Action = if wish.wanted is some(duty) { :set(duty) } else { :cancel }
       listed.push(Change { duty: name, action })
@@ -187,12 +188,22 @@ fn Model.after(self, planner: Name, command: Command) -> Model? {
     :absent(officer, period) => {
       next.live.reports.push(Report { officer, period, is_absent: true })
       next.live.crews = @live.crews.filter(((duty, it)) => next.live.missed(duty, it) == 0)
-      next.live.owed.add_all(@live.crews.difference(next.live.crews))
+      lost = @live.crews.difference(next.live.crews)
+      next.live.owed.add_all(lost)
+      for (duty, _) in lost {
+        start = @live.duties[duty].span.start
+        if start >= period.start { continue }
+        has_started = Moment.from_seconds(start * 60) <= @now
+        next.outcomes.add(if has_started { "part kept" } else { "lost whole" })
+        if has_started {
+          next.live.credit(officer, Span { start, end: period.start }, @publications + 1)
+        }
+      }
     }
     :present(officer, period) => {
       if @live.minutes_absent(officer, period.start, period.end) == 0 { return none }
       next.live.reports.push(Report { officer, period, is_absent: false })
-      next.returns.extend(next.live.give_back(officer, period))
+      next.outcomes.extend(next.live.give_back(officer, period))
     }
   }
 
@@ -219,10 +230,19 @@ fn Model.after(self, planner: Name, command: Command) -> Model? {
   next
 }
 
+fn Board.credit(edit self, officer: Name, span: Span, number: Int) {
+  name: Name = "worked.{number}"
+  if @duties.has(name) { return @credit(officer, span, number + 1) }
+  @duties[name] = Duty { span, posts: [] }
+  @crews.add((name, officer))
+}
+
+fn Board.names(self) -> List<Name> { @duties.keys().sorted() }
+
 // The force's rules come first, and then the earlier duty. Returns what came of each.
 fn Board.give_back(edit self, officer: Name, period: Period) -> List<Text> {
   var outcomes = List<Text>()
-  owed = duties.filter(duty => @owed.has((duty, officer)))
+  owed = @names().filter(duty => @owed.has((duty, officer)))
   for duty in owed.sorted_by(duty => @duties[duty].span.start) {
     if worked([@duties[duty].span], period.start, period.end) == 0 { continue }
     @crews.add((duty, officer))
@@ -529,7 +549,11 @@ fn Model.recheck(edit self, planner: Name, cause: Cause?) {
 // ## Random steps
 
 // All of one game's times are on its `days`, so that they often meet.
-type Dice { rng: random.Rng, days: List<Int> }
+type Dice {
+  rng: random.Rng,
+  days: List<Int>,
+  worked: List<Name> = [],  // the live duties that absences have added
+}
 
 // The days are next to each other, about a week apart, or far apart. They start anywhere in a
 // month, since the server checks a draft a month at a time.
@@ -697,11 +721,27 @@ fn Dice.return_turn(edit self, planner: Name) -> List<Command> {
   if planner is "ann" { [:add(line)] } else { [:discard, :add(line), :publish] }
 }
 
+// The same, but planners also cancel, move and staff the duties for the parts that pc1 worked.
+fn Dice.going_home_turn(edit self, planner: Name) -> List<Command> {
+  if @worked.is_empty() or not @one_in(8) { return @return_turn(planner) }
+  duty = @pick(@worked)
+  change = match @rng.below(4) {
+    0..=1 => cancel(duty)
+    2 => assign(duty, @pick(officers))
+    else => Change { duty, action: :set(@duty()) }
+  }
+
+  if planner is "ann" { [:add([change])] } else { [:discard, :add([change]), :publish] }
+}
+
 // Runs the command as the store would, and returns whether it was kept. The check on every save has
 // to let through all that a command accepts.
-fn attempt(edit state: State, planner: Name, command: Command) -> Bool {
+fn attempt(edit state: State, planner: Name, now: Moment, command: Command) -> Bool {
   var after = copy state, tx = saved_state.fake_tx("", now)
-  _ = commands.run(edit after, access.supervisor(planner), now, command) catch _ { return false }
+  _ = commands.run(edit after, access.supervisor(planner), Zone.new_utc(), now, command) catch _ {
+    return false
+  }
+
   saved_state.run_rules(state, after, edit tx)
   expect tx.broken_rule is none
   state = after
@@ -710,7 +750,7 @@ fn attempt(edit state: State, planner: Name, command: Command) -> Bool {
 
 // The server has to accept exactly what the model does.
 fn take_step(edit state: State, edit model: Model, planner: Name, command: Command) {
-  is_accepted = attempt(edit state, planner, command)
+  is_accepted = attempt(edit state, planner, model.now, command)
   for name in planners {
     for id, finding in state.findings.of(name) {
       if finding.problem.fault is :unfilled(lacking) { model.told[(name, id)] = lacking }
@@ -728,15 +768,15 @@ fn take_step(edit state: State, edit model: Model, planner: Name, command: Comma
 fn expect_same_roster(state: State, live: Board) {
   expect state.live.officers.all().to_map() == live.officers
   expect Map.of(state.live.limits.all().to_list(), row => (Int(row.0), row.1)) == live.limits
-  for duty in duties {
-    expect state.live.duty(duty) == live.duties.get(duty)
+  expect state.live.duties.all().to_map() == live.duties
+  for duty in Set.of(duties + live.names()) {
     expect state.live.crew_names(duty)
       == officers.filter(officer => live.crews.has((duty, officer)))
   }
 
   for officer in officers {
     expect state.stand_downs.duties_of(officer)
-      == duties.filter(duty => live.owed.has((duty, officer)))
+      == live.names().filter(duty => live.owed.has((duty, officer)))
   }
 
   // Each absence is whole, and between them they have every minute that's absent.
@@ -764,10 +804,9 @@ fn listed_gaps(state: State) -> Map<Name, List<Post>> {
 }
 
 fn expect_true_gaps(gaps: Map<Name, List<Post>>, live: Board) {
-  expect gaps.keys()
-    == duties
-      .filter(name => live.duties.has(name) and live.vacancies(name) > 0)
-      .sorted_by(name => live.duties[name].span.start)
+  expect gaps.keys() == live.names()
+    .filter(name => live.vacancies(name) > 0)
+    .sorted_by(name => live.duties[name].span.start)
 
   for name, posts in gaps {
     expect posts.sum(post => post.count) == live.vacancies(name)
@@ -897,9 +936,15 @@ fn expect_told(edit screen: Screen, state: State, planner: Name) {
 }
 
 // Returns the kinds of problem that a publication caused along the way, or a second made worse,
-// and what came of each PRESENT.
-fn play(seed: u32, steps: Int, turn: fn(edit Dice, Name) -> List<Command>) -> Set<Text> {
-  var dice = Dice(seed), state = State(), model = Model {}, kinds = Set<Text>()
+// and what came of each ABSENT and PRESENT. Unless `is_under_way`, no duty has started.
+fn play(
+  seed: u32,
+  steps: Int,
+  turn: fn(edit Dice, Name) -> List<Command>,
+  is_under_way: Bool = false,
+) -> Set<Text> {
+  var dice = Dice(seed), state = State(), kinds = Set<Text>()
+  var model = Model { now: Moment.from_seconds(if is_under_way { dice.time() * 60 } else { 0 }) }
   var screens = Map.of(planners, planner => (planner, Screen { news: News(state, planner) }))
   for planner in planners {
     model.drafts[planner] = Draft {}
@@ -913,6 +958,7 @@ fn play(seed: u32, steps: Int, turn: fn(edit Dice, Name) -> List<Command>) -> Se
 
   for _ in 0..steps {
     actor = dice.pick(planners)
+    dice.worked = model.live.names().filter(name => not duties.has(name))
     for command in turn(edit dice, actor) { take_step(edit state, edit model, actor, command) }
 
     expect_same_roster(state, model.live)
@@ -931,7 +977,7 @@ fn play(seed: u32, steps: Int, turn: fn(edit Dice, Name) -> List<Command>) -> Se
     }
   }
 
-  kinds.union(model.returns)
+  kinds.union(model.outcomes)
 }
 
 test "the server agrees with the model, and meets every kind of problem" {
@@ -968,6 +1014,20 @@ test "the server agrees with the model when an officer keeps coming back" {
   for seed in 0..20 { kinds.add_all(play(u32(seed), 500, Dice.return_turn)) }
   expect kinds.has("put back")
   for kind in ["absent", "clash", "hours", "length"] { expect kinds.has("left off for {kind}") }
+}
+
+test "the server agrees with the model in a new game with duties under way" (seed: u32) {
+  _ = play(seed, 100, Dice.going_home_turn, is_under_way: true)
+}
+
+test "the server agrees with the model when an officer keeps going home sick" {
+  set_time_limit(120s)
+  var kinds = Set<Text>()
+  for seed in 0..20 {
+    kinds.add_all(play(u32(seed), 300, Dice.going_home_turn, is_under_way: true))
+  }
+
+  expect kinds.has("part kept") and kinds.has("lost whole")
 }
 
 test "the server agrees with the model when sickness leaves a duty short" {

@@ -3,7 +3,7 @@
 import server/saved_state
 import server/store
 import ./audit
-import ./calendar { Minute, Period }
+import ./calendar { Minute, Period, Span }
 import ./drafts { Drafts }
 import ./findings { Cause, Findings }
 import ./lawful { is_lawful, leaves_none_shorter }
@@ -13,13 +13,13 @@ import ./rejection { Rejection }
 import ./roster { are_in_order, asks, Change, Roster }
 import ./staffing { Officer }
 import ./stand_downs { StandDowns }
-import ./working_time { Limits }
+import ./working_time { Limits, Shift }
 
 pub type Content =
   | changes(List<Change>)
   | officer(name: Name, officer: Officer)
   | limits(from: Minute, limits: Limits)
-  | absent(officer: Name, period: Period, removals: List<Change>)
+  | absent(officer: Name, period: Period, changes: List<Change>)
   | present(officer: Name, period: Period)  // a PRESENT from before they put anyone back
   | returned(officer: Name, period: Period, returns: List<Change>)
 
@@ -276,7 +276,8 @@ pub fn State.publish_limits(
   @record(Publication { planner, at: now, content: :limits(from, limits) })
 }
 
-// Also returns the changes that took the officer off their duties, earliest first.
+// Also returns the changes that took the officer off their duties, earliest first, and then any
+// that keep the part of one that they'd worked.
 pub fn State.publish_absence(
   edit self,
   planner: Name,
@@ -301,16 +302,31 @@ pub fn State.publish_absence(
   }
 
   // The only shifts that go are the officer's own that the absence overlaps.
-  claim if succeeds {
+  claim if succeeds and (old self).is_valid() {
     every duty: Name, it: Name {
-      @live.has_booking(duty, it)
-        == ((old @live).bookings.row((duty, it)) is some(was)
-          and not (it == officer and was.span.start < period.end and period.start < was.span.end))
+      if (old @live).bookings.row((duty, it)) is some(was) {
+        is_missed = it == officer and was.span.start < period.end and period.start < was.span.end
+        @live.has_booking(duty, it) == not is_missed
+      }
     }
   }
 
-  // Those are the shifts that start to wait for a PRESENT.
+  // The only one that comes is theirs, on a new duty with no posts that ends as the absence starts.
   claim if succeeds {
+    every duty: Name, it: Name {
+      if @live.has_booking(duty, it) and not (old @live).has_booking(duty, it) {
+        it == officer
+          and (old @live).duties.row(duty) is none
+          and @live.duties.row(duty) is some(added)
+          and added.posts.is_empty()
+          and added.span.end == period.start
+          and added.span.start * 60_000 <= now.ms()
+      }
+    }
+  }
+
+  // Those that go start to wait for a PRESENT.
+  claim if succeeds and (old self).is_valid() {
     every duty: Name, it: Name {
       is_taken = (old @live).has_booking(duty, it) and not @live.has_booking(duty, it)
       @stand_downs.has(duty, it) == ((old @stand_downs).has(duty, it) or is_taken)
@@ -318,15 +334,31 @@ pub fn State.publish_absence(
   }
 
   @live.check_officer(officer)
-  removals = @live.stand_down(officer, period)
+  under_way = @live.shift_under_way(officer, period.start, now)
+  var changes = @live.stand_down(officer, period)
   @live.add_absence(officer, period)
-  @stand_downs.add(officer, removals)
+  @stand_downs.add(officer, changes)
   prove if is_lawful(old @live) { is_lawful(@live) } by {
     lawful.changed_shifts_are_enough(old @live, @live)
   }
 
-  number = @record(Publication { planner, at: now, content: :absent(officer, period, removals) })
-  (number, removals)
+  if under_way is some(whole) {
+    span = Span { start: whole.span.start, end: period.start }
+    added = @live.add_worked(officer, span, @next_number())
+    spec part = Shift { ..whole, duty: added[0].duty, span }
+    prove if is_lawful(old @live) { is_lawful(@live) } by {
+      lawful.part_keeps_working_time(old @live, @live, officer, whole, part)
+    }
+
+    changes.append(added)
+  }
+
+  prove if is_lawful(old @live) {
+    lawful.keeps_time_worked(old @live, @live, period.start, now)
+  }
+
+  number = @record(Publication { planner, at: now, content: :absent(officer, period, changes) })
+  (number, changes)
 }
 
 // Also returns the changes that put the officer back on their duties, earliest first.
@@ -419,6 +451,8 @@ fn refuse_if_any(found: [problems.Problem]) {
   fail Rejection(:broken, "the live roster would have problems, such as {ids}")
 }
 
+fn State.next_number(self) -> Int { @publications.size() + 1 }
+
 fn State.record(edit self, take publication: Publication) -> Int {
   claim identical(@live, old @live) and @publications.row(result) == old publication
   claim identical(@stand_downs, old @stand_downs) and (old @publications).row(result) is none
@@ -437,7 +471,7 @@ fn State.record(edit self, take publication: Publication) -> Int {
 
   claim @spares_bystanders(old @findings)
 
-  number = @publications.size() + 1
+  number = @next_number()
   cause = Cause { planner: publication.planner, publication: number }
   @publications.insert(number, publication)
   planners = @drafts.planners()

@@ -99,7 +99,7 @@ fn run(user: User, local: Zone, request: protocol.Request) -> Text {
     :query(query) => queries.run(database.state(), user.name, local, query)
     :command(command) => database.change(
       rules.no_caller(),
-      (state, tx) => commands.run(edit state, user, tx.now, command),
+      (state, tx) => commands.run(edit state, user, local, tx.now, command),
     )
   }
 }

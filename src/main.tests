@@ -852,10 +852,21 @@ fn go_home_sick() {
   _ = send("ann", "DISCARD")
 }
 
+fn come_back_to_part_worked() {
+  expect send("sue", "PRESENT pc1 2026-12-14 2026-12-15") == "SKIPPED day pc1 clash\nOK 7"
+  expect send("sue", "PUBLICATION 7").cut('\n').1
+    == "PRESENT pc1 2026-12-14T00:00 2026-12-15T00:00\nOK"
+
+  expect publish("bob", "CANCEL worked.6\nASSIGN day pc1") == "OK 8"
+  expect send("sue", "ABSENT pc1 2026-12-14T08:00 2026-12-14T12:00") == "UNASSIGN day pc1\nOK 9"
+  expect send("sue", "PRESENT pc1 2026-12-14T10:00 2026-12-15") == "SKIPPED day pc1 absent\nOK 10"
+}
+
 test "officers go sick before and during their duties, and planners are told the truth of it" {
   with_server(() => {
     publish_winter()
     go_home_sick()
+    come_back_to_part_worked()
   })
 }
 

@@ -75,6 +75,7 @@ data Model {
   troubles: Map<Name, Map<Text, Trouble>> = Map(),  // by planner and then id
   overwork: Map<Name, Overwork> = Map(),
   publications: Int = 0,
+  reply: List<Text> = [],  // the lines that answer the latest command
   // what has come of the duties that an ABSENT or a PRESENT overlapped
   outcomes: Set<Text> = Set(),
 
@@ -170,7 +171,7 @@ fn Draft.changes(self) -> List<Change> {
 
 // Returns the model after the command, or none if the command has to be refused.
 fn Model.after(self, planner: Name, command: Command) -> Model? {
-  var next = copy self, draft = copy @drafts[planner]
+  var next = Model { ..self, reply: [] }, draft = copy @drafts[planner]
   match command {
     :add(changes) => for change in changes {
       if not draft.add(@live, change) { return none }
@@ -190,20 +191,29 @@ fn Model.after(self, planner: Name, command: Command) -> Model? {
       next.live.crews = @live.crews.filter(((duty, it)) => next.live.missed(duty, it) == 0)
       lost = @live.crews.difference(next.live.crews)
       next.live.owed.add_all(lost)
-      for (duty, _) in lost {
+      missed = @live.by_start().filter(duty => lost.has((duty, officer)))
+      next.reply = missed.map(duty => "UNASSIGN {duty} {officer}")
+      for duty in missed {
         start = @live.duties[duty].span.start
         if start >= period.start { continue }
         has_started = Moment.from_seconds(start * 60) <= @now
         next.outcomes.add(if has_started { "part kept" } else { "lost whole" })
         if has_started {
-          next.live.credit(officer, Span { start, end: period.start }, @publications + 1)
+          span = Span { start, end: period.start }
+          next.reply.append(next.live.credit(officer, span, @publications + 1))
         }
       }
     }
     :present(officer, period) => {
       if @live.minutes_absent(officer, period.start, period.end) == 0 { return none }
       next.live.reports.push(Report { officer, period, is_absent: false })
-      next.outcomes.extend(next.live.give_back(officer, period))
+      next.reply = next.live.give_back(officer, period)
+      for line in next.reply {
+        is_back = line.starts_with("ASSIGN")
+        next.outcomes.add(
+          if is_back { "put back" } else { "left off for {line.words().list()[3]}" }
+        )
+      }
     }
   }
 
@@ -211,6 +221,7 @@ fn Model.after(self, planner: Name, command: Command) -> Model? {
   next.drafts[planner] = draft
   if command is :add(_) | :drop(_, _) | :discard {
     next.recheck(planner, none)
+    next.reply.push("OK")
     return next
   }
 
@@ -222,6 +233,7 @@ fn Model.after(self, planner: Name, command: Command) -> Model? {
   expect next.live.is_legal()
 
   next.publications += 1
+  next.reply.push("OK {next.publications}")
   for name in planners {
     next.drafts[name].keep_differences(next.live)
     next.recheck(name, Cause { planner, publication: next.publications })
@@ -230,35 +242,42 @@ fn Model.after(self, planner: Name, command: Command) -> Model? {
   next
 }
 
-fn Board.credit(edit self, officer: Name, span: Span, number: Int) {
+// Adds a duty for a part worked, and returns the lines that say so.
+fn Board.credit(edit self, officer: Name, span: Span, number: Int) -> List<Text> {
   name: Name = "worked.{number}"
   if @duties.has(name) { return @credit(officer, span, number + 1) }
   @duties[name] = Duty { span, posts: [] }
   @crews.add((name, officer))
+  times = [span.start, span.end].map(it => zone.format("%FT%H:%M", Moment.from_seconds(it * 60)))
+  ["DUTY {name} {times.join(" ")}", "ASSIGN {name} {officer}"]
 }
 
 fn Board.names(self) -> List<Name> { @duties.keys().sorted() }
 
-// The force's rules come first, and then the earlier duty. Returns what came of each.
+fn Board.by_start(self) -> List<Name> { @names().sorted_by(duty => @duties[duty].span.start) }
+
+// The force's rules come first, and then the earlier duty. Returns the lines that say what came of
+// each.
 fn Board.give_back(edit self, officer: Name, period: Period) -> List<Text> {
-  var outcomes = List<Text>()
-  owed = @names().filter(duty => @owed.has((duty, officer)))
-  for duty in owed.sorted_by(duty => @duties[duty].span.start) {
+  var given = List<Text>(), skipped = List<Text>()
+  for duty in @by_start().filter(duty => @owed.has((duty, officer))) {
     if worked([@duties[duty].span], period.start, period.end) == 0 { continue }
     @crews.add((duty, officer))
     if @is_legal() {
-      outcomes.push("put back")
+      given.push("ASSIGN {duty} {officer}")
       continue
     }
 
-    for id, excess in @excesses(duty, officer) {
-      if excess > 0 { outcomes.push("left off for {id.cut('/').0}") }
-    }
+    excesses = @excesses(duty, officer)
+    kinds = ["absent", "clash", "length", "hours"].filter(kind => {
+      excesses.any((id, excess) => excess > 0 and id.starts_with(kind))
+    })
 
+    skipped.push("SKIPPED {duty} {officer} {kinds[0]}")
     @crews.swap_remove((duty, officer))
   }
 
-  outcomes
+  given + skipped
 }
 
 // ## The force's rules
@@ -734,23 +753,29 @@ fn Dice.going_home_turn(edit self, planner: Name) -> List<Command> {
   if planner is "ann" { [:add([change])] } else { [:discard, :add([change]), :publish] }
 }
 
-// Runs the command as the store would, and returns whether it was kept. The check on every save has
-// to let through all that a command accepts.
-fn attempt(edit state: State, planner: Name, now: Moment, command: Command) -> Bool {
+// Runs the command as the store would, and returns its reply if it was kept. The check on every
+// save has to let through all that a command accepts.
+fn attempt(edit state: State, planner: Name, now: Moment, command: Command) -> Text? {
   var after = copy state, tx = saved_state.fake_tx("", now)
-  _ = commands.run(edit after, access.supervisor(planner), Zone.new_utc(), now, command) catch _ {
-    return false
+  reply = commands.run(
+    edit after,
+    access.supervisor(planner),
+    Zone.new_utc(),
+    now,
+    command,
+  ) catch _ {
+    return none
   }
 
   saved_state.run_rules(state, after, edit tx)
   expect tx.broken_rule is none
   state = after
-  true
+  reply
 }
 
-// The server has to accept exactly what the model does.
+// The server has to accept exactly what the model does, and give the same reply.
 fn take_step(edit state: State, edit model: Model, planner: Name, command: Command) {
-  is_accepted = attempt(edit state, planner, model.now, command)
+  reply = attempt(edit state, planner, model.now, command)
   for name in planners {
     for id, finding in state.findings.of(name) {
       if finding.problem.fault is :unfilled(lacking) { model.told[(name, id)] = lacking }
@@ -759,7 +784,7 @@ fn take_step(edit state: State, edit model: Model, planner: Name, command: Comma
 
   model.live_gaps = listed_gaps(state)
   next = model.after(planner, command)
-  expect is_accepted == (next is not none)
+  expect reply == next.map(it => "{it.reply.join("\n")}\n")
   if next is some(accepted) { model = accepted }
 }
 

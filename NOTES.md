@@ -1,12 +1,5 @@
 # Notes
 
-## Open questions
-1. **What should `PRESENT` do about a duty that would now double-book its officer, leave them short
-   of rest, be too long or put them over their hours?** Its ticket says to put them back, but rules
-   1 and 2 come first. So `PRESENT` succeeds, and leaves them off just that duty. The reply lists
-   only the duties that they're back on, so it doesn't say which were left out, or why. `GAPS` shows
-   those that are short.
-
 ## Rules that must always hold
 1. No officer is ever booked for two duties at once.
 2. No officer is left short of rest or over their hours, across midnight or a change of the clocks.
@@ -26,6 +19,7 @@
 12. `FREE` lists everyone whom I could assign without a problem for their shift, and nobody else.
 13. `PRESENT` puts an officer only on duties that an absence took them off, and takes nobody off any.
 14. The reply to `PRESENT`, and its publication, list exactly the duties that it put them back on.
+    The reply also lists each duty in its time that still waits for them.
 15. An absence never takes away time that its officer had worked before it began.
 
 ## Other rules
@@ -52,6 +46,8 @@
 - It tries those duties by start and then name, so of two that no longer fit together, the earlier
   is given back. One that's left out, for the force's rules or for more absence, waits for a later
   `PRESENT` that overlaps it. Like any other, that one has to have some time that's absent.
+- `SKIPPED` gives what was in the way when that duty was tried, and so not a clash with a later one
+  that the same `PRESENT` gave back.
 - An officer goes back even if they no longer have the skill for a post, and is then spare.
 - A duty stops waiting for an officer once they've been back on it, by `PRESENT` or a published
   `ASSIGN`, or once its `CANCEL` is published. None waits for an `ABSENT` from an earlier release.

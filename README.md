@@ -77,7 +77,7 @@ A request is one line of words. Its reply is any lines that it lists and then `O
 | `OFFICER name skill[/until]...` | Supervisors only. Publishes an officer, with all of their skills. |
 | `RULES from rest shift week` | Supervisors only. Publishes the least rest, the longest shift and the most hours in any seven days, as in `RULES 2027-04-01 11h 10h30 48h`. |
 | `ABSENT officer start end` | Supervisors only. Publishes an absence, and takes the officer off each live duty that it overlaps. The reply lists those, earliest first, as `UNASSIGN duty officer`, and then the `DUTY` and `ASSIGN` for any part worked. |
-| `PRESENT officer start end` | Supervisors only. Publishes that the officer isn't absent in that time, and puts them back on duties that an absence took them off. The reply lists those, earliest first, as `ASSIGN duty officer`. It's refused as `missing` if none of that time is absent. |
+| `PRESENT officer start end` | Supervisors only. Publishes that the officer isn't absent in that time, and puts them back on duties that an absence took them off. The reply lists those, earliest first, as `ASSIGN duty officer`, and then those that it left out, as `SKIPPED duty officer kind`. It's refused as `missing` if none of that time is absent. |
 
 - A **name** is 1 to 64 of `a-z 0-9 - _ .`
 - A **time** is local, as in `2027-03-06T08:00`, and a date alone is the start of that day. In the
@@ -98,6 +98,7 @@ officers, and a draft that changes its times or posts has to fill it.
 
     sue> ABSENT pc1 2027-03-20T16:00 2027-04-01
          UNASSIGN mon pc1
+         UNASSIGN tue pc1
          OK 8
     bob> GAPS 2027-03-20 2027-03-28
          GAP mon 2027-03-22T08:00 2027-03-22T16:00 medic
@@ -132,12 +133,14 @@ time and they're no longer absent for any of it. Whoever covered for them stays 
 
     sue> PRESENT pc1 2027-03-22 2027-04-01
          ASSIGN mon pc1
+         SKIPPED tue pc1 clash
          OK 9
 
 An edited duty goes by its times now. A duty is forgotten once it's canceled, or they've been back on
-it. **One that would now double-book them, or break their rest, shift length or hours, is left out,**
-and the reply doesn't mention it, so look at `GAPS` afterwards. An `ABSENT` that was published before
-`PRESENT` did this has nobody to put back.
+it. **One that would now double-book them, or break their rest, shift length or hours, is left out.**
+The reply has a `SKIPPED` line for each duty in its time that still waits, by start and then name,
+with the first of `absent`, `clash`, `length` and `hours` that kept them off. `PUBLICATION` doesn't
+list those. An `ABSENT` that was published before `PRESENT` did this has nobody to put back.
 
 ### Notices
 

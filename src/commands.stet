@@ -5,6 +5,7 @@ import ./lawful
 import ./names { Name }
 import ./protocol { Command }
 import ./roster { Change }
+import ./stand_downs { Skip }
 import ./state { State }
 import ./wording
 
@@ -24,12 +25,16 @@ pub fn run(edit state: State, user: User, local: Zone, now: Moment, command: Com
     lawful.keeps_time_worked(old state.live, state.live, period.start, now)
   }
 
-  // The reply to a PRESENT lists just what its publication does.
+  // The reply to a PRESENT lists just what its publication does, and the duties in its time that
+  // still wait.
   claim if succeeds and command is :present(officer, period) {
-    any number: Int, made: List<Change> {
+    any number: Int, made: List<Change>, skipped: List<Skip> {
       (old state.publications).row(number) is none
         and state.publications.row(number)?.content == :returned(officer, period, made)
-        and result == listing(local, made, number)
+        and result == listing(local, officer, made, skipped, number)
+        and if (old state).is_valid() {
+          state.stand_downs.are_due(state.live, skipped, officer, period)
+        }
     }
   }
 
@@ -58,18 +63,20 @@ pub fn run(edit state: State, user: User, local: Zone, now: Moment, command: Com
     :absent(officer, period) => {
       user.check_is_supervisor()
       (number, changes) = state.publish_absence(user.name, now, officer, period)
-      return listing(local, changes, number)
+      return listing(local, officer, changes, [], number)
     }
     :present(officer, period) => {
       user.check_is_supervisor()
-      (number, returns) = state.publish_presence(user.name, now, officer, period)
-      return listing(local, returns, number)
+      (number, returns, skipped) = state.publish_presence(user.name, now, officer, period)
+      return listing(local, officer, returns, skipped, number)
     }
   }
 
   "OK\n"
 }
 
-fn listing(local: Zone, changes: [Change], number: Int) -> Text {
-  (changes.map(change => wording.change(local, change)) + ["OK {number}\n"]).join("\n")
+fn listing(local: Zone, officer: Name, changes: [Change], skipped: [Skip], number: Int) -> Text {
+  lines =
+    changes.map(it => wording.change(local, it)) + skipped.map(it => wording.skip(officer, it))
+  (lines + ["OK {number}\n"]).join("\n")
 }

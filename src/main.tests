@@ -692,7 +692,8 @@ fn return_on_wednesday() {
   expect send("sue", "ABSENT pc1 2027-03-22 2027-03-27") == "{removals}OK 4"
   restart()
   back = "ASSIGN thu pc1\nASSIGN fri pc1"
-  expect send("sue", "PRESENT pc1 2027-03-24T12:00 2027-03-27") == "{back}\nOK 5"
+  expect send("sue", "PRESENT pc1 2027-03-24T12:00 2027-03-27")
+    == "{back}\nSKIPPED wed pc1 absent\nOK 5"
   expect send("sue", "PUBLICATION 5").cut('\n').1
     == "PRESENT pc1 2027-03-24T12:00 2027-03-27T00:00\n{back}\nOK"
   expect send("sue", "GAPS 2027-03-22 2027-03-26").lines() == [
@@ -755,20 +756,23 @@ test "PRESENT gives back the duties that an absence took, as they are now, and o
 test "PRESENT leaves an officer off just the duties that would now break the force's rules" {
   with_working_week(() => {
     _ = send("sue", "ABSENT pc1 2027-03-23T08:00 2027-03-26T16:00")
-    (lines, left_out) = each(
-      ("DUTY court 2027-03-26T16:00 2027-03-26T18:00\nASSIGN court pc1", "fri"),
-      ("DUTY court 2027-03-27T02:59 2027-03-27T05:00\nASSIGN court pc1", "fri"),
-      ("DUTY court 2027-03-27T03:00 2027-03-27T05:00\nASSIGN court pc1", ""),
-      ("DUTY tue 2027-03-22T15:00 2027-03-23T01:00", "tue"),
-      ("DUTY wed 2027-03-24T08:00 2027-03-24T20:01", "wed"),
-      ("DUTY wed 2027-03-24T08:00 2027-03-24T20:00", ""),
-      ("DUTY fri 2027-03-25T07:59 2027-03-25T09:00", "thu"),
-      ("DUTY fri {day_shift(25)}", "thu"),  // These two tie, so it goes by name.
+    (lines, left_out, kind) = each(
+      ("DUTY court 2027-03-26T16:00 2027-03-26T18:00\nASSIGN court pc1", "fri", "clash"),
+      ("DUTY court 2027-03-27T02:59 2027-03-27T05:00\nASSIGN court pc1", "fri", "clash"),
+      ("DUTY court 2027-03-27T03:00 2027-03-27T05:00\nASSIGN court pc1", "", ""),
+      ("DUTY tue 2027-03-22T15:00 2027-03-23T01:00", "tue", "clash"),
+      ("DUTY wed 2027-03-24T08:00 2027-03-24T20:01", "wed", "length"),
+      ("DUTY wed 2027-03-24T08:00 2027-03-24T20:00", "", ""),
+      ("DUTY tue 2027-03-23T02:59 2027-03-23T16:00", "tue", "clash"),   // It's too long as well.
+      ("DUTY wed 2027-03-24T08:00 2027-03-24T22:00", "wed", "length"),  // Thursday came later.
+      ("DUTY fri 2027-03-25T07:59 2027-03-25T09:00", "thu", "clash"),
+      ("DUTY fri {day_shift(25)}", "thu", "clash"),  // These two tie, so it goes by name.
     )
     expect publish("bob", lines) == "OK 5"
 
     back = weekdays[1..].filter(duty => duty != left_out).map(duty => "ASSIGN {duty} pc1\n")
-    expect send("sue", "PRESENT pc1 2027-03-01 2027-04-01") == "{back.join("")}OK 6"
+    skipped = if left_out == "" { "" } else { "SKIPPED {left_out} pc1 {kind}\n" }
+    expect send("sue", "PRESENT pc1 2027-03-01 2027-04-01") == "{back.join("")}{skipped}OK 6"
     expect send("sue", "PUBLICATION 6").ends_with("2027-04-01T00:00\n{back.join("")}OK")
     expect send("sue", "ABSENCES 2027-03-01 2027-04-01") == "OK"
   })
@@ -778,7 +782,7 @@ test "a duty that would put an officer over their hours waits for a later PRESEN
   with_working_week(() => {
     _ = send("sue", "ABSENT pc1 2027-03-23 2027-03-27\nRULES 2027-03-01 11h 12h 24h")
     expect send("sue", "PRESENT pc1 2027-03-23 2027-03-26T20:00")
-      == "ASSIGN tue pc1\nASSIGN wed pc1\nOK 6"
+      == "ASSIGN tue pc1\nASSIGN wed pc1\nSKIPPED thu pc1 hours\nSKIPPED fri pc1 hours\nOK 6"
 
     // Thursday would fit now too, but it isn't in this request's time.
     _ = send("sue", "RULES 2027-03-01 11h 12h 60h")
@@ -805,7 +809,7 @@ test "when a PRESENT and a shift that clashes with it are published at once, the
         () => send("sue", "PRESENT pc1 2027-03-26 2027-03-27"),
       ),
     )
-    expect replies == ("OK 5", "OK 6")
+    expect replies == ("OK 5", "SKIPPED fri pc1 clash\nOK 6")
       or replies == ("ERR broken your draft has 1 problem", "ASSIGN fri pc1\nOK 5")
   })
 }

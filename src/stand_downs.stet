@@ -3,7 +3,7 @@ import server/store
 import ./calendar { Period, Span }
 import ./lawful { fits, is_lawful }
 import ./names { Name }
-import ./problems
+import ./problems { Problem }
 import ./roster { asks, Change, in_force, Roster }
 import ./working_time { Shift }
 
@@ -55,6 +55,19 @@ pub spec fn StandDowns.is_due(
     and live.duties.row(duty) is some(it)
     and it.span.start < period.end
     and period.start < it.span.end
+}
+
+// The skips are of just the duties that are due.
+pub spec fn StandDowns.are_due(
+  self,
+  live: Roster,
+  skipped: [Skip],
+  officer: Name,
+  period: Period,
+) -> Bool {
+  every duty: Name {
+    (any it in skipped { it.duty == duty }) == @is_due(live, duty, officer, period)
+  }
 }
 
 // ## Reading
@@ -133,6 +146,12 @@ fn StandDowns.forget(edit self, duty: Name) {
 
 // ## Putting an officer back
 
+// What keeps an officer off a duty. Of several, the first is the one that's given.
+pub type Obstacle = absent | clash | length | hours
+
+// A duty that wasn't given back, and what was in the way when it was tried.
+pub data Skip { duty: Name, obstacle: Obstacle }
+
 // No roster that keeps the force's rules has the officer on this duty as well as those that they're
 // on now.
 pub spec fn cannot_add(live: Roster, duty: Name, officer: Name) -> Bool {
@@ -146,15 +165,20 @@ spec fn is_open(live: Roster, duty: Name, officer: Name, span: Span) -> Bool {
   is_off(live, duty, officer) and live.duties.row(duty)?.span == span
 }
 
-// Puts the officer on each of the duties in turn, and returns those changes. They may still be
-// absent for one, and their other shifts, its times or the rules may have changed since they came
-// off it. So each gets the same check as a draft, and is left out if it has a problem.
-pub fn put_back(edit live: Roster, officer: Name, duties: [(Name, Span)]) -> List<Change> {
+// Puts the officer on each of the duties in turn. They may still be absent for one, and their other
+// shifts, its times or the rules may have changed since they came off it. So each gets the same
+// check as a draft, and is left out if it has a problem. Returns the changes, and what was left
+// out.
+pub fn put_back(
+  edit live: Roster,
+  officer: Name,
+  duties: [(Name, Span)],
+) -> (List<Change>, List<Skip>) {
   spec is_sound = is_lawful(old live)
     and duties.all_distinct(it => it.0)
     and every it in duties { is_open(old live, it.0, officer, it.1) }
 
-  claim every change in result {
+  claim every change in result.0 {
     change.action == :assign(officer) and any it in duties { it.0 == change.duty }
   }
 
@@ -162,7 +186,7 @@ pub fn put_back(edit live: Roster, officer: Name, duties: [(Name, Span)]) -> Lis
   claim if is_sound {
     every duty: Name, it: Name {
       live.has_booking(duty, it)
-        == ((old live).has_booking(duty, it) or asks(result, duty, :assign(it)))
+        == ((old live).has_booking(duty, it) or asks(result.0, duty, :assign(it)))
     }
   }
 
@@ -172,7 +196,14 @@ pub fn put_back(edit live: Roster, officer: Name, duties: [(Name, Span)]) -> Lis
     }
   }
 
-  var made = List<Change>()
+  claim if is_sound {
+    every duty: Name {
+      (any it in result.1 { it.duty == duty })
+        == ((any it in duties { it.0 == duty }) and not live.has_booking(duty, officer))
+    }
+  }
+
+  var made = List<Change>(), skipped = List<Skip>()
   for at, (duty, span) in duties {
     invariant every change in made {
       change.action == :assign(officer) and any i in 0..at { duties[i].0 == change.duty }
@@ -192,26 +223,34 @@ pub fn put_back(edit live: Roster, officer: Name, duties: [(Name, Span)]) -> Lis
       }
     }
 
-    if try_booking(edit live, duty, officer, span) {
-      made.push(Change { duty, action: :assign(officer) })
+    invariant if is_sound {
+      every name: Name {
+        (any it in skipped { it.duty == name })
+          == ((any i in 0..at { duties[i].0 == name }) and not live.has_booking(name, officer))
+      }
+    }
+
+    match try_booking(edit live, duty, officer, span) {
+      none => made.push(Change { duty, action: :assign(officer) })
+      some(obstacle) => skipped.push(Skip { duty, obstacle })
     }
   }
 
-  made
+  (made, skipped)
 }
 
-// Returns whether it booked the officer.
-fn try_booking(edit live: Roster, duty: Name, officer: Name, span: Span) -> Bool {
+// Books the officer, or else returns why not.
+fn try_booking(edit live: Roster, duty: Name, officer: Name, span: Span) -> Obstacle? {
   spec is_sound = is_lawful(old live) and is_open(old live, duty, officer, span)
   claim if is_sound { is_lawful(live) and live.includes(old live) }
   claim if is_sound {
     every name: Name, it: Name {
       live.has_booking(name, it)
-        == ((old live).has_booking(name, it) or (result and name == duty and it == officer))
+        == ((old live).has_booking(name, it) or (result is none and name == duty and it == officer))
     }
   }
 
-  claim if is_sound { result or cannot_add(live, duty, officer) }
+  claim if is_sound { result is none or cannot_add(live, duty, officer) }
   claim if is_sound {
     every other: Name {
       if cannot_add(old live, other, officer) { cannot_add(live, other, officer) }
@@ -222,10 +261,11 @@ fn try_booking(edit live: Roster, duty: Name, officer: Name, span: Span) -> Bool
   live.book(duty, officer, span)
   spec shift = Shift { duty, span, limits: in_force(live.limits, span.start) }
   prove live.has_shift(officer, shift)
-  if problems.of_shift(live, officer, duty, span.start).is_empty() {
+  found = problems.of_shift(live, officer, duty, span.start)
+  obstacle = found.map(problem => obstacle_of(problem)).min_by(it => Int(it)) else {
     prove if is_sound { is_lawful(live) } by { lawful.changed_shifts_are_enough(old live, live) }
 
-    return true
+    return none
   }
 
   spec trial = live
@@ -240,5 +280,16 @@ fn try_booking(edit live: Roster, duty: Name, officer: Name, span: Span) -> Bool
     lawful.fits_among_fewer(more, trial, officer, shift)
   }
 
-  false
+  obstacle
+}
+
+fn obstacle_of(problem: Problem) -> Obstacle {
+  match problem.fault {
+    :absent(_, _) => :absent
+    :shift(_, :clash(_, _, _) | :unlisted(_)) => :clash
+    :shift(_, :too_long(_, _)) => :length
+    :shift(_, :over_hours(_, _)) | :long_week(_, _) => :hours
+    :unfilled(_) | :no_duty(_) | :overtaken(_) | :joined(_) =>
+      panic("only a draft has that problem")
+  }
 }

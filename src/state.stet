@@ -12,7 +12,7 @@ import ./problems { Drafted }
 import ./rejection { Rejection }
 import ./roster { are_in_order, asks, Change, Roster }
 import ./staffing { Officer }
-import ./stand_downs { StandDowns }
+import ./stand_downs { Skip, StandDowns }
 import ./working_time { Limits, Shift }
 
 pub type Content =
@@ -361,14 +361,15 @@ pub fn State.publish_absence(
   (number, changes)
 }
 
-// Also returns the changes that put the officer back on their duties, earliest first.
+// Also returns the changes that put the officer back on their duties, and the duties that were left
+// out, each earliest first.
 pub fn State.publish_presence(
   edit self,
   planner: Name,
   now: Moment,
   officer: Name,
   period: Period,
-) -> (Int, List<Change>) {
+) -> (Int, List<Change>, List<Skip>) {
   claim if succeeds and (old self).is_valid() {
     @is_valid() and @has_checked_every_draft(old @drafts) and leaves_none_shorter(old @live, @live)
   }
@@ -425,6 +426,10 @@ pub fn State.publish_presence(
     }
   }
 
+  claim if succeeds and (old self).is_valid() {
+    @stand_downs.are_due(@live, result.2, officer, period)
+  }
+
   @live.check_officer(officer)
   if @live.absences_during(officer, period.start, period.end).is_empty() {
     fail Rejection(:missing, "{officer} isn't absent in that time")
@@ -435,14 +440,15 @@ pub fn State.publish_presence(
     lawful.changed_shifts_are_enough(old @live, @live)
   }
 
-  returns = stand_downs.put_back(edit @live, officer, @stand_downs.during(@live, officer, period))
+  due = @stand_downs.during(@live, officer, period)
+  (returns, skipped) = stand_downs.put_back(edit @live, officer, due)
   @stand_downs.settle(returns)
   prove if (old self).is_valid() { leaves_none_shorter(old @live, @live) } by {
     lawful.larger_crews_are_no_shorter(old @live, @live)
   }
 
   number = @record(Publication { planner, at: now, content: :returned(officer, period, returns) })
-  (number, returns)
+  (number, returns, skipped)
 }
 
 fn refuse_if_any(found: [problems.Problem]) {

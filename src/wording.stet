@@ -8,6 +8,7 @@ import ./names { Name }
 import ./problems { Problem }
 import ./roster { Change, Duty }
 import ./staffing { Need, Officer, Post }
+import ./stand_downs { Skip }
 import ./state { Content, Publication }
 import ./working_time { Breach, Limits }
 
@@ -68,6 +69,8 @@ pub fn candidate(it: Candidate) -> Text {
   for skill in it.skills { line.add(" {skill}") }
   line
 }
+
+pub fn skip(name: Name, it: Skip) -> Text { "SKIPPED {it.duty} {name} {it.obstacle.name}" }
 
 // ## Publications
 

@@ -866,11 +866,21 @@ fn come_back_to_part_worked() {
   expect send("sue", "PRESENT pc1 2026-12-14T10:00 2026-12-15") == "SKIPPED day pc1 absent\nOK 10"
 }
 
+fn swap_out_the_witness() {
+  _ = send("ann", "UNASSIGN court pc3\nASSIGN court pc4")
+  expect send("sue", "ABSENT pc2 2027-03-09T12:00 2027-03-10") == "UNASSIGN court pc2\nOK 11"
+  expect send("ann", "CHECK")
+    == "BROKEN posts/court | UNASSIGN court pc3 | court would lack @pc3 | your own\nOK"
+  expect send("ann", "PUBLISH") == "ERR broken your draft has 1 problem"
+  expect publish("ann", "DROP court pc3") == "OK 12"
+}
+
 test "officers go sick before and during their duties, and planners are told the truth of it" {
   with_server(() => {
     publish_winter()
     go_home_sick()
     come_back_to_part_worked()
+    swap_out_the_witness()
   })
 }
 

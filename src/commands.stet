@@ -20,6 +20,10 @@ pub fn run(edit state: State, user: User, local: Zone, now: Moment, command: Com
     lawful.leaves_none_shorter(old state.live, state.live)
   }
 
+  claim if succeeds and (old state).is_valid() and command is not :absent(_, _) {
+    lawful.keeps_named_officers(old state.live, state.live)
+  }
+
   // An absence never takes away time that was worked before it began.
   claim if succeeds and (old state).is_valid() and command is :absent(_, period) {
     lawful.keeps_time_worked(old state.live, state.live, period.start, now)

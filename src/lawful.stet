@@ -349,6 +349,18 @@ pub spec fn is_no_shorter(before: Roster, after: Roster, name: Name) -> Bool {
   }
 }
 
+// Nobody has come off a duty that still asks for them by name.
+pub spec fn keeps_named_officers(before: Roster, after: Roster) -> Bool {
+  every name: Name { keeps_those_named(before, after, name) }
+}
+
+pub spec fn keeps_those_named(before: Roster, after: Roster, name: Name) -> Bool {
+  duty = after.duties.row(name) else return true
+  every post in duty.posts {
+    if post.need is :officer(it) and before.has_booking(name, it) { after.has_booking(name, it) }
+  }
+}
+
 // Some of the duty's crew, none of them counted twice, can fill all but `lack` places in its posts.
 pub spec fn lacks_at_most(live: Roster, name: Name, lack: Int) -> Bool {
   opaque

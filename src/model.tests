@@ -293,6 +293,11 @@ fn Board.is_no_shorter_than(self, live: Board) -> Bool {
 }
 
 fn Board.is_too_short(self, duty: Name, live: Board) -> Bool {
+  for officer in live.crew(duty) {
+    is_named = @duties[duty].posts.any(post => post.need == :officer(officer))
+    if is_named and not @crews.has((duty, officer)) { return true }
+  }
+
   @vacancies(duty) > if live.duties.get(duty) == @duties[duty] { live.vacancies(duty) } else { 0 }
 }
 

@@ -153,6 +153,7 @@ pub fn State.publish_draft(edit self, planner: Name, now: Moment) -> Int {
   }
 
   claim if succeeds and (old self).is_valid() { leaves_none_shorter(old @live, @live) }
+  claim if succeeds and (old self).is_valid() { lawful.keeps_named_officers(old @live, @live) }
 
   // Nothing else changes in the live roster, and the publication lists just those changes.
   claim if succeeds {

@@ -21,6 +21,7 @@
 14. The reply to `PRESENT`, and its publication, list exactly the duties that it put them back on.
     The reply also lists each duty in its time that still waits for them.
 15. An absence never takes away time that its officer had worked before it began.
+16. No draft takes an officer off a duty that still asks for them by name.
 
 ## Other rules
 - This server holds the live roster itself, and an existing one is loaded by publishing it.
@@ -30,7 +31,7 @@
   them.
 - A draft that changes a duty's times or posts must fill it. To run it short, a planner lowers its
   posts in the same draft. One that changes only its crew may leave it lacking as many officers as
-  it does live, even for other posts.
+  it does live, even for other posts, so long as it takes off nobody whom a post names.
 - A supervisor can't tighten a rule that a live shift would break, or change a skill so that a duty
   would lack more officers, until planners have moved those shifts.
 - An absence may be of any length, and is never refused for what it breaks, or for being known

@@ -94,7 +94,8 @@ still be saving the request, so a publication can land just after that, with its
 ### Absence and cover
 
 An absence may leave a live duty short. It can stay so, but nothing else may leave it lacking more
-officers, and a draft that changes its times or posts has to fill it.
+officers, and a draft that changes its times or posts has to fill it. A draft may swap one vacancy for
+another, but never takes off an officer whom one of the duty's posts names.
 
     sue> ABSENT pc1 2027-03-20T16:00 2027-04-01
          UNASSIGN mon pc1
@@ -159,7 +160,7 @@ A `BROKEN` replaces any earlier one with the same id. The id begins with the kin
 | `clash` | An officer would be double-booked, or short of rest. |
 | `length`, `hours` | An officer would work too long in one shift, or in seven days. |
 | `absent` | An officer would be on duty while absent. |
-| `posts` | A duty would have posts that nobody fills. If you change only its crew, it has to lack more officers than it does live. The problem gives all of its vacancies. |
+| `posts` | A duty would have posts that nobody fills. If you change only its crew, it has to lack more officers than it does live, or lose one whom a post names. The problem gives all of its vacancies. |
 | `gone` | An officer is assigned to a duty that's no longer there. |
 | `edited` | A colleague has changed a duty since you drafted your own version (`edited/duty`), or put a new officer on it since you drafted its `CANCEL` (`edited/duty/officer`). To overrule them, `DROP` your change and make it again. |
 

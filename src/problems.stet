@@ -1,7 +1,10 @@
 // Checks a draft against the live roster. The live roster keeps every rule, and a duty that's short
 // may stay so, so only what the draft touches has to be looked at.
 import ./calendar { last_minute, Minute, Span, week }
-import ./lawful { fits, is_lawful, is_no_shorter, lacks_at_most, leaves_none_shorter }
+import ./lawful {
+  fits, is_lawful, is_no_shorter, keeps_named_officers, keeps_those_named, lacks_at_most,
+  leaves_none_shorter,
+}
 import ./names { Name }
 import ./roster { asks, Change, Duty, Roster }
 import ./staffing { Need, Post }
@@ -127,7 +130,7 @@ pub fn of_draft(live: Roster, draft: [Drafted]) -> List<Problem> {
 
   claim if result.is_empty() and is_lawful(live) {
     view = live.with_changes(draft.map(entry => entry.change))
-    is_lawful(view) and leaves_none_shorter(live, view)
+    is_lawful(view) and leaves_none_shorter(live, view) and keeps_named_officers(live, view)
   }
 
   changes = draft.map(entry => entry.change)
@@ -211,12 +214,18 @@ fn post_problems(live: Roster, after: Roster, changes: [Change]) -> List<Problem
     every duty: Name { is_no_shorter(live, after, duty) and after.knows_crew(duty) }
   }
 
+  claim if result.is_empty() and is_dry_run(live, after, changes) {
+    keeps_named_officers(live, after)
+  }
+
   groups = changes.group_by(change => change.duty)
   var found = List<Problem>()
   for duty, of_duty in groups {
     invariant every it: Name {
       if found.is_empty() and after.bookings_match() and groups.has(it) and not _rest.has(it) {
-        is_no_shorter(live, after, it) and after.knows_crew(it)
+        is_no_shorter(live, after, it)
+          and keeps_those_named(live, after, it)
+          and after.knows_crew(it)
       }
     }
 
@@ -237,7 +246,10 @@ fn post_problems(live: Roster, after: Roster, changes: [Change]) -> List<Problem
 
 // `changes` are the draft's changes to this duty.
 fn understaffed(live: Roster, after: Roster, name: Name, changes: [Change]) -> Problem? {
-  claim if result is none { is_no_shorter(live, after, name) }
+  claim if result is none {
+    is_no_shorter(live, after, name) and keeps_those_named(live, after, name)
+  }
+
   claim if after.bookings_match() { after.knows_crew(name) }
 
   duty = try after.duty(name)
@@ -246,9 +258,15 @@ fn understaffed(live: Roster, after: Roster, name: Name, changes: [Change]) -> P
   vacancies = staffed.vacant(duty.posts)
   if vacancies.is_empty() { return none }
 
-  // A duty that an absence has left short may stay so, unless its times or posts change.
+  // A duty that an absence has left short may stay so, unless its times or posts change. One
+  // vacancy may be swapped for another, but nobody can stand in for an officer who is asked for by
+  // name.
   (live_gaps, allowed) = if live.duty(name) == duty { lack_of(live, name, duty) } else { ([], 0) }
-  if staffed.vacancies.sum() <= allowed { return none }
+  loses_named = duty.posts.any(post => {
+    post.need is :officer(it) and live.is_booked(name, it) and not after.is_booked(name, it)
+  })
+
+  if staffed.vacancies.sum() <= allowed and not loses_named { return none }
 
   // An assignment still works if its officer fills a post.
   var spare = Set<Name>()

@@ -67,6 +67,19 @@ test "a change to a short duty's crew is a problem only if it would lack more of
   expect vacancies_after([unassign("raid", "pc1"), assign("raid", "pc3")]) == [2]
 }
 
+test "an officer whom a post names can't be swapped for another, unless that post goes too" {
+  span = Span { start: at_hour(0), end: at_hour(8) }
+  (driver, witness) =
+    (Post { need: :skill("driver"), count: 1 }, Post { need: :officer("pc3"), count: 1 })
+  court = Change { duty: "court", action: :set(Duty { span, posts: [driver, witness] }) }
+  live = roster_of([court, assign("court", "pc3")])
+
+  swap = [unassign("court", "pc3"), assign("court", "pc2")]
+  expect summary(of_draft(live, drafted(live, swap))) == ["posts/court: UNASSIGN court pc3"]
+  expect of_draft(live, drafted(live, [set("court", 0, 8, ["driver"])] + swap)).is_empty()
+  expect of_draft(live, drafted(live, [cancel("court")])).is_empty()
+}
+
 test "a change to a short duty's times or posts has to fill it" {
   change = each(set("raid", 0, 7, ["driver", "medic"]), set("raid", 0, 8, ["medic", "driver"]))
   expect vacancies_after([change]) == [1]

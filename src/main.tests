@@ -875,12 +875,44 @@ fn swap_out_the_witness() {
   expect publish("ann", "DROP court pc3") == "OK 12"
 }
 
+fn lose_officers_with_no_skill() {
+  _ = notices("ann")
+  expect exchange("ann", "UNASSIGN p pc3\n")
+    == ["* BROKEN posts/p | UNASSIGN p pc3 | p would lack any | your own", "OK"]
+  _ = send("ann", "DISCARD")
+
+  gap = "GAP p 2027-03-06T08:00 2027-03-06T16:00"
+  expect send("sue", "ABSENT pc3 2027-03-06 2027-03-07") == "UNASSIGN p pc3\nOK 13"
+  expect send("sue", "GAPS 2027-03-06 2027-03-06") == "{gap} any\nOK"
+  expect send("sue", "ROSTER 2027-03-06").lines()[1..]
+    == ["CREW p pc1 as medic", "CREW p pc2 as driver", "OK"]
+
+  expect send("sue", "ABSENT pc2 2027-03-06 2027-03-07") == "UNASSIGN p pc2\nOK 14"
+  expect send("sue", "GAPS 2027-03-06 2027-03-06") == "{gap} medic any\nOK"
+  expect send("sue", "ROSTER 2027-03-06").lines()[1..] == ["CREW p pc1 as driver", "OK"]
+
+  expect send("sue", "ABSENT pc3 2027-03-12 2027-03-13") == "UNASSIGN q pc3\nOK 15"
+  expect send("sue", "GAPS 2027-03-12 2027-03-12")
+    == "GAP q 2027-03-12T08:00 2027-03-12T16:00 any\nOK"
+  expect send("sue", "ROSTER 2027-03-12").lines()[1..]
+    == ["CREW q pc1 as medic", "CREW q pc2 as any", "OK"]
+}
+
+fn come_back_to_longer_duty() {
+  expect send("sue", "ABSENT pc4 2027-03-15 2027-03-18") == "UNASSIGN r pc4\nUNASSIGN s pc4\nOK 16"
+  expect publish("bob", "DUTY r 2027-03-15T08:00 2027-03-15T21:00") == "OK 17"
+  expect send("sue", "PRESENT pc4 2027-03-15 2027-03-18")
+    == "ASSIGN s pc4\nSKIPPED r pc4 length\nOK 18"
+}
+
 test "officers go sick before and during their duties, and planners are told the truth of it" {
   with_server(() => {
     publish_winter()
     go_home_sick()
     come_back_to_part_worked()
     swap_out_the_witness()
+    lose_officers_with_no_skill()
+    come_back_to_longer_duty()
   })
 }
 

@@ -78,12 +78,8 @@ data Model {
   reply: List<Text> = [],  // the lines that answer the latest command
   // what has come of the duties that an ABSENT or a PRESENT overlapped
   outcomes: Set<Text> = Set(),
-
-  // What each planner is told that a duty lacks, after the step that's being taken. There may be
-  // several right answers, so this is the server's, which `expect_true_findings` checks.
-  told: Map<(Name, Text), List<Post>> = Map(),
-  gaps: Map<(Name, Text), Map<Need, Gap>> = Map(),  // the same at the last check, with its blame
-  live_gaps: Map<Name, List<Post>> = Map(),  // These are the server's too, as GAPS lists them.
+  // what each `posts` problem lacks, with its blame
+  gaps: Map<(Name, Text), Map<Need, Gap>> = Map(),
 }
 
 fn Board.with_draft(self, draft: Draft) -> Board {
@@ -353,6 +349,21 @@ fn Board.most_seated(self, name: Name, crew: [Name]) -> Int {
   @seat(seats_of(duty.posts), crew, duty.span.end)
 }
 
+// Takes the places for named officers, then skills and then anyone, and fills each unless that
+// would empty one before it.
+fn Board.lacking(self, name: Name) -> List<Post> {
+  duty = @duties[name]
+  var filled = List<Need>()
+  for need in seats_of(duty.posts).sorted_by(it => (it is :anyone, it is :skill(_))) {
+    if @seat(filled + [need], @crew(name), duty.span.end) > filled.size { filled.push(need) }
+  }
+
+  duty.posts.filter_map(post => {
+    left = post.count - filled.count(need => need == post.need)
+    if left > 0 { Post { need: post.need, count: left } } else { none }
+  })
+}
+
 fn seats_of(posts: [Post]) -> List<Need> {
   posts.flat_map(post => List.filled(post.count, post.need))
 }
@@ -503,7 +514,8 @@ fn Model.blame_posts(
   cause: Cause?,
 ) -> List<Cause> {
   was = if @troubles[planner].has(id) { @gaps[(planner, id)] } else { Map<Need, Gap>() }
-  var gaps = Map.of(@told[(planner, id)], post => (post.need, Gap { count: post.count }))
+  lacking = view.lacking(id.trim_prefix("posts/"))
+  var gaps = Map.of(lacking, post => (post.need, Gap { count: post.count }))
 
   // Whoever isn't named has left the planner able to do as they were told.
   remedy = was.map((need, gap) => Post { need, count: gap.count })
@@ -519,7 +531,7 @@ fn Model.blame_posts(
 
     // With no harm done, the gap has only moved here from another post.
     for other, moved in was {
-      left = @told[(planner, id)].filter(post => post.need == other).sum(post => post.count)
+      left = lacking.filter(post => post.need == other).sum(post => post.count)
       if not is_harmed and left < moved.count { gap.causes = once_each(gap.causes + moved.causes) }
     }
   }
@@ -533,7 +545,7 @@ fn Model.blame_posts(
 // Whether the duty is as it is live, where it lacks just as many of this kind.
 fn Model.is_live_gap(self, view: Board, duty: Name, need: Need, count: Int) -> Bool {
   @live.duties.get(duty) == view.duties[duty]
-    and (@live_gaps.get(duty) else []).any(post => post.need == need and post.count >= count)
+    and @live.lacking(duty).any(post => post.need == need and post.count >= count)
 }
 
 fn Model.recheck(edit self, planner: Name, cause: Cause?) {
@@ -781,13 +793,6 @@ fn attempt(edit state: State, planner: Name, now: Moment, command: Command) -> T
 // The server has to accept exactly what the model does, and give the same reply.
 fn take_step(edit state: State, edit model: Model, planner: Name, command: Command) {
   reply = attempt(edit state, planner, model.now, command)
-  for name in planners {
-    for id, finding in state.findings.of(name) {
-      if finding.problem.fault is :unfilled(lacking) { model.told[(name, id)] = lacking }
-    }
-  }
-
-  model.live_gaps = listed_gaps(state)
   next = model.after(planner, command)
   expect reply == next.map(it => "{it.reply.join("\n")}\n")
   if next is some(accepted) { model = accepted }
@@ -841,6 +846,7 @@ fn expect_true_gaps(gaps: Map<Name, List<Post>>, live: Board) {
   for name, posts in gaps {
     expect posts.sum(post => post.count) == live.vacancies(name)
     expect live.is_put_right_by(name, posts)
+    expect posts == live.lacking(name)
   }
 }
 
@@ -869,6 +875,7 @@ fn expect_true_findings(state: State, model: Model, planner: Name) {
     :unfilled(lacking) = finding.problem.fault else continue
     view = model.live.with_draft(draft)
     expect view.is_put_right_by(finding.problem.duty, lacking)
+    expect lacking == view.lacking(finding.problem.duty)
     expect_fair_vacancy(view, draft, finding.problem)
   }
 }
@@ -992,7 +999,7 @@ fn play(
     for command in turn(edit dice, actor) { take_step(edit state, edit model, actor, command) }
 
     expect_same_roster(state, model.live)
-    expect_true_gaps(model.live_gaps, model.live)
+    expect_true_gaps(listed_gaps(state), model.live)
     expect_true_cover(state, model, actor)
     expect state.publications.size() == model.publications
     for planner in planners {

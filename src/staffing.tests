@@ -1,3 +1,5 @@
+import random
+
 const noon: Minute = 20_878 * calendar.day + 12 * calendar.hour
 
 fn member(name: Name, skills: [Name]) -> Member {
@@ -65,4 +67,48 @@ test "as many posts are filled as by trying every way" (holds: List<[Bool; 3]>, 
   lack = open.sum() - most_filled(can_fill, open, 0)
   expect staffed.vacancies.sum() == lack
   expect least_lack(posts, crew, noon, staffed.open_needs(posts, crew, noon)) == lack
+}
+
+// Returns the vacancies that are left by each way to seat the crew.
+fn every_outcome(posts: [Post], crew: [Member]) -> List<List<Int>> {
+  first = crew.first() else return [posts.map(post => Int(post.count))]
+  var outcomes = Set<List<Int>>()
+  for others in every_outcome(posts, crew[1..]) {
+    for at, post in posts {
+      if others[at] == 0 or not first.can_fill(post.need, noon) { continue }
+      var left = copy others
+      left[at] -= 1
+      outcomes.add(left)
+    }
+
+    outcomes.add(others)
+  }
+
+  outcomes.keys()
+}
+
+test "the posts left empty are the fewest and least needed, whatever order the crew is in" (
+  holds: List<[Bool; 3]>,
+  counts: [Few; 4],
+  seed: u32,
+) {
+  skills: List<Name> = ["driver", "medic", "dog"]
+  var posts = List.filled_by(3, at => Post { need: :skill(skills[at]), count: counts[at] })
+  posts.append([Post { need: :anyone, count: counts[3] }, one(:officer("pc1"))])
+
+  var crew = List<Member>(), rng = random.new(seed)
+  for at, held in holds.first_items(7) {
+    crew.push(member("pc{at}", [0, 1, 2].filter(it => held[it]).map(it => skills[it])))
+  }
+
+  rng.shuffle(edit posts)
+  rng.shuffle(edit crew)
+  places = [0, 1, 2, 3, 4]
+  most_needed_first = places.filter(at => posts[at].need is :officer(_))
+    + places.filter(at => posts[at].need is :skill(_))
+    + places.filter(at => posts[at].need is :anyone)
+
+  outcomes = every_outcome(posts, crew)
+  best = outcomes.min_by(left => (left.sum(), most_needed_first.map(at => left[at])))
+  expect staff(posts, crew, noon).vacancies.map(count => Int(count)) == best
 }

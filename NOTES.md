@@ -22,6 +22,8 @@
     The reply also lists each duty in its time that still waits for them.
 15. An absence never takes away time that its officer had worked before it began.
 16. No draft takes an officer off a duty that still asks for them by name.
+17. Which posts are empty never turns on the officers' names, and `any` is never filled at the cost
+    of another post.
 
 ## Other rules
 - This server holds the live roster itself, and an existing one is loaded by publishing it.

@@ -84,7 +84,8 @@ A request is one line of words. Its reply is any lines that it lists and then `O
   hour that the clocks repeat, add an offset, as in `2027-10-31T01:30+01:00`.
 - A **post** is a skill (`medic`), several of one (`driver:2`), any officer (`any:40`), or one
   officer (`@pc1`), as for a court date. You say who is on a duty, and the server works out who fills
-  which post.
+  which post. It fills as many as it can. Where that leaves a choice, it fills named officers' posts
+  first, then skills in the duty's order, and `any` last.
 
 The codes are `syntax`, `missing`, `denied`, `full`, `empty`, `broken`, `unknown` and `down`. The
 last two close the connection, and so does a failure to sign in. `down` says whether the request may

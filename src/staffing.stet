@@ -106,7 +106,8 @@ proof fn lack_is_total(seats: [Size?], posts: [Post], vacancies: [Size]) {
   }
 }
 
-// Fills as many as can be filled of the posts of a duty that ends at `end`.
+// Fills as many as can be filled of the posts of a duty that ends at `end`. Where that leaves a
+// choice, named officers' posts come first, then skills in their order, and those for anyone last.
 pub fn staff(posts: [Post], crew: [Member], end: Minute) -> Staffing {
   claim result.seats.size == crew.size and result.vacancies.size == posts.size
 
@@ -265,7 +266,19 @@ fn choose(posts: [Post], crew_size: Size, options: [Option]) -> List<Bool> {
   }
 
   network = graph.Network.from_edges(sink + 1, edges) else panic("every edge joins two nodes")
-  flow = network.max_flow(source, sink, capacities)
+  var flow = network.max_flow(source, sink, capacities)
+
+  // If there aren't enough to go round, the cheapest posts are filled. An officer who is asked for
+  // by name has only that option, so the cost of their post makes no difference.
+  if flow.total < posts.sum(post => post.count) {
+    var costs = List.filled(edges.size - posts.size, u32(0))
+    for at, post in posts {
+      costs.push(u32(if post.need is :anyone { posts.size } else { at }))
+    }
+
+    flow = network.min_cost_flow(source, sink, capacities, costs, flow.total)
+  }
+
   List.filled_by(options.size, at => flow.edge_flows[at] > 0)
 }
 

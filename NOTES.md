@@ -90,6 +90,8 @@
   its weeks further over, is named until that shift's `hours` problem is gone.
 - Blame that was saved before weeks and kinds of post were blamed on their own stays until its
   problem is gone.
+- A draft that an earlier release saved has today's problems from startup. One that's only new for
+  that reason is "your own".
 - A problem is worse when it would take more minutes to put right, or, for `edited`, at each further
   edit. `absent` is worse when more of the shift is absent. `posts` is worse when the duty would
   lack more officers, or when those that it lacked would no longer fill it.

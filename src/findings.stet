@@ -189,6 +189,12 @@ pub fn Findings.lacks_weeks(self, planner: Name) -> Bool {
     and problem.span is none
 }
 
+pub fn Findings.has_vacancies(self, planner: Name) -> Bool {
+  var rows = @rows.all().from((planner, "posts/"))
+  first = rows.next() else return false
+  first.key().0 == planner and first.value().problem.fault is :unfilled(_)
+}
+
 // No clashes are unlisted in this check or the last.
 spec fn is_plain(before: Findings, planner: Name, found: [Problem]) -> Bool {
   (every problem in found { not is_backlog(problem) }) and every id: Text {

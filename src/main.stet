@@ -48,7 +48,7 @@ fn main() {
   storage = saved_state.Options { max_change_bytes: system.no_limit }
   with saved_state.Store = database.open_in(folder, storage) {
     database.upkeep().run(() => {
-      database.change(rules.no_caller(), (state, _) => state.add_missing_weeks())
+      database.change(rules.no_caller(), (state, _) => state.recheck_old_drafts())
       serve(options.listen, accounts, local)
     })
   }

@@ -126,13 +126,17 @@ fn State.recheck(edit self, planner: Name, cause: Cause?) {
   @findings.update(planner, found, cause, worsened)
 }
 
-// An earlier release didn't save a draft's long weeks. Unless they're found before the next
-// publication, it will seem to have brought them all.
-pub fn State.add_missing_weeks(edit self) {
+// Earlier releases didn't save a draft's long weeks, left other posts empty, and let a named
+// officer be swapped. Unless such drafts are rechecked before the next publication, it will seem to
+// have brought those problems. The rest are left alone, so that a restart stays quick.
+pub fn State.recheck_old_drafts(edit self) {
   claim if (old self).is_valid() { @is_valid() }
 
   for planner in @drafts.planners() {
-    if @findings.lacks_weeks(planner) { @recheck(planner, none) }
+    may_differ = @findings.lacks_weeks(planner)
+      or @findings.has_vacancies(planner)
+      or @drafts.changes_of(planner).any(change => @live.takes_off_named(change))
+    if may_differ { @recheck(planner, none) }
   }
 }
 

@@ -6,6 +6,12 @@
 #   publication 6, by Cat: ten hours for pc1 on 5 March as c, and UNASSIGN p pc2
 # before-returns has the layout saved/0008, and four publications by Sue:
 #   pc1, then mon, tue and wed for pc1 from 22 March, an ABSENT for the first two, and a PRESENT for tue
+# before-worked has the layout saved/0010, and:
+#   publications 1 to 6, by Sue: pc1 to pc5, p (driver medic any), and court (driver @pc3)
+#   Ann's draft: pc4 in place of pc3 on court, with no problem once its driver was absent, in 7
+#   Bob's draft: UNASSIGN p pc3, which was said to lack a medic once Cat took pc5 off, in 8
+#   Dan's draft: DUTY eve 2999-12-31T20:00 3000-01-01
+#   publications 9 and 10, by Sue: an ABSENT for pc5 up to 3000-01-01, and RULES from 2000-01-01
 import os, pathlib, socket, subprocess, tarfile
 
 PORT = int(os.environ["PORT"])
@@ -13,7 +19,7 @@ PLANNERS = ",".join(f"{name}:{name}-0123456789abcdef" for name in ["ann", "bob",
 
 
 # Returns the reply to the last command, without any notices.
-def ask(planner, *commands):
+def ask(planner, *commands, expected="OK"):
     with socket.create_connection(("127.0.0.1", PORT), timeout=60) as connection:
         lines = connection.makefile()
         for command in [f"LOGIN {planner}-0123456789abcdef", *commands]:
@@ -22,7 +28,7 @@ def ask(planner, *commands):
             while not (reply and reply[-1].startswith(("OK", "ERR"))):
                 reply.append(lines.readline().rstrip("\n"))
                 assert reply[-1], "the server closed the connection"
-            assert reply[-1].startswith("OK"), (command, reply)
+            assert reply[-1].startswith(expected if command == commands[-1] else "OK"), (command, reply)
     return [line for line in reply if not line.startswith("* ")]
 
 
@@ -66,6 +72,15 @@ def test_old_absence():
     assert ask("sue", "PRESENT pc1 2027-03-22 2027-03-25") == ["ASSIGN wed pc1", "OK 6"]
 
 
+# The problems are right from the start, so the first publication isn't blamed for them.
+def test_old_posts():
+    for _ in range(2):
+        assert ask("ann", "CHECK") == ["BROKEN posts/court | UNASSIGN court pc3 | court would lack @pc3 | your own", "OK"]
+        assert ask("bob", "CHECK") == ["BROKEN posts/p | UNASSIGN p pc3 | p would lack any | by cat in 8", "OK"]
+        ask("ann", "PUBLISH", expected="ERR broken")
+        ask("sue", "OFFICER pc6")
+
+
 def run_on(name, *tests):
     with tarfile.open(pathlib.Path(__file__).parent / "data" / f"{name}.tar.xz") as archive:
         archive.extractall(name)
@@ -87,3 +102,4 @@ def run_on(name, *tests):
 
 run_on("before-weeks", test_old_blame, test_old_cancel, test_absence)
 run_on("before-returns", test_old_absence)
+run_on("before-worked", test_old_posts)

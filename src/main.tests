@@ -13,7 +13,7 @@ const planners: List<Text> = ["ann", "bob", "cat", "sue"]
 fn token_of(planner: Str) -> Text { "{planner}-0123456789abcdef" }
 
 // Each planner starts out signed in, on a connection that has their name.
-fn with_server(scenario: fn()) {
+fn with_server(scenario: fn(), zone: Str = "Europe/London") {
   tokens = planners.map(planner => "{planner}:{token_of(planner)}").join(",")
   scenarios.run(
     main,
@@ -24,7 +24,7 @@ fn with_server(scenario: fn()) {
       "--supervisor",
       "sue",
       "--zone",
-      "Europe/London",
+      zone,
     ],
     () => {
       for planner in planners { expect sign_in(planner, planner) == "OK {planner} 0" }
@@ -512,6 +512,22 @@ test "a night duty is listed on both of its days, unless it ends at midnight" {
     expect send("bob", "SHIFTS pc1 2027-06-02 2027-06-02").starts_with("SHIFT night")
     expect send("bob", "SHIFTS pc2 2027-06-02 2027-06-02") == "OK"
     expect send("bob", "ROSTER 9999-12-31") == "ERR syntax a year is from 2000 to 2999"
+  })
+}
+
+test "the first and last allowed days are the same in every zone" {
+  zone = each("Europe/London", "Europe/Paris", "America/New_York")
+  with_server(zone: zone, () => {
+    _ = send("sue", "OFFICER pc1")
+    expect send("sue", "GAPS 2000-01-01 2999-12-31") == "OK"
+    expect send("sue", "ABSENT pc1 2000-01-01 2999-12-31T23:59") == "OK 2"
+    restart()
+    expect send("sue", "ABSENCES 2999-12-31 2999-12-31")
+      == "ABSENT pc1 2000-01-01T00:00 2999-12-31T23:59\nOK"
+
+    for times in ["1999-12-31T20:00 2001-01-01", "2027-01-01 3000-01-01"] {
+      expect send("sue", "ABSENT pc1 {times}") == "ERR syntax a year is from 2000 to 2999"
+    }
   })
 }
 

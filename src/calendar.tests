@@ -29,6 +29,33 @@ test "a time that doesn't name one minute is refused" {
   expect parse_time(london(), word) fails Rejection { code: :syntax, .. }
 }
 
+fn is_time(local: Zone, word: Str) -> Bool {
+  _ = parse_time(local, word) catch _ { return false }
+  true
+}
+
+fn is_day(local: Zone, word: Str) -> Bool {
+  _ = parse_day(local, word) catch _ { return false }
+  true
+}
+
+test "in every zone, a day or a time is allowed just if its local date is in 2000 to 2999" {
+  dates = ["1999-12-30", "1999-12-31", "2000-01-01", "2999-12-31", "3000-01-01", "3000-01-02"]
+  name = each(tzdata.names())
+  local = tzdata.load(name) else panic("the zone is built in")
+  for date in dates {
+    is_allowed = date.starts_with("2")
+    expect is_day(local, date) == is_allowed and is_time(local, date) == is_allowed
+    for word in ["00:00", "00:01", "12:00", "23:59"].map(it => "{date}T{it}") {
+      expect is_time(local, word) == is_allowed
+
+      // It's the same if it's written in UTC, where the date may be another.
+      :unique(moment) = zone.parse_iso8601(word)?.moment_in(local) else panic("it's one time")
+      expect is_time(local, zone.format("%FT%H:%MZ", moment)) == is_allowed
+    }
+  }
+}
+
 test "a repeated time is written with its offset" {
   word = each("2027-10-31T00:59", "2027-10-31T01:00+01:00", "2027-10-31T01:00+00:00")
   expect format_time(london(), parse_time(london(), word)) == word

@@ -8,9 +8,9 @@ pub const hour = 60
 pub const day = 24 * hour
 pub const week = 7 * day
 
-// From the start of 2000 to the start of 3000.
-pub const first_minute = 10_957 * day
-pub const last_minute = 376_200 * day
+// The years 2000 to 2999 in UTC, and a day on each side, so that it has those years in every zone.
+pub const first_minute = 10_956 * day
+pub const last_minute = 376_201 * day
 pub type Minute = Int where first_minute <= it <= last_minute
 
 // The time of a duty. It includes `start`, but not `end`.
@@ -33,6 +33,7 @@ pub fn parse_time(local: Zone, word: Str) -> Minute {
   }
 
   if moment.ms() % 60_000 != 0 { fail Rejection(:syntax, "a time is in whole minutes") }
+  check_year(local.to_local(moment).date)
   minute_of(moment)
 }
 
@@ -48,16 +49,20 @@ fn parse_moment(local: Zone, word: Str) -> Moment {
   }
 }
 
+fn check_year(date: time.Date) {
+  if not (2000 <= date.year <= 2999) { fail Rejection(:syntax, "a year is from 2000 to 2999") }
+}
+
 fn minute_of(moment: Moment) -> Minute {
-  Minute.of(moment.ms() / 60_000) else fail Rejection(:syntax, "a year is from 2000 to 2999")
+  Minute.of(moment.ms() / 60_000) else panic("no zone is a day from UTC")
 }
 
 // Returns when a day starts and ends, which needn't be 24 hours apart.
 pub fn parse_day(local: Zone, word: Str) -> (Minute, Minute) {
   date = time.Date.parse(word) else fail Rejection(:syntax, "write a day as 2027-03-01")
-  start = minute_of(local.start_of_day(date))
-  next = date.plus_days(1) else panic("minute_of refuses the last day of the calendar")
-  (start, minute_of(local.start_of_day(next)))
+  check_year(date)
+  next = date.plus_days(1) else panic("the calendar goes on after 2999")
+  (minute_of(local.start_of_day(date)), minute_of(local.start_of_day(next)))
 }
 
 // Writes a time as `parse_time` reads it, with an offset only if it needs one.

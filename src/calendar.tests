@@ -24,6 +24,9 @@ test "a time that doesn't name one minute is refused" {
     "2027-03-01T10:00:30",
     "1999-12-31T23:59",
     "3000-01-01T00:01",
+    "2999-12-31T24:00",
+    "0000-01-01T00:00+14:00",
+    "9999-12-31T23:59-12:00",
     "noon",
   )
   expect parse_time(london(), word) fails Rejection { code: :syntax, .. }
@@ -61,8 +64,13 @@ test "a repeated time is written with its offset" {
   expect format_time(london(), parse_time(london(), word)) == word
 }
 
-test "a time reads back as it was written" (minute: Minute) {
-  expect parse_time(london(), format_time(london(), minute)) == minute
+test "a time reads back as it was written, unless its year isn't allowed" (minute: Minute) {
+  word = format_time(london(), minute)
+  if word.starts_with("2") {
+    expect parse_time(london(), word) == minute
+  } else {
+    expect parse_time(london(), word) fails Rejection { code: :syntax, .. }
+  }
 }
 
 test "a length reads back as it was written" (minutes: u16) {

@@ -423,7 +423,7 @@ test "an absence takes its officer off each duty that it overlaps by a minute, e
       ("2027-03-01T22:00 2027-03-03T09:00", ""),
       ("2027-03-01T21:59 2027-03-03T09:00", "UNASSIGN late pc1\n"),
       ("2027-03-03T10:00 2027-03-03T10:01", "UNASSIGN court pc1\n"),
-      ("2000-01-01T00:00 3000-01-01T00:00", "UNASSIGN late pc1\nUNASSIGN court pc1\n"),
+      ("2000-01-01T00:00 2999-12-31T23:59", "UNASSIGN late pc1\nUNASSIGN court pc1\n"),
     )
     expect send("sue", "ABSENT pc1 {times}") == "{removals}OK 5"
 

@@ -145,7 +145,7 @@ def test_cover():
     # The first team is left with 24 drivers, 25 medics and 25 with no skill, for 90 posts.
     sick = [0, *range(2, 100, 4)]
     for n in sick:
-        assert count(sue.ask(f"ABSENT pc{n} 2000-01-01 3000-01-01"), "UNASSIGN late") == WEEKS * 4
+        assert count(sue.ask(f"ABSENT pc{n} 2000-01-01 2999-12-31T23:59"), "UNASSIGN late") == WEEKS * 4
     assert count(timed("list every gap", lambda: ann.ask("GAPS 2000-01-01 2999-12-31")), "GAP late") == WEEKS * 4
 
     ann.ask(f"DUTY raid {day(11)}T10:00 {day(11)}T16:00 driver:1000")
@@ -155,7 +155,7 @@ def test_cover():
     assert len(ask_free(ann, "raid")) == 100 - 26
     ann.ask("DISCARD")
     for n in sick:
-        assert count(sue.ask(f"PRESENT pc{n} 2000-01-01 3000-01-01"), "ASSIGN late") == WEEKS * 4
+        assert count(sue.ask(f"PRESENT pc{n} 2000-01-01 2999-12-31T23:59"), "ASSIGN late") == WEEKS * 4
     assert count(ann.ask("GAPS 2000-01-01 2999-12-31"), "GAP") == 0
 
 
@@ -169,7 +169,7 @@ def test_longest_return():
         if n % 73 == 72:
             sue.ask("PUBLISH")
 
-    always = "veteran 2000-01-01 3000-01-01"
+    always = "veteran 2000-01-01 2999-12-31T23:59"
     timed(f"take an officer off {len(days)} duties", lambda: sue.ask(f"ABSENT {always}"))
     reply = timed("put them back", lambda: sue.ask(f"PRESENT {always}"))
     assert [line for line in reply if line.startswith("ASSIGN")] == [f"ASSIGN desk{n} veteran" for n in days]

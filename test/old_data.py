@@ -81,6 +81,14 @@ def test_old_posts():
         ask("sue", "OFFICER pc6")
 
 
+def test_old_years():
+    assert ask("sue", "RULES 2000-01-01 11h 12h 55h", "RULES")[1:] == ["RULES 2000-01-01T00:00 11h 12h 55h", "OK"]
+    assert ask("sue", "PRESENT pc5 2028-01-01 2029-01-01", "ABSENCES 2999-12-31 2999-12-31") == [
+        "ABSENT pc5 2029-01-01T00:00 3000-01-01T00:00",
+        "OK",
+    ]
+
+
 def run_on(name, *tests):
     with tarfile.open(pathlib.Path(__file__).parent / "data" / f"{name}.tar.xz") as archive:
         archive.extractall(name)
@@ -102,4 +110,4 @@ def run_on(name, *tests):
 
 run_on("before-weeks", test_old_blame, test_old_cancel, test_absence)
 run_on("before-returns", test_old_absence)
-run_on("before-worked", test_old_posts)
+run_on("before-worked", test_old_posts, test_old_years)

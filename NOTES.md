@@ -103,6 +103,8 @@
 - A duty has up to 64 kinds of post, an officer 64 skills, and a line 64 KB.
 - A day or a time is allowed just if its date in the force's zone is in 2000 to 2999, whatever offset
   it's written with. So the last time is 2999-12-31T23:59. Others that were published stay as they are.
+- A saved draft with a `DUTY` outside those years is refused as `broken`, and the refusal names it.
+  `CHECK` has no problem for it.
 - A client has 30 s to sign in, and to finish a line that it has begun, or it's disconnected.
 - A draft belongs to its planner, and outlasts connections and restarts. Tokens are read at startup.
 - Planners are trusted, and have no quota. Only a draft's size is limited, and it may grow past that

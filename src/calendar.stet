@@ -49,8 +49,15 @@ fn parse_moment(local: Zone, word: Str) -> Moment {
   }
 }
 
+fn has_allowed_year(date: time.Date) -> Bool { 2000 <= date.year <= 2999 }
+
 fn check_year(date: time.Date) {
-  if not (2000 <= date.year <= 2999) { fail Rejection(:syntax, "a year is from 2000 to 2999") }
+  if not has_allowed_year(date) { fail Rejection(:syntax, "a year is from 2000 to 2999") }
+}
+
+// Returns whether `parse_time` would take this time.
+pub fn is_allowed(local: Zone, minute: Minute) -> Bool {
+  has_allowed_year(local.to_local(Moment.from_ms(minute * 60_000)).date)
 }
 
 fn minute_of(moment: Moment) -> Minute {

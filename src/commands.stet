@@ -1,9 +1,11 @@
 // The commands that write. Each runs as one change to the store, which is discarded if it fails.
 import zone { Zone }
 import ./access { User }
+import ./calendar { is_allowed }
 import ./lawful
 import ./names { Name }
 import ./protocol { Command }
+import ./rejection { Rejection }
 import ./roster { Change }
 import ./stand_downs { Skip }
 import ./state { State }
@@ -55,7 +57,10 @@ pub fn run(edit state: State, user: User, local: Zone, now: Moment, command: Com
     :add(changes) => state.add_to_draft(user.name, changes)
     :drop(duty, officer) => state.drop_from_draft(user.name, duty, officer)
     :discard => state.discard_draft(user.name)
-    :publish => return "OK {state.publish_draft(user.name, now)}\n"
+    :publish => {
+      check_years(local, state.drafts.changes_of(user.name))
+      return "OK {state.publish_draft(user.name, now)}\n"
+    }
     :set_limits(from, limits) => {
       user.check_is_supervisor()
       return "OK {state.publish_limits(user.name, now, from, limits)}\n"
@@ -77,6 +82,17 @@ pub fn run(edit state: State, user: User, local: Zone, now: Moment, command: Com
   }
 
   "OK\n"
+}
+
+// A draft that an earlier release saved, or that was saved in another zone, may have times that
+// can't be entered now.
+fn check_years(local: Zone, changes: [Change]) {
+  for change in changes {
+    :set(duty) = change.action else continue
+    if not (is_allowed(local, duty.span.start) and is_allowed(local, duty.span.end)) {
+      fail Rejection(:broken, "{change.label()} is outside the years 2000 to 2999")
+    }
+  }
 }
 
 fn listing(local: Zone, officer: Name, changes: [Change], skipped: [Skip], number: Int) -> Text {

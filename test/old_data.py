@@ -88,6 +88,9 @@ def test_old_years():
         "OK",
     ]
 
+    ask("dan", "PUBLISH", expected="ERR broken DUTY eve is outside the years 2000 to 2999")
+    ask("dan", "DUTY eve 2999-12-31T20:00 2999-12-31T23:59", "PUBLISH")
+
 
 def run_on(name, *tests):
     with tarfile.open(pathlib.Path(__file__).parent / "data" / f"{name}.tar.xz") as archive:

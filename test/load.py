@@ -174,6 +174,29 @@ def test_longest_return():
     reply = timed("put them back", lambda: sue.ask(f"PRESENT {always}"))
     assert [line for line in reply if line.startswith("ASSIGN")] == [f"ASSIGN desk{n} veteran" for n in days]
 
+    # Now those after the patrols are too long, until the rules are put back.
+    sue.ask(f"ABSENT {always}")
+    sue.ask(f"RULES {day(WEEKS * 7)} 12h 5h 48h")
+    reply = timed("leave them off", lambda: sue.ask(f"PRESENT {always}"))
+    skipped = [line for line in reply if line.startswith("SKIPPED")]
+    assert skipped == [f"SKIPPED desk{n} veteran length" for n in days[WEEKS * 7 :]]
+    sue.ask(f"RULES {day(WEEKS * 7)} 12h 12h 48h")
+
+
+# The duty is in 2020, so it has started. 5,000 names for its part worked are taken.
+def test_going_home():
+    sue = Planner("sue")
+    sue.ask("DUTY past 2020-01-06T08:00 2020-01-06T20:00 any:4999")
+    sue.ask(f"ASSIGN past {crew(range(4999))}")
+    first = int(sue.ask("PUBLISH")[-1].split()[1]) + 51
+    for n in range(5000):
+        sue.ask(f"DUTY worked.{first + n} 2019-01-07T08:00 2019-01-07T09:00")
+        if n % 100 == 99:
+            sue.ask("PUBLISH")
+
+    reply = timed("send an officer home", lambda: sue.ask("ABSENT pc1 2020-01-06T19:00 2020-01-07"))
+    assert reply[-2:] == [f"ASSIGN worked.{first + 5000} pc1", f"OK {first}"]
+
 
 def test_worst_drafts():
     sue = Planner("sue")
@@ -184,6 +207,8 @@ def test_worst_drafts():
     assert len(timed("find cover among them", lambda: sue.ask("FREE parade"))) > 4999
     everyone = " ".join(f"all{n}" for n in range(4999))
     timed("match 4,999 officers with 64 skills each", lambda: sue.ask(f"ASSIGN parade {everyone}"))
+    short = f"DUTY parade {day(6)}T10:00 {day(6)}T12:00 any:5000 {' '.join(f'{s}:79' for s in skills[1:])}"
+    assert "parade would lack any:4978 |" in timed("and to too many posts", lambda: sue.ask(short))[0]
     sue.ask("DISCARD")
 
     # Each of these shifts has ten clashes listed, is too long, and is over the week's hours.
@@ -217,6 +242,7 @@ try:
     test_largest_cancel()
     test_cover()
     test_longest_return()
+    test_going_home()
     test_worst_drafts()
     print([line for line in open(f"/proc/{server.pid}/status") if "HWM" in line])
     server.terminate()

@@ -232,8 +232,6 @@ pub proof fn part_keeps_working_time(
     }
   }
 
-  prove fits(after, officer, part)
-
   changed_shifts_are_enough(before, after)
 }
 

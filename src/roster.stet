@@ -451,10 +451,6 @@ pub fn Roster.add_absence(edit self, officer: Name, period: Period) {
   var whole = period
   for it in @absences_during(officer, period.start - 1, period.end + 1) {
     invariant whole.start <= period.start and period.end <= whole.end
-    invariant every key: (Name, Minute) {
-      @absences.row(key) is none or @absences.row(key) == (old @absences).row(key)
-    }
-
     invariant every span: Span {
       is_outside = span.end <= period.start or period.end <= span.start
       if is_outside and (old self).is_present_for(officer, span) {

@@ -101,8 +101,9 @@
 - A draft may hold 5,000 changes, where a `DUTY` or a `CANCEL` also counts the duty's live crew. An
   empty draft has room for any one change, however large that crew is.
 - A duty has up to 64 kinds of post, an officer 64 skills, and a line 64 KB.
-- A day or a time is allowed just if its date in the force's zone is in 2000 to 2999, whatever offset
-  it's written with. So the last time is 2999-12-31T23:59. Others that were published stay as they are.
+- A day or a time is allowed just if its date in the force's zone is in 2000 to 2999, whatever
+  offset it's written with. So the last time is 2999-12-31T23:59. Others that were published stay as
+  they are.
 - A saved draft with a `DUTY` outside those years is refused as `broken`, and the refusal names it.
   `CHECK` has no problem for it.
 - A client has 30 s to sign in, and to finish a line that it has begun, or it's disconnected.

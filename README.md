@@ -81,7 +81,8 @@ A request is one line of words. Its reply is any lines that it lists and then `O
 
 - A **name** is 1 to 64 of `a-z 0-9 - _ .`
 - A **time** is local, as in `2027-03-06T08:00`, and a date alone is the start of that day. In the
-  hour that the clocks repeat, add an offset, as in `2027-10-31T01:30+01:00`.
+  hour that the clocks repeat, add an offset, as in `2027-10-31T01:30+01:00`. Its local date has to
+  be in 2000 to 2999.
 - A **post** is a skill (`medic`), several of one (`driver:2`), any officer (`any:40`), or one
   officer (`@pc1`), as for a court date. You say who is on a duty, and the server works out who fills
   which post. It fills as many as it can. Where that leaves a choice, it fills named officers' posts
@@ -95,8 +96,8 @@ still be saving the request, so a publication can land just after that, with its
 ### Absence and cover
 
 An absence may leave a live duty short. It can stay so, but nothing else may leave it lacking more
-officers, and a draft that changes its times or posts has to fill it. A draft may swap one vacancy for
-another, but never takes off an officer whom one of the duty's posts names.
+officers, and a draft that changes its times or posts has to fill it. A draft may swap one vacancy
+for another, but never takes off an officer whom one of the duty's posts names.
 
     sue> ABSENT pc1 2027-03-20T16:00 2027-04-01
          UNASSIGN mon pc1
@@ -117,9 +118,9 @@ even by moving others between posts, and else `spare`. Next come the hours that 
 the 168 that end with the duty, and their skills that count for it. Those who fill are first, then
 it's by fewest hours, then by name.
 
-An officer who goes home sick keeps the hours that they worked. If the duty starts before the absence,
-and has started by the server's clock, the same publication adds a duty for that part. It has no
-posts, and is named for the publication's number, or the next that no live duty has.
+An officer who goes home sick keeps the hours that they worked. If the duty starts before the
+absence, and has started by the server's clock, the same publication adds a duty for that part. It
+has no posts, and is named for the publication's number, or the next that no live duty has.
 
     sue> ABSENT pc1 2026-12-14T19:00 2026-12-14T20:00
          UNASSIGN day pc1
@@ -127,8 +128,9 @@ posts, and is named for the publication's number, or the next that no live duty 
          ASSIGN worked.6 pc1
          OK 6
 
-From then on it's an ordinary duty. **`PRESENT` doesn't remove it,** so a planner has to `CANCEL` one
-that's wrong. **A duty that hasn't started is lost whole,** however little of it the absence overlaps.
+From then on it's an ordinary duty. **`PRESENT` doesn't remove it,** so a planner has to `CANCEL`
+one that's wrong. **A duty that hasn't started is lost whole,** however little of it the absence
+overlaps.
 
 `PRESENT` puts the officer back on each live duty that an `ABSENT` took them off, if it overlaps that
 time and they're no longer absent for any of it. Whoever covered for them stays on.
@@ -139,10 +141,10 @@ time and they're no longer absent for any of it. Whoever covered for them stays 
          OK 9
 
 An edited duty goes by its times now. A duty is forgotten once it's canceled, or they've been back on
-it. **One that would now double-book them, or break their rest, shift length or hours, is left out.**
-The reply has a `SKIPPED` line for each duty in its time that still waits, by start and then name,
-with the first of `absent`, `clash`, `length` and `hours` that kept them off. `PUBLICATION` doesn't
-list those. An `ABSENT` that was published before `PRESENT` did this has nobody to put back.
+it. **One that would now double-book them, or break their rest, shift length or hours, is left
+out.** The reply has a `SKIPPED` line for each duty in its time that still waits, by start and then
+name, with the first of `absent`, `clash`, `length` and `hours` that kept them off. `PUBLICATION`
+doesn't list those. An `ABSENT` that was published before `PRESENT` did this has nobody to put back.
 
 ### Notices
 
@@ -190,7 +192,8 @@ lasts until the problem is gone, except as follows.
    includes new rules, skills and absences. Nobody is double-booked, short of rest or on duty while
    absent, no shift is too long, and no seven days that end with a shift are over their hours.
    **Only `ABSENT` leaves a duty lacking more officers than before,** and a new or edited duty is
-   filled, with a qualified officer for each post and nobody counted twice.
+   filled, with a qualified officer for each post and nobody counted twice. Nor does anything
+   else take an officer off a duty that still asks for them by name.
 2. **A draft is published whole or not at all.** If it's refused, nothing changes. Otherwise the
    roster has each of its changes and no others, and the publication lists them. One case is checked
    on every call instead: a publication with an assignment to a missing duty would be abandoned.
@@ -218,8 +221,11 @@ lasts until the problem is gone, except as follows.
    check.
 9. **An empty draft has room for any one change,** so no duty is too large to move or cancel.
 10. **A supervisor's `ABSENT` is refused only for an unknown officer.** It makes them absent for all
-    of its time, and takes them off just the duties that it overlaps. That their other absences are
-    kept and joined is only tested.
+    of its time, and takes them off just the duties that it overlaps. **It takes away no time that
+    was worked:** for each minute before it that has begun by the server's clock, everyone is on
+    duty just if they were. The only shift that it adds is its officer's, on a new duty with no
+    posts that ends as it starts. That duty's name, keeping the minutes of it that are still to
+    come, and that their other absences are kept and joined, are only tested.
 11. **`FREE` finds just the officers who could take the duty:** those who aren't on it, and whose
     shift would keep to the rest, length and hours, and overlap no absence. That the store's index
     gives each shift once is checked on every call. That it goes by your draft, and who `fills`, are
@@ -228,8 +234,9 @@ lasts until the problem is gone, except as follows.
     off any. Such a duty waits until it's canceled or they're back on it. Of those that overlap its
     time, it leaves one out only if they're still absent for it, or it would break their rest, shift
     length or hours, given the duties that they end up with. It's never refused for that. Its saved
-    publication has just the duties that it gave back, and its reply is written from the same list.
-    That it ends the absence, for just its own time, and tries the earliest duty first, is only
+    publication has just the duties that it gave back, and its reply is written from the same list,
+    and one of just the duties in its time that still wait. That it ends the absence, for just its
+    own time, tries the earliest duty first, and gives the right kind for each `SKIPPED`, is only
     tested.
 
 ### Where the proofs stop
@@ -266,19 +273,21 @@ and that matches a crew to posts.
 ### Only tested
 Random planners play against a slow model, which keeps its own roster and drafts, to the minute and
 over more than a year. After each step it checks the whole roster, and compares:
-- whether the command was accepted, so a draft that keeps the rules can be published;
+- whether the command was accepted, so a draft that keeps the rules can be published, and its reply;
 - every draft, and so which changes are kept and which versions they're based on;
 - every problem, with its size, the changes that it names and the publications that it blames;
 - each planner's notices;
-- the absences, the duties that wait for an officer, and what `GAPS` and `FREE` list.
+- the absences, the parts worked, the duties that wait for an officer, and what `GAPS` and `FREE`
+  list;
+- which posts are left empty.
 
 Two servers play the same games over the protocol, one with a private draft and one without, and
 everyone else must be sent the same lines. That covers the replies to writes too.
 
 Other tests cover the rest: that no other seven days can be busier, that as many posts are filled as
-can be, blame past ten clashes, opening an earlier release's data, local times, signing in, what
-only a supervisor may do, planners who act at once, and that what's confirmed survives a crash or a
-failing disk.
+can be and in the right order, blame past ten clashes, opening an earlier release's data and
+rechecking its drafts, local times and the allowed years, signing in, what only a supervisor may do,
+planners who act at once, and that what's confirmed survives a crash or a failing disk.
 
 ### Size
 With 5,000 officers and a year of shifts (a million), the server used under 400 MB and restarted in
@@ -290,7 +299,9 @@ next restart 13 s.
 Other drafts cost more. One with 60,000 problems took 0.25 s, and 20 to 50 MB for each of its
 planner's connections. One that moved 1,000 duties, which colleagues then gave 100 officers each,
 took 1.4 s, and one that put an officer on 5,000 duties in one week took 0.7 s. Every edit rechecks
-its whole draft, so entering 4,000 duties in one took 30 s.
+its whole draft, so entering 4,000 duties in one took 30 s. A duty that's short takes about three
+times as long to match as one that's filled: 0.4 s for 5,000 officers of 64 skills each. A draft
+with a `posts` problem is also rechecked at each restart.
 
 With that year of shifts, `FREE` took 0.1 s, and `GAPS` for the whole year 0.5 s. `FREE` took 0.2 s
 with another 5,000 officers of 64 skills each, and 0.5 s when each officer had 60 shifts in ten days.

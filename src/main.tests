@@ -1,37 +1,50 @@
 // These tests run the real main on a simulated network, disk and clock.
 import random
 import tasks
+import time
 import server/scenarios {
   checkpoint, power_loss, send_sigterm, set_disk_fault, start, wait, write_bytes,
 }
 
 with scenarios
 
+// ## Running the server
+
 // Sue is the supervisor.
 const planners: List<Text> = ["ann", "bob", "cat", "sue"]
 
 fn token_of(planner: Str) -> Text { "{planner}-0123456789abcdef" }
 
+// The scenes' duties in March have yet to start, and those in December 2026 are over.
+const today = "2027-01-07T09:00:00Z"
+
+fn flags_for(zone: Str) -> List<Text> {
+  ["--listen", "127.0.0.1:8090", "--supervisor", "sue", "--zone", zone]
+}
+
 // Each planner starts out signed in, on a connection that has their name.
 fn with_server(scenario: fn(), zone: Str = "Europe/London") {
   tokens = planners.map(planner => "{planner}:{token_of(planner)}").join(",")
-  scenarios.run(
-    main,
-    settings: [
-      "PLANNERS={tokens}",
-      "--listen",
-      "127.0.0.1:8090",
-      "--supervisor",
-      "sue",
-      "--zone",
-      zone,
-    ],
-    () => {
-      for planner in planners { expect sign_in(planner, planner) == "OK {planner} 0" }
-      scenario()
-    },
-  )
+  scenarios.run(main, settings: ["PLANNERS={tokens}"] + flags_for(zone), () => {
+    now = time.parse(today) else panic("it's a time")
+    scenarios.move_clock(now - Moment.from_ms(checkpoint().at))
+    for planner in planners { expect sign_in(planner, planner) == "OK {planner} 0" }
+    scenario()
+  })
 }
+
+// Cuts the power, starts the server again, and signs everyone back in. It keeps its zone, unless
+// it's given another.
+fn restart(zone: Str? = none) {
+  power_loss()
+  start(if zone is some(other) { flags_for(other) } else { [] })
+  for planner in planners {
+    scenarios.close(planner)
+    _ = sign_in(planner, planner)
+  }
+}
+
+// ## Talking to the server
 
 // Sends text on the named connection, which stays open, and returns the lines that arrive.
 fn exchange(connection: Str, text: Str) -> List<Text> {
@@ -53,6 +66,29 @@ fn without_times(lines: [Text]) -> List<Text> {
 }
 
 fn sign_in(connection: Str, planner: Str) -> Text { send(connection, "LOGIN {token_of(planner)}") }
+
+// Adds the lines to the planner's draft, and returns the reply to its PUBLISH.
+fn publish(planner: Str, lines: Str) -> Text {
+  send(planner, "{lines}\nPUBLISH").lines().last() else ""
+}
+
+// ## A small roster
+
+const late = "DUTY late 2027-03-01T14:00 2027-03-01T22:00 driver"
+const early = "DUTY early 2027-03-02T06:00 2027-03-02T14:00"
+
+// What a planner who drafts pc2 for the early patrol is told, once pc2 is on the late one.
+const no_rest = "* BROKEN clash/early/pc2/late | ASSIGN early pc2 | pc2 would rest 8h between early and late, and needs 11h"
+
+// Publications 1 to 3 make two drivers, and put pc1 on Monday's late patrol. Tuesday's early one
+// starts eight hours after that ends, and has no crew yet.
+fn with_patrols(scenario: fn()) {
+  with_server(() => {
+    _ = send("sue", "OFFICER pc1 driver medic\nOFFICER pc2 driver")
+    expect publish("sue", "{late}\n{early}\nASSIGN late pc1") == "OK 3"
+    scenario()
+  })
+}
 
 // ## Connections
 
@@ -97,6 +133,12 @@ test "a planner may listen all day, and doesn't hold up a shutdown" {
 
 // ## Officers
 
+test "a publication has its planner's name and the server's time" {
+  with_server(() => {
+    expect exchange("sue", "OFFICER pc1\n") == ["* PUBLISHED 1 sue 2027-01-07T09:00+00:00", "OK 1"]
+  })
+}
+
 test "only a supervisor may set an officer's skills" {
   with_server(() => {
     expect send("ann", "OFFICER pc1 medic") == "ERR denied only a supervisor may do that"
@@ -107,8 +149,7 @@ test "only a supervisor may set an officer's skills" {
 test "officers survive a power failure" {
   with_server(() => {
     expect send("sue", "OFFICER pc2\nOFFICER pc1 driver medic/2027-06-01") == "OK 1\nOK 2"
-    power_loss()
-    start([])
+    restart()
     expect sign_in("after", "ann") == "OK ann 2"
     expect send("after", "OFFICERS") == "OFFICER pc1 driver medic/2027-06-01T00:00\nOFFICER pc2\nOK"
   })
@@ -135,9 +176,6 @@ test "a server that starts on a full disk can still be read" {
 
 // ## Drafts
 
-const late = "DUTY late 2027-03-01T14:00 2027-03-01T22:00 driver"
-const early = "DUTY early 2027-03-02T06:00 2027-03-02T14:00"
-
 test "a draft is private, and is kept through a power failure" {
   with_server(() => {
     court = "DUTY court 2027-03-03T09:00 2027-03-03T13:00 @pc1 any:2 medic"
@@ -148,10 +186,8 @@ test "a draft is private, and is kept through a power failure" {
     expect send("sue", "DROP court") == "ERR missing your draft has no such change"
     expect send("sue", "DISCARD") == "OK"
 
-    power_loss()
-    start([])
-    _ = sign_in("after", "ann")
-    expect send("after", "DRAFT") == "{court}\nASSIGN court pc1\nOK"
+    restart()
+    expect send("ann", "DRAFT") == "{court}\nASSIGN court pc1\nOK"
   })
 }
 
@@ -166,19 +202,6 @@ test "a line is added to a draft whole or not at all" {
 
 // ## Publishing
 
-// Publications 1 to 3 make two drivers, and put pc1 on Monday's late patrol. Tuesday's early one
-// starts eight hours after that ends, and has no crew yet.
-fn with_patrols(scenario: fn()) {
-  with_server(() => {
-    lines =
-      "OFFICER pc1 driver medic\nOFFICER pc2 driver\n{late}\n{early}\nASSIGN late pc1\nPUBLISH"
-    expect last_line(send("sue", lines)) == "OK 3"
-    scenario()
-  })
-}
-
-fn last_line(text: Str) -> Text { text.lines().last() else "" }
-
 test "a draft is published whole or not at all" {
   with_patrols(() => {
     expect send("ann", "PUBLISH") == "ERR empty your draft has no changes"
@@ -187,7 +210,7 @@ test "a draft is published whole or not at all" {
     expect send("ann", "PUBLICATION 4") == "ERR missing there's no publication 4"
 
     _ = send("ann", "UNASSIGN late pc1")
-    expect last_line(send("ann", "PUBLISH")) == "OK 4"
+    expect send("ann", "PUBLISH") == "OK 4"
     expect send("ann", "DRAFT") == "OK"
     expect send("ann", "PUBLICATION 4").lines()[1..]
       == ["ASSIGN early pc1", "UNASSIGN late pc1", "ASSIGN late pc2", "OK"]
@@ -198,7 +221,7 @@ test "an officer can't lose a skill that a published duty relies on" {
   with_patrols(() => {
     expect send("sue", "OFFICER pc1 driver/2027-03-01T21:59")
       == "ERR broken the live roster would have problems, such as posts/late"
-    expect last_line(send("sue", "OFFICER pc1 driver/2027-03-01T22:00")) == "OK 4"
+    expect send("sue", "OFFICER pc1 driver/2027-03-01T22:00") == "OK 4"
   })
 }
 
@@ -209,8 +232,7 @@ test "when three planners publish the same officer at once, only one succeeds" {
       _ = send(rival, "DUTY {rival} 2027-03-06T12:00 2027-03-06T20:00\nASSIGN {rival} pc2")
     }
 
-    replies =
-      simulate(only: [], () => tasks.map(rivals, rival => last_line(send(rival, "PUBLISH"))))
+    replies = simulate(only: [], () => tasks.map(rivals, rival => send(rival, "PUBLISH")))
     refused = "ERR broken your draft has 1 problem"
     expect replies.sorted() == [refused, refused, "OK 4"]
   })
@@ -238,23 +260,21 @@ test "a problem names the change, what's wrong with it, and who caused it" {
       ),
       ("CANCEL early", "gone/early/pc2 | ASSIGN early pc2 | there's no duty early"),
     )
-    _ = send("bob", "{lines}\nPUBLISH")
+    _ = publish("bob", "{lines}")
     expect send("ann", "CHECK") == "BROKEN {expected} | by bob in 4\nOK"
   })
 }
-
-const no_rest = "* BROKEN clash/early/pc2/late | ASSIGN early pc2 | pc2 would rest 8h between early and late, and needs 11h"
 
 test "a planner is told at once when a colleague breaks their change, and when it works again" {
   with_patrols(() => {
     _ = send("ann", "ASSIGN early pc2")
     _ = notices("cat")
 
-    _ = send("bob", "ASSIGN late pc2\nPUBLISH")
+    _ = publish("bob", "ASSIGN late pc2")
     expect notices("ann") == ["* PUBLISHED 4 bob", "{no_rest} | by bob in 4"]
     expect notices("cat") == ["* PUBLISHED 4 bob"]
 
-    _ = send("bob", "UNASSIGN late pc2\nPUBLISH")
+    _ = publish("bob", "UNASSIGN late pc2")
     expect notices("ann") == ["* PUBLISHED 5 bob", "* CLEARED clash/early/pc2/late"]
   })
 }
@@ -274,9 +294,8 @@ test "a planner's own mistake comes before the reply, and on each of their conne
 test "a planner who was away is told on signing in, even after a restart" {
   with_patrols(() => {
     _ = send("ann", "ASSIGN early pc2")
-    _ = send("bob", "ASSIGN late pc2\nPUBLISH")
-    power_loss()
-    start([])
+    _ = publish("bob", "ASSIGN late pc2")
+    restart()
     expect exchange("after", "LOGIN {token_of("ann")}\n") == ["{no_rest} | by bob in 4", "OK ann 4"]
   })
 }
@@ -284,7 +303,7 @@ test "a planner who was away is told on signing in, even after a restart" {
 test "a notice doesn't disturb a line that's half typed" {
   with_patrols(() => {
     _ = exchange("ann", "ASSIGN ear")
-    _ = send("bob", "CANCEL late\nPUBLISH")
+    _ = publish("bob", "CANCEL late")
     expect notices("ann") == ["* PUBLISHED 4 bob"]
     expect send("ann", "ly pc2\nDRAFT") == "OK\nASSIGN early pc2\nOK"
   })
@@ -302,17 +321,6 @@ test "a planner who pastes many lines is told of a problem without waiting for t
 }
 
 // ## Who is named
-
-fn restart() {
-  power_loss()
-  start([])
-  for planner in planners {
-    scenarios.close(planner)
-    _ = sign_in(planner, planner)
-  }
-}
-
-fn publish(planner: Str, lines: Str) -> Text { last_line(send(planner, "{lines}\nPUBLISH")) }
 
 // Cat overfills the week before Ann's shift, and Bob the week after it by less.
 fn overfill_two_weeks() {
@@ -505,7 +513,7 @@ test "a night duty is listed on both of its days, unless it ends at midnight" {
   with_patrols(() => {
     night = "DUTY night 2027-06-01T22:00 2027-06-02T00:01"
     evening = "DUTY evening 2027-06-01T16:00 2027-06-02T00:00"
-    _ = send("ann", "{night}\n{evening}\nASSIGN night pc1\nASSIGN evening pc2\nPUBLISH")
+    _ = publish("ann", "{night}\n{evening}\nASSIGN night pc1\nASSIGN evening pc2")
     expect send("bob", "ROSTER 2027-06-01")
       == "{evening}\nCREW evening pc2 spare\n{night}\nCREW night pc1 spare\nOK"
     expect send("bob", "ROSTER 2027-06-02") == "{night}\nCREW night pc1 spare\nOK"
@@ -832,9 +840,8 @@ test "when a PRESENT and a shift that clashes with it are published at once, the
 
 // ## A winter of sickness
 
-// The clock is in January, so only `day` has started.
+// Only `day` has started.
 fn publish_winter() {
-  scenarios.move_clock(scenarios.day * -50)
   _ = send("sue", "OFFICER pc1 driver medic\nOFFICER pc2 driver\nOFFICER pc3\nOFFICER pc4 driver")
   lines = """
     DUTY day 2026-12-14T08:00 2026-12-14T20:00 any
@@ -991,8 +998,7 @@ fn heard_by_others(seed: u32, does_ann_draft: Bool) -> List<Text> {
       for other in others { heard.append(exchange(other, every_query(0))) }
     }
 
-    power_loss()
-    start([])
+    restart()
     for other in others {
       heard.append(exchange("{other}-after", "LOGIN {token_of(other)}\n{every_query(54)}"))
     }

@@ -90,68 +90,71 @@ test "a planner who pastes many lines is told of a problem without waiting for t
 
 // ## Who is named
 
-// Cat overfills the week before Ann's shift, and Bob the week after it by less.
-fn overfill_two_weeks() {
-  _ = send("ann", "DUTY a 2027-03-10T08:00 2027-03-10T18:00\nASSIGN a pc1")
-  expect publish("cat", "DUTY c 2027-03-05T08:00 2027-03-05T18:00\nASSIGN c pc1") == "OK 5"
-  _ = notices("ann")
-  expect publish("bob", "DUTY b 2027-03-15T08:00 2027-03-15T16:00\nASSIGN b pc1") == "OK 6"
-  expect notices("ann") == [
-    "* PUBLISHED 6 bob",
-    "* BROKEN hours/a/pc1 | ASSIGN a pc1 | pc1 would work 20h in seven days, and may work 16h | by cat in 5, bob in 6",
-  ]
-
-  restart()
-  expect publish("cat", "CANCEL c") == "OK 7"
-  only_bob = "BROKEN hours/a/pc1 | ASSIGN a pc1 | pc1 would work 18h in seven days, and may work 16h | by bob in 6\nOK"
-  expect send("ann", "CHECK") == only_bob
-
-  expect send("sue", "OFFICER pc4") == "OK 8"
-  expect notices("ann") == ["* PUBLISHED 8 sue"]
-  expect send("ann", "CHECK") == only_bob
-  _ = send("ann", "DISCARD")
-}
-
-// Bob takes away the driver that Ann relied on, and puts them back after she has added a post.
-fn borrow_a_driver() {
-  duty = "DUTY p 2027-04-01T08:00 2027-04-01T16:00 driver"
-  expect publish("bob", "{duty}\nASSIGN p pc1 pc2") == "OK 9"
-  _ = send("ann", "UNASSIGN p pc1")
-  expect publish("bob", "UNASSIGN p pc2") == "OK 10"
-  _ = send("ann", "{duty} medic")
-  expect send("ann", "CHECK")
-    == "BROKEN posts/p | DUTY p, UNASSIGN p pc1 | p would lack driver medic | by bob in 10\nOK"
-
-  expect publish("bob", "ASSIGN p pc2") == "OK 11"
-  expect send("ann", "CHECK")
-    == "BROKEN posts/p | DUTY p, UNASSIGN p pc1 | p would lack medic | your own\nOK"
-  _ = send("ann", "DISCARD")
-}
-
-// Colleagues put pc3 on a duty that Ann means to cancel.
-fn staff_a_canceled_duty() {
-  late_arrival = "BROKEN edited/p/pc3 | CANCEL p | pc3 has been assigned to p"
-  _ = send("ann", "CANCEL p")
-  expect publish("bob", "ASSIGN p pc3") == "OK 12"
-  expect notices("ann") == ["* PUBLISHED 12 bob", "* {late_arrival} | by bob in 12"]
-  expect send("ann", "PUBLISH") == "ERR broken your draft has 1 problem"
-
-  expect publish("cat", "UNASSIGN p pc2 pc3") == "OK 13"
-  expect notices("ann") == ["* PUBLISHED 13 cat", "* CLEARED edited/p/pc3"]
-  restart()
-  expect publish("cat", "ASSIGN p pc2 pc3") == "OK 14"
-  expect send("ann", "CHECK") == "{late_arrival} | by cat in 14\nOK"
-
-  expect publish("ann", "DROP p\nCANCEL p") == "OK 15"
-  expect send("ann", "ROSTER 2027-04-01") == "OK"
-}
-
-test "a planner is told of just the colleagues who are in their way, even after a restart" {
+// Publications 1 to 4 make two drivers and pc3, and allow 16 hours in seven days.
+fn with_short_weeks(scenario: fn()) {
   with_server(() => {
     _ = send("sue", "OFFICER pc1 driver medic\nOFFICER pc2 driver\nOFFICER pc3")
     expect send("sue", "RULES 2027-01-01 11h 12h 16h") == "OK 4"
-    overfill_two_weeks()
-    borrow_a_driver()
-    staff_a_canceled_duty()
+    scenario()
+  })
+}
+
+const patrol = "DUTY p 2027-04-01T08:00 2027-04-01T16:00 driver"
+
+// Cat overfills the week before Ann's shift, and Bob the week after it by less.
+test "a colleague is named for just as long as their own week is over, even after a restart" {
+  with_short_weeks(() => {
+    _ = send("ann", "DUTY a 2027-03-10T08:00 2027-03-10T18:00\nASSIGN a pc1")
+    expect publish("cat", "DUTY c 2027-03-05T08:00 2027-03-05T18:00\nASSIGN c pc1") == "OK 5"
+    _ = notices("ann")
+    expect publish("bob", "DUTY b 2027-03-15T08:00 2027-03-15T16:00\nASSIGN b pc1") == "OK 6"
+    expect notices("ann") == [
+      "* PUBLISHED 6 bob",
+      "* BROKEN hours/a/pc1 | ASSIGN a pc1 | pc1 would work 20h in seven days, and may work 16h | by cat in 5, bob in 6",
+    ]
+
+    restart()
+    expect publish("cat", "CANCEL c") == "OK 7"
+    only_bob = "BROKEN hours/a/pc1 | ASSIGN a pc1 | pc1 would work 18h in seven days, and may work 16h | by bob in 6\nOK"
+    expect send("ann", "CHECK") == only_bob
+
+    expect send("sue", "OFFICER pc4") == "OK 8"
+    expect notices("ann") == ["* PUBLISHED 8 sue"]
+    expect send("ann", "CHECK") == only_bob
+  })
+}
+
+test "a colleague who puts back the driver that they took isn't named for a post added since" {
+  with_short_weeks(() => {
+    expect publish("bob", "{patrol}\nASSIGN p pc1 pc2") == "OK 5"
+    _ = send("ann", "UNASSIGN p pc1")
+    expect publish("bob", "UNASSIGN p pc2") == "OK 6"
+    _ = send("ann", "{patrol} medic")
+    expect send("ann", "CHECK")
+      == "BROKEN posts/p | DUTY p, UNASSIGN p pc1 | p would lack driver medic | by bob in 6\nOK"
+
+    expect publish("bob", "ASSIGN p pc2") == "OK 7"
+    expect send("ann", "CHECK")
+      == "BROKEN posts/p | DUTY p, UNASSIGN p pc1 | p would lack medic | your own\nOK"
+  })
+}
+
+test "a CANCEL names whoever last put a new officer on its duty, even after a restart" {
+  with_short_weeks(() => {
+    expect publish("bob", "{patrol}\nASSIGN p pc1 pc2") == "OK 5"
+    late_arrival = "BROKEN edited/p/pc3 | CANCEL p | pc3 has been assigned to p"
+    _ = send("ann", "CANCEL p")
+    expect publish("bob", "ASSIGN p pc3") == "OK 6"
+    expect notices("ann") == ["* PUBLISHED 6 bob", "* {late_arrival} | by bob in 6"]
+    expect send("ann", "PUBLISH") == "ERR broken your draft has 1 problem"
+
+    expect publish("cat", "UNASSIGN p pc2 pc3") == "OK 7"
+    expect notices("ann") == ["* PUBLISHED 7 cat", "* CLEARED edited/p/pc3"]
+    restart()
+    expect publish("cat", "ASSIGN p pc2 pc3") == "OK 8"
+    expect send("ann", "CHECK") == "{late_arrival} | by cat in 8\nOK"
+
+    expect publish("ann", "DROP p\nCANCEL p") == "OK 9"
+    expect send("ann", "ROSTER 2027-04-01") == "OK"
   })
 }

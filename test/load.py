@@ -1,55 +1,25 @@
 #!/usr/bin/env python3
 # Runs the built server at the size of a large force, with drafts and lines as large as it allows.
 # WEEKS and RIVALS make the roster longer and add full drafts, and YEARS makes one absence longer.
-import datetime, os, socket, subprocess, time
+import datetime, os, time
+from harness import Planner, running_server
 
 OFFICERS = 5000
 WEEKS = int(os.environ.get("WEEKS", 2))
 YEARS = int(os.environ.get("YEARS", 3))
 RIVALS = [f"rival{n}" for n in range(int(os.environ.get("RIVALS", 10)))]
-PORT = int(os.environ["PORT"])
+PLANNERS = ["ann", "bob", "sue"] + RIVALS
 MONDAY = datetime.date(2027, 1, 4)
 
 
-def token(planner):
-    return f"{planner}-0123456789abcdef"
-
-
-def start_server():
-    tokens = ",".join(f"{name}:{token(name)}" for name in ["ann", "bob", "sue"] + RIVALS)
-    flags = ["--listen", f"127.0.0.1:{PORT}", "--zone", "Europe/London", "--supervisor", "sue"]
-    server = subprocess.Popen(
-        [os.environ["PROGRAM"]] + flags, env={**os.environ, "PLANNERS": tokens}, stdout=subprocess.PIPE
-    )
-    assert server.stdout.readline().startswith(b"listening")
-    return server
-
-
-class Planner:
-    def __init__(self, name):
-        self.socket = socket.create_connection(("127.0.0.1", PORT), timeout=120)
-        self.lines = self.socket.makefile()
-        self.greeting = self.ask(f"LOGIN {token(name)}")
-
-    def read(self):
-        line = self.lines.readline()
-        assert line, "the server closed the connection"
-        return line.rstrip("\n")
-
-    # Returns all that arrives, up to and including the reply.
-    def ask(self, command, expected="OK"):
-        self.socket.sendall(f"{command}\n".encode())
-        lines = [self.read()]
-        while not lines[-1].startswith(("OK", "ERR")):
-            lines.append(self.read())
-        assert lines[-1].startswith(expected), (command[:80], lines[-1])
-        return lines
+def report(what, began):
+    print(f"{time.monotonic() - began:7.3f} s  {what}", flush=True)
 
 
 def timed(what, work):
     began = time.monotonic()
     result = work()
-    print(f"{time.monotonic() - began:7.3f} s  {what}", flush=True)
+    report(what, began)
     return result
 
 
@@ -232,12 +202,12 @@ def test_worst_drafts():
     assert sue.read() == "* BYE that line is too long"
 
 
-server = start_server()
-try:
+with running_server(PLANNERS):
     test_large_force()
-    server.kill()
-    server.wait()
-    server = timed("restart", start_server)
+
+killed = time.monotonic()
+with running_server(PLANNERS) as server:
+    report("restart", killed)
     test_after_kill()
     test_largest_cancel()
     test_cover()
@@ -247,5 +217,3 @@ try:
     print([line for line in open(f"/proc/{server.pid}/status") if "HWM" in line])
     server.terminate()
     assert server.wait(30) == 0
-finally:
-    server.kill()

@@ -12,24 +12,16 @@
 #   Bob's draft: UNASSIGN p pc3, which was said to lack a medic once Cat took pc5 off, in 8
 #   Dan's draft: DUTY eve 2999-12-31T20:00 3000-01-01
 #   publications 9 and 10, by Sue: an ABSENT for pc5 up to 3000-01-01, and RULES from 2000-01-01
-import os, pathlib, socket, subprocess, tarfile
-
-PORT = int(os.environ["PORT"])
-PLANNERS = ",".join(f"{name}:{name}-0123456789abcdef" for name in ["ann", "bob", "cat", "dan", "sue"])
+import pathlib, tarfile
+from harness import Planner, running_server
 
 
-# Returns the reply to the last command, without any notices.
-def ask(planner, *commands, expected="OK"):
-    with socket.create_connection(("127.0.0.1", PORT), timeout=60) as connection:
-        lines = connection.makefile()
-        for command in [f"LOGIN {planner}-0123456789abcdef", *commands]:
-            connection.sendall(f"{command}\n".encode())
-            reply = []
-            while not (reply and reply[-1].startswith(("OK", "ERR"))):
-                reply.append(lines.readline().rstrip("\n"))
-                assert reply[-1], "the server closed the connection"
-            assert reply[-1].startswith(expected if command == commands[-1] else "OK"), (command, reply)
-    return [line for line in reply if not line.startswith("* ")]
+# Signs in afresh, and returns the reply to the last command, without any notices.
+def ask(name, *commands, expected="OK"):
+    planner = Planner(name)
+    for command in commands[:-1]:
+        planner.ask(command)
+    return [line for line in planner.ask(commands[-1], expected) if not line.startswith("* ")]
 
 
 def expect_blame(planner, expected):
@@ -96,19 +88,9 @@ def run_on(name, *tests):
     with tarfile.open(pathlib.Path(__file__).parent / "data" / f"{name}.tar.xz") as archive:
         archive.extractall(name)
 
-    flags = ["--listen", f"127.0.0.1:{PORT}", "--zone", "Europe/London", "--supervisor", "sue"]
-    server = subprocess.Popen(
-        [os.environ["PROGRAM"], "--data", f"{name}/data"] + flags,
-        env={**os.environ, "PLANNERS": PLANNERS},
-        stdout=subprocess.PIPE,
-    )
-    try:
-        assert server.stdout.readline().startswith(b"listening")
+    with running_server(["ann", "bob", "cat", "dan", "sue"], f"{name}/data"):
         for test in tests:
             test()
-    finally:
-        server.kill()
-        server.wait()
 
 
 run_on("before-weeks", test_old_blame, test_old_cancel, test_absence)

@@ -68,6 +68,9 @@ data Overwork {
   breakers: Map<Text, Cause> = Map(),  // by id, whoever broke a shift but put no week further over
 }
 
+// What has come of a duty that an ABSENT or a PRESENT overlapped.
+type Outcome = part_kept | lost_whole | put_back | left_off(kind: Text)
+
 data Model {
   now: Moment,  // The clock stands still for a whole game.
   live: Board = Board {},
@@ -76,8 +79,7 @@ data Model {
   overwork: Map<Name, Overwork> = Map(),
   publications: Int = 0,
   reply: List<Text> = [],  // the lines that answer the latest command
-  // what has come of the duties that an ABSENT or a PRESENT overlapped
-  outcomes: Set<Text> = Set(),
+  outcomes: Set<Outcome> = Set(),
   // what each `posts` problem lacks, with its blame
   gaps: Map<(Name, Text), Map<Need, Gap>> = Map(),
 }
@@ -182,34 +184,10 @@ fn Model.after(self, planner: Name, command: Command) -> Model? {
     }
     :set_officer(name, officer) => next.live.officers[name] = officer
     :set_limits(from, limits) => next.live.limits[from] = limits
-    :absent(officer, period) => {
-      next.live.reports.push(Report { officer, period, is_absent: true })
-      next.live.crews = @live.crews.filter(((duty, it)) => next.live.missed(duty, it) == 0)
-      lost = @live.crews.difference(next.live.crews)
-      next.live.owed.add_all(lost)
-      missed = @live.by_start().filter(duty => lost.has((duty, officer)))
-      next.reply = missed.map(duty => "UNASSIGN {duty} {officer}")
-      for duty in missed {
-        start = @live.duties[duty].span.start
-        if start >= period.start { continue }
-        has_started = Moment.from_seconds(start * 60) <= @now
-        next.outcomes.add(if has_started { "part kept" } else { "lost whole" })
-        if has_started {
-          span = Span { start, end: period.start }
-          next.reply.append(next.live.credit(officer, span, @publications + 1))
-        }
-      }
-    }
+    :absent(officer, period) => next.go_absent(officer, period)
     :present(officer, period) => {
       if @live.minutes_absent(officer, period.start, period.end) == 0 { return none }
-      next.live.reports.push(Report { officer, period, is_absent: false })
-      next.reply = next.live.give_back(officer, period)
-      for line in next.reply {
-        is_back = line.starts_with("ASSIGN")
-        next.outcomes.add(
-          if is_back { "put back" } else { "left off for {line.words().list()[3]}" }
-        )
-      }
+      next.come_back(officer, period)
     }
   }
 
@@ -238,6 +216,52 @@ fn Model.after(self, planner: Name, command: Command) -> Model? {
   next
 }
 
+// The officer comes off each duty that they'd miss any of, but keeps what they've worked of one.
+fn Model.go_absent(edit self, officer: Name, period: Period) {
+  @live.reports.push(Report { officer, period, is_absent: true })
+  lost = @live.crews.filter(((duty, it)) => @live.missed(duty, it) > 0)
+  @live.crews = @live.crews.difference(lost)
+  @live.owed.add_all(lost)
+
+  missed = @live.by_start().filter(duty => lost.has((duty, officer)))
+  @reply = missed.map(duty => "UNASSIGN {duty} {officer}")
+  for duty in missed {
+    start = @live.duties[duty].span.start
+    if start >= period.start { continue }
+    has_started = Moment.from_seconds(start * 60) <= @now
+    @outcomes.add(if has_started { :part_kept } else { :lost_whole })
+    if has_started {
+      @reply.append(@live.credit(officer, Span { start, end: period.start }, @publications + 1))
+    }
+  }
+}
+
+// The force's rules come first, and then the earlier duty.
+fn Model.come_back(edit self, officer: Name, period: Period) {
+  @live.reports.push(Report { officer, period, is_absent: false })
+  var skipped = List<Text>()
+  for duty in @live.by_start().filter(duty => @live.owed.has((duty, officer))) {
+    if minutes_within([@live.duties[duty].span], period.start, period.end) == 0 { continue }
+    @live.crews.add((duty, officer))
+    if @live.is_legal() {
+      @reply.push("ASSIGN {duty} {officer}")
+      @outcomes.add(:put_back)
+      continue
+    }
+
+    excesses = @live.excesses(duty, officer)
+    kinds = ["absent", "clash", "length", "hours"].filter(kind => {
+      excesses.any((id, excess) => excess > 0 and id.starts_with(kind))
+    })
+
+    skipped.push("SKIPPED {duty} {officer} {kinds[0]}")
+    @outcomes.add(:left_off(kinds[0]))
+    @live.crews.swap_remove((duty, officer))
+  }
+
+  @reply.append(skipped)
+}
+
 // Adds a duty for a part worked, and returns the lines that say so.
 fn Board.credit(edit self, officer: Name, span: Span, number: Int) -> List<Text> {
   name: Name = "worked.{number}"
@@ -251,30 +275,6 @@ fn Board.credit(edit self, officer: Name, span: Span, number: Int) -> List<Text>
 fn Board.names(self) -> List<Name> { @duties.keys().sorted() }
 
 fn Board.by_start(self) -> List<Name> { @names().sorted_by(duty => @duties[duty].span.start) }
-
-// The force's rules come first, and then the earlier duty. Returns the lines that say what came of
-// each.
-fn Board.give_back(edit self, officer: Name, period: Period) -> List<Text> {
-  var given = List<Text>(), skipped = List<Text>()
-  for duty in @by_start().filter(duty => @owed.has((duty, officer))) {
-    if worked([@duties[duty].span], period.start, period.end) == 0 { continue }
-    @crews.add((duty, officer))
-    if @is_legal() {
-      given.push("ASSIGN {duty} {officer}")
-      continue
-    }
-
-    excesses = @excesses(duty, officer)
-    kinds = ["absent", "clash", "length", "hours"].filter(kind => {
-      excesses.any((id, excess) => excess > 0 and id.starts_with(kind))
-    })
-
-    skipped.push("SKIPPED {duty} {officer} {kinds[0]}")
-    @crews.swap_remove((duty, officer))
-  }
-
-  given + skipped
-}
 
 // ## The force's rules
 
@@ -329,12 +329,12 @@ fn Board.works_legally(self, officer: Name) -> Bool {
     limits = @limits_at(span.start)
     length = span.end - span.start
     length <= limits.max_shift
-      and worked(spans, span.start - limits.min_rest, span.end) == length
-      and worked(spans, span.end - 168 * hour, span.end) <= limits.max_week
+      and minutes_within(spans, span.start - limits.min_rest, span.end) == length
+      and minutes_within(spans, span.end - 168 * hour, span.end) <= limits.max_week
   })
 }
 
-fn worked(spans: [Span], from: Int, to: Int) -> Int {
+fn minutes_within(spans: [Span], from: Int, to: Int) -> Int {
   spans.sum(span => max(min(span.end, to) - max(span.start, from), 0))
 }
 
@@ -427,14 +427,15 @@ fn Board.excesses(self, duty: Name, officer: Name) -> Map<Text, Int> {
 
 fn Board.weeks_of(self, duty: Name, officer: Name) -> List<WeekKey> {
   @duties.filter_map((name, last) => {
-    is_in = worked([@duties[duty].span], last.span.end - 168 * hour, last.span.end) > 0
+    is_in = minutes_within([@duties[duty].span], last.span.end - 168 * hour, last.span.end) > 0
     if is_in and @crews.has((name, officer)) { (officer, name) } else { none }
   })
 }
 
 fn Board.week_excess(self, key: WeekKey) -> Int {
   last = @duties[key.1].span
-  worked(@spans_of(key.0), last.end - 168 * hour, last.end) - @limits_at(last.start).max_week
+  minutes_within(@spans_of(key.0), last.end - 168 * hour, last.end)
+    - @limits_at(last.start).max_week
 }
 
 fn Draft.troubles(self, live: Board) -> Map<Text, Trouble> {
@@ -588,7 +589,7 @@ fn Model.recheck(edit self, planner: Name, cause: Cause?) {
 type Dice {
   rng: random.Rng,
   days: List<Int>,
-  worked: List<Name> = [],  // the live duties that absences have added
+  parts_worked: List<Name> = [],  // the live duties that absences have added
 }
 
 // The days are next to each other, about a week apart, or far apart. They start anywhere in a
@@ -759,8 +760,8 @@ fn Dice.return_turn(edit self, planner: Name) -> List<Command> {
 
 // The same, but planners also cancel, move and staff the duties for the parts that pc1 worked.
 fn Dice.going_home_turn(edit self, planner: Name) -> List<Command> {
-  if @worked.is_empty() or not @one_in(8) { return @return_turn(planner) }
-  duty = @pick(@worked)
+  if @parts_worked.is_empty() or not @one_in(8) { return @return_turn(planner) }
+  duty = @pick(@parts_worked)
   change = match @rng.below(4) {
     0..=1 => cancel(duty)
     2 => assign(duty, @pick(officers))
@@ -917,7 +918,7 @@ fn Board.cover_for(self, duty: Name) -> List<Text> {
     if trial.excesses(duty, officer).any((_, excess) => excess > 0) { continue }
 
     is_spare = trial.vacancies(duty) == @vacancies(duty)
-    minutes = worked(@spans_of(officer), end - 168 * hour, end)
+    minutes = minutes_within(@spans_of(officer), end - 168 * hour, end)
     skills = @officers[officer].skills.filter(it => (it.until else end) >= end)
     words = [if is_spare { "spare" } else { "fills" }, calendar.format_length(minutes)]
     rows.push(
@@ -972,15 +973,27 @@ fn expect_told(edit screen: Screen, state: State, planner: Name) {
     == queries.run(state, planner, local, :check)
 }
 
-// Returns the kinds of problem that a publication caused along the way, or a second made worse,
-// and what came of each ABSENT and PRESENT. Unless `is_under_way`, no duty has started.
+// What came up in some games, so that a test can tell that they tried what it's about.
+data Coverage {
+  blamed: Set<Text> = Set(),        // the kinds of problem that named a colleague
+  blamed_again: Set<Text> = Set(),  // those that named a second, who had made it worse
+  outcomes: Set<Outcome> = Set(),
+}
+
+fn Coverage.add_problem(edit self, id: Str, causes: [Cause]) {
+  kind = if id.split('/').list()[..] is ["edited", _, _] { "joined" } else { id.cut('/').0 }
+  if not causes.is_empty() { @blamed.add(kind) }
+  if causes.size > 1 { @blamed_again.add(kind) }
+}
+
+// Unless `is_under_way`, no duty has started.
 fn play(
   seed: u32,
   steps: Int,
   turn: fn(edit Dice, Name) -> List<Command>,
   is_under_way: Bool = false,
-) -> Set<Text> {
-  var dice = Dice(seed), state = State(), kinds = Set<Text>()
+) -> Coverage {
+  var dice = Dice(seed), state = State(), seen = Coverage {}
   var model = Model { now: Moment.from_seconds(if is_under_way { dice.time() * 60 } else { 0 }) }
   var screens = Map.of(planners, planner => (planner, Screen { news: News(state, planner) }))
   for planner in planners {
@@ -995,7 +1008,7 @@ fn play(
 
   for _ in 0..steps {
     actor = dice.pick(planners)
-    dice.worked = model.live.names().filter(name => not duties.has(name))
+    dice.parts_worked = model.live.names().filter(name => not duties.has(name))
     for command in turn(edit dice, actor) { take_step(edit state, edit model, actor, command) }
 
     expect_same_roster(state, model.live)
@@ -1006,24 +1019,37 @@ fn play(
       expect state.drafts.changes_of(planner) == model.drafts[planner].changes()
       expect_true_findings(state, model, planner)
       expect_told(edit screens[planner], state, planner)
-      for id, finding in state.findings.of(planner) {
-        kind = if id.split('/').list()[..] is ["edited", _, _] { "joined" } else { id.cut('/').0 }
-        if not finding.causes.is_empty() { kinds.add(kind) }
-        if finding.causes.size > 1 { kinds.add("{kind} again") }
-      }
+      for id, finding in state.findings.of(planner) { seen.add_problem(id, finding.causes) }
     }
   }
 
-  kinds.union(model.outcomes)
+  Coverage { ..seen, outcomes: model.outcomes }
+}
+
+// Plays a game for each seed from 0 up to `count`.
+fn play_many(
+  count: Int,
+  steps: Int,
+  turn: fn(edit Dice, Name) -> List<Command>,
+  is_under_way: Bool = false,
+) -> Coverage {
+  var all = Coverage {}
+  for seed in 0..count {
+    seen = play(u32(seed), steps, turn, is_under_way)
+    all.blamed.add_all(seen.blamed)
+    all.blamed_again.add_all(seen.blamed_again)
+    all.outcomes.add_all(seen.outcomes)
+  }
+
+  all
 }
 
 test "the server agrees with the model, and meets every kind of problem" {
   set_time_limit(120s)
-  var kinds = Set<Text>()
-  for seed in 0..40 { kinds.add_all(play(u32(seed), 500, Dice.turn)) }
-  expect kinds.swap_remove("gone") and kinds.swap_remove("joined")  // These can't get worse.
-  expect kinds.keys().sorted()
-    == ["clash", "edited", "hours", "length", "posts"].flat_map(it => ["{it}", "{it} again"])
+  seen = play_many(40, 500, Dice.turn)
+  can_worsen: List<Text> = ["clash", "edited", "hours", "length", "posts"]
+  expect seen.blamed == Set.of(can_worsen + ["gone", "joined"])
+  expect seen.blamed_again == Set.of(can_worsen) and seen.outcomes.is_empty()
 }
 
 test "the server agrees with the model in a game that's new to each search" (seed: u32) {
@@ -1036,9 +1062,7 @@ test "the server agrees with the model in a new game with absences" (seed: u32) 
 
 test "the server agrees with the model when officers are absent" {
   set_time_limit(120s)
-  var kinds = Set<Text>()
-  for seed in 0..20 { kinds.add_all(play(u32(seed), 500, Dice.absence_turn)) }
-  expect kinds.has("absent again")
+  expect play_many(20, 500, Dice.absence_turn).blamed_again.has("absent")
 }
 
 test "the server agrees with the model in a new game with returns" (seed: u32) {
@@ -1047,10 +1071,9 @@ test "the server agrees with the model in a new game with returns" (seed: u32) {
 
 test "the server agrees with the model when an officer keeps coming back" {
   set_time_limit(120s)
-  var kinds = Set<Text>()
-  for seed in 0..20 { kinds.add_all(play(u32(seed), 500, Dice.return_turn)) }
-  expect kinds.has("put back")
-  for kind in ["absent", "clash", "hours", "length"] { expect kinds.has("left off for {kind}") }
+  outcomes = play_many(20, 500, Dice.return_turn).outcomes
+  expect outcomes.has(:put_back)
+  for kind in ["absent", "clash", "hours", "length"] { expect outcomes.has(:left_off(kind)) }
 }
 
 test "the server agrees with the model in a new game with duties under way" (seed: u32) {
@@ -1059,31 +1082,27 @@ test "the server agrees with the model in a new game with duties under way" (see
 
 test "the server agrees with the model when an officer keeps going home sick" {
   set_time_limit(120s)
-  var kinds = Set<Text>()
-  for seed in 0..20 {
-    kinds.add_all(play(u32(seed), 300, Dice.going_home_turn, is_under_way: true))
-  }
-
-  expect kinds.has("part kept") and kinds.has("lost whole")
+  outcomes = play_many(20, 300, Dice.going_home_turn, is_under_way: true).outcomes
+  expect outcomes.has(:part_kept) and outcomes.has(:lost_whole)
 }
 
 test "the server agrees with the model when sickness leaves a duty short" {
   set_time_limit(120s)
   for seed in 0..10 {
-    expect play(u32(seed), 1000, Dice.sickness_turn).has("posts again")
+    expect play(u32(seed), 1000, Dice.sickness_turn).blamed_again.has("posts")
   }
 }
 
 test "the server agrees with the model when everyone staffs the same duty" {
   set_time_limit(120s)
   for seed in 0..10 {
-    expect play(u32(seed), 1000, Dice.staffing_turn).has("posts again")
+    expect play(u32(seed), 1000, Dice.staffing_turn).blamed_again.has("posts")
   }
 }
 
 test "the server agrees with the model when everyone wants the same officer's hours" {
   set_time_limit(120s)
   for seed in 0..10 {
-    expect play(u32(seed), 500, Dice.hours_turn).has("hours again")
+    expect play(u32(seed), 500, Dice.hours_turn).blamed_again.has("hours")
   }
 }

@@ -409,14 +409,7 @@ pub proof fn later_shifts_are_enough(before: Roster, after: Roster, from: Minute
   changed_shifts_are_enough(before, after)
 }
 
-// New limits change no duty's crew or skills.
-pub proof fn same_crews_are_no_shorter(before: Roster, after: Roster) {
-  require identical(after.officers, before.officers)
-  require identical(after.duties, before.duties), identical(after.bookings, before.bookings)
-  claim leaves_none_shorter(before, after)
-}
-
-// Nor does a duty lack more officers for having gained some.
+// A duty lacks no more officers if it has kept all of its crew, with the same skills.
 pub proof fn larger_crews_are_no_shorter(before: Roster, after: Roster) {
   require identical(after.officers, before.officers), identical(after.duties, before.duties)
   require every duty: Name, officer: Name {

@@ -1,6 +1,7 @@
 import random
+import ./examples { at_hour }
 
-const noon: Minute = 20_878 * calendar.day + 12 * calendar.hour
+const noon: Minute = at_hour(12)
 
 fn member(name: Name, skills: [Name]) -> Member {
   Member { name, officer: Officer { skills: skills.map(skill => Skill { name: skill }) } }

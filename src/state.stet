@@ -277,7 +277,7 @@ pub fn State.publish_limits(
     lawful.later_shifts_are_enough(old @live, @live, from)
   }
 
-  proof lawful.same_crews_are_no_shorter(old @live, @live)
+  proof lawful.larger_crews_are_no_shorter(old @live, @live)
   @record(Publication { planner, at: now, content: :limits(from, limits) })
 }
 

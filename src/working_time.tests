@@ -1,8 +1,8 @@
-const monday = 20_878 * day  // 2027-03-01
+import ./examples { at_hour }
 
 // The times are in hours from the start of Monday.
 fn shift(duty: Name, from: Int, to: Int, limits: Limits = default_limits) -> Shift {
-  Shift { duty, span: Span { start: monday + from * hour, end: monday + to * hour }, limits }
+  Shift { duty, span: Span { start: at_hour(from), end: at_hour(to) }, limits }
 }
 
 fn is_clean(shifts: [Shift]) -> Bool { breaches(shifts).all(found => found.is_empty()) }

@@ -1,10 +1,27 @@
 // Works out whom each problem names, by comparing a check of a draft with the one before it.
 import ./calendar { Span, week }
-import ./findings { Cause, Finding, Share }
 import ./names { Name }
 import ./problems { has_worsened, Problem }
 import ./staffing { Need, Post }
 import ./working_time { Week }
+
+pub data Cause { planner: Name, publication: Int }
+
+// A problem with no causes is the planner's own.
+pub data Finding {
+  problem: Problem,
+  causes: List<Cause>,
+
+  // Those who are named until the whole problem is gone, if that isn't everyone.
+  lasting: List<Cause>? = none,
+
+  // Those who are named for as long as the duty lacks one kind of post.
+  shares: List<Share> = [],
+}
+
+pub data Share { need: Need, causes: List<Cause> }
+
+fn Finding.lasting_causes(self) -> List<Cause> { @lasting else @causes }
 
 // Returns each problem with those who are to blame for it, by its id.
 pub fn findings_of(
@@ -13,14 +30,14 @@ pub fn findings_of(
   cause: Cause?,
   worsened: Set<Text>,
 ) -> Map<Text, Finding> {
-  spec has_no_backlog = (every it in found { not is_backlog(it) })
-    and every _, it in earlier { not is_backlog(it.problem) }
+  spec lists_every_clash = (every it in found { not is_unlisted(it) })
+    and every _, it in earlier { not is_unlisted(it.problem) }
   claim every problem in found { result.has(problem.id()) }
   claim every id: Text {
     if result.get(id) is some(it) {
       found.has(it.problem)
         and it.problem.id() == id
-        and is_blamed_fairly(it, earlier.get(id), cause, worsened.has(id), has_no_backlog)
+        and is_blamed_fairly(it, earlier.get(id), cause, worsened.has(id), lists_every_clash)
     }
   }
 
@@ -30,7 +47,7 @@ pub fn findings_of(
     }
   }
 
-  backlogs = backlogs_of(earlier, found)
+  unlisted = unlisted_by_shift(earlier, found)
   var findings = Map<Text, Finding>()
   for problem in found {
     invariant every id: Text {
@@ -38,7 +55,7 @@ pub fn findings_of(
         found.has(it.problem)
           and it.problem.id() == id
           and (it.problem.fault is :shift(_, :over_hours(_, _))
-            or is_blamed_fairly(it, earlier.get(id), cause, worsened.has(id), has_no_backlog))
+            or is_blamed_fairly(it, earlier.get(id), cause, worsened.has(id), lists_every_clash))
       }
     }
 
@@ -48,7 +65,7 @@ pub fn findings_of(
       :unfilled(_) => posts_finding(problem, was, cause, worsened.has(id))
       :shift(_, :over_hours(_, _)) => Finding { problem, causes: [] }
       else => {
-        causes = backlog_causes(backlogs, problem, was, cause) else causes_of(problem, was, cause)
+        causes = unlisted_causes(unlisted, problem, was, cause) else causes_of(problem, was, cause)
         Finding { problem, causes }
       }
     }
@@ -64,13 +81,15 @@ pub spec fn is_blamed_fairly(
   was: Finding?,
   cause: Cause?,
   is_worsened: Bool,
-  has_no_backlog: Bool,
+  lists_every_clash: Bool,
 ) -> Bool {
   match it.problem.fault {
     :unfilled(_) => is_fair_by_post(it, was, cause, is_worsened)
     :shift(_, :over_hours(_, _)) => has_fair_lasting(it, was, cause)
     :shift(_, :unlisted(_)) => true
-    :shift(_, :clash(_, _, _)) => if has_no_backlog or was is not none { is_fair(it, was, cause) }
+    :shift(_, :clash(_, _, _)) => if lists_every_clash or was is not none {
+      is_fair(it, was, cause)
+    }
     else => is_fair(it, was, cause)
   }
 }
@@ -116,14 +135,18 @@ fn causes_of(problem: Problem, was: Finding?, cause: Cause?) -> List<Cause> {
   earlier = was else return if cause is some(it) { [it] } else { [] }
   latest = cause else return earlier.causes
   if not problem.is_worse_than(earlier.problem) { return earlier.causes }
-  with_latest(earlier.causes, latest)
+  var causes = copy earlier.causes
+  name_planner(edit causes, latest)
+  causes
 }
 
-fn with_latest(causes: [Cause], latest: Cause) -> List<Cause> {
-  causes.filter(it => it.planner != latest.planner) + [latest]
+// A list of causes has each planner once, oldest first. So this one replaces its planner's last.
+fn name_planner(edit causes: List<Cause>, cause: Cause) {
+  causes.retain(it => it.planner != cause.planner)
+  causes.insert(causes.count(it => it.publication < cause.publication), cause)
 }
 
-// Adds to `causes`, which has each planner's latest, oldest first.
+// Adds those of `more` whose planners aren't already named for the same publication or a later one.
 fn add_causes(edit causes: List<Cause>, more: [Cause]) {
   claim every it in causes { (old causes).has(it) or more.has(it) }
   claim every it: Cause {
@@ -131,12 +154,8 @@ fn add_causes(edit causes: List<Cause>, more: [Cause]) {
   }
 
   for cause in more {
-    if causes.any(it => it.planner == cause.planner and it.publication >= cause.publication) {
-      continue
-    }
-
-    causes.retain(it => it.planner != cause.planner)
-    causes.insert(causes.count(it => it.publication < cause.publication), cause)
+    is_stale = causes.any(it => it.planner == cause.planner and it.publication >= cause.publication)
+    if not is_stale { name_planner(edit causes, cause) }
   }
 }
 
@@ -456,17 +475,18 @@ fn hours_finding(problem: Problem, was: Finding?, cause: Cause?, weeks: [BlamedW
   Finding { problem, causes, lasting }
 }
 
-// ## Shifts with more clashes than are listed
-// There, a clash that comes into the list needn't be new, and one that leaves it needn't be gone.
-// So the clashes that aren't listed in both checks are blamed as one.
+// ## Unlisted clashes
+// If a shift has more clashes than it lists, one that comes into the list needn't be new, and one
+// that leaves it needn't be gone. So the clashes that aren't listed in both checks are blamed as
+// one.
 
-data Backlog {
-  unlisted: List<Cause>? = none,  // those who were blamed for the unlisted clashes, if it had any
-  dropped: List<Cause> = [],      // those who were blamed for the ones that have now left the list
-  growth: Int = 0,                // how many more minutes of rest they all lack now
+data Unlisted {
+  blamed: List<Cause>? = none,  // those who were blamed for them, if the last check had any
+  dropped: List<Cause> = [],    // those who were blamed for the ones that have now left the list
+  growth: Int = 0,              // how many more minutes of rest they all lack now
 }
 
-pub fn is_backlog(problem: Problem) -> Bool { problem.fault is :shift(_, :unlisted(_)) }
+pub fn is_unlisted(problem: Problem) -> Bool { problem.fault is :shift(_, :unlisted(_)) }
 
 // Returns the duty and the officer, if the problem is a lack of rest.
 fn clashing_shift(problem: Problem) -> (Name, Name)? {
@@ -474,66 +494,63 @@ fn clashing_shift(problem: Problem) -> (Name, Name)? {
   (problem.duty, officer)
 }
 
-// Returns a backlog for each shift that has unlisted clashes in either check.
-fn backlogs_of(earlier: Map<Text, Finding>, found: [Problem]) -> Map<(Name, Name), Backlog> {
-  claim if not found.any(it => is_backlog(it))
-      and every _, it in earlier { not is_backlog(it.problem) } {
+// This has each shift that has unlisted clashes in either check.
+fn unlisted_by_shift(earlier: Map<Text, Finding>, found: [Problem]) -> Map<(Name, Name), Unlisted> {
+  claim if not found.any(it => is_unlisted(it))
+      and every _, it in earlier { not is_unlisted(it.problem) } {
     result.is_empty()
   }
 
-  var backlogs = Map<(Name, Name), Backlog>()
+  var by_shift = Map<(Name, Name), Unlisted>()
   for problem in found {
-    if not problem.is_listed() and clashing_shift(problem) is some(shift) {
-      backlogs[shift] = Backlog { growth: problem.shortfall() }
+    if is_unlisted(problem) and clashing_shift(problem) is some(shift) {
+      by_shift[shift] = Unlisted { growth: problem.shortfall() }
     }
   }
 
   for _, was in earlier {
-    if not was.problem.is_listed() and clashing_shift(was.problem) is some(shift) {
-      edit backlog = backlogs.get_or_insert(shift, Backlog {})
-      backlog.unlisted = was.causes
-      backlog.growth -= was.problem.shortfall()
+    if is_unlisted(was.problem) and clashing_shift(was.problem) is some(shift) {
+      edit unlisted = by_shift.get_or_insert(shift, Unlisted {})
+      unlisted.blamed = was.causes
+      unlisted.growth -= was.problem.shortfall()
     }
   }
 
-  if backlogs.is_empty() { return backlogs }
+  if by_shift.is_empty() { return by_shift }
 
   var listed = Set<Text>()
   for problem in found {
     shift = clashing_shift(problem) else continue
-    edit backlog = backlogs.get(shift) else continue
+    edit unlisted = by_shift.get(shift) else continue
     id = problem.id()
-    if problem.is_listed() and not earlier.has(id) { backlog.growth += problem.shortfall() }
+    if not is_unlisted(problem) and not earlier.has(id) { unlisted.growth += problem.shortfall() }
     listed.add(id)
   }
 
   for id, was in earlier {
-    if listed.has(id) or not was.problem.is_listed() { continue }
+    if listed.has(id) or is_unlisted(was.problem) { continue }
     shift = clashing_shift(was.problem) else continue
-    edit backlog = backlogs.get(shift) else continue
-    backlog.dropped.extend(was.causes)
-    backlog.growth -= was.problem.shortfall()
+    edit unlisted = by_shift.get(shift) else continue
+    unlisted.dropped.extend(was.causes)
+    unlisted.growth -= was.problem.shortfall()
   }
 
-  backlogs
+  by_shift
 }
 
-// Returns none if the problem isn't part of a backlog.
-fn backlog_causes(
-  backlogs: Map<(Name, Name), Backlog>,
+// Returns none unless the problem is a shift's unlisted clashes, or a clash that may have been one.
+fn unlisted_causes(
+  by_shift: Map<(Name, Name), Unlisted>,
   problem: Problem,
   was: Finding?,
   cause: Cause?,
 ) -> List<Cause>? {
-  if backlogs.is_empty() or (problem.is_listed() and was is not none) { return none }
-  backlog = try backlogs.get(try clashing_shift(problem))
+  if by_shift.is_empty() or (not is_unlisted(problem) and was is not none) { return none }
+  unlisted = try by_shift.get(try clashing_shift(problem))
 
-  var blamed = copy backlog.unlisted else []
-  if not problem.is_listed() { blamed.extend(backlog.dropped) }
-  is_worse = backlog.unlisted is none or backlog.growth > 0
-  if is_worse and cause is some(latest) { blamed.push(latest) }
-
-  var causes = List<Cause>()
-  for it in blamed.sorted_by(it => it.publication) { causes = with_latest(causes, it) }
+  var causes = copy unlisted.blamed else []
+  if is_unlisted(problem) { add_causes(edit causes, unlisted.dropped) }
+  is_worse = unlisted.blamed is none or unlisted.growth > 0
+  if is_worse and cause is some(latest) { name_planner(edit causes, latest) }
   causes
 }

@@ -1,29 +1,13 @@
 // What the latest check of each draft found, and whose publications are to blame. A draft is
 // rechecked as part of every publication, so whatever is new or worse is that publication's doing.
 import server/store
-import ./blame { findings_of, is_backlog, is_blamed_fairly, is_named, is_week_of, lasting_of }
+import ./blame {
+  Cause, Finding, findings_of, is_blamed_fairly, is_named, is_unlisted, is_week_of, lasting_of,
+}
 import ./names { Name }
 import ./problems { Problem }
 import ./roster { Roster }
-import ./staffing { Need, Post }
-
-pub data Cause { planner: Name, publication: Int }
-
-// A problem with no causes is the planner's own.
-pub data Finding {
-  problem: Problem,
-  causes: List<Cause>,
-
-  // Those who are named until the whole problem is gone, if that isn't everyone.
-  lasting: List<Cause>? = none,
-
-  // Those who are named for as long as the duty lacks one kind of post.
-  shares: List<Share> = [],
-}
-
-pub data Share { need: Need, causes: List<Cause> }
-
-pub fn Finding.lasting_causes(self) -> List<Cause> { @lasting else @causes }
+import ./staffing { Post }
 
 pub type Findings {
   rows: store.Table<(Name, Text), Finding> = store.Table(),  // by planner and the problem's id
@@ -197,8 +181,8 @@ pub fn Findings.has_vacancies(self, planner: Name) -> Bool {
 
 // No clashes are unlisted in this check or the last.
 spec fn is_plain(before: Findings, planner: Name, found: [Problem]) -> Bool {
-  (every problem in found { not is_backlog(problem) }) and every id: Text {
-    if before.rows.row((planner, id)) is some(it) { not is_backlog(it.problem) }
+  (every problem in found { not is_unlisted(problem) }) and every id: Text {
+    if before.rows.row((planner, id)) is some(it) { not is_unlisted(it.problem) }
   }
 }
 

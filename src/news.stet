@@ -2,7 +2,8 @@
 // with what the client has been told, so a slow client needs no outbox and holds nobody up.
 import zone { Zone }
 import server/store
-import ./findings { Finding, reads_only_own }
+import ./blame { Finding }
+import ./findings { reads_only_own }
 import ./names { Name }
 import ./state { Publication, State }
 import ./wording

@@ -3,9 +3,10 @@
 import server/saved_state
 import server/store
 import ./audit
+import ./blame { Cause }
 import ./calendar { Minute, Period, Span }
 import ./drafts { Drafts }
-import ./findings { Cause, Findings }
+import ./findings { Findings }
 import ./lawful { is_lawful, leaves_none_shorter }
 import ./names { Name }
 import ./problems { Drafted }

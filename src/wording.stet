@@ -1,9 +1,9 @@
 // How the server's values are written in its lines. Where a command sets a value, the value is
 // written as that command.
 import zone { Zone }
+import ./blame { Finding }
 import ./calendar { format_length, format_time, Minute, Period, Span }
 import ./cover { Candidate }
-import ./findings { Finding }
 import ./names { Name }
 import ./problems { Problem }
 import ./roster { Change, Duty }

@@ -3,10 +3,10 @@
 import zone { Zone }
 import server/saved_state
 import ../access
+import ../blame { Cause, Finding }
 import ../calendar
 import ../commands
 import ../examples { assign }
-import ../findings { Cause, Finding }
 import ../names { Name }
 import ../news { News }
 import ../problems { Problem }

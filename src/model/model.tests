@@ -1,7 +1,7 @@
 // A slow model of the server, which keeps its own roster and drafts. It checks the whole roster
 // after every command, and works out for itself whom each problem names.
+import ../blame { Cause }
 import ../calendar { Period, Span }
-import ../findings { Cause }
 import ../names { Name }
 import ../protocol { Command }
 import ../roster { Duty }

@@ -2,6 +2,7 @@
 import ./calendar { Span, week }
 import ./names { Name }
 import ./problems { has_worsened, Problem }
+import ./roster { Roster }
 import ./staffing { Need, Post }
 import ./working_time { Week }
 
@@ -23,21 +24,30 @@ pub data Share { need: Need, causes: List<Cause> }
 
 fn Finding.lasting_causes(self) -> List<Cause> { @lasting else @causes }
 
-// Returns each problem with those who are to blame for it, by its id.
+// Returns each problem with those who are to blame for it, by its id. `view` is the roster that
+// they were found in.
 pub fn findings_of(
   found: [Problem],
+  view: Roster,
   earlier: Map<Text, Finding>,
   cause: Cause?,
-  worsened: Set<Text>,
 ) -> Map<Text, Finding> {
   spec lists_every_clash = (every it in found { not is_unlisted(it) })
     and every _, it in earlier { not is_unlisted(it.problem) }
   claim every problem in found { result.has(problem.id()) }
   claim every id: Text {
     if result.get(id) is some(it) {
+      is_worsened = has_new_vacancy(it.problem, earlier.get(id), cause, view)
       found.has(it.problem)
         and it.problem.id() == id
-        and is_blamed_fairly(it, earlier.get(id), cause, worsened.has(id), lists_every_clash)
+        and is_blamed_fairly(it, earlier.get(id), cause, is_worsened, lists_every_clash)
+    }
+  }
+
+  // A caller's claims can name this call too, since it doesn't panic.
+  claim every id: Text {
+    if result.get(id) is some(it) {
+      has_new_vacancy(it.problem, earlier.get(id), cause, view) returns _
     }
   }
 
@@ -52,17 +62,18 @@ pub fn findings_of(
   for problem in found {
     invariant every id: Text {
       if findings.get(id) is some(it) {
+        is_worsened = has_new_vacancy(it.problem, earlier.get(id), cause, view)
         found.has(it.problem)
           and it.problem.id() == id
           and (it.problem.fault is :shift(_, :over_hours(_, _))
-            or is_blamed_fairly(it, earlier.get(id), cause, worsened.has(id), lists_every_clash))
+            or is_blamed_fairly(it, earlier.get(id), cause, is_worsened, lists_every_clash))
       }
     }
 
     id = problem.id()
     was = earlier.get(id)
     findings[id] = match problem.fault {
-      :unfilled(_) => posts_finding(problem, was, cause, worsened.has(id))
+      :unfilled(_) => posts_finding(problem, was, cause, has_new_vacancy(problem, was, cause, view))
       :shift(_, :over_hours(_, _)) => Finding { problem, causes: [] }
       else => {
         causes = unlisted_causes(unlisted, problem, was, cause) else causes_of(problem, was, cause)
@@ -234,6 +245,21 @@ pub proof fn more_is_shorter(lacks: [Post], lacked: [Post]) {
   }
 }
 
+// Returns whether the officers that the duty lacked at the last check would no longer fill it. Then
+// it's worse off even if it lacks no more, as when one post was filled and another opened.
+pub fn has_new_vacancy(problem: Problem, was: Finding?, cause: Cause?, view: Roster) -> Bool {
+  :unfilled(lacks) = problem.fault else return false
+  earlier = was else return false
+  :unfilled(lacked) = earlier.problem.fault else return false
+
+  // Matching is slow, and after a planner's own edit, it only matters where a colleague is blamed.
+  if lacks == lacked or (cause is none and earlier.shares.is_empty()) { return false }
+
+  duty = view.duty(problem.duty) else panic("only a duty that's there has vacancies")
+  not staffing.would_fill(duty.posts, view.crew(problem.duty), duty.span.end, lacked)
+}
+
+// `is_worsened` says whether it has a new vacancy.
 fn posts_finding(problem: Problem, was: Finding?, cause: Cause?, is_worsened: Bool) -> Finding {
   claim result.problem == problem
   claim if problem.fault is :unfilled(_) { is_fair_by_post(result, was, cause, is_worsened) }

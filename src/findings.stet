@@ -2,12 +2,12 @@
 // rechecked as part of every publication, so whatever is new or worse is that publication's doing.
 import server/store
 import ./blame {
-  Cause, Finding, findings_of, is_blamed_fairly, is_named, is_unlisted, is_week_of, lasting_of,
+  Cause, Finding, findings_of, has_new_vacancy, is_blamed_fairly, is_named, is_unlisted, is_week_of,
+  lasting_of,
 }
 import ./names { Name }
 import ./problems { Problem }
 import ./roster { Roster }
-import ./staffing { Post }
 
 pub type Findings {
   rows: store.Table<(Name, Text), Finding> = store.Table(),  // by planner and the problem's id
@@ -128,40 +128,6 @@ pub proof fn reads_only_own(one: Findings, other: Findings, owner: Name, planner
   same_members_sorted(one.rows_of(planner), other.rows_of(planner), (a, b) => a.0 < b.0)
 }
 
-// Returns the ids of the vacancies that wouldn't be filled by the officers that they lacked at the
-// last check. One may be no larger than it was, if a post was filled and another opened. After a
-// planner's own edit, that only matters where a colleague is blamed.
-pub fn Findings.new_vacancies(
-  self,
-  planner: Name,
-  found: [Problem],
-  cause: Cause?,
-  preview: fn() -> Roster,
-) -> Set<Text> {
-  var changed = List<(Problem, List<Post>)>()
-  for problem in found {
-    :unfilled(lacks) = problem.fault else continue
-    was = @rows.get((planner, problem.id())) else continue
-    if cause is none and was.shares.is_empty() { continue }
-    if was.problem.fault is :unfilled(lacked) and lacked != lacks {
-      changed.push((problem, lacked))
-    }
-  }
-
-  var ids = Set<Text>()
-  if changed.is_empty() { return ids }
-
-  view = preview()
-  for (problem, lacked) in changed {
-    duty = view.duty(problem.duty) else panic("only a duty that's there has vacancies")
-    if not staffing.would_fill(duty.posts, view.crew(problem.duty), duty.span.end, lacked) {
-      ids.add(problem.id())
-    }
-  }
-
-  ids
-}
-
 // Returns whether the planner's `hours` problems were saved without their weeks. They all come from
 // one check, so the first will tell.
 pub fn Findings.lacks_weeks(self, planner: Name) -> Bool {
@@ -186,33 +152,27 @@ spec fn is_plain(before: Findings, planner: Name, found: [Problem]) -> Bool {
   }
 }
 
-// Saves a new check of a planner's draft. `cause` is the publication that led to it, or none if the
-// planner edited the draft. The vacancies whose ids are in `worsened` are worse, whatever their
-// size.
-pub fn Findings.update(
-  edit self,
-  planner: Name,
-  found: [Problem],
-  cause: Cause?,
-  worsened: Set<Text>,
-) {
+// Saves a new check of a planner's draft, which found these problems in `view`. `cause` is the
+// publication that led to it, or none if the planner edited the draft.
+pub fn Findings.update(edit self, planner: Name, found: [Problem], view: Roster, cause: Cause?) {
   claim @differs_only_for(old self, planner) and @are_of(planner, found)
 
   // Each has the right causes, by the rule for its kind.
   claim every id: Text {
     if @rows.row((planner, id)) is some(it) {
       was = (old @rows).row((planner, id))
-      is_blamed_fairly(it, was, cause, worsened.has(id), is_plain(old self, planner, found))
+      is_worsened = has_new_vacancy(it.problem, was, cause, view)
+      is_blamed_fairly(it, was, cause, is_worsened, is_plain(old self, planner, found))
     }
   }
 
   claim @names_weeks(planner)
 
-  // This holds whatever is in `worsened`.
+  // This holds whichever vacancies count as new.
   claim @spares_bystanders(old self, planner)
 
   earlier = @all_of(planner)
-  findings = findings_of(found, earlier, cause, worsened)
+  findings = findings_of(found, view, earlier, cause)
   @replace(planner, earlier, findings)
 }
 

@@ -2,7 +2,7 @@ import ./examples { assign, roster_of, set }
 import ./problems { Drafted }
 import ./working_time
 
-test "a bystander isn't named, even if every problem is said to be worse" {
+test "a bystander isn't named, even in a roster where the vacancy would be a new one" {
   changes = [set("a", 0, 13, ["dog"]), assign("a", "pc1"), set("b", 14, 22), assign("b", "pc1")]
   var live = roster_of([])
   live.set_limits(examples.at_hour(0), working_time.Limits {
@@ -10,18 +10,14 @@ test "a bystander isn't named, even if every problem is said to be worse" {
     max_week: 20 * 60,
   })
 
-  found = problems.of_draft(live, changes.map(change => Drafted { change }))
+  tried = problems.dry_run(live, changes.map(change => Drafted { change }))
 
   var saved = Findings()
-  saved.update("ann", found, none, Set())
+  saved.update("ann", tried.found, tried.view, none)
   before = saved.of("ann")
   expect ["posts/a", "length/a/pc1", "clash/a/pc1/b", "hours/a/pc1"].all(id => before.has(id))
 
-  saved.update(
-    "ann",
-    found,
-    Cause { planner: "bob", publication: 1 },
-    Set.of(found.map(it => it.id())),
-  )
+  worse = tried.view.with_changes([set("a", 0, 13, ["dog", "horse"])])
+  saved.update("ann", tried.found, worse, Cause { planner: "bob", publication: 1 })
   expect saved.of("ann") == before
 }

@@ -114,21 +114,25 @@ spec fn is_dry_run(live: Roster, after: Roster, changes: [Change]) -> Bool {
   is_lawful(live) and after.differs_only_by(live, changes) and after.bookings_match()
 }
 
-// Returns all that stops the draft from being published. A duty's own change has to come before
-// the assignments to it. A long week may be there twice.
-pub fn of_draft(live: Roster, draft: [Drafted]) -> List<Problem> {
-  claim if result.is_empty() {
+// The roster as a draft would leave it, and all that stops the draft from being published.
+pub data DryRun { view: Roster, found: List<Problem> }
+
+pub fn of_draft(live: Roster, draft: [Drafted]) -> List<Problem> { dry_run(live, draft).found }
+
+// A duty's own change has to come before the assignments to it. A long week may be found twice.
+pub fn dry_run(live: Roster, draft: [Drafted]) -> DryRun {
+  claim if result.found.is_empty() {
     every entry in draft {
       entry.change.action is :assign(_) | :unassign(_)
         or entry.basis == live.duties.row(entry.change.duty)
     }
   }
 
-  claim if result.is_empty() {
+  claim if result.found.is_empty() {
     every entry in draft { knows_whole_crew(entry, live) }
   }
 
-  claim if result.is_empty() and is_lawful(live) {
+  claim if result.found.is_empty() and is_lawful(live) {
     view = live.with_changes(draft.map(entry => entry.change))
     is_lawful(view) and leaves_none_shorter(live, view) and keeps_named_officers(live, view)
   }
@@ -148,7 +152,7 @@ pub fn of_draft(live: Roster, draft: [Drafted]) -> List<Problem> {
 
   found.append(post_problems(live, after, changes))
   found.append(time_problems(live, after, changes))
-  found
+  DryRun { view: after, found }
 }
 
 // Returns the problems of a roster in which only this officer's skills have changed.

@@ -122,9 +122,8 @@ fn State.recheck(edit self, planner: Name, cause: Cause?) {
   claim if @drafts.is_valid() { @is_up_to_date(planner) }
   claim @findings.spares_bystanders(old @findings, planner)
 
-  found = problems.of_draft(@live, @drafts.entries_of(planner))
-  worsened = @findings.new_vacancies(planner, found, cause, () => @preview(planner))
-  @findings.update(planner, found, cause, worsened)
+  tried = problems.dry_run(@live, @drafts.entries_of(planner))
+  @findings.update(planner, tried.found, tried.view, cause)
 }
 
 // Earlier releases didn't save a draft's long weeks, left other posts empty, and let a named

@@ -8,6 +8,7 @@ import ./blame {
 import ./names { Name }
 import ./problems { Problem }
 import ./roster { Roster }
+import ./warnings { Warning }
 
 pub type Findings {
   rows: store.Table<(Name, Text), Finding> = store.Table(),  // by planner and the problem's id
@@ -86,19 +87,14 @@ spec fn Findings.is_as_it_was(
   }
 }
 
-// Returns the findings that a planner is shown, by their ids. What's only kept for working out the
-// blame is left out, so that a change to it sends no notice.
-pub fn Findings.of(self, planner: Name) -> Map<Text, Finding> {
-  var all = @all_of(planner)
-  all.retain((_, finding) => finding.problem.is_listed())
-  for _, edit finding in all {
-    finding.problem.span = none
-    finding.problem.live_gaps.clear()
-    finding.lasting = none
-    finding.shares.clear()
+// Returns what the planner is shown, by each problem's id.
+pub fn Findings.warnings_for(self, planner: Name) -> Map<Text, Warning> {
+  var shown = Map<Text, Warning>()
+  for ((_, id), finding) in @rows_of(planner) {
+    if warnings.of(finding) is some(warning) { shown[id] = warning }
   }
 
-  all
+  shown
 }
 
 fn Findings.all_of(self, planner: Name) -> Map<Text, Finding> {
@@ -123,7 +119,7 @@ fn Findings.rows_of(self, planner: Name) -> List<((Name, Text), Finding)> {
 pub proof fn reads_only_own(one: Findings, other: Findings, owner: Name, planner: Name) {
   require other.differs_only_for(one, owner), planner != owner
   claim identical(one.all_of(planner), other.all_of(planner))
-  claim identical(one.of(planner), other.of(planner))
+  claim identical(one.warnings_for(planner), other.warnings_for(planner))
 
   same_members_sorted(one.rows_of(planner), other.rows_of(planner), (a, b) => a.0 < b.0)
 }

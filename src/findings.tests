@@ -14,10 +14,10 @@ test "a bystander isn't named, even in a roster where the vacancy would be a new
 
   var saved = Findings()
   saved.update("ann", tried.found, tried.view, none)
-  before = saved.of("ann")
+  before = saved.warnings_for("ann")
   expect ["posts/a", "length/a/pc1", "clash/a/pc1/b", "hours/a/pc1"].all(id => before.has(id))
 
   worse = tried.view.with_changes([set("a", 0, 13, ["dog", "horse"])])
   saved.update("ann", tried.found, worse, Cause { planner: "bob", publication: 1 })
-  expect saved.of("ann") == before
+  expect saved.warnings_for("ann") == before
 }

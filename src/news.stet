@@ -2,17 +2,17 @@
 // with what the client has been told, so a slow client needs no outbox and holds nobody up.
 import zone { Zone }
 import server/store
-import ./blame { Finding }
 import ./findings { reads_only_own }
 import ./names { Name }
 import ./state { Publication, State }
+import ./warnings { Warning }
 import ./wording
 
 // What one connection has been told.
 pub type News {
   planner: Name,
   pub readonly last_publication: Size,
-  findings: Map<Text, Finding> = Map(),
+  told: Map<Text, Warning> = Map(),
 }
 
 // A new connection is told all of its draft's problems, but only the publications that follow.
@@ -21,15 +21,15 @@ pub fn News.new(state: State, planner: Name) -> News {
 }
 
 pub fn News.is_behind(self, state: State) -> Bool {
-  state.publications.has(@last_publication + 1) or state.findings.of(@planner) != @findings
+  state.publications.has(@last_publication + 1) or state.findings.warnings_for(@planner) != @told
 }
 
 // Returns the lines that bring the client up to date.
 pub fn News.catch_up(edit self, state: State, local: Zone) -> Text {
-  findings = state.findings.of(@planner)
-  text = @notices(state.publications, findings, local)
+  current = state.findings.warnings_for(@planner)
+  text = @notices(state.publications, current, local)
   @last_publication = state.publications.size()
-  @findings = findings
+  @told = current
   text
 }
 
@@ -37,7 +37,7 @@ pub fn News.catch_up(edit self, state: State, local: Zone) -> Text {
 fn News.notices(
   self,
   publications: store.Table<Int, Publication>,
-  findings: Map<Text, Finding>,
+  current: Map<Text, Warning>,
   local: Zone,
 ) -> Text {
   var text = ""
@@ -45,12 +45,12 @@ fn News.notices(
     text.add("* {wording.headline(local, row.key(), row.value())}\n")
   }
 
-  for id, _ in @findings {
-    if not findings.has(id) { text.add("* CLEARED {id}\n") }
+  for id, _ in @told {
+    if not current.has(id) { text.add("* CLEARED {id}\n") }
   }
 
-  for id, finding in findings {
-    if @findings.get(id) != finding { text.add("* {wording.finding(local, finding)}\n") }
+  for id, warning in current {
+    if @told.get(id) != warning { text.add("* {wording.warning(local, id, warning)}\n") }
   }
 
   text

@@ -50,9 +50,6 @@ pub fn Problem.id(self) -> Text {
   }
 }
 
-// The others are only saved so that the right colleagues can be named.
-pub fn Problem.is_listed(self) -> Bool { @fault is not :shift(_, :unlisted(_)) | :long_week(_, _) }
-
 // Whether one problem has got worse. This is none if the two are of different kinds, or of a kind
 // that isn't blamed as a whole.
 pub spec fn has_worsened(was: Fault, now: Fault) -> Bool? {

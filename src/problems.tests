@@ -1,4 +1,5 @@
 import ./examples { assign, at_hour, cancel, officer_with, period, roster_of, set, unassign }
+import ./warnings
 
 // On Monday, pc1 drives the late patrol. Tuesday's early patrol needs nobody yet.
 fn monday() -> Roster {
@@ -115,7 +116,7 @@ test "hours count the live shifts that are almost a week before or after" {
   // The live shifts make exactly 60 hours, from hour 0 to hour 108.
   (from, is_over) = each((167, true), (168, false), (-61, true), (-62, false))
   found = of_draft(live, drafted(live, [set("extra", from, from + 2), assign("extra", "pc1")]))
-  expect found.filter(problem => problem.is_listed()).map(problem => problem.id())
+  expect found.filter(problem => warnings.is_shown(problem)).map(problem => problem.id())
     == if is_over { ["hours/extra/pc1"] } else { [] }
 }
 

@@ -17,7 +17,7 @@ import ./working_time { default_limits }
 pub fn run(state: State, planner: Name, local: Zone, query: Query) -> Text {
   lines = match query {
     :draft => state.drafts.changes_of(planner).map(change => wording.change(local, change))
-    :check => state.findings.of(planner).map((_, finding) => wording.finding(local, finding))
+    :check => state.findings.warnings_for(planner).map((id, it) => wording.warning(local, id, it))
     :publication(number) => {
       found = state.publications.get(number)
         else fail Rejection(:missing, "there's no publication {number}")

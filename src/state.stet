@@ -14,6 +14,7 @@ import ./rejection { Rejection }
 import ./roster { are_in_order, asks, Change, Roster }
 import ./staffing { Officer }
 import ./stand_downs { Skip, StandDowns }
+import ./warnings
 import ./working_time { Limits, Shift }
 
 pub type Content =
@@ -213,7 +214,7 @@ pub fn State.publish_draft(edit self, planner: Name, now: Moment) -> Int {
   if draft.is_empty() { fail Rejection(:empty, "your draft has no changes") }
   found = problems.of_draft(@live, draft)
   if not found.is_empty() {
-    count = found.count(problem => problem.is_listed())
+    count = found.count(problem => warnings.is_shown(problem))
     fail Rejection(:broken, "your draft has {count.with_noun("problem", "problems")}")
   }
 

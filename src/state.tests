@@ -20,8 +20,8 @@ fn State.publish(edit self, planner: Name, changes: [Change]) {
 
 // Lists Ann's problems, each with the planners who are blamed for it.
 fn State.blame(self) -> List<Text> {
-  @findings.of("ann")
-    .map((id, finding) => "{id}:{finding.causes.map(it => " {it.planner}").join("")}")
+  @findings.warnings_for("ann")
+    .map((id, warning) => "{id}:{warning.causes.map(it => " {it.planner}").join("")}")
 }
 
 test "only the publication that breaks a change is blamed, until it's put right" {
@@ -120,10 +120,10 @@ test "a colleague is still named when an officer with two skills moves their vac
   _ = state.publish_officer("sue", now, "pc1", officer_with(["driver", "medic"]))
   state.add_to_draft("ann", [unassign("late", "pc2"), unassign("late", "pc3")])
   state.publish("bob", [unassign("late", "pc4")])
-  before = state.findings.of("ann")["posts/late"].problem.fault
+  before = state.findings.warnings_for("ann")["posts/late"].flaw
 
   state.add_to_draft("ann", [set("late", 14, 22, ["medic", "driver"])])
-  expect state.findings.of("ann")["posts/late"].problem.fault != before
+  expect state.findings.warnings_for("ann")["posts/late"].flaw != before
   expect state.blame() == ["posts/late: bob"]
 }
 
@@ -241,11 +241,11 @@ test "a colleague is named with their latest publication whose week is still ove
   state.add_to_draft("ann", shift_on(20, "a", 10))
   state.publish("bob", shift_on(15, "before", 8))
   state.publish("bob", shift_on(25, "after", 8))
-  expect state.findings.of("ann")["hours/a/pc1"].causes
+  expect state.findings.warnings_for("ann")["hours/a/pc1"].causes
     == [Cause { planner: "bob", publication: 5 }]
 
   state.publish("cat", [cancel("after")])
-  expect state.findings.of("ann")["hours/a/pc1"].causes
+  expect state.findings.warnings_for("ann")["hours/a/pc1"].causes
     == [Cause { planner: "bob", publication: 4 }]
 }
 
@@ -284,7 +284,9 @@ fn on_hours(from: Int, to: Int) -> List<Change> {
 }
 
 fn State.blame_for(self, other: Name) -> List<Name>? {
-  @findings.of("ann").get("clash/day/pc1/{other}").map(it => it.causes.map(cause => cause.planner))
+  @findings.warnings_for("ann")
+    .get("clash/day/pc1/{other}")
+    .map(it => it.causes.map(cause => cause.planner))
 }
 
 test "a colleague who removes a clash isn't blamed for the one that's listed in its place" {
@@ -301,7 +303,7 @@ test "a colleague is named for a clash that wasn't listed when they brought it" 
   state.add_to_draft("ann", on_hours(0, 10))
   state.publish("bob", on_hours(10, 11))
   state.publish("cat", [set("other", 100, 101)])
-  expect state.findings.of("ann").size == 20
+  expect state.findings.warnings_for("ann").size == 20
   expect state.publish_draft("ann", now) fails Rejection {
     message: "your draft has 20 problems",
     ..,

@@ -1,16 +1,15 @@
 // How the server's values are written in its lines. Where a command sets a value, the value is
 // written as that command.
 import zone { Zone }
-import ./blame { Finding }
 import ./calendar { format_length, format_time, Minute, Period, Span }
 import ./cover { Candidate }
 import ./names { Name }
-import ./problems { Problem }
 import ./roster { Change, Duty }
 import ./staffing { Need, Officer, Post }
 import ./stand_downs { Skip }
 import ./state { Content, Publication }
-import ./working_time { Breach, Limits }
+import ./warnings { Warning }
+import ./working_time { Limits }
 
 pub fn officer(local: Zone, name: Name, record: Officer) -> Text {
   var line = "OFFICER {name}"
@@ -93,34 +92,24 @@ pub fn content(local: Zone, it: Content) -> List<Text> {
 
 // ## Problems
 
-pub fn finding(local: Zone, it: Finding) -> Text {
+pub fn warning(local: Zone, id: Str, it: Warning) -> Text {
   causes = it.causes.map(cause => "{cause.planner} in {cause.publication}")
   blame = if causes.is_empty() { "your own" } else { "by {causes.join(", ")}" }
-  changes = it.problem.changes.join(", ")
-  "BROKEN {it.problem.id()} | {changes} | {problem(local, it.problem)} | {blame}"
+  "BROKEN {id} | {it.changes.join(", ")} | {flaw(local, it)} | {blame}"
 }
 
-fn problem(local: Zone, it: Problem) -> Text {
-  match it.fault {
-    :shift(name, wrong) => "{name} {breach(it.duty, wrong)}"
+fn flaw(local: Zone, it: Warning) -> Text {
+  match it.flaw {
+    :clash(name, other, gap, _) if gap < 0 => "{name} would be on both {it.duty} and {other}"
+    :clash(name, other, gap, min_rest) => "{name} would rest {format_length(gap)} between {it.duty} and {other}, and needs {format_length(min_rest)}"
+    :too_long(name, minutes, limit) =>
+      "{name} would work {format_length(minutes)} in one shift, and may work {format_length(limit)}"
+    :over_hours(name, minutes, limit) => "{name} would work {format_length(minutes)} in seven days, and may work {format_length(limit)}"
+    :absent(name, minutes) => "{name} is absent for {format_length(minutes)} of {it.duty}"
     :unfilled(vacancies) => "{it.duty} would lack {vacancies.map(each => post(each)).join(" ")}"
     :no_duty(_) => "there's no duty {it.duty}"
     :overtaken(none) => "{it.duty} has been canceled"
     :overtaken(some(now)) => "{it.duty} is now {duty(local, now)}"
     :joined(name) => "{name} has been assigned to {it.duty}"
-    :long_week(name, _) => "{name} would work too long in the seven days that end with {it.duty}"
-    :absent(name, minutes) => "{name} is absent for {format_length(minutes)} of {it.duty}"
-  }
-}
-
-fn breach(name: Name, it: Breach) -> Text {
-  match it {
-    :clash(other, gap, _) if gap < 0 => "would be on both {name} and {other}"
-    :clash(other, gap, min_rest) => "would rest {format_length(gap)} between {name} and {other}, and needs {format_length(min_rest)}"
-    :too_long(minutes, limit) =>
-      "would work {format_length(minutes)} in one shift, and may work {format_length(limit)}"
-    :over_hours(minutes, limit) =>
-      "would work {format_length(minutes)} in seven days, and may work {format_length(limit)}"
-    :unlisted(_) => "would have more clashes"
   }
 }

@@ -3,18 +3,18 @@
 import zone { Zone }
 import server/saved_state
 import ../access
-import ../blame { Cause, Finding }
+import ../blame { Cause }
 import ../calendar
 import ../commands
 import ../examples { assign }
 import ../names { Name }
 import ../news { News }
-import ../problems { Problem }
 import ../protocol { Command }
 import ../queries
 import ../rejection { Rejection }
 import ../staffing { Post }
 import ../state { State }
+import ../warnings { Warning }
 import ./board { Board, officers }
 import ./dice { Dice, duties }
 import ./draft { Draft }
@@ -100,15 +100,13 @@ fn expect_true_gaps(gaps: Map<Name, List<Post>>, live: Board) {
   }
 }
 
-fn trouble_of(finding: Finding) -> Trouble {
-  named = Trouble { change: finding.problem.changes.join(", "), causes: finding.causes }
-  match finding.problem.fault {
-    :shift(_, :clash(_, gap, needed)) => Trouble { ..named, excess: needed - gap }
-    :shift(_, :too_long(minutes, limit)) => Trouble { ..named, excess: minutes - limit }
-    :shift(_, :over_hours(minutes, limit)) => Trouble { ..named, excess: minutes - limit }
-    :shift(_, :unlisted(_)) => panic("these games have too few duties")
+fn trouble_of(warning: Warning) -> Trouble {
+  named = Trouble { change: warning.changes.join(", "), causes: warning.causes }
+  match warning.flaw {
+    :clash(_, _, gap, needed) => Trouble { ..named, excess: needed - gap }
+    :too_long(_, minutes, limit) => Trouble { ..named, excess: minutes - limit }
+    :over_hours(_, minutes, limit) => Trouble { ..named, excess: minutes - limit }
     :unfilled(posts) => Trouble { ..named, change: none, excess: posts.sum(post => post.count) }
-    :long_week(_, _) => panic("a week isn't listed")
     :absent(_, minutes) => Trouble { ..named, excess: minutes }
     :no_duty(_) | :joined(_) => named
     :overtaken(live_duty) => Trouble { ..named, live_duty }
@@ -117,39 +115,39 @@ fn trouble_of(finding: Finding) -> Trouble {
 
 fn expect_true_findings(state: State, model: Model, planner: Name) {
   draft = model.drafts[planner]
-  found = state.findings.of(planner)
+  found = state.findings.warnings_for(planner)
   expect found.is_empty() == draft.works_on(model.live)
   expect Map.of_pairs(found.map((id, it) => (id, trouble_of(it)))) == model.troubles[planner]
 
-  for _, finding in found {
-    :unfilled(lacking) = finding.problem.fault else continue
+  for _, warning in found {
+    :unfilled(lacking) = warning.flaw else continue
     view = draft.laid_over(model.live)
-    expect view.is_put_right_by(finding.problem.duty, lacking)
-    expect lacking == view.lacking(finding.problem.duty)
-    expect_fair_vacancy(view, draft, finding.problem)
+    expect view.is_put_right_by(warning.duty, lacking)
+    expect lacking == view.lacking(warning.duty)
+    expect_fair_vacancy(view, draft, warning)
   }
 }
 
 // A vacancy lists a removal just if taking it back would fill a post. It lists the draft's other
 // changes to its duty, except the assignments that fill one. There may be several ways to fill as
 // many, and any will do.
-fn expect_fair_vacancy(view: Board, draft: Draft, problem: Problem) {
-  changes = draft.changes().filter(change => change.duty == problem.duty)
-  listed = changes.filter(change => problem.changes.has(change.label()))
-  expect not listed.is_empty() and listed.size == problem.changes.size
+fn expect_fair_vacancy(view: Board, draft: Draft, warning: Warning) {
+  changes = draft.changes().filter(change => change.duty == warning.duty)
+  listed = changes.filter(change => warning.changes.has(change.label()))
+  expect not listed.is_empty() and listed.size == warning.changes.size
 
-  crew = view.crew(problem.duty)
-  useful = crew.filter(officer => not listed.has(assign(problem.duty, officer)))
-  expect view.most_seated(problem.duty, useful) == view.most_seated(problem.duty, crew)
+  crew = view.crew(warning.duty)
+  useful = crew.filter(officer => not listed.has(assign(warning.duty, officer)))
+  expect view.most_seated(warning.duty, useful) == view.most_seated(warning.duty, crew)
 
-  seated = useful.filter(officer => changes.has(assign(problem.duty, officer)))
-  expect view.most_seated(problem.duty, seated) == seated.size
+  seated = useful.filter(officer => changes.has(assign(warning.duty, officer)))
+  expect view.most_seated(warning.duty, seated) == seated.size
 
   var harmless = 0
   for change in changes {
     :unassign(officer) = change.action else continue
     would_help =
-      view.most_seated(problem.duty, crew + [officer]) > view.most_seated(problem.duty, crew)
+      view.most_seated(warning.duty, crew + [officer]) > view.most_seated(warning.duty, crew)
     expect listed.has(change) == would_help
     if not would_help { harmless += 1 }
   }
@@ -240,7 +238,9 @@ fn play(
       expect state.drafts.changes_of(planner) == model.drafts[planner].changes()
       expect_true_findings(state, model, planner)
       expect_told(edit screens[planner], state, planner)
-      for id, finding in state.findings.of(planner) { seen.add_problem(id, finding.causes) }
+      for id, warning in state.findings.warnings_for(planner) {
+        seen.add_problem(id, warning.causes)
+      }
     }
   }
 

@@ -7,8 +7,7 @@ import ./names { Name }
 import ./protocol { Command }
 import ./rejection { Rejection }
 import ./roster { Change }
-import ./stand_downs { Skip }
-import ./state { State }
+import ./state { Receipt, State }
 import ./wording
 
 // Returns the reply.
@@ -34,12 +33,12 @@ pub fn run(edit state: State, user: User, local: Zone, now: Moment, command: Com
   // The reply to a PRESENT lists just what its publication does, and the duties in its time that
   // still wait.
   claim if succeeds and command is :present(officer, period) {
-    any number: Int, made: List<Change>, skipped: List<Skip> {
-      (old state.publications).row(number) is none
-        and state.publications.row(number)?.content == :returned(officer, period, made)
-        and result == listing(local, officer, made, skipped, number)
+    any it: Receipt {
+      (old state.publications).row(it.number) is none
+        and state.publications.row(it.number)?.content == :returned(officer, period, it.changes)
+        and result == wording.receipt(local, it)
         and if (old state).is_valid() {
-          state.stand_downs.are_due(state.live, skipped, officer, period)
+          state.stand_downs.are_due(state.live, it.skipped, officer, period)
         }
     }
   }
@@ -71,13 +70,11 @@ pub fn run(edit state: State, user: User, local: Zone, now: Moment, command: Com
     }
     :absent(officer, period) => {
       user.check_is_supervisor()
-      (number, changes) = state.publish_absence(user.name, now, officer, period)
-      return listing(local, officer, changes, [], number)
+      return wording.receipt(local, state.publish_absence(user.name, now, officer, period))
     }
     :present(officer, period) => {
       user.check_is_supervisor()
-      (number, returns, skipped) = state.publish_presence(user.name, now, officer, period)
-      return listing(local, officer, returns, skipped, number)
+      return wording.receipt(local, state.publish_presence(user.name, now, officer, period))
     }
   }
 
@@ -93,10 +90,4 @@ fn check_years(local: Zone, changes: [Change]) {
       fail Rejection(:broken, "{change.label()} is outside the years 2000 to 2999")
     }
   }
-}
-
-fn listing(local: Zone, officer: Name, changes: [Change], skipped: [Skip], number: Int) -> Text {
-  lines =
-    changes.map(it => wording.change(local, it)) + skipped.map(it => wording.skip(officer, it))
-  (lines + ["OK {number}\n"]).join("\n")
 }

@@ -57,7 +57,7 @@ pub spec fn StandDowns.is_due(
     and period.start < it.span.end
 }
 
-// The skips are of just the duties that are due.
+// The skips are the officer's, and of just the duties that are due.
 pub spec fn StandDowns.are_due(
   self,
   live: Roster,
@@ -65,7 +65,7 @@ pub spec fn StandDowns.are_due(
   officer: Name,
   period: Period,
 ) -> Bool {
-  every duty: Name {
+  (every it in skipped { it.officer == officer }) and every duty: Name {
     (any it in skipped { it.duty == duty }) == @is_due(live, duty, officer, period)
   }
 }
@@ -79,26 +79,29 @@ pub fn StandDowns.duties_of(self, officer: Name) -> List<Name> {
   @rows.all_with_key(it => it.officer, officer).keys().map(key => key.0)
 }
 
+// A duty that waits for an officer, with the times that it has now.
+pub data Due { duty: Name, span: Span }
+
 // Returns the duties that wait for the officer and now overlap the period, by start and then name.
-pub fn StandDowns.during(self, live: Roster, officer: Name, period: Period) -> List<(Name, Span)> {
+pub fn StandDowns.during(self, live: Roster, officer: Name, period: Period) -> List<Due> {
   claim every it in result {
-    @is_due(live, it.0, officer, period) and live.duties.row(it.0)?.span == it.1
+    @is_due(live, it.duty, officer, period) and live.duties.row(it.duty)?.span == it.span
   }
 
   claim every duty: Name {
     if @is_due(live, duty, officer, period) {
-      any it in result { it.0 == duty }
+      any it in result { it.duty == duty }
     }
   }
 
-  claim result.all_distinct(it => it.0)
+  claim result.all_distinct(it => it.duty)
 
   all = @duties_of(officer).map(duty => {
-    (duty, live.span(duty) else panic("a canceled duty is forgotten"))
+    Due { duty, span: live.span(duty) else panic("a canceled duty is forgotten") }
   })
 
-  overlapping = all.filter(((_, span)) => span.start < period.end and period.start < span.end)
-  overlapping.sorted_by(it => (it.1.start, it.0[..]))
+  overlapping = all.filter(it => it.span.start < period.end and period.start < it.span.end)
+  overlapping.sorted_by(it => (it.span.start, it.duty[..]))
 }
 
 // ## Changing
@@ -150,7 +153,10 @@ fn StandDowns.forget(edit self, duty: Name) {
 pub type Obstacle = absent | clash | length | hours
 
 // A duty that wasn't given back, and what was in the way when it was tried.
-pub data Skip { duty: Name, obstacle: Obstacle }
+pub data Skip { duty: Name, officer: Name, obstacle: Obstacle }
+
+// What came of the duties that were tried, each earliest first.
+pub data Comeback { returns: List<Change>, skipped: List<Skip> }
 
 // No roster that keeps the force's rules has the officer on this duty as well as those that they're
 // on now.
@@ -167,46 +173,42 @@ spec fn is_open(live: Roster, duty: Name, officer: Name, span: Span) -> Bool {
 
 // Puts the officer on each of the duties in turn. They may still be absent for one, and their other
 // shifts, its times or the rules may have changed since they came off it. So each gets the same
-// check as a draft, and is left out if it has a problem. Returns the changes, and what was left
-// out.
-pub fn put_back(
-  edit live: Roster,
-  officer: Name,
-  duties: [(Name, Span)],
-) -> (List<Change>, List<Skip>) {
+// check as a draft, and is left out if it has a problem.
+pub fn put_back(edit live: Roster, officer: Name, duties: [Due]) -> Comeback {
   spec is_sound = is_lawful(old live)
-    and duties.all_distinct(it => it.0)
-    and every it in duties { is_open(old live, it.0, officer, it.1) }
+    and duties.all_distinct(it => it.duty)
+    and every it in duties { is_open(old live, it.duty, officer, it.span) }
 
-  claim every change in result.0 {
-    change.action == :assign(officer) and any it in duties { it.0 == change.duty }
+  claim every change in result.returns {
+    change.action == :assign(officer) and any it in duties { it.duty == change.duty }
   }
 
+  claim every it in result.skipped { it.officer == officer }
   claim if is_sound { is_lawful(live) and live.includes(old live) }
   claim if is_sound {
     every duty: Name, it: Name {
       live.has_booking(duty, it)
-        == ((old live).has_booking(duty, it) or asks(result.0, duty, :assign(it)))
+        == ((old live).has_booking(duty, it) or asks(result.returns, duty, :assign(it)))
     }
   }
 
   claim if is_sound {
     every it in duties {
-      live.has_booking(it.0, officer) or cannot_add(live, it.0, officer)
+      live.has_booking(it.duty, officer) or cannot_add(live, it.duty, officer)
     }
   }
 
   claim if is_sound {
     every duty: Name {
-      (any it in result.1 { it.duty == duty })
-        == ((any it in duties { it.0 == duty }) and not live.has_booking(duty, officer))
+      (any it in result.skipped { it.duty == duty })
+        == ((any it in duties { it.duty == duty }) and not live.has_booking(duty, officer))
     }
   }
 
   var made = List<Change>(), skipped = List<Skip>()
-  for at, (duty, span) in duties {
+  for at, Due { duty, span } in duties {
     invariant every change in made {
-      change.action == :assign(officer) and any i in 0..at { duties[i].0 == change.duty }
+      change.action == :assign(officer) and any i in 0..at { duties[i].duty == change.duty }
     }
 
     invariant if is_sound { is_lawful(live) and live.includes(old live) }
@@ -219,24 +221,24 @@ pub fn put_back(
 
     invariant if is_sound {
       every i in 0..at {
-        live.has_booking(duties[i].0, officer) or cannot_add(live, duties[i].0, officer)
+        live.has_booking(duties[i].duty, officer) or cannot_add(live, duties[i].duty, officer)
       }
     }
 
     invariant if is_sound {
       every name: Name {
         (any it in skipped { it.duty == name })
-          == ((any i in 0..at { duties[i].0 == name }) and not live.has_booking(name, officer))
+          == ((any i in 0..at { duties[i].duty == name }) and not live.has_booking(name, officer))
       }
     }
 
     match try_booking(edit live, duty, officer, span) {
       none => made.push(Change { duty, action: :assign(officer) })
-      some(obstacle) => skipped.push(Skip { duty, obstacle })
+      some(obstacle) => skipped.push(Skip { duty, officer, obstacle })
     }
   }
 
-  (made, skipped)
+  Comeback { returns: made, skipped }
 }
 
 // Books the officer, or else returns why not.

@@ -13,7 +13,7 @@ import ./problems { Drafted }
 import ./rejection { Rejection }
 import ./roster { are_in_order, asks, Change, Roster }
 import ./staffing { Officer }
-import ./stand_downs { Skip, StandDowns }
+import ./stand_downs { Comeback, Skip, StandDowns }
 import ./warnings
 import ./working_time { Limits, Shift }
 
@@ -26,6 +26,13 @@ pub type Content =
   | returned(officer: Name, period: Period, returns: List<Change>)
 
 pub data Publication { planner: Name, at: Moment, content: Content }
+
+// What an ABSENT or a PRESENT did, for its reply.
+pub data Receipt {
+  number: Int,               // its publication's
+  changes: List<Change>,     // what it changed in the live roster's duties and crews
+  skipped: List<Skip> = [],  // the duties that a PRESENT left out, earliest first
+}
 
 pub type State {
   pub readonly live: Roster = Roster(),
@@ -282,15 +289,15 @@ pub fn State.publish_limits(
   @record(Publication { planner, at: now, content: :limits(from, limits) })
 }
 
-// Also returns the changes that took the officer off their duties, earliest first, and then any
-// that keep the part of one that they'd worked.
+// Its changes take the officer off their duties, earliest first, and then
+// keep the part of one that they'd worked.
 pub fn State.publish_absence(
   edit self,
   planner: Name,
   now: Moment,
   officer: Name,
   period: Period,
-) -> (Int, List<Change>) {
+) -> Receipt {
   claim fails == ((old @live).officers.row(officer) is none)
   claim if succeeds and (old self).is_valid() {
     @is_valid()
@@ -364,18 +371,17 @@ pub fn State.publish_absence(
   }
 
   number = @record(Publication { planner, at: now, content: :absent(officer, period, changes) })
-  (number, changes)
+  Receipt { number, changes }
 }
 
-// Also returns the changes that put the officer back on their duties, and the duties that were left
-// out, each earliest first.
+// Its changes put the officer back on their duties, earliest first.
 pub fn State.publish_presence(
   edit self,
   planner: Name,
   now: Moment,
   officer: Name,
   period: Period,
-) -> (Int, List<Change>, List<Skip>) {
+) -> Receipt {
   claim if succeeds and (old self).is_valid() {
     @is_valid() and @has_checked_every_draft(old @drafts) and leaves_none_shorter(old @live, @live)
   }
@@ -397,18 +403,18 @@ pub fn State.publish_presence(
   claim if succeeds and (old self).is_valid() {
     every duty: Name, it: Name {
       @live.has_booking(duty, it)
-        == ((old @live).has_booking(duty, it) or asks(result.1, duty, :assign(it)))
+        == ((old @live).has_booking(duty, it) or asks(result.changes, duty, :assign(it)))
     }
   }
 
   claim if succeeds {
-    (old @publications).row(result.0) is none
-      and @publications.row(result.0)?.content == :returned(officer, period, result.1)
+    (old @publications).row(result.number) is none
+      and @publications.row(result.number)?.content == :returned(officer, period, result.changes)
   }
 
   // Each is one that an absence took this officer off, and that they weren't on.
   claim if succeeds and (old self).is_valid() {
-    every it in result.1 {
+    every it in result.changes {
       it.action == :assign(officer)
         and (old @stand_downs).is_due(old @live, it.duty, officer, period)
         and not (old @live).has_booking(it.duty, officer)
@@ -433,7 +439,7 @@ pub fn State.publish_presence(
   }
 
   claim if succeeds and (old self).is_valid() {
-    @stand_downs.are_due(@live, result.2, officer, period)
+    @stand_downs.are_due(@live, result.skipped, officer, period)
   }
 
   @live.check_officer(officer)
@@ -449,14 +455,14 @@ pub fn State.publish_presence(
   }
 
   due = @stand_downs.during(@live, officer, period)
-  (returns, skipped) = stand_downs.put_back(edit @live, officer, due)
+  Comeback { returns, skipped } = stand_downs.put_back(edit @live, officer, due)
   @stand_downs.settle(returns)
   prove if (old self).is_valid() { leaves_none_shorter(old @live, @live) } by {
     lawful.larger_crews_are_no_shorter(old @live, @live)
   }
 
   number = @record(Publication { planner, at: now, content: :returned(officer, period, returns) })
-  (number, returns, skipped)
+  Receipt { number, changes: returns, skipped }
 }
 
 fn refuse_if_any(found: [problems.Problem]) {

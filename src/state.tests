@@ -346,7 +346,7 @@ test "a colleague who swaps one long clash for too many short ones is named for 
 // pc1 goes home from the late patrol at 20:00. Returns the changes after the one that takes them
 // off.
 fn State.go_home(edit self, clock: Moment) -> List<Change> {
-  @publish_absence("sue", clock, "pc1", period(20, 48)).1[1..]
+  @publish_absence("sue", clock, "pc1", period(20, 48)).changes[1..]
 }
 
 fn clock_at(hours: Int) -> Moment { Moment.from_seconds(at_hour(hours) * 60) }
@@ -369,7 +369,7 @@ test "a part worked takes the next name that no live duty has, whatever is in a 
 test "a part worked is cut short in its turn by an absence that began earlier" {
   var state = monday()
   _ = state.go_home(clock_at(20))
-  expect state.publish_absence("sue", clock_at(20), "pc1", period(18, 20)).1
+  expect state.publish_absence("sue", clock_at(20), "pc1", period(18, 20)).changes
     == [unassign("worked.3", "pc1"), set("worked.4", 14, 18), assign("worked.4", "pc1")]
 }
 

@@ -7,7 +7,7 @@ import ./names { Name }
 import ./roster { Change, Duty }
 import ./staffing { Need, Officer, Post }
 import ./stand_downs { Skip }
-import ./state { Content, Publication }
+import ./state { Content, Publication, Receipt }
 import ./warnings { Warning }
 import ./working_time { Limits }
 
@@ -69,8 +69,6 @@ pub fn candidate(it: Candidate) -> Text {
   line
 }
 
-pub fn skip(name: Name, it: Skip) -> Text { "SKIPPED {it.duty} {name} {it.obstacle.name}" }
-
 // ## Publications
 
 pub fn headline(local: Zone, number: Int, it: Publication) -> Text {
@@ -89,6 +87,14 @@ pub fn content(local: Zone, it: Content) -> List<Text> {
       [presence(local, name, time)] + returns.map(each => change(local, each))
   }
 }
+
+// Returns the whole reply to an ABSENT or a PRESENT.
+pub fn receipt(local: Zone, it: Receipt) -> Text {
+  lines = it.changes.map(each => change(local, each)) + it.skipped.map(each => skip(each))
+  (lines + ["OK {it.number}\n"]).join("\n")
+}
+
+fn skip(it: Skip) -> Text { "SKIPPED {it.duty} {it.officer} {it.obstacle.name}" }
 
 // ## Problems
 

@@ -37,9 +37,7 @@ pub fn run(edit state: State, user: User, local: Zone, now: Moment, command: Com
       (old state.publications).row(it.number) is none
         and state.publications.row(it.number)?.content == :returned(officer, period, it.changes)
         and result == wording.receipt(local, it)
-        and if (old state).is_valid() {
-          state.stand_downs.are_due(state.live, it.skipped, officer, period)
-        }
+        and if (old state).is_valid() { state.are_due(it.skipped, officer, period) }
     }
   }
 

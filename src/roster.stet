@@ -1,6 +1,6 @@
 // A roster's tables, and the changes that planners make to it. Nothing here judges a change.
 import server/store
-import ./calendar { day, first_minute, has_begun, last_minute, Minute, Period, Span }
+import ./calendar { day, first_minute, last_minute, Minute, Period, Span }
 import ./names { Name }
 import ./rejection { Rejection }
 import ./staffing { Member, Officer, Post }
@@ -118,6 +118,11 @@ pub spec fn Roster.includes(self, other: Roster) -> Bool {
   identical(self, Roster { ..other, bookings: @bookings }) and every key: (Name, Name) {
     other.bookings.row(key) is none or @bookings.row(key) == other.bookings.row(key)
   }
+}
+
+// Nothing has changed but duties and their crews.
+pub spec fn Roster.differs_only_in_duties(self, before: Roster) -> Bool {
+  identical(self, Roster { ..before, duties: @duties, bookings: @bookings })
 }
 
 // Whether the roster is as the change would have it.
@@ -317,25 +322,6 @@ pub fn Roster.shifts_during(self, officer: Name, from: Minute, to: Minute) -> Li
   nearby.filter(shift => shift.span.end > from)
 }
 
-// Returns the officer's shift that starts before `minute` and ends after it, if it has begun by
-// `now`.
-pub fn Roster.shift_under_way(self, officer: Name, minute: Minute, now: Moment) -> Shift? {
-  claim if result is some(it) {
-    @has_shift(officer, it)
-      and it.span.start < minute < it.span.end
-      and has_begun(it.span.start, now)
-  }
-
-  claim every duty: Name {
-    if @bookings.row((duty, officer)) is some(it) and it.span.start < minute < it.span.end {
-      result is not none or not has_begun(it.span.start, now)
-    }
-  }
-
-  earlier = @shifts(officer, minute - day, minute - 1)
-  earlier.first_where(it => minute < it.span.end and has_begun(it.span.start, now))
-}
-
 fn Roster.bookings_of(self, officer: Name, first: Int, last: Int) -> List<((Name, Name), Booking)> {
   claim every row in result { @bookings.row(row.0) == row.1 }
   claim every row in result { row.0.1 == officer and first <= row.1.span.start <= last }
@@ -433,6 +419,9 @@ pub fn Roster.set_limits(edit self, from: Minute, limits: Limits) { @limits.put(
 
 pub fn Roster.set_officer(edit self, name: Name, officer: Officer) { @officers.put(name, officer) }
 
+// No duty has that name yet.
+pub fn Roster.add_duty(edit self, name: Name, duty: Duty) { @duties.put(name, duty) }
+
 pub fn Roster.book(edit self, duty: Name, officer: Name, span: Span) {
   @bookings.put((duty, officer), Booking { span })
 }
@@ -463,64 +452,6 @@ pub fn Roster.add_absence(edit self, officer: Name, period: Period) {
   }
 
   @absences.put((officer, whole.end), whole.start)
-}
-
-// Takes the officer off each duty that overlaps the period, and returns those changes, earliest
-// first.
-pub fn Roster.stand_down(edit self, officer: Name, period: Period) -> List<Change> {
-  claim identical(self, Roster { ..old self, bookings: @bookings })
-  claim every duty: Name {
-    (any it in result { it.duty == duty })
-      == ((old self).has_booking(duty, officer) and not @has_booking(duty, officer))
-  }
-
-  claim every duty: Name, it: Name {
-    was = (old @bookings).row((duty, it))
-    is_missed =
-      was is some(booking) and booking.span.start < period.end and period.start < booking.span.end
-    @bookings.row((duty, it)) == if it == officer and is_missed { none } else { was }
-  }
-
-  missed = @shifts_during(officer, period.start, period.end)
-  for at, shift in missed {
-    invariant every key: (Name, Name) {
-      is_done = key.1 == officer and any i in 0..at { missed[i].duty == key.0 }
-      @bookings.row(key) == if is_done { none } else { (old @bookings).row(key) }
-    }
-
-    @bookings.remove((shift.duty, officer))
-  }
-
-  missed.map(shift => Change { duty: shift.duty, action: :unassign(officer) })
-}
-
-// Adds a duty for a part worked, and returns those changes. Its name has the first number from
-// `number` on that no other duty's has.
-pub fn Roster.add_worked(edit self, officer: Name, span: Span, number: Int) -> List<Change> {
-  claim result.size == 2 and (old @duties).row(result[0].duty) is none
-  claim result[0].action == :set(Duty { span, posts: [] })
-  claim result[1] == Change { duty: result[0].duty, action: :assign(officer) }
-  claim identical(self, Roster { ..old self, duties: @duties, bookings: @bookings })
-  claim @reflects(result[0]) and @duties.differs_only_at(old @duties, result[0].duty)
-  claim @bookings.row((result[0].duty, officer)) == Booking { span }
-  claim @bookings.differs_only_at(old @bookings, (result[0].duty, officer))
-
-  name = @unused_name(number)
-  duty = Duty { span, posts: [] }
-  @duties.put(name, duty)
-  @book(name, officer, span)
-  [Change { duty: name, action: :set(duty) }, Change { duty: name, action: :assign(officer) }]
-}
-
-fn Roster.unused_name(self, first_number: Int) -> Name {
-  claim @duties.row(result) is none
-
-  var number = first_number
-  loop {
-    name = Name.of("worked.{number}") else panic("any number makes a name")
-    if not @duties.has(name) { return name }
-    number += 1
-  }
 }
 
 // Keeps what's on either side of the period.

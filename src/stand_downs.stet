@@ -1,11 +1,9 @@
-// Which duties an absence has taken each officer off, so that PRESENT can put them back.
+// The table of which duties an absence has taken each officer off, so that PRESENT can put them
+// back.
 import server/store
 import ./calendar { Period, Span }
-import ./lawful { fits, is_lawful }
 import ./names { Name }
-import ./problems { Problem }
-import ./roster { asks, Change, in_force, Roster }
-import ./working_time { Shift }
+import ./roster { asks, Change, Roster }
 
 // It holds no times, since a duty goes by those that it has now.
 pub data StandDown {}
@@ -37,7 +35,7 @@ pub spec fn StandDowns.are_off(self, live: Roster) -> Bool {
   }
 }
 
-spec fn is_off(live: Roster, duty: Name, officer: Name) -> Bool {
+pub spec fn is_off(live: Roster, duty: Name, officer: Name) -> Bool {
   live.duties.row(duty) is not none
     and live.officers.row(officer) is not none
     and not live.has_booking(duty, officer)
@@ -55,19 +53,6 @@ pub spec fn StandDowns.is_due(
     and live.duties.row(duty) is some(it)
     and it.span.start < period.end
     and period.start < it.span.end
-}
-
-// The skips are the officer's, and of just the duties that are due.
-pub spec fn StandDowns.are_due(
-  self,
-  live: Roster,
-  skipped: [Skip],
-  officer: Name,
-  period: Period,
-) -> Bool {
-  (every it in skipped { it.officer == officer }) and every duty: Name {
-    (any it in skipped { it.duty == duty }) == @is_due(live, duty, officer, period)
-  }
 }
 
 // ## Reading
@@ -144,154 +129,5 @@ fn StandDowns.forget(edit self, duty: Name) {
     }
 
     @rows.remove(key)
-  }
-}
-
-// ## Putting an officer back
-
-// What keeps an officer off a duty. Of several, the first is the one that's given.
-pub type Obstacle = absent | clash | length | hours
-
-// A duty that wasn't given back, and what was in the way when it was tried.
-pub data Skip { duty: Name, officer: Name, obstacle: Obstacle }
-
-// What came of the duties that were tried, each earliest first.
-pub data Comeback { returns: List<Change>, skipped: List<Skip> }
-
-// No roster that keeps the force's rules has the officer on this duty as well as those that they're
-// on now.
-pub spec fn cannot_add(live: Roster, duty: Name, officer: Name) -> Bool {
-  opaque
-  every more: Roster {
-    if more.includes(live) and more.has_booking(duty, officer) { not is_lawful(more) }
-  }
-}
-
-spec fn is_open(live: Roster, duty: Name, officer: Name, span: Span) -> Bool {
-  is_off(live, duty, officer) and live.duties.row(duty)?.span == span
-}
-
-// Puts the officer on each of the duties in turn. They may still be absent for one, and their other
-// shifts, its times or the rules may have changed since they came off it. So each gets the same
-// check as a draft, and is left out if it has a problem.
-pub fn put_back(edit live: Roster, officer: Name, duties: [Due]) -> Comeback {
-  spec is_sound = is_lawful(old live)
-    and duties.all_distinct(it => it.duty)
-    and every it in duties { is_open(old live, it.duty, officer, it.span) }
-
-  claim every change in result.returns {
-    change.action == :assign(officer) and any it in duties { it.duty == change.duty }
-  }
-
-  claim every it in result.skipped { it.officer == officer }
-  claim if is_sound { is_lawful(live) and live.includes(old live) }
-  claim if is_sound {
-    every duty: Name, it: Name {
-      live.has_booking(duty, it)
-        == ((old live).has_booking(duty, it) or asks(result.returns, duty, :assign(it)))
-    }
-  }
-
-  claim if is_sound {
-    every it in duties {
-      live.has_booking(it.duty, officer) or cannot_add(live, it.duty, officer)
-    }
-  }
-
-  claim if is_sound {
-    every duty: Name {
-      (any it in result.skipped { it.duty == duty })
-        == ((any it in duties { it.duty == duty }) and not live.has_booking(duty, officer))
-    }
-  }
-
-  var made = List<Change>(), skipped = List<Skip>()
-  for at, Due { duty, span } in duties {
-    invariant every change in made {
-      change.action == :assign(officer) and any i in 0..at { duties[i].duty == change.duty }
-    }
-
-    invariant if is_sound { is_lawful(live) and live.includes(old live) }
-    invariant if is_sound {
-      every name: Name, it: Name {
-        live.has_booking(name, it)
-          == ((old live).has_booking(name, it) or asks(made, name, :assign(it)))
-      }
-    }
-
-    invariant if is_sound {
-      every i in 0..at {
-        live.has_booking(duties[i].duty, officer) or cannot_add(live, duties[i].duty, officer)
-      }
-    }
-
-    invariant if is_sound {
-      every name: Name {
-        (any it in skipped { it.duty == name })
-          == ((any i in 0..at { duties[i].duty == name }) and not live.has_booking(name, officer))
-      }
-    }
-
-    match try_booking(edit live, duty, officer, span) {
-      none => made.push(Change { duty, action: :assign(officer) })
-      some(obstacle) => skipped.push(Skip { duty, officer, obstacle })
-    }
-  }
-
-  Comeback { returns: made, skipped }
-}
-
-// Books the officer, or else returns why not.
-fn try_booking(edit live: Roster, duty: Name, officer: Name, span: Span) -> Obstacle? {
-  spec is_sound = is_lawful(old live) and is_open(old live, duty, officer, span)
-  claim if is_sound { is_lawful(live) and live.includes(old live) }
-  claim if is_sound {
-    every name: Name, it: Name {
-      live.has_booking(name, it)
-        == ((old live).has_booking(name, it) or (result is none and name == duty and it == officer))
-    }
-  }
-
-  claim if is_sound { result is none or cannot_add(live, duty, officer) }
-  claim if is_sound {
-    every other: Name {
-      if cannot_add(old live, other, officer) { cannot_add(live, other, officer) }
-    }
-  }
-
-  // Trying it on a copy would be slow, since a copy has all of this publication's edits so far.
-  live.book(duty, officer, span)
-  spec shift = Shift { duty, span, limits: in_force(live.limits, span.start) }
-  prove live.has_shift(officer, shift)
-  found = problems.of_shift(live, officer, duty, span.start)
-  obstacle = found.map(problem => obstacle_of(problem)).min_by(it => Int(it)) else {
-    prove if is_sound { is_lawful(live) } by { lawful.changed_shifts_are_enough(old live, live) }
-
-    return none
-  }
-
-  spec trial = live
-  live.unbook(duty, officer)
-
-  // If any lawful roster had this shift too, the check would have found no problem.
-  prove every more: Roster {
-    if is_sound and more.includes(live) and more.has_booking(duty, officer) and is_lawful(more) {
-      fits(trial, officer, shift) and trial.is_present_for(officer, span)
-    }
-  } by {
-    lawful.fits_among_fewer(more, trial, officer, shift)
-  }
-
-  obstacle
-}
-
-fn obstacle_of(problem: Problem) -> Obstacle {
-  match problem.fault {
-    :absent(_, _) => :absent
-    :shift(_, :clash(_, _, _) | :unlisted(_)) => :clash
-    :shift(_, :too_long(_, _)) => :length
-    :shift(_, :over_hours(_, _)) | :long_week(_, _) => :hours
-    :unfilled(_) | :no_duty(_) | :overtaken(_) | :joined(_) =>
-      panic("only a draft has that problem")
   }
 }

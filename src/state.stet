@@ -4,18 +4,20 @@ import server/saved_state
 import server/store
 import ./audit
 import ./blame { Cause }
-import ./calendar { Minute, Period, Span }
+import ./calendar { Minute, Period }
 import ./drafts { Drafts }
 import ./findings { Findings }
 import ./lawful { is_lawful, leaves_none_shorter }
 import ./names { Name }
 import ./problems { Drafted }
 import ./rejection { Rejection }
-import ./roster { are_in_order, asks, Change, Roster }
+import ./roster { are_in_order, Change, Roster }
 import ./staffing { Officer }
-import ./stand_downs { Comeback, Skip, StandDowns }
+import ./stand_downs { StandDowns }
 import ./warnings
-import ./working_time { Limits, Shift }
+import ./working_time { Limits }
+
+part absence
 
 pub type Content =
   | changes(List<Change>)
@@ -26,13 +28,6 @@ pub type Content =
   | returned(officer: Name, period: Period, returns: List<Change>)
 
 pub data Publication { planner: Name, at: Moment, content: Content }
-
-// What an ABSENT or a PRESENT did, for its reply.
-pub data Receipt {
-  number: Int,               // its publication's
-  changes: List<Change>,     // what it changed in the live roster's duties and crews
-  skipped: List<Skip> = [],  // the duties that a PRESENT left out, earliest first
-}
 
 pub type State {
   pub readonly live: Roster = Roster(),
@@ -150,7 +145,7 @@ pub fn State.recheck_old_drafts(edit self) {
 
 // ## Publishing
 // Each of these returns the publication's number. If it fails, the caller has to discard the State,
-// as a change to the store does.
+// as a change to the store does. ABSENT and PRESENT are in absence.stet.
 
 pub fn State.publish_draft(edit self, planner: Name, now: Moment) -> Int {
   // A draft that's refused changes nothing.
@@ -287,182 +282,6 @@ pub fn State.publish_limits(
 
   proof lawful.larger_crews_are_no_shorter(old @live, @live)
   @record(Publication { planner, at: now, content: :limits(from, limits) })
-}
-
-// Its changes take the officer off their duties, earliest first, and then
-// keep the part of one that they'd worked.
-pub fn State.publish_absence(
-  edit self,
-  planner: Name,
-  now: Moment,
-  officer: Name,
-  period: Period,
-) -> Receipt {
-  claim fails == ((old @live).officers.row(officer) is none)
-  claim if succeeds and (old self).is_valid() {
-    @is_valid()
-      and @has_checked_every_draft(old @drafts)
-      and every it: Name { @keeps_draft(old @drafts, it) }
-  }
-
-  claim if succeeds { @spares_bystanders(old @findings) }
-  claim if succeeds {
-    every minute in period.start..period.end { @live.is_absent(officer, minute) }
-  }
-
-  claim if succeeds and (old self).is_valid() {
-    lawful.keeps_time_worked(old @live, @live, period.start, now)
-  }
-
-  // The only shifts that go are the officer's own that the absence overlaps.
-  claim if succeeds and (old self).is_valid() {
-    every duty: Name, it: Name {
-      if (old @live).bookings.row((duty, it)) is some(was) {
-        is_missed = it == officer and was.span.start < period.end and period.start < was.span.end
-        @live.has_booking(duty, it) == not is_missed
-      }
-    }
-  }
-
-  // The only one that comes is theirs, on a new duty with no posts that ends as the absence starts.
-  claim if succeeds {
-    every duty: Name, it: Name {
-      if @live.has_booking(duty, it) and not (old @live).has_booking(duty, it) {
-        it == officer
-          and (old @live).duties.row(duty) is none
-          and @live.duties.row(duty) is some(added)
-          and added.posts.is_empty()
-          and added.span.end == period.start
-          and added.span.start * 60_000 <= now.ms()
-      }
-    }
-  }
-
-  // Those that go start to wait for a PRESENT.
-  claim if succeeds and (old self).is_valid() {
-    every duty: Name, it: Name {
-      is_taken = (old @live).has_booking(duty, it) and not @live.has_booking(duty, it)
-      @stand_downs.has(duty, it) == ((old @stand_downs).has(duty, it) or is_taken)
-    }
-  }
-
-  @live.check_officer(officer)
-  under_way = @live.shift_under_way(officer, period.start, now)
-  var changes = @live.stand_down(officer, period)
-  @live.add_absence(officer, period)
-  @stand_downs.add(officer, changes)
-  prove if is_lawful(old @live) { is_lawful(@live) } by {
-    lawful.changed_shifts_are_enough(old @live, @live)
-  }
-
-  if under_way is some(whole) {
-    span = Span { start: whole.span.start, end: period.start }
-    added = @live.add_worked(officer, span, @next_number())
-    spec part = Shift { ..whole, duty: added[0].duty, span }
-    prove if is_lawful(old @live) { is_lawful(@live) } by {
-      lawful.part_keeps_working_time(old @live, @live, officer, whole, part)
-    }
-
-    changes.append(added)
-  }
-
-  prove if is_lawful(old @live) {
-    lawful.keeps_time_worked(old @live, @live, period.start, now)
-  }
-
-  number = @record(Publication { planner, at: now, content: :absent(officer, period, changes) })
-  Receipt { number, changes }
-}
-
-// Its changes put the officer back on their duties, earliest first.
-pub fn State.publish_presence(
-  edit self,
-  planner: Name,
-  now: Moment,
-  officer: Name,
-  period: Period,
-) -> Receipt {
-  claim if succeeds and (old self).is_valid() {
-    @is_valid() and @has_checked_every_draft(old @drafts) and leaves_none_shorter(old @live, @live)
-  }
-
-  claim if succeeds and (old self).is_valid() {
-    every it: Name { @keeps_draft(old @drafts, it) }
-  }
-
-  claim if succeeds { @spares_bystanders(old @findings) }
-
-  // It's never refused for a duty that can't be given back.
-  claim if (old @live).officers.row(officer) is not none {
-    every minute in period.start..period.end {
-      succeeds or not (old @live).is_absent(officer, minute)
-    }
-  }
-
-  // Nobody comes off a duty, and those that anyone goes on are returned and published.
-  claim if succeeds and (old self).is_valid() {
-    every duty: Name, it: Name {
-      @live.has_booking(duty, it)
-        == ((old @live).has_booking(duty, it) or asks(result.changes, duty, :assign(it)))
-    }
-  }
-
-  claim if succeeds {
-    (old @publications).row(result.number) is none
-      and @publications.row(result.number)?.content == :returned(officer, period, result.changes)
-  }
-
-  // Each is one that an absence took this officer off, and that they weren't on.
-  claim if succeeds and (old self).is_valid() {
-    every it in result.changes {
-      it.action == :assign(officer)
-        and (old @stand_downs).is_due(old @live, it.duty, officer, period)
-        and not (old @live).has_booking(it.duty, officer)
-    }
-  }
-
-  // Such a duty is only left out if having it too would break the force's rules.
-  claim if succeeds and (old self).is_valid() {
-    every duty: Name {
-      if (old @stand_downs).is_due(old @live, duty, officer, period) {
-        @live.has_booking(duty, officer) or stand_downs.cannot_add(@live, duty, officer)
-      }
-    }
-  }
-
-  // Then it goes on waiting, and one that's given back doesn't.
-  claim if succeeds and (old self).is_valid() {
-    every duty: Name, it: Name {
-      @stand_downs.has(duty, it)
-        == ((old @stand_downs).has(duty, it) and not @live.has_booking(duty, it))
-    }
-  }
-
-  claim if succeeds and (old self).is_valid() {
-    @stand_downs.are_due(@live, result.skipped, officer, period)
-  }
-
-  @live.check_officer(officer)
-  if @live.absences_during(officer, period.start, period.end).is_empty() {
-    fail Rejection(:missing, "{officer} isn't absent in that time")
-  }
-
-  @live.remove_absence(officer, period)
-
-  // No shift has changed yet, so none needs a check.
-  prove if is_lawful(old @live) { is_lawful(@live) } by {
-    lawful.changed_shifts_are_enough(old @live, @live)
-  }
-
-  due = @stand_downs.during(@live, officer, period)
-  Comeback { returns, skipped } = stand_downs.put_back(edit @live, officer, due)
-  @stand_downs.settle(returns)
-  prove if (old self).is_valid() { leaves_none_shorter(old @live, @live) } by {
-    lawful.larger_crews_are_no_shorter(old @live, @live)
-  }
-
-  number = @record(Publication { planner, at: now, content: :returned(officer, period, returns) })
-  Receipt { number, changes: returns, skipped }
 }
 
 fn refuse_if_any(found: [problems.Problem]) {

@@ -6,8 +6,7 @@ import ./cover { Candidate }
 import ./names { Name }
 import ./roster { Change, Duty }
 import ./staffing { Need, Officer, Post }
-import ./stand_downs { Skip }
-import ./state { Content, Publication, Receipt }
+import ./state { Content, Publication, Receipt, Skip }
 import ./warnings { Warning }
 import ./working_time { Limits }
 

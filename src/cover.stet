@@ -52,9 +52,8 @@ pub fn candidates(view: Roster, name: Name) -> List<Candidate> {
   }
 
   duty = view.duty(name) else fail Rejection(:missing, "there's no duty {name}")
-  crew = view.crew(name)
   end = duty.span.end
-  open = staffing.staff(duty.posts, crew, end).open_needs(duty.posts, crew, end)
+  open = staffing.staff(duty.posts, view.crew(name), end).open_needs()
 
   found = free_officers(view, name, duty).map(officer => describe(view, officer, open, end))
   found.sorted_by(it => (not it.fills, it.minutes, it.name[..]))

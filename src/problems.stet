@@ -256,7 +256,7 @@ fn understaffed(live: Roster, after: Roster, name: Name, changes: [Change]) -> P
   duty = try after.duty(name)
   crew = after.crew(name)
   staffed = staffing.staff(duty.posts, crew, duty.span.end)
-  vacancies = staffed.vacant(duty.posts)
+  vacancies = staffed.vacant()
   if vacancies.is_empty() { return none }
 
   // A duty that an absence has left short may stay so, unless its times or posts change. One
@@ -270,13 +270,10 @@ fn understaffed(live: Roster, after: Roster, name: Name, changes: [Change]) -> P
   if staffed.vacancies.sum() <= allowed and not loses_named { return none }
 
   // An assignment still works if its officer fills a post.
-  var spare = Set<Name>()
-  for at, member in crew {
-    if staffed.seats[at] is none { spare.add(member.name) }
-  }
+  spare = staffed.spares()
 
   // A removal still works if its officer would be no help.
-  open = staffed.open_needs(duty.posts, crew, duty.span.end)
+  open = staffed.open_needs()
   failing = changes.filter(change => match change.action {
     :assign(officer) => spare.has(officer)
     :unassign(officer) => {
@@ -302,8 +299,7 @@ fn lack_of(live: Roster, name: Name, duty: Duty) -> (List<Post>, Int) {
 
   crew = live.crew(name)
   staffed = staffing.staff(duty.posts, crew, duty.span.end)
-  open = staffed.open_needs(duty.posts, crew, duty.span.end)
-  (staffed.vacant(duty.posts), staffing.least_lack(duty.posts, crew, duty.span.end, open))
+  (staffed.vacant(), staffed.least_lack())
 }
 
 // ## Rest, hours and absence

@@ -95,7 +95,7 @@ fn list_absences(live: Roster, local: Zone, from: Minute, to: Minute) -> List<Te
 
 fn list_gaps(live: Roster, local: Zone, from: Minute, to: Minute) -> List<Text> {
   live.duties_during(from, to).filter_map(((name, duty)) => {
-    vacancies = staffing.staff(duty.posts, live.crew(name), duty.span.end).vacant(duty.posts)
+    vacancies = staffing.staff(duty.posts, live.crew(name), duty.span.end).vacant()
     if vacancies.is_empty() { return none }
     "GAP {name} {wording.duty(local, Duty { span: duty.span, posts: vacancies })}"
   })

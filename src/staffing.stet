@@ -17,10 +17,14 @@ pub data Post { need: Need, count: Headcount }
 // An officer who is on the duty.
 pub data Member { name: Name, officer: Officer }
 
+// How a crew fills the posts of a duty that ends at `end`.
 pub data Staffing {
+  posts: [Post],
+  crew: [Member],
+  end: Minute,
   seats: List<Size?>,     // for each member, the one post that they fill, or none if they're spare
   vacancies: List<Size>,  // for each post, how many more officers it needs
-}
+} where seats.size == crew.size and vacancies.size == posts.size
 
 spec fn is_qualified(member: Member, need: Need, end: Minute) -> Bool {
   match need {
@@ -109,6 +113,7 @@ proof fn lack_is_total(seats: [Size?], posts: [Post], vacancies: [Size]) {
 // Fills as many as can be filled of the posts of a duty that ends at `end`. Where that leaves a
 // choice, named officers' posts come first, then skills in their order, and those for anyone last.
 pub fn staff(posts: [Post], crew: [Member], end: Minute) -> Staffing {
+  claim result.posts == posts and result.crew == crew and result.end == end
   claim result.seats.size == crew.size and result.vacancies.size == posts.size
 
   // Only a qualified officer fills a post.
@@ -136,33 +141,42 @@ pub fn staff(posts: [Post], crew: [Member], end: Minute) -> Staffing {
 
   vacancies = List.filled_by(posts.size, post => vacancies_of(posts[post], post, seats))
   proof lack_is_total(seats, posts, vacancies)
-  Staffing { seats, vacancies }
+  Staffing { posts, crew, end, seats, vacancies }
 }
 
 // Returns the posts that aren't full, each with the number of officers that it lacks.
-pub fn Staffing.vacant(self, posts: [Post]) -> List<Post> {
-  require posts.size == @vacancies.size
+pub fn Staffing.vacant(self) -> List<Post> {
   claim result.is_empty() == @vacancies.all(count => count == 0)
 
   var found = List<Post>()
   for at, count in @vacancies {
-    if count > 0 { found.push(Post { need: posts[at].need, count }) }
+    if count > 0 { found.push(Post { need: @posts[at].need, count }) }
   }
 
   found
 }
 
+// Returns the names of those who fill no post.
+pub fn Staffing.spares(self) -> Set<Name> {
+  var names = Set<Name>()
+  for at, member in @crew {
+    if @seats[at] is none { names.add(member.name) }
+  }
+
+  names
+}
+
 // Returns the needs that one more officer could meet to fill a vacancy. They may take it
 // themselves, or take the place of someone who can move toward it.
-pub fn Staffing.open_needs(self, posts: [Post], crew: [Member], end: Minute) -> List<Need> {
+pub fn Staffing.open_needs(self) -> List<Need> {
   var is_open = @vacancies.map(count => count > 0)
-  var pending = @vacant(posts).map(post => post.need), open = List<Need>()
+  var pending = @vacant().map(post => post.need), open = List<Need>()
   while pending.pop() is some(need) {
-    for at, member in crew {
+    for at, member in @crew {
       post = @seats[at] else continue
-      if is_open[post] or not member.can_fill(need, end) { continue }
+      if is_open[post] or not member.can_fill(need, @end) { continue }
       is_open[post] = true
-      pending.push(posts[post].need)
+      pending.push(@posts[post].need)
     }
 
     open.push(need)
@@ -172,21 +186,25 @@ pub fn Staffing.open_needs(self, posts: [Post], crew: [Member], end: Minute) -> 
 }
 
 // Returns how many officers the duty lacks, however its crew is seated. That's how far the posts
-// that are `open` outnumber the members who could fill any of them.
-pub fn least_lack(posts: [Post], crew: [Member], end: Minute, open: [Need]) -> Int {
+// whose needs are open outnumber the members who could fill any of them.
+//
+// The vacancies add up to the same number, but only because the matching is a largest one, which
+// isn't proved. This is proved never to be too high, so it's the one to use as an allowance.
+pub fn Staffing.least_lack(self) -> Int {
   claim every part: List<Member>, lack: Int {
-    if is_part_of(part, crew) and can_fill_posts(part, posts, end, lack) { result <= lack }
+    if is_part_of(part, @crew) and can_fill_posts(part, @posts, @end, lack) { result <= lack }
   }
 
-  wanted = posts.sum(post => if open.has(post.need) { Int(post.count) } else { 0 })
-  able = crew.count(member => open.any(need => member.can_fill(need, end)))
+  open = @open_needs()
+  wanted = @posts.sum(post => if open.has(post.need) { Int(post.count) } else { 0 })
+  able = @crew.count(member => open.any(need => member.can_fill(need, @end)))
   prove every part: List<Member>, lack: Int {
-    if is_part_of(part, crew) and can_fill_posts(part, posts, end, lack) {
+    if is_part_of(part, @crew) and can_fill_posts(part, @posts, @end, lack) {
       max(wanted - able, 0) <= lack
     }
   } by {
-    too_few_are_able(part, posts, end, open, lack)
-    part_has_no_more_able(part, crew, end, open)
+    too_few_are_able(part, @posts, @end, open, lack)
+    part_has_no_more_able(part, @crew, @end, open)
   }
 
   max(wanted - able, 0)

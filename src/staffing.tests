@@ -17,7 +17,8 @@ test "an officer with two skills fills only one post" {
 test "an officer with two skills takes the post that nobody else can" {
   posts = [one(:skill("driver")), one(:skill("medic"))]
   crew = [member("pc1", ["driver", "medic"]), member("pc2", ["driver"]), member("pc3", [])]
-  expect staff(posts, crew, noon) == Staffing { seats: [1, 0, none], vacancies: [0, 0] }
+  staffed = staff(posts, crew, noon)
+  expect staffed.seats == [1, 0, none] and staffed.vacancies == [0, 0]
 }
 
 test "only the officer who is named can go to court, and they then fill nothing else" {
@@ -67,7 +68,7 @@ test "as many posts are filled as by trying every way" (holds: List<[Bool; 3]>, 
   staffed = staff(posts, crew, noon)
   lack = open.sum() - most_filled(can_fill, open, 0)
   expect staffed.vacancies.sum() == lack
-  expect least_lack(posts, crew, noon, staffed.open_needs(posts, crew, noon)) == lack
+  expect staffed.least_lack() == lack
 }
 
 // Returns the vacancies that are left by each way to seat the crew.

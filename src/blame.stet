@@ -288,7 +288,7 @@ fn posts_finding(problem: Problem, was: Finding?, cause: Cause?, is_worsened: Bo
     latest
   } else {
     earlier.shares
-      .filter(it => problem.lack_of(it.need) < earlier.problem.lack_of(it.need))
+      .filter(it => problem.vacancies_for(it.need) < earlier.problem.vacancies_for(it.need))
       .flat_map(it => it.causes)
   }
 

@@ -7,7 +7,7 @@ import ./lawful {
 }
 import ./names { Name }
 import ./roster { asks, Change, Duty, Roster }
-import ./staffing { Need, Post }
+import ./staffing { Need, Post, Staffing }
 import ./working_time { Breach, reach, Shift, Week }
 
 // A change in a draft.
@@ -94,7 +94,7 @@ pub fn Problem.vacancies(self) -> [Post] {
 }
 
 // How many officers the duty lacks for one kind of post.
-pub fn Problem.lack_of(self, need: Need) -> Int {
+pub fn Problem.vacancies_for(self, need: Need) -> Int {
   @vacancies().first_where(post => post.need == need)?.count else 0
 }
 
@@ -147,7 +147,7 @@ pub fn dry_run(live: Roster, draft: [Drafted]) -> DryRun {
     found.push(Problem { duty: change.duty, fault: :no_duty(officer), changes: [change.label()] })
   }
 
-  found.append(post_problems(live, after, changes))
+  found.append(staffing_problems(live, after, changes))
   found.append(time_problems(live, after, changes))
   DryRun { view: after, found }
 }
@@ -160,7 +160,7 @@ pub fn of_officer(live: Roster, after: Roster, officer: Name) -> List<Problem> {
     }
   }
 
-  after.duties_of(officer).filter_map(duty => understaffed(live, after, duty, []))
+  after.duties_of(officer).filter_map(duty => posts_problem(live, after, duty, []))
 }
 
 // Returns each officer's first problem, in a roster whose limits have changed from `from` on.
@@ -210,7 +210,7 @@ fn newcomers(live: Roster, entry: Drafted) -> List<Problem> {
 
 // ## Posts
 
-fn post_problems(live: Roster, after: Roster, changes: [Change]) -> List<Problem> {
+fn staffing_problems(live: Roster, after: Roster, changes: [Change]) -> List<Problem> {
   claim if result.is_empty() and is_dry_run(live, after, changes) {
     every duty: Name { is_no_shorter(live, after, duty) and after.knows_crew(duty) }
   }
@@ -230,7 +230,7 @@ fn post_problems(live: Roster, after: Roster, changes: [Change]) -> List<Problem
       }
     }
 
-    if understaffed(live, after, duty, of_duty) is some(problem) { found.push(problem) }
+    if posts_problem(live, after, duty, of_duty) is some(problem) { found.push(problem) }
   }
 
   // A duty that the draft doesn't touch keeps its posts and crew, so it needs no check.
@@ -246,7 +246,7 @@ fn post_problems(live: Roster, after: Roster, changes: [Change]) -> List<Problem
 }
 
 // `changes` are the draft's changes to this duty.
-fn understaffed(live: Roster, after: Roster, name: Name, changes: [Change]) -> Problem? {
+fn posts_problem(live: Roster, after: Roster, name: Name, changes: [Change]) -> Problem? {
   claim if result is none {
     is_no_shorter(live, after, name) and keeps_those_named(live, after, name)
   }
@@ -259,47 +259,57 @@ fn understaffed(live: Roster, after: Roster, name: Name, changes: [Change]) -> P
   vacancies = staffed.vacant()
   if vacancies.is_empty() { return none }
 
-  // A duty that an absence has left short may stay so, unless its times or posts change. One
-  // vacancy may be swapped for another, but nobody can stand in for an officer who is asked for by
-  // name.
-  (live_gaps, allowed) = if live.duty(name) == duty { lack_of(live, name, duty) } else { ([], 0) }
-  loses_named = duty.posts.any(post => {
-    post.need is :officer(it) and live.is_booked(name, it) and not after.is_booked(name, it)
-  })
-
-  if staffed.vacancies.sum() <= allowed and not loses_named { return none }
-
-  // An assignment still works if its officer fills a post.
-  spare = staffed.spares()
-
-  // A removal still works if its officer would be no help.
-  open = staffed.open_needs()
-  failing = changes.filter(change => match change.action {
-    :assign(officer) => spare.has(officer)
-    :unassign(officer) => {
-      removed = after.member(officer)
-      open.any(need => removed.can_fill(need, duty.span.end))
-    }
-    :set(_) | :cancel => true
-  })
+  allowed = allowance(live, name, duty)
+  is_too_short = staffed.vacancies.sum() > allowed.lack
+  if not is_too_short and not loses_named_officer(live, after, name, duty) { return none }
 
   Problem {
     duty: name,
     fault: :unfilled(vacancies),
-    changes: failing.map(change => change.label()),
-    live_gaps,
+    changes: failing_changes(after, staffed, changes).map(change => change.label()),
+    live_gaps: allowed.live_gaps,
   }
 }
 
-// Returns the live duty's vacancies, and how many officers it lacks.
-fn lack_of(live: Roster, name: Name, duty: Duty) -> (List<Post>, Int) {
+// How many officers a duty may lack, and the vacancies in the live duty that allow it.
+data Allowance { lack: Int = 0, live_gaps: List<Post> = [] }
+
+// A duty that an absence has left short may stay so, unless its times or posts change. One vacancy
+// may be swapped for another.
+fn allowance(live: Roster, name: Name, duty: Duty) -> Allowance {
+  claim live.duties.row(name) == duty or result.lack == 0
   claim every lack: Int {
-    if live.duties.row(name) == duty and lacks_at_most(live, name, lack) { result.1 <= lack }
+    if live.duties.row(name) == duty and lacks_at_most(live, name, lack) { result.lack <= lack }
   }
 
+  if live.duty(name) != duty { return Allowance {} }
   crew = live.crew(name)
   staffed = staffing.staff(duty.posts, crew, duty.span.end)
-  (staffed.vacant(), staffed.least_lack())
+
+  // Adding up the vacancies would trust the matching, and one too many would let a draft through.
+  Allowance { lack: staffed.least_lack(), live_gaps: staffed.vacant() }
+}
+
+// Nobody can stand in for an officer who is asked for by name, however short the duty may be.
+fn loses_named_officer(live: Roster, after: Roster, name: Name, duty: Duty) -> Bool {
+  duty.posts.any(post => {
+    post.need is :officer(it) and live.is_booked(name, it) and not after.is_booked(name, it)
+  })
+}
+
+// Returns those of a short duty's changes that its problem lists. An assignment still works if its
+// officer fills a post, and a removal if its officer would be no help.
+fn failing_changes(after: Roster, staffed: Staffing, changes: [Change]) -> List<Change> {
+  spares = staffed.spares()
+  open = staffed.open_needs()
+  changes.filter(change => match change.action {
+    :assign(officer) => spares.has(officer)
+    :unassign(officer) => {
+      removed = after.member(officer)
+      open.any(need => removed.can_fill(need, staffed.end))
+    }
+    :set(_) | :cancel => true
+  })
 }
 
 // ## Rest, hours and absence

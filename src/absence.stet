@@ -98,7 +98,7 @@ pub fn State.publish_absence(
     lawful.keeps_time_worked(old @live, @live, period.start, now)
   }
 
-  number = @record(Publication { planner, at: now, content: :absent(officer, period, changes) })
+  number = @record(Publication { planner, at: now, content: :absence(officer, period, changes) })
   Receipt { number, changes }
 }
 
@@ -242,7 +242,7 @@ pub fn State.publish_presence(
 
   claim if succeeds {
     (old @publications).row(result.number) is none
-      and @publications.row(result.number)?.content == :returned(officer, period, result.changes)
+      and @publications.row(result.number)?.content == :presence(officer, period, result.changes)
   }
 
   // Each is one that an absence took this officer off, and that they weren't on.
@@ -292,7 +292,7 @@ pub fn State.publish_presence(
     lawful.larger_crews_are_no_shorter(old @live, @live)
   }
 
-  number = @record(Publication { planner, at: now, content: :returned(officer, period, returns) })
+  number = @record(Publication { planner, at: now, content: :presence(officer, period, returns) })
   Receipt { number, changes: returns, skipped }
 }
 

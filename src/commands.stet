@@ -1,12 +1,10 @@
 // The commands that write. Each runs as one change to the store, which is discarded if it fails.
 import zone { Zone }
 import ./access { User }
-import ./calendar { is_allowed }
 import ./lawful
 import ./names { Name }
+import ./old_data
 import ./protocol { Command }
-import ./rejection { Rejection }
-import ./roster { Change }
 import ./state { Receipt, State }
 import ./wording
 
@@ -35,7 +33,7 @@ pub fn run(edit state: State, user: User, local: Zone, now: Moment, command: Com
   claim if succeeds and command is :present(officer, period) {
     any it: Receipt {
       (old state.publications).row(it.number) is none
-        and state.publications.row(it.number)?.content == :returned(officer, period, it.changes)
+        and state.publications.row(it.number)?.content == :presence(officer, period, it.changes)
         and result == wording.receipt(local, it)
         and if (old state).is_valid() { state.are_due(it.skipped, officer, period) }
     }
@@ -55,7 +53,7 @@ pub fn run(edit state: State, user: User, local: Zone, now: Moment, command: Com
     :drop(duty, officer) => state.drop_from_draft(user.name, duty, officer)
     :discard => state.discard_draft(user.name)
     :publish => {
-      check_years(local, state.drafts.changes_of(user.name))
+      old_data.check_years(local, state.drafts.changes_of(user.name))
       return "OK {state.publish_draft(user.name, now)}\n"
     }
     :set_limits(from, limits) => {
@@ -77,15 +75,4 @@ pub fn run(edit state: State, user: User, local: Zone, now: Moment, command: Com
   }
 
   "OK\n"
-}
-
-// A draft that an earlier release saved, or that was saved in another zone, may have times that
-// can't be entered now.
-fn check_years(local: Zone, changes: [Change]) {
-  for change in changes {
-    :set(duty) = change.action else continue
-    if not (is_allowed(local, duty.span.start) and is_allowed(local, duty.span.end)) {
-      fail Rejection(:broken, "{change.label()} is outside the years 2000 to 2999")
-    }
-  }
 }

@@ -124,21 +124,13 @@ pub proof fn reads_only_own(one: Findings, other: Findings, owner: Name, planner
   same_members_sorted(one.rows_of(planner), other.rows_of(planner), (a, b) => a.0 < b.0)
 }
 
-// Returns whether the planner's `hours` problems were saved without their weeks. They all come from
-// one check, so the first will tell.
-pub fn Findings.lacks_weeks(self, planner: Name) -> Bool {
-  var rows = @rows.all().from((planner, "hours/"))
-  first = rows.next() else return false
-  problem = first.value().problem
-  first.key().0 == planner
-    and problem.fault is :shift(_, :over_hours(_, _))
-    and problem.span is none
-}
-
-pub fn Findings.has_vacancies(self, planner: Name) -> Bool {
-  var rows = @rows.all().from((planner, "posts/"))
-  first = rows.next() else return false
-  first.key().0 == planner and first.value().problem.fault is :unfilled(_)
+// Returns the planner's first problem whose id begins with this kind, without reading the rest.
+pub fn Findings.first_of_kind(self, planner: Name, kind: Str) -> Problem? {
+  prefix = "{kind}/"
+  var rows = @rows.all().from((planner, prefix))
+  first = try rows.next()
+  (owner, id) = first.key()
+  if owner == planner and id.starts_with(prefix) { first.value().problem } else { none }
 }
 
 // No clashes are unlisted in this check or the last.

@@ -12,6 +12,7 @@ import server/listener
 import server/rules
 import server/saved_state
 import ./access { Accounts }
+import ./old_data
 import ./state { database }
 import ./talk
 
@@ -48,7 +49,7 @@ fn main() {
   storage = saved_state.Options { max_change_bytes: system.no_limit }
   with saved_state.Store = database.open_in(folder, storage) {
     database.upkeep().run(() => {
-      database.change(rules.no_caller(), (state, _) => state.recheck_old_drafts())
+      database.change(rules.no_caller(), (state, _) => old_data.recheck_doubtful_drafts(edit state))
       serve(options.listen, accounts, local)
     })
   }

@@ -14,7 +14,7 @@ import ./working_time { Breach, reach, Shift, Week }
 pub data Drafted {
   change: Change,
   basis: Duty? = none,       // the live duty as it was when the change was drafted
-  crew: List<Name>? = none,  // for a CANCEL, the live crew then, unless an earlier release saved it
+  crew: List<Name>? = none,  // for a CANCEL, the live crew then
 }
 
 pub type Fault =

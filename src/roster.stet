@@ -387,12 +387,6 @@ pub fn Roster.already_has(self, change: Change) -> Bool {
   }
 }
 
-// Returns whether the change takes an officer off a duty that asks for them by name.
-pub fn Roster.takes_off_named(self, change: Change) -> Bool {
-  :unassign(officer) = change.action else return false
-  @duty(change.duty) is some(duty) and duty.posts.any(post => post.need == :officer(officer))
-}
-
 // Returns the roster as it would be with the changes, leaving out any that are stranded.
 pub fn Roster.with_changes(self, changes: [Change]) -> Roster {
   var view = copy self

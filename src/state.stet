@@ -23,9 +23,16 @@ pub type Content =
   | changes(List<Change>)
   | officer(name: Name, officer: Officer)
   | limits(from: Minute, limits: Limits)
-  | absent(officer: Name, period: Period, changes: List<Change>)
-  | present(officer: Name, period: Period)  // a PRESENT from before they put anyone back
-  | returned(officer: Name, period: Period, returns: List<Change>)
+  | absence(officer: Name, period: Period, changes: List<Change>)
+  | old_presence(officer: Name, period: Period)  // This is only in old data.
+  | presence(officer: Name, period: Period, returns: List<Change>)
+
+// These cases keep the names that they were first saved under.
+pub Content is store.Row {
+  absence as "absent"
+  old_presence as "present"
+  presence as "returned"
+}
 
 pub data Publication { planner: Name, at: Moment, content: Content }
 
@@ -129,18 +136,11 @@ fn State.recheck(edit self, planner: Name, cause: Cause?) {
   @findings.update(planner, tried.found, tried.view, cause)
 }
 
-// Earlier releases didn't save a draft's long weeks, left other posts empty, and let a named
-// officer be swapped. Unless such drafts are rechecked before the next publication, it will seem to
-// have brought those problems. The rest are left alone, so that a restart stays quick.
-pub fn State.recheck_old_drafts(edit self) {
+// Rechecks a draft that nothing has changed, and blames nobody for what's new.
+pub fn State.refresh_findings(edit self, planner: Name) {
   claim if (old self).is_valid() { @is_valid() }
 
-  for planner in @drafts.planners() {
-    may_differ = @findings.lacks_weeks(planner)
-      or @findings.has_vacancies(planner)
-      or @drafts.changes_of(planner).any(change => @live.takes_off_named(change))
-    if may_differ { @recheck(planner, none) }
-  }
+  @recheck(planner, none)
 }
 
 // ## Publishing

@@ -79,10 +79,10 @@ pub fn content(local: Zone, it: Content) -> List<Text> {
     :changes(changes) => changes.map(each => change(local, each))
     :officer(name, record) => [officer(local, name, record)]
     :limits(from, set) => [rules(local, from, set)]
-    :absent(name, time, changes) =>
+    :absence(name, time, changes) =>
       [absence(local, name, time)] + changes.map(each => change(local, each))
-    :present(name, time) => [presence(local, name, time)]
-    :returned(name, time, returns) =>
+    :old_presence(name, time) => [presence(local, name, time)]
+    :presence(name, time, returns) =>
       [presence(local, name, time)] + returns.map(each => change(local, each))
   }
 }

@@ -26,14 +26,10 @@ These are the ones that neither SPEC.md nor README.md gives.
 
 ### Duties, officers and the force's rules
 - This server holds the live roster itself, and an existing one is loaded by publishing it.
-- Until a supervisor sets the force's rules, they are 11 hours of rest, 12 hours in a shift, and 60
-  hours in any seven days.
 - Each duty is a whole shift, so court until noon and a patrol from noon need the full rest between
   them. It lasts at most 24 hours, and may have more officers than posts.
 - A shift is governed by the rules in force at its start: its length, the rest before it, and the
   hours in the 168 that end with it.
-- Rules last until the next ones by date, whichever were set first. They can be replaced, but not
-  removed.
 - A supervisor can't tighten a rule that a live shift would break, or change a skill so that a duty
   would lack more officers, until planners have moved those shifts.
 - A skill with an `until` counts for duties that end by then. That's how to end a skill that past
@@ -50,7 +46,8 @@ These are the ones that neither SPEC.md nor README.md gives.
 - The order of a duty's posts counts as part of it, so reordering them is an edit.
 - A change leaves a draft once the live roster has it, as when a colleague publishes the same one. So
   an absence takes my `UNASSIGN` out of my draft, and a `PRESENT` may then put that officer back.
-- If a colleague moves a duty, an assignment to it moves too, and is flagged only if it breaks a rule.
+- If a colleague moves a duty, an assignment to it moves too, and is flagged only if it breaks a
+  rule.
 - An officer whom a draft has on duty while absent still counts for that duty's posts.
 - A `posts` problem lists the draft's `DUTY`, each `UNASSIGN` whose officer would help to fill a
   post, and each `ASSIGN` whose officer fills none.
@@ -63,7 +60,8 @@ These are the ones that neither SPEC.md nor README.md gives.
 - `PRESENT` tries duties by start and then name, so of two that no longer fit together, the earlier
   is given back. `SKIPPED` gives what was in the way when its duty was tried, and so not a clash with
   a later one that the same `PRESENT` gave back.
-- A duty that's left out waits for a later `PRESENT` that overlaps it, and has some time that's absent.
+- A duty that's left out waits for a later `PRESENT` that overlaps it, and has some time that's
+  absent.
 - An officer goes back even if they no longer have the skill for a post, and is then spare.
 
 ### Who is named

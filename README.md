@@ -1,11 +1,14 @@
 # Duty roster with drafts
 
-A TCP server that keeps a police duty roster. Each planner tries out changes in a private draft that
-is laid over the live roster. Whenever someone publishes, the server rechecks every other draft for
-rest, hours, skills and absence, and tells its planner which changes no longer work, and who caused
-that.
+This is a server that keeps a police force's duty roster, for the planners who staff patrols, court
+dates and big events from one pool of officers. Each planner tries out changes in a private draft
+that is laid over the live roster, and can publish it once it keeps the force's rules for rest,
+hours, skills and absence. Whenever someone publishes, the server rechecks every other draft, and
+tells its planner which changes no longer work, and who caused that.
 
 ## Running it
+
+These commands build the server, and start it with two planners, of whom Ann is a supervisor:
 
     stet build
     export PLANNERS=ann:ann-0123456789abcdef,bob:bob-0123456789abcdef
@@ -19,7 +22,9 @@ names. The connection isn't encrypted, so reach it from another machine through 
 A name is one planner, and their draft stays when they leave. Before you give the name to someone
 else, have the draft discarded, by signing in with that name's token and sending `DISCARD`.
 
-Connect with any line client, such as `nc 127.0.0.1 7400`. Ann drafts a match:
+Planners connect over TCP with any line client, such as `nc 127.0.0.1 7400`. The example below runs
+on a fresh server, and only the times in its `PUBLISHED` lines will differ. Type what follows `ann>`
+in one connection, and what follows `bob>` in another. Ann adds an officer, and drafts a match:
 
     ann> LOGIN ann-0123456789abcdef
          OK ann 0
@@ -51,6 +56,57 @@ Ann is told at once:
          * BROKEN clash/match/pc1/night | ASSIGN match pc1 | pc1 would rest 6h between match and night, and needs 11h | by bob in 2
     ann> PUBLISH
          ERR broken your draft has 1 problem
+
+By default an officer needs 11 hours of rest, and may work 12 hours in a shift and 60 in any seven
+days. So Ann starts the match later, and then she can publish it:
+
+    ann> DUTY match 2027-03-06T13:00 2027-03-06T18:00 medic
+         * CLEARED clash/match/pc1/night
+         OK
+    ann> PUBLISH
+         * PUBLISHED 3 ann 2027-01-06T09:10+00:00
+         OK 3
+
+## What is proved, and what is only tested
+
+The compiler proves these of the code, for every request that runs to its end:
+- The live roster never has an officer double-booked, short of rest, on duty while absent, or over
+  their hours in a shift or in the seven days that end with one.
+- A new or edited duty is filled, with nobody counted twice, and only an absence leaves a duty
+  lacking more officers than before.
+- A draft is published whole or not at all.
+- No query or notice depends on another planner's draft.
+- Every draft is rechecked at each publication, so its saved problems are never out of date.
+- An absence takes away no time that was worked before it, and an officer who comes back is put only
+  on duties that an absence took them off.
+
+These are only tested, mostly against a slow model and on a simulated network and disk:
+- A draft that keeps the rules is accepted.
+- Only a planner with a token can sign in, and only a supervisor can set rules, skills and absences.
+- Requests are read correctly, and replies and notices are sent, with the right lines and words.
+- What the server has confirmed survives a crash, and an earlier release's data still opens.
+
+Whom a problem names is partly proved and partly tested. [The proofs and tests in
+full](#the-proofs-and-tests-in-full) says which parts, and what the proofs take on trust.
+
+## What to watch out for
+
+- **Read the replies before you send `PUBLISH`.** A refused line doesn't stop the lines after it, so
+  a `PUBLISH` that's pasted after one publishes the rest of the draft without it.
+- **An absence doesn't include its end date, though a query includes its last day.**
+  `ABSENT pc1 2027-06-07 2027-06-09` leaves pc1 on duty on the 9th, and `SHIFTS` for the same two
+  dates lists that duty.
+- **`OFFICER pc1` alone takes away their skills.** It isn't a query, and always sets the whole list.
+- **`DUTY` with a name that's in use moves that duty and its crew,** with no warning. Give next
+  week's Monday a different name from this week's.
+- **Rules with a later date take over, even from ones that were set more recently.** Rules can be
+  replaced but not removed, so list them with `RULES` after you set any.
+- **Always give the same `--zone`.** The data doesn't remember it, so a London duty at 08:00 is
+  listed at 09:00 if the server restarts in Europe/Paris.
+- **Stop the server before you swap its data folder,** as for a restore. Otherwise it goes on
+  confirming writes, and they're missing when it restarts.
+- **Back up the data folder before you upgrade,** since an earlier release may not open it
+  afterwards.
 
 ## The protocol
 
@@ -96,20 +152,51 @@ still be saving the request, so a publication can land just after that, with its
 ### Absence and cover
 
 An absence may leave a live duty short. It can stay so, but nothing else may leave it lacking more
-officers, and a draft that changes its times or posts has to fill it. A draft may swap one vacancy
-for another, but never takes off an officer whom one of the duty's posts names.
+officers, and a draft that changes its times or posts has to fill it. To run it short, lower its
+posts in the same draft. A draft may swap one vacancy for another, but never takes off an officer
+whom one of the duty's posts names.
 
-    sue> ABSENT pc1 2027-03-20T16:00 2027-04-01
+The examples in this section run in order on another fresh server, which you can start with
+`--data leave`. Ann adds three officers, and puts pc1 on two days:
+
+    ann> LOGIN ann-0123456789abcdef
+         OK ann 0
+    ann> OFFICER pc1 medic
+         * PUBLISHED 1 ann 2027-01-06T10:00+00:00
+         OK 1
+    ann> OFFICER pc2 medic
+         * PUBLISHED 2 ann 2027-01-06T10:00+00:00
+         OK 2
+    ann> OFFICER pc3
+         * PUBLISHED 3 ann 2027-01-06T10:00+00:00
+         OK 3
+    ann> DUTY mon 2027-03-22T08:00 2027-03-22T16:00 medic
+         * BROKEN posts/mon | DUTY mon | mon would lack medic | your own
+         OK
+    ann> ASSIGN mon pc1
+         * CLEARED posts/mon
+         OK
+    ann> DUTY tue 2027-03-23T08:00 2027-03-23T16:00
+         OK
+    ann> ASSIGN tue pc1
+         OK
+    ann> PUBLISH
+         * PUBLISHED 4 ann 2027-01-06T10:00+00:00
+         OK 4
+
+Then pc1 takes both days off, and she looks for cover:
+
+    ann> ABSENT pc1 2027-03-22 2027-03-24
+         * PUBLISHED 5 ann 2027-01-06T10:05+00:00
          UNASSIGN mon pc1
          UNASSIGN tue pc1
-         OK 8
-    bob> GAPS 2027-03-20 2027-03-28
+         OK 5
+    ann> GAPS 2027-03-22 2027-03-23
          GAP mon 2027-03-22T08:00 2027-03-22T16:00 medic
          OK
-    bob> FREE mon
-         FREE pc6 fills 0h driver
-         FREE pc3 fills 8h medic
-         FREE pc4 spare 0h
+    ann> FREE mon
+         FREE pc2 fills 0h medic
+         FREE pc3 spare 0h
          OK
 
 `FREE` lists each officer who isn't on the duty, and whose shift on it would have no `clash`,
@@ -118,33 +205,47 @@ even by moving others between posts, and else `spare`. Next come the hours that 
 the 168 that end with the duty, and their skills that count for it. Those who fill are first, then
 it's by fewest hours, then by name.
 
-An officer who goes home sick keeps the hours that they worked. If the duty starts before the
-absence, and has started by the server's clock, the same publication adds a duty for that part. It
-has no posts, and is named for the publication's number, or the next that no live duty has.
+`PRESENT` puts the officer back on each live duty that an `ABSENT` took them off, if it overlaps
+that time and they're no longer absent for any of it. Whoever covered for them stays on. Here pc1
+can work on Monday after all, and from noon on Tuesday, which is too late for that day's duty:
 
-    sue> ABSENT pc1 2026-12-14T19:00 2026-12-14T20:00
-         UNASSIGN day pc1
-         DUTY worked.6 2026-12-14T08:00 2026-12-14T19:00
-         ASSIGN worked.6 pc1
-         OK 6
-
-From then on it's an ordinary duty. **`PRESENT` doesn't remove it,** so a planner has to `CANCEL`
-one that's wrong. **A duty that hasn't started is lost whole,** however little of it the absence
-overlaps.
-
-`PRESENT` puts the officer back on each live duty that an `ABSENT` took them off, if it overlaps that
-time and they're no longer absent for any of it. Whoever covered for them stays on.
-
-    sue> PRESENT pc1 2027-03-22 2027-04-01
+    ann> PRESENT pc1 2027-03-22 2027-03-23
+         * PUBLISHED 6 ann 2027-01-06T10:10+00:00
          ASSIGN mon pc1
-         SKIPPED tue pc1 clash
-         OK 9
+         OK 6
+    ann> PRESENT pc1 2027-03-23T12:00 2027-03-24
+         * PUBLISHED 7 ann 2027-01-06T10:10+00:00
+         SKIPPED tue pc1 absent
+         OK 7
 
 An edited duty goes by its times now. A duty is forgotten once it's canceled, or they've been back on
 it. **One that would now double-book them, or break their rest, shift length or hours, is left
 out.** The reply has a `SKIPPED` line for each duty in its time that still waits, by start and then
 name, with the first of `absent`, `clash`, `length` and `hours` that kept them off. `PUBLICATION`
 doesn't list those. An `ABSENT` that was published before `PRESENT` did this has nobody to put back.
+
+An officer who goes home sick keeps the hours that they worked. If the duty starts before the
+absence, and has started by the server's clock, the same publication adds a duty for that part. It
+has no posts, and is named for the publication's number, or the next that no live duty has. Here Ann
+enters a duty in the past, which pc2 left an hour early:
+
+    ann> DUTY day 2020-12-14T08:00 2020-12-14T20:00
+         OK
+    ann> ASSIGN day pc2
+         OK
+    ann> PUBLISH
+         * PUBLISHED 8 ann 2027-01-06T10:15+00:00
+         OK 8
+    ann> ABSENT pc2 2020-12-14T19:00 2020-12-14T20:00
+         * PUBLISHED 9 ann 2027-01-06T10:15+00:00
+         UNASSIGN day pc2
+         DUTY worked.9 2020-12-14T08:00 2020-12-14T19:00
+         ASSIGN worked.9 pc2
+         OK 9
+
+From then on it's an ordinary duty. **`PRESENT` doesn't remove it,** so a planner has to `CANCEL`
+one that's wrong. **A duty that hasn't started is lost whole,** however little of it the absence
+overlaps.
 
 ### Notices
 
@@ -167,25 +268,7 @@ A `BROKEN` replaces any earlier one with the same id. The id begins with the kin
 | `gone` | An officer is assigned to a duty that's no longer there. |
 | `edited` | A colleague has changed a duty since you drafted your own version (`edited/duty`), or put a new officer on it since you drafted its `CANCEL` (`edited/duty/officer`). To overrule them, `DROP` your change and make it again. |
 
-### Who is named
-A publication is named for a problem that it brings or makes worse. Each colleague is named once,
-with their latest such publication, oldest first. A problem that names nobody is "your own". Blame
-lasts until the problem is gone, except as follows.
-
-- **`hours`.** Each seven days is blamed on its own, and is known by the duty whose shift ends it. A
-  publication is blamed if it puts them over, or further over, until they're no longer over. A
-  shift's problem gives its worst week, and names everyone who is blamed for any of its weeks.
-- **`posts`.** Each kind of post is blamed on its own. A publication that makes the problem worse is
-  blamed for the kinds that it leaves shorter, until the duty no longer lacks that kind. If a
-  vacancy only moves, as when an officer with two skills changes posts, its blame moves too. The
-  limit is that vacancies of one kind aren't told apart: if Bob takes your driver, you ask for a
-  second, and he puts the first back, he's still named. And he's let off if his vacancy moves to
-  another kind in a step that also makes the problem worse.
-- **`clash`.** A shift lists ten clashes at most, and the rest share their blame. So past ten, a
-  colleague may be named for another's clash, and swapping one clash for another of the same size
-  names nobody.
-
-## How sure it is
+## The proofs and tests in full
 
 ### Proved
 1. **The live roster keeps the rules,** after every change that the server can make, and that
@@ -250,7 +333,8 @@ lasts until the problem is gone, except as follows.
 - They begin after a request has been parsed and its planner signed in, and say nothing of timing.
   That each request is passed on with the right planner and arguments is only tested.
 - They end before anything is written out. That a reply or a notice is sent, and has all of its
-  lines, in the right order and words, is only tested. So is which changes a problem lists.
+  lines, in the right order and words, is only tested. So is which saved problems are shown, and
+  which changes each lists.
 - They don't say that a planner's edit is put in their draft, or who may set rules, skills and
   absences.
 - The proofs of blame take a check's word for what's wrong, and by how much. These are only tested:
@@ -289,12 +373,31 @@ can be and in the right order, blame past ten clashes, opening an earlier releas
 rechecking its drafts, local times and the allowed years, signing in, what only a supervisor may do,
 planners who act at once, and that what's confirmed survives a crash or a failing disk.
 
-### Size
+## Who is named
+A publication is named for a problem that it brings or makes worse. Each colleague is named once,
+with their latest such publication, oldest first. A problem that names nobody is "your own". Blame
+lasts until the problem is gone, except as follows.
+
+- **`hours`.** Each seven days is blamed on its own, and is known by the duty whose shift ends it. A
+  publication is blamed if it puts them over, or further over, until they're no longer over. A
+  shift's problem gives its worst week, and names everyone who is blamed for any of its weeks.
+- **`posts`.** Each kind of post is blamed on its own. A publication that makes the problem worse is
+  blamed for the kinds that it leaves shorter, until the duty no longer lacks that kind. If a
+  vacancy only moves, as when an officer with two skills changes posts, its blame moves too. The
+  limit is that vacancies of one kind aren't told apart: if Bob takes your driver, you ask for a
+  second, and he puts the first back, he's still named. And he's let off if his vacancy moves to
+  another kind in a step that also makes the problem worse.
+- **`clash`.** A shift lists ten clashes at most, and the rest share their blame. So past ten, a
+  colleague may be named for another's clash, and swapping one clash for another of the same size
+  names nobody.
+
+## Size
 With 5,000 officers and a year of shifts (a million), the server used under 400 MB and restarted in
 under 2 s. Rechecking a draft of 5,000 officers for one duty takes about 0.05 s, and other writes
 wait meanwhile. So under 100 such drafts a publication took 6 s. Each week that's over is saved, so
 one that broke all their changes, and several weeks for each officer, took 40 s and 4.5 GB, and the
-next restart 13 s.
+next restart 13 s. If the server runs out of memory during a publication, nothing is lost, but that
+planner's connection is reset with no `ERR`, and only the log says why.
 
 Other drafts cost more. One with 60,000 problems took 0.25 s, and 20 to 50 MB for each of its
 planner's connections. One that moved 1,000 duties, which colleagues then gave 100 officers each,
@@ -306,16 +409,25 @@ with a `posts` problem is also rechecked at each restart.
 With that year of shifts, `FREE` took 0.1 s, and `GAPS` for the whole year 0.5 s. `FREE` took 0.2 s
 with another 5,000 officers of 64 skills each, and 0.5 s when each officer had 60 shifts in ten days.
 
-`PRESENT` gave back a year of shifts in 0.01 s, and 20,000 daily ones in 0.5 s. It checks each against
-all of the officer's others within eight days, so it's slow if the rules allow thousands of tiny
-shifts in that time: 1,000 took 2.4 s, and 2,500 took 27 s, while other writes waited.
+`PRESENT` gave back a year of shifts in 0.01 s, and 20,000 daily ones in 0.5 s. It checks each
+against all of the officer's others within eight days, so it's slow if the rules allow thousands of
+tiny shifts in that time: 1,000 took 2.4 s, and 2,500 took 27 s, while other writes waited.
 
 ## The code
 
+The modules are in src/:
 - **working_time** and **staffing** are the force's rules, and **problems** applies them to a draft.
-  **blame** works out whom each problem names, and **cover** who is free for a duty.
-- **stand_downs** saves which duties an absence took each officer off, and puts them back.
-- **roster**, **drafts** and **findings** are the other tables, and **state** publishes and rechecks.
+  **cover** finds who is free for a duty.
+- **blame** works out whom each problem names, **findings** saves that, and **warnings** is what a
+  planner is shown of it.
+- **state** publishes and rechecks, and its part **absence** has `ABSENT` and `PRESENT`. **roster**,
+  **drafts** and **stand_downs** are its other tables.
+- **old_data** has all that an earlier release's data needs.
 - **lawful** states the rules for a whole roster, for the proofs. **audit** checks every save.
 - **talk** handles a connection, with **access**, **protocol**, **commands**, **queries**, **news**
   and **wording**. **calendar** reads and writes times.
+
+A module's own tests are beside it. src/scenes/ runs the whole server, with a file for each subject,
+and src/model/ has the slow model and its random games. The scripts in test/ run the built server
+under load, on old data, and through this page's examples. To check everything, run
+`stet prove --thorough` and `stet test --thorough --scripts`.

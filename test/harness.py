@@ -8,11 +8,11 @@ def token(planner):
     return f"{planner}-0123456789abcdef"
 
 
-# Runs the server in London, with Sue as its supervisor, and kills it when the block ends.
+# Runs the server in London, and kills it when the block ends.
 @contextlib.contextmanager
-def running_server(planners, data="data"):
+def running_server(planners, data="data", supervisor="sue"):
     tokens = ",".join(f"{name}:{token(name)}" for name in planners)
-    flags = ["--listen", f"127.0.0.1:{PORT}", "--zone", "Europe/London", "--supervisor", "sue", "--data", data]
+    flags = ["--listen", f"127.0.0.1:{PORT}", "--zone", "Europe/London", "--supervisor", supervisor, "--data", data]
     server = subprocess.Popen(
         [os.environ["PROGRAM"]] + flags, env={**os.environ, "PLANNERS": tokens}, stdout=subprocess.PIPE
     )

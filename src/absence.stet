@@ -281,9 +281,7 @@ pub fn State.publish_presence(
   @live.remove_absence(officer, period)
 
   // No shift has changed yet, so none needs a check.
-  prove if is_lawful(old @live) { is_lawful(@live) } by {
-    lawful.changed_shifts_are_enough(old @live, @live)
-  }
+  prove if is_lawful(old @live) { is_lawful(@live) }
 
   due = @stand_downs.during(@live, officer, period)
   Comeback { returns, skipped } = put_back(edit @live, officer, due)

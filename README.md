@@ -91,8 +91,8 @@ full](#the-proofs-and-tests-in-full) says which parts, and what the proofs take 
 
 ## What to watch out for
 
-- **Read the replies before you send `PUBLISH`.** A refused line doesn't stop the lines after it, so
-  a `PUBLISH` that's pasted after one publishes the rest of the draft without it.
+- **Read the replies before you send `PUBLISH`.** Most refusals don't stop the lines after them, so
+  a `PUBLISH` that's pasted after a refused line publishes the rest of the draft.
 - **An absence doesn't include its end date, though a query includes its last day.**
   `ABSENT pc1 2027-06-07 2027-06-09` leaves pc1 on duty on the 9th, and `SHIFTS` for the same two
   dates lists that duty.
